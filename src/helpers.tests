@@ -1,0 +1,28 @@
+// A small farm for the tests. A scene runs the real server on a simulated network, disk and clock,
+// which starts just after 09:00 UTC on 2027-03-01.
+import json
+import server/scenarios { TestClient, anonymous, as_user }
+import ./feed_table { Band, FeedTable }
+import ./main
+
+pub fn with_server(scene: fn()) {
+  scenarios.run(main.main, settings: ["MANAGER_NAME=mia", "MANAGER_PASSWORD=mia password"], scene)
+}
+
+pub fn credentials(name: Str) -> Text {
+  json.object().put("name", name).put("password", "{name} password").finish()
+}
+
+pub fn log_in(name: Str) -> TestClient {
+  as_user(name).with_login(anonymous().post("/login", credentials(name)))
+}
+
+pub fn standard_table() -> FeedTable {
+  FeedTable {
+    bands: [
+      Band { below_g: 5, feed_percent: 6, growth_g_per_day: 0.1 },
+      Band { below_g: 15, feed_percent: 4, growth_g_per_day: 0.2 },
+      Band { below_g: 30, feed_percent: 2.5, growth_g_per_day: 0.25 },
+    ],
+  }
+}

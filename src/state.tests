@@ -1,0 +1,28 @@
+// These tests break each rule in `State.rules` on purpose. The routes never do, so nothing else
+// would notice if a rule were weakened or removed.
+import ./helpers { standard_table }
+
+const hand_role = 0
+
+fn is_allowed(before: State, role: Int, now: Moment, make_edit: fn(edit State)) -> Bool {
+  var after = copy before, tx = saved_state.fake_tx("ann", now, role: role)
+  make_edit(edit after)
+  saved_state.run_rules(before, after, edit tx)
+  tx.broken_rule is none
+}
+
+test "only a manager changes a feeding table" {
+  role = each(hand_role, manager_role)
+  allowed =
+    is_allowed(State {}, role, Moment.epoch(), state => state.tables.put("t", standard_table()))
+  expect allowed == (role == manager_role)
+}
+
+test "there are at most 1,000 tables" {
+  count = each(1_000, 1_001)
+  allowed = is_allowed(State {}, manager_role, Moment.epoch(), state => {
+    for i in 0..count { state.tables.put("t{i}", standard_table()) }
+  })
+
+  expect allowed == (count == 1_000)
+}
