@@ -17,6 +17,11 @@ pub fn log_in(name: Str) -> TestClient {
   as_user(name).with_login(anonymous().post("/login", credentials(name)))
 }
 
+// Returns the new hand's id.
+pub fn add_hand(manager: TestClient, name: Str) -> Text {
+  manager.post("/people", credentials(name)).text_at("id")
+}
+
 pub fn standard_table() -> FeedTable {
   FeedTable {
     bands: [

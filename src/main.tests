@@ -1,12 +1,26 @@
 // The tests that cover every route. They find a new one by themselves.
+import json
 import server/access_test { Customer }
 import server/request_search
 import server/scenarios
-import ./helpers { log_in, with_server }
+import ./helpers { add_hand, log_in, standard_table, with_server }
 
 with scenarios
 
-fn set_up_farm(_name: Str) -> Customer { Customer { people: [log_in("mia")] } }
+fn set_up_farm(name: Str) -> Customer {
+  mia = log_in("mia")
+  _ = add_hand(mia, name)
+  hand = log_in(name)
+  _ = mia.put("/tables/{name}", json.encode(standard_table()))
+
+  Customer { people: [mia, hand], refused: [(hand, "/people/*"), (hand, "PUT /tables/*")] }
+}
+
+// Everyone works on one farm, so they share every route that their role allows.
+test "each route keeps strangers out, and hands to their own work" {
+  set_time_limit(5m)
+  access_test.run(with_server, set_up_farm, [:shared("/*")])
+}
 
 // This sends thousands of generated requests, and fails if one breaks a rule in state.stet, causes
 // a panic or gets a 500.

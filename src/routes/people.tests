@@ -1,0 +1,45 @@
+import server/scenarios { anonymous }
+import ../helpers { credentials, with_server }
+
+with scenarios
+
+test "a manager adds a hand, who can work until they're disabled" {
+  with_server(() => {
+    mia = helpers.log_in("mia")
+    id = helpers.add_hand(mia, "hal")
+    hal = helpers.log_in("hal")
+    expect hal.get("/tables").status() == 200
+    expect mia.post("/people", credentials("hal")).status() == 409
+
+    expect mia.post("/people/{id}/disable", "").status() == 204
+    expect hal.get("/tables").status() == 401
+    expect anonymous().post("/login", credentials("hal")).status() == 403
+
+    expect mia.post("/people/{id}/enable", "").status() == 204
+    expect helpers.log_in("hal").get("/tables").status() == 200
+  })
+}
+
+test "people are listed in pages" {
+  with_server(() => {
+    mia = helpers.log_in("mia")
+    _ = helpers.add_hand(mia, "hal")
+    first = mia.get("/people?limit=1")
+    second = mia.get("/people?limit=1&from={first.text_at("next")}")
+    expect [first, second].map(page => page.text_at("people.0.name")).sorted() == ["hal", "mia"]
+    expect second.json_at("next") == "null"
+  })
+}
+
+test "a hand changes their password, and a manager can reset it" {
+  with_server(() => {
+    mia = helpers.log_in("mia")
+    id = helpers.add_hand(mia, "hal")
+    change = `{"old_password":"hal password","password":"only hal knows"}`
+    expect helpers.log_in("hal").post("/password", change).status() == 200
+    expect anonymous().post("/login", credentials("hal")).status() == 401
+
+    expect mia.post("/people/{id}/password", `{"password":"hal password"}`).status() == 204
+    expect anonymous().post("/login", credentials("hal")).status() == 200
+  })
+}
