@@ -1,9 +1,11 @@
 // A small farm for the tests. A scene runs the real server on a simulated network, disk and clock,
 // which starts just after 09:00 UTC on 2027-03-01.
 import json
-import server/scenarios { TestClient, anonymous, as_user }
+import server/scenarios { Reply, TestClient, anonymous, as_user }
 import ./feed_table { Band, FeedTable }
 import ./main
+import ./pond { Plan }
+import ./water
 
 pub fn with_server(scene: fn()) {
   scenarios.run(main.main, settings: ["MANAGER_NAME=mia", "MANAGER_PASSWORD=mia password"], scene)
@@ -30,4 +32,24 @@ pub fn standard_table() -> FeedTable {
       Band { below_g: 30, feed_percent: 2.5, growth_g_per_day: 0.25 },
     ],
   }
+}
+
+pub fn standard_plan() -> Plan {
+  Plan {
+    feed_table: "standard",
+    limits: water.Limits { min_oxygen: 4, min_celsius: 24, max_celsius: 33 },
+  }
+}
+
+// Returns the manager and a hand of a farm with one empty pond, which is called north.
+pub fn open_farm() -> (TestClient, TestClient) {
+  mia = log_in("mia")
+  _ = add_hand(mia, "hal")
+  expect mia.put("/tables/standard", json.encode(standard_table())).status() == 200
+  expect mia.put("/ponds/north", json.encode(standard_plan())).status() == 200
+  (mia, log_in("hal"))
+}
+
+pub fn test_water(hand: TestClient, oxygen: water.Oxygen, pond: Str = "north") -> Reply {
+  hand.post("/ponds/{pond}/water", json.object().put("oxygen", oxygen).put("celsius", 28).finish())
 }

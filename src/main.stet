@@ -9,12 +9,14 @@ import server/http
 import server/members
 import server/saved_state
 import ./routes/people
+import ./routes/ponds
 import ./routes/tables
 import ./state { database, manager_role }
 
 fn add_routes(edit router: http.Router<Text>) {
   people.add_routes(edit router)
   tables.add_routes(edit router)
+  ponds.add_routes(edit router)
   router.health("/healthz", () => true)
 }
 

@@ -3,7 +3,7 @@ import json
 import server/access_test { Customer }
 import server/request_search
 import server/scenarios
-import ./helpers { add_hand, log_in, standard_table, with_server }
+import ./helpers { add_hand, log_in, standard_plan, standard_table, test_water, with_server }
 
 with scenarios
 
@@ -11,9 +11,14 @@ fn set_up_farm(name: Str) -> Customer {
   mia = log_in("mia")
   _ = add_hand(mia, name)
   hand = log_in(name)
-  _ = mia.put("/tables/{name}", json.encode(standard_table()))
+  _ = mia.put("/tables/standard", json.encode(standard_table()))
+  _ = mia.put("/ponds/{name}", json.encode(standard_plan()))
+  _ = test_water(hand, 6, pond: name)
 
-  Customer { people: [mia, hand], refused: [(hand, "/people/*"), (hand, "PUT /tables/*")] }
+  Customer {
+    people: [mia, hand],
+    refused: [(hand, "/people/*"), (hand, "PUT /tables/*"), (hand, "PUT /ponds/:name")],
+  }
 }
 
 // Everyone works on one farm, so they share every route that their role allows.

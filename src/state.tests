@@ -1,6 +1,6 @@
 // These tests break each rule in `State.rules` on purpose. The routes never do, so nothing else
 // would notice if a rule were weakened or removed.
-import ./helpers { standard_table }
+import ./helpers { standard_plan, standard_table }
 
 const hand_role = 0
 
@@ -22,6 +22,31 @@ test "there are at most 1,000 tables" {
   count = each(1_000, 1_001)
   allowed = is_allowed(State {}, manager_role, Moment.epoch(), state => {
     for i in 0..count { state.tables.put("t{i}", standard_table()) }
+  })
+
+  expect allowed == (count == 1_000)
+}
+
+fn farm() -> State {
+  var state = State {}
+  state.tables.put("standard", standard_table())
+  state.ponds.put("north", Pond { plan: standard_plan() })
+  state
+}
+
+test "only a manager changes a pond's plan" {
+  role = each(hand_role, manager_role)
+  allowed = is_allowed(farm(), role, Moment.epoch(), state => {
+    expect state.ponds.update("north", pond => { pond.plan.limits.min_oxygen = 0 })
+  })
+
+  expect allowed == (role == manager_role)
+}
+
+test "there are at most 1,000 ponds" {
+  count = each(1_000, 1_001)
+  allowed = is_allowed(farm(), manager_role, Moment.epoch(), state => {
+    for i in 1..count { state.ponds.put("p{i}", Pond { plan: standard_plan() }) }
   })
 
   expect allowed == (count == 1_000)

@@ -1,0 +1,11 @@
+// A pond, and the manager's plan for it.
+import json { Json }
+import ./water
+
+pub data Plan is Json { feed_table: Text, limits: water.Limits }
+
+pub data Pond { plan: Plan, reading: water.Reading? = none }
+
+pub fn Pond.condition(self, now: Moment) -> water.Condition {
+  water.condition(@plan.limits, @reading, now)
+}

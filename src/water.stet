@@ -1,0 +1,36 @@
+// Whether a pond's water is fit for feeding.
+import json { Json }
+
+pub type Measure = Decimal(2)
+pub type Oxygen = Measure where 0 <= it <= 50  // milligrams per liter
+pub type Celsius = Measure where -5 <= it <= 60
+
+// A value that's exactly on a limit is within it.
+pub data Limits is Json { min_oxygen: Oxygen, min_celsius: Celsius, max_celsius: Celsius }
+  where min_celsius <= max_celsius, "min_celsius can't be above max_celsius"
+
+pub data Reading is Json { oxygen: Oxygen, celsius: Celsius, at: Moment, by: Text }
+
+// Oxygen can fall a long way in an hour, so an older reading says nothing about the pond.
+pub const reading_lifetime = 30m
+
+pub type Condition = fit | untested | low_oxygen | too_cold | too_hot
+pub Condition is Json
+
+pub fn condition(limits: Limits, latest: Reading?, now: Moment) -> Condition {
+  claim (result is :fit)
+    == (latest is some(seen)
+      and seen.at <= now
+      and now - seen.at <= 30m
+      and seen.oxygen >= limits.min_oxygen
+      and limits.min_celsius <= seen.celsius <= limits.max_celsius)
+
+  reading = latest else return :untested
+
+  // A reading from the future means that the clock was set back, so its age is unknown.
+  if reading.at > now or now - reading.at > reading_lifetime { return :untested }
+  if reading.oxygen < limits.min_oxygen { return :low_oxygen }
+  if reading.celsius < limits.min_celsius { return :too_cold }
+  if reading.celsius > limits.max_celsius { return :too_hot }
+  :fit
+}
