@@ -23,3 +23,33 @@ pub data FeedTable is Json { bands: Bands }
 fn is_rising(bands: [Band]) -> Bool {
   every i in 1..bands.size { bands[i - 1].below_g < bands[i].below_g }
 }
+
+// A shrimp that has outgrown the table is fed by its last row.
+pub fn FeedTable.feed_rate(self, weight: ShrimpWeight) -> FeedRate {
+  at = @bands.find_where(band => weight < band.below_g) else @bands.size - 1
+  @bands[at].feed_percent
+}
+
+// Each day adds the growth of the row that the shrimp is in that morning. The table says nothing of
+// growth past its last row, so the estimate stops there.
+pub fn FeedTable.weight_after(self, start: ShrimpWeight, days: Size) -> ShrimpWeight {
+  claim result >= start
+
+  end = @bands[@bands.size - 1].below_g
+  if start >= end { return start }
+
+  var milligrams = start.units, days_left: Int = days
+  for band in @bands {
+    invariant milligrams >= start.units and days_left >= 0
+
+    gap = band.below_g.units - milligrams
+    if gap <= 0 { continue }
+    growth = band.growth_g_per_day.units
+    if growth == 0 { break }
+    days_in_band = min(days_left, gap.ceil_div(growth))
+    milligrams += days_in_band * growth
+    days_left -= days_in_band
+  }
+
+  Grams.units(min(milligrams, end.units))
+}

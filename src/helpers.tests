@@ -53,3 +53,8 @@ pub fn open_farm() -> (TestClient, TestClient) {
 pub fn test_water(hand: TestClient, oxygen: water.Oxygen, pond: Str = "north") -> Reply {
   hand.post("/ponds/{pond}/water", json.object().put("oxygen", oxygen).put("celsius", 28).finish())
 }
+
+// Stocks a tonne of shrimp, and returns the crop's id.
+pub fn stock(manager: TestClient, pond: Str = "north") -> Text {
+  manager.post("/ponds/{pond}/crops", `{"count":100000,"weight_g":10}`).text_at("id")
+}

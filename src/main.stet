@@ -10,6 +10,7 @@ import server/members
 import server/saved_state
 import ./routes/people
 import ./routes/ponds
+import ./routes/crops
 import ./routes/tables
 import ./state { database, manager_role }
 
@@ -17,6 +18,7 @@ fn add_routes(edit router: http.Router<Text>) {
   people.add_routes(edit router)
   tables.add_routes(edit router)
   ponds.add_routes(edit router)
+  crops.add_routes(edit router)
   router.health("/healthz", () => true)
 }
 

@@ -3,7 +3,7 @@ import json
 import server/access_test { Customer }
 import server/request_search
 import server/scenarios
-import ./helpers { add_hand, log_in, standard_plan, standard_table, test_water, with_server }
+import ./helpers { add_hand, log_in, standard_plan, standard_table, stock, test_water, with_server }
 
 with scenarios
 
@@ -13,11 +13,18 @@ fn set_up_farm(name: Str) -> Customer {
   hand = log_in(name)
   _ = mia.put("/tables/standard", json.encode(standard_table()))
   _ = mia.put("/ponds/{name}", json.encode(standard_plan()))
+  _ = stock(mia, pond: name)
   _ = test_water(hand, 6, pond: name)
 
   Customer {
     people: [mia, hand],
-    refused: [(hand, "/people/*"), (hand, "PUT /tables/*"), (hand, "PUT /ponds/:name")],
+    refused: [
+      (hand, "/people/*"),
+      (hand, "PUT /tables/*"),
+      (hand, "PUT /ponds/:name"),
+      (hand, "POST /ponds/:name/crops"),
+      (hand, "POST /crops/:id/harvest"),
+    ],
   }
 }
 

@@ -4,7 +4,8 @@ import ./water
 
 pub data Plan is Json { feed_table: Text, limits: water.Limits }
 
-pub data Pond { plan: Plan, reading: water.Reading? = none }
+// `crop` is the id of the crop that's in the pond now.
+pub data Pond { plan: Plan, reading: water.Reading? = none, crop: Text? = none }
 
 pub fn Pond.condition(self, now: Moment) -> water.Condition {
   water.condition(@plan.limits, @reading, now)

@@ -1,5 +1,6 @@
 // These tests break each rule in `State.rules` on purpose. The routes never do, so nothing else
 // would notice if a rule were weakened or removed.
+import ./crop { Harvest }
 import ./helpers { standard_plan, standard_table }
 
 const hand_role = 0
@@ -30,7 +31,8 @@ test "there are at most 1,000 tables" {
 fn farm() -> State {
   var state = State {}
   state.tables.put("standard", standard_table())
-  state.ponds.put("north", Pond { plan: standard_plan() })
+  state.ponds.put("north", Pond { plan: standard_plan(), crop: "c" })
+  state.crops.put("c", Crop("north", 100_000, 10, Moment.epoch()))
   state
 }
 
@@ -50,4 +52,18 @@ test "there are at most 1,000 ponds" {
   })
 
   expect allowed == (count == 1_000)
+}
+
+test "only a manager stocks or harvests a pond" {
+  role = each(hand_role, manager_role)
+  now = Moment.epoch()
+  stocked = Crop("north", 100_000, 10, now)
+  (id, edited) = each(
+    ("new", stocked),
+    ("c", Crop { ..stocked, stocked: 5 }),
+    ("c", Crop { ..stocked, harvest: Harvest { estimated_weight: 10, at: now } }),
+  )
+
+  expect is_allowed(farm(), role, now, state => state.crops.put(id, edited))
+    == (role == manager_role)
 }

@@ -17,11 +17,17 @@ pub fn add_routes(edit router: http.Router<Text>) {
   router.write("POST /ponds/:name/water", record_water)
 }
 
-data PondView { name: Text, plan: Plan, reading: Reading?, water: water.Condition }
+data PondView { name: Text, plan: Plan, crop: Text?, reading: Reading?, water: water.Condition }
 PondView is Json { writes_null = true }
 
 fn view(name: Str, pond: Pond, now: Moment) -> PondView {
-  PondView { name, plan: pond.plan, reading: pond.reading, water: pond.condition(now) }
+  PondView {
+    name,
+    plan: pond.plan,
+    crop: pond.crop,
+    reading: pond.reading,
+    water: pond.condition(now),
+  }
 }
 
 data Ponds is Json { ponds: List<PondView> }

@@ -1,0 +1,92 @@
+// Stocking a pond, following its crop, and harvesting it.
+import error
+import json { Json }
+import server/http { Created, Reply, Request, Response, SignedIn, Staff }
+import server/verbs { Verbs }
+import ../crop { Crop, Harvest, ShrimpCount }
+import ../feed_table { ShrimpWeight }
+import ../pond { Pond }
+import ../state { database, State }
+import ./pages { Wanted }
+
+pub fn add_routes(edit router: http.Router<Text>) {
+  router.read("GET /ponds/:name/crops", list)
+  router.read("GET /crops/:id", show)
+  router.write("POST /ponds/:name/crops", stock)
+  router.write("POST /crops/:id/harvest", harvest)
+}
+
+data CropView {
+  id: Text,
+  pond: Text,
+  stocked_at: Moment,
+  stocked_count: Int,
+  stocked_weight_g: ShrimpWeight,
+  estimated_weight_g: ShrimpWeight,
+  harvested_at: Moment?,
+}
+
+CropView is Json { writes_null = true }
+
+fn view(state: State, id: Str, crop: Crop, now: Moment) -> CropView {
+  CropView {
+    id,
+    pond: crop.pond,
+    stocked_at: crop.first_weighing.at,
+    stocked_count: crop.stocked,
+    stocked_weight_g: crop.first_weighing.weight,
+    estimated_weight_g: crop.estimated_weight(state.table_for(crop), now),
+    harvested_at: crop.harvest?.at,
+  }
+}
+
+data Crops { crops: List<CropView>, next: Text? }
+Crops is Json { writes_null = true }
+
+fn list(_: SignedIn<Text>, request: Request, name: Str, wanted: Wanted) -> Crops {
+  now = Clock.now()
+  database.read(request, state => {
+    _ = error.found(state.ponds.get(name))
+    newest_first = state.crops.all_with_key(it => it.pond, name).reversed()
+    page = newest_first.page(wanted.from, wanted.limit, (id, crop) => view(state, id, crop, now))
+    Crops { crops: page.items, next: page.next }
+  })
+}
+
+fn show(_: SignedIn<Text>, request: Request, id: Str) -> CropView {
+  now = Clock.now()
+  database.read(request, state => view(state, id, error.found(state.crops.get(id)), now))
+}
+
+data Stocking is Json { count: ShrimpCount, weight_g: ShrimpWeight }
+
+fn stock(manager: Staff<Text>, request: Request, name: Str, new: Stocking) -> Response {
+  database.write(request, manager, (state, tx) => {
+    var pond = error.found(state.ponds.get(name))
+    if pond.crop is not none {
+      fail error.conflict("the pond is already stocked", code: "stocked")
+    }
+
+    id = tx.new_id()
+    crop = Crop(name, new.count, new.weight_g, tx.now)
+    state.crops.insert(id, crop)
+    pond.crop = id
+    state.ponds.put(name, pond)
+    Created(view(state, id, crop, tx.now)).respond()
+  })
+}
+
+fn harvest(manager: Staff<Text>, request: Request, id: Str) -> Response {
+  database.write(request, manager, (state, tx) => {
+    var crop = error.found(state.crops.get(id))
+    if crop.harvest is not none {
+      fail error.conflict("the crop has been harvested", code: "harvested")
+    }
+
+    estimated_weight = crop.estimated_weight(state.table_for(crop), tx.now)
+    crop.harvest = Harvest { estimated_weight, at: tx.now }
+    state.crops.put(id, crop)
+    state.ponds.put(crop.pond, Pond { ..state.pond_of(crop), crop: none })
+    http.json_of(200, view(state, id, crop, tx.now))
+  })
+}

@@ -1,0 +1,34 @@
+import server/scenarios { day, wait }
+import ../helpers { open_farm, with_server }
+
+with scenarios
+
+test "a crop grows by its table until it's harvested, and the pond can then be stocked again" {
+  with_server(() => {
+    (mia, hal) = open_farm()
+    first = helpers.stock(mia)
+    expect hal.get("/ponds/north").text_at("crop") == first
+    expect mia.post("/ponds/north/crops", `{"count":5,"weight_g":1}`).text_at("error") == "stocked"
+
+    wait(day * 5 + 1h)
+    expect mia.post("/crops/{first}/harvest", "").json_at("estimated_weight_g") == "11.000"
+    expect hal.get("/ponds/north").json_at("crop") == "null"
+
+    second = helpers.stock(mia)
+    expect mia.post("/crops/{first}/harvest", "").text_at("error") == "harvested"
+
+    wait(day)
+    crops = hal.get("/ponds/north/crops")
+    expect [crops.text_at("crops.0.id"), crops.text_at("crops.1.id")] == [second, first]
+    expect crops.json_at("crops.0.estimated_weight_g") == "10.200"
+    expect hal.get("/crops/{first}").json_at("estimated_weight_g") == "11.000"
+  })
+}
+
+test "a pond can't be stocked with no shrimp, or with shrimp that weigh nothing" {
+  with_server(() => {
+    (mia, _) = open_farm()
+    expect mia.post("/ponds/north/crops", `{"count":0,"weight_g":1}`).status() == 400
+    expect mia.post("/ponds/north/crops", `{"count":1,"weight_g":0}`).status() == 400
+  })
+}
