@@ -1,10 +1,12 @@
 // A small farm for the tests. A scene runs the real server on a simulated network, disk and clock,
 // which starts just after 09:00 UTC on 2027-03-01.
 import json
+import time
 import server/scenarios { Reply, TestClient, anonymous, as_user }
 import ./feed_table { Band, FeedTable }
 import ./main
 import ./pond { Plan }
+import ./schedule { Schedule }
 import ./water
 
 pub fn with_server(scene: fn()) {
@@ -34,10 +36,18 @@ pub fn standard_table() -> FeedTable {
   }
 }
 
+pub fn meals_at(times: [Str]) -> Schedule {
+  Schedule {
+    times: times.map(text => time.TimeOfDay.parse(text) else panic("not a time")),
+    utc_offset_minutes: 0,
+  }
+}
+
 pub fn standard_plan() -> Plan {
   Plan {
     feed_table: "standard",
     limits: water.Limits { min_oxygen: 4, min_celsius: 24, max_celsius: 33 },
+    meals: meals_at(["03:00", "09:00", "15:00", "21:00"]),
   }
 }
 

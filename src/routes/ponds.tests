@@ -20,12 +20,13 @@ test "a hand's reading is judged by the pond's limits, until it's too old" {
   })
 }
 
-test "a plan needs a table that exists, and limits that can be met" {
+test "a plan needs a table that exists, limits that can be met and meals in order" {
   with_server(() => {
     (mia, _) = open_farm()
     plan = json.encode(standard_plan())
     expect mia.put("/ponds/south", plan.replace("standard", "other")).text_at("error") == "no_table"
     expect mia.put("/ponds/south", plan.replace("33.00", "23.00")).status() == 400
+    expect mia.put("/ponds/south", plan.replace("09:00", "03:00")).status() == 400
     expect mia.get("/ponds/south").status() == 404
   })
 }
