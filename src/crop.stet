@@ -13,6 +13,7 @@ pub data Crop {
   stocked: ShrimpCount,
   first_weighing: Weighing,
   last_weighing: Weighing,
+  last_feeding: Text? = none,  // its id
   harvest: Harvest? = none,
 }
 

@@ -68,3 +68,7 @@ pub fn test_water(hand: TestClient, oxygen: water.Oxygen, pond: Str = "north") -
 pub fn stock(manager: TestClient, pond: Str = "north") -> Text {
   manager.post("/ponds/{pond}/crops", `{"count":100000,"weight_g":10}`).text_at("id")
 }
+
+pub fn feed(hand: TestClient, pond: Str = "north") -> Reply {
+  hand.post("/ponds/{pond}/feedings", "")
+}

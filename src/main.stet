@@ -11,6 +11,7 @@ import server/saved_state
 import ./routes/people
 import ./routes/ponds
 import ./routes/crops
+import ./routes/feedings
 import ./routes/tables
 import ./state { database, manager_role }
 
@@ -19,6 +20,7 @@ fn add_routes(edit router: http.Router<Text>) {
   tables.add_routes(edit router)
   ponds.add_routes(edit router)
   crops.add_routes(edit router)
+  feedings.add_routes(edit router)
   router.health("/healthz", () => true)
 }
 

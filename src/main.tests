@@ -3,7 +3,9 @@ import json
 import server/access_test { Customer }
 import server/request_search
 import server/scenarios
-import ./helpers { add_hand, log_in, standard_plan, standard_table, stock, test_water, with_server }
+import ./helpers {
+  add_hand, feed, log_in, standard_plan, standard_table, stock, test_water, with_server,
+}
 
 with scenarios
 
@@ -15,6 +17,7 @@ fn set_up_farm(name: Str) -> Customer {
   _ = mia.put("/ponds/{name}", json.encode(standard_plan()))
   _ = stock(mia, pond: name)
   _ = test_water(hand, 6, pond: name)
+  _ = feed(hand, pond: name)
 
   Customer {
     people: [mia, hand],

@@ -1,5 +1,6 @@
 // A pond, and the manager's plan for it.
 import json { Json }
+import ./feeding { Feeding }
 import ./schedule { Schedule }
 import ./water
 
@@ -10,4 +11,23 @@ pub data Pond { plan: Plan, reading: water.Reading? = none, crop: Text? = none }
 
 pub fn Pond.condition(self, now: Moment) -> water.Condition {
   water.condition(@plan.limits, @reading, now)
+}
+
+// Why a stocked pond can't be fed now.
+pub type Hold = no_meal_due | untested | low_oxygen | too_cold | too_hot
+
+// `last` is the crop's latest feeding.
+pub fn Pond.hold(self, last: Feeding?, now: Moment) -> Hold? {
+  if @plan.meals.due_meal(last?.at, now) is none { return :no_meal_due }
+  @water_hold(now)
+}
+
+pub fn Pond.water_hold(self, now: Moment) -> Hold? {
+  match @condition(now) {
+    :fit => none
+    :untested => :untested
+    :low_oxygen => :low_oxygen
+    :too_cold => :too_cold
+    :too_hot => :too_hot
+  }
 }

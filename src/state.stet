@@ -3,6 +3,7 @@ import server/saved_state { Tx }
 import server/store
 import ./crop { Crop }
 import ./feed_table { FeedTable }
+import ./feeding { Feeding }
 import ./pond { Pond }
 
 pub const manager_role = 1
@@ -13,17 +14,30 @@ pub CropIndexes is store.Indexes<Text, Crop> {
   fn add_keys(edit self, _id: Text, crop: Crop) { @pond.add(crop.pond) }
 }
 
+pub data FeedingIndexes { crop: store.Index<Text> }
+
+pub FeedingIndexes is store.Indexes<Text, Feeding> {
+  fn add_keys(edit self, _id: Text, feeding: Feeding) { @crop.add(feeding.crop) }
+}
+
 // Feeding tables and ponds are found by the names that the manager gave them, and the rest by id.
 // No row is ever removed, so one that another row names is always there.
 pub type State {
   pub tables: store.Table<Text, FeedTable> = store.Table(),
   pub ponds: store.Table<Text, Pond> = store.Table(),
   pub crops: store.Table<Text, Crop, store.InMemory, CropIndexes> = store.Table(),
+  pub feedings: store.Table<Text, Feeding, store.InMemory, FeedingIndexes> = store.Table(),
 }
 
 pub State is store.Tables
 
 pub const database = saved_state.Database<State>.new()
+
+pub fn State.crop(self, id: Str) -> Crop { @crops.get(id) else panic("a crop is never removed") }
+
+pub fn State.last_feeding(self, crop: Crop) -> Feeding? {
+  @feedings.get(try crop.last_feeding) else panic("a feeding is never removed")
+}
 
 pub fn State.pond_of(self, crop: Crop) -> Pond {
   @ponds.get(crop.pond) else panic("a crop's pond is never removed")
@@ -33,13 +47,30 @@ pub fn State.table_for(self, crop: Crop) -> FeedTable {
   @tables.get(@pond_of(crop).plan.feed_table) else panic("a plan's table is never removed")
 }
 
+// This doesn't call water.condition, so that a slip there can't also hide from the rule.
+fn State.has_oxygen(self, crop_id: Str, now: Moment) -> Bool {
+  @crops.get(crop_id) is some(crop)
+    and @ponds.get(crop.pond) is some(pond)
+    and pond.reading is some(reading)
+    and reading.oxygen >= pond.plan.limits.min_oxygen
+    and 0s <= now - reading.at <= 30m
+}
+
 pub State is saved_state.Stored {
   keeps_members = true
 
   fn rules(before: State, after: State, edit tx: Tx) {
     // A new table won't compile until it's listed here.
-    State { tables, ponds, crops } = after
+    State { tables, ponds, crops, feedings } = after
     is_manager = tx.role >= manager_role
+
+    fed_with_oxygen = feedings.all_changes(before.feedings, (_, was, is_now) => {
+      feeding = is_now else return true
+      feeding.issued_g <= (was?.issued_g else 0) or after.has_oxygen(feeding.crop, tx.now)
+    })
+
+    kept_oxygen = tx.keeps_rule("a pond below its oxygen limit gets no feed", fed_with_oxygen)
+    proved require kept_oxygen
 
     tables_by_manager = tables.all_changes(before.tables, (_, _, _) => is_manager)
     tx.guard_rule("only a manager changes a feeding table", tables_by_manager)

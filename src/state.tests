@@ -2,6 +2,7 @@
 // would notice if a rule were weakened or removed.
 import ./crop { Harvest }
 import ./helpers { standard_plan, standard_table }
+import ./water { Reading }
 
 const hand_role = 0
 
@@ -66,4 +67,30 @@ test "only a manager stocks or harvests a pond" {
 
   expect is_allowed(farm(), role, now, state => state.crops.put(id, edited))
     == (role == manager_role)
+}
+
+fn reading_of(oxygen: water.Oxygen) -> Reading {
+  Reading { oxygen, celsius: 28, at: Moment.epoch(), by: "ann" }
+}
+
+fn breakfast() -> Feeding {
+  Feeding { crop: "c", at: Moment.epoch(), by: "ann", reading: reading_of(6), issued_g: 1_000 }
+}
+
+fn may_feed(reading: Reading?, age: Duration) -> Bool {
+  var before = farm()
+  expect before.ponds.update("north", pond => { pond.reading = reading })
+  is_allowed(
+    before,
+    manager_role,
+    Moment.epoch() + age,
+    state => state.feedings.put("f", breakfast()),
+  )
+}
+
+test "a pond below its oxygen limit gets no feed, even from a manager" {
+  expect may_feed(reading_of(4), 30m)
+  expect not may_feed(reading_of(3.99), 0s)
+  expect not may_feed(reading_of(6), 31m)
+  expect not may_feed(none, 0s)
 }

@@ -16,6 +16,13 @@ pub fn add_routes(edit router: http.Router<Text>) {
   router.write("POST /crops/:id/harvest", harvest)
 }
 
+// Returns the crop that's in a pond now, with its id.
+pub fn growing_in(state: State, pond_name: Str) -> (Text, Crop) {
+  pond = error.found(state.ponds.get(pond_name))
+  id = pond.crop else fail error.conflict("the pond isn't stocked", code: "not_stocked")
+  (id, state.crop(id))
+}
+
 data CropView {
   id: Text,
   pond: Text,

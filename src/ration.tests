@@ -1,0 +1,20 @@
+import ./feed_table { Band }
+import ./helpers { meals_at, standard_plan, standard_table }
+
+const start = Moment.epoch()
+
+test "a ration is the table's share of the pond's weight, split among the meals" {
+  crop = Crop("north", 100_000, 10, start)
+  expect ration_g(crop, standard_table(), standard_plan().meals, start) == 10_000
+  expect ration_g(crop, standard_table(), meals_at(["06:00"]), start) == 40_000
+  expect ration_g(crop, standard_table(), meals_at(["06:00"]), start + 24h) == 40_800
+  expect ration_g(crop, standard_table(), meals_at(["06:00"]), start - 48h) == 40_000
+}
+
+test "the smallest and the largest crop get a ration" {
+  once = meals_at(["06:00"])
+  expect ration_g(Crop("north", 1, 0.001, start), standard_table(), once, start) == 1
+
+  most = FeedTable { bands: [Band { below_g: 500, feed_percent: 100, growth_g_per_day: 5 }] }
+  expect ration_g(Crop("north", 100_000_000, 500, start), most, once, start) == 50_000_000_000
+}

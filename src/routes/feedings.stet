@@ -1,0 +1,75 @@
+// Feeding a pond.
+import error
+import json { Json }
+import server/http { Created, Reply, Request, Response, SignedIn }
+import server/verbs { Verbs }
+import ../crop { Crop }
+import ../feeding { Feeding }
+import ../pond { Hold }
+import ../ration { ration_g }
+import ../state { database }
+import ../water { Reading }
+import ./crops { growing_in }
+import ./pages { Wanted }
+
+pub fn add_routes(edit router: http.Router<Text>) {
+  router.read("GET /crops/:id/feedings", list)
+  router.write("POST /ponds/:name/feedings", feed)
+}
+
+data FeedingView { id: Text, at: Moment, by: Text, reading: Reading, issued_g: Int }
+FeedingView is Json { writes_null = true }
+
+fn view(id: Str, feeding: Feeding) -> FeedingView {
+  FeedingView {
+    id,
+    at: feeding.at,
+    by: feeding.by,
+    reading: feeding.reading,
+    issued_g: feeding.issued_g,
+  }
+}
+
+data Feedings { feedings: List<FeedingView>, next: Text? }
+Feedings is Json { writes_null = true }
+
+fn list(_: SignedIn<Text>, request: Request, id: Str, wanted: Wanted) -> Feedings {
+  database.read(request, state => {
+    _ = error.found(state.crops.get(id))
+    newest_first = state.feedings.all_with_key(it => it.crop, id).reversed()
+    page = newest_first.page(wanted.from, wanted.limit, (key, feeding) => view(key, feeding))
+    Feedings { feedings: page.items, next: page.next }
+  })
+}
+
+fn refusal(hold: Hold) -> error.Error {
+  match hold {
+    :no_meal_due => error.conflict("no meal is due", code: "no_meal_due")
+    :untested => error.conflict("test the water first", code: "untested")
+    :low_oxygen => error.conflict("the oxygen is below the pond's limit", code: "low_oxygen")
+    :too_cold => error.conflict("the water is too cold", code: "too_cold")
+    :too_hot => error.conflict("the water is too hot", code: "too_hot")
+  }
+}
+
+// The hand sends this from the pond's edge, and throws in as much as the reply says.
+fn feed(caller: SignedIn<Text>, request: Request, name: Str) -> Response {
+  database.write(request, caller, (state, tx) => {
+    (crop_id, crop) = growing_in(state, name)
+    pond = state.pond_of(crop)
+    if pond.hold(state.last_feeding(crop), tx.now) is some(hold) { fail refusal(hold) }
+
+    id = tx.new_id()
+    feeding = Feeding {
+      crop: crop_id,
+      at: tx.now,
+      by: tx.user_id,
+      reading: pond.reading else panic("water that's fit has been tested"),
+      issued_g: ration_g(crop, state.table_for(crop), pond.plan.meals, tx.now),
+    }
+
+    state.feedings.insert(id, feeding)
+    state.crops.put(crop_id, Crop { ..crop, last_feeding: id })
+    Created(view(id, feeding)).respond()
+  })
+}
