@@ -72,3 +72,8 @@ pub fn stock(manager: TestClient, pond: Str = "north") -> Text {
 pub fn feed(hand: TestClient, pond: Str = "north") -> Reply {
   hand.post("/ponds/{pond}/feedings", "")
 }
+
+pub fn put_unused(hand: TestClient, feeding: Str, returned_g: Int, spilled_g: Int) -> Reply {
+  body = json.object().put("returned_g", returned_g).put("spilled_g", spilled_g).finish()
+  hand.put("/feedings/{feeding}/unused", body)
+}

@@ -4,7 +4,7 @@ import server/access_test { Customer }
 import server/request_search
 import server/scenarios
 import ./helpers {
-  add_hand, feed, log_in, standard_plan, standard_table, stock, test_water, with_server,
+  add_hand, feed, log_in, put_unused, standard_plan, standard_table, stock, test_water, with_server,
 }
 
 with scenarios
@@ -17,7 +17,7 @@ fn set_up_farm(name: Str) -> Customer {
   _ = mia.put("/ponds/{name}", json.encode(standard_plan()))
   _ = stock(mia, pond: name)
   _ = test_water(hand, 6, pond: name)
-  _ = feed(hand, pond: name)
+  _ = put_unused(hand, feed(hand, pond: name).text_at("id"), 10, 5)
 
   Customer {
     people: [mia, hand],

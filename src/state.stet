@@ -4,6 +4,7 @@ import server/store
 import ./crop { Crop }
 import ./feed_table { FeedTable }
 import ./feeding { Feeding }
+import ./ledger { Ledger }
 import ./pond { Pond }
 
 pub const manager_role = 1
@@ -39,6 +40,12 @@ pub fn State.last_feeding(self, crop: Crop) -> Feeding? {
   @feedings.get(try crop.last_feeding) else panic("a feeding is never removed")
 }
 
+pub fn State.total_feed(self, crop_id: Str) -> Ledger {
+  var total = Ledger(0)
+  for row in @feedings.all_with_key(it => it.crop, crop_id) { total = total.plus(row.value().feed) }
+  total
+}
+
 pub fn State.pond_of(self, crop: Crop) -> Pond {
   @ponds.get(crop.pond) else panic("a crop's pond is never removed")
 }
@@ -66,11 +73,19 @@ pub State is saved_state.Stored {
 
     fed_with_oxygen = feedings.all_changes(before.feedings, (_, was, is_now) => {
       feeding = is_now else return true
-      feeding.issued_g <= (was?.issued_g else 0) or after.has_oxygen(feeding.crop, tx.now)
+      feeding.feed.given_g <= (was?.feed.given_g else 0) or after.has_oxygen(feeding.crop, tx.now)
     })
 
     kept_oxygen = tx.keeps_rule("a pond below its oxygen limit gets no feed", fed_with_oxygen)
     proved require kept_oxygen
+
+    // With Ledger's claim, this means that no gram can drop out of the books.
+    issue_stands = feedings.all_changes(before.feedings, (_, was, is_now) => {
+      was is none or (was?.feed.issued_g == is_now?.feed.issued_g and was?.crop == is_now?.crop)
+    })
+
+    kept_issue = tx.keeps_rule("feed that was issued stays on the books", issue_stands)
+    proved require kept_issue
 
     tables_by_manager = tables.all_changes(before.tables, (_, _, _) => is_manager)
     tx.guard_rule("only a manager changes a feeding table", tables_by_manager)

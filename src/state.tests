@@ -74,7 +74,7 @@ fn reading_of(oxygen: water.Oxygen) -> Reading {
 }
 
 fn breakfast() -> Feeding {
-  Feeding { crop: "c", at: Moment.epoch(), by: "ann", reading: reading_of(6), issued_g: 1_000 }
+  Feeding { crop: "c", at: Moment.epoch(), by: "ann", reading: reading_of(6), feed: Ledger(1_000) }
 }
 
 fn may_feed(reading: Reading?, age: Duration) -> Bool {
@@ -93,4 +93,20 @@ test "a pond below its oxygen limit gets no feed, even from a manager" {
   expect not may_feed(reading_of(3.99), 0s)
   expect not may_feed(reading_of(6), 31m)
   expect not may_feed(none, 0s)
+}
+
+test "feed that was issued stays on the books" {
+  var before = farm()
+  before.feedings.put("f", breakfast())
+  now = Moment.epoch()
+  spilled = breakfast().feed.with_unused(0, 100) else panic("that much was issued")
+  expect is_allowed(before, hand_role, now, state => state.feedings.put("f", Feeding {
+    ..breakfast(),
+    feed: spilled,
+  }))
+
+  expect not is_allowed(before, manager_role, now, state => state.feedings.remove("f"))
+
+  edited = each(Feeding { ..breakfast(), feed: Ledger(900) }, Feeding { ..breakfast(), crop: "d" })
+  expect not is_allowed(before, manager_role, now, state => state.feedings.put("f", edited))
 }

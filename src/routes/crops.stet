@@ -5,6 +5,7 @@ import server/http { Created, Reply, Request, Response, SignedIn, Staff }
 import server/verbs { Verbs }
 import ../crop { Crop, Harvest, ShrimpCount }
 import ../feed_table { ShrimpWeight }
+import ../ledger { Ledger }
 import ../pond { Pond }
 import ../state { database, State }
 import ./pages { Wanted }
@@ -30,6 +31,7 @@ data CropView {
   stocked_count: Int,
   stocked_weight_g: ShrimpWeight,
   estimated_weight_g: ShrimpWeight,
+  feed: Ledger,
   harvested_at: Moment?,
 }
 
@@ -43,6 +45,7 @@ fn view(state: State, id: Str, crop: Crop, now: Moment) -> CropView {
     stocked_count: crop.stocked,
     stocked_weight_g: crop.first_weighing.weight,
     estimated_weight_g: crop.estimated_weight(state.table_for(crop), now),
+    feed: state.total_feed(id),
     harvested_at: crop.harvest?.at,
   }
 }

@@ -1,13 +1,14 @@
-// Feeding a pond.
+// Feeding a pond, and accounting for the feed that didn't go in.
 import error
 import json { Json }
 import server/http { Created, Reply, Request, Response, SignedIn }
 import server/verbs { Verbs }
 import ../crop { Crop }
 import ../feeding { Feeding }
+import ../ledger { Ledger }
 import ../pond { Hold }
 import ../ration { ration_g }
-import ../state { database }
+import ../state { database, manager_role }
 import ../water { Reading }
 import ./crops { growing_in }
 import ./pages { Wanted }
@@ -15,19 +16,14 @@ import ./pages { Wanted }
 pub fn add_routes(edit router: http.Router<Text>) {
   router.read("GET /crops/:id/feedings", list)
   router.write("POST /ponds/:name/feedings", feed)
+  router.write("PUT /feedings/:id/unused", record_unused)
 }
 
-data FeedingView { id: Text, at: Moment, by: Text, reading: Reading, issued_g: Int }
+data FeedingView { id: Text, at: Moment, by: Text, reading: Reading, feed: Ledger }
 FeedingView is Json { writes_null = true }
 
 fn view(id: Str, feeding: Feeding) -> FeedingView {
-  FeedingView {
-    id,
-    at: feeding.at,
-    by: feeding.by,
-    reading: feeding.reading,
-    issued_g: feeding.issued_g,
-  }
+  FeedingView { id, at: feeding.at, by: feeding.by, reading: feeding.reading, feed: feeding.feed }
 }
 
 data Feedings { feedings: List<FeedingView>, next: Text? }
@@ -65,11 +61,34 @@ fn feed(caller: SignedIn<Text>, request: Request, name: Str) -> Response {
       at: tx.now,
       by: tx.user_id,
       reading: pond.reading else panic("water that's fit has been tested"),
-      issued_g: ration_g(crop, state.table_for(crop), pond.plan.meals, tx.now),
+      feed: Ledger(ration_g(crop, state.table_for(crop), pond.plan.meals, tx.now)),
     }
 
     state.feedings.insert(id, feeding)
     state.crops.put(crop_id, Crop { ..crop, last_feeding: id })
     Created(view(id, feeding)).respond()
+  })
+}
+
+data Unused is Json { returned_g: Size, spilled_g: Size }
+
+fn record_unused(caller: SignedIn<Text>, request: Request, id: Str, unused: Unused) -> Response {
+  database.write(request, caller, (state, tx) => {
+    var feeding = error.found(state.feedings.get(id))
+    if feeding.by != tx.user_id and tx.role < manager_role {
+      fail error.forbidden("only the hand who drew this feed, or a manager, can account for it")
+    }
+
+    corrected = feeding.feed.with_unused(unused.returned_g, unused.spilled_g)
+      else fail error.conflict("that's more feed than was issued", code: "more_than_issued")
+
+    // Otherwise feed could be returned, and then given after all once the oxygen had fallen.
+    gives_more = corrected.given_g > feeding.feed.given_g
+    pond = state.pond_of(state.crop(feeding.crop))
+    if gives_more and pond.water_hold(tx.now) is some(hold) { fail refusal(hold) }
+
+    feeding.feed = corrected
+    state.feedings.put(id, feeding)
+    http.json_of(200, view(id, feeding))
   })
 }
