@@ -1,4 +1,5 @@
 // A crop is the shrimp in one pond, from stocking to harvest, and what's believed about them.
+import ./appetite { Appetite }
 import ./feed_table { FeedTable, ShrimpWeight }
 
 pub type ShrimpCount = Int where 1 <= it <= 100_000_000
@@ -13,6 +14,7 @@ pub data Crop {
   stocked: ShrimpCount,
   first_weighing: Weighing,
   last_weighing: Weighing,
+  appetite: Appetite = 100,
   last_feeding: Text? = none,  // its id
   harvest: Harvest? = none,
 }

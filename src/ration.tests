@@ -11,10 +11,16 @@ test "a ration is the table's share of the pond's weight, split among the meals"
   expect ration_g(crop, standard_table(), meals_at(["06:00"]), start - 48h) == 40_000
 }
 
+test "appetite scales the ration" {
+  crop = Crop { ..Crop("north", 100_000, 10, start), appetite: 87.5 }
+  expect ration_g(crop, standard_table(), standard_plan().meals, start) == 8_750
+}
+
 test "the smallest and the largest crop get a ration" {
   once = meals_at(["06:00"])
   expect ration_g(Crop("north", 1, 0.001, start), standard_table(), once, start) == 1
 
   most = FeedTable { bands: [Band { below_g: 500, feed_percent: 100, growth_g_per_day: 5 }] }
-  expect ration_g(Crop("north", 100_000_000, 500, start), most, once, start) == 50_000_000_000
+  largest = Crop { ..Crop("north", 100_000_000, 500, start), appetite: 200 }
+  expect ration_g(largest, most, once, start) == 100_000_000_000
 }

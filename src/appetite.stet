@@ -1,0 +1,16 @@
+// Appetite is a crop's ration as a percentage of what the table gives for every shrimp that was
+// stocked. Nobody can count the shrimp, so it stands for their number as well as their hunger.
+import ./feed_table { Percent }
+import ./trays { Change }
+
+// The floor keeps some feed in the trays, so that a pond can recover. The ceiling stops trays that
+// something else is emptying from raising the ration forever.
+pub type Appetite = Percent where 5 <= it <= 200
+
+pub fn changed(appetite: Appetite, change: Change) -> Appetite {
+  claim if change <= 0 { result <= appetite }
+
+  within_bounds(appetite.units * (100 + change) / 100)
+}
+
+fn within_bounds(hundredths: Int) -> Appetite { Percent.units(hundredths.clamp(5_00, 200_00)) }

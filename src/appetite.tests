@@ -1,0 +1,6 @@
+expect changed(100, 5) == 105 and changed(80, -25) == 60 and changed(33.33, 0) == 33.33
+
+test "appetite stays within its bounds, and can leave either" {
+  expect changed(199, 5) == 200 and changed(200, -10) == 180
+  expect changed(6, -50) == 5 and changed(5, 5) == 5.25
+}

@@ -1,0 +1,57 @@
+// What a check of the feed trays says about the next ration.
+import json { Json }
+import ./ledger { Ledger }
+
+pub type Minutes = Int where 1 <= it <= 720
+
+// How long after a feeding its trays should be lifted. Both ends are inside the window.
+pub data Window is Json { opens_after_minutes: Minutes, closes_after_minutes: Minutes }
+  where opens_after_minutes < closes_after_minutes, "must open before it closes"
+
+// The percentage of its feed that each tray still holds.
+pub type Leftover = Int where 0 <= it <= 100
+pub type Leftovers = List<Leftover> where 1 <= it.size <= 50
+
+// `disturbed` is inside the window, but after an early check, which may have washed feed out.
+pub type Timing = early | on_time | disturbed | late
+
+// A percentage to add to the ration.
+pub type Change = Int where -50 <= it <= 5
+
+pub data Check is Json {
+  at: Moment,
+  by: Text,
+  left_percent: Leftovers,
+  timing: Timing,
+  change_percent: Change,
+}
+
+// Whether the trays show the pond's whole appetite. Empty trays don't if they were lifted at the
+// wrong time, or if much of the ration never went in.
+pub fn is_fair_test(timing: Timing, feed: Ledger) -> Bool {
+  timing is :on_time and feed.given_g * 10 >= feed.issued_g * 9
+}
+
+pub fn change_for(timing: Timing, left: Leftovers, feed: Ledger) -> Change {
+  claim (result > 0)
+    == (timing is :on_time
+      and left.all(tray => tray == 0)
+      and feed.given_g * 10 >= feed.issued_g * 9)
+
+  // Feed that's left over is never ignored, once the shrimp have had time to eat it.
+  claim if timing is not :early and left.sum() > 10 * left.size { result <= -10 }
+
+  if timing is :early { return 0 }
+  if left.all(tray => tray == 0) {
+    return if is_fair_test(timing, feed) { 5 } else { 0 }
+  }
+
+  cut_for(left.sum().ceil_div(left.size))
+}
+
+table cut_for(mean_left_percent: Int) -> Change {
+  0..=10  => 0
+  11..=25 => -10
+  26..=50 => -25
+  else    => -50
+}
