@@ -1,6 +1,7 @@
 // A crop is the shrimp in one pond, from stocking to harvest, and what's believed about them.
 import ./appetite { Appetite }
 import ./feed_table { FeedTable, ShrimpWeight }
+import ./trays
 
 pub type ShrimpCount = Int where 1 <= it <= 100_000_000
 
@@ -31,4 +32,8 @@ pub fn Crop.estimated_weight(self, rates: FeedTable, now: Moment) -> ShrimpWeigh
   // The clock may have been set back since the weighing.
   days = max((now - @last_weighing.at) / 24h, 0)
   rates.weight_after(@last_weighing.weight, days)
+}
+
+pub fn Crop.after_trays(self, check: trays.Check) -> Crop {
+  Crop { ..self, appetite: appetite.changed(@appetite, check.change_percent) }
 }

@@ -7,6 +7,7 @@ import ./feed_table { Band, FeedTable }
 import ./main
 import ./pond { Plan }
 import ./schedule { Schedule }
+import ./trays
 import ./water
 
 pub fn with_server(scene: fn()) {
@@ -48,6 +49,7 @@ pub fn standard_plan() -> Plan {
     feed_table: "standard",
     limits: water.Limits { min_oxygen: 4, min_celsius: 24, max_celsius: 33 },
     meals: meals_at(["03:00", "09:00", "15:00", "21:00"]),
+    tray_window: trays.Window { opens_after_minutes: 120, closes_after_minutes: 150 },
   }
 }
 
@@ -76,4 +78,14 @@ pub fn feed(hand: TestClient, pond: Str = "north") -> Reply {
 pub fn put_unused(hand: TestClient, feeding: Str, returned_g: Int, spilled_g: Int) -> Reply {
   body = json.object().put("returned_g", returned_g).put("spilled_g", spilled_g).finish()
   hand.put("/feedings/{feeding}/unused", body)
+}
+
+// Tests the water and feeds the pond, and returns the feeding.
+pub fn serve_meal(hand: TestClient, pond: Str = "north") -> Reply {
+  _ = test_water(hand, 6, pond)
+  feed(hand, pond)
+}
+
+pub fn lift_trays(hand: TestClient, feeding: Str, left_percent: List<Int>) -> Reply {
+  hand.post("/feedings/{feeding}/trays", json.object().put("left_percent", left_percent).finish())
 }

@@ -4,7 +4,8 @@ import server/access_test { Customer }
 import server/request_search
 import server/scenarios
 import ./helpers {
-  add_hand, feed, log_in, put_unused, standard_plan, standard_table, stock, test_water, with_server,
+  add_hand, feed, lift_trays, log_in, put_unused, standard_plan, standard_table, stock, test_water,
+  with_server,
 }
 
 with scenarios
@@ -17,7 +18,9 @@ fn set_up_farm(name: Str) -> Customer {
   _ = mia.put("/ponds/{name}", json.encode(standard_plan()))
   _ = stock(mia, pond: name)
   _ = test_water(hand, 6, pond: name)
-  _ = put_unused(hand, feed(hand, pond: name).text_at("id"), 10, 5)
+  feeding = feed(hand, pond: name).text_at("id")
+  _ = put_unused(hand, feeding, 10, 5)
+  _ = lift_trays(hand, feeding, [0])
 
   Customer {
     people: [mia, hand],

@@ -2,9 +2,15 @@
 import json { Json }
 import ./feeding { Feeding }
 import ./schedule { Schedule }
+import ./trays
 import ./water
 
-pub data Plan is Json { feed_table: Text, limits: water.Limits, meals: Schedule }
+pub data Plan is Json {
+  feed_table: Text,
+  limits: water.Limits,
+  meals: Schedule,
+  tray_window: trays.Window,
+}
 
 // `crop` is the id of the crop that's in the pond now.
 pub data Pond { plan: Plan, reading: water.Reading? = none, crop: Text? = none }
@@ -14,11 +20,12 @@ pub fn Pond.condition(self, now: Moment) -> water.Condition {
 }
 
 // Why a stocked pond can't be fed now.
-pub type Hold = no_meal_due | untested | low_oxygen | too_cold | too_hot
+pub type Hold = no_meal_due | trays_first | untested | low_oxygen | too_cold | too_hot
 
 // `last` is the crop's latest feeding.
 pub fn Pond.hold(self, last: Feeding?, now: Moment) -> Hold? {
   if @plan.meals.due_meal(last?.at, now) is none { return :no_meal_due }
+  if last is some(feeding) and feeding.awaits_trays(now) { return :trays_first }
   @water_hold(now)
 }
 

@@ -63,6 +63,14 @@ fn State.has_oxygen(self, crop_id: Str, now: Moment) -> Bool {
     and 0s <= now - reading.at <= 30m
 }
 
+// Whether the trays of the crop's latest meal are inside their window, and have never been lifted.
+fn State.has_timely_trays(self, crop: Crop, now: Moment) -> Bool {
+  crop.last_feeding is some(id)
+    and @feedings.get(id) is some(feeding)
+    and feeding.trays is none
+    and feeding.trays_open <= now <= feeding.trays_close
+}
+
 pub State is saved_state.Stored {
   keeps_members = true
 
@@ -78,6 +86,14 @@ pub State is saved_state.Stored {
 
     kept_oxygen = tx.keeps_rule("a pond below its oxygen limit gets no feed", fed_with_oxygen)
     proved require kept_oxygen
+
+    raised_in_time = crops.all_changes(before.crops, (_, was, is_now) => {
+      (some(earlier), some(later)) = (was, is_now) else return true
+      later.appetite <= earlier.appetite or before.has_timely_trays(earlier, tx.now)
+    })
+
+    kept_window = tx.keeps_rule("a tray outside its window never raises a ration", raised_in_time)
+    proved require kept_window
 
     // With Ledger's claim, this means that no gram can drop out of the books.
     issue_stands = feedings.all_changes(before.feedings, (_, was, is_now) => {

@@ -1,5 +1,6 @@
 // These tests break each rule in `State.rules` on purpose. The routes never do, so nothing else
 // would notice if a rule were weakened or removed.
+import ./appetite { Appetite }
 import ./crop { Harvest }
 import ./helpers { standard_plan, standard_table }
 import ./water { Reading }
@@ -74,7 +75,15 @@ fn reading_of(oxygen: water.Oxygen) -> Reading {
 }
 
 fn breakfast() -> Feeding {
-  Feeding { crop: "c", at: Moment.epoch(), by: "ann", reading: reading_of(6), feed: Ledger(1_000) }
+  Feeding {
+    crop: "c",
+    at: Moment.epoch(),
+    by: "ann",
+    reading: reading_of(6),
+    feed: Ledger(1_000),
+    trays_open: Moment.epoch() + 2h,
+    trays_close: Moment.epoch() + 3h,
+  }
 }
 
 fn may_feed(reading: Reading?, age: Duration) -> Bool {
@@ -109,4 +118,19 @@ test "feed that was issued stays on the books" {
 
   edited = each(Feeding { ..breakfast(), feed: Ledger(900) }, Feeding { ..breakfast(), crop: "d" })
   expect not is_allowed(before, manager_role, now, state => state.feedings.put("f", edited))
+}
+
+fn may_set_appetite(percent: Appetite, delay: Duration) -> Bool {
+  var before = farm()
+  before.feedings.put("f", breakfast())
+  expect before.crops.update("c", crop => { crop.last_feeding = "f" })
+  is_allowed(before, manager_role, Moment.epoch() + delay, state => {
+    expect state.crops.update("c", crop => { crop.appetite = percent })
+  })
+}
+
+test "a tray outside its window never raises a ration" {
+  expect may_set_appetite(105, 2h) and may_set_appetite(105, 3h)
+  expect not may_set_appetite(100.01, 2h - 1ms) and not may_set_appetite(100.01, 3h + 1ms)
+  expect may_set_appetite(90, 4h)
 }

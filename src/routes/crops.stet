@@ -4,7 +4,7 @@ import json { Json }
 import server/http { Created, Reply, Request, Response, SignedIn, Staff }
 import server/verbs { Verbs }
 import ../crop { Crop, Harvest, ShrimpCount }
-import ../feed_table { ShrimpWeight }
+import ../feed_table { Percent, ShrimpWeight }
 import ../ledger { Ledger }
 import ../pond { Pond }
 import ../state { database, State }
@@ -24,6 +24,12 @@ pub fn growing_in(state: State, pond_name: Str) -> (Text, Crop) {
   (id, state.crop(id))
 }
 
+pub fn check_growing(crop: Crop) {
+  if crop.harvest is not none {
+    fail error.conflict("the crop has been harvested", code: "harvested")
+  }
+}
+
 data CropView {
   id: Text,
   pond: Text,
@@ -31,6 +37,7 @@ data CropView {
   stocked_count: Int,
   stocked_weight_g: ShrimpWeight,
   estimated_weight_g: ShrimpWeight,
+  appetite_percent: Percent,
   feed: Ledger,
   harvested_at: Moment?,
 }
@@ -45,6 +52,7 @@ fn view(state: State, id: Str, crop: Crop, now: Moment) -> CropView {
     stocked_count: crop.stocked,
     stocked_weight_g: crop.first_weighing.weight,
     estimated_weight_g: crop.estimated_weight(state.table_for(crop), now),
+    appetite_percent: crop.appetite,
     feed: state.total_feed(id),
     harvested_at: crop.harvest?.at,
   }
@@ -89,9 +97,7 @@ fn stock(manager: Staff<Text>, request: Request, name: Str, new: Stocking) -> Re
 fn harvest(manager: Staff<Text>, request: Request, id: Str) -> Response {
   database.write(request, manager, (state, tx) => {
     var crop = error.found(state.crops.get(id))
-    if crop.harvest is not none {
-      fail error.conflict("the crop has been harvested", code: "harvested")
-    }
+    check_growing(crop)
 
     estimated_weight = crop.estimated_weight(state.table_for(crop), tx.now)
     crop.harvest = Harvest { estimated_weight, at: tx.now }

@@ -1,4 +1,4 @@
-// Feeding a pond, and accounting for the feed that didn't go in.
+// Feeding a pond, accounting for the feed that didn't go in, and checking the trays.
 import error
 import json { Json }
 import server/http { Created, Reply, Request, Response, SignedIn }
@@ -9,6 +9,7 @@ import ../ledger { Ledger }
 import ../pond { Hold }
 import ../ration { ration_g }
 import ../state { database, manager_role }
+import ../trays { Leftovers }
 import ../water { Reading }
 import ./crops { growing_in }
 import ./pages { Wanted }
@@ -17,13 +18,33 @@ pub fn add_routes(edit router: http.Router<Text>) {
   router.read("GET /crops/:id/feedings", list)
   router.write("POST /ponds/:name/feedings", feed)
   router.write("PUT /feedings/:id/unused", record_unused)
+  router.write("POST /feedings/:id/trays", check_trays)
 }
 
-data FeedingView { id: Text, at: Moment, by: Text, reading: Reading, feed: Ledger }
+data FeedingView {
+  id: Text,
+  at: Moment,
+  by: Text,
+  reading: Reading,
+  feed: Ledger,
+  trays_open: Moment,
+  trays_close: Moment,
+  trays: trays.Check?,
+}
+
 FeedingView is Json { writes_null = true }
 
 fn view(id: Str, feeding: Feeding) -> FeedingView {
-  FeedingView { id, at: feeding.at, by: feeding.by, reading: feeding.reading, feed: feeding.feed }
+  FeedingView {
+    id,
+    at: feeding.at,
+    by: feeding.by,
+    reading: feeding.reading,
+    feed: feeding.feed,
+    trays_open: feeding.trays_open,
+    trays_close: feeding.trays_close,
+    trays: feeding.trays,
+  }
 }
 
 data Feedings { feedings: List<FeedingView>, next: Text? }
@@ -41,6 +62,7 @@ fn list(_: SignedIn<Text>, request: Request, id: Str, wanted: Wanted) -> Feeding
 fn refusal(hold: Hold) -> error.Error {
   match hold {
     :no_meal_due => error.conflict("no meal is due", code: "no_meal_due")
+    :trays_first => error.conflict("the last meal's trays come first", code: "trays_first")
     :untested => error.conflict("test the water first", code: "untested")
     :low_oxygen => error.conflict("the oxygen is below the pond's limit", code: "low_oxygen")
     :too_cold => error.conflict("the water is too cold", code: "too_cold")
@@ -62,6 +84,8 @@ fn feed(caller: SignedIn<Text>, request: Request, name: Str) -> Response {
       by: tx.user_id,
       reading: pond.reading else panic("water that's fit has been tested"),
       feed: Ledger(ration_g(crop, state.table_for(crop), pond.plan.meals, tx.now)),
+      trays_open: tx.now + 1m * pond.plan.tray_window.opens_after_minutes,
+      trays_close: tx.now + 1m * pond.plan.tray_window.closes_after_minutes,
     }
 
     state.feedings.insert(id, feeding)
@@ -88,6 +112,33 @@ fn record_unused(caller: SignedIn<Text>, request: Request, id: Str, unused: Unus
     if gives_more and pond.water_hold(tx.now) is some(hold) { fail refusal(hold) }
 
     feeding.feed = corrected
+    state.feedings.put(id, feeding)
+    http.json_of(200, view(id, feeding))
+  })
+}
+
+data TraysSeen is Json { left_percent: Leftovers }
+
+fn check_trays(caller: SignedIn<Text>, request: Request, id: Str, seen: TraysSeen) -> Response {
+  database.write(request, caller, (state, tx) => {
+    var feeding = error.found(state.feedings.get(id))
+    crop = state.crop(feeding.crop)
+    crops.check_growing(crop)
+    if crop.last_feeding != some(id) {
+      fail error.conflict("the pond has been fed again since", code: "fed_again")
+    }
+
+    if feeding.feed.given_g == 0 {
+      fail error.conflict("no feed went in", code: "nothing_given")
+    }
+
+    if feeding.has_final_check() {
+      fail error.conflict("these trays have been checked", code: "already_checked")
+    }
+
+    check = feeding.judge_trays(seen.left_percent, tx.user_id, tx.now)
+    state.crops.put(feeding.crop, crop.after_trays(check))
+    feeding.trays = check
     state.feedings.put(id, feeding)
     http.json_of(200, view(id, feeding))
   })
