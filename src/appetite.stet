@@ -1,6 +1,6 @@
 // Appetite is a crop's ration as a percentage of what the table gives for every shrimp that was
 // stocked. Nobody can count the shrimp, so it stands for their number as well as their hunger.
-import ./feed_table { Percent }
+import ./feed_table { Need, Percent }
 import ./trays { Change }
 
 // The floor keeps some feed in the trays, so that a pond can recover. The ceiling stops trays that
@@ -11,6 +11,12 @@ pub fn changed(appetite: Appetite, change: Change) -> Appetite {
   claim if change <= 0 { result <= appetite }
 
   within_bounds(appetite.units * (100 + change) / 100)
+}
+
+// Returns the appetite that gives the same ration, once the table's feed for a shrimp has gone from
+// `need_before` to `need_after`.
+pub fn rescaled(appetite: Appetite, need_before: Need, need_after: Need) -> Appetite {
+  within_bounds(appetite.units * need_before / need_after)
 }
 
 fn within_bounds(hundredths: Int) -> Appetite { Percent.units(hundredths.clamp(5_00, 200_00)) }

@@ -1,12 +1,19 @@
 // A crop is the shrimp in one pond, from stocking to harvest, and what's believed about them.
 import ./appetite { Appetite }
 import ./feed_table { FeedTable, ShrimpWeight }
+import ./ledger { Ledger }
 import ./trays
 
 pub type ShrimpCount = Int where 1 <= it <= 100_000_000
 
 // The mean weight of a shrimp, as it was measured.
 pub data Weighing { weight: ShrimpWeight, at: Moment }
+
+// What the trays showed at their last fair test, and the weighing that it was measured against.
+// Every sample starts again from this, so weighing again undoes a mistyped one.
+pub data Finding { at: Moment, weighing: Weighing, appetite: Appetite }
+
+const finding_lifetime = 48h
 
 pub data Harvest { estimated_weight: ShrimpWeight, at: Moment }
 
@@ -16,6 +23,8 @@ pub data Crop {
   first_weighing: Weighing,
   last_weighing: Weighing,
   appetite: Appetite = 100,
+  appetite_when_weighed: Appetite = 100,
+  finding: Finding? = none,
   last_feeding: Text? = none,  // its id
   harvest: Harvest? = none,
 }
@@ -25,15 +34,48 @@ pub fn Crop.new(pond: Str, stocked: ShrimpCount, weight: ShrimpWeight, now: Mome
   Crop { pond, stocked, first_weighing: weighing, last_weighing: weighing }
 }
 
-// The last measured weight, plus the table's growth for each whole day since.
-pub fn Crop.estimated_weight(self, rates: FeedTable, now: Moment) -> ShrimpWeight {
-  if @harvest is some(harvest) { return harvest.estimated_weight }
-
+// The measured weight, plus the table's growth for each whole day since.
+fn Weighing.grown(self, rates: FeedTable, now: Moment) -> ShrimpWeight {
   // The clock may have been set back since the weighing.
-  days = max((now - @last_weighing.at) / 24h, 0)
-  rates.weight_after(@last_weighing.weight, days)
+  days = max((now - @at) / 24h, 0)
+  rates.weight_after(@weight, days)
 }
 
-pub fn Crop.after_trays(self, check: trays.Check) -> Crop {
-  Crop { ..self, appetite: appetite.changed(@appetite, check.change_percent) }
+pub fn Crop.estimated_weight(self, rates: FeedTable, now: Moment) -> ShrimpWeight {
+  if @harvest is some(harvest) { return harvest.estimated_weight }
+  @last_weighing.grown(rates, now)
+}
+
+pub fn Crop.after_trays(self, check: trays.Check, feed: Ledger) -> Crop {
+  var next = Crop { ..self, appetite: appetite.changed(@appetite, check.change_percent) }
+  if trays.is_fair_test(check.timing, feed) {
+    next.finding = Finding { at: check.at, weighing: @last_weighing, appetite: next.appetite }
+  } else if edit next.finding is some(finding) {
+    // A later sample mustn't undo this cut.
+    finding.appetite = appetite.changed(finding.appetite, check.change_percent)
+  }
+
+  next
+}
+
+// When appetite moves this far, either the shrimp aren't the weight that we think, or there aren't
+// as many. Only a net can tell which.
+pub fn Crop.needs_sample(self) -> Bool {
+  @harvest is none and (@appetite - @appetite_when_weighed).abs() * 5 >= @appetite_when_weighed
+}
+
+// Weighing the shrimp doesn't change what they eat. So if the trays have shown that lately, the
+// ration stays, and appetite becomes whatever part of it the measured weight doesn't explain.
+pub fn Crop.after_sample(self, weight: ShrimpWeight, rates: FeedTable, now: Moment) -> Crop {
+  claim not result.needs_sample()
+  claim result.last_weighing.weight == weight
+
+  var next = Crop { ..self, last_weighing: Weighing { weight, at: now } }
+  if @finding is some(finding) and now - finding.at <= finding_lifetime {
+    (expected, found) = (rates.need(finding.weighing.grown(rates, now)), rates.need(weight))
+    next.appetite = appetite.rescaled(finding.appetite, expected, found)
+  }
+
+  next.appetite_when_weighed = next.appetite
+  next
 }

@@ -11,6 +11,9 @@ pub type DailyGrowth = Grams where 0 <= it <= 5
 // A day's feed as a percentage of body weight.
 pub type FeedRate = Percent where 0.01 <= it <= 100
 
+// A day's feed for one shrimp, in ten-thousandths of a milligram, which makes it exact.
+pub type Need = Int where 1 <= it <= 5_000_000_000
+
 // One row of a table. It covers the weights from the row before it up to, but not including,
 // `below_g`.
 pub data Band { below_g: ShrimpWeight, feed_percent: FeedRate, growth_g_per_day: DailyGrowth }
@@ -28,6 +31,10 @@ fn is_rising(bands: [Band]) -> Bool {
 pub fn FeedTable.feed_rate(self, weight: ShrimpWeight) -> FeedRate {
   at = @bands.find_where(band => weight < band.below_g) else @bands.size - 1
   @bands[at].feed_percent
+}
+
+pub fn FeedTable.need(self, weight: ShrimpWeight) -> Need {
+  weight.units * @feed_rate(weight).units
 }
 
 // Each day adds the growth of the row that the shrimp is in that morning. The table says nothing of

@@ -89,3 +89,8 @@ pub fn serve_meal(hand: TestClient, pond: Str = "north") -> Reply {
 pub fn lift_trays(hand: TestClient, feeding: Str, left_percent: List<Int>) -> Reply {
   hand.post("/feedings/{feeding}/trays", json.object().put("left_percent", left_percent).finish())
 }
+
+pub fn net_sample(hand: TestClient, count: Int, total_g: Int, pond: Str = "north") -> Reply {
+  body = json.object().put("count", count).put("total_g", total_g).finish()
+  hand.post("/ponds/{pond}/samples", body)
+}

@@ -12,6 +12,7 @@ import ./routes/people
 import ./routes/ponds
 import ./routes/crops
 import ./routes/feedings
+import ./routes/samples
 import ./routes/tables
 import ./state { database, manager_role }
 
@@ -21,6 +22,7 @@ fn add_routes(edit router: http.Router<Text>) {
   ponds.add_routes(edit router)
   crops.add_routes(edit router)
   feedings.add_routes(edit router)
+  samples.add_routes(edit router)
   router.health("/healthz", () => true)
 }
 

@@ -4,8 +4,8 @@ import server/access_test { Customer }
 import server/request_search
 import server/scenarios
 import ./helpers {
-  add_hand, feed, lift_trays, log_in, put_unused, standard_plan, standard_table, stock, test_water,
-  with_server,
+  add_hand, feed, lift_trays, log_in, net_sample, put_unused, standard_plan, standard_table, stock,
+  test_water, with_server,
 }
 
 with scenarios
@@ -21,6 +21,7 @@ fn set_up_farm(name: Str) -> Customer {
   feeding = feed(hand, pond: name).text_at("id")
   _ = put_unused(hand, feeding, 10, 5)
   _ = lift_trays(hand, feeding, [0])
+  _ = net_sample(hand, 100, 900, pond: name)
 
   Customer {
     people: [mia, hand],

@@ -6,6 +6,7 @@ import ./feed_table { FeedTable }
 import ./feeding { Feeding }
 import ./ledger { Ledger }
 import ./pond { Pond }
+import ./sample { Sample }
 
 pub const manager_role = 1
 
@@ -28,6 +29,7 @@ pub type State {
   pub ponds: store.Table<Text, Pond> = store.Table(),
   pub crops: store.Table<Text, Crop, store.InMemory, CropIndexes> = store.Table(),
   pub feedings: store.Table<Text, Feeding, store.InMemory, FeedingIndexes> = store.Table(),
+  pub samples: store.Table<(Text, Text), Sample> = store.Table(),  // under their crop's id
 }
 
 pub State is store.Tables
@@ -76,7 +78,7 @@ pub State is saved_state.Stored {
 
   fn rules(before: State, after: State, edit tx: Tx) {
     // A new table won't compile until it's listed here.
-    State { tables, ponds, crops, feedings } = after
+    State { tables, ponds, crops, feedings, samples } = after
     is_manager = tx.role >= manager_role
 
     fed_with_oxygen = feedings.all_changes(before.feedings, (_, was, is_now) => {
@@ -87,9 +89,12 @@ pub State is saved_state.Stored {
     kept_oxygen = tx.keeps_rule("a pond below its oxygen limit gets no feed", fed_with_oxygen)
     proved require kept_oxygen
 
-    raised_in_time = crops.all_changes(before.crops, (_, was, is_now) => {
+    // The only other thing that moves appetite is a new sample.
+    raised_in_time = crops.all_changes(before.crops, (id, was, is_now) => {
       (some(earlier), some(later)) = (was, is_now) else return true
-      later.appetite <= earlier.appetite or before.has_timely_trays(earlier, tx.now)
+      later.appetite <= earlier.appetite
+        or before.has_timely_trays(earlier, tx.now)
+        or samples.count_under(id) > before.samples.count_under(id)
     })
 
     kept_window = tx.keeps_rule("a tray outside its window never raises a ration", raised_in_time)
@@ -125,5 +130,13 @@ pub State is saved_state.Stored {
 
     few_ponds = ponds.size() <= 1_000
     tx.guard_rule("there are at most 1,000 ponds", few_ponds, message: "There are too many ponds.")
+
+    few_samples =
+      samples.all_changes(before.samples, ((id, _), _, _) => samples.count_under(id) <= 10_000)
+    tx.guard_rule(
+      "a crop has at most 10,000 samples",
+      few_samples,
+      message: "The crop has too many samples.",
+    )
   }
 }

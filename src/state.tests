@@ -134,3 +134,22 @@ test "a tray outside its window never raises a ration" {
   expect not may_set_appetite(100.01, 2h - 1ms) and not may_set_appetite(100.01, 3h + 1ms)
   expect may_set_appetite(90, 4h)
 }
+
+test "a crop has at most 10,000 samples" {
+  count = each(10_000, 10_001)
+  now = Moment.epoch()
+  netted = Sample {
+    at: now,
+    by: "ann",
+    count: 1,
+    total_g: 9,
+    mean_weight_g: 9,
+    estimated_weight_g: 10,
+  }
+
+  allowed = is_allowed(farm(), hand_role, now, state => {
+    for i in 0..count { state.samples.put(("c", "{i}"), netted) }
+  })
+
+  expect allowed == (count == 10_000)
+}

@@ -38,6 +38,7 @@ data CropView {
   stocked_weight_g: ShrimpWeight,
   estimated_weight_g: ShrimpWeight,
   appetite_percent: Percent,
+  needs_sample: Bool,
   feed: Ledger,
   harvested_at: Moment?,
 }
@@ -53,6 +54,7 @@ fn view(state: State, id: Str, crop: Crop, now: Moment) -> CropView {
     stocked_weight_g: crop.first_weighing.weight,
     estimated_weight_g: crop.estimated_weight(state.table_for(crop), now),
     appetite_percent: crop.appetite,
+    needs_sample: crop.needs_sample(),
     feed: state.total_feed(id),
     harvested_at: crop.harvest?.at,
   }

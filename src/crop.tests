@@ -1,0 +1,79 @@
+import ./feed_table { Grams }
+import ./helpers { standard_plan, standard_table }
+import ./ledger { Ledger }
+import ./ration { ration_g }
+import ./trays { Leftovers, Timing }
+
+const start = Moment.epoch()
+const stocked = Crop("north", 100_000, 10, start)
+
+fn Crop.checked(self, left: Leftovers, timing: Timing = :on_time) -> Crop {
+  feed = Ledger(1_000)
+  change_percent = trays.change_for(timing, left, feed)
+  @after_trays(
+    trays.Check { at: start, by: "hal", left_percent: left, timing, change_percent },
+    feed,
+  )
+}
+
+fn Crop.weighed(self, weight: ShrimpWeight, at: Moment = start) -> Crop {
+  @after_sample(weight, standard_table(), at)
+}
+
+fn Crop.ration(self) -> Int {
+  ration_g(self, standard_table(), standard_plan().meals, start)
+}
+
+test "a sample is wanted once appetite is a fifth above or below what the weight explains" {
+  expect not Crop { ..stocked, appetite: 119.99 }.needs_sample()
+  expect not Crop { ..stocked, appetite: 80.01 }.needs_sample()
+  expect Crop { ..stocked, appetite: 120 }.needs_sample()
+  expect Crop { ..stocked, appetite: 80 }.needs_sample()
+}
+
+test "a sample answers the request, until appetite moves as far again" {
+  answered = stocked.checked([30]).weighed(10)
+  expect answered.appetite == 75 and not answered.needs_sample()
+  expect not answered.checked([20]).needs_sample()
+  expect answered.checked([30]).needs_sample()
+}
+
+test "smaller shrimp explain a small appetite" {
+  expect stocked.checked([30]).weighed(7.5).appetite == 100
+}
+
+test "without recent trays to go by, the ration follows the table at the new weight" {
+  expect stocked.weighed(7.5).ration() == 7_500
+  expect stocked.checked([0], :late).weighed(7.5).ration() == 7_500
+  expect stocked.checked([5]).weighed(7.5, start + 49h).appetite == 100
+}
+
+test "weighing again puts a mistyped sample right" {
+  mistake = each(ShrimpWeight(0.01), ShrimpWeight(1), ShrimpWeight(100))
+  expect stocked.checked([5]).weighed(mistake).weighed(10).ration() == 10_000
+  expect stocked.weighed(mistake).weighed(10).ration() == 10_000
+}
+
+test "a sample doesn't undo a cut by late trays" {
+  expect stocked.checked([5]).checked([60], :late).weighed(10).ration() == 5_000
+}
+
+test "a sample cuts a ration that's over twice the table's for the measured weight" {
+  expect stocked.checked([0]).weighed(5).ration() == 10_000
+}
+
+type Milligrams = Int where 5_000 <= it <= 60_000
+
+test "a sample leaves the ration that the trays have set" (
+  left: trays.Leftover,
+  found: Milligrams,
+) {
+  before = stocked.checked([left])
+  after = before.weighed(Grams.units(found))
+
+  ceiling = 2 * stocked.weighed(Grams.units(found)).ration()
+  expected = min(before.ration(), ceiling)
+
+  // Appetite is rounded down to a hundredth of a percent, which is under 4 g at these weights.
+  expect expected - 4 <= after.ration() <= expected
+}

@@ -1,0 +1,28 @@
+import server/scenarios { day, wait }
+import ../helpers { lift_trays, net_sample, open_farm, serve_meal, stock, with_server }
+
+with scenarios
+
+test "poor appetite asks for a sample, and the estimate then starts from the measured weight" {
+  with_server(() => {
+    (mia, hal) = open_farm()
+    expect net_sample(hal, 100, 750).text_at("error") == "not_stocked"
+    crop = stock(mia)
+    feeding = serve_meal(hal).text_at("id")
+    wait(130m)
+    expect hal.get("/crops/{crop}").json_at("needs_sample") == "false"
+    _ = lift_trays(hal, feeding, [30, 40])
+    expect hal.get("/crops/{crop}").json_at("needs_sample") == "true"
+
+    expect net_sample(hal, 1, 750).text_at("field") == "total_g"
+    expect net_sample(hal, 0, 750).status() == 400
+    expect net_sample(hal, 100, 750).json_at("mean_weight_g") == "7.500"
+    expect hal.get("/crops/{crop}").json_at("needs_sample") == "false"
+    expect hal.get("/crops/{crop}/samples").json_at("samples.0.estimated_weight_g") == "10.000"
+
+    wait(4h)
+    expect serve_meal(hal).int_at("feed.issued_g") == 7_500
+    wait(day)
+    expect hal.get("/crops/{crop}").json_at("estimated_weight_g") == "7.700"
+  })
+}

@@ -1,0 +1,24 @@
+// A net sample: some shrimp that were caught, counted and weighed together.
+import json { Json }
+import ./feed_table { Grams, ShrimpWeight }
+
+pub type NetCount = Int where 1 <= it <= 10_000
+pub type NetWeight = Grams where 0 < it <= 5_000_000
+
+// `estimated_weight_g` is what was believed just before.
+pub data Sample is Json {
+  at: Moment,
+  by: Text,
+  count: NetCount,
+  total_g: NetWeight,
+  mean_weight_g: ShrimpWeight,
+  estimated_weight_g: ShrimpWeight,
+}
+
+// Returns none if no shrimp could weigh that.
+pub fn mean_weight(count: NetCount, total_g: NetWeight) -> ShrimpWeight? {
+  ShrimpWeight.of(total_g.div(count, :half_up))
+}
+
+expect mean_weight(3, 20) == 6.667
+expect mean_weight(1, 500.001) is none and mean_weight(3, 0.001) is none
