@@ -13,6 +13,7 @@ import ./routes/ponds
 import ./routes/crops
 import ./routes/feedings
 import ./routes/samples
+import ./routes/guide
 import ./routes/tables
 import ./state { database, manager_role }
 
@@ -23,6 +24,7 @@ fn add_routes(edit router: http.Router<Text>) {
   crops.add_routes(edit router)
   feedings.add_routes(edit router)
   samples.add_routes(edit router)
+  guide.add_routes(edit router)
   router.health("/healthz", () => true)
 }
 

@@ -1,0 +1,76 @@
+// What each pond needs next, and which pond comes first.
+import json { Json }
+import ./crop { Crop }
+import ./feed_table { FeedTable }
+import ./feeding { Feeding }
+import ./pond { Hold, Pond }
+import ./ration { ration_g }
+import ./water
+
+pub type Task =
+  | check_trays(TrayTask)
+  | feed(FeedTask)
+  | test_water(WaterTask)
+  | net_sample
+  | wait(Wait)
+
+pub data TrayTask { feeding: Text, closes_at: Moment }
+pub data FeedTask { ration_g: Int, meal_at: Moment }
+pub data WaterTask { meal_at: Moment }
+pub data Wait { reason: Hold, until: Moment }
+pub Task is Json { tag = :member("task") }
+
+// `last` is the crop's latest feeding.
+pub fn task_for(pond: Pond, crop: Crop, rates: FeedTable, last: Feeding?, now: Moment) -> Task {
+  // A hand is sent to feed just when the feeding would be allowed, and never to a pond that's
+  // short of oxygen.
+  claim (result is :feed(_)) == (pond.hold(last, now) is none)
+  claim if result is :feed(_) {
+    pond.reading is some(seen) and seen.oxygen >= pond.plan.limits.min_oxygen
+  }
+
+  // Nor are they sent to lift trays outside their window.
+  claim if result is :check_trays(_) {
+    last is some(fed) and fed.trays_open <= now <= fed.trays_close
+  }
+
+  // Until the trays are read, the pond is left in peace, since a net would put the shrimp off.
+  if last is some(feeding) and feeding.awaits_trays(now) {
+    if now < feeding.trays_open {
+      return :wait(Wait { reason: :trays_first, until: feeding.trays_open })
+    }
+
+    id = crop.last_feeding else panic("the crop has been fed")
+    return :check_trays(TrayTask { feeding: id, closes_at: feeding.trays_close })
+  }
+
+  meal_at = pond.plan.meals.due_meal(last?.at, now) else return between_meals(pond, crop, now)
+  match pond.water_hold(now) {
+    none => :feed(FeedTask { ration_g: ration_g(crop, rates, pond.plan.meals, now), meal_at })
+    some(:untested) => :test_water(WaterTask { meal_at })
+    some(reason) => :wait(Wait { reason, until: reading_expiry(pond) })
+  }
+}
+
+fn between_meals(pond: Pond, crop: Crop, now: Moment) -> Task {
+  if crop.needs_sample() { return :net_sample }
+  :wait(Wait { reason: :no_meal_due, until: pond.plan.meals.next_meal(now) })
+}
+
+// The first moment at which the pond's water counts as untested again.
+fn reading_expiry(pond: Pond) -> Moment {
+  reading = pond.reading else panic("water that's unfit has been tested")
+  reading.at + water.reading_lifetime + 1ms
+}
+
+// Lower comes first. Trays have the narrowest window, and feeding is ahead of testing so that a
+// hand finishes the pond that they're standing at.
+pub fn Task.urgency(self) -> (Int, Moment) {
+  match self {
+    :check_trays(task) => (0, task.closes_at)
+    :feed(task) => (1, task.meal_at)
+    :test_water(task) => (2, task.meal_at)
+    :net_sample => (3, Moment.epoch())
+    :wait(wait) => (4, wait.until)
+  }
+}

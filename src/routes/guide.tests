@@ -1,0 +1,78 @@
+import json
+import server/scenarios { TestClient, wait }
+import ../helpers {
+  feed, lift_trays, net_sample, open_farm, serve_meal, standard_plan, stock, test_water,
+  with_server,
+}
+import ../trays
+
+with scenarios
+
+fn round_of(hand: TestClient) -> List<Text> {
+  reply = hand.get("/round")
+  List.filled_by(reply.int_at("stops.size"), i => {
+    "{reply.text_at("stops.{i}.pond")} {reply.text_at("stops.{i}.task")}"
+  })
+}
+
+test "a hand is led through water, feed, trays and a sample" {
+  with_server(() => {
+    (mia, hal) = open_farm()
+    expect hal.get("/next").status() == 204
+    _ = stock(mia)
+    expect hal.get("/next").body
+      == `{"task":"test_water","pond":"north","meal_at":"2027-03-01T09:00:00.000Z"}`
+
+    _ = test_water(hal, 6)
+    expect hal.get("/next").int_at("ration_g") == 10_000
+    feeding = feed(hal)
+    expect hal.get("/next").text_at("until") == feeding.text_at("trays_open")
+
+    wait(2h)
+    expect hal.get("/next").text_at("feeding") == feeding.text_at("id")
+    _ = lift_trays(hal, feeding.text_at("id"), [40])
+    expect hal.get("/next").body == `{"task":"net_sample","pond":"north"}`
+
+    _ = net_sample(hal, 100, 1_000)
+    expect hal.get("/next").text_at("until") == "2027-03-01T15:00:00.000Z"
+  })
+}
+
+test "a pond that's short of oxygen waits, and is then tested again" {
+  with_server(() => {
+    (mia, hal) = open_farm()
+    _ = stock(mia)
+    _ = test_water(hal, 2)
+    expect hal.get("/next").text_at("reason") == "low_oxygen"
+    wait(31m)
+    expect round_of(hal) == ["north test_water"]
+    wait(2h)
+    expect hal.get("/next").text_at("reason") == "no_meal_due"
+  })
+}
+
+test "trays come first, then feeding, testing, sampling and waiting" {
+  with_server(() => {
+    (mia, hal) = open_farm()
+    for pond in ["a", "b", "c", "d", "e", "f"] {
+      var plan = standard_plan()
+      plan.tray_window = trays.Window {
+        opens_after_minutes: 10,
+        closes_after_minutes: if pond == "f" { 20 } else { 30 },
+      }
+
+      _ = mia.put("/ponds/{pond}", json.encode(plan))
+      _ = stock(mia, pond)
+    }
+
+    [a, b, _, _] = ["a", "b", "e", "f"].map(pond => serve_meal(hal, pond).text_at("id"))
+      else panic("four were fed")
+    wait(11m)
+    _ = lift_trays(hal, a, [5])
+    _ = lift_trays(hal, b, [60])
+    _ = test_water(hal, 6, "d")
+    expect round_of(hal)
+      == ["f check_trays", "e check_trays", "d feed", "c test_water", "b net_sample", "a wait"]
+    expect hal.get("/next").text_at("pond") == "f"
+  })
+}
