@@ -1,7 +1,7 @@
 // Appetite is a crop's ration as a percentage of what the table gives for every shrimp that was
 // stocked. Nobody can count the shrimp, so it stands for their number as well as their hunger.
 import ./feed_table { Need, Percent }
-import ./trays { Change }
+import ./trays { Change, Leftovers }
 
 // The floor keeps some feed in the trays, so that a pond can recover. The ceiling stops trays that
 // something else is emptying from raising the ration forever.
@@ -20,3 +20,17 @@ pub fn rescaled(appetite: Appetite, need_before: Need, need_after: Need) -> Appe
 }
 
 fn within_bounds(hundredths: Int) -> Appetite { Percent.units(hundredths.clamp(5_00, 200_00)) }
+
+// What the pond really eats, on the same scale as appetite, and averaged over its recent meals so
+// that one bad day isn't taken for dead shrimp.
+pub type Intake = Percent where 0 <= it <= 200
+
+// `offered` is the appetite that the meal was measured out for. It counts for an eighth.
+pub fn intake_after_meal(intake: Intake, offered: Appetite, left: Leftovers) -> Intake {
+  eaten = offered.units * (100 * left.size - left.sum()) / (100 * left.size)
+  Percent.units((intake.units * 7 + eaten) / 8)
+}
+
+pub fn intake_rescaled(intake: Intake, need_before: Need, need_after: Need) -> Intake {
+  Percent.units(min(intake.units * need_before / need_after, 200_00))
+}

@@ -4,3 +4,9 @@ test "appetite stays within its bounds, and can leave either" {
   expect changed(199, 5) == 200 and changed(200, -10) == 180
   expect changed(6, -50) == 5 and changed(5, 5) == 5.25
 }
+
+test "intake moves an eighth of the way to what was eaten" {
+  expect intake_after_meal(100, 100, [0, 0]) == 100
+  expect intake_after_meal(100, 100, [60, 100]) == 90
+  expect intake_after_meal(100, 180, [0]) == 110
+}

@@ -1,5 +1,5 @@
 // A crop is the shrimp in one pond, from stocking to harvest, and what's believed about them.
-import ./appetite { Appetite }
+import ./appetite { Appetite, Intake }
 import ./feed_table { FeedTable, ShrimpWeight }
 import ./ledger { Ledger }
 import ./trays
@@ -11,7 +11,7 @@ pub data Weighing { weight: ShrimpWeight, at: Moment }
 
 // What the trays showed at their last fair test, and the weighing that it was measured against.
 // Every sample starts again from this, so weighing again undoes a mistyped one.
-pub data Finding { at: Moment, weighing: Weighing, appetite: Appetite }
+pub data Finding { at: Moment, weighing: Weighing, appetite: Appetite, intake: Intake }
 
 const finding_lifetime = 48h
 
@@ -24,6 +24,7 @@ pub data Crop {
   last_weighing: Weighing,
   appetite: Appetite = 100,
   appetite_when_weighed: Appetite = 100,
+  intake: Intake = 100,
   finding: Finding? = none,
   last_feeding: Text? = none,  // its id
   harvest: Harvest? = none,
@@ -49,7 +50,13 @@ pub fn Crop.estimated_weight(self, rates: FeedTable, now: Moment) -> ShrimpWeigh
 pub fn Crop.after_trays(self, check: trays.Check, feed: Ledger) -> Crop {
   var next = Crop { ..self, appetite: appetite.changed(@appetite, check.change_percent) }
   if trays.is_fair_test(check.timing, feed) {
-    next.finding = Finding { at: check.at, weighing: @last_weighing, appetite: next.appetite }
+    next.intake = appetite.intake_after_meal(@intake, @appetite, check.left_percent)
+    next.finding = Finding {
+      at: check.at,
+      weighing: @last_weighing,
+      appetite: next.appetite,
+      intake: next.intake,
+    }
   } else if edit next.finding is some(finding) {
     // A later sample mustn't undo this cut.
     finding.appetite = appetite.changed(finding.appetite, check.change_percent)
@@ -74,6 +81,7 @@ pub fn Crop.after_sample(self, weight: ShrimpWeight, rates: FeedTable, now: Mome
   if @finding is some(finding) and now - finding.at <= finding_lifetime {
     (expected, found) = (rates.need(finding.weighing.grown(rates, now)), rates.need(weight))
     next.appetite = appetite.rescaled(finding.appetite, expected, found)
+    next.intake = appetite.intake_rescaled(finding.intake, expected, found)
   }
 
   next.appetite_when_weighed = next.appetite

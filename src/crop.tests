@@ -42,6 +42,10 @@ test "smaller shrimp explain a small appetite" {
   expect stocked.checked([30]).weighed(7.5).appetite == 100
 }
 
+test "heavier shrimp that eat the same must be fewer" {
+  expect stocked.checked([0]).weighed(12.5).intake == 80
+}
+
 test "without recent trays to go by, the ration follows the table at the new weight" {
   expect stocked.weighed(7.5).ration() == 7_500
   expect stocked.checked([0], :late).weighed(7.5).ration() == 7_500

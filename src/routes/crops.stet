@@ -7,12 +7,14 @@ import ../crop { Crop, Harvest, ShrimpCount }
 import ../feed_table { Percent, ShrimpWeight }
 import ../ledger { Ledger }
 import ../pond { Pond }
+import ../report { Report, report_on }
 import ../state { database, State }
 import ./pages { Wanted }
 
 pub fn add_routes(edit router: http.Router<Text>) {
   router.read("GET /ponds/:name/crops", list)
   router.read("GET /crops/:id", show)
+  router.read("GET /crops/:id/report", show_report)
   router.write("POST /ponds/:name/crops", stock)
   router.write("POST /crops/:id/harvest", harvest)
 }
@@ -76,6 +78,14 @@ fn list(_: SignedIn<Text>, request: Request, name: Str, wanted: Wanted) -> Crops
 fn show(_: SignedIn<Text>, request: Request, id: Str) -> CropView {
   now = Clock.now()
   database.read(request, state => view(state, id, error.found(state.crops.get(id)), now))
+}
+
+fn show_report(_: SignedIn<Text>, request: Request, id: Str) -> Report {
+  now = Clock.now()
+  database.read(request, state => {
+    crop = error.found(state.crops.get(id))
+    report_on(crop, state.table_for(crop), state.total_feed(id), now)
+  })
 }
 
 data Stocking is Json { count: ShrimpCount, weight_g: ShrimpWeight }

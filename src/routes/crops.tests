@@ -32,3 +32,27 @@ test "a pond can't be stocked with no shrimp, or with shrimp that weigh nothing"
     expect mia.post("/ponds/north/crops", `{"count":1,"weight_g":0}`).status() == 400
   })
 }
+
+test "the report begins with the first trays, and stands still after the harvest" {
+  with_server(() => {
+    (mia, hal) = open_farm()
+    crop = helpers.stock(mia)
+    feeding = helpers.serve_meal(hal).text_at("id")
+    expect hal.get("/crops/{crop}/report").json_at("likely") == "null"
+    expect hal.get("/crops/{crop}/report").json_at("growth.g_per_week") == "null"
+
+    wait(130m)
+    _ = helpers.lift_trays(hal, feeding, [0])
+    expect hal.get("/crops/{crop}/report").json_at("likely.feed_kg_per_kg_gained") == "null"
+    wait(day)
+    _ = mia.post("/crops/{crop}/harvest", "")
+    expect helpers.lift_trays(hal, feeding, [0]).text_at("error") == "harvested"
+    report = hal.get("/crops/{crop}/report")
+    expect report.json_at("growth.g_per_week") == "1.400"
+    expect report.json_at("likely.gained_kg") == "20.000"
+    expect report.json_at("likely.feed_kg_per_kg_gained") == "0.50"
+
+    wait(day * 7)
+    expect hal.get("/crops/{crop}/report").body == report.body
+  })
+}

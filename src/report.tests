@@ -1,0 +1,48 @@
+import ./appetite
+import ./crop { Finding }
+import ./helpers { standard_table }
+
+const start = Moment.epoch()
+const stocked = Crop("north", 100_000, 10, start)
+
+fn eating(intake: appetite.Intake) -> Crop {
+  finding = Finding { at: start, weighing: stocked.last_weighing, appetite: 100, intake }
+  Crop { ..stocked, intake, finding }
+}
+
+fn after_days(crop: Crop, days: Int) -> Report {
+  feed = Ledger(500_000).with_unused(40_000, 10_000) else panic("that much was issued")
+  report_on(crop, standard_table(), feed, start + 24h * days)
+}
+
+test "feed that was given is divided by what the survivors have gained" {
+  report = after_days(eating(90), 25)
+  expect report.growth.estimated_weight_g == 15 and report.growth.g_per_week == 1.4
+  expect report.likely == Stock {
+    survival_percent: 90,
+    count: 90_000,
+    biomass_kg: 1_350,
+    gained_kg: 350,
+    feed_kg_per_kg_gained: 1.29,
+  }
+}
+
+test "a hungry pond doesn't hold more shrimp than were stocked" {
+  expect after_days(eating(130), 25).likely?.count == 100_000
+}
+
+test "what can't be known yet is left empty" {
+  expect after_days(stocked, 0).growth.g_per_week is none
+  expect after_days(stocked, 25).likely is none
+  expect after_days(eating(100), 0).likely is some(Stock { feed_kg_per_kg_gained: none, .. })
+}
+
+test "a pond that has lost weight has no feed ratio" {
+  likely = after_days(eating(50), 25).likely else panic("the trays were tested")
+  expect likely.gained_kg == -250 and likely.feed_kg_per_kg_gained is none
+}
+
+test "any crop can be reported on at any time" (crop: Crop, given_g: Size, now: Moment) {
+  report = report_on(crop, standard_table(), Ledger(given_g), now)
+  expect (report.likely?.survival_percent else 0) <= 100
+}
