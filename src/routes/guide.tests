@@ -1,4 +1,5 @@
 import json
+import time
 import server/scenarios { TestClient, wait }
 import ../helpers {
   feed, lift_trays, net_sample, open_farm, serve_meal, standard_plan, stock, test_water,
@@ -74,5 +75,59 @@ test "trays come first, then feeding, testing, sampling and waiting" {
     expect round_of(hal)
       == ["f check_trays", "e check_trays", "d feed", "c test_water", "b net_sample", "a wait"]
     expect hal.get("/next").text_at("pond") == "f"
+  })
+}
+
+// A pond that the service can't see into. A third of its 100,000 shrimp have died unnoticed, and
+// the rest grow at half of the table's pace.
+const survivors = 67_000
+
+fn true_weight_mg(days: Int) -> Int { 10_000 + 100 * days }
+fn true_meal_g(days: Int) -> Int { survivors * true_weight_mg(days) * 4 / 100 / 4 / 1_000 }
+
+test "a hand who follows the round for three weeks finds out what's in the pond" {
+  set_time_limit(120s)
+  with_server(() => {
+    (mia, hal) = open_farm()
+    crop = stock(mia)
+    start = Clock.now()
+    var meals = 0, given_g = 0, last_meal_g = 0, samples = 0
+    while Clock.now() - start < 24h * 21 - 1h {
+      days = (Clock.now() - start) / 24h
+      stop = hal.get("/next")
+      match stop.text_at("task") {
+        // Every third night, the oxygen is too low for the 03:00 meal.
+        "test_water" => {
+          is_bad_night = days % 3 == 0 and stop.text_at("meal_at").contains("T03:00")
+          _ = test_water(hal, if is_bad_night { 2.5 } else { 6 })
+        }
+        "feed" => {
+          last_meal_g = feed(hal).int_at("feed.given_g")
+          expect last_meal_g == stop.int_at("ration_g")
+          if days >= 2 {
+            expect (last_meal_g - true_meal_g(days)).abs() * 100 <= true_meal_g(days) * 15
+          }
+
+          meals += 1
+          given_g += last_meal_g
+        }
+        "check_trays" => {
+          left = max(last_meal_g - true_meal_g(days), 0) * 100 / last_meal_g
+          expect lift_trays(hal, stop.text_at("feeding"), [left]).text_at("trays.timing")
+            == "on_time"
+        }
+        "net_sample" => {
+          expect net_sample(hal, 1_000, true_weight_mg(days)).status() == 201
+          samples += 1
+        }
+        else => wait((time.parse(stop.text_at("until")) else panic("not a time")) - Clock.now())
+      }
+    }
+
+    expect meals == 21 * 4 - 7 and 1 <= samples <= 5
+    expect hal.get("/crops/{crop}").int_at("feed.given_g") == given_g
+
+    _ = net_sample(hal, 1_000, true_weight_mg(20))
+    expect (hal.get("/crops/{crop}/report").int_at("likely.count") - survivors).abs() <= 2_000
   })
 }
