@@ -42,3 +42,14 @@ pub fn Schedule.next_meal(self, now: Moment) -> Moment {
 
   @meals_around(now).first_where(meal => meal > now) else panic("tomorrow has a meal")
 }
+
+// The shortest time from a meal to the next, which may be on the following day.
+pub fn Schedule.shortest_gap(self) -> Duration {
+  var previous_ms = @times[@times.size - 1].ms_since_midnight() - 24h.ms(), shortest = 24h
+  for at in @times {
+    shortest = min(shortest, Duration.from_ms(at.ms_since_midnight() - previous_ms))
+    previous_ms = at.ms_since_midnight()
+  }
+
+  shortest
+}

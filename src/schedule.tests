@@ -37,3 +37,9 @@ test "any day has each meal once" (offset: time.Offset, seconds: u32) {
 
   expect at <= start + 24h and meals.next_meal(at) > start + 24h
 }
+
+test "the shortest gap may span midnight" {
+  expect meals_at(["06:00"]).shortest_gap() == 24h
+  expect meals_at(["06:00", "10:00", "12:30"]).shortest_gap() == 150m
+  expect meals_at(["00:30", "12:00", "23:30"]).shortest_gap() == 1h
+}

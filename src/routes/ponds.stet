@@ -46,6 +46,14 @@ fn show(_: SignedIn<Text>, request: Request, name: Str) -> PondView {
 
 fn save_plan(manager: Staff<Text>, request: Request, name: Str, plan: Plan) -> Response {
   names.check(name)
+
+  // Each meal waits for the last one's trays, so otherwise some would be missed every day.
+  error.check(
+    1m * plan.tray_window.opens_after_minutes <= plan.meals.shortest_gap(),
+    "the tray window must open by the time of the next meal",
+    code: "meals_too_close",
+  )
+
   database.write(request, manager, (state, tx) => {
     error.check(
       state.tables.has(plan.feed_table),

@@ -27,6 +27,8 @@ test "a plan needs a table that exists, limits that can be met and meals in orde
     expect mia.put("/ponds/south", plan.replace("standard", "other")).text_at("error") == "no_table"
     expect mia.put("/ponds/south", plan.replace("33.00", "23.00")).status() == 400
     expect mia.put("/ponds/south", plan.replace("09:00", "03:00")).status() == 400
+    expect mia.put("/ponds/south", plan.replace("09:00", "04:59")).text_at("error")
+      == "meals_too_close"
     expect mia.get("/ponds/south").status() == 404
   })
 }
