@@ -1,15 +1,37 @@
 // How much feed a pond gets at one meal.
+import ./appetite { Appetite }
 import ./crop { Crop }
 import ./feed_table { FeedTable }
 import ./feeding { Feeding }
 import ./schedule { Schedule }
 import ./trays { Leftovers }
 
+// At most, the largest crop of the heaviest shrimp eats its own weight.
+type DailyMg = Int where 0 <= it <= 50_000_000_000_000
+type MealCount = Int where 1 <= it <= 24
+
 // The table's feed for a day, scaled by the crop's appetite, shared equally among the meals, and
 // rounded up to a whole gram.
 pub fn ration_g(crop: Crop, rates: FeedTable, meals: Schedule, now: Moment) -> Size {
-  daily_mg = (crop.stocked * rates.need(crop.estimated_weight(rates, now))).ceil_div(10_000)
-  (daily_mg * crop.appetite.units).ceil_div(100_00 * 1_000 * meals.times.size)
+  meal_g(table_daily_mg(crop, rates, now), crop.appetite, meals.times.size)
+}
+
+fn table_daily_mg(crop: Crop, rates: FeedTable, now: Moment) -> DailyMg {
+  (crop.stocked * rates.need(crop.estimated_weight(rates, now))).ceil_div(10_000)
+}
+
+fn meal_g(daily_mg: DailyMg, appetite: Appetite, meals_per_day: MealCount) -> Size {
+  (daily_mg * appetite.units).ceil_div(100_00 * 1_000 * meals_per_day)
+}
+
+proof fn less_appetite_gets_no_more(
+  daily_mg: DailyMg,
+  less: Appetite,
+  more: Appetite,
+  meals_per_day: MealCount,
+) {
+  require less <= more
+  claim meal_g(daily_mg, less, meals_per_day) <= meal_g(daily_mg, more, meals_per_day)
 }
 
 // Whatever the trays hold, and whenever the next meal is.
@@ -30,4 +52,9 @@ pub proof fn untimely_trays_never_raise_a_ration(
     meals,
     next_meal,
   ) <= ration_g(crop, rates, meals, next_meal)
+
+  after = crop.after_trays(feeding.judge_trays(left, by, checked), feeding.feed)
+  daily_mg = table_daily_mg(crop, rates, next_meal)
+  prove table_daily_mg(after, rates, next_meal) == daily_mg
+  less_appetite_gets_no_more(daily_mg, after.appetite, crop.appetite, meals.times.size)
 }
