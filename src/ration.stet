@@ -55,6 +55,5 @@ pub proof fn untimely_trays_never_raise_a_ration(
 
   after = crop.after_trays(feeding.judge_trays(left, by, checked), feeding.feed)
   daily_mg = table_daily_mg(crop, rates, next_meal)
-  prove table_daily_mg(after, rates, next_meal) == daily_mg
   less_appetite_gets_no_more(daily_mg, after.appetite, crop.appetite, meals.times.size)
 }
