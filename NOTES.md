@@ -13,6 +13,10 @@ The spec is a short brief. These are the choices that the owner should look at f
   isn't fed.
 - **By how much do trays move a ration, and when do appetite and weight disagree?** The steps in
   README.md are our own. A farmer should check them.
+- **Is spilled feed "used"?** Feed per kilogram gained counts only what was given. The report shows
+  what was spilled beside it.
+- **Should there be routine samples too?** Only a disagreement asks for one, as the spec says. Fast
+  growth and deaths can cancel out in the trays, so a hand may record a sample at any time.
 
 ## Rules that must always hold
 1. A pond below its oxygen limit gets no feed, however empty its trays were.
@@ -21,3 +25,44 @@ The spec is a short brief. These are the choices that the owner should look at f
 4. No pond gets the same meal twice, even if two hands reach it together.
 5. Only a manager sets stocking counts, feeding tables and limits, and a stranger sees nothing.
 6. What the service has confirmed is still there after a crash.
+
+## Other rules
+Meals
+- Every time is the server's, taken as the request arrives. Nothing can be backdated.
+- A meal is due for two hours, or until the next one. One that's missed or returned isn't made up.
+- Meal times use a fixed offset from UTC, with no summer time. A changed plan applies at once.
+- A meal waits until the last one's trays are checked or their window closes. So a plan is refused
+  if its window would open after the next meal's time.
+- The latest reading decides, and a value that's exactly on a limit is within it. If the water is
+  unfit, the round asks for another test when that reading expires.
+- The round is the same for every hand, and reserves nothing. The second to arrive gets a 409.
+- A ration is rounded up to a whole gram.
+
+Returned and spilled feed
+- Only the hand who drew the feed, or a manager, records it, and each record replaces the last.
+- A correction that raises what was given needs fit water, as a feeding does.
+- A correction doesn't undo what an earlier tray check did to the ration.
+
+Trays
+- A feeding keeps the window that it was given, and both ends are inside it.
+- Trays count once, and can't be corrected. They're refused if no feed went in, or once the pond has
+  been fed again or harvested. If nobody checks them, appetite stays as it was.
+- After an early check they're still due, but can then only cut the ration (`disturbed`).
+- Empty trays raise the ration only if at least 90% of it was given.
+
+Samples and reports
+- A sample leaves the ration as it is, within appetite's bounds, if the trays had a fair test in the
+  last 48 hours: on time, with 90% given. Otherwise the ration follows the table at the new weight.
+- To correct a mistyped sample, record it again before the next tray check.
+- The round asks for a sample only between meals, and not while trays are waiting.
+- Likely survival is a running average, in which each fair test counts for an eighth. It's never
+  over 100%. Feed per kilogram gained is null until the pond as a whole has gained weight.
+- Past a table's last row, shrimp are fed by that row, and aren't assumed to grow.
+- A changed table also changes the growth that's assumed since the last weighing.
+- A harvest freezes the crop's estimates. To correct a stocking, harvest it and stock again.
+
+Limits
+- A name has 1 to 40 lower-case letters, digits or hyphens. Nothing is ever deleted.
+- A farm has up to 1,000 ponds and 1,000 tables, of up to 200 rows. A pond has up to 24 meals a day,
+  50 trays, and a window that closes within 12 hours. A crop has up to 100 million shrimp of 0.001 g
+  to 500 g, and 10,000 samples.
