@@ -24,7 +24,7 @@ fn stops(state: State, now: Moment) -> List<Stop> {
   }
 
   tasks.sort_by(((_, task)) => task.urgency())
-  tasks.map(((pond, task)) => Stop { pond, task: format.Flat { value: task } })
+  tasks.map(((pond, task)) => Stop { pond, task: format.Flat(task) })
 }
 
 data Stops is Json { stops: List<Stop> }
