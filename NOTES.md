@@ -31,6 +31,7 @@ Meals
 - Every time is the server's, taken as the request arrives. Nothing can be backdated.
 - A meal is due for two hours, or until the next one. One that's missed or returned isn't made up.
 - Meal times use a fixed offset from UTC, with no summer time. A changed plan applies at once.
+- A meal that was given stays given if the pond is harvested and stocked again.
 - A meal waits until the last one's trays are checked or their window closes. So a plan is refused
   if its window would open after the next meal's time.
 - The latest reading decides, and a value that's exactly on a limit is within it. If the water is

@@ -1,7 +1,7 @@
 // A pond, and the manager's plan for it.
 import json { Json }
 import ./feeding { Feeding }
-import ./schedule { Schedule }
+import ./schedule { Schedule, Served }
 import ./trays
 import ./water
 
@@ -12,8 +12,17 @@ pub data Plan is Json {
   tray_window: trays.Window,
 }
 
-// `crop` is the id of the crop that's in the pond now.
-pub data Pond { plan: Plan, reading: water.Reading? = none, crop: Text? = none }
+pub data Pond {
+  plan: Plan,
+  reading: water.Reading? = none,
+  crop: Text? = none,  // the id of the one that's in the pond now
+
+  // This outlasts the crop, since correcting a stocking leaves the same shrimp in the water.
+  last_meal: Served? = none,
+}
+
+// Returns the time of the meal that the pond is waiting for, if there is one.
+pub fn Pond.due_meal(self, now: Moment) -> Moment? { @plan.meals.due_meal(@last_meal?.fed_at, now) }
 
 pub fn Pond.condition(self, now: Moment) -> water.Condition {
   water.condition(@plan.limits, @reading, now)
@@ -24,7 +33,7 @@ pub type Hold = no_meal_due | trays_first | untested | low_oxygen | too_cold | t
 
 // `last` is the crop's latest feeding.
 pub fn Pond.hold(self, last: Feeding?, now: Moment) -> Hold? {
-  if @plan.meals.due_meal(last?.at, now) is none { return :no_meal_due }
+  if @due_meal(now) is none { return :no_meal_due }
   if last is some(feeding) and feeding.awaits_trays(now) { return :trays_first }
   @water_hold(now)
 }

@@ -44,7 +44,7 @@ pub fn task_for(pond: Pond, crop: Crop, rates: FeedTable, last: Feeding?, now: M
     return :check_trays(TrayTask { feeding: id, closes_at: feeding.trays_close })
   }
 
-  meal_at = pond.plan.meals.due_meal(last?.at, now) else return between_meals(pond, crop, now)
+  meal_at = pond.due_meal(now) else return between_meals(pond, crop, now)
   match pond.water_hold(now) {
     none => :feed(FeedTask { ration_g: ration_g(crop, rates, pond.plan.meals, now), meal_at })
     some(:untested) => :test_water(WaterTask { meal_at })

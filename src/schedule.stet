@@ -8,6 +8,9 @@ pub type MealTimes = List<TimeOfDay>
 // The times are the farm's own, which is `utc_offset_minutes` ahead of UTC.
 pub data Schedule is Json { times: MealTimes, utc_offset_minutes: time.Offset }
 
+// A meal that a pond was given, and when the feed went in.
+pub data Served { meal_at: Moment, fed_at: Moment }
+
 // A meal that's later than this is missed, and isn't made up.
 const longest_delay = 2h
 

@@ -6,8 +6,9 @@ import server/verbs { Verbs }
 import ../crop { Crop }
 import ../feeding { Feeding }
 import ../ledger { Ledger }
-import ../pond { Hold }
+import ../pond { Hold, Pond }
 import ../ration { ration_g }
+import ../schedule { Served }
 import ../state { database, manager_role }
 import ../trays { Leftovers }
 import ../water { Reading }
@@ -88,6 +89,8 @@ fn feed(caller: SignedIn<Text>, request: Request, name: Str) -> Response {
       trays_close: tx.now + 1m * pond.plan.tray_window.closes_after_minutes,
     }
 
+    meal_at = pond.due_meal(tx.now) else panic("a pond that isn't held has a meal due")
+    state.ponds.put(crop.pond, Pond { ..pond, last_meal: Served { meal_at, fed_at: tx.now } })
     state.feedings.insert(id, feeding)
     state.crops.put(crop_id, Crop { ..crop, last_feeding: id })
     Created(view(id, feeding)).respond()

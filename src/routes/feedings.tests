@@ -207,3 +207,18 @@ test "when two hands check the same trays together, they count once" {
     expect hal.get("/crops/{crop}").json_at("appetite_percent") == "105.00"
   })
 }
+
+test "correcting a stocking doesn't bring back a meal that was given" {
+  with_server(() => {
+    (mia, hal) = open_farm()
+    mistyped = stock(mia)
+    expect serve_meal(hal).status() == 201
+    _ = mia.post("/crops/{mistyped}/harvest", "")
+    _ = stock(mia)
+    expect hal.get("/next").text_at("until") == "2027-03-01T15:00:00.000Z"
+    expect serve_meal(hal).text_at("error") == "no_meal_due"
+
+    wait(6h)
+    expect serve_meal(hal).status() == 201
+  })
+}
