@@ -7,6 +7,11 @@ The spec is a short brief. These are the choices that the owner should look at f
   room for feed that's out in a bucket. So the hand asks for the ration at the pond's edge, and it's
   booked as issued and given at that moment. What comes back or is spilled is recorded afterward,
   and comes off what was given.
+- **Which meal is "the same" once the plan has changed?** A plan is only a list of times. We take
+  the last meal given to have moved to the nearest new time in its slot, which runs from half way
+  back to the meal before (but not into yesterday) until the old plan's next meal. That time is
+  skipped. So dropping a meal that was just given, while bringing the next one forward, skips one
+  feeding. A meal that's moved as far as the next one's old time counts as a different meal.
 - **What do the temperature limits do?** The spec doesn't say. Water that's too cold or too hot
   stops feeding, as low oxygen does.
 - **How old may an oxygen reading be?** We chose 30 minutes. A pond with no reading that recent
@@ -22,7 +27,8 @@ The spec is a short brief. These are the choices that the owner should look at f
 1. A pond below its oxygen limit gets no feed, however empty its trays were.
 2. A tray checked outside its time window never raises a ration.
 3. Feed issued in grams always equals feed given plus feed returned or recorded as spilled.
-4. No pond gets the same meal twice, even if two hands reach it together.
+4. No pond gets the same meal twice, even if two hands reach it together, the meal is moved, or the
+   pond is stocked again.
 5. Only a manager sets stocking counts, feeding tables and limits, and a stranger sees nothing.
 6. What the service has confirmed is still there after a crash.
 
@@ -30,7 +36,8 @@ The spec is a short brief. These are the choices that the owner should look at f
 Meals
 - Every time is the server's, taken as the request arrives. Nothing can be backdated.
 - A meal is due for two hours, or until the next one. One that's missed or returned isn't made up.
-- Meal times use a fixed offset from UTC, with no summer time. A changed plan applies at once.
+- Meal times use a fixed offset from UTC, with no summer time. A changed plan applies at once,
+  but doesn't bring back the meal that was last given.
 - A meal that was given stays given if the pond is harvested and stocked again.
 - A meal waits until the last one's trays are checked or their window closes. So a plan is refused
   if its window would open after the next meal's time.

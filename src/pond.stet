@@ -21,8 +21,14 @@ pub data Pond {
   last_meal: Served? = none,
 }
 
+fn Pond.fed_through(self) -> Moment? { @plan.meals.fed_through(try @last_meal) }
+
 // Returns the time of the meal that the pond is waiting for, if there is one.
-pub fn Pond.due_meal(self, now: Moment) -> Moment? { @plan.meals.due_meal(@last_meal?.fed_at, now) }
+pub fn Pond.due_meal(self, now: Moment) -> Moment? { @plan.meals.due_meal(@fed_through(), now) }
+
+pub fn Pond.next_meal(self, now: Moment) -> Moment {
+  @plan.meals.next_meal(max(now, @fed_through() else now))
+}
 
 pub fn Pond.condition(self, now: Moment) -> water.Condition {
   water.condition(@plan.limits, @reading, now)

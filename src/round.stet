@@ -54,7 +54,7 @@ pub fn task_for(pond: Pond, crop: Crop, rates: FeedTable, last: Feeding?, now: M
 
 fn between_meals(pond: Pond, crop: Crop, now: Moment) -> Task {
   if crop.needs_sample() { return :net_sample }
-  :wait(Wait { reason: :no_meal_due, until: pond.plan.meals.next_meal(now) })
+  :wait(Wait { reason: :no_meal_due, until: pond.next_meal(now) })
 }
 
 // The first moment at which the pond's water counts as untested again.

@@ -8,8 +8,9 @@ pub type MealTimes = List<TimeOfDay>
 // The times are the farm's own, which is `utc_offset_minutes` ahead of UTC.
 pub data Schedule is Json { times: MealTimes, utc_offset_minutes: time.Offset }
 
-// A meal that a pond was given, and when the feed went in.
-pub data Served { meal_at: Moment, fed_at: Moment }
+// A meal that a pond was given, and when the feed went in. If the plan then changes, a time from
+// `slot_opens` up to, but not including, `slot_closes` may be this same meal, moved.
+pub data Served { meal_at: Moment, fed_at: Moment, slot_opens: Moment, slot_closes: Moment }
 
 // A meal that's later than this is missed, and isn't made up.
 const longest_delay = 2h
@@ -18,10 +19,15 @@ fn is_rising(times: [TimeOfDay]) -> Bool {
   every i in 1..times.size { times[i - 1] < times[i] }
 }
 
+// When the farm's day began.
+fn Schedule.midnight(self, now: Moment) -> Moment {
+  offset = 1m * @utc_offset_minutes
+  (now + offset).round_down(24h) - offset
+}
+
 // The meals of the farm's yesterday, today and tomorrow, in order.
 fn Schedule.meals_around(self, now: Moment) -> List<Moment> {
-  offset = 1m * @utc_offset_minutes
-  midnight = (now + offset).round_down(24h) - offset
+  midnight = @midnight(now)
   [midnight - 24h, midnight, midnight + 24h].flat_map(day => {
     @times.map(at => day + Duration.from_ms(at.ms_since_midnight()))
   })
@@ -34,7 +40,7 @@ pub fn Schedule.due_meal(self, last_fed: Moment?, now: Moment) -> Moment? {
     meal <= now and if last_fed is some(fed) { fed < meal }
   }
 
-  meal = try @meals_around(now).last_where(meal => meal <= now)
+  meal = @latest_meal(now)
   if now - meal > longest_delay { return none }
   if last_fed is some(fed) and fed >= meal { return none }
   meal
@@ -44,6 +50,32 @@ pub fn Schedule.next_meal(self, now: Moment) -> Moment {
   claim result > now
 
   @meals_around(now).first_where(meal => meal > now) else panic("tomorrow has a meal")
+}
+
+fn Schedule.latest_meal(self, now: Moment) -> Moment {
+  claim result <= now
+
+  @meals_around(now).last_where(meal => meal <= now) else panic("yesterday had a meal")
+}
+
+// The slot runs all the way to the next meal, but back only half way to the one before, and not
+// into yesterday. So where a change is unclear, a meal is skipped rather than repeated.
+pub fn Schedule.serve(self, meal_at: Moment, now: Moment) -> Served {
+  half_way = meal_at - (meal_at - @latest_meal(meal_at - 1ms)) / 2
+  Served {
+    meal_at,
+    fed_at: now,
+    slot_opens: max(half_way, @midnight(meal_at)),
+    slot_closes: @next_meal(meal_at),
+  }
+}
+
+// Returns the time up to which this schedule's meals are used up. `last` may have been served under
+// another schedule, and has then moved to whichever time in its slot is nearest.
+pub fn Schedule.fed_through(self, last: Served) -> Moment {
+  (earlier, later) = (@latest_meal(last.meal_at), @next_meal(last.meal_at))
+  is_earlier = earlier >= last.slot_opens and last.meal_at - earlier < later - last.meal_at
+  if is_earlier or later >= last.slot_closes { last.fed_at } else { max(later, last.fed_at) }
 }
 
 // The shortest time from a meal to the next, which may be on the following day.

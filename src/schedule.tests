@@ -43,3 +43,62 @@ test "the shortest gap may span midnight" {
   expect meals_at(["06:00", "10:00", "12:30"]).shortest_gap() == 150m
   expect meals_at(["00:30", "12:00", "23:30"]).shortest_gap() == 1h
 }
+
+// Gives the meal at `fed` under the first plan, and returns the next one under the second.
+fn next_after_change(before: [Str], fed: Str, after: [Str]) -> Moment {
+  served = meals_at(before).serve(utc(fed), utc(fed) + 1m)
+  meals_at(after).next_meal(meals_at(after).fed_through(served))
+}
+
+test next_after_change {
+  // It's moved a little, a long way, past midnight, or out of the plan.
+  ["09:00", "15:00", "21:00"], "01T15:00", ["09:00", "15:30", "21:00"] => utc("01T21:00")
+  ["09:00", "15:00", "21:00"], "01T15:00", ["09:00", "20:59", "21:00"] => utc("01T21:00")
+  ["09:00", "23:30"], "01T23:30", ["00:15", "09:00"]                   => utc("02T09:00")
+  ["09:00", "15:00", "21:00"], "01T15:00", ["09:00", "21:00"]          => utc("01T21:00")
+
+  // Every meal moves by an hour, as for summer time.
+  ["09:00", "15:00", "21:00"], "01T15:00", ["08:00", "14:00", "20:00"] => utc("01T20:00")
+  ["09:00", "15:00", "21:00"], "01T15:00", ["10:00", "16:00", "22:00"] => utc("01T22:00")
+
+  // The meal before it, or a new one, isn't mistaken for it. A tie goes to the later time.
+  ["13:00", "15:00", "21:00"], "01T15:00", ["13:30", "18:00", "21:00"] => utc("01T21:00")
+  ["09:00", "15:00", "21:00"], "01T15:00", ["13:00", "15:30", "21:00"] => utc("01T21:00")
+  ["09:00", "15:00", "21:00"], "01T15:00", ["14:00", "16:00", "21:00"] => utc("01T21:00")
+
+  // It stays where it was, so a later one is another meal.
+  ["09:00", "15:00", "21:00"], "01T15:00", ["09:00", "15:00", "17:00"] => utc("01T17:00")
+
+  // It's the only meal of the day.
+  ["06:00"], "01T06:00", ["20:00"]                                     => utc("02T20:00")
+  ["06:00"], "01T06:00", ["03:00"]                                     => utc("02T03:00")
+}
+
+type MinuteOfDay = Int where 0 <= it < 1_440
+
+fn at_minutes(minutes: [Int], offset: time.Offset) -> Schedule {
+  of_day = minutes.map(minute => minute.floor_mod(1_440)).sorted()
+  times = of_day.map(minute => "{(minute / 60).zero_pad(2)}:{(minute % 60).zero_pad(2)}")
+  Schedule { ..meals_at(times.map(text => text[..])), utc_offset_minutes: offset }
+}
+
+test "wherever a meal moves between its neighbors, the next one given is the one after it" (
+  start: MinuteOfDay,
+  a: MinuteOfDay,
+  b: MinuteOfDay,
+  c: MinuteOfDay,
+  offset: time.Offset,
+) {
+  // These are minutes from the farm's midnight. The neighbors may be one meal, a day apart.
+  [low, high, span] = [a, b, c].sorted() else panic("there are three")
+  if low == 0 or high == span { return }
+  (previous, next) = (Int(start), start + each(Int(span), 1_440))
+  (given, moved) = each((start + low, start + high), (start + high, start + low))
+  others = if next - previous == 1_440 { List.filled(1, previous) } else { [previous, next] }
+
+  midnight = utc("01T00:00") - 1m * offset
+  meal_at = midnight + 1m * given
+  served = at_minutes(others + [given], offset).serve(meal_at, meal_at)
+  changed = at_minutes(others + [moved], offset)
+  expect changed.next_meal(changed.fed_through(served)) == midnight + 1m * next
+}

@@ -8,7 +8,6 @@ import ../feeding { Feeding }
 import ../ledger { Ledger }
 import ../pond { Hold, Pond }
 import ../ration { ration_g }
-import ../schedule { Served }
 import ../state { database, manager_role }
 import ../trays { Leftovers }
 import ../water { Reading }
@@ -90,7 +89,7 @@ fn feed(caller: SignedIn<Text>, request: Request, name: Str) -> Response {
     }
 
     meal_at = pond.due_meal(tx.now) else panic("a pond that isn't held has a meal due")
-    state.ponds.put(crop.pond, Pond { ..pond, last_meal: Served { meal_at, fed_at: tx.now } })
+    state.ponds.put(crop.pond, Pond { ..pond, last_meal: pond.plan.meals.serve(meal_at, tx.now) })
     state.feedings.insert(id, feeding)
     state.crops.put(crop_id, Crop { ..crop, last_feeding: id })
     Created(view(id, feeding)).respond()

@@ -1,6 +1,6 @@
 import json
 import tasks
-import server/scenarios { wait }
+import server/scenarios { TestClient, wait }
 import ../helpers {
   lift_trays, meals_at, serve_meal, standard_plan, put_unused, add_hand, log_in, open_farm, stock,
   test_water, with_server,
@@ -219,6 +219,42 @@ test "correcting a stocking doesn't bring back a meal that was given" {
     expect serve_meal(hal).text_at("error") == "no_meal_due"
 
     wait(6h)
+    expect serve_meal(hal).status() == 201
+  })
+}
+
+fn move_meals(manager: TestClient, times: [Str]) {
+  plan = Plan { ..standard_plan(), meals: meals_at(times) }
+  expect manager.put("/ponds/north", json.encode(plan)).status() == 200
+}
+
+test "moving a meal that was given doesn't bring it back" {
+  with_server(() => {
+    (mia, hal) = open_farm()
+    _ = stock(mia)
+    wait(6h + 1m)
+    id = serve_meal(hal).text_at("id")
+    move_meals(mia, ["03:00", "09:00", "15:30", "21:00"])
+    wait(121m)
+    _ = lift_trays(hal, id, [5])
+    expect serve_meal(hal).text_at("error") == "no_meal_due"
+
+    move_meals(mia, ["03:00", "09:00", "18:30", "21:00"])
+    expect hal.get("/next").text_at("until") == "2027-03-01T21:00:00.000Z"
+    wait(90m)
+    expect serve_meal(hal).text_at("error") == "no_meal_due"
+    wait(150m)
+    expect serve_meal(hal).status() == 201
+  })
+}
+
+test "a meal that's added or brought forward after a feeding is given at its new time" {
+  with_server(() => {
+    (mia, hal) = open_farm()
+    _ = stock(mia)
+    _ = serve_meal(hal)
+    move_meals(mia, ["03:00", "09:00", "12:00", "21:00"])
+    wait(3h)
     expect serve_meal(hal).status() == 201
   })
 }
