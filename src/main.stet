@@ -7,6 +7,7 @@ import server/auth
 import server/config
 import server/http
 import server/members
+import server/rules
 import server/saved_state
 import ./routes/people
 import ./routes/ponds
@@ -16,6 +17,7 @@ import ./routes/samples
 import ./routes/guide
 import ./routes/tables
 import ./state { database, manager_role }
+import ./upgrade
 
 fn add_routes(edit router: http.Router<Text>) {
   people.add_routes(edit router)
@@ -42,6 +44,7 @@ pub fn main() {
   http_config.validate(host)
   with saved_state.Store = database.open() {
     members.add_admin_from_env("MANAGER_NAME", "MANAGER_PASSWORD", database, role: manager_role)
+    database.change(rules.no_caller(), (state, _) => upgrade.recall_last_meals(edit state))
     cores.each(config.core_count(port), _ => {
       http.serve(
         host,

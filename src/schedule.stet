@@ -52,7 +52,7 @@ pub fn Schedule.next_meal(self, now: Moment) -> Moment {
   @meals_around(now).first_where(meal => meal > now) else panic("tomorrow has a meal")
 }
 
-fn Schedule.latest_meal(self, now: Moment) -> Moment {
+pub fn Schedule.latest_meal(self, now: Moment) -> Moment {
   claim result <= now
 
   @meals_around(now).last_where(meal => meal <= now) else panic("yesterday had a meal")
