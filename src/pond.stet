@@ -24,7 +24,17 @@ pub data Pond {
 fn Pond.fed_through(self) -> Moment? { @plan.meals.fed_through(try @last_meal) }
 
 // Returns the time of the meal that the pond is waiting for, if there is one.
-pub fn Pond.due_meal(self, now: Moment) -> Moment? { @plan.meals.due_meal(@fed_through(), now) }
+pub fn Pond.due_meal(self, now: Moment) -> Moment? {
+  // Whatever the plan is now, no time is offered that had already come at the last feeding. Nor is
+  // one in that meal's slot, unless the slot has an earlier time to stand for the meal that was
+  // given.
+  claim if result is some(meal) and @last_meal is some(last) {
+    last.fed_at < meal <= now
+      and (meal >= last.slot_closes or @plan.meals.has_meal_in_slot_before(last, meal))
+  }
+
+  @plan.meals.due_meal(@fed_through(), now)
+}
 
 pub fn Pond.next_meal(self, now: Moment) -> Moment {
   @plan.meals.next_meal(max(now, @fed_through() else now))

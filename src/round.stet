@@ -34,6 +34,8 @@ pub fn task_for(pond: Pond, crop: Crop, rates: FeedTable, last: Feeding?, now: M
     last is some(fed) and fed.trays_open <= now <= fed.trays_close
   }
 
+  due = pond.due_meal(now)
+
   // Until the trays are read, the pond is left in peace, since a net would put the shrimp off.
   if last is some(feeding) and feeding.awaits_trays(now) {
     if now < feeding.trays_open {
@@ -44,7 +46,7 @@ pub fn task_for(pond: Pond, crop: Crop, rates: FeedTable, last: Feeding?, now: M
     return :check_trays(TrayTask { feeding: id, closes_at: feeding.trays_close })
   }
 
-  meal_at = pond.due_meal(now) else return between_meals(pond, crop, now)
+  meal_at = due else return between_meals(pond, crop, now)
   match pond.water_hold(now) {
     none => :feed(FeedTask { ration_g: ration_g(crop, rates, pond.plan.meals, now), meal_at })
     some(:untested) => :test_water(WaterTask { meal_at })

@@ -11,6 +11,7 @@ pub data Schedule is Json { times: MealTimes, utc_offset_minutes: time.Offset }
 // A meal that a pond was given, and when the feed went in. If the plan then changes, a time from
 // `slot_opens` up to, but not including, `slot_closes` may be this same meal, moved.
 pub data Served { meal_at: Moment, fed_at: Moment, slot_opens: Moment, slot_closes: Moment }
+  where slot_opens <= meal_at <= fed_at
 
 // A meal that's later than this is missed, and isn't made up.
 const longest_delay = 2h
@@ -61,7 +62,11 @@ pub fn Schedule.latest_meal(self, now: Moment) -> Moment {
 // The slot runs all the way to the next meal, but back only half way to the one before, and not
 // into yesterday. So where a change is unclear, a meal is skipped rather than repeated.
 pub fn Schedule.serve(self, meal_at: Moment, now: Moment) -> Served {
-  half_way = meal_at - (meal_at - @latest_meal(meal_at - 1ms)) / 2
+  require meal_at <= now
+  claim result.meal_at == meal_at and result.fed_at == now
+  claim result.slot_closes == @next_meal(meal_at)
+
+  half_way = meal_at - (meal_at - @latest_meal(meal_at - 1us)) / 2
   Served {
     meal_at,
     fed_at: now,
@@ -75,7 +80,11 @@ pub fn Schedule.serve(self, meal_at: Moment, now: Moment) -> Served {
 pub fn Schedule.fed_through(self, last: Served) -> Moment {
   (earlier, later) = (@latest_meal(last.meal_at), @next_meal(last.meal_at))
   is_earlier = earlier >= last.slot_opens and last.meal_at - earlier < later - last.meal_at
-  if is_earlier or later >= last.slot_closes { last.fed_at } else { max(later, last.fed_at) }
+  if is_earlier { last.fed_at } else { max(last.fed_at, min(later, last.slot_closes - 1us)) }
+}
+
+pub spec fn Schedule.has_meal_in_slot_before(self, last: Served, end: Moment) -> Bool {
+  any meal in @meals_around(last.meal_at) { last.slot_opens <= meal < end }
 }
 
 // The shortest time from a meal to the next, which may be on the following day.

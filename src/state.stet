@@ -73,6 +73,12 @@ fn State.has_timely_trays(self, crop: Crop, now: Moment) -> Bool {
     and feeding.trays_open <= now <= feeding.trays_close
 }
 
+// Whether the pond had a meal due, and now has it down as given.
+fn uses_up_meal(earlier: Pond, later: Pond, now: Moment) -> Bool {
+  meal_at = earlier.due_meal(now) else return false
+  later.last_meal == earlier.plan.meals.serve(meal_at, now)
+}
+
 pub State is saved_state.Stored {
   keeps_members = true
 
@@ -107,6 +113,39 @@ pub State is saved_state.Stored {
 
     kept_issue = tx.keeps_rule("feed that was issued stays on the books", issue_stands)
     proved require kept_issue
+
+    // Only one feeding can be the latest of the pond's crop, so two can't share a meal.
+    meal_was_due = feedings.all_changes(before.feedings, (id, was, is_now) => {
+      (none, some(feeding)) = (was, is_now) else return true
+      crops.get(feeding.crop) is some(crop)
+        and crop.last_feeding == some(id)
+        and before.ponds.get(crop.pond) is some(earlier)
+        and earlier.crop == some(feeding.crop)
+        and ponds.get(crop.pond) is some(later)
+        and uses_up_meal(earlier, later, tx.now)
+    })
+
+    kept_meal = tx.keeps_rule("each feeding uses up a meal that was due", meal_was_due)
+    proved require kept_meal
+
+    // An upgrade may fill in one that's missing.
+    meal_stands = ponds.all_changes(before.ponds, (_, was, is_now) => {
+      earlier = was else return true
+      later = is_now else return false
+      earlier.last_meal is none
+        or later.last_meal == earlier.last_meal
+        or uses_up_meal(earlier, later, tx.now)
+    })
+
+    kept_last_meal = tx.keeps_rule("a pond keeps its last meal until the next one", meal_stands)
+    proved require kept_last_meal
+
+    crop_stays = crops.all_changes(before.crops, (_, was, is_now) => {
+      was is none or was?.pond == is_now?.pond
+    })
+
+    kept_crop = tx.keeps_rule("a crop stays in its pond", crop_stays)
+    proved require kept_crop
 
     tables_by_manager = tables.all_changes(before.tables, (_, _, _) => is_manager)
     tx.guard_rule("only a manager changes a feeding table", tables_by_manager)

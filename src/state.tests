@@ -2,16 +2,22 @@
 // would notice if a rule were weakened or removed.
 import ./appetite { Appetite }
 import ./crop { Harvest }
-import ./helpers { standard_plan, standard_table }
+import ./helpers { meals_at, standard_plan, standard_table }
 import ./water { Reading }
 
 const hand_role = 0
 
-fn is_allowed(before: State, role: Int, now: Moment, make_edit: fn(edit State)) -> Bool {
+// Returns the name of the first rule that the edit breaks, so that one rule can't cover for
+// another.
+fn broken_by(before: State, role: Int, now: Moment, make_edit: fn(edit State)) -> Text? {
   var after = copy before, tx = saved_state.fake_tx("ann", now, role: role)
   make_edit(edit after)
   saved_state.run_rules(before, after, edit tx)
-  tx.broken_rule is none
+  tx.broken_rule.map(rule => "{rule.text()}")
+}
+
+fn is_allowed(before: State, role: Int, now: Moment, make_edit: fn(edit State)) -> Bool {
+  broken_by(before, role, now, make_edit) is none
 }
 
 test "only a manager changes a feeding table" {
@@ -33,7 +39,10 @@ test "there are at most 1,000 tables" {
 fn farm() -> State {
   var state = State {}
   state.tables.put("standard", standard_table())
-  state.ponds.put("north", Pond { plan: standard_plan(), crop: "c" })
+  var plan = standard_plan()
+  plan.meals = meals_at(["00:00", "12:00"])
+  plan.tray_window.closes_after_minutes = 180
+  state.ponds.put("north", Pond { plan, reading: reading_of(6), crop: "c" })
   state.crops.put("c", Crop("north", 100_000, 10, Moment.epoch()))
   state
 }
@@ -86,15 +95,40 @@ fn breakfast() -> Feeding {
   }
 }
 
+fn State.edit_pond(edit self, change: fn(edit Pond)) { expect @ponds.update("north", change) }
+fn State.edit_crop(edit self, change: fn(edit Crop)) { expect @crops.update("c", change) }
+fn State.edit_feeding(edit self, change: fn(edit Feeding)) { expect @feedings.update("f", change) }
+
+// Saves all that a route would for a feeding, but without asking whether it may.
+fn State.give_meal(edit self, id: Str, now: Moment) {
+  reading = @ponds.get("north")?.reading else reading_of(6)
+  @feedings.put(id, Feeding {
+    ..breakfast(),
+    at: now,
+    reading,
+    trays_open: now + 2h,
+    trays_close: now + 3h,
+  })
+
+  @edit_crop(crop => { crop.last_feeding = id })
+  @edit_pond(pond => {
+    pond.last_meal = pond.plan.meals.serve(pond.plan.meals.latest_meal(now), now)
+  })
+}
+
+fn fed_farm() -> State {
+  var state = farm()
+  state.give_meal("f", Moment.epoch())
+  state
+}
+
 fn may_feed(reading: Reading?, age: Duration) -> Bool {
   var before = farm()
-  expect before.ponds.update("north", pond => { pond.reading = reading })
-  is_allowed(
-    before,
-    manager_role,
-    Moment.epoch() + age,
-    state => state.feedings.put("f", breakfast()),
-  )
+  before.edit_pond(pond => { pond.reading = reading })
+  now = Moment.epoch() + age
+  broken = broken_by(before, manager_role, now, state => state.give_meal("f", now))
+  expect broken is none or broken == "a pond below its oxygen limit gets no feed"
+  broken is none
 }
 
 test "a pond below its oxygen limit gets no feed, even from a manager" {
@@ -114,10 +148,11 @@ test "feed that was issued stays on the books" {
     feed: spilled,
   }))
 
-  expect not is_allowed(before, manager_role, now, state => state.feedings.remove("f"))
+  rule = "feed that was issued stays on the books"
+  expect broken_by(before, manager_role, now, state => state.feedings.remove("f")) == rule
 
   edited = each(Feeding { ..breakfast(), feed: Ledger(900) }, Feeding { ..breakfast(), crop: "d" })
-  expect not is_allowed(before, manager_role, now, state => state.feedings.put("f", edited))
+  expect broken_by(before, manager_role, now, state => state.feedings.put("f", edited)) == rule
 }
 
 fn may_set_appetite(percent: Appetite, delay: Duration) -> Bool {
@@ -152,4 +187,44 @@ test "a crop has at most 10,000 samples" {
   })
 
   expect allowed == (count == 10_000)
+}
+
+test "each feeding uses up a meal that was due" {
+  rule = "each feeding uses up a meal that was due"
+  now = Moment.epoch() + 20m
+  var moved = fed_farm(), emptied = farm()
+  moved.edit_pond(pond => { pond.plan.meals = meals_at(["00:10", "12:00"]) })
+  emptied.edit_pond(pond => { pond.crop = none })
+  before = each(fed_farm(), moved, emptied)
+  expect broken_by(before, hand_role, now, state => state.give_meal("g", now)) == rule
+
+  expect is_allowed(farm(), hand_role, now, state => state.give_meal("f", now))
+  expect rule == broken_by(farm(), hand_role, now, state => {
+    for id in ["f", "g"] { state.give_meal(id, now) }
+  })
+
+  expect rule == broken_by(farm(), hand_role, now, state => {
+    state.give_meal("f", now)
+    state.edit_pond(pond => { pond.last_meal = none })
+  })
+}
+
+test "a pond keeps its last meal until the next one" {
+  rule = "a pond keeps its last meal until the next one"
+  now = Moment.epoch()
+  expect broken_by(fed_farm(), manager_role, now, state => state.ponds.remove("north")) == rule
+
+  last_meal = each(none, some(meals_at(["12:00"]).serve(now - 12h, now - 12h)))
+  expect rule == broken_by(fed_farm(), manager_role, now, state => {
+    state.edit_pond(pond => { pond.last_meal = last_meal })
+  })
+}
+
+test "a crop stays in its pond" {
+  rule = "a crop stays in its pond"
+  now = Moment.epoch()
+  expect broken_by(farm(), manager_role, now, state => state.crops.remove("c")) == rule
+  expect rule == broken_by(farm(), manager_role, now, state => {
+    state.edit_crop(crop => { crop.pond = "south" })
+  })
 }

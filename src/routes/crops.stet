@@ -23,7 +23,9 @@ pub fn add_routes(edit router: http.Router<Text>) {
 pub fn growing_in(state: State, pond_name: Str) -> (Text, Crop) {
   pond = error.found(state.ponds.get(pond_name))
   id = pond.crop else fail error.conflict("the pond isn't stocked", code: "not_stocked")
-  (id, state.crop(id))
+  crop = state.crop(id)
+  if crop.pond != pond_name or crop.harvest is not none { panic("a pond's crop is growing in it") }
+  (id, crop)
 }
 
 pub fn check_growing(crop: Crop) {
