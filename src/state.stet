@@ -57,11 +57,12 @@ pub fn State.table_for(self, crop: Crop) -> FeedTable {
 }
 
 // This doesn't call water.condition, so that a slip there can't also hide from the rule.
-fn State.has_oxygen(self, crop_id: Str, now: Moment) -> Bool {
+fn State.has_fit_water(self, crop_id: Str, now: Moment) -> Bool {
   @crops.get(crop_id) is some(crop)
     and @ponds.get(crop.pond) is some(pond)
     and pond.reading is some(reading)
     and reading.oxygen >= pond.plan.limits.min_oxygen
+    and pond.plan.limits.min_celsius <= reading.celsius <= pond.plan.limits.max_celsius
     and 0s <= now - reading.at <= 30m
 }
 
@@ -87,13 +88,29 @@ pub State is saved_state.Stored {
     State { tables, ponds, crops, feedings, samples } = after
     is_manager = tx.role >= manager_role
 
-    fed_with_oxygen = feedings.all_changes(before.feedings, (_, was, is_now) => {
+    fed_in_fit_water = feedings.all_changes(before.feedings, (_, was, is_now) => {
       feeding = is_now else return true
-      feeding.feed.given_g <= (was?.feed.given_g else 0) or after.has_oxygen(feeding.crop, tx.now)
+      feeding.feed.given_g <= (was?.feed.given_g else 0)
+        or (before.has_fit_water(feeding.crop, tx.now)
+          and after.has_fit_water(feeding.crop, tx.now))
     })
 
-    kept_oxygen = tx.keeps_rule("a pond below its oxygen limit gets no feed", fed_with_oxygen)
-    proved require kept_oxygen
+    kept_water = tx.keeps_rule("a pond outside its limits gets no feed", fed_in_fit_water)
+    proved require kept_water
+
+    // A new reading comes by itself, and never as part of another change to the pond.
+    reading_is_latest = ponds.all_changes(before.ponds, (_, was, is_now) => {
+      later = is_now else return true
+      if later.reading == was?.reading { return true }
+      was is some(earlier)
+        and later.reading is some(reading)
+        and reading.at == tx.now
+        and reading.by == tx.user_id
+        and later == Pond { ..earlier, reading }
+    })
+
+    kept_reading = tx.keeps_rule("only a new test replaces a pond's reading", reading_is_latest)
+    proved require kept_reading
 
     // The only other thing that moves appetite is a new sample.
     raised_in_time = crops.all_changes(before.crops, (id, was, is_now) => {

@@ -44,7 +44,7 @@ fn add_old_rows(edit state: OldState, now: Moment) {
     crop: "1-north",
     at: now,
     by: "hal",
-    reading: Reading { oxygen: 6, celsius: 28, at: now, by: "hal" },
+    reading: Reading(6, 28, now, "hal"),
     feed: Ledger(1_000),
     trays_open: now + 120m,
     trays_close: now + 150m,

@@ -1,5 +1,6 @@
 // Whether a pond's water is fit for feeding.
 import json { Json }
+import server/store
 
 pub type Measure = Decimal(2)
 pub type Oxygen = Measure where 0 <= it <= 50  // milligrams per liter
@@ -9,7 +10,20 @@ pub type Celsius = Measure where -5 <= it <= 60
 pub data Limits is Json { min_oxygen: Oxygen, min_celsius: Celsius, max_celsius: Celsius }
   where min_celsius <= max_celsius, "min_celsius can't be above max_celsius"
 
-pub data Reading is Json { oxygen: Oxygen, celsius: Celsius, at: Moment, by: Text }
+// The fields can only be written here, and package.stet says who may make one. So no other code can
+// improve a reading, or give an old one a new time.
+pub type Reading {
+  pub readonly oxygen: Oxygen,
+  pub readonly celsius: Celsius,
+  pub readonly at: Moment,
+  pub readonly by: Text,
+}
+
+pub Reading is Json, store.Row
+
+pub fn Reading.new(oxygen: Oxygen, celsius: Celsius, at: Moment, by: Str) -> Reading {
+  Reading { oxygen, celsius, at, by }
+}
 
 // Oxygen can fall a long way in an hour, so an older reading says nothing about the pond.
 pub const reading_lifetime = 30m

@@ -2,9 +2,10 @@
 import error
 import json { Json }
 import server/http { Request, Response, SignedIn, Staff }
+import server/saved_state { Tx }
 import server/verbs { Verbs }
 import ../pond { Plan, Pond }
-import ../state { database }
+import ../state { database, State }
 import ../water { Celsius, Oxygen, Reading }
 import ./names
 
@@ -71,9 +72,23 @@ data NewReading is Json { oxygen: Oxygen, celsius: Celsius }
 
 fn record_water(caller: SignedIn<Text>, request: Request, name: Str, new: NewReading) -> Response {
   database.write(request, caller, (state, tx) => {
-    var pond = error.found(state.ponds.get(name))
-    pond.reading = Reading { oxygen: new.oxygen, celsius: new.celsius, at: tx.now, by: tx.user_id }
-    state.ponds.put(name, pond)
+    pond = save_reading(edit state, name, new, tx)
     http.json_of(200, view(name, pond, tx.now))
   })
+}
+
+fn save_reading(edit state: State, name: Str, new: NewReading, tx: Tx) -> Pond {
+  // No reading is turned away or passed over, however bad it is, and whatever came before it.
+  claim succeeds == ((old state).ponds.row(name) is not none)
+  claim if succeeds {
+    state.ponds.row(name)?.reading is some(saved)
+      and saved.oxygen == new.oxygen
+      and saved.celsius == new.celsius
+      and saved.at == tx.now
+  }
+
+  var pond = error.found(state.ponds.get(name))
+  pond.reading = Reading(new.oxygen, new.celsius, tx.now, tx.user_id)
+  state.ponds.put(name, pond)
+  pond
 }
