@@ -6,7 +6,9 @@ import ./feed_table { FeedTable }
 import ./feeding { Feeding }
 import ./ledger { Ledger }
 import ./pond { Pond }
+import ./ration { ration_g }
 import ./sample { Sample }
+import ./trays
 
 pub const manager_role = 1
 
@@ -78,6 +80,37 @@ fn State.has_timely_trays(self, crop: Crop, now: Moment) -> Bool {
 fn uses_up_meal(earlier: Pond, later: Pond, now: Moment) -> Bool {
   meal_at = earlier.due_meal(now) else return false
   later.last_meal == earlier.plan.meals.serve(meal_at, now)
+}
+
+// Whether a new feeding says when it really happened, and takes the rest from its pond and crop.
+fn State.is_as_planned(self, feeding: Feeding, user_id: Str, now: Moment) -> Bool {
+  @crops.get(feeding.crop) is some(crop)
+    and @ponds.get(crop.pond) is some(pond)
+    and @tables.get(pond.plan.feed_table) is some(rates)
+    and feeding.at == now
+    and feeding.by == user_id
+    and pond.reading == some(feeding.reading)
+    and feeding.feed.issued_g == ration_g(crop, rates, pond.plan.meals, now)
+    and feeding.trays_open == now + 1m * pond.plan.tray_window.opens_after_minutes
+    and feeding.trays_close == now + 1m * pond.plan.tray_window.closes_after_minutes
+    and feeding.trays is none
+}
+
+// Whether these trays may still be checked, and `check` is honest about when that was. This doesn't
+// call Feeding's methods, so that a slip there can't also hide from the rule.
+fn is_true_check(check: trays.Check, feeding: Feeding, now: Moment) -> Bool {
+  is_inside = feeding.trays_open <= now <= feeding.trays_close
+  timing_is_true = match check.timing {
+    :early => now < feeding.trays_open
+    :on_time => is_inside and feeding.trays is none
+    :disturbed => is_inside and feeding.trays is not none
+    :late => now > feeding.trays_close
+  }
+
+  (feeding.trays?.timing else :early) is :early
+    and check.at == now
+    and timing_is_true
+    and (check.change_percent <= 0 or check.timing is :on_time)
 }
 
 pub State is saved_state.Stored {
@@ -163,6 +196,34 @@ pub State is saved_state.Stored {
 
     kept_crop = tx.keeps_rule("a crop stays in its pond", crop_stays)
     proved require kept_crop
+
+    follows_plan = feedings.all_changes(before.feedings, (_, was, is_now) => {
+      later = is_now else return true
+      earlier = was else return before.is_as_planned(later, tx.user_id, tx.now)
+      later == Feeding { ..earlier, feed: later.feed, trays: later.trays }
+    })
+
+    kept_plan = tx.keeps_rule("a feeding follows the plan, and keeps its window", follows_plan)
+    proved require kept_plan
+
+    // An early check can't be erased either, or the next would count as on time.
+    check_stands = feedings.all_changes(before.feedings, (_, was, is_now) => {
+      (some(earlier), some(later)) = (was, is_now) else return true
+      later.trays == earlier.trays
+        or (later.trays is some(check) and is_true_check(check, earlier, tx.now))
+    })
+
+    kept_check =
+      tx.keeps_rule("a tray check has its true time, and a final one stays", check_stands)
+    proved require kept_check
+
+    accounted_by_drawer = feedings.all_changes(before.feedings, (_, was, is_now) => {
+      earlier = was else return true
+      is_now?.feed == earlier.feed or earlier.by == tx.user_id or is_manager
+    })
+
+    kept_drawer = tx.keeps_rule("only its hand or a manager accounts for feed", accounted_by_drawer)
+    proved require kept_drawer
 
     tables_by_manager = tables.all_changes(before.tables, (_, _, _) => is_manager)
     tx.guard_rule("only a manager changes a feeding table", tables_by_manager)

@@ -89,7 +89,7 @@ fn breakfast() -> Feeding {
     at: Moment.epoch(),
     by: "ann",
     reading: reading_of(6),
-    feed: Ledger(1_000),
+    feed: Ledger(20_000),
     trays_open: Moment.epoch() + 2h,
     trays_close: Moment.epoch() + 3h,
   }
@@ -273,4 +273,93 @@ test "a crop stays in its pond" {
   expect rule == broken_by(farm(), manager_role, now, state => {
     state.edit_crop(crop => { crop.pond = "south" })
   })
+}
+
+// Each of these differs from breakfast in something that a feeding has to get right.
+fn misrecorded_breakfast() -> Feeding {
+  right = breakfast()
+  each(
+    Feeding { ..right, at: right.at - 1ms },
+    Feeding { ..right, by: "bo" },
+    Feeding { ..right, reading: reading_of(7) },
+    Feeding { ..right, trays_open: right.trays_open - 1ms },
+    Feeding { ..right, trays_close: right.trays_close + 1ms },
+  )
+}
+
+test "a feeding follows the plan, and keeps its window" {
+  before = each(farm(), fed_farm())
+  wrong = misrecorded_breakfast()
+  broken = broken_by(before, manager_role, Moment.epoch(), state => {
+    state.give_meal("f", Moment.epoch())
+    state.feedings.put("f", wrong)
+  })
+
+  expect broken == "a feeding follows the plan, and keeps its window"
+}
+
+fn check_of(
+  timing: trays.Timing,
+  delay: Duration,
+  change_percent: trays.Change = 0,
+) -> trays.Check {
+  trays.Check { at: Moment.epoch() + delay, by: "ann", left_percent: [0], timing, change_percent }
+}
+
+test "a new feeding is for the crop's ration, and its trays haven't been checked" {
+  wrong = each(
+    Feeding { ..breakfast(), feed: Ledger(20_001) },
+    Feeding { ..breakfast(), trays: check_of(:on_time, 0s) },
+  )
+
+  broken = broken_by(farm(), manager_role, Moment.epoch(), state => {
+    state.give_meal("f", Moment.epoch())
+    state.feedings.put("f", wrong)
+  })
+
+  expect broken == "a feeding follows the plan, and keeps its window"
+}
+
+fn may_save_check(earlier: trays.Check?, later: trays.Check?, delay: Duration) -> Bool {
+  var before = fed_farm()
+  before.edit_feeding(feeding => { feeding.trays = earlier })
+  broken = broken_by(before, manager_role, Moment.epoch() + delay, state => {
+    state.edit_feeding(feeding => { feeding.trays = later })
+  })
+
+  expect broken is none or broken == "a tray check has its true time, and a final one stays"
+  broken is none
+}
+
+test "a tray check has its true time" {
+  (delay, first, after_early) = each(
+    (2h - 1ms, trays.Timing.early, trays.Timing.early),
+    (2h, trays.Timing.on_time, trays.Timing.disturbed),
+    (3h, trays.Timing.on_time, trays.Timing.disturbed),
+    (3h + 1ms, trays.Timing.late, trays.Timing.late),
+  )
+
+  timing = each(trays.Timing.all)
+  expect may_save_check(none, check_of(timing, delay), delay) == (timing == first)
+  expect may_save_check(check_of(:early, 1h), check_of(timing, delay), delay)
+    == (timing == after_early)
+  expect may_save_check(none, check_of(first, delay, 5), delay) == (first is :on_time)
+  expect not may_save_check(none, check_of(first, delay - 1ms), delay)
+}
+
+test "a final tray check stays as it was, and no check is erased" {
+  timing = each(trays.Timing.all)
+  expect may_save_check(check_of(timing, 2h), check_of(:late, 4h), 4h) == (timing is :early)
+  expect not may_save_check(check_of(timing, 2h), none, 4h)
+}
+
+test "only its hand or a manager accounts for feed" {
+  (role, by) = (each(hand_role, manager_role), each("ann", "bo"))
+  var before = fed_farm()
+  before.edit_feeding(feeding => { feeding.by = by })
+  allowed = is_allowed(before, role, Moment.epoch(), state => state.edit_feeding(feeding => {
+    feeding.feed = feeding.feed.with_unused(100, 0) else panic("that much was issued")
+  }))
+
+  expect allowed == (role == manager_role or by == "ann")
 }
