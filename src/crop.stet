@@ -47,7 +47,26 @@ pub fn Crop.estimated_weight(self, rates: FeedTable, now: Moment) -> ShrimpWeigh
   @last_weighing.grown(rates, now)
 }
 
+// Whether neither appetite is above `other`'s: the present one, or the one that's kept for the next
+// sample. An appetite only has a meaning beside its weighing, so those have to be the same.
+pub fn Crop.is_no_hungrier_than(self, other: Crop) -> Bool {
+  @last_weighing == other.last_weighing
+    and @appetite <= other.appetite
+    and @finding?.at == other.finding?.at
+    and @finding?.weighing == other.finding?.weighing
+    and (@finding?.appetite else 5) <= (other.finding?.appetite else 5)
+}
+
 pub fn Crop.after_trays(self, check: trays.Check, feed: Ledger) -> Crop {
+  // What's kept for the next sample includes this check's cut.
+  claim if trays.is_fair_test(check.timing, feed) {
+    result.finding is some(kept)
+      and kept.appetite == result.appetite
+      and kept.weighing == @last_weighing
+  } else if @finding is some(was) and was.appetite > 5 and check.change_percent < 0 {
+    result.finding is some(kept) and kept.appetite < was.appetite
+  }
+
   var next = Crop { ..self, appetite: appetite.changed(@appetite, check.change_percent) }
   if trays.is_fair_test(check.timing, feed) {
     next.intake = appetite.intake_after_meal(@intake, @appetite, check.left_percent)
@@ -76,6 +95,15 @@ pub fn Crop.needs_sample(self) -> Bool {
 pub fn Crop.after_sample(self, weight: ShrimpWeight, rates: FeedTable, now: Moment) -> Crop {
   claim not result.needs_sample()
   claim result.last_weighing.weight == weight
+
+  // Unless appetite is at its floor, a shrimp then gets no more than the trays' finding gave it.
+  claim if @finding is some(kept) and now - kept.at <= 48h {
+    result.appetite == 5
+      or result.appetite.units * rates.need(weight)
+        <= kept.appetite.units * rates.need(kept.weighing.grown(rates, now))
+  } else {
+    result.appetite == @appetite
+  }
 
   var next = Crop { ..self, last_weighing: Weighing { weight, at: now } }
   if @finding is some(finding) and now - finding.at <= finding_lifetime {

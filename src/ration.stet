@@ -1,8 +1,9 @@
 // How much feed a pond gets at one meal.
 import ./appetite { Appetite }
 import ./crop { Crop }
-import ./feed_table { FeedTable }
+import ./feed_table { FeedTable, ShrimpWeight }
 import ./feeding { Feeding }
+import ./ledger { Ledger }
 import ./schedule { Schedule }
 import ./trays { Leftovers }
 
@@ -32,6 +33,53 @@ proof fn less_appetite_gets_no_more(
 ) {
   require less <= more
   claim meal_g(daily_mg, less, meals_per_day) <= meal_g(daily_mg, more, meals_per_day)
+}
+
+// The same shrimp, whose appetites may be lower. The four lemmas below say that untimely trays
+// leave a crop like this, that later samples and trays keep it so, and that it's then fed no more.
+spec fn is_held_back(less: Crop, more: Crop) -> Bool {
+  less.stocked == more.stocked and less.harvest == more.harvest and less.is_no_hungrier_than(more)
+}
+
+pub proof fn untimely_trays_hold_a_crop_back(
+  crop: Crop,
+  feeding: Feeding,
+  left: Leftovers,
+  by: Str,
+  checked: Moment,
+) {
+  require checked < feeding.trays_open or checked > feeding.trays_close
+  claim is_held_back(crop.after_trays(feeding.judge_trays(left, by, checked), feeding.feed), crop)
+}
+
+pub proof fn a_sample_keeps_it_back(
+  less: Crop,
+  more: Crop,
+  weight: ShrimpWeight,
+  rates: FeedTable,
+  now: Moment,
+) {
+  require is_held_back(less, more)
+  claim is_held_back(less.after_sample(weight, rates, now), more.after_sample(weight, rates, now))
+}
+
+pub proof fn later_trays_keep_it_back(less: Crop, more: Crop, check: trays.Check, feed: Ledger) {
+  require is_held_back(less, more)
+  claim is_held_back(less.after_trays(check, feed), more.after_trays(check, feed))
+}
+
+pub proof fn held_back_gets_no_more(
+  less: Crop,
+  more: Crop,
+  rates: FeedTable,
+  meals: Schedule,
+  now: Moment,
+) {
+  require is_held_back(less, more)
+  claim ration_g(less, rates, meals, now) <= ration_g(more, rates, meals, now)
+
+  daily_mg = table_daily_mg(more, rates, now)
+  less_appetite_gets_no_more(daily_mg, less.appetite, more.appetite, meals.times.size)
 }
 
 // Whatever the trays hold, and whenever the next meal is.

@@ -76,6 +76,12 @@ fn State.has_timely_trays(self, crop: Crop, now: Moment) -> Bool {
     and feeding.trays_open <= now <= feeding.trays_close
 }
 
+fn State.is_after_sample(self, earlier: Crop, later: Crop, now: Moment) -> Bool {
+  @ponds.get(earlier.pond) is some(pond)
+    and @tables.get(pond.plan.feed_table) is some(rates)
+    and later == earlier.after_sample(later.last_weighing.weight, rates, now)
+}
+
 // Whether the pond had a meal due, and now has it down as given.
 fn uses_up_meal(earlier: Pond, later: Pond, now: Moment) -> Bool {
   meal_at = earlier.due_meal(now) else return false
@@ -145,12 +151,16 @@ pub State is saved_state.Stored {
     kept_reading = tx.keeps_rule("only a new test replaces a pond's reading", reading_is_latest)
     proved require kept_reading
 
-    // The only other thing that moves appetite is a new sample.
+    // The only other thing that moves a ration is a new sample, and it can do no more than
+    // `after_sample` says. Trays that raise one are used up by the same change.
     raised_in_time = crops.all_changes(before.crops, (id, was, is_now) => {
       (some(earlier), some(later)) = (was, is_now) else return true
-      later.appetite <= earlier.appetite
-        or before.has_timely_trays(earlier, tx.now)
-        or samples.count_under(id) > before.samples.count_under(id)
+      later.is_no_hungrier_than(earlier)
+        or (before.has_timely_trays(earlier, tx.now)
+          and not after.has_timely_trays(earlier, tx.now)
+          and later.last_weighing == earlier.last_weighing)
+        or (samples.count_under(id) > before.samples.count_under(id)
+          and before.is_after_sample(earlier, later, tx.now))
     })
 
     kept_window = tx.keeps_rule("a tray outside its window never raises a ration", raised_in_time)
@@ -196,6 +206,16 @@ pub State is saved_state.Stored {
 
     kept_crop = tx.keeps_rule("a crop stays in its pond", crop_stays)
     proved require kept_crop
+
+    latest_is_newest = crops.all_changes(before.crops, (crop_id, was, is_now) => {
+      is_now?.last_feeding == was?.last_feeding
+        or (is_now?.last_feeding is some(id)
+          and not before.feedings.has(id)
+          and feedings.get(id)?.crop == some(crop_id))
+    })
+
+    kept_latest = tx.keeps_rule("a crop's latest feeding is its newest", latest_is_newest)
+    proved require kept_latest
 
     follows_plan = feedings.all_changes(before.feedings, (_, was, is_now) => {
       later = is_now else return true

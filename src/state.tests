@@ -1,7 +1,7 @@
 // These tests break each rule in `State.rules` on purpose. The routes never do, so nothing else
 // would notice if a rule were weakened or removed.
 import ./appetite { Appetite }
-import ./crop { Harvest }
+import ./crop { Finding, Harvest, Weighing }
 import ./helpers { meals_at, standard_plan, standard_table }
 import ./water { Reading }
 
@@ -201,13 +201,37 @@ test "feed that was issued stays on the books" {
   expect broken_by(before, manager_role, now, state => state.feedings.put("f", edited)) == rule
 }
 
-fn may_set_appetite(percent: Appetite, delay: Duration) -> Bool {
-  var before = farm()
-  before.feedings.put("f", breakfast())
-  expect before.crops.update("c", crop => { crop.last_feeding = "f" })
-  is_allowed(before, manager_role, Moment.epoch() + delay, state => {
-    expect state.crops.update("c", crop => { crop.appetite = percent })
+const tray_rule = "a tray outside its window never raises a ration"
+
+// The crop has had a fair test, and has been fed again since.
+fn tested_farm() -> State {
+  var state = fed_farm()
+  state.edit_crop(crop => {
+    crop.finding = Finding {
+      at: Moment.epoch(),
+      weighing: crop.last_weighing,
+      appetite: 100,
+      intake: 100,
+    }
   })
+
+  state
+}
+
+// Saves a check of the trays `delay` after the feeding, along with an edit of the crop.
+fn may_follow_trays(delay: Duration, change: fn(edit Crop)) -> Bool {
+  now = Moment.epoch() + delay
+  broken = broken_by(tested_farm(), manager_role, now, state => {
+    state.edit_feeding(feeding => { feeding.trays = feeding.judge_trays([0], "ann", now) })
+    state.edit_crop(change)
+  })
+
+  expect broken is none or broken == tray_rule
+  broken is none
+}
+
+fn may_set_appetite(percent: Appetite, delay: Duration) -> Bool {
+  may_follow_trays(delay, crop => { crop.appetite = percent })
 }
 
 test "a tray outside its window never raises a ration" {
@@ -216,18 +240,68 @@ test "a tray outside its window never raises a ration" {
   expect may_set_appetite(90, 4h)
 }
 
-test "a crop has at most 10,000 samples" {
-  count = each(10_000, 10_001)
+test "nor does it raise, renew or drop what's kept for the next sample" {
+  kept = tested_farm().crop("c").finding else panic("it has one")
+  expect may_follow_trays(4h, crop => { crop.finding = Finding { ..kept, appetite: 90 } })
+
+  finding = each(
+    some(Finding { ..kept, appetite: 100.01 }),
+    some(Finding { ..kept, at: kept.at + 2h }),
+    some(Finding { ..kept, weighing: Weighing { ..kept.weighing, weight: 11 } }),
+    none,
+  )
+
+  delay = each(1h, 2h, 4h)
+  expect may_follow_trays(delay, crop => { crop.finding = finding }) == (delay == 2h)
+}
+
+test "trays raise a ration only when they're recorded, and never by way of the weight" {
+  expect tray_rule == broken_by(tested_farm(), manager_role, Moment.epoch() + 2h, state => {
+    state.edit_crop(crop => { crop.appetite = 105 })
+  })
+
+  expect not may_follow_trays(each(2h, 4h), crop => { crop.last_weighing.weight = 11 })
+}
+
+test "a sample is recorded, and moves appetite only as far as its weight explains" {
   now = Moment.epoch()
-  netted = Sample {
-    at: now,
+  (is_recorded, appetite) = (each(true, false), each(Appetite(125), Appetite(125.01)))
+  broken = broken_by(tested_farm(), hand_role, now, state => {
+    if is_recorded { state.samples.put(("c", "s"), sample_of(8)) }
+    state.edit_crop(crop => {
+      crop = Crop { ..crop.after_sample(8, standard_table(), now), appetite }
+    })
+  })
+
+  expect if is_recorded and appetite == 125 { broken is none } else { broken == tray_rule }
+}
+
+test "a crop's latest feeding is its newest" {
+  var before = fed_farm()
+  now = Moment.epoch() + 12h
+  before.give_meal("g", now)
+  id: Text? = each(none, some("f"), some("unknown"))
+  broken = broken_by(before, manager_role, now, state => {
+    state.edit_crop(crop => { crop.last_feeding = id })
+  })
+
+  expect broken == "a crop's latest feeding is its newest"
+}
+
+fn sample_of(weight: feed_table.ShrimpWeight) -> Sample {
+  Sample {
+    at: Moment.epoch(),
     by: "ann",
     count: 1,
-    total_g: 9,
-    mean_weight_g: 9,
+    total_g: weight,
+    mean_weight_g: weight,
     estimated_weight_g: 10,
   }
+}
 
+test "a crop has at most 10,000 samples" {
+  count = each(10_000, 10_001)
+  (now, netted) = (Moment.epoch(), sample_of(9))
   allowed = is_allowed(farm(), hand_role, now, state => {
     for i in 0..count { state.samples.put(("c", "{i}"), netted) }
   })
