@@ -31,6 +31,10 @@ pub fn Ledger.with_unused(self, returned_g: Size, spilled_g: Size) -> Ledger? {
 }
 
 pub fn Ledger.plus(self, other: Ledger) -> Ledger {
+  claim result.issued_g == @issued_g + other.issued_g
+  claim result.returned_g == @returned_g + other.returned_g
+  claim result.spilled_g == @spilled_g + other.spilled_g
+
   Ledger {
     issued_g: @issued_g + other.issued_g,
     given_g: @given_g + other.given_g,

@@ -20,6 +20,13 @@ import ./state { database, manager_role }
 import ./upgrade
 
 fn add_routes(edit router: http.Router<Text>) {
+  // A stranger can only log in, or ask whether the server is up.
+  claim before http.Router.adds(_, route, _) {
+    route.entry is :credential | :staff
+      or route.text == "POST /login"
+      or route.text == "GET /healthz"
+  }
+
   people.add_routes(edit router)
   tables.add_routes(edit router)
   ponds.add_routes(edit router)

@@ -246,7 +246,8 @@ pub State is saved_state.Stored {
     proved require kept_drawer
 
     tables_by_manager = tables.all_changes(before.tables, (_, _, _) => is_manager)
-    tx.guard_rule("only a manager changes a feeding table", tables_by_manager)
+    kept_tables = tx.keeps_rule("only a manager changes a feeding table", tables_by_manager)
+    proved require kept_tables
 
     few_tables = tables.size() <= 1_000
     tx.guard_rule(
@@ -255,15 +256,22 @@ pub State is saved_state.Stored {
       message: "There are too many tables.",
     )
 
-    plans_by_manager =
-      ponds.all_changes(before.ponds, (_, was, is_now) => is_manager or was?.plan == is_now?.plan)
-    tx.guard_rule("only a manager changes a pond's plan", plans_by_manager)
-
-    stocked_by_manager = crops.all_changes(before.crops, (_, was, is_now) => {
-      is_manager or (was?.stocked == is_now?.stocked and was?.harvest == is_now?.harvest)
+    plans_by_manager = ponds.all_changes(before.ponds, (_, was, is_now) => {
+      is_manager or (was?.plan == is_now?.plan and was?.crop == is_now?.crop)
     })
 
-    tx.guard_rule("only a manager stocks or harvests a pond", stocked_by_manager)
+    kept_plans = tx.keeps_rule("only a manager changes a pond's plan or its crop", plans_by_manager)
+    proved require kept_plans
+
+    stocked_by_manager = crops.all_changes(before.crops, (_, was, is_now) => {
+      is_manager
+        or (was?.stocked == is_now?.stocked
+          and was?.first_weighing == is_now?.first_weighing
+          and was?.harvest == is_now?.harvest)
+    })
+
+    kept_stocking = tx.keeps_rule("only a manager stocks or harvests a pond", stocked_by_manager)
+    proved require kept_stocking
 
     few_ponds = ponds.size() <= 1_000
     tx.guard_rule("there are at most 1,000 ponds", few_ponds, message: "There are too many ponds.")

@@ -47,10 +47,14 @@ fn farm() -> State {
   state
 }
 
-test "only a manager changes a pond's plan" {
-  role = each(hand_role, manager_role)
+test "only a manager changes a pond's plan or its crop" {
+  (role, is_plan) = (each(hand_role, manager_role), each(true, false))
   allowed = is_allowed(farm(), role, Moment.epoch(), state => {
-    expect state.ponds.update("north", pond => { pond.plan.limits.min_oxygen = 0 })
+    state.edit_pond(pond => if is_plan {
+      pond.plan.limits.min_oxygen = 0
+    } else {
+      pond.crop = none
+    })
   })
 
   expect allowed == (role == manager_role)
@@ -72,6 +76,7 @@ test "only a manager stocks or harvests a pond" {
   (id, edited) = each(
     ("new", stocked),
     ("c", Crop { ..stocked, stocked: 5 }),
+    ("c", Crop { ..stocked, first_weighing: Weighing { weight: 5, at: now } }),
     ("c", Crop { ..stocked, harvest: Harvest { estimated_weight: 10, at: now } }),
   )
 
