@@ -67,6 +67,11 @@ test "whatever fails, a confirmed feeding is kept, and a retry gets the same one
     saved = hal.get("/crops/{crop}/feedings")
     expect saved.int_at("feedings.size") == 1
       and saved.text_at("feedings.0.id") == retry.text_at("id")
+
+    // The pond's note of the meal was saved with it.
+    _ = mia.post("/crops/{crop}/harvest", "")
+    _ = stock(mia)
+    expect serve_meal(hal).text_at("error") == "no_meal_due"
   })
 }
 

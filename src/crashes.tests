@@ -1,0 +1,148 @@
+// Rule 6: each kind of write is tried with kills, power cuts and a failing disk in the middle of
+// it. Drawing a ration has its own test, in routes/feedings.tests.
+import json
+import server/scenarios { Reply, TestClient, power_loss, start, wait }
+import ./helpers {
+  lift_trays, net_sample, open_farm, put_unused, serve_meal, stock, test_water, with_server,
+}
+
+with scenarios
+
+// Sends `write` while things fail. `look` has to show `before` or `after` and nothing in between,
+// and `after` if the write was confirmed. A retry then has to leave it done just once.
+fn expect_all_or_nothing(
+  client: TestClient,
+  write: fn(TestClient) -> Reply,
+  look: fn() -> List<Text>,
+  before: List<Text>,
+  after: List<Text>,
+) {
+  careful = client.with_header("idempotency-key", "once")
+  expect look() == before
+
+  first = simulate(() => write(careful))
+  is_confirmed = first.end is :status(200 | 201)
+  found = look()
+  expect found == after or (found == before and not is_confirmed)
+
+  retry = write(careful)
+  expect retry.status() is 200 | 201
+  if is_confirmed { expect retry.body == first.body }
+
+  power_loss()
+  start([])
+  expect look() == after
+}
+
+// Returns the JSON of some fields of a reply.
+fn fields(client: TestClient, path: Str, names: [Str]) -> List<Text> {
+  reply = client.get(path)
+  names.map(name => reply.json_at(name))
+}
+
+fn is_set(client: TestClient, path: Str, name: Str) -> List<Text> {
+  [if client.get(path).json_at(name) == "null" { "null" } else { "set" }]
+}
+
+test "whatever fails, a tray check and its cut are saved together, and once" {
+  with_server(() => {
+    (mia, hal) = open_farm()
+    crop = stock(mia)
+    id = serve_meal(hal).text_at("id")
+    scenarios.move_clock(130m)
+    expect_all_or_nothing(
+      hal,
+      hand => lift_trays(hand, id, [40]),
+      () => is_set(hal, "/crops/{crop}/feedings", "feedings.0.trays")
+        + fields(hal, "/crops/{crop}", ["appetite_percent"]),
+      before: ["null", "100.00"],
+      after: ["set", "75.00"],
+    )
+  })
+}
+
+test "whatever fails, a return is saved whole" {
+  with_server(() => {
+    (mia, hal) = open_farm()
+    crop = stock(mia)
+    id = serve_meal(hal).text_at("id")
+    expect_all_or_nothing(
+      hal,
+      hand => put_unused(hand, id, 700, 50),
+      () => fields(hal, "/crops/{crop}", ["feed.given_g", "feed.returned_g", "feed.spilled_g"]),
+      before: ["10000", "0", "0"],
+      after: ["9250", "700", "50"],
+    )
+  })
+}
+
+test "whatever fails, a sample and its weight are saved together, and once" {
+  with_server(() => {
+    (mia, hal) = open_farm()
+    crop = stock(mia)
+    expect_all_or_nothing(
+      hal,
+      hand => net_sample(hand, 100, 750),
+      () => fields(hal, "/crops/{crop}/samples", ["samples.size"])
+        + fields(hal, "/crops/{crop}/report", ["growth.measured_weight_g"]),
+      before: ["0", "10.000"],
+      after: ["1", "7.500"],
+    )
+  })
+}
+
+test "whatever fails, a stocking leaves one crop, which its pond knows of" {
+  with_server(() => {
+    (mia, hal) = open_farm()
+    expect_all_or_nothing(
+      mia,
+      manager => manager.post("/ponds/north/crops", `{"count":100000,"weight_g":10}`),
+      () => fields(hal, "/ponds/north/crops", ["crops.size"]) + is_set(hal, "/ponds/north", "crop"),
+      before: ["0", "null"],
+      after: ["1", "set"],
+    )
+  })
+}
+
+test "whatever fails, a harvest ends the crop and empties the pond together" {
+  with_server(() => {
+    (mia, hal) = open_farm()
+    crop = stock(mia)
+    expect_all_or_nothing(
+      mia,
+      manager => manager.post("/crops/{crop}/harvest", ""),
+      () => is_set(hal, "/crops/{crop}", "harvested_at") + is_set(hal, "/ponds/north", "crop"),
+      before: ["null", "set"],
+      after: ["set", "null"],
+    )
+  })
+}
+
+test "whatever fails, a low reading that was confirmed isn't replaced by the one before it" {
+  with_server(() => {
+    (_, hal) = open_farm()
+    _ = test_water(hal, 6)
+    expect_all_or_nothing(
+      hal,
+      hand => test_water(hand, 2),
+      () => fields(hal, "/ponds/north", ["reading.oxygen"]),
+      before: ["6.00"],
+      after: ["2.00"],
+    )
+  })
+}
+
+test "whatever fails, a stricter plan that was confirmed is kept" {
+  with_server(() => {
+    (mia, hal) = open_farm()
+    var plan = helpers.standard_plan()
+    plan.limits.min_oxygen = 5
+    expect_all_or_nothing(
+      mia,
+      manager => manager.put("/ponds/north", json.encode(plan)),
+      () => fields(hal, "/ponds/north", ["plan.limits.min_oxygen"]),
+      before: ["4.00"],
+      after: ["5.00"],
+    )
+  })
+}
