@@ -263,3 +263,39 @@ test "a meal that's added or brought forward after a feeding is given at its new
     expect serve_meal(hal).status() == 201
   })
 }
+
+test "a pond that's stocked again while two hands reach it is still fed once" {
+  with_server(() => {
+    (mia, hal) = open_farm()
+    first = stock(mia)
+    _ = test_water(hal, 6)
+
+    replies = simulate(only: [], () => tasks.map_index(3, i => {
+      if i > 0 { return helpers.feed(hal) }
+      _ = mia.post("/crops/{first}/harvest", "")
+      _ = stock(mia)
+      helpers.feed(mia)
+    }))
+
+    expect replies.map(reply => reply.status()).sorted() == [201, 409, 409]
+    crops = hal.get("/ponds/north/crops")
+    expect crops.int_at("crops.0.feed.issued_g") + crops.int_at("crops.1.feed.issued_g") == 10_000
+  })
+}
+
+test "a feeding that races a low reading either comes first or is refused" {
+  with_server(() => {
+    (mia, hal) = open_farm()
+    _ = stock(mia)
+    _ = test_water(hal, 6)
+
+    (fed, tested) =
+      simulate(only: [], () => tasks.all(() => helpers.feed(hal), () => test_water(mia, 2)))
+    expect tested.status() == 200 and hal.get("/ponds/north").text_at("water") == "low_oxygen"
+    if fed.status() == 201 {
+      expect fed.json_at("reading.oxygen") == "6.00"
+    } else {
+      expect fed.text_at("error") == "low_oxygen"
+    }
+  })
+}

@@ -1,0 +1,261 @@
+// Runs generated work on the server and on a plain model of one pond, and compares them after each
+// step. The store's rules can't see a request, and a server that refused everything would keep
+// them. This notices a wrong refusal, or a saved value that isn't the one that was sent.
+import json
+import server/scenarios { Reply, TestClient, kill, move_clock, start }
+import ./feed_table { Band, FeedTable }
+import ./helpers {
+  feed, lift_trays, meals_at, net_sample, open_farm, put_unused, standard_plan, stock, test_water,
+  with_server,
+}
+import ./pond { Plan }
+
+with scenarios
+
+table Pause    | minutes: Int {
+  short        | 20
+  to_trays     | 130
+  past_trays   | 160
+  to_next_meal | 360
+}
+
+table Shift  | minutes: Int {
+  usual      | 0
+  later      | 30
+  much_later | 90
+}
+
+table Left | percent: Int | change: Int {
+  empty    | 0            | 5
+  little   | 5            | 0
+  most     | 60           | -50
+}
+
+table Unused | percent: Int {
+  nothing    | 0
+  some_of_it | 20
+  all_of_it  | 100
+}
+
+table Shrimp | grams: Int {
+  small      | 8
+  as_stocked | 10
+  large      | 12
+}
+
+type MealNumber = Int where 0 <= it < 4
+
+type Step =
+  | pause(Pause)
+  | test_water(is_fit: Bool)
+  | feed
+  | serve_meal
+  | bring_back(Unused)
+  | lift_trays(Pause, Left)
+  | weigh(Shrimp)
+  | move_meal(MealNumber, Shift)
+  | restock
+  | crash
+
+type Steps = List<Step> where it.size <= 24
+
+// Times are minutes from the first midnight. The server's clock runs a moment ahead of these, so
+// the last minute of a window is outside it.
+data Meal { id: Text, at: Int, issued_g: Int, given_g: Int, lifts: Int = 0, is_final: Bool = false }
+data FairTest { at: Int, grams: Int, appetite: Int }
+
+data ModelCrop {
+  id: Text,
+  grams: Int = 10,
+  appetite: Int = 100_00,
+  fair_test: FairTest? = none,
+  meals: List<Meal> = [],
+}
+
+data Model {
+  crop: ModelCrop,
+  now: Int = 9 * 60,
+  times: List<Int> = [3 * 60, 9 * 60, 15 * 60, 21 * 60],
+  reading: (Int, Bool)? = none,
+
+  // Each is a day and a meal's number. Unlike the server, the model knows which meal was moved.
+  given: Set<(Int, Int)> = Set(),
+}
+
+fn bounded(appetite: Int) -> Int { appetite.clamp(5_00, 200_00) }
+
+fn outcome(reply: Reply) -> Text {
+  if reply.status() < 300 { "ok" } else { reply.text_at("error") }
+}
+
+fn Model.water(self) -> Str {
+  (at, is_fit) = @reading else return "untested"
+  if @now - at >= 30 { "untested" } else if is_fit { "ok" } else { "low_oxygen" }
+}
+
+fn Model.due(self) -> (Int, Int)? {
+  for day in 0..=@now / 1_440 {
+    for number, at in @times {
+      if 0 <= @now - (day * 1_440 + at) < 120 and not @given.has((day, number)) {
+        return (day, number)
+      }
+    }
+  }
+
+  none
+}
+
+fn Model.feeding_outcome(self) -> Str {
+  if @due() is none { return "no_meal_due" }
+  awaits_trays = @crop.meals.last() is some(meal)
+    and meal.given_g > 0
+    and not meal.is_final
+    and @now - meal.at < 150
+  if awaits_trays { "trays_first" } else { @water() }
+}
+
+fn Model.pause(edit self, pause: Pause) {
+  move_clock(1m * pause.minutes)
+  @now += pause.minutes
+}
+
+fn Model.test_water(edit self, hand: TestClient, is_fit: Bool) {
+  expect test_water(hand, if is_fit { 4 } else { 3.99 }).status() == 200
+  @reading = (@now, is_fit)
+}
+
+fn Model.feed(edit self, hand: TestClient) {
+  reply = feed(hand)
+  expect outcome(reply) == @feeding_outcome()
+  if reply.status() != 201 { return }
+
+  // 100,000 shrimp eat a hundredth of their weight at each meal.
+  issued_g = (1_000 * @crop.grams * @crop.appetite).ceil_div(100_00)
+  @given.add(@due() else panic("it was accepted"))
+  @crop.meals.push(Meal { id: reply.text_at("id"), at: @now, issued_g, given_g: issued_g })
+}
+
+fn Model.bring_back(edit self, hand: TestClient, unused: Unused) {
+  water = "{@water()}"
+  if @crop.meals.is_empty() { return }
+  edit meal = @crop.meals[@crop.meals.size - 1]
+  returned_g = meal.issued_g * unused.percent / 100
+  expected = if meal.issued_g - returned_g > meal.given_g { water } else { "ok" }
+  expect outcome(put_unused(hand, meal.id, returned_g, 0)) == expected
+  if expected == "ok" { meal.given_g = meal.issued_g - returned_g }
+}
+
+fn Model.lift_trays(edit self, hand: TestClient, left: Left) {
+  var meal = @crop.meals.last() else return
+  expected = if meal.given_g == 0 {
+    "nothing_given"
+  } else if meal.is_final {
+    "already_checked"
+  } else {
+    "ok"
+  }
+
+  expect outcome(lift_trays(hand, meal.id, [left.percent])) == expected
+  if expected != "ok" { return }
+
+  meal.lifts += 1
+  meal.is_final = @now - meal.at >= 120
+  @crop.meals[@crop.meals.size - 1] = meal
+  if not meal.is_final { return }
+
+  is_fair = @now - meal.at < 150 and meal.lifts == 1 and meal.given_g == meal.issued_g
+  percent = 100 + if is_fair { left.change } else { min(left.change, 0) }
+  @crop.appetite = bounded(@crop.appetite * percent / 100)
+  if is_fair {
+    @crop.fair_test = FairTest { at: @now, grams: @crop.grams, appetite: @crop.appetite }
+  } else if edit @crop.fair_test is some(kept) {
+    kept.appetite = bounded(kept.appetite * percent / 100)
+  }
+}
+
+fn Model.weigh(edit self, hand: TestClient, grams: Int) {
+  expect net_sample(hand, 100, 100 * grams).status() == 201
+  @crop.grams = grams
+  if @crop.fair_test is some(kept) and @now - kept.at < 48 * 60 {
+    @crop.appetite = bounded(kept.appetite * kept.grams / grams)
+  }
+}
+
+fn Model.move_meal(edit self, manager: TestClient, number: MealNumber, shift: Shift) {
+  @times[number] = (3 + 6 * number) * 60 + shift.minutes
+  times = @times.map(at => "{(at / 60).zero_pad(2)}:{(at % 60).zero_pad(2)}")
+  plan = Plan { ..standard_plan(), meals: meals_at(times.map(text => text[..])) }
+  expect manager.put("/ponds/north", json.encode(plan)).status() == 200
+}
+
+fn Model.take_step(edit self, step: Step, manager: TestClient, hand: TestClient) {
+  match step {
+    :pause(pause) => @pause(pause)
+    :test_water(is_fit) => @test_water(hand, is_fit)
+    :feed => @feed(hand)
+    :serve_meal => {
+      @test_water(hand, true)
+      @feed(hand)
+    }
+    :bring_back(unused) => @bring_back(hand, unused)
+    :lift_trays(pause, left) => {
+      @pause(pause)
+      @lift_trays(hand, left)
+    }
+    :weigh(size) => @weigh(hand, size.grams)
+    :move_meal(number, shift) => @move_meal(manager, number, shift)
+    :restock => {
+      expect manager.post("/crops/{@crop.id}/harvest", "").status() == 200
+      @crop = ModelCrop { id: stock(manager) }
+    }
+    :crash => {
+      kill()
+      start([])
+    }
+  }
+}
+
+fn Model.expect_agreement(self, hand: TestClient) {
+  crop = hand.get("/crops/{@crop.id}")
+  expect crop.json_at("appetite_percent").replace(".", "") == "{@crop.appetite}"
+  expect crop.int_at("feed.issued_g") == @crop.meals.sum(meal => meal.issued_g)
+  expect crop.int_at("feed.given_g") == @crop.meals.sum(meal => meal.given_g)
+  expect (hand.get("/next").text_at("task") == "feed") == (@feeding_outcome() == "ok")
+}
+
+fn compare(steps: [Step]) {
+  with_server(() => {
+    (mia, hal) = open_farm()
+    no_growth = FeedTable { bands: [Band { below_g: 30, feed_percent: 4, growth_g_per_day: 0 }] }
+    _ = mia.put("/tables/standard", json.encode(no_growth))
+
+    var model = Model { crop: ModelCrop { id: stock(mia) } }
+    for step in steps {
+      model.take_step(step, mia, hal)
+      model.expect_agreement(hal)
+    }
+  })
+}
+
+test "the server agrees with a plain model of a pond" (is_fed_first: Bool, steps: Steps) {
+  set_time_limit(5m)
+  compare(if is_fed_first { [Step.serve_meal] + steps } else { steps })
+}
+
+// Generated steps seldom get this far.
+test "it agrees through fair trays, a late cut, and samples on either side of it" {
+  compare([
+    :serve_meal,
+    :lift_trays(:to_trays, :empty),
+    :weigh(:small),
+    :pause(:to_trays),
+    :pause(:to_trays),
+    :serve_meal,
+    :lift_trays(:past_trays, :most),
+    :crash,
+    :weigh(:large),
+    :pause(:to_trays),
+    :pause(:to_trays),
+    :serve_meal,
+  ])
+}
