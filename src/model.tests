@@ -259,3 +259,17 @@ test "it agrees through fair trays, a late cut, and samples on either side of it
     :serve_meal,
   ])
 }
+
+test "it agrees however a meal that was given is moved, with or without a new stocking" {
+  set_time_limit(120s)
+  compare([
+    :move_meal(1, each(Shift.usual, Shift.later)),
+    :pause(:short),
+    :pause(:short),
+    :serve_meal,
+    :move_meal(1, each(Shift.all)),
+    each(Step.restock, Step.bring_back(:all_of_it), Step.crash),
+    :pause(each(Pause.all)),
+    :serve_meal,
+  ])
+}
