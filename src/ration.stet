@@ -100,8 +100,4 @@ pub proof fn untimely_trays_never_raise_a_ration(
     meals,
     next_meal,
   ) <= ration_g(crop, rates, meals, next_meal)
-
-  after = crop.after_trays(feeding.judge_trays(left, by, checked), feeding.feed)
-  daily_mg = table_daily_mg(crop, rates, next_meal)
-  less_appetite_gets_no_more(daily_mg, after.appetite, crop.appetite, meals.times.size)
 }
