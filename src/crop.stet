@@ -57,7 +57,7 @@ pub fn Crop.is_no_hungrier_than(self, other: Crop) -> Bool {
     and (@finding?.appetite else 5) <= (other.finding?.appetite else 5)
 }
 
-pub fn Crop.after_trays(self, check: trays.Check, feed: Ledger) -> Crop {
+pub fn Crop.after_trays(self, check: trays.Check, feed: Ledger, rates: FeedTable) -> Crop {
   // What's kept for the next sample includes this check's cut.
   claim if trays.is_fair_test(check.timing, feed) {
     result.finding is some(kept)
@@ -65,6 +65,12 @@ pub fn Crop.after_trays(self, check: trays.Check, feed: Ledger) -> Crop {
       and kept.weighing == @last_weighing
   } else if @finding is some(was) and was.appetite > 5 and check.change_percent < 0 {
     result.finding is some(kept) and kept.appetite < was.appetite
+  }
+
+  // After a cut, it stands for no more feed than the pond now gets, unless it's at its floor.
+  claim if check.change_percent < 0 and result.finding is some(kept) and kept.appetite > 5 {
+    kept.appetite.units * rates.need(kept.weighing.grown(rates, check.at))
+      <= result.appetite.units * rates.need(@last_weighing.grown(rates, check.at))
   }
 
   var next = Crop { ..self, appetite: appetite.changed(@appetite, check.change_percent) }
@@ -76,9 +82,17 @@ pub fn Crop.after_trays(self, check: trays.Check, feed: Ledger) -> Crop {
       appetite: next.appetite,
       intake: next.intake,
     }
-  } else if edit next.finding is some(finding) {
-    // A later sample mustn't undo this cut.
-    finding.appetite = appetite.changed(finding.appetite, check.change_percent)
+  } else if check.change_percent < 0 and @finding is some(finding) {
+    // A later sample mustn't undo this cut. If one has since taken appetite to its ceiling, the
+    // pond was offered less than the finding says, and the cut comes off that.
+    offered_for = rates.need(@last_weighing.grown(rates, check.at))
+    found_for = rates.need(finding.weighing.grown(rates, check.at))
+    kept = min(
+      appetite.changed(finding.appetite, check.change_percent),
+      appetite.rescaled(next.appetite, offered_for, found_for),
+    )
+
+    next.finding = Finding { ..finding, appetite: kept }
   }
 
   next

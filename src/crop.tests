@@ -13,6 +13,7 @@ fn Crop.checked(self, left: Leftovers, timing: Timing = :on_time) -> Crop {
   @after_trays(
     trays.Check { at: start, by: "hal", left_percent: left, timing, change_percent },
     feed,
+    standard_table(),
   )
 }
 
@@ -60,6 +61,12 @@ test "weighing again puts a mistyped sample right" {
 
 test "a sample doesn't undo a cut by late trays" {
   expect stocked.checked([5]).checked([60], :late).weighed(10).ration() == 5_000
+}
+
+test "nor does it undo one that was made with appetite at its ceiling" {
+  cut = stocked.checked([5]).weighed(2).checked([60], :late)
+  expect cut.ration() == 3_000 and cut.weighed(2).ration() == 3_000
+  expect cut.weighed(2).weighed(2).ration() == 3_000
 }
 
 test "a sample cuts a ration that's over twice the table's for the measured weight" {

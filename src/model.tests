@@ -168,8 +168,12 @@ fn Model.lift_trays(edit self, hand: TestClient, left: Left) {
   @crop.appetite = bounded(@crop.appetite * percent / 100)
   if is_fair {
     @crop.fair_test = FairTest { at: @now, grams: @crop.grams, appetite: @crop.appetite }
-  } else if edit @crop.fair_test is some(kept) {
-    kept.appetite = bounded(kept.appetite * percent / 100)
+  } else if percent < 100 and @crop.fair_test is some(kept) {
+    offered = @crop.appetite * @crop.grams / kept.grams
+    @crop.fair_test = FairTest {
+      ..kept,
+      appetite: bounded(min(kept.appetite * percent / 100, offered)),
+    }
   }
 }
 

@@ -47,9 +47,13 @@ pub proof fn untimely_trays_hold_a_crop_back(
   left: Leftovers,
   by: Str,
   checked: Moment,
+  rates: FeedTable,
 ) {
   require checked < feeding.trays_open or checked > feeding.trays_close
-  claim is_held_back(crop.after_trays(feeding.judge_trays(left, by, checked), feeding.feed), crop)
+  claim is_held_back(
+    crop.after_trays(feeding.judge_trays(left, by, checked), feeding.feed, rates),
+    crop,
+  )
 }
 
 pub proof fn a_sample_keeps_it_back(
@@ -63,9 +67,15 @@ pub proof fn a_sample_keeps_it_back(
   claim is_held_back(less.after_sample(weight, rates, now), more.after_sample(weight, rates, now))
 }
 
-pub proof fn later_trays_keep_it_back(less: Crop, more: Crop, check: trays.Check, feed: Ledger) {
+pub proof fn later_trays_keep_it_back(
+  less: Crop,
+  more: Crop,
+  check: trays.Check,
+  feed: Ledger,
+  rates: FeedTable,
+) {
   require is_held_back(less, more)
-  claim is_held_back(less.after_trays(check, feed), more.after_trays(check, feed))
+  claim is_held_back(less.after_trays(check, feed, rates), more.after_trays(check, feed, rates))
 }
 
 pub proof fn held_back_gets_no_more(
@@ -95,7 +105,7 @@ pub proof fn untimely_trays_never_raise_a_ration(
 ) {
   require checked < feeding.trays_open or checked > feeding.trays_close
   claim ration_g(
-    crop.after_trays(feeding.judge_trays(left, by, checked), feeding.feed),
+    crop.after_trays(feeding.judge_trays(left, by, checked), feeding.feed, rates),
     rates,
     meals,
     next_meal,

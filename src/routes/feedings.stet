@@ -139,7 +139,7 @@ fn check_trays(caller: SignedIn<Text>, request: Request, id: Str, seen: TraysSee
     }
 
     check = feeding.judge_trays(seen.left_percent, tx.user_id, tx.now)
-    state.crops.put(feeding.crop, crop.after_trays(check, feeding.feed))
+    state.crops.put(feeding.crop, crop.after_trays(check, feeding.feed, state.table_for(crop)))
     feeding.trays = check
     state.feedings.put(id, feeding)
     http.json_of(200, view(id, feeding))
