@@ -11,7 +11,8 @@ The spec is a short brief. These are the choices that the owner should look at f
   the last meal given to have moved to the nearest new time in its slot, which runs from half way
   back to the meal before (but not into yesterday) until the old plan's next meal. That time is
   skipped. So dropping a meal that was just given, while bringing the next one forward, skips one
-  feeding. A meal that's moved as far as the next one's old time counts as a different meal.
+  feeding, and so can moving a day's only meal 12 hours or more earlier. A meal that's moved as far
+  as the next one's old time counts as a different meal.
 - **What do the temperature limits do?** The spec doesn't say. Water that's too cold or too hot
   stops feeding, as low oxygen does.
 - **How old may an oxygen reading be?** We chose 30 minutes. A pond with no reading that recent
@@ -31,6 +32,8 @@ The spec is a short brief. These are the choices that the owner should look at f
    pond is stocked again.
 5. Only a manager sets stocking counts, feeding tables and limits, and a stranger sees nothing.
 6. What the service has confirmed is still there after a crash.
+7. A pond's reading is the last one that was recorded, with its true time.
+8. A feeding's window comes from the plan and never moves, and a final tray check stays as it was.
 
 ## Other rules
 Meals
@@ -39,6 +42,7 @@ Meals
 - Meal times use a fixed offset from UTC, with no summer time. A changed plan applies at once,
   but doesn't bring back the meal that was last given.
 - A meal that was given stays given if the pond is harvested and stocked again.
+- A plan with more meals shares the day's feed among them from then on, whatever was already given.
 - A meal waits until the last one's trays are checked or their window closes. So a plan is refused
   if its window would open after the next meal's time.
 - The latest reading decides, and a value that's exactly on a limit is within it. If the water is
@@ -61,6 +65,7 @@ Trays
 Samples and reports
 - A sample leaves the ration as it is, within appetite's bounds, if the trays had a fair test in the
   last 48 hours: on time, with 90% given. Otherwise the ration follows the table at the new weight.
+- A sample doesn't undo a cut that trays have made since that test, except at appetite's floor.
 - To correct a mistyped sample, record it again before the next tray check.
 - The round asks for a sample only between meals, and not while trays are waiting.
 - Likely survival is a running average, in which each fair test counts for an eighth. It's never

@@ -87,21 +87,58 @@ feeding table, and it's null until trays have been checked on time.
 
 ## What's proved, and what isn't
 
-Proved, taking the store library's word that it keeps rows correctly:
-- No route can book more feed as given unless the pond's latest reading is at most 30 minutes old,
-  and at or above its oxygen limit. The round never says to feed a pond that's below the limit.
-- A tray check outside the window that's saved with its feeding never raises a ration. No route can
-  raise a crop's appetite outside its latest feeding's window, except by recording a net sample.
-  Working out the window from the plan is only tested.
+The proofs take the store library's word that it keeps rows correctly, and they're about requests
+that finish: one that panics saves nothing. They trust the server's clock, and what a hand types.
+What's said of "no route" is also checked at every change.
+
+### Proved
+**Water**
+- No route can book more feed as given unless the pond's saved reading is at most 30 minutes old,
+  and within its oxygen and temperature limits. The round never says to feed a pond that's below its
+  oxygen limit.
+- No route can clear a reading, or save one with any time but the present. Only the module with the
+  water route can make one, and its function for saving one always saves the values that it's given.
+  That the route hands it the request's values is only tested.
+
+**Trays**
+- No route can give a feeding any window but the plan's at that moment, or move it afterward.
+- No route can save a check with a false time or timing, erase one, or change a final one.
+- A check outside the window never raises a ration. That holds through later samples and checks: the
+  pond gets no more than if the same ones had followed without it.
+- No route can raise a crop's appetite, or the one that's kept for the next sample, except with the
+  first check of its latest feeding's trays, inside their window, or by recording a net sample.
+- Within 48 hours of a fair test, a sample gives no more feed than that test's appetite stood for,
+  and a cut since then lowers that to no more than the pond was left with. Both stop at appetite's
+  5% floor, and take the table's arithmetic as it is. That a sample gives no less is only tested.
+
+**Grams**
 - Grams issued equal grams given, returned and spilled, in each feeding and in each total. No route
   can remove a feeding or change what it issued. That a total includes every feeding is only tested.
-- The schedule never offers a meal whose time is at or before the last feeding that it's told of.
-  Looking that feeding up is only tested, including with two hands at once.
 
-Checked at every change, and tested: only a manager changes tables, plans or stocking counts, or
-harvests.
+**Meals**
+- No route can save a feeding unless a meal is due, and it then uses that meal up. No route can make
+  a pond forget its last meal, whether by a harvest, a stocking or a new plan.
+- Whatever the plan has become, a meal isn't due if its time had come by the pond's last feeding, or
+  if it's the first in that feeding's slot (NOTES.md says what a slot is). Working out a day's meal
+  times and where a slot opens is only tested, and so is that the next meal *is* offered.
 
-Only tested: the size of a ration, the temperature limits' hold on feeding, growth, what a sample
-does, the report's figures, the order of the round, keeping strangers out, and surviving crashes and
-a full disk. One test follows the round for three weeks against a pond that it can't see into, and
-one script runs the built server with 1,000 ponds.
+**People**
+- No route lets anyone but a manager change a table, a plan or a stocking, or harvest. None lets
+  anyone but the hand who drew some feed, or a manager, account for it.
+- Every route but `POST /login` and `GET /healthz` asks for a signed-in caller. Signing in is the
+  library's work, and is only tested.
+
+### Checked at every change
+The limits of 1,000 ponds, 1,000 tables and 10,000 samples for a crop.
+
+### Only tested
+- The size of a ration, growth, the report's figures, the order of the round, what replies show, and
+  that only a manager manages accounts.
+- That valid work is accepted. Generated work is compared with a plain model of one pond, and one
+  test follows the round for three weeks against a pond that it can't see into.
+- Kills, power cuts and a failing disk in the middle of a feeding, a return, a tray check, a sample,
+  a reading, a plan, a stocking and a harvest. A table is only tried with a kill after it's saved,
+  and accounts are left to the library.
+- Two hands at once, and a feeding that races a low reading or a new stocking.
+- Filling in each pond's last meal, at the first start on data from a release that didn't keep it.
+- The built server with 1,000 ponds.
