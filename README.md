@@ -104,7 +104,8 @@ What's said of "no route" is also checked at every change.
 - No route can give a feeding any window but the plan's at that moment, or move it afterward.
 - No route can save a check with a false time or timing, erase one, or change a final one.
 - A check outside the window never raises a ration. That holds through later samples and checks: the
-  pond gets no more than if the same ones had followed without it.
+  pond gets no more than if the same ones, judged the same way, had followed without it. (An early
+  check does stop the next one from being a fair test, and a sample may then follow the table.)
 - No route can raise a crop's appetite, or the one that's kept for the next sample, except with the
   first check of its latest feeding's trays, inside their window, or by recording a net sample.
 - Within 48 hours of a fair test, a sample gives no more feed than that test's appetite stood for,
