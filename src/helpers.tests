@@ -2,7 +2,7 @@
 // which starts just after 09:00 UTC on 2027-03-01.
 import json
 import time
-import server/scenarios { Reply, TestClient, anonymous, as_user }
+import server/scenarios { Reply, TestClient, anonymous, as_user, move_clock }
 import ./feed_table { Band, FeedTable }
 import ./main
 import ./pond { Plan }
@@ -93,4 +93,13 @@ pub fn lift_trays(hand: TestClient, feeding: Str, left_percent: List<Int>) -> Re
 pub fn net_sample(hand: TestClient, count: Int, total_g: Int, pond: Str = "north") -> Reply {
   body = json.object().put("count", count).put("total_g", total_g).finish()
   hand.post("/ponds/{pond}/samples", body)
+}
+
+// Serves a meal, lifts its trays on time, and goes on to the next meal. Returns the grams issued.
+pub fn follow_meal(hand: TestClient, left_percent: List<Int>) -> Int {
+  feeding = serve_meal(hand)
+  move_clock(130m)
+  expect lift_trays(hand, feeding.text_at("id"), left_percent).text_at("trays.timing") == "on_time"
+  move_clock(230m)
+  feeding.int_at("feed.issued_g")
 }

@@ -1,5 +1,5 @@
 import server/scenarios { day, wait }
-import ../helpers { lift_trays, net_sample, open_farm, serve_meal, stock, with_server }
+import ../helpers { follow_meal, lift_trays, net_sample, open_farm, serve_meal, stock, with_server }
 
 with scenarios
 
@@ -24,5 +24,23 @@ test "poor appetite asks for a sample, and the estimate then starts from the mea
     expect serve_meal(hal).int_at("feed.issued_g") == 7_500
     wait(day)
     expect hal.get("/crops/{crop}").json_at("estimated_weight_g") == "7.700"
+  })
+}
+
+test "a pond that empties its trays at appetite's ceiling is asked for a sample" {
+  with_server(() => {
+    (mia, hal) = open_farm()
+    crop = stock(mia)
+    _ = follow_meal(hal, [5])
+
+    // A zero was left off, so the pond now gets under a third of what it ate.
+    _ = net_sample(hal, 100, 100)
+    expect hal.get("/crops/{crop}").json_at("appetite_percent") == "200.00"
+    for _ in 0..4 {
+      expect hal.get("/crops/{crop}").json_at("needs_sample") == "false"
+      expect follow_meal(hal, [0]) == 3_000
+    }
+
+    expect hal.get("/crops/{crop}").json_at("needs_sample") == "true"
   })
 }
