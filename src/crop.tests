@@ -88,3 +88,29 @@ test "a sample leaves the ration that the trays have set" (
   // Appetite is rounded down to a hundredth of a percent, which is under 4 g at these weights.
   expect expected - 4 <= after.ration() <= expected
 }
+
+table Seen  | left_percent: trays.Leftover | factor: F64 {
+  empty     | 0                            | 1.05
+  little    | 5                            | 1.0
+  some_left | 20                           | 0.9
+  much      | 40                           | 0.75
+  most      | 60                           | 0.5
+}
+
+test "at any appetite, a sample is wanted once trays have asked for a fifth more or less" (
+  anywhere: Appetite,
+  meals: List<Seen>,
+) {
+  appetite = each(anywhere, Appetite(5), Appetite(180), Appetite(200))
+  var crop = Crop { ..stocked, appetite }.weighed(10), asked_for = 1.0
+  for earlier, seen in meals {
+    crop = crop.checked([seen.left_percent])
+    asked_for *= seen.factor
+
+    // Rounding may put a crop that's this close on either side. It's up to 1 part in 500 a check.
+    distance = (asked_for - 1.0).abs() - 0.2
+    if distance.abs() < 0.003 * F64(earlier + 1) { return }
+    expect crop.needs_sample() == (distance > 0.0)
+    if crop.needs_sample() { return }
+  }
+}
