@@ -80,10 +80,12 @@ Appetite starts at 100%, stays between 5% and 200%, and follows the trays:
 | Up to 50% | −25% | −25% | no change |
 | More | −50% | −50% | no change |
 
-Once appetite has moved by a fifth since the last weighing, the round asks for a net sample. What
-the measured weight doesn't explain is put down to the number of shrimp: a pond that eats 70% of
-what its whole stock would is reported as 70% alive. That's an estimate, which is only as good as the
-feeding table, and it's null until trays have been checked on time.
+Once the trays have called for a fifth more or less since the last weighing, the round asks for a
+net sample, even if appetite is at a bound and couldn't follow them.
+
+What the measured weight doesn't explain is put down to the number of shrimp: a pond that eats 70%
+of what its whole stock would is reported as 70% alive. That's an estimate, which is only as good as
+the feeding table, and it's null until trays have been checked on time.
 
 ## What's proved, and what isn't
 

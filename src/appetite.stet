@@ -10,8 +10,17 @@ pub type Appetite = Percent where 5 <= it <= 200
 pub fn changed(appetite: Appetite, change: Change) -> Appetite {
   claim if change <= 0 { result <= appetite }
 
-  within_bounds(appetite.units * (100 + change) / 100)
+  within_bounds(asked_for(appetite, change))
 }
+
+// The baseline is appetite as it was at the last weighing. But where a bound holds appetite back,
+// the baseline moves the other way instead, so that their ratio still shows all that was asked for.
+pub fn baseline_after(baseline: Appetite, appetite: Appetite, change: Change) -> Appetite {
+  within_bounds(baseline.units * changed(appetite, change).units / asked_for(appetite, change))
+}
+
+// In hundredths of a percent, and without the bounds.
+fn asked_for(appetite: Appetite, change: Change) -> Int { appetite.units * (100 + change) / 100 }
 
 // Returns the appetite that gives the same ration, once the table's feed for a shrimp has gone from
 // `need_before` to `need_after`.

@@ -1,4 +1,5 @@
 // A crop is the shrimp in one pond, from stocking to harvest, and what's believed about them.
+import server/store
 import ./appetite { Appetite, Intake }
 import ./feed_table { FeedTable, ShrimpWeight }
 import ./ledger { Ledger }
@@ -23,12 +24,14 @@ pub data Crop {
   first_weighing: Weighing,
   last_weighing: Weighing,
   appetite: Appetite = 100,
-  appetite_when_weighed: Appetite = 100,
+  baseline: Appetite = 100,  // what `needs_sample` compares appetite with
   intake: Intake = 100,
   finding: Finding? = none,
   last_feeding: Text? = none,  // its id
   harvest: Harvest? = none,
 }
+
+pub Crop is store.Row { baseline as "appetite_when_weighed" }
 
 pub fn Crop.new(pond: Str, stocked: ShrimpCount, weight: ShrimpWeight, now: Moment) -> Crop {
   weighing = Weighing { weight, at: now }
@@ -73,7 +76,12 @@ pub fn Crop.after_trays(self, check: trays.Check, feed: Ledger, rates: FeedTable
       <= result.appetite.units * rates.need(@last_weighing.grown(rates, check.at))
   }
 
-  var next = Crop { ..self, appetite: appetite.changed(@appetite, check.change_percent) }
+  var next = Crop {
+    ..self,
+    appetite: appetite.changed(@appetite, check.change_percent),
+    baseline: appetite.baseline_after(@baseline, @appetite, check.change_percent),
+  }
+
   if trays.is_fair_test(check.timing, feed) {
     next.intake = appetite.intake_after_meal(@intake, @appetite, check.left_percent)
     next.finding = Finding {
@@ -98,10 +106,10 @@ pub fn Crop.after_trays(self, check: trays.Check, feed: Ledger, rates: FeedTable
   next
 }
 
-// When appetite moves this far, either the shrimp aren't the weight that we think, or there aren't
-// as many. Only a net can tell which.
+// When the trays have asked for this much of a change since the last weighing, either the shrimp
+// aren't the weight that we think, or there aren't as many. Only a net can tell which.
 pub fn Crop.needs_sample(self) -> Bool {
-  @harvest is none and (@appetite - @appetite_when_weighed).abs() * 5 >= @appetite_when_weighed
+  @harvest is none and (@appetite - @baseline).abs() * 5 >= @baseline
 }
 
 // Weighing the shrimp doesn't change what they eat. So if the trays have shown that lately, the
@@ -126,6 +134,6 @@ pub fn Crop.after_sample(self, weight: ShrimpWeight, rates: FeedTable, now: Mome
     next.intake = appetite.intake_rescaled(finding.intake, expected, found)
   }
 
-  next.appetite_when_weighed = next.appetite
+  next.baseline = next.appetite
   next
 }
