@@ -2,9 +2,10 @@ import json
 import time
 import server/scenarios { TestClient, wait }
 import ../helpers {
-  feed, lift_trays, net_sample, open_farm, serve_meal, standard_plan, stock, test_water,
+  feed, lift_trays, meals_at, net_sample, open_farm, serve_meal, standard_plan, stock, test_water,
   with_server,
 }
+import ../pond { Plan }
 import ../trays
 
 with scenarios
@@ -129,5 +130,26 @@ test "a hand who follows the round for three weeks finds out what's in the pond"
 
     _ = net_sample(hal, 1_000, true_weight_mg(20))
     expect (hal.get("/crops/{crop}/report").int_at("likely.count") - survivors).abs() <= 2_000
+  })
+}
+
+test "a pond that's never between meals is still asked for a sample" {
+  with_server(() => {
+    (mia, hal) = open_farm()
+    times = List.filled_by(12, i => "{(2 * i + 1).zero_pad(2)}:00")
+    plan = Plan { ..standard_plan(), meals: meals_at(times.map(text => text[..])) }
+    expect mia.put("/ponds/north", json.encode(plan)).status() == 200
+    _ = stock(mia)
+
+    // By the time that the trays can be read, the next meal is due.
+    id = serve_meal(hal).text_at("id")
+    wait(121m)
+    _ = lift_trays(hal, id, [40])
+    _ = test_water(hal, 6)
+    stop = hal.get("/next")
+    expect stop.text_at("task") == "feed" and stop.json_at("needs_sample") == "true"
+
+    _ = net_sample(hal, 100, 1_000)
+    expect hal.get("/next").json_at("needs_sample") == "false"
   })
 }
