@@ -20,6 +20,8 @@ pub data WaterTask { meal_at: Moment }
 pub data Wait { reason: Hold, until: Moment }
 pub Task is Json { tag = :member("task") }
 
+spec fn Task.asks_for_sample(self) -> Bool { self is :net_sample }
+
 // `last` is the crop's latest feeding.
 pub fn task_for(pond: Pond, crop: Crop, rates: FeedTable, last: Feeding?, now: Moment) -> Task {
   // A hand is sent to feed just when the feeding would be allowed, and never to a pond that's
@@ -32,6 +34,11 @@ pub fn task_for(pond: Pond, crop: Crop, rates: FeedTable, last: Feeding?, now: M
   // Nor are they sent to lift trays outside their window.
   claim if result is :check_trays(_) {
     last is some(fed) and fed.trays_open <= now <= fed.trays_close
+  }
+
+  // A pond that needs a sample is neither fed nor left until its next meal without asking for one.
+  claim if result is :feed(_) | :net_sample | :wait(Wait { reason: :no_meal_due, .. }) {
+    result.asks_for_sample() == crop.needs_sample()
   }
 
   due = pond.due_meal(now)
