@@ -67,7 +67,8 @@ Samples and reports
   last 48 hours: on time, with 90% given. Otherwise the ration follows the table at the new weight.
 - A sample doesn't undo a cut that trays have made since that test, except at appetite's floor.
 - To correct a mistyped sample, record it again before the next tray check.
-- The round asks for a sample only between meals, and not while trays are waiting.
+- A sample is a task of its own only between meals, and not while trays are waiting. One that's
+  still wanted at the next meal is asked for in the `feed` task, and doesn't hold the meal up.
 - Likely survival is a running average, in which each fair test counts for an eighth. It's never
   over 100%. Feed per kilogram gained is null until the pond as a whole has gained weight.
 - Past a table's last row, shrimp are fed by that row, and aren't assumed to grow.

@@ -44,7 +44,7 @@ call GET /crops/$crop/report
 
 | For everyone on the farm | |
 |-|-|
-| `GET /next`, `GET /round` | The most urgent task, or one for each stocked pond: `check_trays`, `feed`, `test_water`, `net_sample` or `wait`, in that order. `/next` is 204 if no pond is stocked |
+| `GET /next`, `GET /round` | The most urgent task, or one for each stocked pond: `check_trays`, `feed`, `test_water`, `net_sample` or `wait`, in that order. A `feed` also says whether the pond `needs_sample`. `/next` is 204 if no pond is stocked |
 | `POST /ponds/:name/water` | Record oxygen, in mg/L, and temperature |
 | `POST /ponds/:name/feedings` | Draw the ration, at the pond's edge. Throw in the reply's `feed.issued_g` |
 | `PUT /feedings/:id/unused` | Say how much of it was returned or spilled |

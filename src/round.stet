@@ -15,12 +15,14 @@ pub type Task =
   | wait(Wait)
 
 pub data TrayTask { feeding: Text, closes_at: Moment }
-pub data FeedTask { ration_g: Int, meal_at: Moment }
+pub data FeedTask { ration_g: Int, meal_at: Moment, needs_sample: Bool }
 pub data WaterTask { meal_at: Moment }
 pub data Wait { reason: Hold, until: Moment }
 pub Task is Json { tag = :member("task") }
 
-spec fn Task.asks_for_sample(self) -> Bool { self is :net_sample }
+spec fn Task.asks_for_sample(self) -> Bool {
+  self is :net_sample | :feed(FeedTask { needs_sample: true, .. })
+}
 
 // `last` is the crop's latest feeding.
 pub fn task_for(pond: Pond, crop: Crop, rates: FeedTable, last: Feeding?, now: Moment) -> Task {
@@ -55,7 +57,11 @@ pub fn task_for(pond: Pond, crop: Crop, rates: FeedTable, last: Feeding?, now: M
 
   meal_at = due else return between_meals(pond, crop, now)
   match pond.water_hold(now) {
-    none => :feed(FeedTask { ration_g: ration_g(crop, rates, pond.plan.meals, now), meal_at })
+    none => :feed(FeedTask {
+      ration_g: ration_g(crop, rates, pond.plan.meals, now),
+      meal_at,
+      needs_sample: crop.needs_sample(),  // A plan may leave no time between meals to ask in.
+    })
     some(:untested) => :test_water(WaterTask { meal_at })
     some(reason) => :wait(Wait { reason, until: reading_expiry(pond) })
   }
