@@ -56,3 +56,15 @@ test "the report begins with the first trays, and stands still after the harvest
     expect hal.get("/crops/{crop}/report").body == report.body
   })
 }
+
+test "shrimp that empty their trays while a cut wears off aren't reported as dying" {
+  with_server(() => {
+    (mia, hal) = open_farm()
+    crop = helpers.stock(mia)
+    _ = helpers.follow_meal(hal, [60])
+    for _ in 0..8 { _ = helpers.follow_meal(hal, [0]) }
+
+    // Only the one poor meal counts against them.
+    expect hal.get("/crops/{crop}/report").json_at("likely.survival_percent") == "92.50"
+  })
+}
