@@ -76,6 +76,9 @@ pub fn Crop.after_trays(self, check: trays.Check, feed: Ledger, rates: FeedTable
       <= result.appetite.units * rates.need(@last_weighing.grown(rates, check.at))
   }
 
+  // Shrimp are only taken for dead if feed was left over, however little they were offered.
+  claim if result.intake < @intake { not check.left_percent.all(tray => tray == 0) }
+
   var next = Crop {
     ..self,
     appetite: appetite.changed(@appetite, check.change_percent),
