@@ -69,8 +69,9 @@ Samples and reports
 - To correct a mistyped sample, record it again before the next tray check.
 - A sample is a task of its own only between meals, and not while trays are waiting. One that's
   still wanted at the next meal is asked for in the `feed` task, and doesn't hold the meal up.
-- Likely survival is a running average, in which each fair test counts for an eighth. It's never
-  over 100%. Feed per kilogram gained is null until the pond as a whole has gained weight.
+- Likely survival is a running average, in which each fair test counts for an eighth. Empty trays
+  can raise it, but never lower it, and it's never over 100%.
+- Feed per kilogram gained is null until the pond as a whole has gained weight.
 - Past a table's last row, shrimp are fed by that row, and aren't assumed to grow.
 - A changed table also changes the growth that's assumed since the last weighing.
 - A harvest freezes the crop's estimates. To correct a stocking, harvest it and stock again.

@@ -37,6 +37,9 @@ pub type Intake = Percent where 0 <= it <= 200
 // `offered` is the appetite that the meal was measured out for. It counts for an eighth.
 pub fn intake_after_meal(intake: Intake, offered: Appetite, left: Leftovers) -> Intake {
   eaten = offered.units * (100 * left.size - left.sum()) / (100 * left.size)
+
+  // Empty trays only show that the pond would have eaten at least this much.
+  if left.all(tray => tray == 0) and eaten < intake.units { return intake }
   Percent.units((intake.units * 7 + eaten) / 8)
 }
 
