@@ -68,3 +68,17 @@ test "shrimp that empty their trays while a cut wears off aren't reported as dyi
     expect hal.get("/crops/{crop}/report").json_at("likely.survival_percent") == "92.50"
   })
 }
+
+test "feed that was spilled or returned isn't counted as eaten" {
+  with_server(() => {
+    (mia, hal) = open_farm()
+    crop = helpers.stock(mia)
+    id = helpers.serve_meal(hal).text_at("id")
+    _ = helpers.put_unused(hal, id, 400, 600)
+    wait(130m)
+    _ = helpers.lift_trays(hal, id, [20])
+
+    // They ate 7,200 g of the table's 10,000 g, and that counts for an eighth.
+    expect hal.get("/crops/{crop}/report").json_at("likely.survival_percent") == "96.50"
+  })
+}
