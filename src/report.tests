@@ -1,6 +1,8 @@
 import ./appetite
 import ./crop { Finding }
 import ./helpers { standard_table }
+import ./ration
+import ./trays
 
 const start = Moment.epoch()
 const stocked = Crop("north", 100_000, 10, start)
@@ -45,4 +47,38 @@ test "a pond that has lost weight has no feed ratio" {
 test "any crop can be reported on at any time" (crop: Crop, given_g: Size, now: Moment) {
   report = report_on(crop, standard_table(), Ledger(given_g), now)
   expect (report.likely?.survival_percent else 0) <= 100
+}
+
+type UnusedGrams = Int where 0 <= it <= 500
+type LittleLeft = Int where 1 <= it <= 10
+
+// Leftovers this small don't move the ration, so every meal is the same.
+test "survival settles at the share of the table's feed that the pond really eats" (
+  appetite: appetite.Appetite,
+  returned_per_10_kg: UnusedGrams,
+  spilled_per_10_kg: UnusedGrams,
+  left: LittleLeft,
+) {
+  table_g = 10_000
+  var crop = Crop { ..stocked, appetite }
+  issued_g = ration.ration_g(crop, standard_table(), helpers.standard_plan().meals, start)
+  feed = Ledger(issued_g)
+      .with_unused(issued_g * returned_per_10_kg / 10_000, issued_g * spilled_per_10_kg / 10_000)
+    else panic("that much was issued")
+
+  check = trays.Check {
+    at: start,
+    by: "hal",
+    left_percent: [left],
+    timing: :on_time,
+    change_percent: 0,
+  }
+
+  for _ in 0..80 { crop = crop.after_trays(check, feed, standard_table()) }
+
+  eaten_g = min(feed.given_g * (100 - left) / 100, table_g)
+  likely = after_days(crop, 0).likely else panic("the trays were tested")
+
+  // The average is rounded down at each meal, which loses under a tenth of a percent in all.
+  expect (likely.count - 100_000 * eaten_g / table_g).abs() <= 100
 }
