@@ -1,6 +1,7 @@
 // Appetite is a crop's ration as a percentage of what the table gives for every shrimp that was
 // stocked. Nobody can count the shrimp, so it stands for their number as well as their hunger.
 import ./feed_table { Need, Percent }
+import ./ledger { Ledger }
 import ./trays { Change, Leftovers }
 
 // The floor keeps some feed in the trays, so that a pond can recover. The ceiling stops trays that
@@ -35,8 +36,13 @@ fn within_bounds(hundredths: Int) -> Appetite { Percent.units(hundredths.clamp(5
 pub type Intake = Percent where 0 <= it <= 200
 
 // `offered` is the appetite that the meal was measured out for. It counts for an eighth.
-pub fn intake_after_meal(intake: Intake, offered: Appetite, left: Leftovers) -> Intake {
-  eaten = offered.units * (100 * left.size - left.sum()) / (100 * left.size)
+pub fn intake_after_meal(
+  intake: Intake,
+  offered: Appetite,
+  feed: Ledger,
+  left: Leftovers,
+) -> Intake {
+  eaten = feed.given_share_of(offered.units) * (100 * left.size - left.sum()) / (100 * left.size)
 
   // Empty trays only show that the pond would have eaten at least this much.
   if left.all(tray => tray == 0) and eaten < intake.units { return intake }

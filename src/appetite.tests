@@ -6,7 +6,7 @@ test "appetite stays within its bounds, and can leave either" {
 }
 
 test "intake moves an eighth of the way to what was eaten" {
-  expect intake_after_meal(100, 100, [0, 0]) == 100
-  expect intake_after_meal(100, 100, [60, 100]) == 90
-  expect intake_after_meal(100, 180, [0]) == 110
+  expect intake_after_meal(100, 100, Ledger(1_000), [0, 0]) == 100
+  expect intake_after_meal(100, 100, Ledger(1_000), [60, 100]) == 90
+  expect intake_after_meal(100, 180, Ledger(1_000), [0]) == 110
 }

@@ -86,7 +86,7 @@ pub fn Crop.after_trays(self, check: trays.Check, feed: Ledger, rates: FeedTable
   }
 
   if trays.is_fair_test(check.timing, feed) {
-    next.intake = appetite.intake_after_meal(@intake, @appetite, check.left_percent)
+    next.intake = appetite.intake_after_meal(@intake, @appetite, feed, check.left_percent)
     next.finding = Finding {
       at: check.at,
       weighing: @last_weighing,

@@ -30,6 +30,14 @@ pub fn Ledger.with_unused(self, returned_g: Size, spilled_g: Size) -> Ledger? {
   Ledger { issued_g: @issued_g, given_g, returned_g, spilled_g }
 }
 
+// Scales `whole` by the share of the issued feed that went in, rounding down.
+pub fn Ledger.given_share_of(self, whole: Size) -> Size {
+  claim result <= whole
+
+  if @given_g == @issued_g { return whole }
+  whole.mul_div(@given_g, @issued_g, :floor) else never
+}
+
 pub fn Ledger.plus(self, other: Ledger) -> Ledger {
   claim result.issued_g == @issued_g + other.issued_g
   claim result.returned_g == @returned_g + other.returned_g
