@@ -1,4 +1,4 @@
-import server/scenarios { day, wait }
+import server/scenarios { day, move_clock, wait }
 import ../helpers { follow_meal, lift_trays, net_sample, open_farm, serve_meal, stock, with_server }
 
 with scenarios
@@ -42,5 +42,21 @@ test "a pond that empties its trays at appetite's ceiling is asked for a sample"
     }
 
     expect hal.get("/crops/{crop}").json_at("needs_sample") == "true"
+  })
+}
+
+test "a mistyped sample can be put right just after the last fair trays stop counting" {
+  with_server(() => {
+    (mia, hal) = open_farm()
+    _ = stock(mia)
+    _ = follow_meal(hal, [5])
+
+    // The first sample is ten minutes inside the 48 hours, and the second is five outside.
+    move_clock(44h)
+    _ = net_sample(hal, 100, 104)
+    move_clock(15m)
+    _ = net_sample(hal, 100, 1_040)
+    move_clock(4h)
+    expect serve_meal(hal).int_at("feed.issued_g") == 10_400
   })
 }
