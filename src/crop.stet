@@ -140,3 +140,17 @@ pub fn Crop.after_sample(self, weight: ShrimpWeight, rates: FeedTable, now: Mome
   next.baseline = next.appetite
   next
 }
+
+// Once a sample has been recorded again within a day, it doesn't matter what was typed at first.
+pub proof fn weighing_again_undoes_a_mistake(
+  crop: Crop,
+  wrong: ShrimpWeight,
+  right: ShrimpWeight,
+  rates: FeedTable,
+  first: Moment,
+  again: Moment,
+) {
+  require 0s <= again - first <= 24h
+  claim crop.after_sample(wrong, rates, first).after_sample(right, rates, again)
+    == crop.after_sample(right, rates, first).after_sample(right, rates, again)
+}
