@@ -64,9 +64,10 @@ Trays
 
 Samples and reports
 - A sample leaves the ration as it is, within appetite's bounds, if the trays had a fair test in the
-  last 48 hours: on time, with 90% given. Otherwise the ration follows the table at the new weight.
+  last 48 hours: on time, with 90% given. So does one within a day of such a sample, since it may be
+  a correction. Otherwise appetite stays, and the ration follows the table at the new weight.
 - A sample doesn't undo a cut that trays have made since that test, except at appetite's floor.
-- To correct a mistyped sample, record it again before the next tray check.
+- To correct a mistyped sample, record it again within a day, and before the next tray check.
 - A sample is a task of its own only between meals, and not while trays are waiting. One that's
   still wanted at the next meal is asked for in the `feed` task, and doesn't hold the meal up.
 - Likely survival is a running average, in which each fair test counts for an eighth. Empty trays

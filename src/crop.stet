@@ -11,10 +11,13 @@ pub type ShrimpCount = Int where 1 <= it <= 100_000_000
 pub data Weighing { weight: ShrimpWeight, at: Moment }
 
 // What the trays showed at their last fair test, and the weighing that it was measured against.
-// Every sample starts again from this, so weighing again undoes a mistyped one.
-pub data Finding { at: Moment, weighing: Weighing, appetite: Appetite, intake: Intake }
+// Every sample starts again from this, so weighing again undoes a mistyped one. Its lifetime
+// `counts_from` the test, or from later if a sample that relied on it may still be corrected.
+pub data Finding { counts_from: Moment, weighing: Weighing, appetite: Appetite, intake: Intake }
+pub Finding is store.Row { counts_from as "at" }
 
 const finding_lifetime = 48h
+const time_to_correct = 24h
 
 pub data Harvest { estimated_weight: ShrimpWeight, at: Moment }
 
@@ -55,7 +58,7 @@ pub fn Crop.estimated_weight(self, rates: FeedTable, now: Moment) -> ShrimpWeigh
 pub fn Crop.is_no_hungrier_than(self, other: Crop) -> Bool {
   @last_weighing == other.last_weighing
     and @appetite <= other.appetite
-    and @finding?.at == other.finding?.at
+    and @finding?.counts_from == other.finding?.counts_from
     and @finding?.weighing == other.finding?.weighing
     and (@finding?.appetite else 5) <= (other.finding?.appetite else 5)
 }
@@ -66,6 +69,7 @@ pub fn Crop.after_trays(self, check: trays.Check, feed: Ledger, rates: FeedTable
     result.finding is some(kept)
       and kept.appetite == result.appetite
       and kept.weighing == @last_weighing
+      and kept.counts_from == check.at
   } else if @finding is some(was) and was.appetite > 5 and check.change_percent < 0 {
     result.finding is some(kept) and kept.appetite < was.appetite
   }
@@ -88,7 +92,7 @@ pub fn Crop.after_trays(self, check: trays.Check, feed: Ledger, rates: FeedTable
   if trays.is_fair_test(check.timing, feed) {
     next.intake = appetite.intake_after_meal(@intake, @appetite, feed, check.left_percent)
     next.finding = Finding {
-      at: check.at,
+      counts_from: check.at,
       weighing: @last_weighing,
       appetite: next.appetite,
       intake: next.intake,
@@ -122,7 +126,7 @@ pub fn Crop.after_sample(self, weight: ShrimpWeight, rates: FeedTable, now: Mome
   claim result.last_weighing.weight == weight
 
   // Unless appetite is at its floor, a shrimp then gets no more than the trays' finding gave it.
-  claim if @finding is some(kept) and now - kept.at <= 48h {
+  claim if @finding is some(kept) and now - kept.counts_from <= 48h {
     result.appetite == 5
       or result.appetite.units * rates.need(weight)
         <= kept.appetite.units * rates.need(kept.weighing.grown(rates, now))
@@ -130,11 +134,22 @@ pub fn Crop.after_sample(self, weight: ShrimpWeight, rates: FeedTable, now: Mome
     result.appetite == @appetite
   }
 
+  // The finding is there for the next sample too, and for no less time than it was.
+  claim if @finding is some(was) {
+    result.finding is some(kept)
+      and kept == Finding { ..was, counts_from: kept.counts_from }
+      and kept.counts_from >= was.counts_from
+  }
+
   var next = Crop { ..self, last_weighing: Weighing { weight, at: now } }
-  if @finding is some(finding) and now - finding.at <= finding_lifetime {
+  if @finding is some(finding) and now - finding.counts_from <= finding_lifetime {
     (expected, found) = (rates.need(finding.weighing.grown(rates, now)), rates.need(weight))
     next.appetite = appetite.rescaled(finding.appetite, expected, found)
     next.intake = appetite.intake_rescaled(finding.intake, expected, found)
+    next.finding = Finding {
+      ..finding,
+      counts_from: max(finding.counts_from, now + time_to_correct - finding_lifetime),
+    }
   }
 
   next.baseline = next.appetite

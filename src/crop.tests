@@ -59,6 +59,14 @@ test "weighing again puts a mistyped sample right" {
   expect stocked.weighed(mistake).weighed(10).ration() == 10_000
 }
 
+test "a sample keeps the trays' finding for a day, and then the ration follows the table" {
+  sampled = stocked.checked([5]).weighed(8, start + 47h)
+  expect sampled.appetite == 127.5
+  expect sampled.weighed(10.4, start + 71h).appetite == 100
+  expect sampled.weighed(10.4, start + 71h + 1ms).appetite == 127.5
+  expect stocked.checked([5]).weighed(10, start + 1h).weighed(8, start + 49h).appetite == 100
+}
+
 test "a sample doesn't undo a cut by late trays" {
   expect stocked.checked([5]).checked([60], :late).weighed(10).ration() == 5_000
 }

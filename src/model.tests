@@ -182,6 +182,7 @@ fn Model.weigh(edit self, hand: TestClient, grams: Int) {
   @crop.grams = grams
   if @crop.fair_test is some(kept) and @now - kept.at < 48 * 60 {
     @crop.appetite = bounded(kept.appetite * kept.grams / grams)
+    @crop.fair_test = FairTest { ..kept, at: max(kept.at, @now - 24 * 60) }
   }
 }
 

@@ -8,7 +8,7 @@ const start = Moment.epoch()
 const stocked = Crop("north", 100_000, 10, start)
 
 fn eating(intake: appetite.Intake) -> Crop {
-  finding = Finding { at: start, weighing: stocked.last_weighing, appetite: 100, intake }
+  finding = Finding { counts_from: start, weighing: stocked.last_weighing, appetite: 100, intake }
   Crop { ..stocked, intake, finding }
 }
 

@@ -213,7 +213,7 @@ fn tested_farm() -> State {
   var state = fed_farm()
   state.edit_crop(crop => {
     crop.finding = Finding {
-      at: Moment.epoch(),
+      counts_from: Moment.epoch(),
       weighing: crop.last_weighing,
       appetite: 100,
       intake: 100,
@@ -251,7 +251,7 @@ test "nor does it raise, renew or drop what's kept for the next sample" {
 
   finding = each(
     some(Finding { ..kept, appetite: 100.01 }),
-    some(Finding { ..kept, at: kept.at + 2h }),
+    some(Finding { ..kept, counts_from: kept.counts_from + 2h }),
     some(Finding { ..kept, weighing: Weighing { ..kept.weighing, weight: 11 } }),
     none,
   )
