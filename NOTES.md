@@ -1,8 +1,29 @@
 # Notes
 
 ## Open questions
-The spec is a short brief. These are the choices that the owner should look at first.
+The spec is a short brief. These are the choices that the owner should look at first. The figures
+are for a pond that gets 10,000 g at each of four meals, and whose shrimp are thought to be 10 g.
 
+- **May a sample outweigh leftovers?** It does if the trays have had no fair test in 48 hours. With
+  20% left and shrimp found to be 14 g, the next ration is 9,000 g after a fair test. It's 12,600 g
+  if the check was late, if someone looked early first, or if the sample came before the check. The
+  sample raises it, but an early look is what lets it, so you may count that against rule 2. We
+  could hold the ration down after any such check, but then a sample couldn't help an underfed pond
+  whose trays are always badly timed.
+- **Should a manager be able to clear a meal that's dated in the future?** If a pond is fed while
+  the server's clock is 20 days fast, it gets nothing for 20 days after the clock is put right, even
+  if it's stocked again. The only way out is a pond with a new name. Forgetting such a meal
+  unasked would feed twice whenever the clock was wrongly set back.
+- **How is a manager shut out?** Today they can't be. Starting with a new `MANAGER_NAME` adds a
+  second manager, but neither can disable the other or reset their password. That would take an
+  owner's account above them.
+- **Should a day's feed have a cap?** A changed plan doesn't count what was already given. Going to
+  one meal a day after two were given issues 40,000 g more. Moving 09:00 and 12:00 to 15:00 and
+  18:00, after both were given, skips one and gives the other again.
+- **Should an odd sample be confirmed, and a wrong one be withdrawn?** Any weight is believed: with
+  no recent fair test, an extra zero makes the ration 62,500 g. And nothing marks a correction, so
+  every sample starts again from the last fair test. A second true sample can then move the ration,
+  if the older estimate has crossed into another row of the table (by a third, in README.md's).
 - **When does feed count as given?** The spec says that the grams *always* add up, which leaves no
   room for feed that's out in a bucket. So the hand asks for the ration at the pond's edge, and it's
   booked as issued and given at that moment. What comes back or is spilled is recorded afterward,
@@ -18,7 +39,12 @@ The spec is a short brief. These are the choices that the owner should look at f
 - **How old may an oxygen reading be?** We chose 30 minutes. A pond with no reading that recent
   isn't fed.
 - **By how much do trays move a ration, and when do appetite and weight disagree?** The steps in
-  README.md are our own. A farmer should check them.
+  README.md are our own. A farmer should check them. After one day of mostly full trays, it takes
+  nearly two weeks of empty ones to get back to the old ration.
+- **Should a late correction undo a raise?** Empty trays raise the ration by 5%, and it stays raised
+  if the hand then records that none of that feed went in.
+- **Should a retried feeding look at the water again?** With the same `Idempotency-Key` it gets its
+  first reply, even if a low reading has come since. The hand then has to return the feed.
 - **Is spilled feed "used"?** Feed per kilogram gained counts only what was given. The report shows
   what was spilled beside it.
 - **Should there be routine samples too?** Only a disagreement asks for one, as the spec says. Fast
@@ -42,7 +68,7 @@ Meals
 - Meal times use a fixed offset from UTC, with no summer time. A changed plan applies at once,
   but doesn't bring back the meal that was last given.
 - A meal that was given stays given if the pond is harvested and stocked again.
-- A plan with more meals shares the day's feed among them from then on, whatever was already given.
+- A changed plan shares the day's feed among its meals from then on, whatever was already given.
 - A meal waits until the last one's trays are checked or their window closes. So a plan is refused
   if its window would open after the next meal's time.
 - The latest reading decides, and a value that's exactly on a limit is within it. If the water is
@@ -59,19 +85,21 @@ Trays
 - A feeding keeps the window that it was given, and both ends are inside it.
 - Trays count once, and can't be corrected. They're refused if no feed went in, or once the pond has
   been fed again or harvested. If nobody checks them, appetite stays as it was.
-- After an early check they're still due, but can then only cut the ration (`disturbed`).
+- After an early check they're still due, but can then only cut the ration (`disturbed`). The later
+  check takes the early one's place in the record.
 - Empty trays raise the ration only if at least 90% of it was given.
 
 Samples and reports
-- A sample leaves the ration as it is, within appetite's bounds, if the trays had a fair test in the
-  last 48 hours: on time, with 90% given. So does one within a day of such a sample, since it may be
-  a correction. Otherwise appetite stays, and the ration follows the table at the new weight.
+- A sample keeps to the ration that the trays set, within appetite's bounds, if they had a fair test
+  in the last 48 hours: on time, with 90% given. So does one within a day of such a sample, since it
+  may be a correction. Otherwise appetite stays, and the ration follows the table at the new weight.
 - A sample doesn't undo a cut that trays have made since that test, except at appetite's floor.
 - To correct a mistyped sample, record it again within a day, and before the next tray check.
 - A sample is a task of its own only between meals, and not while trays are waiting. One that's
   still wanted at the next meal is asked for in the `feed` task, and doesn't hold the meal up.
 - Likely survival is a running average, in which each fair test counts for an eighth. Empty trays
-  can raise it, but never lower it, and it's never over 100%.
+  can raise it, but never lower it, and it's never over 100%. Feed that's been recorded as returned
+  or spilled by the time of the test doesn't count as eaten.
 - Feed per kilogram gained is null until the pond as a whole has gained weight.
 - Past a table's last row, shrimp are fed by that row, and aren't assumed to grow.
 - A changed table also changes the growth that's assumed since the last weighing.
