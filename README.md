@@ -98,21 +98,31 @@ What's said of "no route" is also checked at every change.
 - No route can book more feed as given unless the pond's saved reading is at most 30 minutes old,
   and within its oxygen and temperature limits. The round never says to feed a pond that's below its
   oxygen limit.
-- No route can clear a reading, or save one with any time but the present. Only the module with the
-  water route can make one, and its function for saving one always saves the values that it's given.
-  That the route hands it the request's values is only tested.
+- No route can clear a reading, or save one with any time but the present. The function that saves
+  one always saves the values that it's given. That the water route hands it the request's values is
+  only tested, and nothing proves that another route couldn't make a reading up.
 
 **Trays**
 - No route can give a feeding any window but the plan's at that moment, or move it afterward.
-- No route can save a check with a false time or timing, erase one, or change a final one.
+- No route can save a check with a false time or timing, or change a final one. An early one can
+  only be replaced by a later check.
 - A check outside the window never raises a ration. That holds through later samples and checks: the
   pond gets no more than if the same ones, judged the same way, had followed without it. (An early
-  check does stop the next one from being a fair test, and a sample may then follow the table.)
+  check does stop the next one from being a fair test, and a sample may then raise the ration. That's
+  the first question in NOTES.md.)
 - No route can raise a crop's appetite, or the one that's kept for the next sample, except with the
   first check of its latest feeding's trays, inside their window, or by recording a net sample.
 - Within 48 hours of a fair test, a sample gives no more feed than that test's appetite stood for,
   and a cut since then lowers that to no more than the pond was left with. Both stop at appetite's
   5% floor, and take the table's arithmetic as it is. That a sample gives no less is only tested.
+
+**Samples and survival**
+- Once a pond needs a sample, the round asks for one whenever it says to feed that pond or to wait
+  for its next meal. When a pond needs one is only tested.
+- If a sample is recorded again within a day, with no tray check or change of table in between, the
+  crop ends up as if the first had been right.
+- Empty trays never lower the estimate of what a pond eats. Turning that into likely survival is
+  only tested.
 
 **Grams**
 - Grams issued equal grams given, returned and spilled, in each feeding and in each total. No route

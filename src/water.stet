@@ -10,8 +10,8 @@ pub type Celsius = Measure where -5 <= it <= 60
 pub data Limits is Json { min_oxygen: Oxygen, min_celsius: Celsius, max_celsius: Celsius }
   where min_celsius <= max_celsius, "min_celsius can't be above max_celsius"
 
-// The fields can only be written here, and package.stet says who may make one. So no other code can
-// improve a reading, or give an old one a new time.
+// The fields can only be written here, and package.stet says who may call `new`. Decoding one from
+// JSON gets around both, so never take a Reading from a request.
 pub type Reading {
   pub readonly oxygen: Oxygen,
   pub readonly celsius: Celsius,
