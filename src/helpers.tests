@@ -103,3 +103,42 @@ pub fn follow_meal(hand: TestClient, left_percent: List<Int>) -> Int {
   move_clock(230m)
   feeding.int_at("feed.issued_g")
 }
+
+// Its shrimp don't grow, so a pond that `stock` has filled gets 40,000 g a day.
+pub fn no_growth_table() -> FeedTable {
+  FeedTable { bands: [Band { below_g: 200, feed_percent: 4, growth_g_per_day: 0 }] }
+}
+
+pub const daytime_meals: [Str] = ["07:00", "11:00", "15:00", "19:00"]
+
+pub fn move_meals(manager: TestClient, times: [Str]) {
+  plan = Plan { ..standard_plan(), meals: meals_at(times) }
+  expect manager.put("/ponds/north", json.encode(plan)).status() == 200
+}
+
+// Like `open_farm`, but north has `daytime_meals` of 10,000 g each. Also returns its crop's id.
+pub fn open_steady_farm() -> (TestClient, TestClient, Text) {
+  (mia, hal) = open_farm()
+  expect mia.put("/tables/standard", json.encode(no_growth_table())).status() == 200
+  move_meals(mia, daytime_meals)
+  (mia, hal, stock(mia))
+}
+
+// Moves the clock on to just after it's next this time of day.
+pub fn go_to(time_of_day: Str) {
+  now = Clock.now()
+  move_clock(meals_at([time_of_day]).next_meal(now) + 1s - now)
+}
+
+// Serves a meal at that time, and returns the feeding once its trays have been lifted.
+pub fn meal_at(
+  hand: TestClient,
+  time_of_day: Str,
+  left_percent: Int = 5,
+  lifted_after: Duration = 130m,
+) -> Reply {
+  go_to(time_of_day)
+  id = serve_meal(hand).text_at("id")
+  move_clock(lifted_after)
+  lift_trays(hand, id, [left_percent])
+}

@@ -3,7 +3,7 @@ import tasks
 import server/scenarios { TestClient, wait }
 import ../helpers {
   lift_trays, meals_at, serve_meal, standard_plan, put_unused, add_hand, log_in, open_farm, stock,
-  test_water, with_server,
+  test_water, with_server, move_meals,
 }
 import ../pond { Plan }
 
@@ -226,11 +226,6 @@ test "correcting a stocking doesn't bring back a meal that was given" {
     wait(6h)
     expect serve_meal(hal).status() == 201
   })
-}
-
-fn move_meals(manager: TestClient, times: [Str]) {
-  plan = Plan { ..standard_plan(), meals: meals_at(times) }
-  expect manager.put("/ponds/north", json.encode(plan)).status() == 200
 }
 
 test "moving a meal that was given doesn't bring it back" {
