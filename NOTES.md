@@ -17,9 +17,6 @@ are for a pond that gets 10,000 g at each of four meals, and whose shrimp are th
 - **How is a manager shut out?** Today they can't be. Starting with a new `MANAGER_NAME` adds a
   second manager, but neither can disable the other or reset their password. That would take an
   owner's account above them.
-- **Should a day's feed have a cap?** A changed plan doesn't count what was already given. Going to
-  one meal a day after two were given issues 40,000 g more. Moving 09:00 and 12:00 to 15:00 and
-  18:00, after both were given, skips one and gives the other again.
 - **Should an odd sample be confirmed, and a wrong one be withdrawn?** Any weight is believed: with
   no recent fair test, an extra zero makes the ration 62,500 g. And nothing marks a correction, so
   every sample starts again from the last fair test. A second true sample can then move the ration,
@@ -60,6 +57,7 @@ are for a pond that gets 10,000 g at each of four meals, and whose shrimp are th
 6. What the service has confirmed is still there after a crash.
 7. A pond's reading is the last one that was recorded, with its true time.
 8. A feeding's window comes from the plan and never moves, and a final tray check stays as it was.
+9. However its meals are changed, a pond never draws more than one day's shares in a day.
 
 ## Other rules
 Meals
@@ -68,7 +66,8 @@ Meals
 - Meal times use a fixed offset from UTC, with no summer time. A changed plan applies at once,
   but doesn't bring back the meal that was last given.
 - A meal that was given stays given if the pond is harvested and stocked again.
-- A changed plan shares the day's feed among its meals from then on, whatever was already given.
+- The share of a meal that's missed or skipped isn't used, but no later meal gets more than its own.
+- A shortened meal's trays can cut the ration, as late ones can.
 - A meal waits until the last one's trays are checked or their window closes. So a plan is refused
   if its window would open after the next meal's time.
 - The latest reading decides, and a value that's exactly on a limit is within it. If the water is
@@ -91,8 +90,9 @@ Trays
 
 Samples and reports
 - A sample keeps to the ration that the trays set, within appetite's bounds, if they had a fair test
-  in the last 48 hours: on time, with 90% given. So does one within a day of such a sample, since it
-  may be a correction. Otherwise appetite stays, and the ration follows the table at the new weight.
+  in the last 48 hours: on time, after a full share, with 90% given. So does one within a day of
+  such a sample, since it may be a correction. Otherwise appetite stays, and the ration follows the
+  table at the new weight.
 - A sample doesn't undo a cut that trays have made since that test, except at appetite's floor.
 - To correct a mistyped sample, record it again within a day, and before the next tray check.
 - A sample is a task of its own only between meals, and not while trays are waiting. One that's

@@ -68,8 +68,18 @@ repeat.
 
 ## How a ration is set
 
-A ration is shrimp stocked × estimated weight × the table's `feed_percent` × **appetite** ÷ meals a
-day. The estimated weight is the last measured one, plus the table's growth for each day since.
+A ration is shrimp stocked × estimated weight × the table's `feed_percent` × **appetite** × the
+meal's **share** of its day. The estimated weight is the last measured one, plus the table's growth
+for each day since.
+
+A meal's share is one over the number of meals in the plan when it's drawn, and a pond's shares for a
+day never total more than one. So after a change of plan, a meal may be shortened to what's left, and
+is then no fair test of the trays. When nothing is left, no meal is due until the next day's first. A
+meal belongs to the day of its planned time, at the plan's offset, and counts even if it's returned
+or the pond is stocked again.
+- **If the offset changes,** the day that was under way still runs to its end. A meal has to fit in
+  both that day and its day at the new offset, and each counts every meal that was planned within it.
+
 Appetite starts at 100%, stays between 5% and 200%, and follows the trays:
 
 | Left on the trays, on average | In the window | Late | Early |
@@ -111,7 +121,8 @@ What's said of "no route" is also checked at every change.
   check does stop the next one from being a fair test, and a sample may then raise the ration. That's
   the first question in NOTES.md.)
 - No route can raise a crop's appetite, or the one that's kept for the next sample, except with the
-  first check of its latest feeding's trays, inside their window, or by recording a net sample.
+  first check of its latest feeding's trays, inside their window and after a full share, or by
+  recording a net sample.
 - Within 48 hours of a fair test, a sample gives no more feed than that test's appetite stood for,
   and a cut since then lowers that to no more than the pond was left with. Both stop at appetite's
   5% floor, and take the table's arithmetic as it is. That a sample gives no less is only tested.
@@ -134,6 +145,10 @@ What's said of "no route" is also checked at every change.
 - Whatever the plan has become, a meal isn't due if its time had come by the pond's last feeding, or
   if it's the first in that feeding's slot (NOTES.md says what a slot is). Working out a day's meal
   times and where a slot opens is only tested, and so is that the next meal *is* offered.
+- The shares that a pond has saved for a day never total more than one. No route can save a feeding
+  without adding its share, issue more than that share's ration, or drop a share that's under 24
+  hours older than the pond's last meal. Working out when a day begins, and turning a share into
+  grams, are only tested.
 
 **People**
 - No route lets anyone but a manager change a table, a plan or a stocking, or harvest. None lets
@@ -148,7 +163,8 @@ The limits of 1,000 ponds, 1,000 tables and 10,000 samples for a crop.
 - The size of a ration, growth, the report's figures, the order of the round, what replies show, and
   that only a manager manages accounts.
 - That valid work is accepted. Generated work is compared with a plain model of one pond, and one
-  test follows the round for three weeks against a pond that it can't see into.
+  test follows the round for three weeks against a pond that it can't see into. Generated changes of
+  plan and offset are compared with a diary of each day's shares.
 - Kills, power cuts and a failing disk in the middle of a feeding, a return, a tray check, a sample,
   a reading, a plan, a stocking and a harvest. A table is only tried with a kill after it's saved,
   and accounts are left to the library.

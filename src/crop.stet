@@ -63,9 +63,15 @@ pub fn Crop.is_no_hungrier_than(self, other: Crop) -> Bool {
     and (@finding?.appetite else 5) <= (other.finding?.appetite else 5)
 }
 
-pub fn Crop.after_trays(self, check: trays.Check, feed: Ledger, rates: FeedTable) -> Crop {
+pub fn Crop.after_trays(
+  self,
+  check: trays.Check,
+  feed: Ledger,
+  is_shortened: Bool,
+  rates: FeedTable,
+) -> Crop {
   // What's kept for the next sample includes this check's cut.
-  claim if trays.is_fair_test(check.timing, feed) {
+  claim if trays.is_fair_test(check.timing, feed, is_shortened) {
     result.finding is some(kept)
       and kept.appetite == result.appetite
       and kept.weighing == @last_weighing
@@ -89,7 +95,7 @@ pub fn Crop.after_trays(self, check: trays.Check, feed: Ledger, rates: FeedTable
     baseline: appetite.baseline_after(@baseline, @appetite, check.change_percent),
   }
 
-  if trays.is_fair_test(check.timing, feed) {
+  if trays.is_fair_test(check.timing, feed, is_shortened) {
     next.intake = appetite.intake_after_meal(@intake, @appetite, feed, check.left_percent)
     next.finding = Finding {
       counts_from: check.at,

@@ -2,17 +2,24 @@ import ./feed_table { Grams }
 import ./helpers { standard_plan, standard_table }
 import ./ledger { Ledger }
 import ./ration { ration_g }
+import ./shares
 import ./trays { Leftovers, Timing }
 
 const start = Moment.epoch()
 const stocked = Crop("north", 100_000, 10, start)
 
-fn Crop.checked(self, left: Leftovers, timing: Timing = :on_time) -> Crop {
+fn Crop.checked(
+  self,
+  left: Leftovers,
+  timing: Timing = :on_time,
+  is_shortened: Bool = false,
+) -> Crop {
   feed = Ledger(1_000)
-  change_percent = trays.change_for(timing, left, feed)
+  change_percent = trays.change_for(timing, left, feed, is_shortened)
   @after_trays(
     trays.Check { at: start, by: "hal", left_percent: left, timing, change_percent },
     feed,
+    is_shortened,
     standard_table(),
   )
 }
@@ -22,7 +29,7 @@ fn Crop.weighed(self, weight: ShrimpWeight, at: Moment = start) -> Crop {
 }
 
 fn Crop.ration(self) -> Int {
-  ration_g(self, standard_table(), standard_plan().meals, start)
+  ration_g(self, standard_table(), shares.full_share(standard_plan().meals), start)
 }
 
 test "a sample is wanted once appetite is a fifth above or below what the weight explains" {
@@ -51,6 +58,10 @@ test "without recent trays to go by, the ration follows the table at the new wei
   expect stocked.weighed(7.5).ration() == 7_500
   expect stocked.checked([0], :late).weighed(7.5).ration() == 7_500
   expect stocked.checked([5]).weighed(7.5, start + 49h).appetite == 100
+}
+
+test "a shortened meal says nothing of survival, and leaves no finding for a sample" {
+  expect stocked.checked([each(0, 5)], is_shortened: true) == stocked
 }
 
 test "weighing again puts a mistyped sample right" {

@@ -73,6 +73,42 @@ test "meals that are added stop when the day is used up" {
   })
 }
 
+fn set_offset(manager: TestClient, minutes: time.Offset) {
+  var plan = Plan { ..helpers.standard_plan(), meals: helpers.meals_at(daytime_meals) }
+  plan.meals.utc_offset_minutes = minutes
+  expect manager.put("/ponds/north", json.encode(plan)).status() == 200
+}
+
+test "a changed offset doesn't start the day again" {
+  with_server(() => {
+    (mia, hal, _) = open_steady_farm()
+    _ = grams_at(hal, daytime_meals)
+
+    // The farm's tomorrow has now begun, and its 11:00 is at 23:00 on the old clock.
+    set_offset(mia, 720)
+    expect_no_meal_at(hal, "23:00")
+    expect grams_at(hal, ["03:00", "07:00"]) == [10_000, 10_000]
+  })
+}
+
+test "summer time costs no meal" {
+  with_server(() => {
+    (mia, hal, _) = open_steady_farm()
+    _ = grams_at(hal, ["07:00", "11:00"])
+    set_offset(mia, 60)
+    expect grams_at(hal, ["14:00", "18:00", "06:00", "10:00", "14:00", "18:00"])
+      == List.filled(6, 10_000)
+  })
+}
+
+test "a meal that's given after midnight belongs to the day before" {
+  with_server(() => {
+    (mia, hal, _) = open_steady_farm()
+    move_meals(mia, ["07:00", "23:30"])
+    expect grams_at(hal, ["07:00", "00:30", "07:00", "23:30"]) == List.filled(4, 20_000)
+  })
+}
+
 type MealCount = Int where 1 <= it <= 24
 type Hour = Int where 0 <= it < 24
 type FewMeals = Int where 1 <= it <= 4
@@ -149,9 +185,10 @@ fn Diary.visit(edit self, hand: TestClient, meals: Schedule, delay: Duration) ->
 
 fn follow_stints(stints: [Stint]) {
   with_server(() => {
-    (mia, hal, first_crop) = open_steady_farm()
+    (_, _, first_crop) = open_steady_farm()
     var diary = Diary {}, crop = first_crop
     for stint in stints {
+      (mia, hal) = (helpers.log_in("mia"), helpers.log_in("hal"))  // A run outlasts a session.
       tray_window = trays.Window { opens_after_minutes: 1, closes_after_minutes: 2 }
       plan = Plan { ..helpers.standard_plan(), meals: stint.meals(), tray_window }
       expect mia.put("/ponds/north", json.encode(plan)).status() == 200

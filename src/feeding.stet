@@ -10,6 +10,7 @@ pub data Feeding {
   by: Text,
   reading: water.Reading,  // the one that allowed it
   feed: Ledger,
+  is_shortened: Bool = false,  // Its day had less than a full share left.
   trays_open: Moment,
   trays_close: Moment,
   trays: trays.Check? = none,
@@ -28,7 +29,7 @@ pub fn Feeding.judge_trays(self, left: Leftovers, by: Str, now: Moment) -> trays
   claim if now < @trays_open or now > @trays_close { result.change_percent <= 0 }
 
   timing = @timing(now)
-  change_percent = trays.change_for(timing, left, @feed)
+  change_percent = trays.change_for(timing, left, @feed, @is_shortened)
   trays.Check { at: now, by, left_percent: left, timing, change_percent }
 }
 

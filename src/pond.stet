@@ -2,6 +2,7 @@
 import json { Json }
 import ./feeding { Feeding }
 import ./schedule { Schedule, Served }
+import ./shares { Share, Shares }
 import ./trays
 import ./water
 
@@ -17,8 +18,9 @@ pub data Pond {
   reading: water.Reading? = none,
   crop: Text? = none,  // the id of the one that's in the pond now
 
-  // This outlasts the crop, since correcting a stocking leaves the same shrimp in the water.
+  // These outlast the crop, since correcting a stocking leaves the same shrimp in the water.
   last_meal: Served? = none,
+  shares: Shares = Shares(),
 }
 
 fn Pond.fed_through(self) -> Moment? { @plan.meals.fed_through(try @last_meal) }
@@ -33,11 +35,32 @@ pub fn Pond.due_meal(self, now: Moment) -> Moment? {
       and (meal >= last.slot_closes or @plan.meals.has_meal_in_slot_before(last, meal))
   }
 
-  @plan.meals.due_meal(@fed_through(), now)
+  // Nor is one whose day is used up.
+  claim if result is some(meal) { @share_for(meal) > 0 }
+
+  meal = try @plan.meals.due_meal(@fed_through(), now)
+  if @share_for(meal) == 0 { return none }
+  meal
+}
+
+pub fn Pond.share_for(self, meal_at: Moment) -> Share { @shares.offer(@plan.meals, meal_at) }
+
+pub fn Pond.is_shortened(self, meal_at: Moment) -> Bool {
+  @share_for(meal_at) < shares.full_share(@plan.meals)
+}
+
+pub fn Pond.after_meal(self, meal_at: Moment, now: Moment) -> Pond {
+  Pond {
+    ..self,
+    last_meal: @plan.meals.serve(meal_at, now),
+    shares: @shares.after_meal(@plan.meals, meal_at),
+  }
 }
 
 pub fn Pond.next_meal(self, now: Moment) -> Moment {
-  @plan.meals.next_meal(max(now, @fed_through() else now))
+  var meal = @plan.meals.next_meal(max(now, @fed_through() else now))
+  while @share_for(meal) == 0 { meal = @plan.meals.next_meal(meal) }
+  meal
 }
 
 pub fn Pond.condition(self, now: Moment) -> water.Condition {

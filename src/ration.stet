@@ -4,35 +4,34 @@ import ./crop { Crop }
 import ./feed_table { FeedTable, ShrimpWeight }
 import ./feeding { Feeding }
 import ./ledger { Ledger }
-import ./schedule { Schedule }
+import ./shares { Share, whole_day }
 import ./trays { Leftovers }
 
 // At most, the largest crop of the heaviest shrimp eats its own weight.
 type DailyMg = Int where 0 <= it <= 50_000_000_000_000
-type MealCount = Int where 1 <= it <= 24
 
-// The table's feed for a day, scaled by the crop's appetite, shared equally among the meals, and
-// rounded up to a whole gram.
-pub fn ration_g(crop: Crop, rates: FeedTable, meals: Schedule, now: Moment) -> Size {
-  meal_g(table_daily_mg(crop, rates, now), crop.appetite, meals.times.size)
+// The meal's share of the table's feed for a day, scaled by the crop's appetite, and rounded up to
+// a whole gram.
+pub fn ration_g(crop: Crop, rates: FeedTable, share: Share, now: Moment) -> Size {
+  meal_g(table_daily_mg(crop, rates, now), crop.appetite, share)
 }
 
 fn table_daily_mg(crop: Crop, rates: FeedTable, now: Moment) -> DailyMg {
   (crop.stocked * rates.need(crop.estimated_weight(rates, now))).ceil_div(10_000)
 }
 
-fn meal_g(daily_mg: DailyMg, appetite: Appetite, meals_per_day: MealCount) -> Size {
-  (daily_mg * appetite.units).ceil_div(100_00 * 1_000 * meals_per_day)
+fn meal_g(daily_mg: DailyMg, appetite: Appetite, share: Share) -> Size {
+  (daily_mg * appetite.units).mul_div(share, 100_00 * 1_000 * whole_day, :ceiling) else never
 }
 
 proof fn less_appetite_gets_no_more(
   daily_mg: DailyMg,
   less: Appetite,
   more: Appetite,
-  meals_per_day: MealCount,
+  share: Share,
 ) {
   require less <= more
-  claim meal_g(daily_mg, less, meals_per_day) <= meal_g(daily_mg, more, meals_per_day)
+  claim meal_g(daily_mg, less, share) <= meal_g(daily_mg, more, share)
 }
 
 // The same shrimp, whose appetites may be lower. The four lemmas below say that untimely trays
@@ -51,7 +50,12 @@ pub proof fn untimely_trays_hold_a_crop_back(
 ) {
   require checked < feeding.trays_open or checked > feeding.trays_close
   claim is_held_back(
-    crop.after_trays(feeding.judge_trays(left, by, checked), feeding.feed, rates),
+    crop.after_trays(
+      feeding.judge_trays(left, by, checked),
+      feeding.feed,
+      feeding.is_shortened,
+      rates,
+    ),
     crop,
   )
 }
@@ -72,24 +76,28 @@ pub proof fn later_trays_keep_it_back(
   more: Crop,
   check: trays.Check,
   feed: Ledger,
+  is_shortened: Bool,
   rates: FeedTable,
 ) {
   require is_held_back(less, more)
-  claim is_held_back(less.after_trays(check, feed, rates), more.after_trays(check, feed, rates))
+  claim is_held_back(
+    less.after_trays(check, feed, is_shortened, rates),
+    more.after_trays(check, feed, is_shortened, rates),
+  )
 }
 
 pub proof fn held_back_gets_no_more(
   less: Crop,
   more: Crop,
   rates: FeedTable,
-  meals: Schedule,
+  share: Share,
   now: Moment,
 ) {
   require is_held_back(less, more)
-  claim ration_g(less, rates, meals, now) <= ration_g(more, rates, meals, now)
+  claim ration_g(less, rates, share, now) <= ration_g(more, rates, share, now)
 
   daily_mg = table_daily_mg(more, rates, now)
-  less_appetite_gets_no_more(daily_mg, less.appetite, more.appetite, meals.times.size)
+  less_appetite_gets_no_more(daily_mg, less.appetite, more.appetite, share)
 }
 
 // Whatever the trays hold, and whenever the next meal is.
@@ -100,14 +108,19 @@ pub proof fn untimely_trays_never_raise_a_ration(
   by: Str,
   checked: Moment,
   rates: FeedTable,
-  meals: Schedule,
+  share: Share,
   next_meal: Moment,
 ) {
   require checked < feeding.trays_open or checked > feeding.trays_close
   claim ration_g(
-    crop.after_trays(feeding.judge_trays(left, by, checked), feeding.feed, rates),
+    crop.after_trays(
+      feeding.judge_trays(left, by, checked),
+      feeding.feed,
+      feeding.is_shortened,
+      rates,
+    ),
     rates,
-    meals,
+    share,
     next_meal,
-  ) <= ration_g(crop, rates, meals, next_meal)
+  ) <= ration_g(crop, rates, share, next_meal)
 }

@@ -2,6 +2,7 @@ import ./appetite
 import ./crop { Finding }
 import ./helpers { standard_table }
 import ./ration
+import ./shares
 import ./trays
 
 const start = Moment.epoch()
@@ -61,7 +62,7 @@ test "survival settles at the share of the table's feed that the pond really eat
 ) {
   table_g = 10_000
   var crop = Crop { ..stocked, appetite }
-  issued_g = ration.ration_g(crop, standard_table(), helpers.standard_plan().meals, start)
+  issued_g = ration.ration_g(crop, standard_table(), shares.whole_day / 4, start)
   feed = Ledger(issued_g)
       .with_unused(issued_g * returned_per_10_kg / 10_000, issued_g * spilled_per_10_kg / 10_000)
     else panic("that much was issued")
@@ -74,7 +75,9 @@ test "survival settles at the share of the table's feed that the pond really eat
     change_percent: 0,
   }
 
-  for _ in 0..80 { crop = crop.after_trays(check, feed, standard_table()) }
+  for _ in 0..80 {
+    crop = crop.after_trays(check, feed, false, standard_table())
+  }
 
   eaten_g = min(feed.given_g * (100 - left) / 100, table_g)
   likely = after_days(crop, 0).likely else panic("the trays were tested")

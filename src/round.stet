@@ -58,7 +58,7 @@ pub fn task_for(pond: Pond, crop: Crop, rates: FeedTable, last: Feeding?, now: M
   meal_at = due else return between_meals(pond, crop, now)
   match pond.water_hold(now) {
     none => :feed(FeedTask {
-      ration_g: ration_g(crop, rates, pond.plan.meals, now),
+      ration_g: ration_g(crop, rates, pond.share_for(meal_at), now),
       meal_at,
       needs_sample: crop.needs_sample(),  // A plan may leave no time between meals to ask in.
     })

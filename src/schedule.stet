@@ -21,7 +21,7 @@ fn is_rising(times: [TimeOfDay]) -> Bool {
 }
 
 // When the farm's day began.
-fn Schedule.midnight(self, now: Moment) -> Moment {
+pub fn Schedule.midnight(self, now: Moment) -> Moment {
   offset = 1m * @utc_offset_minutes
   (now + offset).round_down(24h) - offset
 }

@@ -68,10 +68,12 @@ fn State.has_fit_water(self, crop_id: Str, now: Moment) -> Bool {
     and 0s <= now - reading.at <= 30m
 }
 
-// Whether the trays of the crop's latest meal are inside their window, and have never been lifted.
+// Whether the crop's latest meal was a full one, and its trays are inside their window and have
+// never been lifted.
 fn State.has_timely_trays(self, crop: Crop, now: Moment) -> Bool {
   crop.last_feeding is some(id)
     and @feedings.get(id) is some(feeding)
+    and not feeding.is_shortened
     and feeding.trays is none
     and feeding.trays_open <= now <= feeding.trays_close
 }
@@ -82,10 +84,11 @@ fn State.is_after_sample(self, earlier: Crop, later: Crop, now: Moment) -> Bool 
     and later == earlier.after_sample(later.last_weighing.weight, rates, now)
 }
 
-// Whether the pond had a meal due, and now has it down as given.
+// Whether the pond had a meal due, and now has it down as given, and its share as drawn.
 fn uses_up_meal(earlier: Pond, later: Pond, now: Moment) -> Bool {
   meal_at = earlier.due_meal(now) else return false
   later.last_meal == earlier.plan.meals.serve(meal_at, now)
+    and later.shares == earlier.shares.after_meal(earlier.plan.meals, meal_at)
 }
 
 // Whether a new feeding says when it really happened, and takes the rest from its pond and crop.
@@ -96,7 +99,9 @@ fn State.is_as_planned(self, feeding: Feeding, user_id: Str, now: Moment) -> Boo
     and feeding.at == now
     and feeding.by == user_id
     and pond.reading == some(feeding.reading)
-    and feeding.feed.issued_g == ration_g(crop, rates, pond.plan.meals, now)
+    and pond.due_meal(now) is some(meal_at)
+    and feeding.feed.issued_g == ration_g(crop, rates, pond.share_for(meal_at), now)
+    and feeding.is_shortened == pond.is_shortened(meal_at)
     and feeding.trays_open == now + 1m * pond.plan.tray_window.opens_after_minutes
     and feeding.trays_close == now + 1m * pond.plan.tray_window.closes_after_minutes
     and feeding.trays is none
@@ -199,6 +204,18 @@ pub State is saved_state.Stored {
 
     kept_last_meal = tx.keeps_rule("a pond keeps its last meal until the next one", meal_stands)
     proved require kept_last_meal
+
+    // With Shares' claim, this means that no day's shares come to more than one. An upgrade may
+    // fill in those of a pond that has none.
+    shares_stand = ponds.all_changes(before.ponds, (_, was, is_now) => {
+      (some(earlier), some(later)) = (was, is_now) else return true
+      earlier.shares.draws.is_empty()
+        or later.shares == earlier.shares
+        or uses_up_meal(earlier, later, tx.now)
+    })
+
+    kept_shares = tx.keeps_rule("a share that was drawn stays drawn", shares_stand)
+    proved require kept_shares
 
     crop_stays = crops.all_changes(before.crops, (_, was, is_now) => {
       was is none or was?.pond == is_now?.pond

@@ -3,6 +3,7 @@
 import ./appetite { Appetite }
 import ./crop { Finding, Harvest, Weighing }
 import ./helpers { meals_at, standard_plan, standard_table }
+import ./shares { Shares }
 import ./water { Reading }
 
 const hand_role = 0
@@ -117,7 +118,7 @@ fn State.give_meal(edit self, id: Str, now: Moment) {
 
   @edit_crop(crop => { crop.last_feeding = id })
   @edit_pond(pond => {
-    pond.last_meal = pond.plan.meals.serve(pond.plan.meals.latest_meal(now), now)
+    pond = pond.after_meal(pond.plan.meals.latest_meal(now), now)
   })
 }
 
@@ -260,6 +261,16 @@ test "nor does it raise, renew or drop what's kept for the next sample" {
   expect may_follow_trays(delay, crop => { crop.finding = finding }) == (delay == 2h)
 }
 
+test "the trays of a shortened meal never raise a ration" {
+  var before = fed_farm()
+  before.edit_feeding(feeding => { feeding.is_shortened = true })
+  now = Moment.epoch() + 2h
+  expect tray_rule == broken_by(before, manager_role, now, state => {
+    state.edit_feeding(feeding => { feeding.trays = feeding.judge_trays([0], "ann", now) })
+    state.edit_crop(crop => { crop.appetite = 105 })
+  })
+}
+
 test "trays raise a ration only when they're recorded, and never by way of the weight" {
   expect tray_rule == broken_by(tested_farm(), manager_role, Moment.epoch() + 2h, state => {
     state.edit_crop(crop => { crop.appetite = 105 })
@@ -330,7 +341,11 @@ test "each feeding uses up a meal that was due" {
 
   expect rule == broken_by(farm(), hand_role, now, state => {
     state.give_meal("f", now)
-    state.edit_pond(pond => { pond.last_meal = none })
+    state.edit_pond(pond => if each(true, false) {
+      pond.last_meal = none
+    } else {
+      pond.shares = Shares()
+    })
   })
 }
 
@@ -343,6 +358,16 @@ test "a pond keeps its last meal until the next one" {
   expect rule == broken_by(fed_farm(), manager_role, now, state => {
     state.edit_pond(pond => { pond.last_meal = last_meal })
   })
+}
+
+test "a share that was drawn stays drawn" {
+  now = Moment.epoch()
+  drawn = each(Shares(), Shares().after_meal(standard_plan().meals, now))
+  broken = broken_by(fed_farm(), manager_role, now, state => {
+    state.edit_pond(pond => { pond.shares = drawn })
+  })
+
+  expect broken == "a share that was drawn stays drawn"
 }
 
 test "a crop stays in its pond" {
@@ -360,6 +385,7 @@ fn misrecorded_breakfast() -> Feeding {
   each(
     Feeding { ..right, at: right.at - 1ms },
     Feeding { ..right, by: "bo" },
+    Feeding { ..right, is_shortened: true },
     Feeding { ..right, reading: reading_of(7) },
     Feeding { ..right, trays_open: right.trays_open - 1ms },
     Feeding { ..right, trays_close: right.trays_close + 1ms },
@@ -370,7 +396,7 @@ test "a feeding follows the plan, and keeps its window" {
   before = each(farm(), fed_farm())
   wrong = misrecorded_breakfast()
   broken = broken_by(before, manager_role, Moment.epoch(), state => {
-    state.give_meal("f", Moment.epoch())
+    if not state.feedings.has("f") { state.give_meal("f", Moment.epoch()) }
     state.feedings.put("f", wrong)
   })
 

@@ -27,15 +27,16 @@ pub data Check is Json {
 }
 
 // Whether the trays show the pond's whole appetite. Empty trays don't if they were lifted at the
-// wrong time, or if much of the ration never went in.
-pub fn is_fair_test(timing: Timing, feed: Ledger) -> Bool {
-  timing is :on_time and feed.given_g * 10 >= feed.issued_g * 9
+// wrong time, if the meal was shortened, or if much of the ration never went in.
+pub fn is_fair_test(timing: Timing, feed: Ledger, is_shortened: Bool) -> Bool {
+  timing is :on_time and not is_shortened and feed.given_g * 10 >= feed.issued_g * 9
 }
 
-pub fn change_for(timing: Timing, left: Leftovers, feed: Ledger) -> Change {
+pub fn change_for(timing: Timing, left: Leftovers, feed: Ledger, is_shortened: Bool) -> Change {
   claim (result > 0)
     == (timing is :on_time
       and left.all(tray => tray == 0)
+      and not is_shortened
       and feed.given_g * 10 >= feed.issued_g * 9)
 
   // Feed that's left over is never ignored, once the shrimp have had time to eat it.
@@ -43,7 +44,7 @@ pub fn change_for(timing: Timing, left: Leftovers, feed: Ledger) -> Change {
 
   if timing is :early { return 0 }
   if left.all(tray => tray == 0) {
-    return if is_fair_test(timing, feed) { 5 } else { 0 }
+    return if is_fair_test(timing, feed, is_shortened) { 5 } else { 0 }
   }
 
   cut_for(left.sum().ceil_div(left.size))

@@ -6,7 +6,7 @@ import server/verbs { Verbs }
 import ../crop { Crop }
 import ../feeding { Feeding }
 import ../ledger { Ledger }
-import ../pond { Hold, Pond }
+import ../pond { Hold }
 import ../ration { ration_g }
 import ../state { database, manager_role }
 import ../trays { Leftovers }
@@ -77,19 +77,20 @@ fn feed(caller: SignedIn<Text>, request: Request, name: Str) -> Response {
     pond = state.pond_of(crop)
     if pond.hold(state.last_feeding(crop), tx.now) is some(hold) { fail refusal(hold) }
 
+    meal_at = pond.due_meal(tx.now) else panic("a pond that isn't held has a meal due")
     id = tx.new_id()
     feeding = Feeding {
       crop: crop_id,
       at: tx.now,
       by: tx.user_id,
       reading: pond.reading else panic("water that's fit has been tested"),
-      feed: Ledger(ration_g(crop, state.table_for(crop), pond.plan.meals, tx.now)),
+      feed: Ledger(ration_g(crop, state.table_for(crop), pond.share_for(meal_at), tx.now)),
+      is_shortened: pond.is_shortened(meal_at),
       trays_open: tx.now + 1m * pond.plan.tray_window.opens_after_minutes,
       trays_close: tx.now + 1m * pond.plan.tray_window.closes_after_minutes,
     }
 
-    meal_at = pond.due_meal(tx.now) else panic("a pond that isn't held has a meal due")
-    state.ponds.put(crop.pond, Pond { ..pond, last_meal: pond.plan.meals.serve(meal_at, tx.now) })
+    state.ponds.put(crop.pond, pond.after_meal(meal_at, tx.now))
     state.feedings.insert(id, feeding)
     state.crops.put(crop_id, Crop { ..crop, last_feeding: id })
     Created(view(id, feeding)).respond()
@@ -139,7 +140,11 @@ fn check_trays(caller: SignedIn<Text>, request: Request, id: Str, seen: TraysSee
     }
 
     check = feeding.judge_trays(seen.left_percent, tx.user_id, tx.now)
-    state.crops.put(feeding.crop, crop.after_trays(check, feeding.feed, state.table_for(crop)))
+    rates = state.table_for(crop)
+    state.crops.put(
+      feeding.crop,
+      crop.after_trays(check, feeding.feed, feeding.is_shortened, rates),
+    )
     feeding.trays = check
     state.feedings.put(id, feeding)
     http.json_of(200, view(id, feeding))
