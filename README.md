@@ -79,6 +79,8 @@ meal belongs to the day of its planned time, at the plan's offset, and counts ev
 or the pond is stocked again.
 - **If the offset changes,** the day that was under way still runs to its end. A meal has to fit in
   both that day and its day at the new offset, and each counts every meal that was planned within it.
+- **A meal in older data** counts as one meal of the plan that the pond has at the upgrade: the one
+  that would have been due when it was given, or else one at that very time.
 
 Appetite starts at 100%, stays between 5% and 200%, and follows the trays:
 
@@ -169,5 +171,6 @@ The limits of 1,000 ponds, 1,000 tables and 10,000 samples for a crop.
   a reading, a plan, a stocking and a harvest. A table is only tried with a kill after it's saved,
   and accounts are left to the library.
 - Two hands at once, and a feeding that races a low reading or a new stocking.
-- Filling in each pond's last meal, at the first start on data from a release that didn't keep it.
+- Filling in each pond's last meal and shares, at the first start on data from a release that didn't
+  keep them.
 - The built server with 1,000 ponds.

@@ -52,6 +52,7 @@ pub fn main() {
   with saved_state.Store = database.open() {
     members.add_admin_from_env("MANAGER_NAME", "MANAGER_PASSWORD", database, role: manager_role)
     database.change(rules.no_caller(), (state, _) => upgrade.recall_last_meals(edit state))
+    database.change(rules.no_caller(), (state, _) => upgrade.recall_shares(edit state))
     cores.each(config.core_count(port), _ => {
       http.serve(
         host,

@@ -1,3 +1,4 @@
+import json
 import server/rules
 import server/saved_state
 import server/scenarios { kill, set_disk_fault, start, wait }
@@ -5,7 +6,7 @@ import server/store
 import ./crop { Crop, Harvest }
 import ./feed_table { FeedTable }
 import ./feeding { Feeding }
-import ./helpers { log_in, serve_meal, standard_plan, standard_table }
+import ./helpers { go_to, log_in, meals_at, serve_meal, standard_plan, standard_table }
 import ./ledger { Ledger }
 import ./main
 import ./pond { Plan }
@@ -40,15 +41,36 @@ fn add_old_rows(edit state: OldState, now: Moment) {
 
   harvest = Harvest { estimated_weight: 10, at: now }
   state.crops.put("1-north", Crop { ..Crop("north", 10_000, 10, now), last_feeding: "f", harvest })
-  state.feedings.put("f", Feeding {
-    crop: "1-north",
-    at: now,
+  state.feedings.put("f", old_feeding("1-north", now))
+
+  // East had last night's 23:30 meal after midnight. Its next crop had one that's no longer
+  // planned.
+  plan = Plan { ..standard_plan(), meals: meals_at(["12:00", "15:00", "23:30"]) }
+  state.ponds.put("east", OldPond { plan, crop: "2-east" })
+  state.crops.put("1-east", Crop { ..Crop("east", 10_000, 10, now), last_feeding: "e2", harvest })
+  state.crops.put("2-east", Crop { ..Crop("east", 100_000, 10, now), last_feeding: "e3" })
+  state.feedings.put("e1", old_feeding("1-east", now - 45h))
+  state.feedings.put("e2", old_feeding("1-east", now - 8h))
+  state.feedings.put("e3", old_feeding("2-east", now - 5h))
+
+  // West was stocked again between today's two meals.
+  state.ponds.put("west", OldPond { plan: standard_plan(), crop: "2-west" })
+  state.crops.put("1-west", Crop { ..Crop("west", 10_000, 10, now), last_feeding: "w1", harvest })
+  state.crops.put("2-west", Crop { ..Crop("west", 100_000, 10, now), last_feeding: "w2" })
+  state.feedings.put("w1", old_feeding("1-west", now - 6h))
+  state.feedings.put("w2", old_feeding("2-west", now))
+}
+
+fn old_feeding(crop: Str, at: Moment) -> Feeding {
+  Feeding {
+    crop,
+    at,
     by: "hal",
-    reading: Reading(6, 28, now, "hal"),
+    reading: Reading(6, 28, at, "hal"),
     feed: Ledger(1_000),
-    trays_open: now + 120m,
-    trays_close: now + 150m,
-  })
+    trays_open: at + 120m,
+    trays_close: at + 150m,
+  }
 }
 
 fn first_release() {
@@ -73,6 +95,22 @@ test "a meal that was given before the upgrade isn't given again after it" {
     expect serve_meal(mia, "south").status() == 201
     wait(6h)
     expect serve_meal(mia, "north").status() == 201
+  })
+}
+
+test "meals that were given before the upgrade count toward their day, and only once" {
+  scenarios.run(either_release, autostart: false, () => {
+    start(["RELEASE=first"])
+    start(["RELEASE=latest", "MANAGER_NAME=mia", "MANAGER_PASSWORD=mia password"])
+    start([])
+    mia = log_in("mia")
+    one_meal = json.encode(Plan { ..standard_plan(), meals: meals_at(["17:00"]) })
+    ponds = ["south", "north", "east", "west"]
+    for pond in ponds { expect mia.put("/ponds/{pond}", one_meal).status() == 200 }
+
+    go_to("17:00")
+    expect ponds.map(pond => serve_meal(mia, pond).int_at("feed.issued_g"))
+      == [40_000, 30_000, 26_667, 20_000]
   })
 }
 
