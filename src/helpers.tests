@@ -95,6 +95,12 @@ pub fn net_sample(hand: TestClient, count: Int, total_g: Int, pond: Str = "north
   hand.post("/ponds/{pond}/samples", body)
 }
 
+// Records a sample of 100 shrimp, and says that its weight is right however odd it looks.
+pub fn confirm_sample(hand: TestClient, total_g: Int) -> Reply {
+  body = json.object().put("count", 100).put("total_g", total_g).put("confirmed", true).finish()
+  hand.post("/ponds/north/samples", body)
+}
+
 // Serves a meal, lifts its trays on time, and goes on to the next meal. Returns the grams issued.
 pub fn follow_meal(hand: TestClient, left_percent: List<Int>) -> Int {
   feeding = serve_meal(hand)

@@ -1,5 +1,8 @@
 import server/scenarios { day, move_clock, wait }
-import ../helpers { follow_meal, lift_trays, net_sample, open_farm, serve_meal, stock, with_server }
+import ../helpers {
+  confirm_sample, meal_at, open_steady_farm, follow_meal, lift_trays, net_sample, open_farm,
+  serve_meal, stock, with_server,
+}
 
 with scenarios
 
@@ -58,5 +61,36 @@ test "a mistyped sample can be put right just after the last fair trays stop cou
     _ = net_sample(hal, 100, 1_040)
     move_clock(4h)
     expect serve_meal(hal).int_at("feed.issued_g") == 10_400
+  })
+}
+
+test "a sample of over twice or under half the estimate is refused, and changes nothing" {
+  with_server(() => {
+    (_, hal, crop) = open_steady_farm()
+    for (body, mean) in [
+      (`{"count":100,"total_g":10000}`, "100.000 g"),
+      (`{"count":100,"total_g":2000.1}`, "20.001 g"),
+      (`{"count":100,"total_g":499.9}`, "4.999 g"),
+      (`{"count":100,"total_g":10000,"confirmed":false}`, "100.000 g"),
+    ] {
+      refused = hal.post("/ponds/north/samples", body)
+      expect refused.status() == 409 and refused.text_at("error") == "odd_sample"
+      message = refused.text_at("message")
+      expect message.contains(mean) and message.contains("10.000 g")
+    }
+
+    expect hal.get("/crops/{crop}/samples").int_at("samples.size") == 0
+    expect meal_at(hal, "07:00").int_at("feed.issued_g") == 10_000
+  })
+}
+
+test "a sample of just twice or half is recorded, and so is any valid one that's confirmed" {
+  (total_g, is_confirmed) = each((2_000, false), (500, false), (10_000, true), (1_000, true))
+  with_server(() => {
+    (_, hal, _) = open_steady_farm()
+    expect confirm_sample(hal, 50_001).status() == 400
+    saved = if is_confirmed { confirm_sample(hal, total_g) } else { net_sample(hal, 100, total_g) }
+    expect saved.status() == 201
+    expect meal_at(hal, "07:00").int_at("feed.issued_g") == 10 * total_g
   })
 }
