@@ -2,9 +2,11 @@
 import error
 import json { Json }
 import server/http { Created, Reply, Request, Response, SignedIn }
+import server/saved_state { Tx }
 import server/verbs { Verbs }
+import ../feed_table { ShrimpWeight }
 import ../sample { NetCount, NetWeight, Sample }
-import ../state { database }
+import ../state { database, State }
 import ./crops { growing_in }
 import ./pages { Wanted }
 
@@ -25,7 +27,7 @@ fn list(_: SignedIn<Text>, request: Request, id: Str, wanted: Wanted) -> Samples
   })
 }
 
-data Netted is Json { count: NetCount, total_g: NetWeight }
+data Netted is Json { count: NetCount, total_g: NetWeight, confirmed: Bool = false }
 
 fn record(caller: SignedIn<Text>, request: Request, name: Str, netted: Netted) -> Response {
   weight = error.check_field(
@@ -35,19 +37,40 @@ fn record(caller: SignedIn<Text>, request: Request, name: Str, netted: Netted) -
   )
 
   database.write(request, caller, (state, tx) => {
-    (crop_id, crop) = growing_in(state, name)
-    rates = state.table_for(crop)
-    weighed = Sample {
-      at: tx.now,
-      by: tx.user_id,
-      count: netted.count,
-      total_g: netted.total_g,
-      mean_weight_g: weight,
-      estimated_weight_g: crop.estimated_weight(rates, tx.now),
-    }
-
-    state.samples.insert((crop_id, tx.new_id()), weighed)
-    state.crops.put(crop_id, crop.after_sample(weight, rates, tx.now))
-    Created(weighed).respond()
+    (crop_id, _) = growing_in(state, name)
+    id = tx.new_id()
+    Created(save_sample(edit state, crop_id, id, netted, weight, tx)).respond()
   })
+}
+
+fn save_sample(
+  edit state: State,
+  crop_id: Str,
+  id: Str,
+  netted: Netted,
+  weight: ShrimpWeight,
+  tx: Tx,
+) -> Sample {
+  // Unless it's confirmed, a sample is refused if it would more than double or halve the weight
+  // that the pond is fed by, and then nothing changes. No other sample is refused.
+  spec crop_before = (old state).crop(crop_id)
+  spec believed = crop_before.estimated_weight((old state).table_for(crop_before), tx.now).units
+  claim succeeds == (netted.confirmed or believed <= 2 * weight.units <= 4 * believed)
+  claim if fails { identical(state, old state) }
+  claim if succeeds { state.crops.row(crop_id)?.last_weighing.weight == weight }
+
+  crop = state.crop(crop_id)
+  rates = state.table_for(crop)
+  weighed = Sample {
+    at: tx.now,
+    by: tx.user_id,
+    count: netted.count,
+    total_g: netted.total_g,
+    mean_weight_g: weight,
+    estimated_weight_g: crop.estimated_weight(rates, tx.now),
+  }
+
+  state.samples.insert((crop_id, id), weighed)
+  state.crops.put(crop_id, crop.after_sample(weight, rates, tx.now))
+  weighed
 }
