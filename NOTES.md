@@ -17,10 +17,6 @@ are for a pond that gets 10,000 g at each of four meals, and whose shrimp are th
 - **How is a manager shut out?** Today they can't be. Starting with a new `MANAGER_NAME` adds a
   second manager, but neither can disable the other or reset their password. That would take an
   owner's account above them.
-- **Should an odd sample be confirmed, and a wrong one be withdrawn?** Any weight is believed: with
-  no recent fair test, an extra zero makes the ration 62,500 g. And nothing marks a correction, so
-  every sample starts again from the last fair test. A second true sample can then move the ration,
-  if the older estimate has crossed into another row of the table (by a third, in README.md's).
 - **When does feed count as given?** The spec says that the grams *always* add up, which leaves no
   room for feed that's out in a bucket. So the hand asks for the ration at the pond's edge, and it's
   booked as issued and given at that moment. What comes back or is spilled is recorded afterward,
@@ -58,6 +54,7 @@ are for a pond that gets 10,000 g at each of four meals, and whose shrimp are th
 7. A pond's reading is the last one that was recorded, with its true time.
 8. A feeding's window comes from the plan and never moves, and a final tray check stays as it was.
 9. However its meals are changed, a pond never draws more than one day's shares in a day.
+10. An odd sample changes nothing unless it's confirmed.
 
 ## Other rules
 Meals
@@ -94,7 +91,11 @@ Samples and reports
   such a sample, since it may be a correction. Otherwise appetite stays, and the ration follows the
   table at the new weight.
 - A sample doesn't undo a cut that trays have made since that test, except at appetite's floor.
-- To correct a mistyped sample, record it again within a day, and before the next tray check.
+- Whether a sample is odd goes by its mean weight to the milligram. Just twice or half isn't odd.
+- To correct a mistyped sample, record it again within a day, and before the next tray check. It's
+  compared with the mistyped weight, so it may have to be confirmed.
+- Nothing marks a correction, so every sample starts again from the last fair test. A second true
+  sample can move the ration, if the older estimate has crossed into another row of the table.
 - A sample is a task of its own only between meals, and not while trays are waiting. One that's
   still wanted at the next meal is asked for in the `feed` task, and doesn't hold the meal up.
 - Likely survival is a running average, in which each fair test counts for an eighth. Empty trays

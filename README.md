@@ -49,7 +49,7 @@ call GET /crops/$crop/report
 | `POST /ponds/:name/feedings` | Draw the ration, at the pond's edge. Throw in the reply's `feed.issued_g` |
 | `PUT /feedings/:id/unused` | Say how much of it was returned or spilled |
 | `POST /feedings/:id/trays` | Say what percentage of its feed each tray still holds |
-| `POST /ponds/:name/samples` | Record a net sample's count and total weight |
+| `POST /ponds/:name/samples` | Record a net sample's count and total weight. If its mean is over twice the estimated weight or under half, it gets 409 `odd_sample`, unless the body has `"confirmed": true` |
 | `GET /crops/:id/report` | Growth, likely survival, and feed per kilogram gained |
 | `GET /tables`, `/tables/:name`, `/ponds`, `/ponds/:name`, `/crops/:id` | Look things up |
 | `GET /ponds/:name/crops`, `/crops/:id/feedings`, `/crops/:id/samples` | History, newest first. Pass `?limit=`, and a page's `next` as `?from=` |
@@ -132,6 +132,9 @@ What's said of "no route" is also checked at every change.
 **Samples and survival**
 - Once a pond needs a sample, the round asks for one whenever it says to feed that pond or to wait
   for its next meal. When a pond needs one is only tested.
+- The function that saves a sample refuses one that's odd and unconfirmed, changing nothing, and
+  refuses no other. That the route hands it the request's values, and what the refusal says, are only
+  tested.
 - If a sample is recorded again within a day, with no tray check or change of table in between, the
   crop ends up as if the first had been right.
 - Empty trays never lower the estimate of what a pond eats. Turning that into likely survival is

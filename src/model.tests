@@ -5,8 +5,8 @@ import json
 import server/scenarios { Reply, TestClient, kill, move_clock, start }
 import ./feed_table { Band, FeedTable }
 import ./helpers {
-  feed, lift_trays, meals_at, net_sample, open_farm, put_unused, standard_plan, stock, test_water,
-  with_server,
+  confirm_sample, feed, lift_trays, meals_at, net_sample, open_farm, put_unused, standard_plan,
+  stock, test_water, with_server,
 }
 import ./pond { Plan }
 
@@ -41,6 +41,7 @@ table Shrimp | grams: Int {
   small      | 8
   as_stocked | 10
   large      | 12
+  huge       | 24
 }
 
 type MealNumber = Int where 0 <= it < 4
@@ -53,6 +54,7 @@ type Step =
   | bring_back(Unused)
   | lift_trays(Pause, Left)
   | weigh(Shrimp)
+  | weigh_and_confirm(Shrimp)
   | move_meal(MealNumber, Shift)
   | restock
   | crash
@@ -177,8 +179,17 @@ fn Model.lift_trays(edit self, hand: TestClient, left: Left) {
   }
 }
 
-fn Model.weigh(edit self, hand: TestClient, grams: Int) {
-  expect net_sample(hand, 100, 100 * grams).status() == 201
+fn Model.weigh(edit self, hand: TestClient, grams: Int, is_confirmed: Bool) {
+  is_refused = not is_confirmed and (grams > 2 * @crop.grams or 2 * grams < @crop.grams)
+  reply = if is_confirmed {
+    confirm_sample(hand, 100 * grams)
+  } else {
+    net_sample(hand, 100, 100 * grams)
+  }
+
+  expect outcome(reply) == if is_refused { "odd_sample" } else { "ok" }
+  if is_refused { return }
+
   @crop.grams = grams
   if @crop.fair_test is some(kept) and @now - kept.at < 48 * 60 {
     @crop.appetite = bounded(kept.appetite * kept.grams / grams)
@@ -207,7 +218,8 @@ fn Model.take_step(edit self, step: Step, manager: TestClient, hand: TestClient)
       @pause(pause)
       @lift_trays(hand, left)
     }
-    :weigh(size) => @weigh(hand, size.grams)
+    :weigh(size) => @weigh(hand, size.grams, is_confirmed: false)
+    :weigh_and_confirm(size) => @weigh(hand, size.grams, is_confirmed: true)
     :move_meal(number, shift) => @move_meal(manager, number, shift)
     :restock => {
       expect manager.post("/crops/{@crop.id}/harvest", "").status() == 200
@@ -223,6 +235,7 @@ fn Model.take_step(edit self, step: Step, manager: TestClient, hand: TestClient)
 fn Model.expect_agreement(self, hand: TestClient) {
   crop = hand.get("/crops/{@crop.id}")
   expect crop.json_at("appetite_percent").replace(".", "") == "{@crop.appetite}"
+  expect crop.json_at("estimated_weight_g") == "{@crop.grams}.000"
   expect crop.int_at("feed.issued_g") == @crop.meals.sum(meal => meal.issued_g)
   expect crop.int_at("feed.given_g") == @crop.meals.sum(meal => meal.given_g)
   expect (hand.get("/next").text_at("task") == "feed") == (@feeding_outcome() == "ok")

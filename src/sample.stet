@@ -15,6 +15,12 @@ pub data Sample is Json {
   estimated_weight_g: ShrimpWeight,
 }
 
+// A weight that's this far from the estimate is likelier to be a slip of the hand.
+pub fn Sample.is_odd(self) -> Bool {
+  (mean, estimate) = (@mean_weight_g.units, @estimated_weight_g.units)
+  mean > 2 * estimate or 2 * mean < estimate
+}
+
 // Returns none if no shrimp could weigh that.
 pub fn mean_weight(count: NetCount, total_g: NetWeight) -> ShrimpWeight? {
   ShrimpWeight.of(total_g.div(count, :half_up))

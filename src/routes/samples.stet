@@ -70,6 +70,13 @@ fn save_sample(
     estimated_weight_g: crop.estimated_weight(rates, tx.now),
   }
 
+  if weighed.is_odd() and not netted.confirmed {
+    fail error.conflict(
+      "the mean weight is {weight} g, but {weighed.estimated_weight_g} g was expected, so correct or confirm it",
+      code: "odd_sample",
+    )
+  }
+
   state.samples.insert((crop_id, id), weighed)
   state.crops.put(crop_id, crop.after_sample(weight, rates, tx.now))
   weighed

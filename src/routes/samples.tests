@@ -37,7 +37,7 @@ test "a pond that empties its trays at appetite's ceiling is asked for a sample"
     _ = follow_meal(hal, [5])
 
     // A zero was left off, so the pond now gets under a third of what it ate.
-    _ = net_sample(hal, 100, 100)
+    expect confirm_sample(hal, 100).status() == 201
     expect hal.get("/crops/{crop}").json_at("appetite_percent") == "200.00"
     for _ in 0..4 {
       expect hal.get("/crops/{crop}").json_at("needs_sample") == "false"
@@ -56,9 +56,9 @@ test "a mistyped sample can be put right just after the last fair trays stop cou
 
     // The first sample is ten minutes inside the 48 hours, and the second is five outside.
     move_clock(44h)
-    _ = net_sample(hal, 100, 104)
+    expect confirm_sample(hal, 104).status() == 201
     move_clock(15m)
-    _ = net_sample(hal, 100, 1_040)
+    expect confirm_sample(hal, 1_040).status() == 201
     move_clock(4h)
     expect serve_meal(hal).int_at("feed.issued_g") == 10_400
   })
@@ -92,5 +92,16 @@ test "a sample of just twice or half is recorded, and so is any valid one that's
     saved = if is_confirmed { confirm_sample(hal, total_g) } else { net_sample(hal, 100, total_g) }
     expect saved.status() == 201
     expect meal_at(hal, "07:00").int_at("feed.issued_g") == 10 * total_g
+  })
+}
+
+test "a sample is compared with the estimate as it has grown, and can be confirmed under its key" {
+  with_server(() => {
+    (mia, hal) = open_farm()
+    _ = stock(mia)
+    move_clock(day * 10 + 1m)
+    careful = hal.with_header("idempotency-key", "net")
+    expect net_sample(careful, 100, 599).text_at("message").contains("12.000 g")
+    expect confirm_sample(careful, 599).status() == 201
   })
 }
