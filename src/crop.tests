@@ -133,3 +133,47 @@ test "at any appetite, a sample is wanted once trays have asked for a fifth more
     if crop.needs_sample() { return }
   }
 }
+
+test "however deep the cut, twenty empty tests bring the table's ration back" (appetite: Appetite) {
+  var crop = Crop { ..stocked, appetite }
+  for _ in 0..20 { crop = crop.checked([0]) }
+  expect crop.ration() >= 10_000
+}
+
+type Event = check(Seen, Timing) | one_crumb | shortened(Seen) | sample
+
+// Each event follows up to five fair tests with empty trays, or long runs would seldom be drawn.
+type EmptyTests = Int where 0 <= it <= 5
+
+test "empty trays raise appetite by what their run has earned" (
+  appetite: Appetite,
+  history: List<(EmptyTests, Event)>,
+) {
+  var crop = Crop { ..stocked, appetite }, run = 0
+  for (empty_tests, event) in history {
+    for _ in 0..empty_tests {
+      before = crop.appetite.units
+      crop = crop.checked([0, 0])
+      run += 1
+      (usual, quick) = (before * 105 / 100, min(before * 120 / 100, 100_00))
+      expect crop.appetite.units == min(if run >= 5 { max(usual, quick) } else { usual }, 200_00)
+    }
+
+    match event {
+      :check(seen, timing) => {
+        crop = crop.checked([seen.left_percent], timing)
+        if seen is :empty and timing is :on_time { run += 1 }
+        if seen is not :empty and timing is not :early { run = 0 }
+      }
+      :one_crumb => {
+        crop = crop.checked([0, 0, 1])
+        run = 0
+      }
+      :shortened(seen) => {
+        crop = crop.checked([seen.left_percent], is_shortened: true)
+        if seen is not :empty { run = 0 }
+      }
+      :sample => crop = crop.weighed(12)
+    }
+  }
+}
