@@ -32,8 +32,7 @@ are for a pond that gets 10,000 g at each of four meals, and whose shrimp are th
 - **How old may an oxygen reading be?** We chose 30 minutes. A pond with no reading that recent
   isn't fed.
 - **By how much do trays move a ration, and when do appetite and weight disagree?** The steps in
-  README.md are our own. A farmer should check them. After one day of mostly full trays, it takes
-  nearly two weeks of empty ones to get back to the old ration.
+  README.md are our own. A farmer should check them.
 - **Should a late correction undo a raise?** Empty trays raise the ration by 5%, and it stays raised
   if the hand then records that none of that feed went in.
 - **Should a retried feeding look at the water again?** With the same `Idempotency-Key` it gets its
@@ -45,7 +44,8 @@ are for a pond that gets 10,000 g at each of four meals, and whose shrimp are th
 
 ## Rules that must always hold
 1. A pond below its oxygen limit gets no feed, however empty its trays were.
-2. A tray checked outside its time window never raises a ration.
+2. A tray checked outside its time window never raises a ration, whether at once or by bringing the
+   faster raise closer.
 3. Feed issued in grams always equals feed given plus feed returned or recorded as spilled.
 4. No pond gets the same meal twice, even if two hands reach it together, the meal is moved, or the
    pond is stocked again.
@@ -84,6 +84,7 @@ Trays
 - After an early check they're still due, but can then only cut the ration (`disturbed`). The later
   check takes the early one's place in the record.
 - Empty trays raise the ration only if at least 90% of it was given.
+- A faster raise that stops at 100% shows in `change_percent` as the whole percentage below it.
 
 Samples and reports
 - A sample keeps to the ration that the trays set, within appetite's bounds, if they had a fair test

@@ -92,6 +92,11 @@ Appetite starts at 100%, stays between 5% and 200%, and follows the trays:
 | Up to 50% | −25% | −25% | no change |
 | More | −50% | −50% | no change |
 
+From the fifth fair test in a row with nothing on any tray, appetite rises by 20% or to 100%,
+whichever is lower, but by no less than the usual 5%. Any check but an early one ends that run if it
+finds feed on a tray. Nothing else counts or ends it, and a new crop, or one in older data, starts at
+none.
+
 Once the trays have called for a fifth more or less since the last weighing, the round asks for a
 net sample, even if appetite is at a bound and couldn't follow them.
 
@@ -118,13 +123,16 @@ What's said of "no route" is also checked at every change.
 - No route can give a feeding any window but the plan's at that moment, or move it afterward.
 - No route can save a check with a false time or timing, or change a final one. An early one can
   only be replaced by a later check.
-- A check outside the window never raises a ration. That holds through later samples and checks: the
-  pond gets no more than if the same ones, judged the same way, had followed without it. (An early
+- A check outside the window never raises a ration, at once or by bringing the faster raise closer.
+  That holds through later samples and checks: the pond gets no more than if the same ones, judged the same way, had followed without it. (An early
   check does stop the next one from being a fair test, and a sample may then raise the ration. That's
   the first question in NOTES.md.)
 - No route can raise a crop's appetite, or the one that's kept for the next sample, except with the
   first check of its latest feeding's trays, inside their window and after a full share, or by
-  recording a net sample.
+  recording a net sample. Only such a check can lengthen its run of empty trays.
+- The step that a check takes is never over 20%. It's no more than the usual one before the fifth
+  empty test, or if it ends above 100%. That the faster raise *is* given, and what ends a run, are
+  only tested.
 - Within 48 hours of a fair test, a sample gives no more feed than that test's appetite stood for,
   and a cut since then lowers that to no more than the pond was left with. Both stop at appetite's
   5% floor, and take the table's arithmetic as it is. That a sample gives no less is only tested.

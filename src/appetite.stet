@@ -8,20 +8,53 @@ import ./trays { Change, Leftovers }
 // something else is emptying from raising the ration forever.
 pub type Appetite = Percent where 5 <= it <= 200
 
-pub fn changed(appetite: Appetite, change: Change) -> Appetite {
+// How many fair tests in a row have found nothing on any tray. Any after the fifth count as that.
+const long_run = 5
+pub type EmptyRun = Int where 0 <= it <= long_run
+
+pub fn lengthened(empty_run: EmptyRun) -> EmptyRun { min(empty_run + 1, long_run) }
+
+// `empty_run` includes the check that asks for the change.
+pub fn changed(appetite: Appetite, change: Change, empty_run: EmptyRun = 0) -> Appetite {
   claim if change <= 0 { result <= appetite }
 
-  within_bounds(asked_for(appetite, change))
+  // No raise is over a fifth, and only the usual one takes a pond past the table's ration.
+  claim result.units * 5 <= appetite.units * 6
+  claim if result > 100 or empty_run < 5 {
+    result <= appetite or result.units * 100 <= appetite.units * (100 + change)
+  }
+
+  within_bounds(asked_for(appetite, change, empty_run))
 }
 
 // The baseline is appetite as it was at the last weighing. But where a bound holds appetite back,
 // the baseline moves the other way instead, so that their ratio still shows all that was asked for.
-pub fn baseline_after(baseline: Appetite, appetite: Appetite, change: Change) -> Appetite {
-  within_bounds(baseline.units * changed(appetite, change).units / asked_for(appetite, change))
+pub fn baseline_after(
+  baseline: Appetite,
+  appetite: Appetite,
+  change: Change,
+  empty_run: EmptyRun,
+) -> Appetite {
+  granted = changed(appetite, change, empty_run)
+  within_bounds(baseline.units * granted.units / asked_for(appetite, change, empty_run))
 }
 
+// A pond that keeps emptying its trays is underfed, so it's hurried back to the table's ration.
+fn is_hurried(change: Change, empty_run: EmptyRun) -> Bool { change > 0 and empty_run == long_run }
+const hurried_raise = 20
+
 // In hundredths of a percent, and without the bounds.
-fn asked_for(appetite: Appetite, change: Change) -> Int { appetite.units * (100 + change) / 100 }
+fn asked_for(appetite: Appetite, change: Change, empty_run: EmptyRun) -> Int {
+  usual = appetite.units * (100 + change) / 100
+  if not is_hurried(change, empty_run) { return usual }
+  max(usual, min(appetite.units * (100 + hurried_raise) / 100, 100_00))
+}
+
+// The same as a whole percentage. A raise that stops at 100% is rounded down.
+pub fn percent_asked_for(appetite: Appetite, change: Change, empty_run: EmptyRun) -> Change {
+  if not is_hurried(change, empty_run) { return change }
+  max(change, min(hurried_raise, (100_00 - appetite.units) * 100 / appetite.units))
+}
 
 // Returns the appetite that gives the same ration, once the table's feed for a shrimp has gone from
 // `need_before` to `need_after`.

@@ -1,6 +1,6 @@
 // A crop is the shrimp in one pond, from stocking to harvest, and what's believed about them.
 import server/store
-import ./appetite { Appetite, Intake }
+import ./appetite { Appetite, EmptyRun, Intake }
 import ./feed_table { FeedTable, ShrimpWeight }
 import ./ledger { Ledger }
 import ./trays
@@ -28,6 +28,7 @@ pub data Crop {
   last_weighing: Weighing,
   appetite: Appetite = 100,
   baseline: Appetite = 100,  // what `needs_sample` compares appetite with
+  empty_run: EmptyRun = 0,
   intake: Intake = 100,
   finding: Finding? = none,
   last_feeding: Text? = none,  // its id
@@ -54,10 +55,12 @@ pub fn Crop.estimated_weight(self, rates: FeedTable, now: Moment) -> ShrimpWeigh
 }
 
 // Whether neither appetite is above `other`'s: the present one, or the one that's kept for the next
-// sample. An appetite only has a meaning beside its weighing, so those have to be the same.
+// sample. Nor is the faster raise any closer. An appetite only has a meaning beside its weighing,
+// so those have to be the same.
 pub fn Crop.is_no_hungrier_than(self, other: Crop) -> Bool {
   @last_weighing == other.last_weighing
     and @appetite <= other.appetite
+    and @empty_run <= other.empty_run
     and @finding?.counts_from == other.finding?.counts_from
     and @finding?.weighing == other.finding?.weighing
     and (@finding?.appetite else 5) <= (other.finding?.appetite else 5)
@@ -89,13 +92,16 @@ pub fn Crop.after_trays(
   // Shrimp are only taken for dead if feed was left over, however little they were offered.
   claim if result.intake < @intake { not check.left_percent.all(tray => tray == 0) }
 
+  is_fair = trays.is_fair_test(check.timing, feed, is_shortened)
+  empty_run = @empty_run_after(check, is_fair)
   var next = Crop {
     ..self,
-    appetite: appetite.changed(@appetite, check.change_percent),
-    baseline: appetite.baseline_after(@baseline, @appetite, check.change_percent),
+    appetite: appetite.changed(@appetite, check.change_percent, empty_run),
+    baseline: appetite.baseline_after(@baseline, @appetite, check.change_percent, empty_run),
+    empty_run,
   }
 
-  if trays.is_fair_test(check.timing, feed, is_shortened) {
+  if is_fair {
     next.intake = appetite.intake_after_meal(@intake, @appetite, feed, check.left_percent)
     next.finding = Finding {
       counts_from: check.at,
@@ -117,6 +123,19 @@ pub fn Crop.after_trays(
   }
 
   next
+}
+
+fn Crop.empty_run_after(self, check: trays.Check, is_fair: Bool) -> EmptyRun {
+  if check.timing is :early { return @empty_run }
+  if check.left_percent.any(tray => tray > 0) { return 0 }
+  if is_fair { appetite.lengthened(@empty_run) } else { @empty_run }
+}
+
+// The check as it goes on record, with the raise that it asks for this crop.
+pub fn Crop.recorded(self, check: trays.Check) -> trays.Check {
+  empty_run = appetite.lengthened(@empty_run)  // Only a fair, empty test asks for a raise.
+  change_percent = appetite.percent_asked_for(@appetite, check.change_percent, empty_run)
+  trays.Check { ..check, change_percent }
 }
 
 // When the trays have asked for this much of a change since the last weighing, either the shrimp

@@ -121,10 +121,12 @@ test "at any appetite, a sample is wanted once trays have asked for a fifth more
   meals: List<Seen>,
 ) {
   appetite = each(anywhere, Appetite(5), Appetite(180), Appetite(200))
-  var crop = Crop { ..stocked, appetite }.weighed(10), asked_for = 1.0
+  var crop = Crop { ..stocked, appetite }.weighed(10), asked_for = 1.0, run = 0
   for earlier, seen in meals {
+    run = if seen is :empty { run + 1 } else { 0 }
+    hurried = (100_00.0 / F64(crop.appetite.units)).clamp(1.05, 1.2)
+    asked_for *= if run >= 5 { hurried } else { seen.factor }
     crop = crop.checked([seen.left_percent])
-    asked_for *= seen.factor
 
     // Rounding may put a crop that's this close on either side. It's up to 1 part in 500 a check.
     distance = (asked_for - 1.0).abs() - 0.2

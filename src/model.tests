@@ -16,6 +16,7 @@ table Pause    | minutes: Int {
   short        | 20
   to_trays     | 130
   past_trays   | 160
+  rest_of_gap  | 230
   to_next_meal | 360
 }
 
@@ -70,6 +71,7 @@ data ModelCrop {
   id: Text,
   grams: Int = 10,
   appetite: Int = 100_00,
+  empty_run: Int = 0,
   fair_test: FairTest? = none,
   meals: List<Meal> = [],
 }
@@ -167,7 +169,14 @@ fn Model.lift_trays(edit self, hand: TestClient, left: Left) {
 
   is_fair = @now - meal.at < 150 and meal.lifts == 1 and meal.given_g == meal.issued_g
   percent = 100 + if is_fair { left.change } else { min(left.change, 0) }
-  @crop.appetite = bounded(@crop.appetite * percent / 100)
+  if left is not :empty { @crop.empty_run = 0 } else if is_fair { @crop.empty_run += 1 }
+  hurried = if is_fair and @crop.empty_run >= 5 {
+    min(@crop.appetite * 120 / 100, 100_00)
+  } else {
+    0
+  }
+
+  @crop.appetite = bounded(max(@crop.appetite * percent / 100, hurried))
   if is_fair {
     @crop.fair_test = FairTest { at: @now, grams: @crop.grams, appetite: @crop.appetite }
   } else if percent < 100 and @crop.fair_test is some(kept) {
@@ -276,6 +285,25 @@ test "it agrees through fair trays, a late cut, and samples on either side of it
     :pause(:to_trays),
     :serve_meal,
   ])
+}
+
+test "it agrees through a run of empty trays, whatever comes before the fifth" {
+  set_time_limit(120s)
+  var steps: List<Step> = []
+  for left in [Left.most, Left.empty, Left.empty, Left.empty, Left.empty] {
+    steps += [Step.serve_meal, Step.lift_trays(:to_trays, left), Step.pause(:rest_of_gap)]
+  }
+
+  between = each(Step.crash, Step.weigh(:large), Step.restock, Step.lift_trays(:short, :most))
+  compare(
+    steps + [
+      Step.serve_meal,
+      between,
+      Step.pause(:to_next_meal),
+      Step.serve_meal,
+      Step.lift_trays(:to_trays, :empty),
+    ]
+  )
 }
 
 test "it agrees however a meal that was given is moved, with or without a new stocking" {

@@ -1,6 +1,6 @@
 // A pond that keeps emptying its trays gets back to the table's ration quickly.
 import server/scenarios { Reply, TestClient }
-import ./helpers { daytime_meals, meal_at, open_steady_farm, with_server }
+import ./helpers { meal_at, open_steady_farm, with_server }
 
 with scenarios
 

@@ -261,6 +261,11 @@ test "nor does it raise, renew or drop what's kept for the next sample" {
   expect may_follow_trays(delay, crop => { crop.finding = finding }) == (delay == 2h)
 }
 
+test "nor does it bring the faster raise closer" {
+  delay = each(1h, 2h, 4h)
+  expect may_follow_trays(delay, crop => { crop.empty_run += 1 }) == (delay == 2h)
+}
+
 test "the trays of a shortened meal never raise a ration" {
   var before = fed_farm()
   before.edit_feeding(feeding => { feeding.is_shortened = true })

@@ -16,7 +16,7 @@ pub type Leftovers = List<Leftover> where 1 <= it.size <= 50
 pub type Timing = early | on_time | disturbed | late
 
 // A percentage to add to the ration.
-pub type Change = Int where -50 <= it <= 5
+pub type Change = Int where -50 <= it <= 20
 
 pub data Check is Json {
   at: Moment,
@@ -32,7 +32,9 @@ pub fn is_fair_test(timing: Timing, feed: Ledger, is_shortened: Bool) -> Bool {
   timing is :on_time and not is_shortened and feed.given_g * 10 >= feed.issued_g * 9
 }
 
+// A crop that keeps emptying its trays may get more than this raise, as appetite.stet says.
 pub fn change_for(timing: Timing, left: Leftovers, feed: Ledger, is_shortened: Bool) -> Change {
+  claim result <= 5
   claim (result > 0)
     == (timing is :on_time
       and left.all(tray => tray == 0)

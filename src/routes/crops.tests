@@ -62,10 +62,14 @@ test "shrimp that empty their trays while a cut wears off aren't reported as dyi
     (mia, hal) = open_farm()
     crop = helpers.stock(mia)
     _ = helpers.follow_meal(hal, [60])
-    for _ in 0..8 { _ = helpers.follow_meal(hal, [0]) }
+    for _ in 0..7 { _ = helpers.follow_meal(hal, [0]) }
 
     // Only the one poor meal counts against them.
     expect hal.get("/crops/{crop}/report").json_at("likely.survival_percent") == "92.50"
+
+    // The next is the table's whole ration again, and they eat all of it.
+    _ = helpers.follow_meal(hal, [0])
+    expect hal.get("/crops/{crop}/report").json_at("likely.survival_percent") == "93.43"
   })
 }
 

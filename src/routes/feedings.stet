@@ -145,7 +145,7 @@ fn check_trays(caller: SignedIn<Text>, request: Request, id: Str, seen: TraysSee
       feeding.crop,
       crop.after_trays(check, feeding.feed, feeding.is_shortened, rates),
     )
-    feeding.trays = check
+    feeding.trays = crop.recorded(check)
     state.feedings.put(id, feeding)
     http.json_of(200, view(id, feeding))
   })
