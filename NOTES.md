@@ -99,6 +99,8 @@ Samples and reports
   sample can move the ration, if the older estimate has crossed into another row of the table.
 - A sample is a task of its own only between meals, and not while trays are waiting. One that's
   still wanted at the next meal is asked for in the `feed` task, and doesn't hold the meal up.
+- A stocking isn't a sample, so a new crop may be asked for one at once. A `wait` runs until the next
+  meal, even if a request for a sample will stop waiting before then.
 - Likely survival is a running average, in which each fair test counts for an eighth. Empty trays
   can raise it, but never lower it, and it's never over 100%. Feed that's been recorded as returned
   or spilled by the time of the test doesn't count as eaten.

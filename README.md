@@ -98,7 +98,9 @@ finds feed on a tray. Nothing else counts or ends it, and a new crop, or one in 
 none.
 
 Once the trays have called for a fifth more or less since the last weighing, the round asks for a
-net sample, even if appetite is at a bound and couldn't follow them.
+net sample, even if appetite is at a bound and couldn't follow them. But it waits until 24 hours
+after the crop's last sample, and then asks only if that still holds. A hand may record one at any
+time.
 
 What the measured weight doesn't explain is put down to the number of shrimp: a pond that eats 70%
 of what its whole stock would is reported as 70% alive. That's an estimate, which is only as good as
@@ -139,7 +141,8 @@ What's said of "no route" is also checked at every change.
 
 **Samples and survival**
 - Once a pond needs a sample, the round asks for one whenever it says to feed that pond or to wait
-  for its next meal. When a pond needs one is only tested.
+  for its next meal. It never asks within 24 hours of the crop's last sample. Finding that sample,
+  and when else a pond needs one, are only tested.
 - The function that saves a sample refuses one that's odd and unconfirmed, changing nothing, and
   refuses no other. That the route hands it the request's values, and what the refusal says, are only
   tested.

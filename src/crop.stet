@@ -18,6 +18,7 @@ pub Finding is store.Row { counts_from as "at" }
 
 const finding_lifetime = 48h
 const time_to_correct = 24h
+const rest_after_sample = 24h
 
 pub data Harvest { estimated_weight: ShrimpWeight, at: Moment }
 
@@ -27,7 +28,7 @@ pub data Crop {
   first_weighing: Weighing,
   last_weighing: Weighing,
   appetite: Appetite = 100,
-  baseline: Appetite = 100,  // what `needs_sample` compares appetite with
+  baseline: Appetite = 100,  // what `disagrees_with_trays` compares appetite with
   empty_run: EmptyRun = 0,
   intake: Intake = 100,
   finding: Finding? = none,
@@ -140,14 +141,20 @@ pub fn Crop.recorded(self, check: trays.Check) -> trays.Check {
 
 // When the trays have asked for this much of a change since the last weighing, either the shrimp
 // aren't the weight that we think, or there aren't as many. Only a net can tell which.
-pub fn Crop.needs_sample(self) -> Bool {
+fn Crop.disagrees_with_trays(self) -> Bool {
   @harvest is none and (@appetite - @baseline).abs() * 5 >= @baseline
+}
+
+// A pond that's recovering would otherwise be netted after every meal.
+pub fn Crop.needs_sample(self, last_sampled: Moment?, now: Moment) -> Bool {
+  is_resting = last_sampled is some(at) and now - at < rest_after_sample
+  @disagrees_with_trays() and not is_resting
 }
 
 // Weighing the shrimp doesn't change what they eat. So if the trays have shown that lately, the
 // ration stays, and appetite becomes whatever part of it the measured weight doesn't explain.
 pub fn Crop.after_sample(self, weight: ShrimpWeight, rates: FeedTable, now: Moment) -> Crop {
-  claim not result.needs_sample()
+  claim not result.disagrees_with_trays()
   claim result.last_weighing.weight == weight
 
   // Unless appetite is at its floor, a shrimp then gets no more than the trays' finding gave it.

@@ -33,17 +33,23 @@ fn Crop.ration(self) -> Int {
 }
 
 test "a sample is wanted once appetite is a fifth above or below what the weight explains" {
-  expect not Crop { ..stocked, appetite: 119.99 }.needs_sample()
-  expect not Crop { ..stocked, appetite: 80.01 }.needs_sample()
-  expect Crop { ..stocked, appetite: 120 }.needs_sample()
-  expect Crop { ..stocked, appetite: 80 }.needs_sample()
+  expect not Crop { ..stocked, appetite: 119.99 }.needs_sample(none, start)
+  expect not Crop { ..stocked, appetite: 80.01 }.needs_sample(none, start)
+  expect Crop { ..stocked, appetite: 120 }.needs_sample(none, start)
+  expect Crop { ..stocked, appetite: 80 }.needs_sample(none, start)
 }
 
 test "a sample answers the request, until appetite moves as far again" {
   answered = stocked.checked([30]).weighed(10)
-  expect answered.appetite == 75 and not answered.needs_sample()
-  expect not answered.checked([20]).needs_sample()
-  expect answered.checked([30]).needs_sample()
+  expect answered.appetite == 75 and not answered.needs_sample(none, start)
+  expect not answered.checked([20]).needs_sample(none, start)
+  expect answered.checked([30]).needs_sample(none, start)
+}
+
+test "a request waits until a day after the last sample, if it still stands" {
+  cut = stocked.weighed(10).checked([20]).checked([20]).checked([20])
+  expect not cut.needs_sample(start, start + 24h - 1ms) and cut.needs_sample(start, start + 24h)
+  expect not cut.checked([0]).checked([0]).needs_sample(start, start + 24h)
 }
 
 test "smaller shrimp explain a small appetite" {
@@ -131,8 +137,8 @@ test "at any appetite, a sample is wanted once trays have asked for a fifth more
     // Rounding may put a crop that's this close on either side. It's up to 1 part in 500 a check.
     distance = (asked_for - 1.0).abs() - 0.2
     if distance.abs() < 0.003 * F64(earlier + 1) { return }
-    expect crop.needs_sample() == (distance > 0.0)
-    if crop.needs_sample() { return }
+    expect crop.needs_sample(none, start) == (distance > 0.0)
+    if crop.needs_sample(none, start) { return }
   }
 }
 

@@ -25,7 +25,14 @@ spec fn Task.asks_for_sample(self) -> Bool {
 }
 
 // `last` is the crop's latest feeding.
-pub fn task_for(pond: Pond, crop: Crop, rates: FeedTable, last: Feeding?, now: Moment) -> Task {
+pub fn task_for(
+  pond: Pond,
+  crop: Crop,
+  rates: FeedTable,
+  last: Feeding?,
+  last_sampled: Moment?,
+  now: Moment,
+) -> Task {
   // A hand is sent to feed just when the feeding would be allowed, and never to a pond that's
   // short of oxygen.
   claim (result is :feed(_)) == (pond.hold(last, now) is none)
@@ -40,8 +47,11 @@ pub fn task_for(pond: Pond, crop: Crop, rates: FeedTable, last: Feeding?, now: M
 
   // A pond that needs a sample is neither fed nor left until its next meal without asking for one.
   claim if result is :feed(_) | :net_sample | :wait(Wait { reason: :no_meal_due, .. }) {
-    result.asks_for_sample() == crop.needs_sample()
+    result.asks_for_sample() == crop.needs_sample(last_sampled, now)
   }
+
+  // But none is netted again within a day.
+  claim if last_sampled is some(at) and now - at < 24h { not result.asks_for_sample() }
 
   due = pond.due_meal(now)
 
@@ -55,20 +65,21 @@ pub fn task_for(pond: Pond, crop: Crop, rates: FeedTable, last: Feeding?, now: M
     return :check_trays(TrayTask { feeding: id, closes_at: feeding.trays_close })
   }
 
-  meal_at = due else return between_meals(pond, crop, now)
+  needs_sample = crop.needs_sample(last_sampled, now)
+  meal_at = due else return between_meals(pond, needs_sample, now)
   match pond.water_hold(now) {
     none => :feed(FeedTask {
       ration_g: ration_g(crop, rates, pond.share_for(meal_at), now),
       meal_at,
-      needs_sample: crop.needs_sample(),  // A plan may leave no time between meals to ask in.
+      needs_sample,  // A plan may leave no time between meals to ask in.
     })
     some(:untested) => :test_water(WaterTask { meal_at })
     some(reason) => :wait(Wait { reason, until: reading_expiry(pond) })
   }
 }
 
-fn between_meals(pond: Pond, crop: Crop, now: Moment) -> Task {
-  if crop.needs_sample() { return :net_sample }
+fn between_meals(pond: Pond, needs_sample: Bool, now: Moment) -> Task {
+  if needs_sample { return :net_sample }
   :wait(Wait { reason: :no_meal_due, until: pond.next_meal(now) })
 }
 

@@ -44,6 +44,11 @@ pub fn State.last_feeding(self, crop: Crop) -> Feeding? {
   @feedings.get(try crop.last_feeding) else panic("a feeding is never removed")
 }
 
+pub fn State.last_sampled(self, crop_id: Str) -> Moment? {
+  for row in @samples.all().under(crop_id).reversed() { return row.value().at }
+  none
+}
+
 pub fn State.total_feed(self, crop_id: Str) -> Ledger {
   var total = Ledger(0)
   for row in @feedings.all_with_key(it => it.crop, crop_id) { total = total.plus(row.value().feed) }

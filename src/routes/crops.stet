@@ -58,7 +58,7 @@ fn view(state: State, id: Str, crop: Crop, now: Moment) -> CropView {
     stocked_weight_g: crop.first_weighing.weight,
     estimated_weight_g: crop.estimated_weight(state.table_for(crop), now),
     appetite_percent: crop.appetite,
-    needs_sample: crop.needs_sample(),
+    needs_sample: crop.needs_sample(state.last_sampled(id), now),
     feed: state.total_feed(id),
     harvested_at: crop.harvest?.at,
   }

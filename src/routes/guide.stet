@@ -18,8 +18,10 @@ fn stops(state: State, now: Moment) -> List<Stop> {
   var tasks = List<(Text, Task)>()
   for row in state.ponds.all() {
     pond = row.value()
-    crop = state.crop(pond.crop else continue)
-    task = round.task_for(pond, crop, state.table_for(crop), state.last_feeding(crop), now)
+    crop_id = pond.crop else continue
+    crop = state.crop(crop_id)
+    (last_feeding, last_sampled) = (state.last_feeding(crop), state.last_sampled(crop_id))
+    task = round.task_for(pond, crop, state.table_for(crop), last_feeding, last_sampled, now)
     tasks.push((row.key(), task))
   }
 
