@@ -22,6 +22,20 @@ pub fn log_in(name: Str) -> TestClient {
   as_user(name).with_login(anonymous().post("/login", credentials(name)))
 }
 
+// Starts the server again, with this name as its manager's.
+pub fn start_with_manager(name: Str) {
+  scenarios.start(["MANAGER_NAME={name}", "MANAGER_PASSWORD={name} password"])
+}
+
+pub fn id_of(name: Str, manager: TestClient) -> Text {
+  reply = manager.get("/people")
+  for i in 0..reply.int_at("people.size") {
+    if reply.text_at("people.{i}.name") == name { return reply.text_at("people.{i}.id") }
+  }
+
+  panic("nobody has that name")
+}
+
 // Returns the new hand's id.
 pub fn add_hand(manager: TestClient, name: Str) -> Text {
   manager.post("/people", credentials(name)).text_at("id")

@@ -1,5 +1,5 @@
-import server/scenarios { anonymous }
-import ../helpers { credentials, with_server }
+import server/scenarios { anonymous, start }
+import ../helpers { credentials, id_of, start_with_manager, with_server }
 
 with scenarios
 
@@ -41,5 +41,28 @@ test "a hand changes their password, and a manager can reset it" {
 
     expect mia.post("/people/{id}/password", `{"password":"hal password"}`).status() == 204
     expect anonymous().post("/login", credentials("hal")).status() == 200
+  })
+}
+
+test "a new manager can shut the old one out, and not the other way round" {
+  with_server(() => {
+    start_with_manager("first")
+    first = helpers.log_in("first")
+    start_with_manager("second")
+    second = helpers.log_in("second")
+    (first_id, second_id) = (id_of("first", second), id_of("second", second))
+    restarts = each(true, false)
+    if restarts { start([]) }
+
+    expect first.post("/people/{second_id}/disable", "").status() == 403
+    expect first.post("/people/{second_id}/password", `{"password":"first knows"}`).status() == 403
+    expect second.post("/people/{second_id}/disable", "").status() == 403
+    expect second.post("/people/{first_id}/disable", "").status() == 204
+
+    // Not even starting with the old name lets them back in.
+    if restarts { start_with_manager("first") }
+    expect first.get("/tables").status() == 401
+    expect anonymous().post("/login", credentials("first")).status() == 403
+    expect second.get("/people").status() == 200
   })
 }
