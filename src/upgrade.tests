@@ -1,4 +1,5 @@
 import json
+import server/members
 import server/rules
 import server/saved_state
 import server/scenarios { kill, set_disk_fault, start, wait }
@@ -6,7 +7,7 @@ import server/store
 import ./crop { Crop, Harvest }
 import ./feed_table { FeedTable }
 import ./feeding { Feeding }
-import ./helpers { go_to, log_in, meals_at, serve_meal, standard_plan, standard_table }
+import ./helpers { go_to, id_of, log_in, meals_at, serve_meal, standard_plan, standard_table }
 import ./ledger { Ledger }
 import ./main
 import ./pond { Plan }
@@ -76,7 +77,10 @@ fn old_feeding(crop: Str, at: Moment) -> Feeding {
 fn first_release() {
   old_database = saved_state.Database<OldState>.new()
   with saved_state.Store = old_database.open() {
-    old_database.change(rules.no_caller(), (state, tx) => add_old_rows(edit state, tx.now))
+    members.add_admin_from_env("MANAGER_NAME", "MANAGER_PASSWORD", old_database, role: 1)
+    if not old_database.state().tables.has("standard") {
+      old_database.change(rules.no_caller(), (state, tx) => add_old_rows(edit state, tx.now))
+    }
   }
 }
 
@@ -111,6 +115,47 @@ test "meals that were given before the upgrade count toward their day, and only 
     go_to("17:00")
     expect ponds.map(pond => serve_meal(mia, pond).int_at("feed.issued_g"))
       == [40_000, 30_000, 26_667, 20_000]
+  })
+}
+
+type Name = ann | bo | cy | di
+
+// Checks what each manager may do to each. Higher ranks were added later.
+fn expect_ranks(ranks: Map<Name, Int>) {
+  for actor, actor_rank in ranks {
+    manager = log_in(actor.name)
+    for target, target_rank in ranks {
+      id = id_of(target.name, manager)
+      password = json.object().put("password", "{target.name} password").finish()
+      for (action, body) in [("disable", ""), ("enable", ""), ("password", password[..])] {
+        expect manager.post("/people/{id}/{action}", body).status()
+          == if actor_rank > target_rank { 204 } else { 403 }
+      }
+    }
+  }
+}
+
+type Starts = List<Name> where it.size <= 3
+
+test "a manager can disable, enable and reset just those who were added before" (
+  older: Starts,
+  newer: Starts,
+) {
+  set_time_limit(120s)
+  scenarios.run(either_release, autostart: false, () => {
+    var ranks = Map<Name, Int>()
+    for name in older {
+      start(["RELEASE=first", "MANAGER_NAME={name}", "MANAGER_PASSWORD={name} password"])
+      ranks[name] = 0  // None of these is newly added.
+    }
+
+    // A name that has been used before adds nobody, and changes nobody's rank.
+    for i, name in newer + [Name.di, Name.ann] {
+      start(["RELEASE=latest", "MANAGER_NAME={name}", "MANAGER_PASSWORD={name} password"])
+      if not ranks.has(name) { ranks[name] = 1 + i }
+    }
+
+    expect_ranks(ranks)
   })
 }
 
