@@ -14,9 +14,6 @@ are for a pond that gets 10,000 g at each of four meals, and whose shrimp are th
   the server's clock is 20 days fast, it gets nothing for 20 days after the clock is put right, even
   if it's stocked again. The only way out is a pond with a new name. Forgetting such a meal
   unasked would feed twice whenever the clock was wrongly set back.
-- **How is a manager shut out?** Today they can't be. Starting with a new `MANAGER_NAME` adds a
-  second manager, but neither can disable the other or reset their password. That would take an
-  owner's account above them.
 - **When does feed count as given?** The spec says that the grams *always* add up, which leaves no
   room for feed that's out in a bucket. So the hand asks for the ration at the pond's edge, and it's
   booked as issued and given at that moment. What comes back or is spilled is recorded afterward,
@@ -108,6 +105,10 @@ Samples and reports
 - Past a table's last row, shrimp are fed by that row, and aren't assumed to grow.
 - A changed table also changes the growth that's assumed since the last weighing.
 - A harvest freezes the crop's estimates. To correct a stocking, harvest it and stock again.
+
+Managers
+- A manager's `role` is one more than any before it. Those in older data all have 1, so none of them
+  can disable, enable or reset another.
 
 Limits
 - A name has 1 to 40 lower-case letters, digits or hyphens. Nothing is ever deleted.

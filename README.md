@@ -10,7 +10,9 @@ kilogram gained. One server keeps one farm. NOTES.md has the open questions and 
     MANAGER_NAME=mia MANAGER_PASSWORD='a long password' tmp/main
 
 It listens on `HOST` and `PORT` (127.0.0.1:8080), and keeps its data in the folder `DATA` (data/).
-The manager's account is made the first time that it starts with that name.
+The manager's account is made the first time that it starts with that name. To replace a manager,
+start it with a new name and password. A new manager can disable, enable and reset every one who was
+added before, and nobody can do that to a later one, or to themselves.
 
 In another shell, set up a pond with a meal that's due now, and follow the round:
 
@@ -60,7 +62,7 @@ call GET /crops/$crop/report
 | `PUT /tables/:name`, `PUT /ponds/:name` | Add or replace a feeding table, or a pond's plan |
 | `POST /ponds/:name/crops`, `POST /crops/:id/harvest` | Stock a pond, and end its crop |
 | `GET /people`, `POST /people` | List the accounts, and add a hand by `name` and `password` |
-| `POST /people/:id/disable`, `/enable`, `/password` | Shut a hand out, let them back in, or reset their `password` |
+| `POST /people/:id/disable`, `/enable`, `/password` | Shut a hand or an earlier manager out, let them back in, or reset their `password` |
 
 Only `POST /login` and `GET /healthz` work without a token. A refusal looks like
 `{"error": "low_oxygen", "message": "…"}`. Send an `Idempotency-Key` header to make a write safe to
@@ -176,8 +178,8 @@ What's said of "no route" is also checked at every change.
 The limits of 1,000 ponds, 1,000 tables and 10,000 samples for a crop.
 
 ### Only tested
-- The size of a ration, growth, the report's figures, the order of the round, what replies show, and
-  that only a manager manages accounts.
+- The size of a ration, growth, the report's figures, the order of the round, what replies show, that
+  only a manager manages accounts, and which managers may manage each other's.
 - That valid work is accepted. Generated work is compared with a plain model of one pond, and one
   test follows the round for three weeks against a pond that it can't see into. Generated changes of
   plan and offset are compared with a diary of each day's shares.

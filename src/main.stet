@@ -50,7 +50,12 @@ pub fn main() {
   // Check the settings first, since opening the data may upgrade it, and that can't be undone.
   http_config.validate(host)
   with saved_state.Store = database.open() {
-    members.add_admin_from_env("MANAGER_NAME", "MANAGER_PASSWORD", database, role: manager_role)
+    members.add_admin_from_env(
+      "MANAGER_NAME",
+      "MANAGER_PASSWORD",
+      database,
+      role: people.next_manager_role(),
+    )
     database.change(rules.no_caller(), (state, _) => upgrade.recall_last_meals(edit state))
     database.change(rules.no_caller(), (state, _) => upgrade.recall_shares(edit state))
     cores.each(config.core_count(port), _ => {

@@ -10,7 +10,7 @@ import ./ration { ration_g }
 import ./sample { Sample }
 import ./trays
 
-pub const manager_role = 1
+pub const manager_role = 1  // the first manager's, and later ones have more
 
 pub data CropIndexes { pond: store.Index<Text> }
 

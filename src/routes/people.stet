@@ -4,7 +4,7 @@ import server/account { Password }
 import server/http { Anyone, Created, NoLimit, Request, Response, SignedIn, Staff }
 import server/members { Member }
 import server/verbs { Verbs }
-import ../state { database }
+import ../state { database, manager_role }
 import ./pages { Wanted }
 
 pub fn add_routes(edit router: http.Router<Text>) {
@@ -20,6 +20,13 @@ pub fn add_routes(edit router: http.Router<Text>) {
     group.write("POST /people", add_hand)
     group.write("POST /people/:id/password", reset_password)
   })
+}
+
+// A manager can only act on the accounts of lower roles, so each new one's is above all the others.
+pub fn next_manager_role() -> Int {
+  var role = manager_role
+  for member in database.members().list().items { role = max(role, member.role + 1) }
+  role
 }
 
 // server/members limits guessing itself.

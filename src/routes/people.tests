@@ -1,3 +1,4 @@
+import json
 import server/scenarios { anonymous, start }
 import ../helpers { credentials, id_of, start_with_manager, with_server }
 
@@ -63,6 +64,7 @@ test "a new manager can shut the old one out, and not the other way round" {
     if restarts { start_with_manager("first") }
     expect first.get("/tables").status() == 401
     expect anonymous().post("/login", credentials("first")).status() == 403
-    expect second.get("/people").status() == 200
+    _ = helpers.add_hand(second, "hal")
+    expect second.put("/tables/t", json.encode(helpers.standard_table())).status() == 200
   })
 }
