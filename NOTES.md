@@ -1,43 +1,7 @@
 # Notes
 
 ## Open questions
-The spec is a short brief. These are the choices that the owner should look at first. The figures
-are for a pond that gets 10,000 g at each of four meals, and whose shrimp are thought to be 10 g.
-
-- **May a sample outweigh leftovers?** It does if the trays have had no fair test in 48 hours. With
-  20% left and shrimp found to be 14 g, the next ration is 9,000 g after a fair test. It's 12,600 g
-  if the check was late, if someone looked early first, or if the sample came before the check. The
-  sample raises it, but an early look is what lets it, so you may count that against rule 2. We
-  could hold the ration down after any such check, but then a sample couldn't help an underfed pond
-  whose trays are always badly timed.
-- **Should a manager be able to clear a meal that's dated in the future?** If a pond is fed while
-  the server's clock is 20 days fast, it gets nothing for 20 days after the clock is put right, even
-  if it's stocked again. The only way out is a pond with a new name. Forgetting such a meal
-  unasked would feed twice whenever the clock was wrongly set back.
-- **When does feed count as given?** The spec says that the grams *always* add up, which leaves no
-  room for feed that's out in a bucket. So the hand asks for the ration at the pond's edge, and it's
-  booked as issued and given at that moment. What comes back or is spilled is recorded afterward,
-  and comes off what was given.
-- **Which meal is "the same" once the plan has changed?** A plan is only a list of times. We take
-  the last meal given to have moved to the nearest new time in its slot, which runs from half way
-  back to the meal before (but not into yesterday) until the old plan's next meal. That time is
-  skipped. So dropping a meal that was just given, while bringing the next one forward, skips one
-  feeding, and so can moving a day's only meal 12 hours or more earlier. A meal that's moved as far
-  as the next one's old time counts as a different meal.
-- **What do the temperature limits do?** The spec doesn't say. Water that's too cold or too hot
-  stops feeding, as low oxygen does.
-- **How old may an oxygen reading be?** We chose 30 minutes. A pond with no reading that recent
-  isn't fed.
-- **By how much do trays move a ration, and when do appetite and weight disagree?** The steps in
-  README.md are our own. A farmer should check them.
-- **Should a late correction undo a raise?** Empty trays raise the ration by 5%, and it stays raised
-  if the hand then records that none of that feed went in.
-- **Should a retried feeding look at the water again?** With the same `Idempotency-Key` it gets its
-  first reply, even if a low reading has come since. The hand then has to return the feed.
-- **Is spilled feed "used"?** Feed per kilogram gained counts only what was given. The report shows
-  what was spilled beside it.
-- **Should there be routine samples too?** Only a disagreement asks for one, as the spec says. Fast
-  growth and deaths can cancel out in the trays, so a hand may record a sample at any time.
+None. The owner has settled the earlier ones as built, and they're among the rules below.
 
 ## Rules that must always hold
 1. A pond below its oxygen limit gets no feed, however empty its trays were.
@@ -59,20 +23,33 @@ Meals
 - A meal is due for two hours, or until the next one. One that's missed or returned isn't made up.
 - Meal times use a fixed offset from UTC, with no summer time. A changed plan applies at once,
   but doesn't bring back the meal that was last given.
-- A meal that was given stays given if the pond is harvested and stocked again.
+- That meal is taken to have moved to the nearest new time in its slot, and that time is skipped.
+  The slot runs from half way back to the meal before (but not into yesterday) until the old plan's
+  next meal. So dropping a meal that was just given, while bringing the next one forward, skips one
+  feeding, and so can moving a day's only meal 12 hours or more earlier. A meal that's moved as far
+  as the next one's old time counts as a different meal.
+- A meal that was given stays given if the pond is harvested and stocked again. Nobody can clear it,
+  even if a fast clock dated it in the future.
 - The share of a meal that's missed or skipped isn't used, but no later meal gets more than its own.
 - A shortened meal's trays can cut the ration, as late ones can.
 - A meal waits until the last one's trays are checked or their window closes. So a plan is refused
   if its window would open after the next meal's time.
+- Water that's too cold or too hot stops feeding, as low oxygen does. So does having no reading from
+  the last 30 minutes.
 - The latest reading decides, and a value that's exactly on a limit is within it. If the water is
   unfit, the round asks for another test when that reading expires.
 - The round is the same for every hand, and reserves nothing. The second to arrive gets a 409.
 - A ration is rounded up to a whole gram.
+- A feeding that's retried with the same `Idempotency-Key` gets its first reply, even if a low
+  reading has come since. The hand then has to return the feed.
 
 Returned and spilled feed
+- Feed is booked as issued and given when the hand asks for it, at the pond's edge. What comes back
+  or is spilled is recorded afterward, and comes off what was given.
 - Only the hand who drew the feed, or a manager, records it, and each record replaces the last.
 - A correction that raises what was given needs fit water, as a feeding does.
-- A correction doesn't undo what an earlier tray check did to the ration.
+- A correction doesn't undo what an earlier tray check did to the ration. A raise stays, even if all
+  of that feed is then recorded as returned.
 
 Trays
 - A feeding keeps the window that it was given, and both ends are inside it.
@@ -87,21 +64,23 @@ Samples and reports
 - A sample keeps to the ration that the trays set, within appetite's bounds, if they had a fair test
   in the last 48 hours: on time, after a full share, with 90% given. So does one within a day of
   such a sample, since it may be a correction. Otherwise appetite stays, and the ration follows the
-  table at the new weight.
+  table at the new weight. The sample may then outweigh leftovers from a check that wasn't fair.
 - A sample doesn't undo a cut that trays have made since that test, except at appetite's floor.
 - Whether a sample is odd goes by its mean weight to the milligram. Just twice or half isn't odd.
 - To correct a mistyped sample, record it again within a day, and before the next tray check. It's
   compared with the mistyped weight, so it may have to be confirmed.
 - Nothing marks a correction, so every sample starts again from the last fair test. A second true
   sample can move the ration, if the older estimate has crossed into another row of the table.
+- Only a disagreement between appetite and weight asks for a sample. There are no routine ones.
 - A sample is a task of its own only between meals, and not while trays are waiting. One that's
   still wanted at the next meal is asked for in the `feed` task, and doesn't hold the meal up.
-- A stocking isn't a sample, so a new crop may be asked for one at once. A `wait` runs until the next
-  meal, even if a request for a sample will stop waiting before then.
+- A stocking isn't a sample, so a new crop may be asked for one at once. A `wait` runs until the
+  next meal, even if a request for a sample will stop waiting before then.
 - Likely survival is a running average, in which each fair test counts for an eighth. Empty trays
   can raise it, but never lower it, and it's never over 100%. Feed that's been recorded as returned
   or spilled by the time of the test doesn't count as eaten.
-- Feed per kilogram gained is null until the pond as a whole has gained weight.
+- Feed per kilogram gained counts only what was given, and the report shows what was spilled beside
+  it. It's null until the pond as a whole has gained weight.
 - Past a table's last row, shrimp are fed by that row, and aren't assumed to grow.
 - A changed table also changes the growth that's assumed since the last weighing.
 - A harvest freezes the crop's estimates. To correct a stocking, harvest it and stock again.

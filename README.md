@@ -2,7 +2,7 @@
 
 An HTTP service that guides a pond hand through feeding, tray checks and sample weighing. It sets
 each ration from what the shrimp left last time, and reports growth, likely survival and feed per
-kilogram gained. One server keeps one farm. NOTES.md has the open questions and the finer rules.
+kilogram gained. One server keeps one farm. NOTES.md has the finer rules.
 
 ## Running it
 
@@ -13,6 +13,12 @@ It listens on `HOST` and `PORT` (127.0.0.1:8080), and keeps its data in the fold
 The manager's account is made the first time that it starts with that name. To replace a manager,
 start it with a new name and password. A new manager can disable, enable and reset every one who was
 added before, and nobody can do that to a later one, or to themselves.
+
+**Keep the server's clock right.** A pond that's fed while the clock is fast gets no more feed until
+the true time has passed that meal. If it was 20 days fast, that's 20 days, even if the pond is
+stocked again or its plan is changed. The way out is to put the clock right, harvest the crop, add a
+pond with a new name and the same plan, and stock that with the shrimp's present count and weight.
+The new pond knows of no meals, so leave out any that the shrimp have already had that day.
 
 In another shell, set up a pond with a meal that's due now, and follow the round:
 
@@ -74,13 +80,14 @@ A ration is shrimp stocked × estimated weight × the table's `feed_percent` × 
 meal's **share** of its day. The estimated weight is the last measured one, plus the table's growth
 for each day since.
 
-A meal's share is one over the number of meals in the plan when it's drawn, and a pond's shares for a
-day never total more than one. So after a change of plan, a meal may be shortened to what's left, and
-is then no fair test of the trays. When nothing is left, no meal is due until the next day's first. A
-meal belongs to the day of its planned time, at the plan's offset, and counts even if it's returned
-or the pond is stocked again.
+A meal's share is one over the number of meals in the plan when it's drawn, and a pond's shares for
+a day never total more than one. So after a change of plan, a meal may be shortened to what's left,
+and is then no fair test of the trays. When nothing is left, no meal is due until the next day's
+first. A meal belongs to the day of its planned time, at the plan's offset, and counts even if it's
+returned or the pond is stocked again.
 - **If the offset changes,** the day that was under way still runs to its end. A meal has to fit in
-  both that day and its day at the new offset, and each counts every meal that was planned within it.
+  both that day and its day at the new offset, and each counts every meal that was planned within
+  it.
 - **A meal in older data** counts as one meal of the plan that the pond has at the upgrade: the one
   that would have been due when it was given, or else one at that very time.
 
@@ -96,8 +103,8 @@ Appetite starts at 100%, stays between 5% and 200%, and follows the trays:
 
 From the fifth fair test in a row with nothing on any tray, appetite rises by 20% or to 100%,
 whichever is lower, but by no less than the usual 5%. Any check but an early one ends that run if it
-finds feed on a tray. Nothing else counts or ends it, and a new crop, or one in older data, starts at
-none.
+finds feed on a tray. Nothing else counts or ends it, and a new crop, or one in older data, starts
+at none.
 
 Once the trays have called for a fifth more or less since the last weighing, the round asks for a
 net sample, even if appetite is at a bound and couldn't follow them. But it waits until 24 hours
@@ -128,9 +135,9 @@ What's said of "no route" is also checked at every change.
 - No route can save a check with a false time or timing, or change a final one. An early one can
   only be replaced by a later check.
 - A check outside the window never raises a ration, at once or by bringing the faster raise closer.
-  That holds through later samples and checks: the pond gets no more than if the same ones, judged the same way, had followed without it. (An early
-  check does stop the next one from being a fair test, and a sample may then raise the ration. That's
-  the first question in NOTES.md.)
+  That holds through later samples and checks: the pond gets no more than if the same ones, judged
+  the same way, had followed without it. (An early check does stop the next one from being a fair
+  test, and a sample may then raise the ration.)
 - No route can raise a crop's appetite, or the one that's kept for the next sample, except with the
   first check of its latest feeding's trays, inside their window and after a full share, or by
   recording a net sample. Only such a check can lengthen its run of empty trays.
@@ -146,8 +153,8 @@ What's said of "no route" is also checked at every change.
   for its next meal. It never asks within 24 hours of the crop's last sample. Finding that sample,
   and when else a pond needs one, are only tested.
 - The function that saves a sample refuses one that's odd and unconfirmed, changing nothing, and
-  refuses no other. That the route hands it the request's values, and what the refusal says, are only
-  tested.
+  refuses no other. That the route hands it the request's values, and what the refusal says, are
+  only tested.
 - If a sample is recorded again within a day, with no tray check or change of table in between, the
   crop ends up as if the first had been right.
 - Empty trays never lower the estimate of what a pond eats. Turning that into likely survival is
@@ -178,8 +185,8 @@ What's said of "no route" is also checked at every change.
 The limits of 1,000 ponds, 1,000 tables and 10,000 samples for a crop.
 
 ### Only tested
-- The size of a ration, growth, the report's figures, the order of the round, what replies show, that
-  only a manager manages accounts, and which managers may manage each other's.
+- The size of a ration, growth, the report's figures, the order of the round, what replies show,
+  that only a manager manages accounts, and which managers may manage each other's.
 - That valid work is accepted. Generated work is compared with a plain model of one pond, and one
   test follows the round for three weeks against a pond that it can't see into. Generated changes of
   plan and offset are compared with a diary of each day's shares.

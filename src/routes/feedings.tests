@@ -294,3 +294,21 @@ test "a feeding that races a low reading either comes first or is refused" {
     }
   })
 }
+
+test "a pond that was fed under a fast clock waits for that time, unless it's given a new name" {
+  with_server(() => {
+    (mia, hal) = open_farm()
+    crop = stock(mia)
+    scenarios.move_clock(24h * 20)
+    expect serve_meal(hal).status() == 201
+    scenarios.move_clock(-24h * 20 + 6h + 1m)
+    _ = mia.post("/crops/{crop}/harvest", "")
+    _ = stock(mia)
+    expect serve_meal(hal).text_at("error") == "no_meal_due"
+    expect hal.get("/next").text_at("until") == "2027-03-21T15:00:00.000Z"
+
+    _ = mia.put("/ponds/north-2", json.encode(standard_plan()))
+    _ = stock(mia, "north-2")
+    expect serve_meal(hal, "north-2").int_at("feed.issued_g") == 10_000
+  })
+}
