@@ -142,8 +142,8 @@ What's said of "no route" is also checked at every change.
   first check of its latest feeding's trays, inside their window and after a full share, or by
   recording a net sample. Only such a check can lengthen its run of empty trays.
 - The step that a check takes is never over 20%. It's no more than the usual one before the fifth
-  empty test, or if it ends above 100%. That the faster raise *is* given, and what ends a run, are
-  only tested.
+  empty test, or if it ends above 100%. Counting those tests, and that the faster raise *is* given,
+  are only tested.
 - Within 48 hours of a fair test, a sample gives no more feed than that test's appetite stood for,
   and a cut since then lowers that to no more than the pond was left with. Both stop at appetite's
   5% floor, and take the table's arithmetic as it is. That a sample gives no less is only tested.

@@ -156,6 +156,7 @@ pub fn Crop.needs_sample(self, last_sampled: Moment?, now: Moment) -> Bool {
 pub fn Crop.after_sample(self, weight: ShrimpWeight, rates: FeedTable, now: Moment) -> Crop {
   claim not result.disagrees_with_trays()
   claim result.last_weighing.weight == weight
+  claim result.empty_run == @empty_run
 
   // Unless appetite is at its floor, a shrimp then gets no more than the trays' finding gave it.
   claim if @finding is some(kept) and now - kept.counts_from <= 48h {

@@ -97,6 +97,8 @@ fn uses_up_meal(earlier: Pond, later: Pond, now: Moment) -> Bool {
 }
 
 // Whether a new feeding says when it really happened, and takes the rest from its pond and crop.
+// This doesn't call Pond.share_for, so that a slip there can't issue more than the share that's
+// saved.
 fn State.is_as_planned(self, feeding: Feeding, user_id: Str, now: Moment) -> Bool {
   @crops.get(feeding.crop) is some(crop)
     and @ponds.get(crop.pond) is some(pond)
@@ -105,7 +107,8 @@ fn State.is_as_planned(self, feeding: Feeding, user_id: Str, now: Moment) -> Boo
     and feeding.by == user_id
     and pond.reading == some(feeding.reading)
     and pond.due_meal(now) is some(meal_at)
-    and feeding.feed.issued_g == ration_g(crop, rates, pond.share_for(meal_at), now)
+    and feeding.feed.issued_g
+      == ration_g(crop, rates, pond.shares.offer(pond.plan.meals, meal_at), now)
     and feeding.is_shortened == pond.is_shortened(meal_at)
     and feeding.trays_open == now + 1m * pond.plan.tray_window.opens_after_minutes
     and feeding.trays_close == now + 1m * pond.plan.tray_window.closes_after_minutes
