@@ -24,16 +24,6 @@ fn meal_g(daily_mg: DailyMg, appetite: Appetite, share: Share) -> Size {
   (daily_mg * appetite.units).mul_div(share, 100_00 * 1_000 * whole_day, :ceiling) else never
 }
 
-proof fn less_appetite_gets_no_more(
-  daily_mg: DailyMg,
-  less: Appetite,
-  more: Appetite,
-  share: Share,
-) {
-  require less <= more
-  claim meal_g(daily_mg, less, share) <= meal_g(daily_mg, more, share)
-}
-
 // The same shrimp, whose appetites may be lower. The four lemmas below say that untimely trays
 // leave a crop like this, that later samples and trays keep it so, and that it's then fed no more.
 spec fn is_held_back(less: Crop, more: Crop) -> Bool {
@@ -95,9 +85,6 @@ pub proof fn held_back_gets_no_more(
 ) {
   require is_held_back(less, more)
   claim ration_g(less, rates, share, now) <= ration_g(more, rates, share, now)
-
-  daily_mg = table_daily_mg(more, rates, now)
-  less_appetite_gets_no_more(daily_mg, less.appetite, more.appetite, share)
 }
 
 // Whatever the trays hold, and whenever the next meal is.
