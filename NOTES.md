@@ -1,7 +1,11 @@
 # Notes
 
 ## Open questions
-None. The owner has settled the earlier ones as built, and they're among the rules below.
+- Should correcting a catch drop the trays that are waiting, as recording one does? As built it
+  doesn't. So if a catch was typed too small, the meal that was drawn before the correction was too
+  large, and its leftovers still cut appetite and likely survival.
+- Should a manager be able to take back `"final": true`? As built, a correction changes only the
+  weights, so the pond has to be stocked again, as after a harvest that was a mistake.
 
 ## Rules that must always hold
 1. A pond below its oxygen limit gets no feed, however empty its trays were.
@@ -15,7 +19,11 @@ None. The owner has settled the earlier ones as built, and they're among the rul
 7. A pond's reading is the last one that was recorded, with its true time.
 8. A feeding's window comes from the plan and never moves, and a final tray check stays as it was.
 9. However its meals are changed, a pond never draws more than one day's shares in a day.
-10. An odd sample changes nothing unless it's confirmed.
+10. An odd sample or catch changes nothing unless it's confirmed.
+11. Every shrimp counts once: a crop's head count plus its partial catches always equals its
+    stocking, whatever is corrected or sent together. It has at most one final catch.
+12. Recording a partial catch never raises a ration, and what it took is never reported as dead.
+13. Only a manager records or corrects a catch.
 
 ## Other rules
 Meals
@@ -32,8 +40,8 @@ Meals
   even if a fast clock dated it in the future.
 - The share of a meal that's missed or skipped isn't used, but no later meal gets more than its own.
 - A shortened meal's trays can cut the ration, as late ones can.
-- A meal waits until the last one's trays are checked or their window closes. So a plan is refused
-  if its window would open after the next meal's time.
+- A meal waits until the last one's trays are checked, their window closes or the pond is thinned.
+  So a plan is refused if its window would open after the next meal's time.
 - Water that's too cold or too hot stops feeding, as low oxygen does. So does having no reading from
   the last 30 minutes.
 - The latest reading decides, and a value that's exactly on a limit is within it. If the water is
@@ -54,7 +62,7 @@ Returned and spilled feed
 Trays
 - A feeding keeps the window that it was given, and both ends are inside it.
 - Trays count once, and can't be corrected. They're refused if no feed went in, or once the pond has
-  been fed again or harvested. If nobody checks them, appetite stays as it was.
+  been fed again, thinned or harvested. If nobody checks them, appetite stays as it was.
 - After an early check they're still due, but can then only cut the ration (`disturbed`). The later
   check takes the early one's place in the record.
 - Empty trays raise the ration only if at least 90% of it was given.
@@ -83,7 +91,23 @@ Samples and reports
   it. It's null until the pond as a whole has gained weight.
 - Past a table's last row, shrimp are fed by that row, and aren't assumed to grow.
 - A changed table also changes the growth that's assumed since the last weighing.
-- A harvest freezes the crop's estimates. To correct a stocking, harvest it and stock again.
+- A harvest freezes the crop's estimates, though a catch can still be corrected, or a final one
+  added. To correct a stocking, harvest it and stock again.
+
+Catches
+- A partial catch comes off the likely count exactly, so likely survival stays as it was, or rises
+  if more were caught than were thought alive. Appetite is rounded down to a hundredth of a percent.
+- If the likely count is already zero, a partial catch takes appetite to its floor.
+- A partial catch neither asks for a sample nor withdraws a request for one, even at the floor.
+- Its cut goes by the likely count at that moment. So correct a mistyped sample before recording a
+  catch, since doing so afterward doesn't work the cut out again.
+- It also drops trays that were only checked early, or whose window has closed. They stay dropped if
+  the catch is corrected to nothing.
+- A catch of just three quarters of the likely count, or a final one of just the head count, isn't
+  odd. After a harvest, a mean is compared with the estimate at the harvest.
+- A final catch may be of no shrimp, and leaves the head count as it was.
+- A catch's `at` and `by` are those of its recording, even if it's corrected or came after the
+  harvest. A correction replaces the weights, and the earlier ones aren't kept.
 
 Managers
 - A manager's `role` is one more than any before it. Those in older data all have 1, so none of them
