@@ -1,5 +1,5 @@
-// Appetite is a crop's ration as a percentage of what the table gives for every shrimp that was
-// stocked. Nobody can count the shrimp, so it stands for their number as well as their hunger.
+// Appetite is a crop's ration as a percentage of what the table gives for its whole head count.
+// Nobody can count the shrimp, so it stands for their number as well as their hunger.
 import ./feed_table { Need, Percent }
 import ./ledger { Ledger }
 import ./trays { Change, Leftovers }

@@ -6,6 +6,7 @@ import ./ledger { Ledger }
 import ./trays
 
 pub type ShrimpCount = Int where 1 <= it <= 100_000_000
+pub type Taken = Int where 0 <= it < 100_000_000
 
 // The mean weight of a shrimp, as it was measured.
 pub data Weighing { weight: ShrimpWeight, at: Moment }
@@ -25,6 +26,7 @@ pub data Harvest { estimated_weight: ShrimpWeight, at: Moment }
 pub data Crop {
   pond: Text,
   stocked: ShrimpCount,
+  taken: Taken = 0,  // by all of its partial catches
   first_weighing: Weighing,
   last_weighing: Weighing,
   appetite: Appetite = 100,
@@ -34,7 +36,7 @@ pub data Crop {
   finding: Finding? = none,
   last_feeding: Text? = none,  // its id
   harvest: Harvest? = none,
-}
+} where taken < stocked
 
 pub Crop is store.Row { baseline as "appetite_when_weighed" }
 
@@ -42,6 +44,9 @@ pub fn Crop.new(pond: Str, stocked: ShrimpCount, weight: ShrimpWeight, now: Mome
   weighing = Weighing { weight, at: now }
   Crop { pond, stocked, first_weighing: weighing, last_weighing: weighing }
 }
+
+// How many shrimp the pond would hold if none had died.
+pub fn Crop.head_count(self) -> ShrimpCount { @stocked - @taken }
 
 // The measured weight, plus the table's growth for each whole day since.
 fn Weighing.grown(self, rates: FeedTable, now: Moment) -> ShrimpWeight {

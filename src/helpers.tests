@@ -3,7 +3,8 @@
 import json
 import time
 import server/scenarios { Reply, TestClient, anonymous, as_user, move_clock }
-import ./feed_table { Band, FeedTable }
+import ./catching { CatchWeight }
+import ./feed_table { Band, FeedTable, ShrimpWeight }
 import ./main
 import ./pond { Plan }
 import ./schedule { Schedule }
@@ -161,4 +162,23 @@ pub fn meal_at(
   id = serve_meal(hand).text_at("id")
   move_clock(lifted_after)
   lift_trays(hand, id, [left_percent])
+}
+
+// Like `open_steady_farm`, but north is stocked at 01:00, before any of its day's meals.
+pub fn open_pond_a() -> (TestClient, TestClient, Text) {
+  go_to("01:00")
+  open_steady_farm()
+}
+
+fn weights(total_kg: CatchWeight, mean_g: ShrimpWeight) -> json.Writer {
+  json.object().put("total_kg", total_kg).put("mean_weight_g", mean_g)
+}
+
+pub fn partial_catch(
+  manager: TestClient,
+  crop: Str,
+  total_kg: CatchWeight,
+  mean_g: ShrimpWeight,
+) -> Reply {
+  manager.post("/crops/{crop}/catches", weights(total_kg, mean_g).finish())
 }

@@ -14,6 +14,7 @@ import ./routes/ponds
 import ./routes/crops
 import ./routes/feedings
 import ./routes/samples
+import ./routes/catches
 import ./routes/guide
 import ./routes/tables
 import ./state { database, manager_role }
@@ -33,6 +34,7 @@ fn add_routes(edit router: http.Router<Text>) {
   crops.add_routes(edit router)
   feedings.add_routes(edit router)
   samples.add_routes(edit router)
+  catches.add_routes(edit router)
   guide.add_routes(edit router)
   router.health("/healthz", () => true)
 }

@@ -4,8 +4,8 @@ import server/access_test { Customer }
 import server/request_search
 import server/scenarios
 import ./helpers {
-  add_hand, feed, lift_trays, log_in, net_sample, put_unused, standard_plan, standard_table, stock,
-  test_water, with_server,
+  add_hand, feed, lift_trays, log_in, net_sample, partial_catch, put_unused, standard_plan,
+  standard_table, stock, test_water, with_server,
 }
 
 with scenarios
@@ -16,12 +16,13 @@ fn set_up_farm(name: Str) -> Customer {
   hand = log_in(name)
   _ = mia.put("/tables/standard", json.encode(standard_table()))
   _ = mia.put("/ponds/{name}", json.encode(standard_plan()))
-  _ = stock(mia, pond: name)
+  crop = stock(mia, pond: name)
   _ = test_water(hand, 6, pond: name)
   feeding = feed(hand, pond: name).text_at("id")
   _ = put_unused(hand, feeding, 10, 5)
   _ = lift_trays(hand, feeding, [0])
   _ = net_sample(hand, 100, 900, pond: name)
+  _ = partial_catch(mia, crop, 90, 9)
 
   Customer {
     people: [mia, hand],
@@ -31,6 +32,7 @@ fn set_up_farm(name: Str) -> Customer {
       (hand, "PUT /ponds/:name"),
       (hand, "POST /ponds/:name/crops"),
       (hand, "POST /crops/:id/harvest"),
+      (hand, "POST /crops/:id/catches"),
     ],
   }
 }

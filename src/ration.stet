@@ -17,7 +17,7 @@ pub fn ration_g(crop: Crop, rates: FeedTable, share: Share, now: Moment) -> Size
 }
 
 fn table_daily_mg(crop: Crop, rates: FeedTable, now: Moment) -> DailyMg {
-  (crop.stocked * rates.need(crop.estimated_weight(rates, now))).ceil_div(10_000)
+  (crop.head_count() * rates.need(crop.estimated_weight(rates, now))).ceil_div(10_000)
 }
 
 fn meal_g(daily_mg: DailyMg, appetite: Appetite, share: Share) -> Size {
@@ -27,7 +27,9 @@ fn meal_g(daily_mg: DailyMg, appetite: Appetite, share: Share) -> Size {
 // The same shrimp, whose appetites may be lower. The four lemmas below say that untimely trays
 // leave a crop like this, that later samples and trays keep it so, and that it's then fed no more.
 spec fn is_held_back(less: Crop, more: Crop) -> Bool {
-  less.stocked == more.stocked and less.harvest == more.harvest and less.is_no_hungrier_than(more)
+  less.head_count() == more.head_count()
+    and less.harvest == more.harvest
+    and less.is_no_hungrier_than(more)
 }
 
 pub proof fn untimely_trays_hold_a_crop_back(

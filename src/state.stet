@@ -1,6 +1,7 @@
 // The stored data, and the rules that every change to it has to pass.
 import server/saved_state { Tx }
 import server/store
+import ./catching { Catch }
 import ./crop { Crop }
 import ./feed_table { FeedTable }
 import ./feeding { Feeding }
@@ -24,6 +25,12 @@ pub FeedingIndexes is store.Indexes<Text, Feeding> {
   fn add_keys(edit self, _id: Text, feeding: Feeding) { @crop.add(feeding.crop) }
 }
 
+pub data CatchIndexes { crop: store.Index<Text> }
+
+pub CatchIndexes is store.Indexes<Text, Catch> {
+  fn add_keys(edit self, _id: Text, haul: Catch) { @crop.add(haul.crop) }
+}
+
 // Feeding tables and ponds are found by the names that the manager gave them, and the rest by id.
 // No row is ever removed, so one that another row names is always there.
 pub type State {
@@ -32,6 +39,7 @@ pub type State {
   pub crops: store.Table<Text, Crop, store.InMemory, CropIndexes> = store.Table(),
   pub feedings: store.Table<Text, Feeding, store.InMemory, FeedingIndexes> = store.Table(),
   pub samples: store.Table<(Text, Text), Sample> = store.Table(),  // under their crop's id
+  pub catches: store.Table<Text, Catch, store.InMemory, CatchIndexes> = store.Table(),
 }
 
 pub State is store.Tables
@@ -137,7 +145,7 @@ pub State is saved_state.Stored {
 
   fn rules(before: State, after: State, edit tx: Tx) {
     // A new table won't compile until it's listed here.
-    State { tables, ponds, crops, feedings, samples } = after
+    State { tables, ponds, crops, feedings, samples, catches } = after
     is_manager = tx.role >= manager_role
 
     fed_in_fit_water = feedings.all_changes(before.feedings, (_, was, is_now) => {
@@ -297,6 +305,22 @@ pub State is saved_state.Stored {
 
     kept_stocking = tx.keeps_rule("only a manager stocks or harvests a pond", stocked_by_manager)
     proved require kept_stocking
+
+    caught_by_manager = catches.all_changes(before.catches, (_, _, _) => is_manager)
+    kept_catches = tx.keeps_rule("only a manager records or corrects a catch", caught_by_manager)
+    proved require kept_catches
+
+    counted_once = catches.totals_match(
+      before.catches,
+      key: haul => haul.crop,
+      amount: haul => haul.count(),
+      totals: crops,
+      totals_before: before.crops,
+      total: crop => crop.stocked - crop.head_count(),
+    )
+
+    kept_count = tx.keeps_rule("every shrimp counts once", counted_once)
+    proved require kept_count
 
     few_ponds = ponds.size() <= 1_000
     tx.guard_rule("there are at most 1,000 ponds", few_ponds, message: "There are too many ponds.")

@@ -473,3 +473,43 @@ test "only its hand or a manager accounts for feed" {
 
   expect allowed == (role == manager_role or by == "ann")
 }
+
+fn catch_of(total_kg: catching.CatchWeight) -> Catch {
+  Catch { crop: "c", at: Moment.epoch(), by: "ann", total_kg, mean_weight_g: 10 }
+}
+
+fn State.take_out(edit self, id: Str, haul: Catch) {
+  @catches.put(id, haul)
+  @edit_crop(crop => { crop.taken += haul.count() })
+}
+
+// A thousand of its shrimp have been caught.
+fn thinned_farm() -> State {
+  var state = farm()
+  state.take_out("h", catch_of(10))
+  state
+}
+
+test "only a manager records or corrects a catch" {
+  (role, is_new) = (each(hand_role, manager_role), each(true, false))
+  broken = broken_by(thinned_farm(), role, Moment.epoch(), state => if is_new {
+    state.take_out("i", catch_of(20))
+  } else {
+    state.catches.put("h", Catch { ..catch_of(20), mean_weight_g: 20 })
+  })
+
+  rule = "only a manager records or corrects a catch"
+  expect if role == manager_role { broken is none } else { broken == rule }
+}
+
+test "every shrimp counts once" {
+  broken = broken_by(thinned_farm(), manager_role, Moment.epoch(), state => match each(0..5) {
+    0 => state.catches.put("i", catch_of(10))
+    1 => state.catches.put("h", catch_of(10.01))
+    2 => state.catches.remove("h")
+    3 => state.take_out("i", Catch { ..catch_of(10), crop: "other" })
+    else => state.edit_crop(crop => { crop.taken -= 1 })
+  })
+
+  expect broken == "every shrimp counts once"
+}

@@ -39,6 +39,7 @@ data CropView {
   pond: Text,
   stocked_at: Moment,
   stocked_count: Int,
+  head_count: Int,
   stocked_weight_g: ShrimpWeight,
   estimated_weight_g: ShrimpWeight,
   appetite_percent: Percent,
@@ -55,6 +56,7 @@ fn view(state: State, id: Str, crop: Crop, now: Moment) -> CropView {
     pond: crop.pond,
     stocked_at: crop.first_weighing.at,
     stocked_count: crop.stocked,
+    head_count: crop.head_count(),
     stocked_weight_g: crop.first_weighing.weight,
     estimated_weight_g: crop.estimated_weight(state.table_for(crop), now),
     appetite_percent: crop.appetite,

@@ -1,0 +1,25 @@
+// A catch: shrimp that were taken out of a pond for good, and weighed.
+import ./feed_table { ShrimpWeight }
+
+pub type Kilograms = Decimal(3)
+pub type CatchWeight = Kilograms where 0 <= it <= 50_000_000
+
+pub data Catch {
+  crop: Text,
+  at: Moment,
+  by: Text,
+  total_kg: CatchWeight,
+  mean_weight_g: ShrimpWeight,
+}
+
+// The total over the mean, rounded half up.
+pub fn count_of(total_kg: CatchWeight, mean_weight_g: ShrimpWeight) -> Size {
+  (total_mg, mean_mg) = (total_kg.units * 1_000, mean_weight_g.units)
+  (2 * total_mg + mean_mg) / (2 * mean_mg)
+}
+
+expect count_of(360, 12) == 30_000 and count_of(50_000_000, 0.001) == 50_000_000_000_000
+expect count_of(0.025, 10) == 3 and count_of(0.024, 10) == 2
+expect count_of(0.005, 10) == 1 and count_of(0.005, 10.001) == 0
+
+pub fn Catch.count(self) -> Size { count_of(@total_kg, @mean_weight_g) }

@@ -1,0 +1,91 @@
+// Weighing what comes out of a pond.
+import error
+import json { Json }
+import server/http { Created, Reply, Request, Response, SignedIn, Staff }
+import server/verbs { Verbs }
+import ../catching { Catch, CatchWeight }
+import ../crop { Crop }
+import ../feed_table { ShrimpWeight }
+import ../state { database, State }
+import ./crops
+import ./pages { Wanted }
+
+pub fn add_routes(edit router: http.Router<Text>) {
+  router.read("GET /crops/:id/catches", list)
+  router.write("POST /crops/:id/catches", record)
+}
+
+data CatchView is Json {
+  id: Text,
+  at: Moment,
+  by: Text,
+  total_kg: CatchWeight,
+  mean_weight_g: ShrimpWeight,
+  count: Int,
+}
+
+fn view(id: Str, haul: Catch) -> CatchView {
+  CatchView {
+    id,
+    at: haul.at,
+    by: haul.by,
+    total_kg: haul.total_kg,
+    mean_weight_g: haul.mean_weight_g,
+    count: haul.count(),
+  }
+}
+
+data Catches { catches: List<CatchView>, next: Text? }
+Catches is Json { writes_null = true }
+
+fn list(_: SignedIn<Text>, request: Request, id: Str, wanted: Wanted) -> Catches {
+  database.read(request, state => {
+    _ = error.found(state.crops.get(id))
+    newest_first = state.catches.all_with_key(it => it.crop, id).reversed()
+    page = newest_first.page(wanted.from, wanted.limit, (key, haul) => view(key, haul))
+    Catches { catches: page.items, next: page.next }
+  })
+}
+
+data NewCatch is Json { total_kg: CatchWeight, mean_weight_g: ShrimpWeight }
+
+fn record(manager: Staff<Text>, request: Request, id: Str, new: NewCatch) -> Response {
+  error.check(
+    catching.count_of(new.total_kg, new.mean_weight_g) > 0,
+    "a partial catch must come to at least one shrimp",
+    code: "no_shrimp",
+  )
+
+  database.write(request, manager, (state, tx) => {
+    _ = error.found(state.crops.get(id))
+    catch_id = tx.new_id()
+    haul = Catch {
+      crop: id,
+      at: tx.now,
+      by: tx.user_id,
+      total_kg: new.total_kg,
+      mean_weight_g: new.mean_weight_g,
+    }
+
+    save_catch(edit state, catch_id, haul)
+    Created(view(catch_id, haul)).respond()
+  })
+}
+
+fn save_catch(edit state: State, id: Str, haul: Catch) {
+  crop = state.crop(haul.crop)
+  crops.check_growing(crop)
+  check_head_count(crop.head_count() - haul.count())
+
+  state.catches.insert(id, haul)
+  state.crops.put(haul.crop, Crop { ..crop, taken: crop.taken + haul.count() })
+}
+
+fn check_head_count(head_count: Int) {
+  if head_count < 1 {
+    fail error.conflict(
+      "the partial catches would leave none of the shrimp that were stocked",
+      code: "more_than_stocked",
+    )
+  }
+}

@@ -1,0 +1,82 @@
+import json
+import tasks
+import server/scenarios { TestClient, kill, start }
+import ../helpers { id_of, meal_at, open_pond_a, partial_catch, with_server }
+
+with scenarios
+
+fn catches_of(client: TestClient, crop: Str) -> Int {
+  client.get("/crops/{crop}/catches").int_at("catches.size")
+}
+
+test "a manager's partial catch comes off the head count, and the ration follows" {
+  with_server(() => {
+    (mia, hal, crop) = open_pond_a()
+    expect partial_catch(hal, crop, 360, 12).status() == 403
+    saved = partial_catch(mia, crop, 360, 12)
+    expect saved.status() == 201 and saved.int_at("count") == 30_000
+    expect saved.json_at("total_kg") == "360.000" and saved.json_at("mean_weight_g") == "12.000"
+    expect saved.text_at("by") == id_of("mia", mia)
+    expect saved.text_at("at").starts_with("2027-03-02T01:00")
+
+    kill()
+    start([])
+    expect hal.get("/crops/{crop}/catches").json_at("catches") == "[{saved.body}]"
+    shown = hal.get("/crops/{crop}")
+    expect shown.int_at("stocked_count") == 100_000 and shown.int_at("head_count") == 70_000
+    expect shown.json_at("appetite_percent") == "100.00"
+    expect shown.json_at("estimated_weight_g") == "10.000"
+    expect meal_at(hal, "07:00").int_at("feed.issued_g") == 7_000
+  })
+}
+
+test "catches are listed in pages, newest first" {
+  with_server(() => {
+    (mia, hal, crop) = open_pond_a()
+    ids = List.filled_by(3, _ => partial_catch(mia, crop, 1, 10).text_at("id"))
+    page = hal.get("/crops/{crop}/catches?limit=2")
+    expect [page.text_at("catches.0.id"), page.text_at("catches.1.id")] == [ids[2], ids[1]]
+    rest = hal.get("/crops/{crop}/catches?limit=2&from={page.text_at("next")}")
+    expect rest.text_at("catches.0.id") == ids[0] and rest.json_at("next") == "null"
+
+    expect hal.get("/crops/unknown/catches").status() == 404
+    expect partial_catch(mia, "unknown", 1, 10).status() == 404
+  })
+}
+
+test "a partial catch of no shrimp or of all of them is refused, and changes nothing" {
+  with_server(() => {
+    (mia, hal, crop) = open_pond_a()
+    for (total_kg, mean_g) in [(-1.0, 10.0), (50_000_000.001, 10.0), (1.0, 0.0), (1.0, 500.001)] {
+      body = json.object().put("total_kg", total_kg).put("mean_weight_g", mean_g).finish()
+      expect mia.post("/crops/{crop}/catches", body).status() == 400
+    }
+
+    expect partial_catch(mia, crop, 0.004, 10).status() == 400
+    refused = partial_catch(mia, crop, 1_000, 10)
+    expect refused.status() == 409 and refused.text_at("error") == "more_than_stocked"
+
+    expect catches_of(hal, crop) == 0
+    expect meal_at(hal, "07:00").int_at("feed.issued_g") == 10_000
+  })
+}
+
+test "a harvested crop takes no partial catch, whatever else is wrong with it" {
+  with_server(() => {
+    (mia, hal, crop) = open_pond_a()
+    _ = mia.post("/crops/{crop}/harvest", "")
+    expect partial_catch(mia, crop, 1, 10).text_at("error") == "harvested"
+    expect partial_catch(mia, crop, 5_000, 30).text_at("error") == "harvested"
+    expect catches_of(hal, crop) == 0
+  })
+}
+
+test "of two catches that are sent together and would empty the pond, one is refused" {
+  with_server(() => {
+    (mia, hal, crop) = open_pond_a()
+    replies = simulate(only: [], () => tasks.map_index(2, _ => partial_catch(mia, crop, 600, 10)))
+    expect replies.map(reply => reply.status()).sorted() == [201, 409]
+    expect replies.any(reply => reply.contains("more_than_stocked"))
+    expect catches_of(hal, crop) == 1 and hal.get("/crops/{crop}").int_at("head_count") == 40_000
+  })
+}
