@@ -68,6 +68,11 @@ fn within_bounds(hundredths: Int) -> Appetite { Percent.units(hundredths.clamp(5
 // that one bad day isn't taken for dead shrimp.
 pub type Intake = Percent where 0 <= it <= 200
 
+// An intake's next eight decimal places. Only a catch sets them, so that the likely count of even
+// the largest crop falls by just what was caught.
+pub const tail_scale = 100_000_000
+pub type IntakeTail = Int where 0 <= it < tail_scale
+
 // `offered` is the appetite that the meal was measured out for. It counts for an eighth.
 pub fn intake_after_meal(
   intake: Intake,
@@ -84,4 +89,13 @@ pub fn intake_after_meal(
 
 pub fn intake_rescaled(intake: Intake, need_before: Need, need_after: Need) -> Intake {
   Percent.units(min(intake.units * need_before / need_after, 200_00))
+}
+
+// Lowers `kept` in the proportion that intake has fallen from `before` to `after`. It's rounded up,
+// so that a sample which finds nothing new doesn't lose any shrimp.
+pub fn intake_in_step(kept: Intake, before: Intake, after: Intake) -> Intake {
+  require after <= before
+
+  if after == 0 { return 0 }
+  Percent.units((kept.units * after.units).ceil_div(before.units))
 }

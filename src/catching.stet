@@ -1,4 +1,5 @@
 // A catch: shrimp that were taken out of a pond for good, and weighed.
+import json { Json }
 import ./feed_table { ShrimpWeight }
 
 pub type Kilograms = Decimal(3)
@@ -23,3 +24,10 @@ expect count_of(0.025, 10) == 3 and count_of(0.024, 10) == 2
 expect count_of(0.005, 10) == 1 and count_of(0.005, 10.001) == 0
 
 pub fn Catch.count(self) -> Size { count_of(@total_kg, @mean_weight_g) }
+
+// The sum of a crop's catches.
+pub data Caught is Json { count: Int = 0, total_kg: Kilograms = 0 }
+
+pub fn Caught.plus(self, haul: Catch) -> Caught {
+  Caught { count: @count + haul.count(), total_kg: @total_kg + haul.total_kg }
+}

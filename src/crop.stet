@@ -1,7 +1,7 @@
 // A crop is the shrimp in one pond, from stocking to harvest, and what's believed about them.
 import server/store
-import ./appetite { Appetite, EmptyRun, Intake }
-import ./feed_table { FeedTable, ShrimpWeight }
+import ./appetite { Appetite, EmptyRun, Intake, IntakeTail, tail_scale }
+import ./feed_table { FeedTable, Percent, ShrimpWeight }
 import ./ledger { Ledger }
 import ./trays
 
@@ -33,6 +33,7 @@ pub data Crop {
   baseline: Appetite = 100,  // what `disagrees_with_trays` compares appetite with
   empty_run: EmptyRun = 0,
   intake: Intake = 100,
+  intake_tail: IntakeTail = 0,
   finding: Finding? = none,
   last_feeding: Text? = none,  // its id
   harvest: Harvest? = none,
@@ -47,6 +48,26 @@ pub fn Crop.new(pond: Str, stocked: ShrimpCount, weight: ShrimpWeight, now: Mome
 
 // How many shrimp the pond would hold if none had died.
 pub fn Crop.head_count(self) -> ShrimpCount { @stocked - @taken }
+
+// Shrimp are counted in parts, so that any percentage of them is exact.
+const parts_per_shrimp = 100_00
+type Parts = Int where 0 <= it <= 100_000_000 * parts_per_shrimp
+
+// If the pond eats 70% of what its head count would at this weight, about 70% are alive.
+fn Crop.alive(self) -> Parts {
+  if not @has_losses() { return @head_count() * parts_per_shrimp }
+  @head_count() * @intake.units + @head_count() * @intake_tail / tail_scale
+}
+
+// None are taken for dead until the trays have had a fair test.
+fn Crop.has_losses(self) -> Bool { @finding is not none and @intake < 100 }
+
+pub fn Crop.likely_count(self) -> Size { @alive() / parts_per_shrimp }
+
+// Of the whole stocking. The shrimp that were caught had survived.
+pub fn Crop.likely_survival(self) -> Percent {
+  Percent.units((@alive() + @taken * parts_per_shrimp) / @stocked)
+}
 
 // The measured weight, plus the table's growth for each whole day since.
 fn Weighing.grown(self, rates: FeedTable, now: Moment) -> ShrimpWeight {
@@ -191,6 +212,35 @@ pub fn Crop.after_sample(self, weight: ShrimpWeight, rates: FeedTable, now: Mome
   }
 
   next.baseline = next.appetite
+  next
+}
+
+// A net only takes live shrimp, so any that were thought dead are a larger part of what's left.
+pub fn Crop.after_partial_catch(self, count: Size) -> Crop {
+  require count < @head_count()
+  claim result.head_count() == @head_count() - count and result.stocked == @stocked
+  claim result.likely_count() == max(@likely_count() - count, 0)
+
+  // What it took isn't reported as dead.
+  claim result.likely_survival() >= @likely_survival()
+
+  // Nets take the larger shrimp, so it isn't a sample.
+  claim result.last_weighing == @last_weighing and result.empty_run == @empty_run
+
+  var next = Crop { ..self, taken: @taken + count }
+  if not @has_losses() { return next }
+
+  (left, head_count) = (max(@alive() - count * parts_per_shrimp, 0), next.head_count())
+  next.intake = Percent.units(left / head_count)
+  next.intake_tail = (left % head_count * tail_scale).ceil_div(head_count)
+
+  // A later sample starts again from the finding, and mustn't undo this.
+  finding = @finding else panic("a crop with losses has had a fair test")
+  next.finding = Finding {
+    ..finding,
+    intake: appetite.intake_in_step(finding.intake, @intake, next.intake),
+  }
+
   next
 }
 

@@ -170,6 +170,15 @@ pub fn open_pond_a() -> (TestClient, TestClient, Text) {
   open_steady_farm()
 }
 
+// Pond A at 10:00. Its appetite is 84%, its likely count 80,000 and its next ration 10,500 g.
+pub fn open_pond_b() -> (TestClient, TestClient, Text) {
+  (mia, hal, crop) = open_pond_a()
+  _ = meal_at(hal, "07:00", left_percent: 0)
+  go_to("10:00")
+  expect net_sample(hal, 100, 1_250).status() == 201
+  (mia, hal, crop)
+}
+
 fn weights(total_kg: CatchWeight, mean_g: ShrimpWeight) -> json.Writer {
   json.object().put("total_kg", total_kg).put("mean_weight_g", mean_g)
 }

@@ -1,10 +1,10 @@
 // How a crop is doing: its growth, its likely survival, and the feed for each kilogram gained.
 import json { Json }
+import ./catching { Caught, Kilograms }
 import ./crop { Crop }
 import ./feed_table { FeedTable, Grams, Percent }
 import ./ledger { Ledger }
 
-type Kilograms = Decimal(3)
 type Ratio = Decimal(2)
 
 // Weights are for one shrimp. The estimate adds the table's growth to the last measurement.
@@ -19,7 +19,8 @@ pub data Growth {
 
 pub Growth is Json { writes_null = true }
 
-// The shrimp that are likely to be in the pond, going by what they eat.
+// The shrimp that are likely to be in the pond, going by what they eat. Survival and gain also
+// include those that were caught.
 pub data Stock {
   survival_percent: Percent,
   count: Int,
@@ -31,10 +32,16 @@ pub data Stock {
 pub Stock is Json { writes_null = true }
 
 // `likely` is none until the trays have had a fair test, since nothing is known before that.
-pub data Report { growth: Growth, likely: Stock?, feed: Ledger }
+pub data Report { growth: Growth, likely: Stock?, caught: Caught, feed: Ledger }
 pub Report is Json { writes_null = true }
 
-pub fn report_on(crop: Crop, rates: FeedTable, feed: Ledger, now: Moment) -> Report {
+pub fn report_on(
+  crop: Crop,
+  rates: FeedTable,
+  feed: Ledger,
+  caught: Caught,
+  now: Moment,
+) -> Report {
   weight = crop.estimated_weight(rates, now)
   days = max(((crop.harvest?.at else now) - crop.first_weighing.at) / 24h, 0)
   gain: Grams = weight - crop.first_weighing.weight
@@ -47,20 +54,27 @@ pub fn report_on(crop: Crop, rates: FeedTable, feed: Ledger, now: Moment) -> Rep
     g_per_week: if days > 0 { (gain * 7).div(days, :half_up) } else { none },
   }
 
-  likely = if crop.finding is none { none } else { some(likely_stock(crop, weight, feed)) }
-  Report { growth, likely, feed }
+  likely = if crop.finding is none { none } else { some(likely_stock(crop, weight, feed, caught)) }
+  Report { growth, likely, caught, feed }
 }
 
-// If the pond eats 70% of what all of its shrimp would at this weight, about 70% are alive.
-fn likely_stock(crop: Crop, weight: feed_table.ShrimpWeight, feed: Ledger) -> Stock {
-  claim 0 <= result.count <= crop.stocked
+fn likely_stock(
+  crop: Crop,
+  weight: feed_table.ShrimpWeight,
+  feed: Ledger,
+  caught: Caught,
+) -> Stock {
+  claim 0 <= result.count <= crop.head_count()
 
-  survival_percent = min(Percent(crop.intake), 100)
-  count = crop.stocked * survival_percent.units / 100_00
+  // The shrimp that were caught are among the survivors, which are no more than were stocked.
+  claim crop.taken * 100_00 / crop.stocked <= result.survival_percent.units <= 100_00
+
+  count = crop.likely_count()
   biomass_g = count * weight.units / 1_000
-  gained_g = biomass_g - crop.stocked * crop.first_weighing.weight.units / 1_000
+  gained_g =
+    biomass_g + caught.total_kg.units - crop.stocked * crop.first_weighing.weight.units / 1_000
   Stock {
-    survival_percent,
+    survival_percent: crop.likely_survival(),
     count,
     biomass_kg: Kilograms.units(biomass_g),
     gained_kg: Kilograms.units(gained_g),

@@ -15,7 +15,7 @@ fn eating(intake: appetite.Intake) -> Crop {
 
 fn after_days(crop: Crop, days: Int) -> Report {
   feed = Ledger(500_000).with_unused(40_000, 10_000) else panic("that much was issued")
-  report_on(crop, standard_table(), feed, start + 24h * days)
+  report_on(crop, standard_table(), feed, Caught {}, start + 24h * days)
 }
 
 test "feed that was given is divided by what the survivors have gained" {
@@ -46,8 +46,33 @@ test "a pond that has lost weight has no feed ratio" {
 }
 
 test "any crop can be reported on at any time" (crop: Crop, given_g: Size, now: Moment) {
-  report = report_on(crop, standard_table(), Ledger(given_g), now)
+  report = report_on(crop, standard_table(), Ledger(given_g), Caught {}, now)
   expect (report.likely?.survival_percent else 0) <= 100
+}
+
+test "without catches, survival is the part of the stocking that's thought alive, however small" (
+  count: crop.ShrimpCount,
+  intake: appetite.Intake,
+) {
+  likely = after_days(Crop { ..eating(intake), stocked: count }, 0).likely else panic("it's tested")
+  expect likely.survival_percent == min(Percent(intake), 100)
+  expect likely.count == count * likely.survival_percent.units / 100_00
+}
+
+test "however many catches there are, each comes off the likely count and none is taken for dead" (
+  anywhere: crop.ShrimpCount,
+  intake: appetite.Intake,
+  catches: List<crop.ShrimpCount>,
+) {
+  var thinned = Crop { ..eating(intake), stocked: each(anywhere, 7, 100_000_000) }
+  first = after_days(thinned, 0).likely else panic("the trays were tested")
+  for drawn in catches {
+    thinned = thinned.after_partial_catch(drawn % thinned.head_count())
+    likely = after_days(thinned, 0).likely else panic("the trays were tested")
+    expect likely.count == max(first.count - thinned.taken, 0)
+    expect likely.survival_percent.units
+      == max(first.survival_percent.units, thinned.taken * 100_00 / thinned.stocked)
+  }
 }
 
 type UnusedGrams = Int where 0 <= it <= 500

@@ -1,7 +1,7 @@
 // The stored data, and the rules that every change to it has to pass.
 import server/saved_state { Tx }
 import server/store
-import ./catching { Catch }
+import ./catching { Catch, Caught }
 import ./crop { Crop }
 import ./feed_table { FeedTable }
 import ./feeding { Feeding }
@@ -60,6 +60,12 @@ pub fn State.last_sampled(self, crop_id: Str) -> Moment? {
 pub fn State.total_feed(self, crop_id: Str) -> Ledger {
   var total = Ledger(0)
   for row in @feedings.all_with_key(it => it.crop, crop_id) { total = total.plus(row.value().feed) }
+  total
+}
+
+pub fn State.total_caught(self, crop_id: Str) -> Caught {
+  var total = Caught {}
+  for row in @catches.all_with_key(it => it.crop, crop_id) { total = total.plus(row.value()) }
   total
 }
 

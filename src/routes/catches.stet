@@ -4,7 +4,6 @@ import json { Json }
 import server/http { Created, Reply, Request, Response, SignedIn, Staff }
 import server/verbs { Verbs }
 import ../catching { Catch, CatchWeight }
-import ../crop { Crop }
 import ../feed_table { ShrimpWeight }
 import ../state { database, State }
 import ./crops
@@ -78,7 +77,7 @@ fn save_catch(edit state: State, id: Str, haul: Catch) {
   check_head_count(crop.head_count() - haul.count())
 
   state.catches.insert(id, haul)
-  state.crops.put(haul.crop, Crop { ..crop, taken: crop.taken + haul.count() })
+  state.crops.put(haul.crop, crop.after_partial_catch(haul.count()))
 }
 
 fn check_head_count(head_count: Int) {

@@ -1,7 +1,9 @@
 import json
 import tasks
 import server/scenarios { TestClient, kill, start }
-import ../helpers { id_of, meal_at, open_pond_a, partial_catch, with_server }
+import ../helpers {
+  id_of, meal_at, net_sample, open_pond_a, open_pond_b, partial_catch, with_server,
+}
 
 with scenarios
 
@@ -9,9 +11,14 @@ fn catches_of(client: TestClient, crop: Str) -> Int {
   client.get("/crops/{crop}/catches").int_at("catches.size")
 }
 
+fn report_at(client: TestClient, crop: Str, field: Str) -> Text {
+  client.get("/crops/{crop}/report").json_at(field)
+}
+
 test "a manager's partial catch comes off the head count, and the ration follows" {
   with_server(() => {
     (mia, hal, crop) = open_pond_a()
+    expect report_at(hal, crop, "caught") == `{"count":0,"total_kg":0.000}`
     expect partial_catch(hal, crop, 360, 12).status() == 403
     saved = partial_catch(mia, crop, 360, 12)
     expect saved.status() == 201 and saved.int_at("count") == 30_000
@@ -26,6 +33,8 @@ test "a manager's partial catch comes off the head count, and the ration follows
     expect shown.int_at("stocked_count") == 100_000 and shown.int_at("head_count") == 70_000
     expect shown.json_at("appetite_percent") == "100.00"
     expect shown.json_at("estimated_weight_g") == "10.000"
+    expect report_at(hal, crop, "caught") == `{"count":30000,"total_kg":360.000}`
+    expect report_at(hal, crop, "likely") == "null"
     expect meal_at(hal, "07:00").int_at("feed.issued_g") == 7_000
   })
 }
@@ -78,5 +87,21 @@ test "of two catches that are sent together and would empty the pond, one is ref
     expect replies.map(reply => reply.status()).sorted() == [201, 409]
     expect replies.any(reply => reply.contains("more_than_stocked"))
     expect catches_of(hal, crop) == 1 and hal.get("/crops/{crop}").int_at("head_count") == 40_000
+  })
+}
+
+test "what was caught leaves the likely count, and still counts toward survival and gain" {
+  with_server(() => {
+    (mia, hal, crop) = open_pond_b()
+    expect report_at(hal, crop, "likely.count") == "80000"
+    expect partial_catch(mia, crop, 750, 15).status() == 201
+    if each(false, true) { expect net_sample(hal, 100, 1_250).status() == 201 }
+
+    expect hal.get("/crops/{crop}").int_at("head_count") == 50_000
+    expect report_at(hal, crop, "likely.survival_percent") == "80.00"
+    expect report_at(hal, crop, "likely.count") == "30000"
+    expect report_at(hal, crop, "likely.biomass_kg") == "375.000"
+    expect report_at(hal, crop, "likely.gained_kg") == "125.000"
+    expect report_at(hal, crop, "likely.feed_kg_per_kg_gained") == "0.08"
   })
 }

@@ -88,7 +88,7 @@ fn show_report(_: SignedIn<Text>, request: Request, id: Str) -> Report {
   now = Clock.now()
   database.read(request, state => {
     crop = error.found(state.crops.get(id))
-    report_on(crop, state.table_for(crop), state.total_feed(id), now)
+    report_on(crop, state.table_for(crop), state.total_feed(id), state.total_caught(id), now)
   })
 }
 
