@@ -8,6 +8,10 @@ import ./trays { Change, Leftovers }
 // something else is emptying from raising the ration forever.
 pub type Appetite = Percent where 5 <= it <= 200
 
+// An earlier appetite, which is only remembered. A catch scales it down along with the present one,
+// and no floor stops it, so that the two stay in proportion.
+pub type PastAppetite = Percent where 0 <= it <= 200
+
 // How many fair tests in a row have found nothing on any tray. Any after the fifth count as that.
 const long_run = 5
 pub type EmptyRun = Int where 0 <= it <= long_run
@@ -30,13 +34,30 @@ pub fn changed(appetite: Appetite, change: Change, empty_run: EmptyRun = 0) -> A
 // The baseline is appetite as it was at the last weighing. But where a bound holds appetite back,
 // the baseline moves the other way instead, so that their ratio still shows all that was asked for.
 pub fn baseline_after(
-  baseline: Appetite,
+  baseline: PastAppetite,
   appetite: Appetite,
   change: Change,
   empty_run: EmptyRun,
-) -> Appetite {
+) -> PastAppetite {
   granted = changed(appetite, change, empty_run)
-  within_bounds(baseline.units * granted.units / asked_for(appetite, change, empty_run))
+  moved = baseline.units * granted.units / asked_for(appetite, change, empty_run)
+  Percent.units(moved.clamp(min(baseline.units, 5_00), 200_00))
+}
+
+// Whether appetite is a fifth or more above or below its baseline.
+pub fn is_far_from(baseline: PastAppetite, appetite: Appetite) -> Bool {
+  (appetite - baseline).abs() * 5 >= baseline
+}
+
+// The baseline after a catch has cut appetite from `before` to `after`. The trays didn't ask for
+// that, so it follows, and is rounded so as to stay on its side of the line.
+pub fn baseline_in_step(baseline: PastAppetite, before: Appetite, after: Appetite) -> PastAppetite {
+  require after <= before
+  claim is_far_from(result, after) == is_far_from(baseline, before)
+
+  scaled = baseline.units * after.units
+  rounds_up = (baseline > before) == is_far_from(baseline, before)
+  Percent.units(if rounds_up { scaled.ceil_div(before.units) } else { scaled / before.units })
 }
 
 // A pond that keeps emptying its trays is underfed, so it's hurried back to the table's ration.
@@ -58,11 +79,11 @@ pub fn percent_asked_for(appetite: Appetite, change: Change, empty_run: EmptyRun
 
 // Returns the appetite that gives the same ration, once the table's feed for a shrimp has gone from
 // `need_before` to `need_after`.
-pub fn rescaled(appetite: Appetite, need_before: Need, need_after: Need) -> Appetite {
+pub fn rescaled(appetite: PastAppetite, need_before: Need, need_after: Need) -> Appetite {
   within_bounds(appetite.units * need_before / need_after)
 }
 
-fn within_bounds(hundredths: Int) -> Appetite { Percent.units(hundredths.clamp(5_00, 200_00)) }
+pub fn within_bounds(hundredths: Int) -> Appetite { Percent.units(hundredths.clamp(5_00, 200_00)) }
 
 // What the pond really eats, on the same scale as appetite, and averaged over its recent meals so
 // that one bad day isn't taken for dead shrimp.

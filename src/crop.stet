@@ -1,6 +1,6 @@
 // A crop is the shrimp in one pond, from stocking to harvest, and what's believed about them.
 import server/store
-import ./appetite { Appetite, EmptyRun, Intake, IntakeTail, tail_scale }
+import ./appetite { Appetite, EmptyRun, Intake, IntakeTail, PastAppetite, tail_scale }
 import ./feed_table { FeedTable, Percent, ShrimpWeight }
 import ./ledger { Ledger }
 import ./trays
@@ -14,7 +14,7 @@ pub data Weighing { weight: ShrimpWeight, at: Moment }
 // What the trays showed at their last fair test, and the weighing that it was measured against.
 // Every sample starts again from this, so weighing again undoes a mistyped one. Its lifetime
 // `counts_from` the test, or from later if a sample that relied on it may still be corrected.
-pub data Finding { counts_from: Moment, weighing: Weighing, appetite: Appetite, intake: Intake }
+pub data Finding { counts_from: Moment, weighing: Weighing, appetite: PastAppetite, intake: Intake }
 pub Finding is store.Row { counts_from as "at" }
 
 const finding_lifetime = 48h
@@ -30,7 +30,7 @@ pub data Crop {
   first_weighing: Weighing,
   last_weighing: Weighing,
   appetite: Appetite = 100,
-  baseline: Appetite = 100,  // what `disagrees_with_trays` compares appetite with
+  baseline: PastAppetite = 100,  // what `disagrees_with_trays` compares appetite with
   empty_run: EmptyRun = 0,
   intake: Intake = 100,
   intake_tail: IntakeTail = 0,
@@ -136,7 +136,7 @@ pub fn Crop.after_trays(
       appetite: next.appetite,
       intake: next.intake,
     }
-  } else if check.change_percent < 0 and @finding is some(finding) {
+  } else if check.change_percent < 0 and @finding is some(finding) and finding.appetite > 5 {
     // A later sample mustn't undo this cut. If one has since taken appetite to its ceiling, the
     // pond was offered less than the finding says, and the cut comes off that.
     offered_for = rates.need(@last_weighing.grown(rates, check.at))
@@ -168,7 +168,7 @@ pub fn Crop.recorded(self, check: trays.Check) -> trays.Check {
 // When the trays have asked for this much of a change since the last weighing, either the shrimp
 // aren't the weight that we think, or there aren't as many. Only a net can tell which.
 fn Crop.disagrees_with_trays(self) -> Bool {
-  @harvest is none and (@appetite - @baseline).abs() * 5 >= @baseline
+  @harvest is none and appetite.is_far_from(@baseline, @appetite)
 }
 
 // A pond that's recovering would otherwise be netted after every meal.
@@ -216,7 +216,8 @@ pub fn Crop.after_sample(self, weight: ShrimpWeight, rates: FeedTable, now: Mome
 }
 
 // A net only takes live shrimp, so any that were thought dead are a larger part of what's left.
-pub fn Crop.after_partial_catch(self, count: Size) -> Crop {
+// Appetite then falls, so that the ration falls in the same proportion as the likely count.
+pub fn Crop.after_partial_catch(self, count: Size, rates: FeedTable, now: Moment) -> Crop {
   require count < @head_count()
   claim result.head_count() == @head_count() - count and result.stocked == @stocked
   claim result.likely_count() == max(@likely_count() - count, 0)
@@ -227,21 +228,63 @@ pub fn Crop.after_partial_catch(self, count: Size) -> Crop {
   // Nets take the larger shrimp, so it isn't a sample.
   claim result.last_weighing == @last_weighing and result.empty_run == @empty_run
 
+  // Nor does its cut call for one.
+  claim result.disagrees_with_trays() == @disagrees_with_trays()
+  claim result.is_no_hungrier_than(self)
+
+  // If some were thought dead, what's kept for the next sample stands for no more feed than the
+  // pond now gets. Otherwise only the head count is cut, and no sample changes that.
+  claim if @has_losses() {
+    result.finding is some(kept)
+      and kept.appetite.units * rates.need(kept.weighing.grown(rates, now))
+        <= result.appetite.units * rates.need(@last_weighing.grown(rates, now))
+  } else {
+    result == Crop { ..self, taken: result.taken }
+  }
+
   var next = Crop { ..self, taken: @taken + count }
   if not @has_losses() { return next }
 
-  (left, head_count) = (max(@alive() - count * parts_per_shrimp, 0), next.head_count())
+  (left, head_count) = (@alive_after(count), next.head_count())
   next.intake = Percent.units(left / head_count)
   next.intake_tail = (left % head_count * tail_scale).ceil_div(head_count)
+  next.appetite = appetite.within_bounds(@cut_by_catch(@appetite, count).units)
+  next.baseline = appetite.baseline_in_step(@baseline, @appetite, next.appetite)
 
-  // A later sample starts again from the finding, and mustn't undo this.
+  // A later sample starts again from the finding, and mustn't undo this. As with a cut by the
+  // trays, the pond may be getting less than the finding says.
   finding = @finding else panic("a crop with losses has had a fair test")
+  offered_for = rates.need(@last_weighing.grown(rates, now))
+  found_for = rates.need(finding.weighing.grown(rates, now))
   next.finding = Finding {
     ..finding,
+    appetite: Percent.units(
+      min(
+        @cut_by_catch(finding.appetite, count).units,
+        next.appetite.units * offered_for / found_for,
+      )
+    ),
     intake: appetite.intake_in_step(finding.intake, @intake, next.intake),
   }
 
   next
+}
+
+fn Crop.alive_after(self, count: Size) -> Parts {
+  require count < @head_count()
+
+  max(@alive() - count * parts_per_shrimp, 0)
+}
+
+// The appetite at which each live shrimp that's left gets as much as it did at `before`.
+fn Crop.cut_by_catch(self, before: PastAppetite, count: Size) -> PastAppetite {
+  require count < @head_count()
+  claim result <= before
+
+  left = @alive_after(count)
+  if left == 0 { return 0 }
+  for_all = (before.units * @head_count()).mul_div(left, @alive(), :floor) else never
+  Percent.units(for_all / (@head_count() - count))
 }
 
 // Once a sample has been recorded again within a day, it doesn't matter what was typed at first.

@@ -185,3 +185,84 @@ test "empty trays raise appetite by what their run has earned" (
     }
   }
 }
+
+fn Crop.thinned(self, count: Size) -> Crop { @after_partial_catch(count, standard_table(), start) }
+
+// It has had a fair test, which found it like this.
+fn found(appetite: Appetite, intake: Intake) -> Crop {
+  finding = Finding { counts_from: start, weighing: stocked.last_weighing, appetite, intake }
+  Crop { ..stocked, appetite, baseline: appetite, intake, finding }
+}
+
+type CatchCount = Int where 1 <= it < 100_000
+
+test "a partial catch cuts the ration in proportion to the likely count, down to the floor" (
+  appetite: Appetite,
+  intake: Intake,
+  count: CatchCount,
+) {
+  before = found(appetite, intake)
+  after = before.thinned(count)
+  alive = 10 * min(intake.units, 100_00)
+  in_proportion = if count < alive { before.ration() * (alive - count) / alive } else { 0 }
+  at_floor = Crop { ..after, appetite: 5 }.ration()
+
+  // A hundredth of a percent of appetite is at most a gram here, and rations are rounded up.
+  expect (after.ration() - max(in_proportion, at_floor)).abs() <= 1
+}
+
+test "a partial catch leaves appetite alone unless some shrimp were thought dead" {
+  before = each(stocked.checked([60], :late), found(130, 100), found(130, 120))
+  expect before.thinned(90_000) == Crop { ..before, taken: 90_000 }
+}
+
+test "a catch from a pond that was thought empty takes appetite to its floor" {
+  expect found(50, 0).thinned(1).appetite == 5
+}
+
+test "a partial catch neither asks for a sample nor withdraws a request" (
+  anywhere: Appetite,
+  count: CatchCount,
+) {
+  appetite = each(anywhere, Appetite(120), Appetite(119.99), Appetite(80), Appetite(80.01))
+  before = Crop { ..found(appetite, 70), baseline: 100 }
+  after = before.thinned(each(count, 70_000))
+  expect after.needs_sample(none, start) == before.needs_sample(none, start)
+  expect after.checked([5]).needs_sample(none, start) == before.needs_sample(none, start)
+}
+
+test "after a catch, the trays still ask for a sample once they've called for a fifth more" {
+  var crop = found(100, 70).checked([0]).checked([0]).thinned(each(30_000, 90_000)).checked([0])
+  expect not crop.needs_sample(none, start) and crop.checked([0]).needs_sample(none, start)
+}
+
+test "no later sample undoes a catch's cut, even with appetite at one of its bounds" (
+  appetite: Appetite,
+  intake: Intake,
+  earlier: ShrimpWeight,
+  count: CatchCount,
+  later: ShrimpWeight,
+) {
+  weight = each(earlier, ShrimpWeight(4), ShrimpWeight(8), ShrimpWeight(12.5))
+  before = found(appetite, intake).weighed(weight)
+  after = before.thinned(count)
+  again = after.weighed(weight)
+  expect again.ration() <= after.ration() and again.likely_count() >= after.likely_count()
+
+  other = after.weighed(later)
+  if before.intake < 100 {
+    expect other.appetite == 5 or other.ration() <= after.ration()
+  }
+}
+
+test "a late cut doesn't bring back what a catch took below the floor" {
+  thinned = found(50, 50).weighed(8).thinned(62_000)
+  expect thinned.appetite == 5 and thinned.checked([60], :late).weighed(8).appetite == 5
+}
+
+test "a catch isn't a sample, and doesn't end a run of empty trays" {
+  before = found(50, 50).checked([0]).checked([0]).checked([0]).checked([0])
+  after = before.thinned(10_000)
+  expect after.estimated_weight(standard_table(), start) == 10
+  expect after.checked([0]).appetite.units == after.appetite.units * 120 / 100
+}

@@ -113,3 +113,17 @@ pub proof fn untimely_trays_never_raise_a_ration(
     next_meal,
   ) <= ration_g(crop, rates, share, next_meal)
 }
+
+// Whatever was thought of the pond, and whenever the next meal is.
+pub proof fn a_partial_catch_never_raises_a_ration(
+  crop: Crop,
+  count: Size,
+  caught: Moment,
+  rates: FeedTable,
+  share: Share,
+  next_meal: Moment,
+) {
+  require count < crop.head_count()
+  claim ration_g(crop.after_partial_catch(count, rates, caught), rates, share, next_meal)
+    <= ration_g(crop, rates, share, next_meal)
+}

@@ -67,7 +67,7 @@ test "however many catches there are, each comes off the likely count and none i
   var thinned = Crop { ..eating(intake), stocked: each(anywhere, 7, 100_000_000) }
   first = after_days(thinned, 0).likely else panic("the trays were tested")
   for drawn in catches {
-    thinned = thinned.after_partial_catch(drawn % thinned.head_count())
+    thinned = thinned.after_partial_catch(drawn % thinned.head_count(), standard_table(), start)
     likely = after_days(thinned, 0).likely else panic("the trays were tested")
     expect likely.count == max(first.count - thinned.taken, 0)
     expect likely.survival_percent.units

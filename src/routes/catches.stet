@@ -77,7 +77,7 @@ fn save_catch(edit state: State, id: Str, haul: Catch) {
   check_head_count(crop.head_count() - haul.count())
 
   state.catches.insert(id, haul)
-  state.crops.put(haul.crop, crop.after_partial_catch(haul.count()))
+  state.crops.put(haul.crop, crop.after_partial_catch(haul.count(), state.table_for(crop), haul.at))
 }
 
 fn check_head_count(head_count: Int) {

@@ -1,6 +1,6 @@
 import json
 import tasks
-import server/scenarios { TestClient, kill, start }
+import server/scenarios { TestClient, day, kill, move_clock, start }
 import ../helpers {
   id_of, meal_at, net_sample, open_pond_a, open_pond_b, partial_catch, with_server,
 }
@@ -103,5 +103,16 @@ test "what was caught leaves the likely count, and still counts toward survival 
     expect report_at(hal, crop, "likely.biomass_kg") == "375.000"
     expect report_at(hal, crop, "likely.gained_kg") == "125.000"
     expect report_at(hal, crop, "likely.feed_kg_per_kg_gained") == "0.08"
+    expect hal.get("/crops/{crop}").json_at("appetite_percent") == "63.00"
+    expect meal_at(hal, "11:00").int_at("feed.issued_g") == 3_938
+  })
+}
+
+test "a catch's cut doesn't call for a sample" {
+  with_server(() => {
+    (mia, hal, crop) = open_pond_b()
+    _ = partial_catch(mia, crop, 750, 15)
+    move_clock(day * 2)
+    expect hal.get("/crops/{crop}").json_at("needs_sample") == "false"
   })
 }
