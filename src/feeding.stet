@@ -14,6 +14,7 @@ pub data Feeding {
   trays_open: Moment,
   trays_close: Moment,
   trays: trays.Check? = none,
+  is_thinned: Bool = false,  // A partial catch came after it, so its trays can tell us no more.
 }
 
 // Trays count once. An early check doesn't count, so they can be checked again after one.
@@ -22,7 +23,7 @@ pub fn Feeding.has_final_check(self) -> Bool {
 }
 
 pub fn Feeding.awaits_trays(self, now: Moment) -> Bool {
-  @feed.given_g > 0 and not @has_final_check() and now <= @trays_close
+  @feed.given_g > 0 and not @has_final_check() and not @is_thinned and now <= @trays_close
 }
 
 pub fn Feeding.judge_trays(self, left: Leftovers, by: Str, now: Moment) -> trays.Check {

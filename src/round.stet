@@ -45,6 +45,11 @@ pub fn task_for(
     last is some(fed) and fed.trays_open <= now <= fed.trays_close
   }
 
+  // Trays from before a partial catch are neither lifted nor waited for.
+  claim if last is some(fed) and fed.is_thinned {
+    result is not :check_trays(_) | :wait(Wait { reason: :trays_first, .. })
+  }
+
   // A pond that needs a sample is neither fed nor left until its next meal without asking for one.
   claim if result is :feed(_) | :net_sample | :wait(Wait { reason: :no_meal_due, .. }) {
     result.asks_for_sample() == crop.needs_sample(last_sampled, now)

@@ -87,12 +87,13 @@ fn State.has_fit_water(self, crop_id: Str, now: Moment) -> Bool {
     and 0s <= now - reading.at <= 30m
 }
 
-// Whether the crop's latest meal was a full one, and its trays are inside their window and have
-// never been lifted.
+// Whether the crop's latest meal was a full one, and its trays are inside their window, have never
+// been lifted, and haven't been dropped for a catch.
 fn State.has_timely_trays(self, crop: Crop, now: Moment) -> Bool {
   crop.last_feeding is some(id)
     and @feedings.get(id) is some(feeding)
     and not feeding.is_shortened
+    and not feeding.is_thinned
     and feeding.trays is none
     and feeding.trays_open <= now <= feeding.trays_close
 }
@@ -127,6 +128,7 @@ fn State.is_as_planned(self, feeding: Feeding, user_id: Str, now: Moment) -> Boo
     and feeding.trays_open == now + 1m * pond.plan.tray_window.opens_after_minutes
     and feeding.trays_close == now + 1m * pond.plan.tray_window.closes_after_minutes
     and feeding.trays is none
+    and not feeding.is_thinned
 }
 
 // Whether these trays may still be checked, and `check` is honest about when that was. This doesn't
@@ -141,6 +143,7 @@ fn is_true_check(check: trays.Check, feeding: Feeding, now: Moment) -> Bool {
   }
 
   (feeding.trays?.timing else :early) is :early
+    and not feeding.is_thinned
     and check.at == now
     and timing_is_true
     and (check.change_percent <= 0 or check.timing is :on_time)
@@ -259,7 +262,8 @@ pub State is saved_state.Stored {
     follows_plan = feedings.all_changes(before.feedings, (_, was, is_now) => {
       later = is_now else return true
       earlier = was else return before.is_as_planned(later, tx.user_id, tx.now)
-      later == Feeding { ..earlier, feed: later.feed, trays: later.trays }
+      later
+        == Feeding { ..earlier, feed: later.feed, trays: later.trays, is_thinned: later.is_thinned }
     })
 
     kept_plan = tx.keeps_rule("a feeding follows the plan, and keeps its window", follows_plan)
@@ -275,6 +279,16 @@ pub State is saved_state.Stored {
     kept_check =
       tx.keeps_rule("a tray check has its true time, and a final one stays", check_stands)
     proved require kept_check
+
+    dropped_by_catch = feedings.all_changes(before.feedings, (_, was, is_now) => {
+      (some(earlier), some(later)) = (was, is_now) else return true
+      later.is_thinned == earlier.is_thinned
+        or (later.is_thinned and catches.size() > before.catches.size())
+    })
+
+    kept_dropped =
+      tx.keeps_rule("only a catch drops trays, and they stay dropped", dropped_by_catch)
+    proved require kept_dropped
 
     accounted_by_drawer = feedings.all_changes(before.feedings, (_, was, is_now) => {
       earlier = was else return true

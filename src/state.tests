@@ -419,6 +419,7 @@ fn check_of(
 test "a new feeding is for the crop's ration, and its trays haven't been checked" {
   wrong = each(
     Feeding { ..breakfast(), feed: Ledger(20_001) },
+    Feeding { ..breakfast(), is_thinned: true },
     Feeding { ..breakfast(), trays: check_of(:on_time, 0s) },
   )
 
@@ -512,4 +513,30 @@ test "every shrimp counts once" {
   })
 
   expect broken == "every shrimp counts once"
+}
+
+test "only a catch drops trays, and they stay dropped" {
+  (was_dropped, is_caught) = (each(true, false), each(true, false))
+  var before = fed_farm()
+  before.edit_feeding(feeding => { feeding.is_thinned = was_dropped })
+  broken = broken_by(before, manager_role, Moment.epoch(), state => {
+    if is_caught { state.take_out("h", catch_of(10)) }
+    state.edit_feeding(feeding => { feeding.is_thinned = not was_dropped })
+  })
+
+  rule = "only a catch drops trays, and they stay dropped"
+  expect if is_caught and not was_dropped { broken is none } else { broken == rule }
+}
+
+test "trays that were dropped can't be checked, or raise a ration" {
+  var before = fed_farm()
+  before.edit_feeding(feeding => { feeding.is_thinned = true })
+  (now, appetite) = (Moment.epoch() + 2h, each(Appetite(100), Appetite(105)))
+  broken = broken_by(before, manager_role, now, state => {
+    state.edit_feeding(feeding => { feeding.trays = feeding.judge_trays([0], "ann", now) })
+    state.edit_crop(crop => { crop.appetite = appetite })
+  })
+
+  check_rule = "a tray check has its true time, and a final one stays"
+  expect broken == if appetite > 100 { tray_rule } else { check_rule }
 }

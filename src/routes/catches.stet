@@ -78,6 +78,9 @@ fn save_catch(edit state: State, id: Str, haul: Catch) {
 
   state.catches.insert(id, haul)
   state.crops.put(haul.crop, crop.after_partial_catch(haul.count(), state.table_for(crop), haul.at))
+  if crop.last_feeding is some(last) {
+    _ = state.feedings.update(last, feeding => { feeding.is_thinned = true })
+  }
 }
 
 fn check_head_count(head_count: Int) {

@@ -2,7 +2,8 @@ import json
 import tasks
 import server/scenarios { TestClient, day, kill, move_clock, start }
 import ../helpers {
-  id_of, meal_at, net_sample, open_pond_a, open_pond_b, partial_catch, with_server,
+  go_to, id_of, lift_trays, meal_at, net_sample, open_pond_a, open_pond_b, partial_catch,
+  put_unused, serve_meal, with_server,
 }
 
 with scenarios
@@ -114,5 +115,81 @@ test "a catch's cut doesn't call for a sample" {
     _ = partial_catch(mia, crop, 750, 15)
     move_clock(day * 2)
     expect hal.get("/crops/{crop}").json_at("needs_sample") == "false"
+  })
+}
+
+test "trays from before a partial catch are dropped, and the next meal's count as usual" {
+  with_server(() => {
+    (mia, hal, crop) = open_pond_a()
+    go_to("07:00")
+    breakfast = serve_meal(hal).text_at("id")
+    go_to("08:00")
+    if each(false, true) { expect lift_trays(hal, breakfast, [90]).status() == 200 }
+    expect partial_catch(mia, crop, 300, 10).status() == 201
+
+    go_to(each("09:05", "09:45"))
+    task = hal.get("/next")
+    expect task.text_at("task") == "wait" and task.text_at("until") == "2027-03-02T11:00:00.000Z"
+    refused = lift_trays(hal, breakfast, [80])
+    expect refused.status() == 409 and refused.text_at("error") == "thinned"
+
+    expect meal_at(hal, "11:00", left_percent: 0).int_at("feed.issued_g") == 7_000
+    expect meal_at(hal, "15:00").int_at("feed.issued_g") == 7_350
+  })
+}
+
+test "dropped trays hold up no meal" {
+  with_server(() => {
+    (mia, hal, crop) = open_pond_a()
+    go_to("08:55")
+    _ = serve_meal(hal)
+    go_to("11:00")
+    expect serve_meal(hal).text_at("error") == "trays_first"
+    _ = partial_catch(mia, crop, 300, 10)
+    expect hal.get("/next").int_at("ration_g") == 7_000
+    expect serve_meal(hal).int_at("feed.issued_g") == 7_000
+  })
+}
+
+test "a check that would be refused anyway keeps its own refusal after a catch" {
+  with_server(() => {
+    (mia, hal, crop) = open_pond_a()
+    checked = meal_at(hal, "07:00").text_at("id")
+    _ = partial_catch(mia, crop, 100, 10)
+    expect lift_trays(hal, checked, [0]).text_at("error") == "already_checked"
+
+    go_to("11:00")
+    lunch = serve_meal(hal)
+    returned = lunch.text_at("id")
+    expect put_unused(hal, returned, lunch.int_at("feed.issued_g"), 0).status() == 200
+    _ = partial_catch(mia, crop, 100, 10)
+    expect lift_trays(hal, checked, [0]).text_at("error") == "fed_again"
+    expect lift_trays(hal, returned, [0]).text_at("error") == "nothing_given"
+
+    expect put_unused(hal, returned, 0, 0).status() == 200
+    expect lift_trays(hal, returned, [0]).text_at("error") == "thinned"
+    _ = mia.post("/crops/{crop}/harvest", "")
+    expect lift_trays(hal, returned, [0]).text_at("error") == "harvested"
+  })
+}
+
+test "a tray check that races a catch either comes first or is refused" {
+  with_server(() => {
+    (mia, hal, crop) = open_pond_a()
+    go_to("07:00")
+    breakfast = serve_meal(hal).text_at("id")
+    move_clock(130m)
+    (checked, caught) = simulate(
+      only: [],
+      () => tasks.all(
+        () => lift_trays(hal, breakfast, [80]),
+        () => partial_catch(mia, crop, 450, 10),
+      ),
+    )
+
+    expect caught.status() == 201
+    if checked.status() != 200 { expect checked.text_at("error") == "thinned" }
+    expect meal_at(hal, "11:00").int_at("feed.issued_g")
+      == if checked.status() == 200 { 2_500 } else { 5_500 }
   })
 }

@@ -139,6 +139,10 @@ fn check_trays(caller: SignedIn<Text>, request: Request, id: Str, seen: TraysSee
       fail error.conflict("these trays have been checked", code: "already_checked")
     }
 
+    if feeding.is_thinned {
+      fail error.conflict("the pond has been thinned since", code: "thinned")
+    }
+
     check = feeding.judge_trays(seen.left_percent, tx.user_id, tx.now)
     rates = state.table_for(crop)
     state.crops.put(
