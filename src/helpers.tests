@@ -188,6 +188,11 @@ pub fn partial_catch(
   crop: Str,
   total_kg: CatchWeight,
   mean_g: ShrimpWeight,
+  confirmed: Bool = false,
 ) -> Reply {
-  manager.post("/crops/{crop}/catches", weights(total_kg, mean_g).finish())
+  body = weights(total_kg, mean_g)
+  manager.post(
+    "/crops/{crop}/catches",
+    (if confirmed { body.put("confirmed", true) } else { body }).finish(),
+  )
 }

@@ -16,10 +16,11 @@ pub data Sample is Json {
 }
 
 // A weight that's this far from the estimate is likelier to be a slip of the hand.
-pub fn Sample.is_odd(self) -> Bool {
-  (mean, estimate) = (@mean_weight_g.units, @estimated_weight_g.units)
-  mean > 2 * estimate or 2 * mean < estimate
+pub fn is_odd_mean(mean: ShrimpWeight, estimate: ShrimpWeight) -> Bool {
+  mean.units > 2 * estimate.units or 2 * mean.units < estimate.units
 }
+
+pub fn Sample.is_odd(self) -> Bool { is_odd_mean(@mean_weight_g, @estimated_weight_g) }
 
 // Returns none if no shrimp could weigh that.
 pub fn mean_weight(count: NetCount, total_g: NetWeight) -> ShrimpWeight? {

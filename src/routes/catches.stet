@@ -4,7 +4,9 @@ import json { Json }
 import server/http { Created, Reply, Request, Response, SignedIn, Staff }
 import server/verbs { Verbs }
 import ../catching { Catch, CatchWeight }
+import ../crop { Crop }
 import ../feed_table { ShrimpWeight }
+import ../sample { is_odd_mean }
 import ../state { database, State }
 import ./crops
 import ./pages { Wanted }
@@ -46,7 +48,11 @@ fn list(_: SignedIn<Text>, request: Request, id: Str, wanted: Wanted) -> Catches
   })
 }
 
-data NewCatch is Json { total_kg: CatchWeight, mean_weight_g: ShrimpWeight }
+data NewCatch is Json {
+  total_kg: CatchWeight,
+  mean_weight_g: ShrimpWeight,
+  confirmed: Bool = false,
+}
 
 fn record(manager: Staff<Text>, request: Request, id: Str, new: NewCatch) -> Response {
   error.check(
@@ -66,18 +72,22 @@ fn record(manager: Staff<Text>, request: Request, id: Str, new: NewCatch) -> Res
       mean_weight_g: new.mean_weight_g,
     }
 
-    save_catch(edit state, catch_id, haul)
+    save_catch(edit state, catch_id, haul, new.confirmed)
     Created(view(catch_id, haul)).respond()
   })
 }
 
-fn save_catch(edit state: State, id: Str, haul: Catch) {
+fn save_catch(edit state: State, id: Str, haul: Catch, is_confirmed: Bool) {
   crop = state.crop(haul.crop)
   crops.check_growing(crop)
   check_head_count(crop.head_count() - haul.count())
+  rates = state.table_for(crop)
+  if not is_confirmed {
+    check_not_odd(haul, crop, crop.estimated_weight(rates, haul.at))
+  }
 
   state.catches.insert(id, haul)
-  state.crops.put(haul.crop, crop.after_partial_catch(haul.count(), state.table_for(crop), haul.at))
+  state.crops.put(haul.crop, crop.after_partial_catch(haul.count(), rates, haul.at))
   if crop.last_feeding is some(last) {
     _ = state.feedings.update(last, feeding => { feeding.is_thinned = true })
   }
@@ -88,6 +98,17 @@ fn check_head_count(head_count: Int) {
     fail error.conflict(
       "the partial catches would leave none of the shrimp that were stocked",
       code: "more_than_stocked",
+    )
+  }
+}
+
+// A slip in either weight shows in the count too, so the refusal gives all four figures.
+fn check_not_odd(haul: Catch, crop: Crop, estimate: ShrimpWeight) {
+  (count, mean) = (haul.count(), haul.mean_weight_g)
+  if is_odd_mean(mean, estimate) or 4 * count > 3 * crop.likely_count() {
+    fail error.conflict(
+      "that's {count} shrimp of {mean} g, but the likely count is {crop.likely_count()} of {estimate} g, so correct or confirm it",
+      code: "odd_catch",
     )
   }
 }

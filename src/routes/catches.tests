@@ -1,6 +1,8 @@
 import json
 import tasks
 import server/scenarios { TestClient, day, kill, move_clock, start }
+import ../catching { CatchWeight }
+import ../feed_table { ShrimpWeight }
 import ../helpers {
   go_to, id_of, lift_trays, meal_at, net_sample, open_pond_a, open_pond_b, partial_catch,
   put_unused, serve_meal, with_server,
@@ -65,6 +67,7 @@ test "a partial catch of no shrimp or of all of them is refused, and changes not
     expect partial_catch(mia, crop, 0.004, 10).status() == 400
     refused = partial_catch(mia, crop, 1_000, 10)
     expect refused.status() == 409 and refused.text_at("error") == "more_than_stocked"
+    expect partial_catch(mia, crop, 1_000, 10, confirmed: true).body == refused.body
 
     expect catches_of(hal, crop) == 0
     expect meal_at(hal, "07:00").int_at("feed.issued_g") == 10_000
@@ -191,5 +194,55 @@ test "a tray check that races a catch either comes first or is refused" {
     if checked.status() != 200 { expect checked.text_at("error") == "thinned" }
     expect meal_at(hal, "11:00").int_at("feed.issued_g")
       == if checked.status() == 200 { 2_500 } else { 5_500 }
+  })
+}
+
+data Weights { total_kg: CatchWeight, mean_g: ShrimpWeight }
+
+test "an odd partial catch is refused with both figures, and changes nothing" {
+  (sent, figures) = each(
+    (Weights { total_kg: 750.01, mean_g: 10 }, ["75001", "100000"]),
+    (Weights { total_kg: 100, mean_g: 20.001 }, ["20.001 g", "10.000 g"]),
+    (Weights { total_kg: 100, mean_g: 4.999 }, ["4.999 g", "10.000 g"]),
+  )
+
+  with_server(() => {
+    (mia, hal, crop) = open_pond_a()
+    refused = partial_catch(mia, crop, sent.total_kg, sent.mean_g)
+    expect refused.status() == 409 and refused.text_at("error") == "odd_catch"
+    expect figures.all(figure => refused.text_at("message").contains(figure))
+    expect catches_of(hal, crop) == 0
+    expect meal_at(hal, "07:00").int_at("feed.issued_g") == 10_000
+    expect partial_catch(mia, crop, sent.total_kg, sent.mean_g, confirmed: true).status() == 201
+  })
+}
+
+test "a partial catch that's just on a limit is recorded" {
+  (sent, count) = each(
+    (Weights { total_kg: 750, mean_g: 10 }, 75_000),
+    (Weights { total_kg: 100, mean_g: 20 }, 5_000),
+    (Weights { total_kg: 100, mean_g: 5 }, 20_000),
+    (Weights { total_kg: 0.025, mean_g: 10 }, 3),
+  )
+
+  with_server(() => {
+    (mia, _, crop) = open_pond_a()
+    saved = partial_catch(mia, crop, sent.total_kg, sent.mean_g)
+    expect saved.status() == 201 and saved.int_at("count") == count
+  })
+}
+
+test "a confirmed catch of more than were thought alive leaves none, and appetite at its floor" {
+  with_server(() => {
+    (mia, hal, crop) = open_pond_b()
+    expect partial_catch(mia, crop, 750.013, 12.5).text_at("message").contains("80000")
+    expect partial_catch(mia, crop, 1_125, 12.5).text_at("error") == "odd_catch"
+    expect partial_catch(mia, crop, 1_125, 12.5, confirmed: true).status() == 201
+
+    shown = hal.get("/crops/{crop}")
+    expect shown.int_at("head_count") == 10_000 and shown.json_at("appetite_percent") == "5.00"
+    expect report_at(hal, crop, "likely.count") == "0"
+    expect report_at(hal, crop, "likely.survival_percent") == "90.00"
+    expect meal_at(hal, "11:00").int_at("feed.issued_g") == 63
   })
 }
