@@ -58,8 +58,13 @@ pub fn main() {
       database,
       role: people.next_manager_role(),
     )
-    database.change(rules.no_caller(), (state, _) => upgrade.recall_last_meals(edit state))
-    database.change(rules.no_caller(), (state, _) => upgrade.recall_shares(edit state))
+
+    // On a full disk, even a change that edits nothing may fail.
+    if upgrade.is_needed(database.state()) {
+      database.change(rules.no_caller(), (state, _) => upgrade.recall_last_meals(edit state))
+      database.change(rules.no_caller(), (state, _) => upgrade.recall_shares(edit state))
+    }
+
     cores.each(config.core_count(port), _ => {
       http.serve(
         host,

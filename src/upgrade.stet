@@ -1,6 +1,17 @@
 // Fills in what an earlier release didn't save.
 import ./state { State }
 
+// Whether a pond that has been fed lacks its last meal or its shares.
+pub fn is_needed(state: State) -> Bool {
+  for row in state.ponds.all() {
+    pond = row.value()
+    has_gap = pond.last_meal is none or pond.shares.draws.is_empty()
+    if has_gap and not last_day_of_feedings(state, row.key()).is_empty() { return true }
+  }
+
+  false
+}
+
 // A pond didn't always keep its last meal. Without this, one that was fed just before the upgrade
 // would be offered that meal again. The plan that it was fed under is gone, so today's stands in.
 pub fn recall_last_meals(edit state: State) {

@@ -160,13 +160,19 @@ test "a manager can disable, enable and reset just those who were added before" 
 }
 
 test "with nothing to fill in, the server starts on a full disk" {
+  set_time_limit(120s)
   helpers.with_server(() => {
     (mia, hal) = helpers.open_farm()
     _ = helpers.stock(mia)
     _ = serve_meal(hal)
     kill()
     set_disk_fault(:full, optional: true)
-    start([])
-    expect hal.get("/next").text_at("reason") == "trays_first"
+
+    // Each start adds a line to the journal, until its last block has no room for one.
+    for _ in 0..120 {
+      start([])
+      expect hal.get("/next").text_at("reason") == "trays_first"
+      kill()
+    }
   })
 }
