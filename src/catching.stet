@@ -11,6 +11,7 @@ pub data Catch {
   by: Text,
   total_kg: CatchWeight,
   mean_weight_g: ShrimpWeight,
+  is_final: Bool = false,  // It emptied the pond.
 }
 
 // The total over the mean, rounded half up.
@@ -24,6 +25,11 @@ expect count_of(0.025, 10) == 3 and count_of(0.024, 10) == 2
 expect count_of(0.005, 10) == 1 and count_of(0.005, 10.001) == 0
 
 pub fn Catch.count(self) -> Size { count_of(@total_kg, @mean_weight_g) }
+
+// What it takes off the crop's head count, which a final catch leaves alone.
+pub fn Catch.taken(self) -> Size {
+  if @is_final { 0 } else { @count() }
+}
 
 // The sum of a crop's catches.
 pub data Caught is Json { count: Int = 0, total_kg: Kilograms = 0 }

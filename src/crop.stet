@@ -21,7 +21,8 @@ const finding_lifetime = 48h
 const time_to_correct = 24h
 const rest_after_sample = 24h
 
-pub data Harvest { estimated_weight: ShrimpWeight, at: Moment }
+// Once a final catch has weighed it, the estimate is that catch's mean.
+pub data Harvest { estimated_weight: ShrimpWeight, at: Moment, is_weighed: Bool = false }
 
 pub data Crop {
   pond: Text,
@@ -79,6 +80,17 @@ fn Weighing.grown(self, rates: FeedTable, now: Moment) -> ShrimpWeight {
 pub fn Crop.estimated_weight(self, rates: FeedTable, now: Moment) -> ShrimpWeight {
   if @harvest is some(harvest) { return harvest.estimated_weight }
   @last_weighing.grown(rates, now)
+}
+
+pub fn Crop.has_final_catch(self) -> Bool { @harvest is some(harvest) and harvest.is_weighed }
+
+// The last sample or the stocking, until there's a final catch.
+pub fn Crop.measured(self) -> Weighing {
+  if @harvest is some(harvest) and harvest.is_weighed {
+    return Weighing { weight: harvest.estimated_weight, at: harvest.at }
+  }
+
+  @last_weighing
 }
 
 // Whether neither appetite is above `other`'s: the present one, or the one that's kept for the next
@@ -285,6 +297,12 @@ fn Crop.cut_by_catch(self, before: PastAppetite, count: Size) -> PastAppetite {
   if left == 0 { return 0 }
   for_all = (before.units * @head_count()).mul_div(left, @alive(), :floor) else never
   Percent.units(for_all / (@head_count() - count))
+}
+
+// The buyer's weights may come days after the harvest, which then keeps its time.
+pub fn Crop.after_final_catch(self, mean_weight: ShrimpWeight, now: Moment) -> Crop {
+  at = @harvest?.at else now
+  Crop { ..self, harvest: Harvest { estimated_weight: mean_weight, at, is_weighed: true } }
 }
 
 // Once a sample has been recorded again within a day, it doesn't matter what was typed at first.

@@ -196,3 +196,14 @@ pub fn partial_catch(
     (if confirmed { body.put("confirmed", true) } else { body }).finish(),
   )
 }
+
+pub fn final_catch(
+  manager: TestClient,
+  crop: Str,
+  total_kg: CatchWeight,
+  mean_g: ShrimpWeight,
+  confirmed: Bool = false,
+) -> Reply {
+  body = weights(total_kg, mean_g).put("final", true).put("confirmed", confirmed)
+  manager.post("/crops/{crop}/catches", body.finish())
+}

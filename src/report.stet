@@ -31,8 +31,14 @@ pub data Stock {
 
 pub Stock is Json { writes_null = true }
 
-// `likely` is none until the trays have had a fair test, since nothing is known before that.
-pub data Report { growth: Growth, likely: Stock?, caught: Caught, feed: Ledger }
+// How the crop really did, counting only the shrimp that were caught. Survival may pass 100%, since
+// hatcheries overdeliver.
+pub data Outcome { survival_percent: Percent, gained_kg: Kilograms, feed_kg_per_kg_gained: Ratio? }
+pub Outcome is Json { writes_null = true }
+
+// `likely` is none until the trays have had a fair test, since nothing is known before that. After
+// a final catch, `actual` takes its place.
+pub data Report { growth: Growth, likely: Stock?, actual: Outcome?, caught: Caught, feed: Ledger }
 pub Report is Json { writes_null = true }
 
 pub fn report_on(
@@ -48,14 +54,18 @@ pub fn report_on(
   growth = Growth {
     days,
     stocked_weight_g: crop.first_weighing.weight,
-    measured_weight_g: crop.last_weighing.weight,
-    measured_at: crop.last_weighing.at,
+    measured_weight_g: crop.measured().weight,
+    measured_at: crop.measured().at,
     estimated_weight_g: weight,
     g_per_week: if days > 0 { (gain * 7).div(days, :half_up) } else { none },
   }
 
+  if crop.has_final_catch() {
+    return Report { growth, likely: none, actual: outcome(crop, feed, caught), caught, feed }
+  }
+
   likely = if crop.finding is none { none } else { some(likely_stock(crop, weight, feed, caught)) }
-  Report { growth, likely, caught, feed }
+  Report { growth, likely, actual: none, caught, feed }
 }
 
 fn likely_stock(
@@ -70,18 +80,31 @@ fn likely_stock(
   claim crop.taken * 100_00 / crop.stocked <= result.survival_percent.units <= 100_00
 
   count = crop.likely_count()
-  biomass_g = count * weight.units / 1_000
-  gained_g =
-    biomass_g + caught.total_kg.units - crop.stocked * crop.first_weighing.weight.units / 1_000
+  biomass_kg = Kilograms.units(count * weight.units / 1_000)
+  gained_kg = biomass_kg + caught.total_kg - stocked_kg(crop)
   Stock {
     survival_percent: crop.likely_survival(),
     count,
-    biomass_kg: Kilograms.units(biomass_g),
-    gained_kg: Kilograms.units(gained_g),
-    feed_kg_per_kg_gained: if gained_g > 0 {
-      Ratio.from_ratio(feed.given_g, gained_g, :half_up)
-    } else {
-      none
-    },
+    biomass_kg,
+    gained_kg,
+    feed_kg_per_kg_gained: feed_ratio(feed, gained_kg),
   }
+}
+
+fn outcome(crop: Crop, feed: Ledger, caught: Caught) -> Outcome {
+  gained_kg = caught.total_kg - stocked_kg(crop)
+  Outcome {
+    survival_percent: Percent.units(caught.count * 100_00 / crop.stocked),
+    gained_kg,
+    feed_kg_per_kg_gained: feed_ratio(feed, gained_kg),
+  }
+}
+
+fn stocked_kg(crop: Crop) -> Kilograms {
+  Kilograms.units(crop.stocked * crop.first_weighing.weight.units / 1_000)
+}
+
+fn feed_ratio(feed: Ledger, gained_kg: Kilograms) -> Ratio? {
+  if gained_kg <= 0 { return none }
+  Ratio.from_ratio(feed.given_g, gained_kg.units, :half_up)
 }

@@ -110,3 +110,11 @@ test "survival settles at the share of the table's feed that the pond really eat
   // The average is rounded down at each meal, which loses under a tenth of a percent in all.
   expect (likely.count - 100_000 * eaten_g / table_g).abs() <= 100
 }
+
+test "actual survival is rounded down, and holds the most that a catch can come to" {
+  (count, caught, survival) =
+    each((3, 2, Percent(66.66)), (1, 50_000_000_000_000, Percent(5_000_000_000_000_000)))
+  emptied = Crop { ..stocked, stocked: crop.ShrimpCount(count) }.after_final_catch(0.001, start)
+  report = report_on(emptied, standard_table(), Ledger(0), Caught { count: caught }, start)
+  expect report.actual?.survival_percent == survival
+}

@@ -333,7 +333,7 @@ pub State is saved_state.Stored {
     counted_once = catches.totals_match(
       before.catches,
       key: haul => haul.crop,
-      amount: haul => haul.count(),
+      amount: haul => if haul.is_final { 0 } else { haul.count() },
       totals: crops,
       totals_before: before.crops,
       total: crop => crop.stocked - crop.head_count(),
@@ -341,6 +341,21 @@ pub State is saved_state.Stored {
 
     kept_count = tx.keeps_rule("every shrimp counts once", counted_once)
     proved require kept_count
+
+    weighed_once = catches.totals_match(
+      before.catches,
+      key: haul => haul.crop,
+      amount: haul => if haul.is_final { 1 } else { 0 },
+      totals: crops,
+      totals_before: before.crops,
+      total: crop => if crop.has_final_catch() { 1 } else { 0 },
+    )
+
+    kept_final = tx.keeps_rule(
+      "a weighed harvest has one final catch, and no other crop has any",
+      weighed_once,
+    )
+    proved require kept_final
 
     few_ponds = ponds.size() <= 1_000
     tx.guard_rule("there are at most 1,000 ponds", few_ponds, message: "There are too many ponds.")

@@ -540,3 +540,21 @@ test "trays that were dropped can't be checked, or raise a ration" {
   check_rule = "a tray check has its true time, and a final one stays"
   expect broken == if appetite > 100 { tray_rule } else { check_rule }
 }
+
+test "a weighed harvest has one final catch, and no other crop has any" {
+  (finals, is_weighed) = (each(0..3), each(true, false))
+  now = Moment.epoch()
+  broken = broken_by(farm(), manager_role, now, state => {
+    for i in 0..finals {
+      state.catches.put("h{i}", Catch { ..catch_of(900), is_final: true })
+    }
+
+    state.edit_crop(crop => {
+      crop.harvest = Harvest { estimated_weight: 10, at: now, is_weighed }
+    })
+  })
+
+  rule = "a weighed harvest has one final catch, and no other crop has any"
+  is_right = finals == if is_weighed { 1 } else { 0 }
+  expect if is_right { broken is none } else { broken == rule }
+}

@@ -118,6 +118,17 @@ test "meals that were given before the upgrade count toward their day, and only 
   })
 }
 
+test "a crop that was harvested before the upgrade can be given its final catch" {
+  scenarios.run(either_release, autostart: false, () => {
+    start(["RELEASE=first"])
+    start(["RELEASE=latest", "MANAGER_NAME=mia", "MANAGER_PASSWORD=mia password"])
+    mia = log_in("mia")
+    expect helpers.final_catch(mia, "1-north", 135, 15).status() == 201
+    expect mia.get("/crops/1-north/report").json_at("actual.survival_percent") == "90.00"
+    expect mia.get("/ponds/north").text_at("crop") == "2-north"
+  })
+}
+
 type Name = ann | bo | cy | di
 
 // Checks what each manager may do to each. Higher ranks were added later.

@@ -6,6 +6,7 @@ import server/verbs { Verbs }
 import ../catching { Catch, CatchWeight }
 import ../crop { Crop }
 import ../feed_table { ShrimpWeight }
+import ../pond { Pond }
 import ../sample { is_odd_mean }
 import ../state { database, State }
 import ./crops
@@ -23,6 +24,7 @@ data CatchView is Json {
   total_kg: CatchWeight,
   mean_weight_g: ShrimpWeight,
   count: Int,
+  final: Bool,
 }
 
 fn view(id: Str, haul: Catch) -> CatchView {
@@ -33,6 +35,7 @@ fn view(id: Str, haul: Catch) -> CatchView {
     total_kg: haul.total_kg,
     mean_weight_g: haul.mean_weight_g,
     count: haul.count(),
+    final: haul.is_final,
   }
 }
 
@@ -51,12 +54,13 @@ fn list(_: SignedIn<Text>, request: Request, id: Str, wanted: Wanted) -> Catches
 data NewCatch is Json {
   total_kg: CatchWeight,
   mean_weight_g: ShrimpWeight,
+  final: Bool = false,
   confirmed: Bool = false,
 }
 
 fn record(manager: Staff<Text>, request: Request, id: Str, new: NewCatch) -> Response {
   error.check(
-    catching.count_of(new.total_kg, new.mean_weight_g) > 0,
+    new.final or catching.count_of(new.total_kg, new.mean_weight_g) > 0,
     "a partial catch must come to at least one shrimp",
     code: "no_shrimp",
   )
@@ -70,6 +74,7 @@ fn record(manager: Staff<Text>, request: Request, id: Str, new: NewCatch) -> Res
       by: tx.user_id,
       total_kg: new.total_kg,
       mean_weight_g: new.mean_weight_g,
+      is_final: new.final,
     }
 
     save_catch(edit state, catch_id, haul, new.confirmed)
@@ -79,14 +84,24 @@ fn record(manager: Staff<Text>, request: Request, id: Str, new: NewCatch) -> Res
 
 fn save_catch(edit state: State, id: Str, haul: Catch, is_confirmed: Bool) {
   crop = state.crop(haul.crop)
-  crops.check_growing(crop)
-  check_head_count(crop.head_count() - haul.count())
+  if not haul.is_final or crop.has_final_catch() { crops.check_growing(crop) }
+  check_head_count(crop.head_count() - haul.taken())
   rates = state.table_for(crop)
   if not is_confirmed {
     check_not_odd(haul, crop, crop.estimated_weight(rates, haul.at))
   }
 
   state.catches.insert(id, haul)
+  if haul.is_final {
+    // If it was harvested earlier, its pond may hold a new crop.
+    if crop.harvest is none {
+      state.ponds.put(crop.pond, Pond { ..state.pond_of(crop), crop: none })
+    }
+
+    state.crops.put(haul.crop, crop.after_final_catch(haul.mean_weight_g, haul.at))
+    return
+  }
+
   state.crops.put(haul.crop, crop.after_partial_catch(haul.count(), rates, haul.at))
   if crop.last_feeding is some(last) {
     _ = state.feedings.update(last, feeding => { feeding.is_thinned = true })
@@ -105,7 +120,15 @@ fn check_head_count(head_count: Int) {
 // A slip in either weight shows in the count too, so the refusal gives all four figures.
 fn check_not_odd(haul: Catch, crop: Crop, estimate: ShrimpWeight) {
   (count, mean) = (haul.count(), haul.mean_weight_g)
-  if is_odd_mean(mean, estimate) or 4 * count > 3 * crop.likely_count() {
+  is_odd_weight = is_odd_mean(mean, estimate)
+  if haul.is_final and (is_odd_weight or count > crop.head_count()) {
+    fail error.conflict(
+      "that's {count} shrimp of {mean} g, but the head count is {crop.head_count()} of {estimate} g, so correct or confirm it",
+      code: "odd_catch",
+    )
+  }
+
+  if not haul.is_final and (is_odd_weight or 4 * count > 3 * crop.likely_count()) {
     fail error.conflict(
       "that's {count} shrimp of {mean} g, but the likely count is {crop.likely_count()} of {estimate} g, so correct or confirm it",
       code: "odd_catch",

@@ -4,8 +4,8 @@ import server/scenarios { TestClient, day, kill, move_clock, start }
 import ../catching { CatchWeight }
 import ../feed_table { ShrimpWeight }
 import ../helpers {
-  go_to, id_of, lift_trays, meal_at, net_sample, open_pond_a, open_pond_b, partial_catch,
-  put_unused, serve_meal, with_server,
+  final_catch, go_to, id_of, lift_trays, log_in, meal_at, net_sample, open_pond_a, open_pond_b,
+  partial_catch, put_unused, serve_meal, stock, with_server,
 }
 
 with scenarios
@@ -26,6 +26,7 @@ test "a manager's partial catch comes off the head count, and the ration follows
     saved = partial_catch(mia, crop, 360, 12)
     expect saved.status() == 201 and saved.int_at("count") == 30_000
     expect saved.json_at("total_kg") == "360.000" and saved.json_at("mean_weight_g") == "12.000"
+    expect saved.json_at("final") == "false"
     expect saved.text_at("by") == id_of("mia", mia)
     expect saved.text_at("at").starts_with("2027-03-02T01:00")
 
@@ -37,7 +38,7 @@ test "a manager's partial catch comes off the head count, and the ration follows
     expect shown.json_at("appetite_percent") == "100.00"
     expect shown.json_at("estimated_weight_g") == "10.000"
     expect report_at(hal, crop, "caught") == `{"count":30000,"total_kg":360.000}`
-    expect report_at(hal, crop, "likely") == "null"
+    expect report_at(hal, crop, "likely") == "null" and report_at(hal, crop, "actual") == "null"
     expect meal_at(hal, "07:00").int_at("feed.issued_g") == 7_000
   })
 }
@@ -244,5 +245,95 @@ test "a confirmed catch of more than were thought alive leaves none, and appetit
     expect report_at(hal, crop, "likely.count") == "0"
     expect report_at(hal, crop, "likely.survival_percent") == "90.00"
     expect meal_at(hal, "11:00").int_at("feed.issued_g") == 63
+  })
+}
+
+test "a final catch harvests the crop, and the report says how it really did" {
+  with_server(() => {
+    (mia, hal, crop) = open_pond_a()
+    for time in helpers.daytime_meals { _ = meal_at(hal, time) }
+    go_to("22:00")
+    _ = partial_catch(mia, crop, 360, 12)
+    expect final_catch(hal, crop, 1_000, 20).status() == 403
+
+    move_clock(day * 69 + 4h)
+    manager = log_in("mia")
+    saved = final_catch(manager, crop, 1_000, 20)
+    expect saved.status() == 201 and saved.json_at("final") == "true"
+    shown = manager.get("/crops/{crop}")
+    expect shown.text_at("harvested_at") == saved.text_at("at")
+    expect shown.json_at("estimated_weight_g") == "20.000" and shown.int_at("head_count") == 70_000
+    expect manager.get("/next").status() == 204
+
+    report = manager.get("/crops/{crop}/report")
+    expect report.json_at("caught") == `{"count":80000,"total_kg":1360.000}`
+    expect report.json_at("likely") == "null"
+    expect report.json_at("actual")
+      == `{"survival_percent":80.00,"gained_kg":360.000,"feed_kg_per_kg_gained":0.11}`
+    expect report.int_at("growth.days") == 70 and report.json_at("growth.g_per_week") == "1.000"
+    expect report.json_at("growth.measured_weight_g") == "20.000"
+    expect report.json_at("growth.estimated_weight_g") == "20.000"
+    expect report.text_at("growth.measured_at") == saved.text_at("at")
+
+    expect final_catch(manager, crop, 1_000, 20).text_at("error") == "harvested"
+    expect final_catch(manager, crop, 9_000, 90).text_at("error") == "harvested"
+    expect manager.post("/crops/{crop}/harvest", "").text_at("error") == "harvested"
+    expect manager.get("/crops/{crop}/report").body == report.body
+  })
+}
+
+test "a final catch may come after a harvest, and leaves its time and the pond's new crop alone" {
+  with_server(() => {
+    (mia, hal, first) = open_pond_a()
+    go_to("02:00")
+    harvested_at = mia.post("/crops/{first}/harvest", "").text_at("harvested_at")
+    go_to("03:00")
+    second = stock(mia)
+    go_to("04:00")
+    expect partial_catch(mia, first, 100, 10).text_at("error") == "harvested"
+    expect final_catch(mia, first, 1_575, 15).text_at("error") == "odd_catch"
+    expect final_catch(mia, first, 1_575, 15, confirmed: true).status() == 201
+
+    expect report_at(hal, first, "actual.survival_percent") == "105.00"
+    expect report_at(hal, first, "actual.gained_kg") == "575.000"
+    expect hal.get("/crops/{first}").text_at("harvested_at") == harvested_at
+    expect hal.get("/crops/{first}/report").text_at("growth.measured_at") == harvested_at
+
+    expect hal.get("/crops/{second}").json_at("harvested_at") == "null"
+    expect catches_of(hal, second) == 0
+    expect meal_at(hal, "07:00").int_at("feed.issued_g") == 10_000
+  })
+}
+
+test "a final catch is odd by its mean or by the head count, and not by the likely count" {
+  with_server(() => {
+    (mia, hal, crop) = open_pond_b()
+    _ = partial_catch(mia, crop, 750, 15)
+    too_many = final_catch(mia, crop, 500.01, 10).text_at("message")
+    expect too_many.contains("50001") and too_many.contains("50000")
+    too_heavy = final_catch(mia, crop, 100, 25.001).text_at("message")
+    expect too_heavy.contains("25.001 g") and too_heavy.contains("12.500 g")
+    expect catches_of(hal, crop) == 1 and hal.get("/ponds/north").text_at("crop") == crop
+
+    expect final_catch(mia, crop, each(CatchWeight(500), CatchWeight(0)), 10).status() == 201
+  })
+}
+
+test "of catches that are sent together, one is final, and no partial one comes after it" {
+  with_server(() => {
+    (mia, hal, crop) = open_pond_a()
+    statuses = simulate(only: [], () => tasks.map_index(3, i => {
+      (if i < 2 {
+        final_catch(mia, crop, 500, 10)
+      } else {
+        partial_catch(mia, crop, 300, 10)
+      }).status()
+    }))
+
+    expect statuses[..2].sorted() == [201, 409]
+    taken = if statuses[2] == 201 { 30_000 } else { 0 }
+    expect hal.get("/crops/{crop}/catches").json_at("catches.0.final") == "true"
+    expect hal.get("/crops/{crop}").int_at("head_count") == 100_000 - taken
+    expect report_at(hal, crop, "caught.count") == "{50_000 + taken}"
   })
 }
