@@ -207,3 +207,12 @@ pub fn final_catch(
   body = weights(total_kg, mean_g).put("final", true).put("confirmed", confirmed)
   manager.post("/crops/{crop}/catches", body.finish())
 }
+
+pub fn correct_catch(
+  manager: TestClient,
+  id: Str,
+  total_kg: CatchWeight,
+  mean_g: ShrimpWeight,
+) -> Reply {
+  manager.put("/catches/{id}", weights(total_kg, mean_g).finish())
+}

@@ -33,6 +33,7 @@ fn set_up_farm(name: Str) -> Customer {
       (hand, "POST /ponds/:name/crops"),
       (hand, "POST /crops/:id/harvest"),
       (hand, "POST /crops/:id/catches"),
+      (hand, "PUT /catches/:id"),
     ],
   }
 }

@@ -15,6 +15,7 @@ import ./pages { Wanted }
 pub fn add_routes(edit router: http.Router<Text>) {
   router.read("GET /crops/:id/catches", list)
   router.write("POST /crops/:id/catches", record)
+  router.write("PUT /catches/:id", correct)
 }
 
 data CatchView is Json {
@@ -106,6 +107,33 @@ fn save_catch(edit state: State, id: Str, haul: Catch, is_confirmed: Bool) {
   if crop.last_feeding is some(last) {
     _ = state.feedings.update(last, feeding => { feeding.is_thinned = true })
   }
+}
+
+data Correction is Json { total_kg: CatchWeight, mean_weight_g: ShrimpWeight }
+
+fn correct(manager: Staff<Text>, request: Request, id: Str, right: Correction) -> Response {
+  database.write(request, manager, (state, _) => {
+    http.json_of(200, view(id, save_correction(edit state, id, right)))
+  })
+}
+
+fn save_correction(edit state: State, id: Str, right: Correction) -> Catch {
+  earlier = error.found(state.catches.get(id))
+  later = Catch { ..earlier, total_kg: right.total_kg, mean_weight_g: right.mean_weight_g }
+  var crop = state.crop(earlier.crop)
+  more_taken = later.taken() - earlier.taken()
+  check_head_count(crop.head_count() - more_taken)
+
+  // Appetite, and the part of the head count that's thought alive, are left to the trays.
+  crop.taken += more_taken
+  if later.is_final {
+    if not crop.has_final_catch() { panic("a final catch has weighed its crop's harvest") }
+    crop = crop.after_final_catch(later.mean_weight_g, later.at)
+  }
+
+  state.crops.put(earlier.crop, crop)
+  state.catches.put(id, later)
+  later
 }
 
 fn check_head_count(head_count: Int) {

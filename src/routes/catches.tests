@@ -4,8 +4,8 @@ import server/scenarios { TestClient, day, kill, move_clock, start }
 import ../catching { CatchWeight }
 import ../feed_table { ShrimpWeight }
 import ../helpers {
-  final_catch, go_to, id_of, lift_trays, log_in, meal_at, net_sample, open_pond_a, open_pond_b,
-  partial_catch, put_unused, serve_meal, stock, with_server,
+  correct_catch, final_catch, go_to, id_of, lift_trays, log_in, meal_at, net_sample, open_pond_a,
+  open_pond_b, partial_catch, put_unused, serve_meal, stock, with_server,
 }
 
 with scenarios
@@ -33,6 +33,7 @@ test "a manager's partial catch comes off the head count, and the ration follows
     kill()
     start([])
     expect hal.get("/crops/{crop}/catches").json_at("catches") == "[{saved.body}]"
+    expect correct_catch(hal, saved.text_at("id"), 300, 12).status() == 403
     shown = hal.get("/crops/{crop}")
     expect shown.int_at("stocked_count") == 100_000 and shown.int_at("head_count") == 70_000
     expect shown.json_at("appetite_percent") == "100.00"
@@ -292,12 +293,18 @@ test "a final catch may come after a harvest, and leaves its time and the pond's
     go_to("04:00")
     expect partial_catch(mia, first, 100, 10).text_at("error") == "harvested"
     expect final_catch(mia, first, 1_575, 15).text_at("error") == "odd_catch"
-    expect final_catch(mia, first, 1_575, 15, confirmed: true).status() == 201
+    saved = final_catch(mia, first, 1_575, 15, confirmed: true)
+    expect saved.status() == 201
 
     expect report_at(hal, first, "actual.survival_percent") == "105.00"
     expect report_at(hal, first, "actual.gained_kg") == "575.000"
     expect hal.get("/crops/{first}").text_at("harvested_at") == harvested_at
     expect hal.get("/crops/{first}/report").text_at("growth.measured_at") == harvested_at
+
+    expect correct_catch(mia, saved.text_at("id"), 0, 15).status() == 200
+    expect report_at(hal, first, "actual")
+      == `{"survival_percent":0.00,"gained_kg":-1000.000,"feed_kg_per_kg_gained":null}`
+    expect hal.get("/crops/{first}").text_at("harvested_at") == harvested_at
 
     expect hal.get("/crops/{second}").json_at("harvested_at") == "null"
     expect catches_of(hal, second) == 0
@@ -335,5 +342,63 @@ test "of catches that are sent together, one is final, and no partial one comes 
     expect hal.get("/crops/{crop}/catches").json_at("catches.0.final") == "true"
     expect hal.get("/crops/{crop}").int_at("head_count") == 100_000 - taken
     expect report_at(hal, crop, "caught.count") == "{50_000 + taken}"
+  })
+}
+
+test "a correction moves the head count, ration and report, and leaves appetite to the trays" {
+  with_server(() => {
+    (mia, hal, crop) = open_pond_b()
+    saved = partial_catch(mia, crop, 750, 15)
+    id = saved.text_at("id")
+    refused = correct_catch(mia, id, 1_500, 15)
+    expect refused.status() == 409 and refused.text_at("error") == "more_than_stocked"
+    expect hal.get("/crops/{crop}/catches").json_at("catches") == "[{saved.body}]"
+
+    corrected = correct_catch(mia, id, 600, 15)
+    expect corrected.status() == 200 and corrected.int_at("count") == 40_000
+    expect corrected.text_at("at") == saved.text_at("at")
+    expect hal.get("/crops/{crop}/catches").json_at("catches") == "[{corrected.body}]"
+    shown = hal.get("/crops/{crop}")
+    expect shown.int_at("head_count") == 60_000 and shown.json_at("appetite_percent") == "63.00"
+    expect report_at(hal, crop, "likely.count") == "36000"
+    expect report_at(hal, crop, "likely.survival_percent") == "76.00"
+    expect meal_at(hal, "11:00").int_at("feed.issued_g") == 4_725
+  })
+}
+
+test "a correction needs both weights, but may be odd or nothing, and may follow the harvest" {
+  with_server(() => {
+    (mia, hal, crop) = open_pond_a()
+    id = partial_catch(mia, crop, 100, 10).text_at("id")
+    expect correct_catch(mia, "unknown", 1, 10).status() == 404
+    expect mia.put("/catches/{id}", `{"total_kg":1}`).status() == 400
+    expect correct_catch(mia, id, 9_999.9, 100).int_at("count") == 99_999
+    expect correct_catch(mia, id, 0, 10).int_at("count") == 0
+    expect hal.get("/crops/{crop}").int_at("head_count") == 100_000
+
+    last = final_catch(mia, crop, 600, 12).text_at("id")
+    expect correct_catch(mia, id, 200, 10).status() == 200
+    expect correct_catch(mia, last, 3_000, 25).json_at("final") == "true"
+    expect hal.get("/crops/{crop}").int_at("head_count") == 80_000
+    expect report_at(hal, crop, "actual.survival_percent") == "140.00"
+    expect report_at(hal, crop, "growth.measured_weight_g") == "25.000"
+    expect report_at(hal, crop, "growth.estimated_weight_g") == "25.000"
+  })
+}
+
+test "every shrimp counts once when corrections and a catch are sent together" {
+  with_server(() => {
+    (mia, hal, crop) = open_pond_a()
+    id = partial_catch(mia, crop, 100, 10).text_at("id")
+    statuses = simulate(only: [], () => tasks.map_index(3, i => match i {
+      0 => correct_catch(mia, id, 600, 10).status()
+      1 => correct_catch(mia, id, 700, 10).status()
+      else => partial_catch(mia, crop, 500, 10, confirmed: true).status()
+    }))
+
+    expect statuses == [200, 200, 409] or statuses == [409, 409, 201]
+    listed = hal.get("/crops/{crop}/catches")
+    counts = List.filled_by(listed.int_at("catches.size"), i => listed.int_at("catches.{i}.count"))
+    expect hal.get("/crops/{crop}").int_at("head_count") + counts.sum() == 100_000
   })
 }
