@@ -3,7 +3,8 @@
 import json
 import server/scenarios { Reply, TestClient, power_loss, start, wait }
 import ./helpers {
-  lift_trays, net_sample, open_farm, put_unused, serve_meal, stock, test_water, with_server,
+  correct_catch, final_catch, lift_trays, net_sample, open_farm, partial_catch, put_unused,
+  serve_meal, stock, test_water, with_server,
 }
 
 with scenarios
@@ -143,6 +144,55 @@ test "whatever fails, a stricter plan that was confirmed is kept" {
       () => fields(hal, "/ponds/north", ["plan.limits.min_oxygen"]),
       before: ["4.00"],
       after: ["5.00"],
+    )
+  })
+}
+
+test "whatever fails, a partial catch, its head count and its dropped trays are saved together" {
+  with_server(() => {
+    (mia, hal) = open_farm()
+    crop = stock(mia)
+    _ = serve_meal(hal)
+    expect_all_or_nothing(
+      mia,
+      manager => partial_catch(manager, crop, 300, 10),
+      () => fields(hal, "/crops/{crop}/catches", ["catches.size"])
+        + fields(hal, "/crops/{crop}", ["head_count"])
+        + [hal.get("/next").text_at("reason")],
+      before: ["0", "100000", "trays_first"],
+      after: ["1", "70000", "no_meal_due"],
+    )
+  })
+}
+
+test "whatever fails, a final catch, its harvest and its empty pond are saved together" {
+  with_server(() => {
+    (mia, hal) = open_farm()
+    crop = stock(mia)
+    expect_all_or_nothing(
+      mia,
+      manager => final_catch(manager, crop, 900, 10),
+      () => fields(hal, "/crops/{crop}/catches", ["catches.size"])
+        + is_set(hal, "/crops/{crop}/report", "actual")
+        + is_set(hal, "/ponds/north", "crop"),
+      before: ["0", "null", "set"],
+      after: ["1", "set", "null"],
+    )
+  })
+}
+
+test "whatever fails, a correction and its head count are saved together" {
+  with_server(() => {
+    (mia, hal) = open_farm()
+    crop = stock(mia)
+    id = partial_catch(mia, crop, 300, 10).text_at("id")
+    expect_all_or_nothing(
+      mia,
+      manager => correct_catch(manager, id, 200, 10),
+      () => fields(hal, "/crops/{crop}/catches", ["catches.0.count"])
+        + fields(hal, "/crops/{crop}", ["head_count"]),
+      before: ["30000", "70000"],
+      after: ["20000", "80000"],
     )
   })
 }

@@ -3,10 +3,11 @@
 // them. This notices a wrong refusal, or a saved value that isn't the one that was sent.
 import json
 import server/scenarios { Reply, TestClient, kill, move_clock, start }
+import ./catching { CatchWeight, Kilograms }
 import ./feed_table { Band, FeedTable }
 import ./helpers {
-  confirm_sample, feed, lift_trays, meals_at, net_sample, open_farm, put_unused, standard_plan,
-  stock, test_water, with_server,
+  confirm_sample, correct_catch, feed, final_catch, lift_trays, meals_at, net_sample, open_farm,
+  partial_catch, put_unused, standard_plan, stock, test_water, with_server,
 }
 import ./pond { Plan }
 
@@ -45,6 +46,15 @@ table Shrimp | grams: Int {
   huge       | 24
 }
 
+// Each is of 10 g shrimp.
+table Haul | count: Int {
+  few      | 1_237
+  many     | 30_000
+  most     | 80_000
+}
+
+fn Haul.total_kg(self) -> CatchWeight { Kilograms.units(10 * @count) }
+
 type MealNumber = Int where 0 <= it < 4
 
 type Step =
@@ -56,6 +66,9 @@ type Step =
   | lift_trays(Pause, Left)
   | weigh(Shrimp)
   | weigh_and_confirm(Shrimp)
+  | thin(Haul, is_confirmed: Bool)
+  | correct_last_catch(Haul)
+  | empty_and_restock(Haul)
   | move_meal(MealNumber, Shift)
   | restock
   | crash
@@ -64,16 +77,37 @@ type Steps = List<Step> where it.size <= 24
 
 // Times are minutes from the first midnight. The server's clock runs a moment ahead of these, so
 // the last minute of a window is outside it.
-data Meal { id: Text, at: Int, issued_g: Int, given_g: Int, lifts: Int = 0, is_final: Bool = false }
-data FairTest { at: Int, grams: Int, appetite: Int }
+data Meal {
+  id: Text,
+  at: Int,
+  issued_g: Int,
+  given_g: Int,
+  lifts: Int = 0,
+  is_final: Bool = false,
+  is_thinned: Bool = false,
+}
+
+data FairTest { at: Int, grams: Int, appetite: Int, intake: Int }
+data ModelCatch { id: Text, count: Int }
 
 data ModelCrop {
   id: Text,
   grams: Int = 10,
   appetite: Int = 100_00,
+  intake: Int = 100_00,
+  intake_tail: Int = 0,
   empty_run: Int = 0,
   fair_test: FairTest? = none,
   meals: List<Meal> = [],
+  catches: List<ModelCatch> = [],
+}
+
+fn ModelCrop.caught(self) -> Int { @catches.sum(haul => haul.count) }
+fn ModelCrop.head_count(self) -> Int { 100_000 - @caught() }
+
+// In ten-thousandths of a shrimp.
+fn ModelCrop.alive(self) -> Int {
+  min(@head_count() * @intake + @head_count() * @intake_tail / 100_000_000, @head_count() * 100_00)
 }
 
 data Model {
@@ -114,6 +148,7 @@ fn Model.feeding_outcome(self) -> Str {
   awaits_trays = @crop.meals.last() is some(meal)
     and meal.given_g > 0
     and not meal.is_final
+    and not meal.is_thinned
     and @now - meal.at < 150
   if awaits_trays { "trays_first" } else { @water() }
 }
@@ -133,8 +168,8 @@ fn Model.feed(edit self, hand: TestClient) {
   expect outcome(reply) == @feeding_outcome()
   if reply.status() != 201 { return }
 
-  // 100,000 shrimp eat a hundredth of their weight at each meal.
-  issued_g = (1_000 * @crop.grams * @crop.appetite).ceil_div(100_00)
+  // Shrimp eat a hundredth of their weight at each meal.
+  issued_g = (@crop.head_count() * @crop.grams * @crop.appetite).ceil_div(100 * 100_00)
   @given.add(@due() else panic("it was accepted"))
   @crop.meals.push(Meal { id: reply.text_at("id"), at: @now, issued_g, given_g: issued_g })
 }
@@ -155,6 +190,8 @@ fn Model.lift_trays(edit self, hand: TestClient, left: Left) {
     "nothing_given"
   } else if meal.is_final {
     "already_checked"
+  } else if meal.is_thinned {
+    "thinned"
   } else {
     "ok"
   }
@@ -176,14 +213,24 @@ fn Model.lift_trays(edit self, hand: TestClient, left: Left) {
     0
   }
 
+  eaten = @crop.appetite * (100 - left.percent) / 100
+  if is_fair and (left is not :empty or eaten > @crop.intake) {
+    @crop.intake = (7 * @crop.intake + eaten) / 8
+  }
+
   @crop.appetite = bounded(max(@crop.appetite * percent / 100, hurried))
   if is_fair {
-    @crop.fair_test = FairTest { at: @now, grams: @crop.grams, appetite: @crop.appetite }
+    @crop.fair_test = FairTest {
+      at: @now,
+      grams: @crop.grams,
+      appetite: @crop.appetite,
+      intake: @crop.intake,
+    }
   } else if percent < 100 and @crop.fair_test is some(kept) {
     offered = @crop.appetite * @crop.grams / kept.grams
     @crop.fair_test = FairTest {
       ..kept,
-      appetite: bounded(min(kept.appetite * percent / 100, offered)),
+      appetite: min(kept.appetite, bounded(min(kept.appetite * percent / 100, offered))),
     }
   }
 }
@@ -202,8 +249,69 @@ fn Model.weigh(edit self, hand: TestClient, grams: Int, is_confirmed: Bool) {
   @crop.grams = grams
   if @crop.fair_test is some(kept) and @now - kept.at < 48 * 60 {
     @crop.appetite = bounded(kept.appetite * kept.grams / grams)
+    @crop.intake = min(kept.intake * kept.grams / grams, 200_00)
     @crop.fair_test = FairTest { ..kept, at: max(kept.at, @now - 24 * 60) }
   }
+}
+
+fn Model.is_odd_catch(self, count: Int, most: Int) -> Bool {
+  count > most or 10 > 2 * @crop.grams or 2 * 10 < @crop.grams
+}
+
+fn Model.thin(edit self, manager: TestClient, haul: Haul, is_confirmed: Bool) {
+  was = @crop
+  expected = if haul.count >= was.head_count() {
+    "more_than_stocked"
+  } else if not is_confirmed and @is_odd_catch(haul.count, was.alive() / 100_00 * 3 / 4) {
+    "odd_catch"
+  } else {
+    "ok"
+  }
+
+  reply = partial_catch(manager, was.id, haul.total_kg(), 10, confirmed: is_confirmed)
+  expect outcome(reply) == expected
+  if expected != "ok" { return }
+
+  @crop.catches.push(ModelCatch { id: reply.text_at("id"), count: haul.count })
+  for edit meal in @crop.meals { meal.is_thinned = true }
+  if was.intake >= 100_00 { return }
+
+  // The ration is head count times appetite, and falls in proportion to those alive.
+  (alive, head_count) = (max(was.alive() - haul.count * 100_00, 0), @crop.head_count())
+  (part, whole) = (alive * was.head_count(), max(was.alive(), 1) * head_count)
+  @crop.appetite = bounded(was.appetite * part / whole)
+  @crop.intake = alive / head_count
+  @crop.intake_tail = (alive % head_count * 100_000_000).ceil_div(head_count)
+
+  kept = was.fair_test else panic("only a fair test lowers intake")
+  @crop.fair_test = FairTest {
+    ..kept,
+    appetite: min(kept.appetite * part / whole, @crop.appetite * was.grams / kept.grams),
+    intake: (kept.intake * @crop.intake).ceil_div(max(was.intake, 1)),
+  }
+}
+
+fn Model.correct_last_catch(edit self, manager: TestClient, haul: Haul) {
+  last = @crop.catches.last() else return
+  fits = @crop.caught() - last.count + haul.count < 100_000
+  reply = correct_catch(manager, last.id, haul.total_kg(), 10)
+  expect outcome(reply) == if fits { "ok" } else { "more_than_stocked" }
+  if fits { @crop.catches[@crop.catches.size - 1].count = haul.count }
+}
+
+fn Model.empty_and_restock(edit self, manager: TestClient, haul: Haul) {
+  is_odd = @is_odd_catch(haul.count, @crop.head_count())
+  reply = final_catch(manager, @crop.id, haul.total_kg(), 10)
+  expect outcome(reply) == if is_odd { "odd_catch" } else { "ok" }
+  if is_odd { return }
+
+  report = manager.get("/crops/{@crop.id}/report")
+  expect hundredths_at(report, "actual.survival_percent") == (@crop.caught() + haul.count) / 10
+  @crop = ModelCrop { id: stock(manager) }
+}
+
+fn hundredths_at(reply: Reply, field: Str) -> Int? {
+  reply.json_at(field).replace(".", "").to_int()
 }
 
 fn Model.move_meal(edit self, manager: TestClient, number: MealNumber, shift: Shift) {
@@ -229,6 +337,9 @@ fn Model.take_step(edit self, step: Step, manager: TestClient, hand: TestClient)
     }
     :weigh(size) => @weigh(hand, size.grams, is_confirmed: false)
     :weigh_and_confirm(size) => @weigh(hand, size.grams, is_confirmed: true)
+    :thin(haul, is_confirmed) => @thin(manager, haul, is_confirmed)
+    :correct_last_catch(haul) => @correct_last_catch(manager, haul)
+    :empty_and_restock(haul) => @empty_and_restock(manager, haul)
     :move_meal(number, shift) => @move_meal(manager, number, shift)
     :restock => {
       expect manager.post("/crops/{@crop.id}/harvest", "").status() == 200
@@ -248,6 +359,18 @@ fn Model.expect_agreement(self, hand: TestClient) {
   expect crop.int_at("feed.issued_g") == @crop.meals.sum(meal => meal.issued_g)
   expect crop.int_at("feed.given_g") == @crop.meals.sum(meal => meal.given_g)
   expect (hand.get("/next").text_at("task") == "feed") == (@feeding_outcome() == "ok")
+  expect crop.int_at("head_count") == @crop.head_count()
+
+  report = hand.get("/crops/{@crop.id}/report")
+  expect report.int_at("caught.count") == @crop.caught()
+  if @crop.fair_test is none {
+    expect report.json_at("likely") == "null"
+    return
+  }
+
+  expect report.int_at("likely.count") == @crop.alive() / 100_00
+  expect hundredths_at(report, "likely.survival_percent")
+    == (@crop.alive() + @crop.caught() * 100_00) / 100_000
 }
 
 fn compare(steps: [Step]) {
@@ -317,5 +440,24 @@ test "it agrees however a meal that was given is moved, with or without a new st
     each(Step.restock, Step.bring_back(:all_of_it), Step.crash),
     :pause(each(Pause.all)),
     :serve_meal,
+  ])
+}
+
+test "it agrees through catches from a pond with losses, whatever comes between them" {
+  set_time_limit(120s)
+  compare([
+    :serve_meal,
+    :lift_trays(:to_trays, :most),
+    :weigh(:large),
+    :thin(each(Haul.all), is_confirmed: true),
+    each(Step.weigh(:small), Step.correct_last_catch(:few), Step.empty_and_restock(:many)),
+    :pause(:rest_of_gap),
+    :serve_meal,
+    :lift_trays(:past_trays, :most),
+    :thin(:few, is_confirmed: false),
+    :weigh(:large),
+    :pause(:rest_of_gap),
+    :serve_meal,
+    :lift_trays(:to_trays, :empty),
   ])
 }

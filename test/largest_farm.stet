@@ -67,6 +67,19 @@ fn expect_every_task(api: web.Client, task: Str) {
   if found.count(each => each == task) != pond_count { panic("a pond has the wrong task") }
 }
 
+// Thins the crop to its last shrimp, and then gives it the largest final catch that there can be.
+fn catch_the_most(api: web.Client, crop: Str) {
+  heaviest = `{"total_kg":49999999.5,"mean_weight_g":500,"confirmed":true}`
+  _ = send(api, "POST", "/crops/{crop}/catches", heaviest)
+  if get(api, "/crops/{crop}").at("head_count").int() != 1 { panic("the head count is wrong") }
+
+  nothing = `{"total_kg":0,"mean_weight_g":500,"final":true}`
+  last = send(api, "POST", "/crops/{crop}/catches", nothing).at("id").text()
+  _ = send(api, "PUT", "/catches/{last}", `{"total_kg":50000000,"mean_weight_g":0.001}`)
+  caught = get(api, "/crops/{crop}/report").at("caught").at("count").int()
+  if caught != 50_000_099_999_999 { panic("the catches don't add up") }
+}
+
 fn main() {
   url = settings.url("URL") else panic("URL isn't set")
   var api = web.Client { site: web.site(url) }, server = start()
@@ -99,5 +112,6 @@ fn main() {
   if get(api, "/ponds").at("ponds").items().count() != pond_count { panic("a pond is lost") }
   given_g = get(api, "/crops/{crop}/report").at("feed").at("given_g").int()
   if given_g != ration_g - 34 { panic("the feed doesn't add up") }
+  catch_the_most(api, crop)
   if exec.stop(server, :term, 10s) is not :exited(0) { panic("the server didn't stop cleanly") }
 }
