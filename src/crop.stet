@@ -56,6 +56,8 @@ type Parts = Int where 0 <= it <= 100_000_000 * parts_per_shrimp
 
 // If the pond eats 70% of what its head count would at this weight, about 70% are alive.
 fn Crop.alive(self) -> Parts {
+  claim result <= @head_count() * parts_per_shrimp
+
   if not @has_losses() { return @head_count() * parts_per_shrimp }
   @head_count() * @intake.units + @head_count() * @intake_tail / tail_scale
 }
@@ -126,6 +128,10 @@ pub fn Crop.after_trays(
   claim if check.change_percent < 0 and result.finding is some(kept) and kept.appetite > 5 {
     kept.appetite.units * rates.need(kept.weighing.grown(rates, check.at))
       <= result.appetite.units * rates.need(@last_weighing.grown(rates, check.at))
+  }
+
+  claim if check.timing is not :on_time {
+    result.intake == @intake and result.intake_tail == @intake_tail
   }
 
   // Shrimp are only taken for dead if feed was left over, however little they were offered.
@@ -232,6 +238,7 @@ pub fn Crop.after_sample(self, weight: ShrimpWeight, rates: FeedTable, now: Mome
 pub fn Crop.after_partial_catch(self, count: Size, rates: FeedTable, now: Moment) -> Crop {
   require count < @head_count()
   claim result.head_count() == @head_count() - count and result.stocked == @stocked
+  claim result.harvest == @harvest
   claim result.likely_count() == max(@likely_count() - count, 0)
 
   // What it took isn't reported as dead.
@@ -296,6 +303,7 @@ fn Crop.cut_by_catch(self, before: PastAppetite, count: Size) -> PastAppetite {
   left = @alive_after(count)
   if left == 0 { return 0 }
   for_all = (before.units * @head_count()).mul_div(left, @alive(), :floor) else never
+  proof no_more_per_head(before.units, @head_count(), count, @alive(), for_all)
   Percent.units(for_all / (@head_count() - count))
 }
 
@@ -317,4 +325,65 @@ pub proof fn weighing_again_undoes_a_mistake(
   require 0s <= again - first <= 24h
   claim crop.after_sample(wrong, rates, first).after_sample(right, rates, again)
     == crop.after_sample(right, rates, first).after_sample(right, rates, again)
+}
+
+// No more are alive than the head count, so a catch takes at least as large a part of them.
+proof fn no_more_per_head(before: Int, head_count: Int, count: Int, alive: Int, for_all: Int) {
+  require before >= 0 and 0 <= count < head_count and 0 < alive <= head_count * 100_00
+  require for_all * alive <= before * head_count * (alive - count * 100_00)
+  claim for_all <= before * (head_count - count)
+
+  mul_monotonic(alive, head_count * 100_00, count)
+  mul_monotonic(head_count * (alive - count * 100_00), (head_count - count) * alive, before)
+}
+
+// Of two crops with the same likely count, a catch leaves the less hungry one so.
+pub proof fn a_catch_keeps_the_order(
+  less: Crop,
+  more: Crop,
+  count: Size,
+  rates: FeedTable,
+  now: Moment,
+) {
+  require less.is_no_hungrier_than(more)
+    and count < less.head_count()
+    and less.head_count() == more.head_count()
+  require less.intake == more.intake and less.intake_tail == more.intake_tail
+  claim less.after_partial_catch(count, rates, now)
+    .is_no_hungrier_than(more.after_partial_catch(count, rates, now))
+
+  if less.has_losses() and less.finding is some(low) and more.finding is some(high) {
+    prove less.alive() == more.alive()
+    cuts_in_order(less, more, less.appetite, more.appetite, count)
+    cuts_in_order(less, more, low.appetite, high.appetite, count)
+    (lower, higher) =
+      (less.after_partial_catch(count, rates, now), more.after_partial_catch(count, rates, now))
+    prove lower.appetite <= higher.appetite
+    mul_monotonic(
+      lower.appetite.units,
+      higher.appetite.units,
+      rates.need(less.last_weighing.grown(rates, now)),
+    )
+  }
+}
+
+proof fn cuts_in_order(less: Crop, more: Crop, low: PastAppetite, high: PastAppetite, count: Size) {
+  require low <= high
+    and count < less.head_count()
+    and less.head_count() == more.head_count()
+    and less.alive() == more.alive()
+  claim less.cut_by_catch(low, count) <= more.cut_by_catch(high, count)
+
+  (head_count, left, alive) = (less.head_count(), less.alive_after(count), less.alive())
+  prove more.alive_after(count) == left
+  if left > 0 {
+    mul_monotonic(low.units * head_count, high.units * head_count, left)
+    lower = (low.units * head_count).mul_div(left, alive, :floor) else 0
+    higher = (high.units * head_count).mul_div(left, alive, :floor) else 0
+    prove lower * alive <= low.units * head_count * left
+    prove high.units * head_count * left < (higher + 1) * alive
+    prove lower <= higher
+    prove less.cut_by_catch(low, count).units == lower / (head_count - count)
+    prove more.cut_by_catch(high, count).units == higher / (head_count - count)
+  }
 }

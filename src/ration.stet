@@ -1,6 +1,6 @@
 // How much feed a pond gets at one meal.
 import ./appetite { Appetite }
-import ./crop { Crop }
+import ./crop { Crop, a_catch_keeps_the_order }
 import ./feed_table { FeedTable, ShrimpWeight }
 import ./feeding { Feeding }
 import ./ledger { Ledger }
@@ -24,8 +24,9 @@ fn meal_g(daily_mg: DailyMg, appetite: Appetite, share: Share) -> Size {
   (daily_mg * appetite.units).mul_div(share, 100_00 * 1_000 * whole_day, :ceiling) else never
 }
 
-// The same shrimp, whose appetites may be lower. The four lemmas below say that untimely trays
-// leave a crop like this, that later samples and trays keep it so, and that it's then fed no more.
+// The same shrimp, whose appetites may be lower. The five lemmas below say that untimely trays
+// leave a crop like this, that later samples, trays and catches keep it so, and that it's then fed
+// no more.
 spec fn is_held_back(less: Crop, more: Crop) -> Bool {
   less.head_count() == more.head_count()
     and less.harvest == more.harvest
@@ -78,6 +79,24 @@ pub proof fn later_trays_keep_it_back(
   )
 }
 
+// The cut goes by the likely count, which untimely trays leave alone.
+pub proof fn a_catch_keeps_it_back(
+  less: Crop,
+  more: Crop,
+  count: Size,
+  rates: FeedTable,
+  now: Moment,
+) {
+  require is_held_back(less, more) and count < less.head_count()
+  require less.intake == more.intake and less.intake_tail == more.intake_tail
+  claim is_held_back(
+    less.after_partial_catch(count, rates, now),
+    more.after_partial_catch(count, rates, now),
+  )
+
+  a_catch_keeps_the_order(less, more, count, rates, now)
+}
+
 pub proof fn held_back_gets_no_more(
   less: Crop,
   more: Crop,
@@ -126,4 +145,16 @@ pub proof fn a_partial_catch_never_raises_a_ration(
   require count < crop.head_count()
   claim ration_g(crop.after_partial_catch(count, rates, caught), rates, share, next_meal)
     <= ration_g(crop, rates, share, next_meal)
+
+  after = crop.after_partial_catch(count, rates, caught)
+  prove after.estimated_weight(rates, next_meal) == crop.estimated_weight(rates, next_meal)
+  mul_monotonic(
+    after.head_count(),
+    crop.head_count(),
+    rates.need(crop.estimated_weight(rates, next_meal)),
+  )
+  (less, more) = (table_daily_mg(after, rates, next_meal), table_daily_mg(crop, rates, next_meal))
+  prove less <= more
+  product_grows(less, after.appetite.units, more, crop.appetite.units)
+  mul_monotonic(less * after.appetite.units, more * crop.appetite.units, share)
 }

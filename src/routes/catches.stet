@@ -84,6 +84,37 @@ fn record(manager: Staff<Text>, request: Request, id: Str, new: NewCatch) -> Res
 }
 
 fn save_catch(edit state: State, id: Str, haul: Catch, is_confirmed: Bool) {
+  spec was = (old state).crop(haul.crop)
+  spec table_was = (old state).table_for(was)
+  spec believed = was.estimated_weight(table_was, haul.at).units
+  spec is_usual_weight = believed <= 2 * haul.mean_weight_g.units <= 4 * believed
+
+  // These are the only refusals, and they change nothing.
+  claim succeeds
+    == if haul.is_final {
+      not was.has_final_catch()
+        and (is_confirmed or (is_usual_weight and haul.count() <= was.head_count()))
+    } else {
+      was.harvest is none
+        and haul.count() < was.head_count()
+        and (is_confirmed or (is_usual_weight and 4 * haul.count() <= 3 * was.likely_count()))
+    }
+
+  claim if fails { identical(state, old state) }
+  claim if succeeds { state.catches.row(id) == some(haul) }
+
+  // So the claims about `after_partial_catch` hold of what's saved.
+  claim if succeeds and not haul.is_final {
+    state.crops.row(haul.crop) == some(was.after_partial_catch(haul.count(), table_was, haul.at))
+  }
+
+  // A final catch that comes later leaves the harvest's time, and the pond's new crop, alone.
+  claim if succeeds and was.harvest is some(harvest) {
+    state.crops.row(haul.crop)?.harvest?.at == harvest.at
+      and identical(state.ponds, (old state).ponds)
+      and state.crops.differs_only_at((old state).crops, haul.crop)
+  }
+
   crop = state.crop(haul.crop)
   if not haul.is_final or crop.has_final_catch() { crops.check_growing(crop) }
   check_head_count(crop.head_count() - haul.taken())
@@ -118,6 +149,14 @@ fn correct(manager: Staff<Text>, request: Request, id: Str, right: Correction) -
 }
 
 fn save_correction(edit state: State, id: Str, right: Correction) -> Catch {
+  // Only the head count and the final weight follow a correction. The harvest keeps its time.
+  claim if succeeds {
+    (old state).crops.row(result.crop) is some(was)
+      and state.crops.row(result.crop) is some(now)
+      and now == Crop { ..was, taken: now.taken, harvest: now.harvest }
+      and now.harvest?.at == was.harvest?.at
+  }
+
   earlier = error.found(state.catches.get(id))
   later = Catch { ..earlier, total_kg: right.total_kg, mean_weight_g: right.mean_weight_g }
   var crop = state.crop(earlier.crop)
