@@ -332,9 +332,6 @@ proof fn no_more_per_head(before: Int, head_count: Int, count: Int, alive: Int, 
   require before >= 0 and 0 <= count < head_count and 0 < alive <= head_count * 100_00
   require for_all * alive <= before * head_count * (alive - count * 100_00)
   claim for_all <= before * (head_count - count)
-
-  mul_monotonic(alive, head_count * 100_00, count)
-  mul_monotonic(head_count * (alive - count * 100_00), (head_count - count) * alive, before)
 }
 
 // Of two crops with the same likely count, a catch leaves the less hungry one so.
@@ -353,17 +350,11 @@ pub proof fn a_catch_keeps_the_order(
     .is_no_hungrier_than(more.after_partial_catch(count, rates, now))
 
   if less.has_losses() and less.finding is some(low) and more.finding is some(high) {
-    prove less.alive() == more.alive()
     cuts_in_order(less, more, less.appetite, more.appetite, count)
     cuts_in_order(less, more, low.appetite, high.appetite, count)
     (lower, higher) =
       (less.after_partial_catch(count, rates, now), more.after_partial_catch(count, rates, now))
     prove lower.appetite <= higher.appetite
-    mul_monotonic(
-      lower.appetite.units,
-      higher.appetite.units,
-      rates.need(less.last_weighing.grown(rates, now)),
-    )
   }
 }
 
@@ -375,13 +366,9 @@ proof fn cuts_in_order(less: Crop, more: Crop, low: PastAppetite, high: PastAppe
   claim less.cut_by_catch(low, count) <= more.cut_by_catch(high, count)
 
   (head_count, left, alive) = (less.head_count(), less.alive_after(count), less.alive())
-  prove more.alive_after(count) == left
   if left > 0 {
-    mul_monotonic(low.units * head_count, high.units * head_count, left)
     lower = (low.units * head_count).mul_div(left, alive, :floor) else 0
     higher = (high.units * head_count).mul_div(left, alive, :floor) else 0
-    prove lower * alive <= low.units * head_count * left
-    prove high.units * head_count * left < (higher + 1) * alive
     prove lower <= higher
     prove less.cut_by_catch(low, count).units == lower / (head_count - count)
     prove more.cut_by_catch(high, count).units == higher / (head_count - count)

@@ -147,14 +147,11 @@ pub proof fn a_partial_catch_never_raises_a_ration(
     <= ration_g(crop, rates, share, next_meal)
 
   after = crop.after_partial_catch(count, rates, caught)
-  prove after.estimated_weight(rates, next_meal) == crop.estimated_weight(rates, next_meal)
   mul_monotonic(
     after.head_count(),
     crop.head_count(),
     rates.need(crop.estimated_weight(rates, next_meal)),
   )
   (less, more) = (table_daily_mg(after, rates, next_meal), table_daily_mg(crop, rates, next_meal))
-  prove less <= more
-  product_grows(less, after.appetite.units, more, crop.appetite.units)
   mul_monotonic(less * after.appetite.units, more * crop.appetite.units, share)
 }
