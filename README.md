@@ -45,6 +45,7 @@ call PUT /feedings/$feeding/unused '{"returned_g": 0, "spilled_g": 250}'
 call GET /next                                                  # wait for the trays
 call POST /feedings/$feeding/trays '{"left_percent": [0, 5]}'   # early, so it changes nothing
 call POST /ponds/north/samples '{"count": 100, "total_g": 1040}'
+call POST /crops/$crop/catches '{"total_kg": 360, "mean_weight_g": 12}'   # leaves 70,000
 call GET /crops/$crop/report
 ```
 
@@ -58,15 +59,17 @@ call GET /crops/$crop/report
 | `PUT /feedings/:id/unused` | Say how much of it was returned or spilled |
 | `POST /feedings/:id/trays` | Say what percentage of its feed each tray still holds |
 | `POST /ponds/:name/samples` | Record a net sample's count and total weight. If its mean is over twice the estimated weight or under half, it gets 409 `odd_sample`, unless the body has `"confirmed": true` |
-| `GET /crops/:id/report` | Growth, likely survival, and feed per kilogram gained |
+| `GET /crops/:id/report` | Growth, what was `caught`, and survival and feed per kilogram gained: `likely` ones, or `actual` ones after a final catch |
 | `GET /tables`, `/tables/:name`, `/ponds`, `/ponds/:name`, `/crops/:id` | Look things up |
-| `GET /ponds/:name/crops`, `/crops/:id/feedings`, `/crops/:id/samples` | History, newest first. Pass `?limit=`, and a page's `next` as `?from=` |
+| `GET /ponds/:name/crops`, `/crops/:id/feedings`, `/crops/:id/samples`, `/crops/:id/catches` | History, newest first. Pass `?limit=`, and a page's `next` as `?from=` |
 | `POST /login`, `/logout`, `/password` | `/password` takes `old_password` and `password` |
 
 | For a manager | |
 |-|-|
 | `PUT /tables/:name`, `PUT /ponds/:name` | Add or replace a feeding table, or a pond's plan |
-| `POST /ponds/:name/crops`, `POST /crops/:id/harvest` | Stock a pond, and end its crop |
+| `POST /ponds/:name/crops`, `POST /crops/:id/harvest` | Stock a pond, and end its crop without a weight |
+| `POST /crops/:id/catches` | Record a catch's `total_kg` and `mean_weight_g`, with `"final": true` if it emptied the pond |
+| `PUT /catches/:id` | Correct both of its weights, at any time |
 | `GET /people`, `POST /people` | List the accounts, and add a hand by `name` and `password` |
 | `POST /people/:id/disable`, `/enable`, `/password` | Shut a hand or an earlier manager out, let them back in, or reset their `password` |
 
@@ -76,9 +79,9 @@ repeat.
 
 ## How a ration is set
 
-A ration is shrimp stocked × estimated weight × the table's `feed_percent` × **appetite** × the
+A ration is the head count × estimated weight × the table's `feed_percent` × **appetite** × the
 meal's **share** of its day. The estimated weight is the last measured one, plus the table's growth
-for each day since.
+for each day since. The head count is the stocking less its partial catches.
 
 A meal's share is one over the number of meals in the plan when it's drawn, and a pond's shares for
 a day never total more than one. So after a change of plan, a meal may be shortened to what's left,
@@ -112,8 +115,35 @@ after the crop's last sample, and then asks only if that still holds. A hand may
 time.
 
 What the measured weight doesn't explain is put down to the number of shrimp: a pond that eats 70%
-of what its whole stock would is reported as 70% alive. That's an estimate, which is only as good as
+of what its head count would is reported as 70% alive. That's an estimate, which is only as good as
 the feeding table, and it's null until trays have been checked on time.
+
+## Catches
+
+A catch's `count` is its total over its mean, rounded half up.
+
+**A partial catch** comes off the head count and the likely count, and the ration falls in the same
+proportion as the likely count. So appetite falls if some shrimp were thought dead, but not below
+5%. That cut doesn't ask for a sample, and a sample doesn't undo it. The catch isn't a sample
+itself. Trays that are still unchecked are dropped, and a check of them gets 409 `thinned`.
+
+**A final catch** harvests the crop, and its mean becomes the crop's weight at the harvest. It may
+also come later, for a crop that was harvested without one, even if the pond has been stocked again.
+
+A partial catch of no shrimp gets 400. These get 409 and save nothing, in this order:
+
+| `error` | When |
+|-|-|
+| `harvested` | It's a second final catch, or a partial one after the harvest |
+| `more_than_stocked` | The head count would fall below one. Only this applies to a correction |
+| `odd_catch` | Its mean would be odd for a sample, or it's partial and over three quarters of the likely count, or final and over the head count. Send `"confirmed": true` if it's right |
+
+A correction moves the head count, the ration and the report at once. It leaves appetite, and the
+part of the head count that's thought alive, to the trays.
+
+In the report, `likely.count` and `biomass_kg` are what's still in the pond. Survival, gain and feed
+per kilogram include what was caught, and survival is of the whole stocking. After a final catch,
+`likely` is null, and `actual` counts only the shrimp that were caught, so it may pass 100%.
 
 ## What's proved, and what isn't
 
@@ -137,7 +167,8 @@ What's said of "no route" is also checked at every change.
 - A check outside the window never raises a ration, at once or by bringing the faster raise closer.
   That holds through later samples and checks: the pond gets no more than if the same ones, judged
   the same way, had followed without it. (An early check does stop the next one from being a fair
-  test, and a sample may then raise the ration.)
+  test, and a sample may then raise the ration.) It holds through a partial catch too, if the same
+  part of the pond is thought alive either way.
 - No route can raise a crop's appetite, or the one that's kept for the next sample, except with the
   first check of its latest feeding's trays, inside their window and after a full share, or by
   recording a net sample. Only such a check can lengthen its run of empty trays.
@@ -155,10 +186,28 @@ What's said of "no route" is also checked at every change.
 - The function that saves a sample refuses one that's odd and unconfirmed, changing nothing, and
   refuses no other. That the route hands it the request's values, and what the refusal says, are
   only tested.
-- If a sample is recorded again within a day, with no tray check or change of table in between, the
-  crop ends up as if the first had been right.
+- If a sample is recorded again within a day, with no tray check, catch or change of table in
+  between, the crop ends up as if the first had been right.
 - Empty trays never lower the estimate of what a pond eats. Turning that into likely survival is
   only tested.
+
+**Catches**
+- No route can change a crop's partial catches without moving its head count to match, or the other
+  way round, so the two always add up to the stocking. No route can give a crop a second final
+  catch. Working out a catch's count from its weights is only tested.
+- A partial catch never raises a ration, and never lowers likely survival. The likely count falls by
+  just the catch, or to zero. The report's likely survival is never less than the part of the
+  stocking that partial catches took. That the ration falls in proportion is only tested.
+- It leaves the last weighing and the run of empty trays as they were, and doesn't change whether
+  the trays have called for a sample. If some shrimp were thought dead, the appetite that's kept for
+  the next sample then stands for no more feed than the pond was left with.
+- No route can save a check of trays that were dropped, or bring them back, and the round neither
+  asks nor waits for them. That a catch does drop them is only tested.
+- The function that saves a catch refuses just those that the table above lists, changing nothing.
+  A late final catch leaves the harvest's time, the ponds and every other crop alone. A correction
+  changes nothing of a crop but its head count and its harvest, whose time stays. That the routes
+  hand over the request's values, the refusals' order and words, and which corrections are refused
+  are only tested.
 
 **Grams**
 - Grams issued equal grams given, returned and spilled, in each feeding and in each total. No route
@@ -176,8 +225,8 @@ What's said of "no route" is also checked at every change.
   grams, are only tested.
 
 **People**
-- No route lets anyone but a manager change a table, a plan or a stocking, or harvest. None lets
-  anyone but the hand who drew some feed, or a manager, account for it.
+- No route lets anyone but a manager change a table, a plan or a stocking, harvest, or record or
+  correct a catch. None lets anyone but the hand who drew some feed, or a manager, account for it.
 - Every route but `POST /login` and `GET /healthz` asks for a signed-in caller. Signing in is the
   library's work, and is only tested.
 
@@ -191,9 +240,10 @@ The limits of 1,000 ponds, 1,000 tables and 10,000 samples for a crop.
   test follows the round for three weeks against a pond that it can't see into. Generated changes of
   plan and offset are compared with a diary of each day's shares.
 - Kills, power cuts and a failing disk in the middle of a feeding, a return, a tray check, a sample,
-  a reading, a plan, a stocking and a harvest. A table is only tried with a kill after it's saved,
-  and accounts are left to the library.
-- Two hands at once, and a feeding that races a low reading or a new stocking.
+  a reading, a plan, a stocking, a harvest, a catch and its correction. A table is only tried with a
+  kill after it's saved, and accounts are left to the library.
+- Two hands at once, a feeding that races a low reading or a new stocking, and catches that race
+  each other, a correction or a tray check.
 - Filling in each pond's last meal and shares, at the first start on data from a release that didn't
   keep them.
-- The built server with 1,000 ponds.
+- The built server with 1,000 ponds, and with the largest catches.

@@ -130,6 +130,7 @@ pub fn Crop.after_trays(
       <= result.appetite.units * rates.need(@last_weighing.grown(rates, check.at))
   }
 
+  // Untimely trays leave the likely count alone.
   claim if check.timing is not :on_time {
     result.intake == @intake and result.intake_tail == @intake_tail
   }

@@ -116,6 +116,8 @@ fn save_catch(edit state: State, id: Str, haul: Catch, is_confirmed: Bool) {
   }
 
   crop = state.crop(haul.crop)
+
+  // Only a crop's first final catch may come after its harvest.
   if not haul.is_final or crop.has_final_catch() { crops.check_growing(crop) }
   check_head_count(crop.head_count() - haul.taken())
   rates = state.table_for(crop)
