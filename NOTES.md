@@ -1,29 +1,35 @@
 # Notes
 
 ## Open questions
-- Should correcting a catch drop the trays that are waiting, as recording one does? As built it
-  doesn't. So if a catch was typed too small, the meal that was drawn before the correction was too
-  large, and its leftovers still cut appetite and likely survival.
-- Should a manager be able to take back `"final": true`? As built, a correction changes only the
-  weights, so the pond has to be stocked again, as after a harvest that was a mistake.
+- Should a correction that's sent after the tray window has closed be able to raise the ration? The
+  ticket counts new figures as if they'd been sent the first time, until the next meal. But the
+  service can't tell a mended typo from a second look, and trays get emptier by the minute, so that
+  would break rule 2. As built, the rule wins: the figures are saved, but the pond gets no more than
+  the last ones from inside the window gave it. **So an 80 that was mistyped on time has to be put
+  right before the window closes, or its cut stays.** A manager could be trusted with more, or a
+  late correction could be allowed to undo a cut, but either needs an exception to rule 2.
 
 ## Rules that must always hold
 1. A pond below its oxygen limit gets no feed, however empty its trays were.
 2. A tray checked outside its time window never raises a ration, whether at once or by bringing the
-   faster raise closer.
+   faster raise closer. That includes figures that are sent outside it to put a check right.
 3. Feed issued in grams always equals feed given plus feed returned or recorded as spilled.
 4. No pond gets the same meal twice, even if two hands reach it together, the meal is moved, or the
    pond is stocked again.
 5. Only a manager sets stocking counts, feeding tables and limits, and a stranger sees nothing.
 6. What the service has confirmed is still there after a crash.
 7. A pond's reading is the last one that was recorded, with its true time.
-8. A feeding's window comes from the plan and never moves, and a final tray check stays as it was.
+8. A feeding's window comes from the plan and never moves, and a final tray check keeps its time,
+   its hand and its timing.
 9. However its meals are changed, a pond never draws more than one day's shares in a day.
 10. An odd sample or catch changes nothing unless it's confirmed.
 11. Every shrimp counts once: a crop's head count plus its partial catches always equals its
     stocking, whatever is corrected or sent together. It has at most one final catch.
 12. Recording a partial catch never raises a ration, and what it took is never reported as dead.
 13. Only a manager records or corrects a catch.
+14. A meal's trays count once, however often they're put right.
+15. Sending the same figures again never moves the ration or the report.
+16. Only the hand who made a final check, or a manager, changes it.
 
 ## Other rules
 Meals
@@ -61,12 +67,22 @@ Returned and spilled feed
 
 Trays
 - A feeding keeps the window that it was given, and both ends are inside it.
-- Trays count once, and can't be corrected. They're refused if no feed went in, or once the pond has
-  been fed again, thinned or harvested. If nobody checks them, appetite stays as it was.
+- A check is refused if no feed went in, or once the pond has been fed again, thinned or harvested.
+  If nobody checks the trays, appetite stays as it was.
 - After an early check they're still due, but can then only cut the ration (`disturbed`). The later
-  check takes the early one's place in the record.
+  check, which may be any hand's, takes the early one's place in the record.
 - Empty trays raise the ration only if at least 90% of it was given.
 - A faster raise that stops at 100% shows in `change_percent` as the whole percentage below it.
+
+Putting a check right
+- The new figures are judged by the feed that was given and the feeding table as they were at the
+  check, even if all of that feed has since been recorded as returned.
+- Once the window has closed, they can't leave appetite or the run of empty trays above what the
+  last figures from inside it gave, and `change_percent` shows the change that stands. Likely
+  survival still follows them. A late check has no figures from inside, so its cut can be undone.
+- Another hand gets 403 before any 409, even for an early check. With no check, all get the 409.
+- `corrected_at` is the time of the latest correction, even one with the same figures. The earlier
+  figures, and who replaced them, aren't shown.
 
 Samples and reports
 - A sample keeps to the ration that the trays set, within appetite's bounds, if they had a fair test
@@ -105,7 +121,11 @@ Catches
   the catch is corrected to nothing.
 - A catch of just three quarters of the likely count, or a final one of just the head count, isn't
   odd. After a harvest, a mean is compared with the estimate at the harvest.
-- A final catch may be of no shrimp, and leaves the head count as it was.
+- Correcting a partial catch to more shrimp, by its count, thins the pond as far as the trays go. It
+  drops those that are waiting, and a check that's been made can no longer be put right. Any other
+  correction leaves them alone.
+- A final catch may be of no shrimp, and leaves the head count as it was. It can't be taken back, so
+  after one that was a mistake, stock the pond again.
 - A catch's `at` and `by` are those of its recording, even if it's corrected or came after the
   harvest. A correction replaces the weights, and the earlier ones aren't kept.
 
