@@ -14,7 +14,7 @@ pub data Feeding {
   trays_open: Moment,
   trays_close: Moment,
   trays: trays.Check? = none,
-  is_thinned: Bool = false,  // A partial catch came after it, so its trays can tell us no more.
+  is_thinned: Bool = false,  // The head count has fallen since, so its trays can tell us no more.
 }
 
 // Trays count once. An early check doesn't count, so they can be checked again after one.

@@ -296,7 +296,13 @@ fn Model.correct_last_catch(edit self, manager: TestClient, haul: Haul) {
   fits = @crop.caught() - last.count + haul.count < 100_000
   reply = correct_catch(manager, last.id, haul.total_kg(), 10)
   expect outcome(reply) == if fits { "ok" } else { "more_than_stocked" }
-  if fits { @crop.catches[@crop.catches.size - 1].count = haul.count }
+  if not fits { return }
+
+  if haul.count > last.count {
+    for edit meal in @crop.meals { meal.is_thinned = true }
+  }
+
+  @crop.catches[@crop.catches.size - 1].count = haul.count
 }
 
 fn Model.empty_and_restock(edit self, manager: TestClient, haul: Haul) {

@@ -280,10 +280,11 @@ pub State is saved_state.Stored {
       tx.keeps_rule("a tray check has its true time, and a final one stays", check_stands)
     proved require kept_check
 
+    caught_more = catches.size() > before.catches.size()
+      or catches.total_change(before.catches, haul => haul.taken()) > 0
     dropped_by_catch = feedings.all_changes(before.feedings, (_, was, is_now) => {
       (some(earlier), some(later)) = (was, is_now) else return true
-      later.is_thinned == earlier.is_thinned
-        or (later.is_thinned and catches.size() > before.catches.size())
+      later.is_thinned == earlier.is_thinned or (later.is_thinned and caught_more)
     })
 
     kept_dropped =

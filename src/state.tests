@@ -528,6 +528,20 @@ test "only a catch drops trays, and they stay dropped" {
   expect if is_caught and not was_dropped { broken is none } else { broken == rule }
 }
 
+test "a catch that's corrected drops trays only if it's now of more shrimp" {
+  var before = fed_farm()
+  before.take_out("h", catch_of(10))
+  corrected = each(catch_of(9.99), catch_of(10), catch_of(10.01))
+  broken = broken_by(before, manager_role, Moment.epoch(), state => {
+    state.catches.put("h", corrected)
+    state.edit_crop(crop => { crop.taken = corrected.count() })
+    state.edit_feeding(feeding => { feeding.is_thinned = true })
+  })
+
+  rule = "only a catch drops trays, and they stay dropped"
+  expect if corrected.count() > 1_000 { broken is none } else { broken == rule }
+}
+
 test "trays that were dropped can't be checked, or raise a ration" {
   var before = fed_farm()
   before.edit_feeding(feeding => { feeding.is_thinned = true })

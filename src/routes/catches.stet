@@ -137,6 +137,11 @@ fn save_catch(edit state: State, id: Str, haul: Catch, is_confirmed: Bool) {
   }
 
   state.crops.put(haul.crop, crop.after_partial_catch(haul.count(), rates, haul.at))
+  drop_trays(edit state, crop)
+}
+
+// The last meal was measured out for more shrimp than the pond now holds.
+fn drop_trays(edit state: State, crop: Crop) {
   if crop.last_feeding is some(last) {
     _ = state.feedings.update(last, feeding => { feeding.is_thinned = true })
   }
@@ -174,6 +179,7 @@ fn save_correction(edit state: State, id: Str, right: Correction) -> Catch {
 
   state.crops.put(earlier.crop, crop)
   state.catches.put(id, later)
+  if more_taken > 0 { drop_trays(edit state, crop) }
   later
 }
 

@@ -402,3 +402,44 @@ test "every shrimp counts once when corrections and a catch are sent together" {
     expect hal.get("/crops/{crop}").int_at("head_count") + counts.sum() == 100_000
   })
 }
+
+test "correcting a partial catch drops the waiting trays only if it's to more shrimp" {
+  (right, is_dropped, lunch_g) = each(
+    (Weights { total_kg: 600, mean_g: 10 }, true, 4_000),
+    (Weights { total_kg: 30, mean_g: 10 }, false, 9_700),
+    (Weights { total_kg: 30, mean_g: 4 }, true, 9_250),
+    (Weights { total_kg: 120, mean_g: 20 }, false, 9_400),
+  )
+
+  with_server(() => {
+    (mia, hal, crop) = open_pond_a()
+    go_to("06:00")
+    id = partial_catch(mia, crop, 60, 10).text_at("id")
+    go_to("07:00")
+    breakfast = serve_meal(hal)
+    expect breakfast.int_at("feed.issued_g") == 9_400
+    go_to("08:00")
+    expect correct_catch(mia, id, right.total_kg, right.mean_g).status() == 200
+
+    go_to("09:05")
+    expect hal.get("/next").text_at("task") == if is_dropped { "wait" } else { "check_trays" }
+    checked = lift_trays(hal, breakfast.text_at("id"), [5])
+    expect if is_dropped { checked.text_at("error") == "thinned" } else { checked.status() == 200 }
+    expect meal_at(hal, "11:00").int_at("feed.issued_g") == lunch_g
+  })
+}
+
+test "correcting an earlier crop's catches leaves the new crop's trays alone" {
+  with_server(() => {
+    (mia, hal, first) = open_pond_a()
+    partial = partial_catch(mia, first, 60, 10).text_at("id")
+    last = final_catch(mia, first, 300, 10).text_at("id")
+    _ = stock(mia)
+    go_to("07:00")
+    breakfast = serve_meal(hal).text_at("id")
+    for id in [partial, last] { expect correct_catch(mia, id, 400, 10).status() == 200 }
+
+    go_to("09:05")
+    expect lift_trays(hal, breakfast, [5]).status() == 200
+  })
+}
