@@ -18,13 +18,16 @@ pub type Timing = early | on_time | disturbed | late
 // A percentage to add to the ration.
 pub type Change = Int where -50 <= it <= 20
 
-pub data Check is Json {
+pub data Check {
   at: Moment,
   by: Text,
   left_percent: Leftovers,
   timing: Timing,
   change_percent: Change,
+  corrected_at: Moment? = none,  // when its figures were last replaced
 }
+
+pub Check is Json { writes_null = true }
 
 // Whether the trays show the pond's whole appetite. Empty trays don't if they were lifted at the
 // wrong time, if the meal was shortened, or if much of the ration never went in.

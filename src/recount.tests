@@ -1,0 +1,97 @@
+import ./appetite { Appetite, EmptyRun }
+import ./helpers { standard_table }
+import ./trays { Leftover, Timing }
+import ./water { Reading }
+
+const fed_at = Moment.epoch()
+const closes = fed_at + 150m
+const stocked = Crop("north", 100_000, 10, fed_at)
+
+fn meal() -> Feeding {
+  Feeding {
+    crop: "c",
+    at: fed_at,
+    by: "hal",
+    reading: Reading(6, 28, fed_at, "hal"),
+    feed: Ledger(10_000),
+    trays_open: fed_at + 120m,
+    trays_close: closes,
+  }
+}
+
+fn first_check(crop: Crop, timing: Timing, left: Leftover) -> Recount {
+  var feeding = meal()
+  if timing is :disturbed { feeding.trays = feeding.judge_trays([90], "hal", fed_at) }
+  check =
+    feeding.judge_trays([left], "hal", if timing is :late { closes + 1m } else { closes - 9m })
+  Recount {
+    crop: crop.after_trays(check, feeding.feed, false, standard_table()),
+    check: crop.recorded(check),
+    basis: Basis(crop, feeding, standard_table(), 0, [left]),
+  }
+}
+
+fn Recount.then(self, left: Leftover, now: Moment) -> Recount {
+  @basis.put_right(@crop, meal(), @check, [left], now)
+}
+
+// It has had a fair test, and has been weighed since.
+fn crop_with(appetite: Appetite, empty_run: EmptyRun) -> Crop {
+  tested = first_check(Crop { ..stocked, appetite }, :on_time, 20).crop
+  Crop { ..tested.after_sample(12, standard_table(), fed_at), empty_run }
+}
+
+test "a check that's put right in its window, or was late, ends as if it had been right at first" (
+  appetite: Appetite,
+  empty_run: EmptyRun,
+  first: Leftover,
+  between: List<Leftover>,
+  last: Leftover,
+) {
+  (timing, right) = (each(Timing.on_time, Timing.disturbed, Timing.late), each(last, 0))
+  now = if timing is :late { closes + 1h } else { closes }
+  crop = crop_with(appetite, empty_run)
+  var state = first_check(crop, timing, first)
+  for left in between { state = state.then(left, now) }
+  state = state.then(right, now)
+
+  expected = first_check(crop, timing, right)
+  expect state.crop == expected.crop
+  expect state.check == Check { ..expected.check, corrected_at: now }
+}
+
+test "after the window, figures can cut the ration, but get no more than the timely ones did" (
+  appetite: Appetite,
+  empty_run: EmptyRun,
+  anything: Leftover,
+  later: List<Leftover>,
+) {
+  (timing, timely) = (each(Timing.on_time, Timing.disturbed), each(anything, 0, 5))
+  crop = crop_with(appetite, empty_run)
+  var state = first_check(crop, timing, 40).then(timely, closes)
+  for left in later + [0] {
+    state = state.then(left, closes + 1ms)
+    fuller = first_check(crop, timing, max(left, timely))
+    expect state.crop.appetite == fuller.crop.appetite
+    expect state.crop.baseline == fuller.crop.baseline
+    expect state.crop.empty_run == fuller.crop.empty_run
+    expect state.crop.finding?.appetite == fuller.crop.finding?.appetite
+    expect state.check.change_percent == fuller.check.change_percent
+
+    expect state.check.left_percent == [left]
+    expect state.crop.intake == first_check(crop, timing, left).crop.intake
+  }
+}
+
+test "a catch that was corrected since the check stays corrected" {
+  var state = first_check(Crop { ..stocked, taken: 6_000 }, :on_time, 80)
+  state.crop.taken = 3_000
+  expect state.then(8, closes).crop.head_count() == 97_000
+}
+
+test "the same figures again change nothing, even if the clock has been set back" {
+  (first, left) = (each(0, 5, 80), each(0, 5, 80))
+  (now, again) = (each(closes, closes + 1h), each(closes, closes + 1h))
+  state = first_check(stocked, :on_time, first).then(left, now)
+  expect state.then(left, again).crop == state.crop
+}
