@@ -8,6 +8,7 @@ import ./feeding { Feeding }
 import ./ledger { Ledger }
 import ./pond { Pond }
 import ./ration { ration_g }
+import ./recount { Basis }
 import ./sample { Sample }
 import ./trays
 
@@ -40,6 +41,7 @@ pub type State {
   pub feedings: store.Table<Text, Feeding, store.InMemory, FeedingIndexes> = store.Table(),
   pub samples: store.Table<(Text, Text), Sample> = store.Table(),  // under their crop's id
   pub catches: store.Table<Text, Catch, store.InMemory, CatchIndexes> = store.Table(),
+  pub bases: store.Table<Text, Basis> = store.Table(),  // of each pond's last final tray check
 }
 
 pub State is store.Tables
@@ -149,12 +151,29 @@ fn is_true_check(check: trays.Check, feeding: Feeding, now: Moment) -> Bool {
     and (check.change_percent <= 0 or check.timing is :on_time)
 }
 
+// Whether `basis` is just how things stood before a final check that `after` is the first to have.
+fn State.is_true_basis(self, after: State, pond_name: Str, basis: Basis) -> Bool {
+  basis.crop.pond == pond_name
+    and basis.crop.last_feeding is some(id)
+    and @feedings.get(id) is some(feeding)
+    and (feeding.trays?.timing else :early) is :early
+    and after.feedings.get(id)?.trays is some(check)
+    and check.timing is not :early
+    and @crops.get(feeding.crop) == some(basis.crop)
+    and @ponds.get(pond_name) is some(pond)
+    and @tables.get(pond.plan.feed_table) == some(basis.rates)
+    and basis.feed == feeding.feed
+    and basis.is_shortened == feeding.is_shortened
+    and basis.samples == @samples.count_under(feeding.crop)
+    and basis.timely_left == check.left_percent
+}
+
 pub State is saved_state.Stored {
   keeps_members = true
 
   fn rules(before: State, after: State, edit tx: Tx) {
     // A new table won't compile until it's listed here.
-    State { tables, ponds, crops, feedings, samples, catches } = after
+    State { tables, ponds, crops, feedings, samples, catches, bases } = after
     is_manager = tx.role >= manager_role
 
     fed_in_fit_water = feedings.all_changes(before.feedings, (_, was, is_now) => {
@@ -279,6 +298,13 @@ pub State is saved_state.Stored {
     kept_check =
       tx.keeps_rule("a tray check has its true time, and a final one stays", check_stands)
     proved require kept_check
+
+    basis_is_true = bases.all_changes(before.bases, (pond_name, _, is_now) => {
+      is_now is some(basis) and before.is_true_basis(after, pond_name, basis)
+    })
+
+    kept_basis = tx.keeps_rule("a tray check keeps what it was worked out from", basis_is_true)
+    proved require kept_basis
 
     caught_more = catches.size() > before.catches.size()
       or catches.total_change(before.catches, haul => haul.taken()) > 0

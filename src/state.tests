@@ -572,3 +572,43 @@ test "a weighed harvest has one final catch, and no other crop has any" {
   is_right = finals == if is_weighed { 1 } else { 0 }
   expect if is_right { broken is none } else { broken == rule }
 }
+
+// Saves all that a route would for a check of breakfast's trays.
+fn State.check_trays(edit self, left: trays.Leftover, now: Moment, by: Str = "ann") {
+  (crop, fed) = (@crop("c"), breakfast())
+  check = fed.judge_trays([left], by, now)
+  @crops.put("c", crop.after_trays(check, fed.feed, false, standard_table()))
+  @edit_feeding(feeding => { feeding.trays = check })
+  @bases.put("north", Basis(crop, fed, standard_table(), 0, [left]))
+}
+
+fn State.edit_basis(edit self, change: fn(edit Basis)) { expect @bases.update("north", change) }
+
+const basis_rule = "a tray check keeps what it was worked out from"
+
+fn falsify(edit basis: Basis) {
+  match each(0..6) {
+    0 => basis.crop.appetite = 200
+    1 => basis.feed = Ledger(1)
+    2 => basis.is_shortened = true
+    3 => basis.rates = helpers.no_growth_table()
+    4 => basis.samples = 1
+    else => basis.timely_left = [0]
+  }
+}
+
+test "a tray check keeps what it was worked out from" {
+  (early, now) = (Moment.epoch() + 1h, Moment.epoch() + 2h)
+  expect is_allowed(fed_farm(), hand_role, now, state => state.check_trays(80, now))
+  expect broken_by(fed_farm(), hand_role, early, state => state.check_trays(80, early))
+    == basis_rule
+
+  // It can't be made up at the check, or changed afterward.
+  var before = fed_farm()
+  is_checked = each(true, false)
+  if is_checked { before.check_trays(80, now) }
+  expect basis_rule == broken_by(before, manager_role, now, state => {
+    if not is_checked { state.check_trays(80, now) }
+    state.edit_basis(basis => falsify(edit basis))
+  })
+}

@@ -8,6 +8,7 @@ import ../feeding { Feeding }
 import ../ledger { Ledger }
 import ../pond { Hold }
 import ../ration { ration_g }
+import ../recount { Basis }
 import ../state { database, manager_role }
 import ../trays { Leftovers }
 import ../water { Reading }
@@ -149,6 +150,11 @@ fn check_trays(caller: SignedIn<Text>, request: Request, id: Str, seen: TraysSee
       feeding.crop,
       crop.after_trays(check, feeding.feed, feeding.is_shortened, rates),
     )
+    if check.timing is not :early {
+      samples = state.samples.count_under(feeding.crop)
+      state.bases.put(crop.pond, Basis(crop, feeding, rates, samples, seen.left_percent))
+    }
+
     feeding.trays = crop.recorded(check)
     state.feedings.put(id, feeding)
     http.json_of(200, view(id, feeding))
