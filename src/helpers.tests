@@ -105,6 +105,10 @@ pub fn lift_trays(hand: TestClient, feeding: Str, left_percent: List<Int>) -> Re
   hand.post("/feedings/{feeding}/trays", json.object().put("left_percent", left_percent).finish())
 }
 
+pub fn correct_check(hand: TestClient, feeding: Str, left_percent: List<Int>) -> Reply {
+  hand.put("/feedings/{feeding}/trays", json.object().put("left_percent", left_percent).finish())
+}
+
 pub fn net_sample(hand: TestClient, count: Int, total_g: Int, pond: Str = "north") -> Reply {
   body = json.object().put("count", count).put("total_g", total_g).finish()
   hand.post("/ponds/{pond}/samples", body)

@@ -59,6 +59,15 @@ pub fn State.last_sampled(self, crop_id: Str) -> Moment? {
   none
 }
 
+// What the check of the crop's latest feeding was worked out from. Returns none if a sample has
+// settled that check, or if it was saved by a release that didn't keep this.
+pub fn State.open_basis(self, crop_id: Str, crop: Crop) -> Basis? {
+  basis = try @bases.get(crop.pond)
+  if basis.crop.last_feeding != crop.last_feeding { return none }
+  if basis.samples != @samples.count_under(crop_id) { return none }
+  basis
+}
+
 pub fn State.total_feed(self, crop_id: Str) -> Ledger {
   var total = Ledger(0)
   for row in @feedings.all_with_key(it => it.crop, crop_id) { total = total.plus(row.value().feed) }
@@ -106,6 +115,29 @@ fn State.is_after_sample(self, earlier: Crop, later: Crop, now: Moment) -> Bool 
     and later == earlier.after_sample(later.last_weighing.weight, rates, now)
 }
 
+// Whether the crop's latest check has just been put right, and the crop is no hungrier than the
+// figures from inside the window make it. This doesn't call Basis's methods, so that a slip there
+// can't also hide from the rule.
+fn State.is_within_timely_figures(self, crop_id: Str, crop: Crop, now: Moment) -> Bool {
+  basis = @open_basis(crop_id, crop) else return false
+  feeding = @feedings.get(crop.last_feeding else return false) else return false
+  check = feeding.trays else return false
+  timely = trays.Check {
+    ..check,
+    left_percent: basis.timely_left,
+    change_percent: trays.change_for(
+      check.timing, basis.timely_left, basis.feed, basis.is_shortened,
+    ),
+  }
+
+  after_timely = basis.crop.after_trays(timely, basis.feed, basis.is_shortened, basis.rates)
+  may_raise = check.timing is :on_time and not basis.is_shortened
+  check.corrected_at == some(now)
+    and not feeding.is_thinned
+    and (may_raise or crop.is_no_hungrier_than(basis.crop))
+    and (check.timing is :late or crop.is_no_hungrier_than(after_timely))
+}
+
 // Whether the pond had a meal due, and now has it down as given, and its share as drawn.
 fn uses_up_meal(earlier: Pond, later: Pond, now: Moment) -> Bool {
   meal_at = earlier.due_meal(now) else return false
@@ -147,8 +179,26 @@ fn is_true_check(check: trays.Check, feeding: Feeding, now: Moment) -> Bool {
   (feeding.trays?.timing else :early) is :early
     and not feeding.is_thinned
     and check.at == now
+    and check.corrected_at is none
     and timing_is_true
     and (check.change_percent <= 0 or check.timing is :on_time)
+}
+
+// Whether `check` is the feeding's final one with new figures, and is honest about when they came.
+fn is_true_correction(check: trays.Check, feeding: Feeding, now: Moment) -> Bool {
+  feeding.trays is some(earlier)
+    and earlier.timing is not :early
+    and not feeding.is_thinned
+    and (check.at, check.by, check.timing) == (earlier.at, earlier.by, earlier.timing)
+    and check.corrected_at == some(now)
+    and (check.change_percent <= 0 or check.timing is :on_time)
+}
+
+// Returns the feeding's final check, as it was and as it is now, if a change has put it right.
+fn correction(was: Feeding?, is_now: Feeding?) -> (trays.Check, trays.Check)? {
+  (earlier, later) = (try was?.trays, try is_now?.trays)
+  if earlier.timing is :early or later == earlier { return none }
+  (earlier, later)
 }
 
 // Whether `basis` is just how things stood before a final check that `after` is the first to have.
@@ -166,6 +216,22 @@ fn State.is_true_basis(self, after: State, pond_name: Str, basis: Basis) -> Bool
     and basis.is_shortened == feeding.is_shortened
     and basis.samples == @samples.count_under(feeding.crop)
     and basis.timely_left == check.left_percent
+}
+
+// Whether `basis` is the pond's old one, but with figures that have just come inside the window.
+fn State.has_new_timely_figures(
+  self,
+  pond_name: Str,
+  basis: Basis,
+  after: State,
+  now: Moment,
+) -> Bool {
+  @bases.get(pond_name) is some(earlier)
+    and basis == Basis { ..earlier, timely_left: basis.timely_left }
+    and basis.crop.last_feeding is some(id)
+    and after.feedings.get(id) is some(feeding)
+    and feeding.trays?.left_percent == some(basis.timely_left)
+    and feeding.trays_open <= now <= feeding.trays_close
 }
 
 pub State is saved_state.Stored {
@@ -201,13 +267,15 @@ pub State is saved_state.Stored {
     proved require kept_reading
 
     // The only other thing that moves a ration is a new sample, and it can do no more than
-    // `after_sample` says. Trays that raise one are used up by the same change.
+    // `after_sample` says. Trays that raise one are used up by the same change, unless they're put
+    // right.
     raised_in_time = crops.all_changes(before.crops, (id, was, is_now) => {
       (some(earlier), some(later)) = (was, is_now) else return true
       later.is_no_hungrier_than(earlier)
         or (before.has_timely_trays(earlier, tx.now)
           and not after.has_timely_trays(earlier, tx.now)
           and later.last_weighing == earlier.last_weighing)
+        or after.is_within_timely_figures(id, later, tx.now)
         or (samples.count_under(id) > before.samples.count_under(id)
           and before.is_after_sample(earlier, later, tx.now))
     })
@@ -292,15 +360,27 @@ pub State is saved_state.Stored {
     check_stands = feedings.all_changes(before.feedings, (_, was, is_now) => {
       (some(earlier), some(later)) = (was, is_now) else return true
       later.trays == earlier.trays
-        or (later.trays is some(check) and is_true_check(check, earlier, tx.now))
+        or (later.trays is some(check)
+          and (is_true_check(check, earlier, tx.now) or is_true_correction(check, earlier, tx.now)))
     })
 
     kept_check =
       tx.keeps_rule("a tray check has its true time, and a final one stays", check_stands)
     proved require kept_check
 
+    corrected_by_checker = feedings.all_changes(before.feedings, (_, was, is_now) => {
+      (earlier, _) = correction(was, is_now) else return true
+      earlier.by == tx.user_id or is_manager
+    })
+
+    kept_checker =
+      tx.keeps_rule("only its hand or a manager puts a check right", corrected_by_checker)
+    proved require kept_checker
+
     basis_is_true = bases.all_changes(before.bases, (pond_name, _, is_now) => {
-      is_now is some(basis) and before.is_true_basis(after, pond_name, basis)
+      basis = is_now else return false
+      before.is_true_basis(after, pond_name, basis)
+        or before.has_new_timely_figures(pond_name, basis, after, tx.now)
     })
 
     kept_basis = tx.keeps_rule("a tray check keeps what it was worked out from", basis_is_true)

@@ -612,3 +612,61 @@ test "a tray check keeps what it was worked out from" {
     state.edit_basis(basis => falsify(edit basis))
   })
 }
+
+// Breakfast's trays were checked `delay` after it, and were mostly full.
+fn checked_farm(delay: Duration = 2h, by: Str = "ann") -> State {
+  var state = fed_farm()
+  state.check_trays(80, Moment.epoch() + delay, by)
+  state
+}
+
+// Saves all that a route would to put that check right, but without asking whether it may.
+fn State.put_right(edit self, left: trays.Leftover, now: Moment) {
+  (basis, fed) =
+    (@bases.get("north") else panic("it's there"), @feedings.get("f") else panic("so is this"))
+  right = basis.put_right(@crop("c"), fed, fed.trays else panic("it was checked"), [left], now)
+  @crops.put("c", right.crop)
+  @edit_feeding(feeding => { feeding.trays = right.check })
+  @bases.put("north", right.basis)
+}
+
+test "only its hand or a manager puts a check right" {
+  (role, by, now) = (each(hand_role, manager_role), each("ann", "bo"), Moment.epoch() + 3h)
+  broken = broken_by(checked_farm(2h, by), role, now, state => state.put_right(0, now))
+  rule = "only its hand or a manager puts a check right"
+  expect if role == manager_role or by == "ann" { broken is none } else { broken == rule }
+}
+
+test "a check that's put right keeps its time, hand and timing, and says when that was" {
+  earlier = check_of(:late, 4h)
+  right = trays.Check { ..earlier, left_percent: [5], corrected_at: Moment.epoch() + 5h }
+  wrong = each(
+    trays.Check { ..right, at: Moment.epoch() + 5h },
+    trays.Check { ..right, by: "bo" },
+    trays.Check { ..right, timing: :on_time },
+    trays.Check { ..right, change_percent: 5 },
+    trays.Check { ..right, corrected_at: none },
+    trays.Check { ..right, corrected_at: Moment.epoch() + 3h },
+  )
+
+  expect not may_save_check(earlier, wrong, 5h)
+}
+
+test "a correction gets no more than the figures from inside the window did" {
+  (checked, corrected, most) = each((2h, 3h, 105), (2h, 3h + 1ms, 50), (4h, 5h, 100))
+  (now, extra) = (Moment.epoch() + corrected, each(0, 1))
+  broken = broken_by(checked_farm(checked), manager_role, now, state => {
+    state.put_right(0, now)
+    state.edit_crop(crop => { crop.appetite = feed_table.Percent.units(most * 100 + extra) })
+  })
+
+  expect if extra == 0 { broken is none } else { broken == tray_rule }
+}
+
+test "figures from after the window can't be passed off as timely" {
+  now = Moment.epoch() + 3h + 1ms
+  expect basis_rule == broken_by(checked_farm(), manager_role, now, state => {
+    state.edit_basis(basis => { basis.timely_left = [0] })
+    state.put_right(0, now)
+  })
+}

@@ -20,6 +20,7 @@ pub fn add_routes(edit router: http.Router<Text>) {
   router.write("POST /ponds/:name/feedings", feed)
   router.write("PUT /feedings/:id/unused", record_unused)
   router.write("POST /feedings/:id/trays", check_trays)
+  router.write("PUT /feedings/:id/trays", correct_trays)
 }
 
 data FeedingView {
@@ -127,11 +128,7 @@ fn check_trays(caller: SignedIn<Text>, request: Request, id: Str, seen: TraysSee
   database.write(request, caller, (state, tx) => {
     var feeding = error.found(state.feedings.get(id))
     crop = state.crop(feeding.crop)
-    crops.check_growing(crop)
-    if crop.last_feeding != some(id) {
-      fail error.conflict("the pond has been fed again since", code: "fed_again")
-    }
-
+    check_latest(crop, id)
     if feeding.feed.given_g == 0 {
       fail error.conflict("no feed went in", code: "nothing_given")
     }
@@ -140,10 +137,7 @@ fn check_trays(caller: SignedIn<Text>, request: Request, id: Str, seen: TraysSee
       fail error.conflict("these trays have been checked", code: "already_checked")
     }
 
-    if feeding.is_thinned {
-      fail error.conflict("the pond has been thinned since", code: "thinned")
-    }
-
+    check_not_thinned(feeding)
     check = feeding.judge_trays(seen.left_percent, tx.user_id, tx.now)
     rates = state.table_for(crop)
     state.crops.put(
@@ -159,4 +153,44 @@ fn check_trays(caller: SignedIn<Text>, request: Request, id: Str, seen: TraysSee
     state.feedings.put(id, feeding)
     http.json_of(200, view(id, feeding))
   })
+}
+
+fn correct_trays(caller: SignedIn<Text>, request: Request, id: Str, seen: TraysSeen) -> Response {
+  database.write(request, caller, (state, tx) => {
+    var feeding = error.found(state.feedings.get(id))
+    if feeding.trays is some(made) and made.by != tx.user_id and tx.role < manager_role {
+      fail error.forbidden("only the hand who made this check, or a manager, can put it right")
+    }
+
+    crop = state.crop(feeding.crop)
+    check_latest(crop, id)
+    if not feeding.has_final_check() {
+      fail error.conflict("these trays have had no final check", code: "not_checked")
+    }
+
+    check_not_thinned(feeding)
+    basis = state.open_basis(feeding.crop, crop)
+      else fail error.conflict("the check has been settled, and can't be changed", code: "settled")
+
+    check = feeding.trays else never
+    right = basis.put_right(crop, feeding, check, seen.left_percent, tx.now)
+    state.crops.put(feeding.crop, right.crop)
+    state.bases.put(crop.pond, right.basis)
+    feeding.trays = right.check
+    state.feedings.put(id, feeding)
+    http.json_of(200, view(id, feeding))
+  })
+}
+
+fn check_latest(crop: Crop, feeding_id: Str) {
+  crops.check_growing(crop)
+  if crop.last_feeding != some(feeding_id) {
+    fail error.conflict("the pond has been fed again since", code: "fed_again")
+  }
+}
+
+fn check_not_thinned(feeding: Feeding) {
+  if feeding.is_thinned {
+    fail error.conflict("the pond has been thinned since", code: "thinned")
+  }
 }

@@ -1,9 +1,10 @@
 import json
 import tasks
-import server/scenarios { TestClient, wait }
+import server/scenarios { TestClient, kill, move_clock, start, wait }
 import ../helpers {
   lift_trays, meals_at, serve_meal, standard_plan, put_unused, add_hand, log_in, open_farm, stock,
-  test_water, with_server, move_meals,
+  test_water, with_server, move_meals, correct_check, go_to, id_of, meal_at, net_sample,
+  open_pond_a, partial_catch,
 }
 import ../pond { Plan }
 
@@ -310,5 +311,176 @@ test "a pond that was fed under a fast clock waits for that time, unless it's gi
     _ = mia.put("/ponds/north-2", json.encode(standard_plan()))
     _ = stock(mia, "north-2")
     expect serve_meal(hal, "north-2").int_at("feed.issued_g") == 10_000
+  })
+}
+
+// Serves the 07:00 meal and checks its trays at 09:05. Returns the feeding's id.
+fn checked_breakfast(hand: TestClient, left_percent: Int) -> Text {
+  meal_at(hand, "07:00", left_percent, lifted_after: 125m).text_at("id")
+}
+
+// The crop's appetite and its likely survival.
+fn estimates(client: TestClient, crop: Str) -> List<Text> {
+  [
+    client.get("/crops/{crop}").json_at("appetite_percent"),
+    client.get("/crops/{crop}/report").json_at("likely.survival_percent"),
+  ]
+}
+
+fn lunch_g(hand: TestClient) -> Int { meal_at(hand, "11:00").int_at("feed.issued_g") }
+
+test "a mistyped check is put right, even after a restart" {
+  with_server(() => {
+    (_, hal, crop) = open_pond_a()
+    first = meal_at(hal, "07:00", 80, lifted_after: 125m)
+    expect first.json_at("trays.corrected_at") == "null"
+    expect estimates(hal, crop) == ["50.00", "90.00"]
+    expect hal.get("/next").text_at("task") == "net_sample"
+
+    kill()
+    start([])
+    go_to("09:10")
+    right = correct_check(hal, first.text_at("id"), [8])
+    expect right.status() == 200 and right.json_at("trays.left_percent") == "[8]"
+    expect right.text_at("trays.at") == first.text_at("trays.at")
+    expect right.text_at("trays.at").starts_with("2027-03-02T09:05")
+    expect right.text_at("trays.corrected_at").starts_with("2027-03-02T09:10")
+    expect right.text_at("trays.timing") == "on_time" and right.int_at("trays.change_percent") == 0
+    expect hal.get("/crops/{crop}/feedings").json_at("feedings.0") == right.body
+    expect estimates(hal, crop) == ["100.00", "99.00"]
+    expect hal.get("/next").text_at("task") == "wait"
+    expect lunch_g(hal) == 10_000
+  })
+}
+
+test "a meal's trays count once, however often they're put right" {
+  with_server(() => {
+    (_, hal, crop) = open_pond_a()
+    id = checked_breakfast(hal, 0)
+    for (left, appetite, survival) in [
+      (0, "105.00", "100.00"),
+      (30, "75.00", "96.25"),
+      (0, "105.00", "100.00"),
+    ] {
+      move_clock(5m)
+      expect correct_check(hal, id, [left]).status() == 200
+      expect estimates(hal, crop) == [appetite, survival]
+    }
+
+    expect lunch_g(hal) == 10_500
+  })
+}
+
+test "a manager can put a hand's check right, and another hand can't" {
+  with_server(() => {
+    (mia, hal, crop) = open_pond_a()
+    _ = add_hand(mia, "ida")
+    id = checked_breakfast(hal, 0)
+    go_to("10:00")
+    expect correct_check(log_in("ida"), id, [40, 60]).status() == 403
+    expect estimates(hal, crop) == ["105.00", "100.00"]
+
+    right = correct_check(mia, id, [40, 60])
+    expect right.status() == 200 and right.int_at("trays.change_percent") == -25
+    expect right.text_at("trays.by") == id_of("hal", mia)
+    expect estimates(hal, crop) == ["75.00", "93.75"]
+    expect hal.get("/crops/{crop}").json_at("needs_sample") == "true"
+    expect lunch_g(hal) == 7_500
+  })
+}
+
+test "a check that's put right to empty can be the fifth in a row" {
+  with_server(() => {
+    (_, hal, crop) = open_pond_a()
+    _ = meal_at(hal, "07:00", 80)
+    for time in ["11:00", "15:00", "19:00", "07:00"] { _ = meal_at(hal, time, 0) }
+    id = meal_at(hal, "11:00", 30).text_at("id")
+    expect estimates(hal, crop)[0] == "45.57"
+
+    move_clock(5m)
+    expect correct_check(hal, id, [0]).int_at("trays.change_percent") == 20
+    expect estimates(hal, crop)[0] == "72.91"
+    expect meal_at(hal, "15:00").int_at("feed.issued_g") == 7_291
+  })
+}
+
+test "a check that's put right is still the fair test that it was" {
+  with_server(() => {
+    (_, hal, crop) = open_pond_a()
+    id = checked_breakfast(hal, 30)
+    go_to("09:08")
+    expect put_unused(hal, id, 0, each(2_000, 10_000)).status() == 200
+    go_to("09:10")
+    expect correct_check(hal, id, [60]).status() == 200
+    expect estimates(hal, crop) == ["50.00", "92.50"]
+    expect lunch_g(hal) == 5_000
+  })
+}
+
+test "only a final check can be put right, and only with real figures" {
+  with_server(() => {
+    (_, hal, _) = open_pond_a()
+    expect correct_check(hal, "unknown", [5]).status() == 404
+    go_to("07:00")
+    id = serve_meal(hal).text_at("id")
+    expect correct_check(hal, id, [5]).text_at("error") == "not_checked"
+    go_to("08:00")
+    expect lift_trays(hal, id, [90]).text_at("trays.timing") == "early"
+    expect correct_check(hal, id, [5]).text_at("error") == "not_checked"
+
+    go_to("09:05")
+    expect lift_trays(hal, id, [5]).status() == 200
+    expect correct_check(hal, id, [101]).status() == 400
+    expect correct_check(hal, id, []).status() == 400
+    expect lift_trays(hal, id, [5]).text_at("error") == "already_checked"
+  })
+}
+
+// In the reverse of their refusals' order.
+type Closing = settled | thinned | fed_again | harvested
+
+test "a sample, a catch, a meal or a harvest closes a check, whichever of the others came first" {
+  (closing, is_alone) = (each(Closing.all), each(true, false))
+  with_server(() => {
+    (mia, hal, crop) = open_pond_a()
+    checked = meal_at(hal, "07:00", 5, lifted_after: 125m)
+    for event in Closing.all {
+      if event != closing and (is_alone or Int(event) > Int(closing)) { continue }
+      match event {
+        :settled => expect net_sample(hal, 100, 1_000).status() == 201
+        :thinned => expect partial_catch(mia, crop, 100, 10).status() == 201
+        :fed_again => _ = lunch_g(hal)
+        :harvested => expect mia.post("/crops/{crop}/harvest", "").status() == 200
+      }
+    }
+
+    before = estimates(hal, crop)
+    refused = correct_check(hal, checked.text_at("id"), [60])
+    expect refused.status() == 409 and refused.text_at("error") == closing.name
+    expect hal.get("/crops/{crop}/feedings").body.contains(checked.body)
+    expect estimates(hal, crop) == before
+  })
+}
+
+test "a second look after the window raises no ration" {
+  (first, change_percent, ration_g) = each((0, 5, 10_500), (5, 0, 10_000), (80, -50, 5_000))
+  with_server(() => {
+    (mia, hal, _) = open_pond_a()
+    id = checked_breakfast(hal, first)
+    go_to("09:31")
+    second = correct_check(each(hal, mia), id, [0])
+    expect second.json_at("trays.left_percent") == "[0]"
+    expect second.int_at("trays.change_percent") == change_percent
+    expect lunch_g(hal) == ration_g
+  })
+}
+
+test "a late check that's put right loses its cut, but earns no raise" {
+  with_server(() => {
+    (_, hal, _) = open_pond_a()
+    id = meal_at(hal, "07:00", 80, lifted_after: 160m).text_at("id")
+    right = correct_check(hal, id, [0])
+    expect right.text_at("trays.timing") == "late" and right.int_at("trays.change_percent") == 0
+    expect lunch_g(hal) == 10_000
   })
 }
