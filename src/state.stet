@@ -234,6 +234,22 @@ fn State.has_new_timely_figures(
     and feeding.trays_open <= now <= feeding.trays_close
 }
 
+// Whether `after` has the feeding's check and crop just as `put_right` works them out.
+fn State.is_recounted(
+  self,
+  after: State,
+  feeding: Feeding,
+  check: trays.Check,
+  now: Moment,
+) -> Bool {
+  crop = @crops.get(feeding.crop) else return false
+  basis = @open_basis(feeding.crop, crop) else return false
+  right = basis.put_right(crop, feeding, feeding.trays else return false, check.left_percent, now)
+  check == right.check
+    and after.crops.get(feeding.crop) == some(right.crop)
+    and after.bases.get(crop.pond) == some(right.basis)
+}
+
 pub State is saved_state.Stored {
   keeps_members = true
 
@@ -385,6 +401,24 @@ pub State is saved_state.Stored {
 
     kept_basis = tx.keeps_rule("a tray check keeps what it was worked out from", basis_is_true)
     proved require kept_basis
+
+    trays_count_once = feedings.all_changes(before.feedings, (id, was, is_now) => {
+      (some(feeding), some((_, check))) = (was, correction(was, is_now)) else return true
+      before.crops.get(feeding.crop)?.last_feeding == some(id)
+        and before.is_recounted(after, feeding, check, tx.now)
+    })
+
+    kept_once = tx.keeps_rule("a meal's trays count once", trays_count_once)
+    proved require kept_once
+
+    // This isn't proved for every route, since it depends on what earlier changes saved.
+    repeat_is_idle = feedings.all_changes(before.feedings, (_, was, is_now) => {
+      (some(feeding), some((earlier, later))) = (was, correction(was, is_now)) else return true
+      later.left_percent != earlier.left_percent
+        or crops.get(feeding.crop) == before.crops.get(feeding.crop)
+    })
+
+    tx.guard_rule("the same figures again leave the crop as it was", repeat_is_idle)
 
     caught_more = catches.size() > before.catches.size()
       or catches.total_change(before.catches, haul => haul.taken()) > 0

@@ -670,3 +670,24 @@ test "figures from after the window can't be passed off as timely" {
     state.put_right(0, now)
   })
 }
+
+test "a meal's trays count once" {
+  now = Moment.epoch() + 3h
+  broken = broken_by(checked_farm(), manager_role, now, state => {
+    state.put_right(60, now)
+    state.edit_crop(crop => if each(true, false) { crop.appetite = 25 } else { crop.intake = 85 })
+  })
+
+  expect broken == "a meal's trays count once"
+}
+
+test "the same figures again leave the crop as it was" {
+  now = Moment.epoch() + 3h
+  var before = checked_farm()
+  expect is_allowed(before, hand_role, now, state => state.put_right(80, now))
+
+  // Only a bug could have moved it like this, without closing the check.
+  before.edit_crop(crop => { crop.appetite = 60 })
+  expect broken_by(before, hand_role, now, state => state.put_right(80, now))
+    == "the same figures again leave the crop as it was"
+}

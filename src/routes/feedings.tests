@@ -484,3 +484,29 @@ test "a late check that's put right loses its cut, but earns no raise" {
     expect lunch_g(hal) == 10_000
   })
 }
+
+test "the same figures again move nothing, whatever has been changed since the check" {
+  (left, lifted_after) = (each(0, 30), each(130m, 160m))
+  with_server(() => {
+    (mia, hal, crop) = open_pond_a()
+    haul = partial_catch(mia, crop, 60, 10).text_at("id")
+    _ = checked_breakfast(hal, 0)
+    _ = net_sample(hal, 100, 600)
+    id = meal_at(hal, "11:00", left, lifted_after).text_at("id")
+
+    _ = put_unused(hal, id, 0, 5_000)
+    _ = helpers.correct_catch(mia, haul, 30, 10)
+    var rates = helpers.standard_table()
+    rates.bands[0].below_g = 8
+    rates.bands[0].feed_percent = 1
+    expect mia.put("/tables/standard", json.encode(rates)).status() == 200
+
+    paths = ["/crops/{crop}", "/crops/{crop}/report"]
+    before = paths.map(path => hal.get(path).body)
+    for _ in 0..2 {
+      expect correct_check(hal, id, [left]).status() == 200
+      expect paths.map(path => hal.get(path).body) == before
+      move_clock(30m)
+    }
+  })
+}
