@@ -3,8 +3,8 @@
 import json
 import server/scenarios { Reply, TestClient, power_loss, start, wait }
 import ./helpers {
-  correct_catch, final_catch, lift_trays, net_sample, open_farm, partial_catch, put_unused,
-  serve_meal, stock, test_water, with_server,
+  correct_catch, correct_check, final_catch, lift_trays, net_sample, open_farm, partial_catch,
+  put_unused, serve_meal, stock, test_water, with_server,
 }
 
 with scenarios
@@ -58,6 +58,24 @@ test "whatever fails, a tray check and its cut are saved together, and once" {
         + fields(hal, "/crops/{crop}", ["appetite_percent"]),
       before: ["null", "100.00"],
       after: ["set", "75.00"],
+    )
+  })
+}
+
+test "whatever fails, a check's new figures and their cut are saved together" {
+  with_server(() => {
+    (mia, hal) = open_farm()
+    crop = stock(mia)
+    id = serve_meal(hal).text_at("id")
+    scenarios.move_clock(130m)
+    _ = lift_trays(hal, id, [20])
+    expect_all_or_nothing(
+      hal,
+      hand => correct_check(hand, id, [40]),
+      () => fields(hal, "/crops/{crop}/feedings", ["feedings.0.trays.left_percent"])
+        + fields(hal, "/crops/{crop}", ["appetite_percent"]),
+      before: ["[20]", "90.00"],
+      after: ["[40]", "75.00"],
     )
   })
 }

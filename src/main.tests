@@ -4,8 +4,8 @@ import server/access_test { Customer }
 import server/request_search
 import server/scenarios
 import ./helpers {
-  add_hand, feed, lift_trays, log_in, net_sample, partial_catch, put_unused, standard_plan,
-  standard_table, stock, test_water, with_server,
+  add_hand, correct_check, feed, lift_trays, log_in, net_sample, partial_catch, put_unused,
+  standard_plan, standard_table, stock, test_water, with_server,
 }
 
 with scenarios
@@ -15,12 +15,17 @@ fn set_up_farm(name: Str) -> Customer {
   _ = add_hand(mia, name)
   hand = log_in(name)
   _ = mia.put("/tables/standard", json.encode(standard_table()))
-  _ = mia.put("/ponds/{name}", json.encode(standard_plan()))
+  var plan = standard_plan()
+  plan.tray_window.opens_after_minutes = 1
+  _ = mia.put("/ponds/{name}", json.encode(plan))
   crop = stock(mia, pond: name)
   _ = test_water(hand, 6, pond: name)
   feeding = feed(hand, pond: name).text_at("id")
   _ = put_unused(hand, feeding, 10, 5)
   _ = lift_trays(hand, feeding, [0])
+  scenarios.move_clock(1m)
+  _ = lift_trays(hand, feeding, [80])
+  _ = correct_check(hand, feeding, [8])
   _ = net_sample(hand, 100, 900, pond: name)
   _ = partial_catch(mia, crop, 90, 9)
 

@@ -6,8 +6,8 @@ import server/scenarios { Reply, TestClient, kill, move_clock, start }
 import ./catching { CatchWeight, Kilograms }
 import ./feed_table { Band, FeedTable }
 import ./helpers {
-  confirm_sample, correct_catch, feed, final_catch, lift_trays, meals_at, net_sample, open_farm,
-  partial_catch, put_unused, standard_plan, stock, test_water, with_server,
+  confirm_sample, correct_catch, correct_check, feed, final_catch, lift_trays, meals_at, net_sample,
+  open_farm, partial_catch, put_unused, standard_plan, stock, test_water, with_server,
 }
 import ./pond { Plan }
 
@@ -64,6 +64,7 @@ type Step =
   | serve_meal
   | bring_back(Unused)
   | lift_trays(Pause, Left)
+  | correct_check(Left)
   | weigh(Shrimp)
   | weigh_and_confirm(Shrimp)
   | thin(Haul, is_confirmed: Bool)
@@ -110,8 +111,12 @@ fn ModelCrop.alive(self) -> Int {
   min(@head_count() * @intake + @head_count() * @intake_tail / 100_000_000, @head_count() * 100_00)
 }
 
+// The last final check, until there's a sample. `timely` is its last figures inside the window.
+data OpenCheck { before: ModelCrop, at: Int, is_fair: Bool, timely: Left? }
+
 data Model {
   crop: ModelCrop,
+  open_check: OpenCheck? = none,
   now: Int = 9 * 60,
   times: List<Int> = [3 * 60, 9 * 60, 15 * 60, 21 * 60],
   reading: (Int, Bool)? = none,
@@ -205,6 +210,18 @@ fn Model.lift_trays(edit self, hand: TestClient, left: Left) {
   if not meal.is_final { return }
 
   is_fair = @now - meal.at < 150 and meal.lifts == 1 and meal.given_g == meal.issued_g
+  is_late = @now - meal.at >= 150
+  @open_check = OpenCheck {
+    before: @crop,
+    at: @now,
+    is_fair,
+    timely: if is_late { none } else { some(left) },
+  }
+
+  @count_trays(left, is_fair, @now)
+}
+
+fn Model.count_trays(edit self, left: Left, is_fair: Bool, at: Int) {
   percent = 100 + if is_fair { left.change } else { min(left.change, 0) }
   if left is not :empty { @crop.empty_run = 0 } else if is_fair { @crop.empty_run += 1 }
   hurried = if is_fair and @crop.empty_run >= 5 {
@@ -221,7 +238,7 @@ fn Model.lift_trays(edit self, hand: TestClient, left: Left) {
   @crop.appetite = bounded(max(@crop.appetite * percent / 100, hurried))
   if is_fair {
     @crop.fair_test = FairTest {
-      at: @now,
+      at,
       grams: @crop.grams,
       appetite: @crop.appetite,
       intake: @crop.intake,
@@ -235,6 +252,40 @@ fn Model.lift_trays(edit self, hand: TestClient, left: Left) {
   }
 }
 
+fn Model.correct_check(edit self, hand: TestClient, left: Left) {
+  meal = @crop.meals.last() else return
+  expected = if not meal.is_final {
+    "not_checked"
+  } else if meal.is_thinned {
+    "thinned"
+  } else if @open_check is none {
+    "settled"
+  } else {
+    "ok"
+  }
+
+  expect outcome(correct_check(hand, meal.id, [left.percent])) == expected
+  if expected != "ok" { return }
+
+  var check = @open_check else panic("it isn't settled")
+  if @now - meal.at < 150 { check.timely = left }
+  @open_check = check
+  @count_again(check, left)
+
+  // Emptier trays after the window only move the likely count.
+  if check.timely is some(timely) and left.percent < timely.percent {
+    intake = @crop.intake
+    @count_again(check, timely)
+    @crop.intake = intake
+    if check.is_fair and edit @crop.fair_test is some(kept) { kept.intake = intake }
+  }
+}
+
+fn Model.count_again(edit self, check: OpenCheck, left: Left) {
+  @crop = ModelCrop { ..check.before, meals: @crop.meals, catches: @crop.catches }
+  @count_trays(left, check.is_fair, check.at)
+}
+
 fn Model.weigh(edit self, hand: TestClient, grams: Int, is_confirmed: Bool) {
   is_refused = not is_confirmed and (grams > 2 * @crop.grams or 2 * grams < @crop.grams)
   reply = if is_confirmed {
@@ -246,6 +297,7 @@ fn Model.weigh(edit self, hand: TestClient, grams: Int, is_confirmed: Bool) {
   expect outcome(reply) == if is_refused { "odd_sample" } else { "ok" }
   if is_refused { return }
 
+  @open_check = none
   @crop.grams = grams
   if @crop.fair_test is some(kept) and @now - kept.at < 48 * 60 {
     @crop.appetite = bounded(kept.appetite * kept.grams / grams)
@@ -341,6 +393,7 @@ fn Model.take_step(edit self, step: Step, manager: TestClient, hand: TestClient)
       @pause(pause)
       @lift_trays(hand, left)
     }
+    :correct_check(left) => @correct_check(hand, left)
     :weigh(size) => @weigh(hand, size.grams, is_confirmed: false)
     :weigh_and_confirm(size) => @weigh(hand, size.grams, is_confirmed: true)
     :thin(haul, is_confirmed) => @thin(manager, haul, is_confirmed)
@@ -465,5 +518,32 @@ test "it agrees through catches from a pond with losses, whatever comes between 
     :pause(:rest_of_gap),
     :serve_meal,
     :lift_trays(:to_trays, :empty),
+  ])
+}
+
+test "it agrees through a check that's put right, whatever comes before and after" {
+  set_time_limit(120s)
+  compare([
+    :thin(:many, is_confirmed: false),
+    :serve_meal,
+    :lift_trays(:to_trays, :little),
+    :weigh(:large),
+    :pause(:rest_of_gap),
+    :serve_meal,
+    :lift_trays(each(Pause.to_trays, Pause.past_trays), :most),
+    each(
+      Step.pause(:short),
+      Step.bring_back(:all_of_it),
+      Step.correct_last_catch(:few),
+      Step.correct_last_catch(:most),
+      Step.weigh(:small),
+    ),
+    :correct_check(:empty),
+    :pause(:short),
+    :correct_check(:most),
+    :correct_check(each(Left.empty, Left.little)),
+    :weigh(:small),
+    :pause(:rest_of_gap),
+    :serve_meal,
   ])
 }

@@ -52,7 +52,9 @@ fn add_old_rows(edit state: OldState, now: Moment) {
   state.crops.put("2-east", Crop { ..Crop("east", 100_000, 10, now), last_feeding: "e3" })
   state.feedings.put("e1", old_feeding("1-east", now - 45h))
   state.feedings.put("e2", old_feeding("1-east", now - 8h))
-  state.feedings.put("e3", old_feeding("2-east", now - 5h))
+  var checked = old_feeding("2-east", now - 5h)
+  checked.trays = checked.judge_trays([5], "hal", now - 3h)
+  state.feedings.put("e3", checked)
 
   // West was stocked again between today's two meals.
   state.ponds.put("west", OldPond { plan: standard_plan(), crop: "2-west" })
@@ -126,6 +128,21 @@ test "a crop that was harvested before the upgrade can be given its final catch"
     expect helpers.final_catch(mia, "1-north", 135, 15).status() == 201
     expect mia.get("/crops/1-north/report").json_at("actual.survival_percent") == "90.00"
     expect mia.get("/ponds/north").text_at("crop") == "2-north"
+  })
+}
+
+test "a check from before the upgrade is settled, but one after it can be put right" {
+  scenarios.run(either_release, autostart: false, () => {
+    start(["RELEASE=first"])
+    start(["RELEASE=latest", "MANAGER_NAME=mia", "MANAGER_PASSWORD=mia password"])
+    mia = log_in("mia")
+    expect helpers.correct_check(mia, "e3", [60]).text_at("error") == "settled"
+    expect mia.get("/crops/2-east/feedings").json_at("feedings.0.trays.corrected_at") == "null"
+
+    wait(130m)
+    expect helpers.lift_trays(mia, "w2", [80]).status() == 200
+    expect helpers.correct_check(mia, "w2", [8]).status() == 200
+    expect mia.get("/crops/2-west").json_at("appetite_percent") == "100.00"
   })
 }
 

@@ -510,3 +510,35 @@ test "the same figures again move nothing, whatever has been changed since the c
     }
   })
 }
+
+test "of corrections that are sent together, the one on record is the one that counts" {
+  with_server(() => {
+    (mia, hal, crop) = open_pond_a()
+    id = checked_breakfast(hal, 80)
+    (senders, figures) = ([hal, mia, hal], [0, 30, 0])
+    statuses = simulate(only: [], () => tasks.map_index(3, i => {
+      correct_check(senders[i], id, [figures[i]]).status()
+    }))
+
+    expect statuses == [200, 200, 200]
+    left = hal.get("/crops/{crop}/feedings").int_at("feedings.0.trays.left_percent.0")
+    expect estimates(hal, crop) == if left == 0 { ["105.00", "100.00"] } else { ["75.00", "96.25"] }
+  })
+}
+
+test "a correction that races a sample and a catch either comes first or is refused" {
+  with_server(() => {
+    (mia, hal, crop) = open_pond_a()
+    id = checked_breakfast(hal, 5)
+    replies = simulate(only: [], () => tasks.map_index(3, i => match i {
+      0 => correct_check(hal, id, [60])
+      1 => net_sample(hal, 100, 1_000)
+      else => partial_catch(mia, crop, 100, 10)
+    }))
+
+    expect replies[1].status() == 201 and replies[2].status() == 201
+    is_saved = replies[0].status() == 200
+    if not is_saved { expect replies[0].text_at("error") is "settled" | "thinned" }
+    expect estimates(hal, crop)[1] == if is_saved { "92.50" } else { "99.37" }
+  })
+}
