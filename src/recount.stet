@@ -1,6 +1,6 @@
 // Putting a final tray check right. Its trays are counted again from where they were first counted,
 // so they count once however often that's done.
-import ./crop { Crop }
+import ./crop { Crop, Taken }
 import ./feed_table { FeedTable }
 import ./feeding { Feeding }
 import ./ledger { Ledger }
@@ -48,6 +48,20 @@ pub fn Basis.put_right(
   left: Leftovers,
   now: Moment,
 ) -> Recount {
+  claim result.check.left_percent == left
+  claim result.basis == Basis { ..self, timely_left: result.basis.timely_left }
+  claim result.crop.head_count() == crop.head_count()
+
+  // A check that couldn't raise the ration at first still can't. Nor does any figure from outside
+  // the window get the pond more than those from inside it.
+  claim if crop.last_weighing == @crop.last_weighing {
+    ((check.timing is :on_time and not @is_shortened) or result.crop.is_no_hungrier_than(@crop))
+      and (check.timing is :late
+        or result.crop.is_no_hungrier_than(@crop_after(@judged(check, result.basis.timely_left))))
+  }
+
+  claim if now < feeding.trays_open or now > feeding.trays_close { result.basis == self }
+
   // The same figures don't become timely by being sent again, even if the clock is set back.
   is_timely = feeding.trays_open <= now <= feeding.trays_close
   timely_left = if is_timely and left != check.left_percent { left } else { @timely_left }
@@ -58,6 +72,7 @@ pub fn Basis.put_right(
   timely = if check.timing is :late { right } else { @judged(check, timely_left) }
   right.change_percent = min(right.change_percent, timely.change_percent)
   counted = @crop_after(right)
+  proof a_smaller_change_gives_no_more(self, right, timely)
 
   Recount {
     // Only what trays can move is taken, since a catch may have been corrected in between.
@@ -72,4 +87,81 @@ pub fn Basis.put_right(
     check: @crop.recorded(right),
     basis: Basis { ..self, timely_left },
   }
+}
+
+// Whether the two have the same appetite, run of empty trays and estimate of what the pond eats,
+// and the same to go by at the next sample.
+spec fn is_counted_alike(one: Crop, other: Crop) -> Bool {
+  (one.appetite, one.baseline, one.empty_run, one.intake, one.finding)
+    == (other.appetite, other.baseline, other.empty_run, other.intake, other.finding)
+}
+
+// Whatever earlier figures have done to `crop`, `check` and `timely_left`. `unchecked` is the
+// feeding as it was just before its check.
+pub proof fn new_figures_count_as_if_sent_first(
+  basis: Basis,
+  unchecked: Feeding,
+  crop: Crop,
+  check: Check,
+  left: Leftovers,
+  now: Moment,
+) {
+  spec first = unchecked.judge_trays(left, check.by, check.at)
+  spec right = basis.put_right(crop, unchecked, check, left, now)
+
+  require basis.feed == unchecked.feed and basis.is_shortened == unchecked.is_shortened
+  require check.timing == first.timing and left != check.left_percent
+  require check.timing is :late or unchecked.trays_open <= now <= unchecked.trays_close
+
+  claim right.check == Check { ..basis.crop.recorded(first), corrected_at: now }
+  claim is_counted_alike(
+    right.crop,
+    basis.crop.after_trays(first, unchecked.feed, unchecked.is_shortened, basis.rates),
+  )
+}
+
+// At any time, and whatever a corrected catch has done to the head count.
+pub proof fn repeating_a_check_changes_nothing(
+  before: Crop,
+  feeding: Feeding,
+  rates: FeedTable,
+  samples: Size,
+  left: Leftovers,
+  by: Str,
+  checked: Moment,
+  taken: Taken,
+  again: Moment,
+) {
+  require taken < before.stocked
+
+  spec check = feeding.judge_trays(left, by, checked)
+  spec crop = Crop { ..before.after_trays(check, feeding.feed, feeding.is_shortened, rates), taken }
+  spec basis = Basis(before, feeding, rates, samples, left)
+  claim basis.put_right(crop, feeding, before.recorded(check), left, again).crop == crop
+}
+
+pub proof fn repeating_a_correction_changes_nothing(
+  basis: Basis,
+  earlier: Crop,
+  feeding: Feeding,
+  check: Check,
+  left: Leftovers,
+  corrected: Moment,
+  taken: Taken,
+  again: Moment,
+) {
+  require taken < earlier.stocked
+
+  spec once = basis.put_right(earlier, feeding, check, left, corrected)
+  spec crop = Crop { ..once.crop, taken }
+  claim once.basis.put_right(crop, feeding, once.check, left, again).crop == crop
+}
+
+proof fn a_smaller_change_gives_no_more(basis: Basis, low: Check, high: Check) {
+  require low.at == high.at
+    and low.timing == high.timing
+    and low.change_percent <= high.change_percent
+  require low.change_percent <= 0
+    or (low.left_percent.all(tray => tray == 0) and high.left_percent.all(tray => tray == 0))
+  claim Crop { ..basis.crop_after(low), empty_run: 0 }.is_no_hungrier_than(basis.crop_after(high))
 }

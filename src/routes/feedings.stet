@@ -172,6 +172,8 @@ fn correct_trays(caller: SignedIn<Text>, request: Request, id: Str, seen: TraysS
     basis = state.open_basis(feeding.crop, crop)
       else fail error.conflict("the check has been settled, and can't be changed", code: "settled")
 
+    if basis.crop.last_weighing != crop.last_weighing { panic("only a sample weighs a crop") }
+
     check = feeding.trays else never
     right = basis.put_right(crop, feeding, check, seen.left_percent, tx.now)
     state.crops.put(feeding.crop, right.crop)
