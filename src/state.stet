@@ -381,7 +381,7 @@ pub State is saved_state.Stored {
     })
 
     kept_check =
-      tx.keeps_rule("a tray check has its true time, and a final one stays", check_stands)
+      tx.keeps_rule("a tray check has its true time, and a final one keeps it", check_stands)
     proved require kept_check
 
     corrected_by_checker = feedings.all_changes(before.feedings, (_, was, is_now) => {

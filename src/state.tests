@@ -438,7 +438,7 @@ fn may_save_check(earlier: trays.Check?, later: trays.Check?, delay: Duration) -
     state.edit_feeding(feeding => { feeding.trays = later })
   })
 
-  expect broken is none or broken == "a tray check has its true time, and a final one stays"
+  expect broken is none or broken == "a tray check has its true time, and a final one keeps it"
   broken is none
 }
 
@@ -458,7 +458,7 @@ test "a tray check has its true time" {
   expect not may_save_check(none, check_of(first, delay - 1ms), delay)
 }
 
-test "a final tray check stays as it was, and no check is erased" {
+test "no new check replaces a final one, and no check is erased" {
   timing = each(trays.Timing.all)
   expect may_save_check(check_of(timing, 2h), check_of(:late, 4h), 4h) == (timing is :early)
   expect not may_save_check(check_of(timing, 2h), none, 4h)
@@ -551,7 +551,7 @@ test "trays that were dropped can't be checked, or raise a ration" {
     state.edit_crop(crop => { crop.appetite = appetite })
   })
 
-  check_rule = "a tray check has its true time, and a final one stays"
+  check_rule = "a tray check has its true time, and a final one keeps it"
   expect broken == if appetite > 100 { tray_rule } else { check_rule }
 }
 
