@@ -5,13 +5,13 @@ import json
 import settings
 import web
 
-const pond_count = 1_000
+pub const pond_count = 1_000
 
 // A day's feed is the shrimp's whole weight, which is 50,000 tonnes, in 24 meals.
 const ration_g = 2_083_333_334
 
 // Starts the server, and waits until it says that it's ready.
-fn start() -> exec.Child {
+pub fn start() -> exec.Child {
   program = settings.program("PROGRAM") else panic("PROGRAM isn't set")
   options = exec.Start {
     output: :pipe,
@@ -28,14 +28,14 @@ fn start() -> exec.Child {
   server
 }
 
-fn send(api: web.Client, method: Str, path: Url, body: Str = "") -> json.Doc {
+pub fn send(api: web.Client, method: Str, path: Url, body: Str = "") -> json.Doc {
   request = web.Request { method, body: :bytes("application/json", body) }
   json.parse(api.request(path, request).body)
 }
 
-fn get(api: web.Client, path: Url) -> json.Doc { json.parse(api.get(path).body) }
+pub fn get(api: web.Client, path: Url) -> json.Doc { json.parse(api.get(path).body) }
 
-fn longest_table() -> Text {
+pub fn longest_table() -> Text {
   bands = List.filled_by(200, i => {
     `{"below_g":N,"feed_percent":100,"growth_g_per_day":5}`.replace("N", "{301 + i}")
   })
@@ -43,7 +43,7 @@ fn longest_table() -> Text {
   `{"bands":[ROWS]}`.replace("ROWS", bands.join(","))
 }
 
-fn hourly_plan() -> Text {
+pub fn hourly_plan(opens_after_minutes: Int = 60) -> Text {
   times = List.filled_by(24, hour => "{hour.zero_pad(2)}:00")
   json.object()
     .put("feed_table", "longest")
@@ -54,12 +54,14 @@ fn hourly_plan() -> Text {
     .object("meals", json.object().put("times", times).put("utc_offset_minutes", 0))
     .object(
       "tray_window",
-      json.object().put("opens_after_minutes", 60).put("closes_after_minutes", 720),
+      json.object()
+        .put("opens_after_minutes", opens_after_minutes)
+        .put("closes_after_minutes", 720),
     )
     .finish()
 }
 
-fn expect_every_task(api: web.Client, task: Str) {
+pub fn expect_every_task(api: web.Client, task: Str) {
   began = Clock.monotonic()
   round = get(api, "/round")
   Console.print("the round took {Clock.monotonic() - began}")
