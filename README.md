@@ -58,6 +58,7 @@ call GET /crops/$crop/report
 | `POST /ponds/:name/feedings` | Draw the ration, at the pond's edge. Throw in the reply's `feed.issued_g` |
 | `PUT /feedings/:id/unused` | Say how much of it was returned or spilled |
 | `POST /feedings/:id/trays` | Say what percentage of its feed each tray still holds |
+| `PUT /feedings/:id/trays` | Replace a final check's `left_percent`. Only the hand who made it, or a manager, may |
 | `POST /ponds/:name/samples` | Record a net sample's count and total weight. If its mean is over twice the estimated weight or under half, it gets 409 `odd_sample`, unless the body has `"confirmed": true` |
 | `GET /crops/:id/report` | Growth, what was `caught`, and survival and feed per kilogram gained: `likely` ones, or `actual` ones after a final catch |
 | `GET /tables`, `/tables/:name`, `/ponds`, `/ponds/:name`, `/crops/:id` | Look things up |
@@ -118,6 +119,26 @@ What the measured weight doesn't explain is put down to the number of shrimp: a 
 of what its head count would is reported as 70% alive. That's an estimate, which is only as good as
 the feeding table, and it's null until trays have been checked on time.
 
+## Putting a tray check right
+
+A final check's figures may be replaced, as often as needed, until the pond is next fed. The crop
+ends up as if they'd been sent the first time. The check keeps its `at`, `by` and `timing`, and its
+`corrected_at`, which is null until then, says when.
+
+**Put it right before the window closes.** After that, a check that was made inside the window can
+still be made to cut the ration, but the pond gets no more than the last figures from inside it
+gave. Emptier figures are saved, and likely survival follows them, but the ration doesn't. NOTES.md
+says why.
+
+These get 409 and save nothing, in this order:
+
+| `error` | When |
+|-|-|
+| `harvested`, `fed_again` | As for a check |
+| `not_checked` | There's no check, or only an early one |
+| `thinned` | Since the check, a partial catch has been recorded, or corrected to more shrimp |
+| `settled` | A sample has been recorded since the check, or a release without corrections saved it |
+
 ## Catches
 
 A catch's `count` is its total over its mean, rounded half up.
@@ -139,7 +160,8 @@ A partial catch of no shrimp gets 400. These get 409 and save nothing, in this o
 | `odd_catch` | Its mean would be odd for a sample, or it's partial and over three quarters of the likely count, or final and over the head count. Send `"confirmed": true` if it's right |
 
 A correction moves the head count, the ration and the report at once. It leaves appetite, and the
-part of the head count that's thought alive, to the trays.
+part of the head count that's thought alive, to the trays. If it makes a partial catch more shrimp,
+it drops the trays that are waiting, as recording one does.
 
 In the report, `likely.count` and `biomass_kg` are what's still in the pond. Survival, gain and feed
 per kilogram include what was caught, and survival is of the whole stocking. After a final catch,
@@ -162,22 +184,38 @@ What's said of "no route" is also checked at every change.
 
 **Trays**
 - No route can give a feeding any window but the plan's at that moment, or move it afterward.
-- No route can save a check with a false time or timing, or change a final one. An early one can
-  only be replaced by a later check.
+- No route can save a check with a false time or timing, or change a final one's time, hand or
+  timing. An early one can only be replaced by a later check.
 - A check outside the window never raises a ration, at once or by bringing the faster raise closer.
   That holds through later samples and checks: the pond gets no more than if the same ones, judged
   the same way, had followed without it. (An early check does stop the next one from being a fair
   test, and a sample may then raise the ration.) It holds through a partial catch too, if the same
   part of the pond is thought alive either way.
 - No route can raise a crop's appetite, or the one that's kept for the next sample, except with the
-  first check of its latest feeding's trays, inside their window and after a full share, or by
-  recording a net sample. Only such a check can lengthen its run of empty trays.
+  first check of its latest feeding's trays, inside their window and after a full share, by putting
+  that feeding's check right, or by recording a net sample. Only the first two can lengthen its run
+  of empty trays.
 - The step that a check takes is never over 20%. It's no more than the usual one before the fifth
   empty test, or if it ends above 100%. Counting those tests, and that the faster raise *is* given,
   are only tested.
 - Within 48 hours of a fair test, a sample gives no more feed than that test's appetite stood for,
   and a cut since then lowers that to no more than the pond was left with. Both stop at appetite's
   5% floor, and take the table's arithmetic as it is. That a sample gives no less is only tested.
+
+**Putting a check right**
+- No route can change a final check once the pond has been fed again, thinned or sampled, or without
+  counting its trays again from the crop, the feed and the table as they were at the check. So they
+  count once. That a harvest closes it too, the refusals' order, and that the route hands over the
+  request's figures are only tested.
+- New figures that come inside the window, or for a late check, leave the check and the crop's
+  appetite, run of empty trays and estimate of what it eats just as if they'd been sent first.
+- No correction takes appetite, the one that's kept for the next sample, or the run of empty trays
+  above where they stood before the check, unless that was on time and after a full share. Nor does
+  one take them above what the last figures from inside the window gave, if there were any. That
+  fuller trays after the window do cut the ration is only tested. Likely survival isn't held back,
+  so a later catch may cut the ration by less.
+- The function that puts a check right leaves the crop as it was if it's given the same figures
+  again, whether or not a catch has been corrected in between.
 
 **Samples and survival**
 - Once a pond needs a sample, the round asks for one whenever it says to feed that pond or to wait
@@ -202,7 +240,8 @@ What's said of "no route" is also checked at every change.
   the trays have called for a sample. If some shrimp were thought dead, the appetite that's kept for
   the next sample then stands for no more feed than the pond was left with.
 - No route can save a check of trays that were dropped, or bring them back, and the round neither
-  asks nor waits for them. That a catch does drop them is only tested.
+  asks nor waits for them. That a catch, or its correction to more shrimp, does drop them is only
+  tested.
 - The function that saves a catch refuses just those that the table above lists, changing nothing.
   A late final catch leaves the harvest's time, the ponds and every other crop alone. A correction
   changes nothing of a crop but its head count and its harvest, whose time stays. That the routes
@@ -227,11 +266,13 @@ What's said of "no route" is also checked at every change.
 **People**
 - No route lets anyone but a manager change a table, a plan or a stocking, harvest, or record or
   correct a catch. None lets anyone but the hand who drew some feed, or a manager, account for it.
+  None lets anyone but the hand who made a final check, or a manager, change it.
 - Every route but `POST /login` and `GET /healthz` asks for a signed-in caller. Signing in is the
   library's work, and is only tested.
 
 ### Checked at every change
-The limits of 1,000 ponds, 1,000 tables and 10,000 samples for a crop.
+The limits of 1,000 ponds, 1,000 tables and 10,000 samples for a crop. That no route moves a crop when
+a check is given the same figures again.
 
 ### Only tested
 - The size of a ration, growth, the report's figures, the order of the round, what replies show,
@@ -239,11 +280,13 @@ The limits of 1,000 ponds, 1,000 tables and 10,000 samples for a crop.
 - That valid work is accepted. Generated work is compared with a plain model of one pond, and one
   test follows the round for three weeks against a pond that it can't see into. Generated changes of
   plan and offset are compared with a diary of each day's shares.
-- Kills, power cuts and a failing disk in the middle of a feeding, a return, a tray check, a sample,
-  a reading, a plan, a stocking, a harvest, a catch and its correction. A table is only tried with a
-  kill after it's saved, and accounts are left to the library.
+- Kills, power cuts and a failing disk in the middle of a feeding, a return, a tray check and its
+  correction, a sample, a reading, a plan, a stocking, a harvest, a catch and its correction. A table
+  is only tried with a kill after it's saved, and accounts are left to the library.
 - Two hands at once, a feeding that races a low reading or a new stocking, and catches that race
-  each other, a correction or a tray check.
+  each other, a correction or a tray check. Corrections of a check that race each other, a sample or
+  a catch.
 - Filling in each pond's last meal and shares, at the first start on data from a release that didn't
   keep them.
-- The built server with 1,000 ponds, and with the largest catches.
+- The built server with 1,000 ponds, and with the largest catches. slow/largest_corrections.stet,
+  which is run by hand, puts each pond's check right.
