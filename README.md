@@ -271,8 +271,8 @@ What's said of "no route" is also checked at every change.
   library's work, and is only tested.
 
 ### Checked at every change
-The limits of 1,000 ponds, 1,000 tables and 10,000 samples for a crop. That no route moves a crop when
-a check is given the same figures again.
+- The limits of 1,000 ponds, 1,000 tables and 10,000 samples for a crop.
+- That no route moves a crop when it gives a check the same figures again.
 
 ### Only tested
 - The size of a ration, growth, the report's figures, the order of the round, what replies show,
@@ -281,8 +281,8 @@ a check is given the same figures again.
   test follows the round for three weeks against a pond that it can't see into. Generated changes of
   plan and offset are compared with a diary of each day's shares.
 - Kills, power cuts and a failing disk in the middle of a feeding, a return, a tray check and its
-  correction, a sample, a reading, a plan, a stocking, a harvest, a catch and its correction. A table
-  is only tried with a kill after it's saved, and accounts are left to the library.
+  correction, a sample, a reading, a plan, a stocking, a harvest, a catch and its correction. A
+  table is only tried with a kill after it's saved, and accounts are left to the library.
 - Two hands at once, a feeding that races a low reading or a new stocking, and catches that race
   each other, a correction or a tray check. Corrections of a check that race each other, a sample or
   a catch.
