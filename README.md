@@ -127,8 +127,8 @@ ends up as if they'd been sent the first time. The check keeps its `at`, `by` an
 
 **Put it right before the window closes.** After that, a check that was made inside the window can
 still be made to cut the ration, but the pond gets no more than the last figures from inside it
-gave. Emptier figures are saved, and likely survival follows them, but the ration doesn't. NOTES.md
-says why.
+gave. Emptier figures are saved, and likely survival follows them, but the ration doesn't, except
+that a later catch may cut it by less. NOTES.md says why.
 
 These get 409 and save nothing, in this order:
 
@@ -173,57 +173,65 @@ The proofs take the store library's word that it keeps rows correctly, and they'
 that finish: one that panics saves nothing. They trust the server's clock, and what a hand types.
 What's said of "no route" is also checked at every change.
 
+A rule that doesn't speak of routes is proved of the function that does the work. It's only tested
+that a route calls that function once, with the request's values, and saves its answer. The order
+and wording of refusals are only tested too.
+
+A **fair test** is a first check of the trays, inside their window, after a full share of which at
+least 90% was given. The **kept appetite** is the one from the last fair test, less any cuts since.
+If that test is recent, a sample works out the new ration from it.
+
 ### Proved
 **Water**
 - No route can book more feed as given unless the pond's saved reading is at most 30 minutes old,
   and within its oxygen and temperature limits. The round never says to feed a pond that's below its
   oxygen limit.
 - No route can clear a reading, or save one with any time but the present. The function that saves
-  one always saves the values that it's given. That the water route hands it the request's values is
-  only tested, and nothing proves that another route couldn't make a reading up.
+  one always saves the values that it's given, but nothing proves that another route couldn't make a
+  reading up.
 
 **Trays**
 - No route can give a feeding any window but the plan's at that moment, or move it afterward.
 - No route can save a check with a false time or timing, or change a final one's time, hand or
   timing. An early one can only be replaced by a later check.
 - A check outside the window never raises a ration, at once or by bringing the faster raise closer.
-  That holds through later samples and checks: the pond gets no more than if the same ones, judged
-  the same way, had followed without it. (An early check does stop the next one from being a fair
-  test, and a sample may then raise the ration.) It holds through a partial catch too, if the same
-  part of the pond is thought alive either way.
-- No route can raise a crop's appetite, or the one that's kept for the next sample, except with the
-  first check of its latest feeding's trays, inside their window and after a full share, by putting
-  that feeding's check right, or by recording a net sample. Only the first two can lengthen its run
-  of empty trays.
-- The step that a check takes is never over 20%. It's no more than the usual one before the fifth
-  empty test, or if it ends above 100%. Counting those tests, and that the faster raise *is* given,
-  are only tested.
-- Within 48 hours of a fair test, a sample gives no more feed than that test's appetite stood for,
-  and a cut since then lowers that to no more than the pond was left with. Both stop at appetite's
-  5% floor, and take the table's arithmetic as it is. That a sample gives no less is only tested.
+  (Corrections have their own rules, below.) After later samples and checks, the pond still gets no
+  more than it would have without that check, if they're judged the same way. The same goes for a
+  partial catch, if the same part of the pond is thought alive. But an early check stops the next
+  one from being a fair test, and a sample may then raise the ration.
+- No route can raise a crop's appetite or its kept appetite, except in three ways: by the first
+  check of its latest trays, inside their window and after a full share; by putting those trays'
+  check right; or by a net sample. A sample can't lengthen the run of empty trays.
+- A check raises appetite by at most 20%. It's at most 5% before the fifth empty test in a row, or
+  if appetite ends above 100%. Counting those tests, that the faster raise *is* given, and the size
+  of a cut are only tested.
+- Within 48 hours of a fair test, a sample gives no more feed than that test called for, and doesn't
+  undo a cut that trays have made since. Appetite's 5% floor is the exception. The table's
+  arithmetic, and that a sample gives no less, are only tested.
 
 **Putting a check right**
-- No route can change a final check once the pond has been fed again, thinned or sampled, or without
-  counting its trays again from the crop, the feed and the table as they were at the check. So they
-  count once. That a harvest closes it too, the refusals' order, and that the route hands over the
-  request's figures are only tested.
-- New figures that come inside the window, or for a late check, leave the check and the crop's
-  appetite, run of empty trays and estimate of what it eats just as if they'd been sent first.
-- No correction takes appetite, the one that's kept for the next sample, or the run of empty trays
-  above where they stood before the check, unless that was on time and after a full share. Nor does
-  one take them above what the last figures from inside the window gave, if there were any. That
-  fuller trays after the window do cut the ration is only tested. Likely survival isn't held back,
-  so a later catch may cut the ration by less.
-- The function that puts a check right leaves the crop as it was if it's given the same figures
-  again, whether or not a catch has been corrected in between.
+- No route can change a final check without counting its trays afresh, from the crop, the feed and
+  the table as they were at the check. So a correction replaces the check's effect, and never adds
+  to it. That the check itself counted just once is only tested.
+- No route can change it once the pond has been fed again or sampled. That a catch or a harvest
+  closes it too is only tested.
+- New figures that come inside the window, or for a late check, count just as if they'd been sent
+  first: for the check, appetite, the run of empty trays and the estimate of what the pond eats. So
+  a late check's cut can be undone, even by a second look.
+- No correction takes appetite, the kept appetite or the run of empty trays above where they stood
+  before the check, unless the check was on time and after a full share.
+- If the check was made inside the window, no correction takes those three above what figures from
+  inside the window gave. It's only tested that the *last* such figures set that limit, and that
+  fuller trays after the window do cut the ration. Likely survival has no such limit, so a later
+  catch may cut the ration by less.
+- The same figures again leave the crop as it was, even if a catch has been corrected in between.
 
 **Samples and survival**
 - Once a pond needs a sample, the round asks for one whenever it says to feed that pond or to wait
   for its next meal. It never asks within 24 hours of the crop's last sample. Finding that sample,
   and when else a pond needs one, are only tested.
 - The function that saves a sample refuses one that's odd and unconfirmed, changing nothing, and
-  refuses no other. That the route hands it the request's values, and what the refusal says, are
-  only tested.
+  refuses no other.
 - If a sample is recorded again within a day, with no tray check, catch or change of table in
   between, the crop ends up as if the first had been right.
 - Empty trays never lower the estimate of what a pond eats. Turning that into likely survival is
@@ -233,20 +241,21 @@ What's said of "no route" is also checked at every change.
 - No route can change a crop's partial catches without moving its head count to match, or the other
   way round, so the two always add up to the stocking. No route can give a crop a second final
   catch. Working out a catch's count from its weights is only tested.
-- A partial catch never raises a ration, and never lowers likely survival. The likely count falls by
-  just the catch, or to zero. The report's likely survival is never less than the part of the
-  stocking that partial catches took. That the ration falls in proportion is only tested.
-- It leaves the last weighing and the run of empty trays as they were, and doesn't change whether
-  the trays have called for a sample. If some shrimp were thought dead, the appetite that's kept for
-  the next sample then stands for no more feed than the pond was left with.
+- Recording a partial catch never raises a ration, and never lowers likely survival. The likely
+  count falls by just the catch, or to zero. That the ration falls in proportion is only tested.
+- Recording one leaves the last weighing and the run of empty trays as they were, and doesn't change
+  whether the trays have called for a sample. Nor does the kept appetite let a sample undo its cut.
+- Correcting a catch changes nothing of a crop but its head count and its harvest. So it doesn't
+  undo a mistaken catch's cut in appetite, and **it can lower likely survival**.
+- The report's likely survival is never less than the part of the stocking that partial catches
+  took.
 - No route can save a check of trays that were dropped, or bring them back, and the round neither
   asks nor waits for them. That a catch, or its correction to more shrimp, does drop them is only
   tested.
 - The function that saves a catch refuses just those that the table above lists, changing nothing.
-  A late final catch leaves the harvest's time, the ponds and every other crop alone. A correction
-  changes nothing of a crop but its head count and its harvest, whose time stays. That the routes
-  hand over the request's values, the refusals' order and words, and which corrections are refused
-  are only tested.
+  Which corrections are refused is only tested.
+- A late final catch leaves the ponds and every other crop alone. Neither it nor a correction moves
+  the harvest's time.
 
 **Grams**
 - Grams issued equal grams given, returned and spilled, in each feeding and in each total. No route
@@ -266,7 +275,8 @@ What's said of "no route" is also checked at every change.
 **People**
 - No route lets anyone but a manager change a table, a plan or a stocking, harvest, or record or
   correct a catch. None lets anyone but the hand who drew some feed, or a manager, account for it.
-  None lets anyone but the hand who made a final check, or a manager, change it.
+- No route lets anyone but the hand who's named on a final check, or a manager, change it. That a
+  check is saved under the name of the hand who sent it is neither proved nor tested.
 - Every route but `POST /login` and `GET /healthz` asks for a signed-in caller. Signing in is the
   library's work, and is only tested.
 
