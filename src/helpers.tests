@@ -81,6 +81,12 @@ pub fn test_water(hand: TestClient, oxygen: water.Oxygen, pond: Str = "north") -
   hand.post("/ponds/{pond}/water", json.object().put("oxygen", oxygen).put("celsius", 28).finish())
 }
 
+// Records a reading, and says that it's right whatever the last one was.
+pub fn confirm_water(hand: TestClient, oxygen: water.Oxygen) -> Reply {
+  body = json.object().put("oxygen", oxygen).put("celsius", 28).put("confirmed", true).finish()
+  hand.post("/ponds/north/water", body)
+}
+
 // Stocks a tonne of shrimp, and returns the crop's id.
 pub fn stock(manager: TestClient, pond: Str = "north") -> Text {
   manager.post("/ponds/{pond}/crops", `{"count":100000,"weight_g":10}`).text_at("id")

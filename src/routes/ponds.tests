@@ -1,6 +1,9 @@
 import json
-import server/scenarios { wait }
-import ../helpers { open_farm, standard_plan, test_water, with_server }
+import tasks
+import server/scenarios { kill, start, wait }
+import ../helpers {
+  confirm_water, feed, go_to, open_farm, open_pond_a, standard_plan, test_water, with_server,
+}
 
 with scenarios
 
@@ -30,5 +33,75 @@ test "a plan needs a table that exists, limits that can be met and meals in orde
     expect mia.put("/ponds/south", plan.replace("09:00", "04:59")).text_at("error")
       == "meals_too_close"
     expect mia.get("/ponds/south").status() == 404
+  })
+}
+
+test "a good reading that stalled on its way doesn't replace a later, low one" {
+  with_server(() => {
+    (mia, hal, _) = open_pond_a()
+    go_to("07:00")
+    (stalled, low) = tasks.all(
+      () => test_water(hal.with_slow_body(25s), 6),
+      () => {
+        _ = Timer.sleep(1s)
+        test_water(mia, 1)
+      },
+    )
+
+    expect low.status() == 200 and feed(hal).status() == 409
+    expect stalled.status() == 409 and stalled.text_at("error") == "odd_reading"
+  })
+}
+
+test "after a low reading, a good one has to be confirmed, even after a restart" {
+  with_server(() => {
+    (_, hal, _) = open_pond_a()
+    go_to("07:00")
+    low = test_water(hal, 1)
+    kill()
+    start([])
+    for (time, oxygen) in [("07:01", Oxygen(6)), ("07:02", Oxygen(4))] {
+      go_to(time)
+      refused = test_water(hal, oxygen)
+      expect refused.status() == 409 and refused.text_at("error") == "odd_reading"
+      expect ["1.00 mg/L", "{oxygen} mg/L"].all(
+        figure => refused.text_at("message").contains(figure)
+      )
+    }
+
+    expect hal.get("/ponds/north").json_at("reading") == low.json_at("reading")
+    expect feed(hal).text_at("error") == "low_oxygen"
+
+    go_to("07:03")
+    expect confirm_water(hal, 6).status() == 200
+    expect feed(hal).int_at("feed.issued_g") == 10_000
+  })
+}
+
+test "each low reading stands for its own half hour" {
+  with_server(() => {
+    (_, hal, _) = open_pond_a()
+    go_to("07:00")
+    expect test_water(hal, 1).status() == 200
+    go_to("07:20")
+    expect test_water(hal, 3).status() == 200
+    go_to("07:40")
+    expect test_water(hal, 6).status() == 409
+
+    go_to("07:51")
+    expect hal.get("/next").text_at("task") == "test_water"
+    expect test_water(hal, 6).status() == 200
+    expect feed(hal).int_at("feed.issued_g") == 10_000
+  })
+}
+
+test "water that was only too cold needs no confirming" {
+  with_server(() => {
+    (_, hal, _) = open_pond_a()
+    go_to("07:00")
+    expect hal.post("/ponds/north/water", `{"oxygen":6,"celsius":20}`).status() == 200
+    expect feed(hal).text_at("error") == "too_cold"
+    go_to("07:01")
+    expect test_water(hal, 6).text_at("water") == "fit"
   })
 }
