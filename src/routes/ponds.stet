@@ -68,7 +68,7 @@ fn save_plan(manager: Staff<Text>, request: Request, name: Str, plan: Plan) -> R
   })
 }
 
-data NewReading is Json { oxygen: Oxygen, celsius: Celsius }
+data NewReading is Json { oxygen: Oxygen, celsius: Celsius, confirmed: Bool = false }
 
 fn record_water(caller: SignedIn<Text>, request: Request, name: Str, new: NewReading) -> Response {
   database.write(request, caller, (state, tx) => {
@@ -85,6 +85,16 @@ fn save_reading(edit state: State, name: Str, new: NewReading, tx: Tx) -> Pond {
       and saved.oxygen == new.oxygen
       and saved.celsius == new.celsius
       and saved.at == tx.now
+  }
+
+  // Unless this one is confirmed, a low reading stops feeding for all of its half hour.
+  claim if not new.confirmed
+      and (old state).ponds.row(name) is some(was)
+      and was.reading is some(low)
+      and low.oxygen < was.plan.limits.min_oxygen {
+    state.ponds.row(name) is some(pond) and every meal: Moment {
+      if tx.now <= meal and meal - low.at <= 30m { pond.water_hold(meal) is not none }
+    }
   }
 
   var pond = error.found(state.ponds.get(name))
