@@ -30,6 +30,8 @@
 14. A meal's trays count once, however often they're put right.
 15. Sending the same figures again never moves the ration or the report.
 16. Only the hand who made a final check, or a manager, changes it.
+17. A low oxygen reading stops feeding for its full 30 minutes, unless someone confirms a better one
+    or a manager lowers the limit.
 
 ## Other rules
 Meals
@@ -52,6 +54,8 @@ Meals
   the last 30 minutes.
 - The latest reading decides, and a value that's exactly on a limit is within it. If the water is
   unfit, the round asks for another test when that reading expires.
+- Whether a reading is odd goes by the pond's present oxygen limit, and not by temperature. A low
+  reading that a fast clock dated in the future also has to be lifted by a confirmed one.
 - The round is the same for every hand, and reserves nothing. The second to arrive gets a 409.
 - A ration is rounded up to a whole gram.
 - A feeding that's retried with the same `Idempotency-Key` gets its first reply, even if a low

@@ -54,7 +54,7 @@ call GET /crops/$crop/report
 | For everyone on the farm | |
 |-|-|
 | `GET /next`, `GET /round` | The most urgent task, or one for each stocked pond: `check_trays`, `feed`, `test_water`, `net_sample` or `wait`, in that order. A `feed` also says whether the pond `needs_sample`. `/next` is 204 if no pond is stocked |
-| `POST /ponds/:name/water` | Record oxygen, in mg/L, and temperature |
+| `POST /ponds/:name/water` | Record oxygen, in mg/L, and temperature. A good reading soon after a low one has to be confirmed, as below |
 | `POST /ponds/:name/feedings` | Draw the ration, at the pond's edge. Throw in the reply's `feed.issued_g` |
 | `PUT /feedings/:id/unused` | Say how much of it was returned or spilled |
 | `POST /feedings/:id/trays` | Say what percentage of its feed each tray still holds |
@@ -77,6 +77,13 @@ call GET /crops/$crop/report
 Only `POST /login` and `GET /healthz` work without a token. A refusal looks like
 `{"error": "low_oxygen", "message": "…"}`. Send an `Idempotency-Key` header to make a write safe to
 repeat.
+
+## After a low oxygen reading
+
+Nobody can tell when a reading was taken, and one may stall on its way. So while a pond's saved
+reading is below its oxygen limit and at most 30 minutes old, one whose oxygen isn't below the limit
+gets 409 `odd_reading`, and isn't saved. Test again, and send `"confirmed": true` if it's right.
+**A good reading that arrives later than that is still believed,** however long ago it was taken.
 
 ## How a ration is set
 
@@ -187,8 +194,10 @@ If that test is recent, a sample works out the new ration from it.
   and within its oxygen and temperature limits. The round never says to feed a pond that's below its
   oxygen limit.
 - No route can clear a reading, or save one with any time but the present. The function that saves
-  one always saves the values that it's given, but nothing proves that another route couldn't make a
-  reading up.
+  one refuses it if it's odd and unconfirmed, changing nothing, and otherwise saves the values that
+  it's given. But nothing proves that another route couldn't make a reading up.
+- No unconfirmed reading lets a pond be fed within 30 minutes of a saved one that's below its oxygen
+  limit.
 
 **Trays**
 - No route can give a feeding any window but the plan's at that moment, or move it afterward.

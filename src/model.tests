@@ -6,8 +6,9 @@ import server/scenarios { Reply, TestClient, kill, move_clock, start }
 import ./catching { CatchWeight, Kilograms }
 import ./feed_table { Band, FeedTable }
 import ./helpers {
-  confirm_sample, correct_catch, correct_check, feed, final_catch, lift_trays, meals_at, net_sample,
-  open_farm, partial_catch, put_unused, standard_plan, stock, test_water, with_server,
+  confirm_sample, confirm_water, correct_catch, correct_check, feed, final_catch, lift_trays,
+  meals_at, net_sample, open_farm, partial_catch, put_unused, standard_plan, stock, test_water,
+  with_server,
 }
 import ./pond { Plan }
 
@@ -60,6 +61,7 @@ type MealNumber = Int where 0 <= it < 4
 type Step =
   | pause(Pause)
   | test_water(is_fit: Bool)
+  | confirm_water
   | feed
   | serve_meal
   | bring_back(Unused)
@@ -164,8 +166,15 @@ fn Model.pause(edit self, pause: Pause) {
 }
 
 fn Model.test_water(edit self, hand: TestClient, is_fit: Bool) {
-  expect test_water(hand, if is_fit { 4 } else { 3.99 }).status() == 200
-  @reading = (@now, is_fit)
+  is_odd = is_fit and @water() == "low_oxygen"
+  reply = test_water(hand, if is_fit { 4 } else { 3.99 })
+  expect outcome(reply) == if is_odd { "odd_reading" } else { "ok" }
+  if not is_odd { @reading = (@now, is_fit) }
+}
+
+fn Model.confirm_water(edit self, hand: TestClient) {
+  expect confirm_water(hand, 4).status() == 200
+  @reading = (@now, true)
 }
 
 fn Model.feed(edit self, hand: TestClient) {
@@ -383,6 +392,7 @@ fn Model.take_step(edit self, step: Step, manager: TestClient, hand: TestClient)
   match step {
     :pause(pause) => @pause(pause)
     :test_water(is_fit) => @test_water(hand, is_fit)
+    :confirm_water => @confirm_water(hand)
     :feed => @feed(hand)
     :serve_meal => {
       @test_water(hand, true)

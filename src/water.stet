@@ -48,3 +48,9 @@ pub fn condition(limits: Limits, latest: Reading?, now: Moment) -> Condition {
   if reading.celsius > limits.max_celsius { return :too_hot }
   :fit
 }
+
+// Nobody can tell when a reading was taken, so a good one that follows a low one may really be the
+// older of the two. That holds too if the clock has been set back since the low one.
+pub fn is_odd(limits: Limits, last: Reading, oxygen: Oxygen, now: Moment) -> Bool {
+  last.oxygen < limits.min_oxygen <= oxygen and now - last.at <= reading_lifetime
+}

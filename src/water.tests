@@ -20,3 +20,12 @@ test "a reading counts for half an hour" {
   expect judged(6, 28, 30m + 1ms) == :untested
   expect judged(6, 28, -1ms) == :untested
 }
+
+test "good oxygen is odd for half an hour after a low reading, or if the clock was set back" {
+  at = Moment.epoch()
+  low = Reading { oxygen: 3.99, celsius: 28, at, by: "hal" }
+  expect is_odd(limits, low, 4, at + 30m) and not is_odd(limits, low, 4, at + 30m + 1ms)
+  expect is_odd(limits, low, 4, at - 1h)
+  expect not is_odd(limits, low, 3.99, at)
+  expect not is_odd(limits, Reading { ..low, oxygen: 4 }, 6, at)
+}

@@ -4,7 +4,7 @@ import server/scenarios { TestClient, kill, move_clock, start, wait }
 import ../helpers {
   lift_trays, meals_at, serve_meal, standard_plan, put_unused, add_hand, log_in, open_farm, stock,
   test_water, with_server, move_meals, correct_check, go_to, id_of, meal_at, net_sample,
-  open_pond_a, partial_catch,
+  open_pond_a, partial_catch, confirm_water,
 }
 import ../pond { Plan }
 
@@ -18,15 +18,15 @@ test "a pond is fed only while a recent reading is within its limits" {
     expect helpers.feed(hal).text_at("error") == "untested"
 
     for (reading, code) in [
-      (`{"oxygen":3.99,"celsius":28}`, "low_oxygen"),
       (`{"oxygen":6,"celsius":23}`, "too_cold"),
       (`{"oxygen":6,"celsius":34}`, "too_hot"),
+      (`{"oxygen":3.99,"celsius":28}`, "low_oxygen"),
     ] {
       _ = hal.post("/ponds/north/water", reading)
       expect helpers.feed(hal).text_at("error") == code
     }
 
-    _ = test_water(hal, 6)
+    expect confirm_water(hal, 6).status() == 200
     wait(31m)
     expect helpers.feed(hal).text_at("error") == "untested"
     expect hal.get("/crops/{crop}/feedings").int_at("feedings.size") == 0
@@ -107,7 +107,7 @@ test "once the oxygen falls, feed can be brought back, but no more can be given"
     expect put_unused(hal, id, 7_000, 1_000).int_at("feed.given_g") == 2_000
     expect put_unused(hal, id, 6_999, 1_000).text_at("error") == "low_oxygen"
 
-    _ = test_water(hal, 6)
+    _ = confirm_water(hal, 6)
     expect put_unused(hal, id, 800, 0).int_at("feed.given_g") == 9_200
   })
 }

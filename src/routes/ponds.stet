@@ -78,8 +78,17 @@ fn record_water(caller: SignedIn<Text>, request: Request, name: Str, new: NewRea
 }
 
 fn save_reading(edit state: State, name: Str, new: NewReading, tx: Tx) -> Pond {
-  // No reading is turned away or passed over, however bad it is, and whatever came before it.
-  claim succeeds == ((old state).ponds.row(name) is not none)
+  // Only good oxygen that comes unconfirmed, soon after a low reading, is turned away. No other is
+  // passed over, however bad it is, and whatever came before it.
+  claim succeeds
+    == ((old state).ponds.row(name) is some(was)
+      and (new.confirmed
+        or new.oxygen < was.plan.limits.min_oxygen
+        or not (was.reading is some(last)
+          and last.oxygen < was.plan.limits.min_oxygen
+          and tx.now - last.at <= 30m)))
+
+  claim if fails { identical(state, old state) }
   claim if succeeds {
     state.ponds.row(name)?.reading is some(saved)
       and saved.oxygen == new.oxygen
@@ -98,6 +107,15 @@ fn save_reading(edit state: State, name: Str, new: NewReading, tx: Tx) -> Pond {
   }
 
   var pond = error.found(state.ponds.get(name))
+  if not new.confirmed
+      and pond.reading is some(last)
+      and water.is_odd(pond.plan.limits, last, new.oxygen, tx.now) {
+    fail error.conflict(
+      "the oxygen is {new.oxygen} mg/L, but the last reading was {last.oxygen} mg/L, so test again and confirm it",
+      code: "odd_reading",
+    )
+  }
+
   pond.reading = Reading(new.oxygen, new.celsius, tx.now, tx.user_id)
   state.ponds.put(name, pond)
   pond

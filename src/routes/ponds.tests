@@ -105,3 +105,14 @@ test "water that was only too cold needs no confirming" {
     expect test_water(hal, 6).text_at("water") == "fit"
   })
 }
+
+test "of a low reading and a good one that are sent together, the low one stands" {
+  with_server(() => {
+    (mia, hal, _) = open_pond_a()
+    go_to("07:00")
+    (good, low) =
+      simulate(only: [], () => tasks.all(() => test_water(hal, 6), () => test_water(mia, 1)))
+    expect low.status() == 200 and feed(hal).text_at("error") == "low_oxygen"
+    if good.status() != 200 { expect good.text_at("error") == "odd_reading" }
+  })
+}
