@@ -475,13 +475,37 @@ test "a second look after the window raises no ration" {
   })
 }
 
-test "a late check that's put right loses its cut, but earns no raise" {
+test "a late check's cut can't be undone, even by a manager" {
+  with_server(() => {
+    (mia, hal, _) = open_pond_a()
+    id = meal_at(hal, "07:00", 80, lifted_after: 155m).text_at("id")
+    go_to("10:55")
+    right = correct_check(each(hal, mia), id, [0])
+    expect right.status() == 200 and right.json_at("trays.left_percent") == "[0]"
+    expect right.text_at("trays.timing") == "late" and right.int_at("trays.change_percent") == -50
+    expect lunch_g(hal) == 5_000
+  })
+}
+
+test "a late check can be made to cut more, and then goes back no further than its first figures" {
   with_server(() => {
     (_, hal, _) = open_pond_a()
-    id = meal_at(hal, "07:00", 80, lifted_after: 160m).text_at("id")
-    right = correct_check(hal, id, [0])
-    expect right.text_at("trays.timing") == "late" and right.int_at("trays.change_percent") == 0
-    expect lunch_g(hal) == 10_000
+    id = meal_at(hal, "07:00", 30, lifted_after: 155m).text_at("id")
+    expect correct_check(hal, id, [80]).int_at("trays.change_percent") == -50
+    expect correct_check(hal, id, [0]).int_at("trays.change_percent") == -25
+    expect lunch_g(hal) == 7_500
+  })
+}
+
+test "a second look after the window doesn't raise likely survival, or soften a catch's cut" {
+  with_server(() => {
+    (mia, hal, crop) = open_pond_a()
+    id = checked_breakfast(hal, 80)
+    go_to("10:00")
+    expect correct_check(hal, id, [0]).status() == 200
+    survival = estimates(hal, crop)[1]
+    expect partial_catch(mia, crop, 600, 10).status() == 201
+    expect (survival, lunch_g(hal)) == ("90.00", 1_667)
   })
 }
 
