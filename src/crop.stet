@@ -107,6 +107,16 @@ pub fn Crop.is_no_hungrier_than(self, other: Crop) -> Bool {
     and (@finding?.appetite else 5) <= (other.finding?.appetite else 5)
 }
 
+// The same shrimp, which are no hungrier, and aren't thought to eat more: now, or by what's kept for
+// the next sample. That matters to a ration too, since a catch's cut goes by the likely count.
+pub fn Crop.is_no_better_off_than(self, other: Crop) -> Bool {
+  (@stocked, @taken, @harvest) == (other.stocked, other.taken, other.harvest)
+    and @is_no_hungrier_than(other)
+    and @intake <= other.intake
+    and @intake_tail == other.intake_tail
+    and (@finding?.intake else 0) <= (other.finding?.intake else 0)
+}
+
 pub fn Crop.after_trays(
   self,
   check: trays.Check,

@@ -120,6 +120,34 @@ pub proof fn new_figures_count_as_if_sent_first(
   )
 }
 
+// `alone` is the crop as the figures `timely` left it. `crop` and `check` are as they stand now, so
+// this holds however many corrections have come since the window closed.
+pub proof fn figures_after_the_window_gain_nothing(
+  before: Crop,
+  unchecked: Feeding,
+  rates: FeedTable,
+  samples: Size,
+  timely: Leftovers,
+  crop: Crop,
+  check: Check,
+  left: Leftovers,
+  now: Moment,
+) {
+  require crop.taken < before.stocked
+
+  spec first = unchecked.judge_trays(timely, check.by, check.at)
+  spec counted = before.after_trays(first, unchecked.feed, unchecked.is_shortened, rates)
+  spec alone = Crop { ..counted, taken: crop.taken }
+  spec basis = Basis(before, unchecked, rates, samples, timely)
+  spec right = basis.put_right(crop, unchecked, check, left, now)
+
+  require check.timing == first.timing and crop.is_no_better_off_than(alone)
+  require check.timing is :late or now > unchecked.trays_close
+
+  claim right.crop.is_no_better_off_than(alone) and right.basis == basis
+  claim right.crop.likely_survival() <= alone.likely_survival()
+}
+
 // At any time, and whatever a corrected catch has done to the head count.
 pub proof fn repeating_a_check_changes_nothing(
   before: Crop,

@@ -1,5 +1,8 @@
 import ./appetite { Appetite, EmptyRun }
+import ./feed_table { ShrimpWeight }
 import ./helpers { standard_table }
+import ./ration { ration_g }
+import ./shares { whole_day }
 import ./trays { Leftover, Timing }
 import ./water { Reading }
 
@@ -80,6 +83,43 @@ test "after the window, figures can cut the ration, but get no more than the tim
 
     expect state.check.left_percent == [left]
     expect state.crop.intake == first_check(crop, timing, left).crop.intake
+  }
+}
+
+type PercentCaught = Int where 1 <= it <= 99
+type Event = sample(ShrimpWeight) | partial_catch(PercentCaught) | trays(Timing, Leftover)
+
+fn after_event(crop: Crop, event: Event) -> Crop {
+  match event {
+    :sample(weight) => crop.after_sample(weight, standard_table(), closes)
+    :partial_catch(percent) =>
+      crop.after_partial_catch(crop.head_count() * percent / 100, standard_table(), closes)
+    :trays(timing, left) => first_check(crop, timing, left).crop
+  }
+}
+
+fn daily_g(crop: Crop) -> Int { ration_g(crop, standard_table(), whole_day, closes) }
+
+test "figures from after the window never get a pond more feed, whatever comes next" (
+  appetite: Appetite,
+  empty_run: EmptyRun,
+  first: Leftover,
+  later: List<Leftovers>,
+  events: List<Event>,
+) {
+  timing = each(Timing.on_time, Timing.disturbed, Timing.late)
+  var state = first_check(crop_with(appetite, empty_run), timing, first)
+  var alone = copy state.crop
+  for left in later {
+    state = state.basis.put_right(state.crop, meal(), state.check, left, closes + 1h)
+    expect daily_g(state.crop) <= daily_g(alone)
+    expect state.crop.likely_survival() <= alone.likely_survival()
+  }
+
+  for event in events {
+    state.crop = after_event(state.crop, event)
+    alone = after_event(alone, event)
+    expect daily_g(state.crop) <= daily_g(alone)
   }
 }
 
