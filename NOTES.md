@@ -1,13 +1,7 @@
 # Notes
 
 ## Open questions
-- Should a correction that's sent after the tray window has closed be able to raise the ration? The
-  ticket counts new figures as if they'd been sent the first time, until the next meal. But the
-  service can't tell a mended typo from a second look, and trays get emptier by the minute, so that
-  would break rule 2. As built, the rule wins: the figures are saved, but the pond gets no more than
-  the last ones from inside the window gave it. **So an 80 that was mistyped on time has to be put
-  right before the window closes, or its cut stays.** A manager could be trusted with more, or a
-  late correction could be allowed to undo a cut, but either needs an exception to rule 2.
+None.
 
 ## Rules that must always hold
 1. A pond below its oxygen limit gets no feed, however empty its trays were.
@@ -32,6 +26,8 @@
 16. Only the hand who made a final check, or a manager, changes it.
 17. A low oxygen reading stops feeding for its full 30 minutes, unless someone confirms a better one
     or a manager lowers the limit.
+18. Putting a check right after its window never gets a pond more feed than leaving it alone would
+    have, even after a later sample or catch.
 
 ## Other rules
 Meals
@@ -81,9 +77,9 @@ Trays
 Putting a check right
 - The new figures are judged by the feed that was given and the feeding table as they were at the
   check, even if all of that feed has since been recorded as returned.
-- Once the window has closed, they can't leave appetite or the run of empty trays above what the
-  last figures from inside it gave, and `change_percent` shows the change that stands. Likely
-  survival still follows them. A late check has no figures from inside, so its cut can be undone.
+- Once the window has closed, "fuller" goes by the trays' exact mean. Each correction is compared
+  with the timely figures, so one can take back an earlier correction's cut.
+- The same figures again move nothing, even if an earlier release let them undo a cut.
 - Another hand gets 403 before any 409, even for an early check. With no check, all get the 409.
 - `corrected_at` is the time of the latest correction, even one with the same figures. The earlier
   figures, and who replaced them, aren't shown.

@@ -128,14 +128,16 @@ the feeding table, and it's null until trays have been checked on time.
 
 ## Putting a tray check right
 
-A final check's figures may be replaced, as often as needed, until the pond is next fed. The crop
-ends up as if they'd been sent the first time. The check keeps its `at`, `by` and `timing`, and its
-`corrected_at`, which is null until then, says when.
+A final check's figures may be replaced, as often as needed, until the pond is next fed. Inside the
+window, the crop ends up as if they'd been sent the first time. The check keeps its `at`, `by` and
+`timing`, and its `corrected_at`, which is null until then, says when.
 
-**Put it right before the window closes.** After that, a check that was made inside the window can
-still be made to cut the ration, but the pond gets no more than the last figures from inside it
-gave. Emptier figures are saved, and likely survival follows them, but the ration doesn't, except
-that a later catch may cut it by less. NOTES.md says why.
+**Put it right before the window closes.** Trays get emptier by the minute, and the service can't
+tell a mended typo from a second look. So after that, new figures are still saved, and fuller ones
+still cut. But appetite, the run of empty trays and likely survival never end up above what the
+**timely figures** gave: the last ones from inside the window, or a late check's first.
+`change_percent` shows the change that stands. **A late check's cut can't be undone,** even by a
+manager.
 
 These get 409 and save nothing, in this order:
 
@@ -224,16 +226,15 @@ If that test is recent, a sample works out the new ration from it.
   to it. That the check itself counted just once is only tested.
 - No route can change it once the pond has been fed again or sampled. That a catch or a harvest
   closes it too is only tested.
-- New figures that come inside the window, or for a late check, count just as if they'd been sent
-  first: for the check, appetite, the run of empty trays and the estimate of what the pond eats. So
-  a late check's cut can be undone, even by a second look.
+- New figures that come inside the window, or are fuller than the timely ones, count just as if
+  they'd been sent first: for the check, appetite, the run of empty trays and the estimate of what
+  the pond eats.
 - No correction takes appetite, the kept appetite or the run of empty trays above where they stood
   before the check, unless the check was on time and after a full share.
-- If the check was made inside the window, no correction takes those three above what figures from
-  inside the window gave. It's only tested that the *last* such figures set that limit, and that
-  fuller trays after the window do cut the ration. Likely survival has no such limit, so a later
-  catch may cut the ration by less.
-- The same figures again leave the crop as it was, even if a catch has been corrected in between.
+- However many corrections come after the window, none takes those three or likely survival above
+  what the timely figures gave. It's only tested that, of several from inside the window, the *last*
+  are the timely ones.
+- No route moves a crop when it gives a check the same figures again.
 
 **Samples and survival**
 - Once a pond needs a sample, the round asks for one whenever it says to feed that pond or to wait
@@ -291,7 +292,6 @@ If that test is recent, a sample works out the new ration from it.
 
 ### Checked at every change
 - The limits of 1,000 ponds, 1,000 tables and 10,000 samples for a crop.
-- That no route moves a crop when it gives a check the same figures again.
 
 ### Only tested
 - The size of a ration, growth, the report's figures, the order of the round, what replies show,

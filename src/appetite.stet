@@ -108,6 +108,36 @@ pub fn intake_after_meal(
   Percent.units((intake.units * 7 + eaten) / 8)
 }
 
+pub proof fn fuller_trays_show_no_more_eaten(
+  intake: Intake,
+  offered: Appetite,
+  feed: Ledger,
+  fuller: Leftovers,
+  other: Leftovers,
+) {
+  require trays.is_fuller(fuller, other) and not fuller.all(tray => tray == 0)
+  claim intake_after_meal(intake, offered, feed, fuller)
+    <= intake_after_meal(intake, offered, feed, other)
+
+  parts_in_order(
+    feed.given_share_of(offered.units),
+    100 * fuller.size - fuller.sum(),
+    100 * fuller.size,
+    100 * other.size - other.sum(),
+    100 * other.size,
+  )
+}
+
+// A smaller fraction of something is no larger once it's rounded down.
+pub proof fn parts_in_order(amount: Int, part: Int, whole: Int, other_part: Int, other_whole: Int) {
+  require amount >= 0 and part >= 0 and whole > 0 and other_whole > 0
+  require part * other_whole <= other_part * whole
+  claim amount * part / whole <= amount * other_part / other_whole
+
+  mul_monotonic(part * other_whole, other_part * whole, amount)
+  mul_monotonic(amount * part / whole * whole, amount * part, other_whole)
+}
+
 pub fn intake_rescaled(intake: Intake, need_before: Need, need_after: Need) -> Intake {
   Percent.units(min(intake.units * need_before / need_after, 200_00))
 }

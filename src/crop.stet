@@ -107,8 +107,8 @@ pub fn Crop.is_no_hungrier_than(self, other: Crop) -> Bool {
     and (@finding?.appetite else 5) <= (other.finding?.appetite else 5)
 }
 
-// The same shrimp, which are no hungrier, and aren't thought to eat more: now, or by what's kept for
-// the next sample. That matters to a ration too, since a catch's cut goes by the likely count.
+// The same shrimp, which are no hungrier, and aren't thought to eat more: now, or by what's kept
+// for the next sample. That matters to a ration too, since a catch's cut goes by the likely count.
 pub fn Crop.is_no_better_off_than(self, other: Crop) -> Bool {
   (@stocked, @taken, @harvest) == (other.stocked, other.taken, other.harvest)
     and @is_no_hungrier_than(other)
@@ -343,6 +343,14 @@ proof fn no_more_per_head(before: Int, head_count: Int, count: Int, alive: Int, 
   require before >= 0 and 0 <= count < head_count and 0 < alive <= head_count * 100_00
   require for_all * alive <= before * head_count * (alive - count * 100_00)
   claim for_all <= before * (head_count - count)
+}
+
+pub proof fn no_more_have_survived(less: Crop, more: Crop) {
+  require less.is_no_better_off_than(more)
+  claim less.likely_survival() <= more.likely_survival()
+
+  mul_monotonic(less.intake.units, more.intake.units, less.head_count())
+  prove less.alive() <= more.alive()
 }
 
 // Of two crops with the same likely count, a catch leaves the less hungry one so.

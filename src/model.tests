@@ -113,8 +113,9 @@ fn ModelCrop.alive(self) -> Int {
   min(@head_count() * @intake + @head_count() * @intake_tail / 100_000_000, @head_count() * 100_00)
 }
 
-// The last final check, until there's a sample. `timely` is its last figures inside the window.
-data OpenCheck { before: ModelCrop, at: Int, is_fair: Bool, timely: Left? }
+// The last final check, until there's a sample. `timely` is its last figures inside the window, or
+// its first if it was late.
+data OpenCheck { before: ModelCrop, at: Int, is_fair: Bool, timely: Left }
 
 data Model {
   crop: ModelCrop,
@@ -219,14 +220,7 @@ fn Model.lift_trays(edit self, hand: TestClient, left: Left) {
   if not meal.is_final { return }
 
   is_fair = @now - meal.at < 150 and meal.lifts == 1 and meal.given_g == meal.issued_g
-  is_late = @now - meal.at >= 150
-  @open_check = OpenCheck {
-    before: @crop,
-    at: @now,
-    is_fair,
-    timely: if is_late { none } else { some(left) },
-  }
-
+  @open_check = OpenCheck { before: @crop, at: @now, is_fair, timely: left }
   @count_trays(left, is_fair, @now)
 }
 
@@ -279,20 +273,14 @@ fn Model.correct_check(edit self, hand: TestClient, left: Left) {
   var check = @open_check else panic("it isn't settled")
   if @now - meal.at < 150 { check.timely = left }
   @open_check = check
-  @count_again(check, left)
 
-  // Emptier trays after the window only move the likely count.
-  if check.timely is some(timely) and left.percent < timely.percent {
-    intake = @crop.intake
-    @count_again(check, timely)
-    @crop.intake = intake
-    if check.is_fair and edit @crop.fair_test is some(kept) { kept.intake = intake }
-  }
-}
-
-fn Model.count_again(edit self, check: OpenCheck, left: Left) {
+  // Emptier trays after the window move nothing.
   @crop = ModelCrop { ..check.before, meals: @crop.meals, catches: @crop.catches }
-  @count_trays(left, check.is_fair, check.at)
+  @count_trays(
+    if left.percent < check.timely.percent { check.timely } else { left },
+    check.is_fair,
+    check.at,
+  )
 }
 
 fn Model.weigh(edit self, hand: TestClient, grams: Int, is_confirmed: Bool) {

@@ -1,6 +1,7 @@
 // Putting a final tray check right. Its trays are counted again from where they were first counted,
 // so they count once however often that's done.
-import ./crop { Crop, Taken }
+import ./appetite
+import ./crop { Crop, no_more_have_survived }
 import ./feed_table { FeedTable }
 import ./feeding { Feeding }
 import ./ledger { Ledger }
@@ -52,27 +53,34 @@ pub fn Basis.put_right(
   claim result.basis == Basis { ..self, timely_left: result.basis.timely_left }
   claim result.crop.head_count() == crop.head_count()
 
-  // A check that couldn't raise the ration at first still can't. Nor does any figure from outside
-  // the window get the pond more than those from inside it.
-  claim if crop.last_weighing == @crop.last_weighing {
+  // The same figures again change nothing. With others, a check that couldn't raise the ration at
+  // first still can't, and none gets the pond more than the timely figures do.
+  claim if left == check.left_percent {
+    result.crop == crop and result.basis == self
+  } else if crop.last_weighing == @crop.last_weighing {
     ((check.timing is :on_time and not @is_shortened) or result.crop.is_no_hungrier_than(@crop))
-      and (check.timing is :late
-        or result.crop.is_no_hungrier_than(@crop_after(@judged(check, result.basis.timely_left))))
+      and result.crop.is_no_hungrier_than(@crop_after(@judged(check, result.basis.timely_left)))
   }
 
-  claim if now < feeding.trays_open or now > feeding.trays_close { result.basis == self }
+  claim if check.timing is :late or now < feeding.trays_open or now > feeding.trays_close {
+    result.basis == self
+  }
 
-  // The same figures don't become timely by being sent again, even if the clock is set back.
-  is_timely = feeding.trays_open <= now <= feeding.trays_close
-  timely_left = if is_timely and left != check.left_percent { left } else { @timely_left }
-  var right = Check { ..@judged(check, left), corrected_at: now }
+  // They aren't counted again, since the clock may have been set back into the window, or an
+  // earlier release may have made more of them.
+  if left == check.left_percent {
+    return Recount { crop, check: Check { ..check, corrected_at: now }, basis: self }
+  }
 
   // Figures that come after the window may be a second look, at trays that have had longer to
-  // empty. So they get the pond no more than those from inside it did, if there were any.
-  timely = if check.timing is :late { right } else { @judged(check, timely_left) }
-  right.change_percent = min(right.change_percent, timely.change_percent)
-  counted = @crop_after(right)
-  proof a_smaller_change_gives_no_more(self, right, timely)
+  // empty. So they only count if they're fuller than the timely ones.
+  is_timely = check.timing is not :late and feeding.trays_open <= now <= feeding.trays_close
+  timely_left = if is_timely { left } else { @timely_left }
+  standing = @judged(check, if trays.is_fuller(left, timely_left) { left } else { timely_left })
+  counted = @crop_after(standing)
+  if trays.is_fuller(left, timely_left) {
+    proof fuller_trays_give_no_more(self, check, left, timely_left)
+  }
 
   Recount {
     // Only what trays can move is taken, since a catch may have been corrected in between.
@@ -80,11 +88,11 @@ pub fn Basis.put_right(
       ..crop,
       appetite: counted.appetite,
       baseline: counted.baseline,
-      empty_run: min(counted.empty_run, @crop_after(timely).empty_run),
+      empty_run: counted.empty_run,
       intake: counted.intake,
       finding: counted.finding,
     },
-    check: @crop.recorded(right),
+    check: Check { ..@crop.recorded(standing), left_percent: left, corrected_at: now },
     basis: Basis { ..self, timely_left },
   }
 }
@@ -111,7 +119,8 @@ pub proof fn new_figures_count_as_if_sent_first(
 
   require basis.feed == unchecked.feed and basis.is_shortened == unchecked.is_shortened
   require check.timing == first.timing and left != check.left_percent
-  require check.timing is :late or unchecked.trays_open <= now <= unchecked.trays_close
+  require (check.timing is not :late and unchecked.trays_open <= now <= unchecked.trays_close)
+    or trays.is_fuller(left, basis.timely_left)
 
   claim right.check == Check { ..basis.crop.recorded(first), corrected_at: now }
   claim is_counted_alike(
@@ -146,43 +155,26 @@ pub proof fn figures_after_the_window_gain_nothing(
 
   claim right.crop.is_no_better_off_than(alone) and right.basis == basis
   claim right.crop.likely_survival() <= alone.likely_survival()
+
+  if trays.is_fuller(left, timely) { fuller_trays_give_no_more(basis, check, left, timely) }
+  no_more_have_survived(right.crop, alone)
 }
 
-// At any time, and whatever a corrected catch has done to the head count.
-pub proof fn repeating_a_check_changes_nothing(
-  before: Crop,
-  feeding: Feeding,
-  rates: FeedTable,
-  samples: Size,
-  left: Leftovers,
-  by: Str,
-  checked: Moment,
-  taken: Taken,
-  again: Moment,
-) {
-  require taken < before.stocked
-
-  spec check = feeding.judge_trays(left, by, checked)
-  spec crop = Crop { ..before.after_trays(check, feeding.feed, feeding.is_shortened, rates), taken }
-  spec basis = Basis(before, feeding, rates, samples, left)
-  claim basis.put_right(crop, feeding, before.recorded(check), left, again).crop == crop
-}
-
-pub proof fn repeating_a_correction_changes_nothing(
+proof fn fuller_trays_give_no_more(
   basis: Basis,
-  earlier: Crop,
-  feeding: Feeding,
   check: Check,
-  left: Leftovers,
-  corrected: Moment,
-  taken: Taken,
-  again: Moment,
+  fuller: Leftovers,
+  other: Leftovers,
 ) {
-  require taken < earlier.stocked
+  require trays.is_fuller(fuller, other)
+  claim basis.crop_after(basis.judged(check, fuller))
+    .is_no_better_off_than(basis.crop_after(basis.judged(check, other)))
 
-  spec once = basis.put_right(earlier, feeding, check, left, corrected)
-  spec crop = Crop { ..once.crop, taken }
-  claim once.basis.put_right(crop, feeding, once.check, left, again).crop == crop
+  trays.fuller_trays_cut_no_less(check.timing, fuller, other, basis.feed, basis.is_shortened)
+  appetite.fuller_trays_show_no_more_eaten(
+    basis.crop.intake, basis.crop.appetite, basis.feed, fuller, other,
+  )
+  a_smaller_change_gives_no_more(basis, basis.judged(check, fuller), basis.judged(check, other))
 }
 
 proof fn a_smaller_change_gives_no_more(basis: Basis, low: Check, high: Check) {

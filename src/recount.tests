@@ -44,23 +44,22 @@ fn crop_with(appetite: Appetite, empty_run: EmptyRun) -> Crop {
   Crop { ..tested.after_sample(12, standard_table(), fed_at), empty_run }
 }
 
-test "a check that's put right in its window, or was late, ends as if it had been right at first" (
+test "a check that's put right in its window ends as if it had been right at first" (
   appetite: Appetite,
   empty_run: EmptyRun,
   first: Leftover,
   between: List<Leftover>,
   last: Leftover,
 ) {
-  (timing, right) = (each(Timing.on_time, Timing.disturbed, Timing.late), each(last, 0))
-  now = if timing is :late { closes + 1h } else { closes }
+  (timing, right) = (each(Timing.on_time, Timing.disturbed), each(last, 0))
   crop = crop_with(appetite, empty_run)
   var state = first_check(crop, timing, first)
-  for left in between { state = state.then(left, now) }
-  state = state.then(right, now)
+  for left in between { state = state.then(left, closes) }
+  state = state.then(right, closes)
 
   expected = first_check(crop, timing, right)
   expect state.crop == expected.crop
-  expect state.check == Check { ..expected.check, corrected_at: now }
+  expect state.check == Check { ..expected.check, corrected_at: closes }
 }
 
 test "after the window, figures can cut the ration, but get no more than the timely ones did" (
@@ -69,20 +68,20 @@ test "after the window, figures can cut the ration, but get no more than the tim
   anything: Leftover,
   later: List<Leftover>,
 ) {
-  (timing, timely) = (each(Timing.on_time, Timing.disturbed), each(anything, 0, 5))
+  (timing, timely) = (each(Timing.on_time, Timing.disturbed, Timing.late), each(anything, 0, 5))
   crop = crop_with(appetite, empty_run)
-  var state = first_check(crop, timing, 40).then(timely, closes)
-  for left in later + [0] {
-    state = state.then(left, closes + 1ms)
-    fuller = first_check(crop, timing, max(left, timely))
-    expect state.crop.appetite == fuller.crop.appetite
-    expect state.crop.baseline == fuller.crop.baseline
-    expect state.crop.empty_run == fuller.crop.empty_run
-    expect state.crop.finding?.appetite == fuller.crop.finding?.appetite
-    expect state.check.change_percent == fuller.check.change_percent
+  var state = if timing is :late {
+    first_check(crop, timing, timely)
+  } else {
+    first_check(crop, timing, 40).then(timely, closes)
+  }
 
+  for left in later + [0] {
+    state = state.then(left, if timing is :late { closes + 1h } else { closes + 1ms })
+    fuller = first_check(crop, timing, max(left, timely))
+    expect state.crop == fuller.crop
+    expect state.check.change_percent == fuller.check.change_percent
     expect state.check.left_percent == [left]
-    expect state.crop.intake == first_check(crop, timing, left).crop.intake
   }
 }
 
@@ -134,4 +133,9 @@ test "the same figures again change nothing, even if the clock has been set back
   (now, again) = (each(closes, closes + 1h), each(closes, closes + 1h))
   state = first_check(stocked, :on_time, first).then(left, now)
   expect state.then(left, again).crop == state.crop
+}
+
+test "a late check's cut stays, even if the clock has been set back into its window" {
+  late = first_check(stocked, :late, 80)
+  expect late.then(0, closes).crop == late.crop
 }

@@ -116,8 +116,8 @@ fn State.is_after_sample(self, earlier: Crop, later: Crop, now: Moment) -> Bool 
 }
 
 // Whether the crop's latest check has just been put right, and the crop is no hungrier than the
-// figures from inside the window make it. This doesn't call Basis's methods, so that a slip there
-// can't also hide from the rule.
+// figures from inside the window make it, or a late check's first ones. This doesn't call Basis's
+// methods, so that a slip there can't also hide from the rule.
 fn State.is_within_timely_figures(self, crop_id: Str, crop: Crop, now: Moment) -> Bool {
   basis = @open_basis(crop_id, crop) else return false
   feeding = @feedings.get(crop.last_feeding else return false) else return false
@@ -135,7 +135,7 @@ fn State.is_within_timely_figures(self, crop_id: Str, crop: Crop, now: Moment) -
   check.corrected_at == some(now)
     and not feeding.is_thinned
     and (may_raise or crop.is_no_hungrier_than(basis.crop))
-    and (check.timing is :late or crop.is_no_hungrier_than(after_timely))
+    and crop.is_no_hungrier_than(after_timely)
 }
 
 // Whether the pond had a meal due, and now has it down as given, and its share as drawn.
@@ -230,7 +230,9 @@ fn State.has_new_timely_figures(
     and basis == Basis { ..earlier, timely_left: basis.timely_left }
     and basis.crop.last_feeding is some(id)
     and after.feedings.get(id) is some(feeding)
-    and feeding.trays?.left_percent == some(basis.timely_left)
+    and feeding.trays is some(check)
+    and check.left_percent == basis.timely_left
+    and check.timing is not :late
     and feeding.trays_open <= now <= feeding.trays_close
 }
 
@@ -402,6 +404,15 @@ pub State is saved_state.Stored {
     kept_basis = tx.keeps_rule("a tray check keeps what it was worked out from", basis_is_true)
     proved require kept_basis
 
+    repeat_is_idle = feedings.all_changes(before.feedings, (_, was, is_now) => {
+      (some(feeding), some((earlier, later))) = (was, correction(was, is_now)) else return true
+      later.left_percent != earlier.left_percent
+        or crops.get(feeding.crop) == before.crops.get(feeding.crop)
+    })
+
+    kept_repeat = tx.keeps_rule("the same figures again leave the crop as it was", repeat_is_idle)
+    proved require kept_repeat
+
     trays_count_once = feedings.all_changes(before.feedings, (id, was, is_now) => {
       (some(feeding), some((_, check))) = (was, correction(was, is_now)) else return true
       before.crops.get(feeding.crop)?.last_feeding == some(id)
@@ -410,15 +421,6 @@ pub State is saved_state.Stored {
 
     kept_once = tx.keeps_rule("a meal's trays count once", trays_count_once)
     proved require kept_once
-
-    // This isn't proved for every route, since it depends on what earlier changes saved.
-    repeat_is_idle = feedings.all_changes(before.feedings, (_, was, is_now) => {
-      (some(feeding), some((earlier, later))) = (was, correction(was, is_now)) else return true
-      later.left_percent != earlier.left_percent
-        or crops.get(feeding.crop) == before.crops.get(feeding.crop)
-    })
-
-    tx.guard_rule("the same figures again leave the crop as it was", repeat_is_idle)
 
     caught_more = catches.size() > before.catches.size()
       or catches.total_change(before.catches, haul => haul.taken()) > 0

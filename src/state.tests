@@ -653,7 +653,7 @@ test "a check that's put right keeps its time, hand and timing, and says when th
 }
 
 test "a correction gets no more than the figures from inside the window did" {
-  (checked, corrected, most) = each((2h, 3h, 105), (2h, 3h + 1ms, 50), (4h, 5h, 100))
+  (checked, corrected, most) = each((2h, 3h, 105), (2h, 3h + 1ms, 50), (4h, 5h, 50))
   (now, extra) = (Moment.epoch() + corrected, each(0, 1))
   broken = broken_by(checked_farm(checked), manager_role, now, state => {
     state.put_right(0, now)
@@ -664,8 +664,10 @@ test "a correction gets no more than the figures from inside the window did" {
 }
 
 test "figures from after the window can't be passed off as timely" {
-  now = Moment.epoch() + 3h + 1ms
-  expect basis_rule == broken_by(checked_farm(), manager_role, now, state => {
+  // In the second, the clock has been set back since a late check.
+  (checked, corrected) = each((2h, 3h + 1ms), (4h, 3h))
+  now = Moment.epoch() + corrected
+  expect basis_rule == broken_by(checked_farm(checked), manager_role, now, state => {
     state.edit_basis(basis => { basis.timely_left = [0] })
     state.put_right(0, now)
   })
@@ -686,8 +688,14 @@ test "the same figures again leave the crop as it was" {
   var before = checked_farm()
   expect is_allowed(before, hand_role, now, state => state.put_right(80, now))
 
-  // Only a bug could have moved it like this, without closing the check.
-  before.edit_crop(crop => { crop.appetite = 60 })
-  expect broken_by(before, hand_role, now, state => state.put_right(80, now))
-    == "the same figures again leave the crop as it was"
+  // An earlier release may have counted those figures differently.
+  before.edit_crop(crop => { crop.appetite = 100 })
+  expect is_allowed(before, hand_role, now, state => state.put_right(80, now))
+
+  broken = broken_by(before, hand_role, now, state => {
+    state.put_right(80, now)
+    state.edit_crop(crop => { crop.appetite = 50 })
+  })
+
+  expect broken == "the same figures again leave the crop as it was"
 }

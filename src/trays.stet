@@ -12,6 +12,13 @@ pub data Window is Json { opens_after_minutes: Minutes, closes_after_minutes: Mi
 pub type Leftover = Int where 0 <= it <= 100
 pub type Leftovers = List<Leftover> where 1 <= it.size <= 50
 
+// On average, since the two may be of different numbers of trays.
+pub fn is_fuller(left: Leftovers, other: Leftovers) -> Bool {
+  left.sum() * other.size > other.sum() * left.size
+}
+
+expect is_fuller([9], [0, 0, 26]) and not is_fuller([9], [0, 0, 27])
+
 // `disturbed` is inside the window, but after an early check, which may have washed feed out.
 pub type Timing = early | on_time | disturbed | late
 
@@ -60,4 +67,30 @@ table cut_for(mean_left_percent: Int) -> Change {
   11..=25 => -10
   26..=50 => -25
   else    => -50
+}
+
+pub proof fn fuller_trays_cut_no_less(
+  timing: Timing,
+  fuller: Leftovers,
+  other: Leftovers,
+  feed: Ledger,
+  is_shortened: Bool,
+) {
+  require is_fuller(fuller, other)
+  claim not fuller.all(tray => tray == 0)
+  claim change_for(timing, fuller, feed, is_shortened)
+    <= change_for(timing, other, feed, is_shortened)
+
+  prove other.sum() >= 0
+  prove fuller.sum() > 0
+
+  means_in_order(other.sum(), other.size, fuller.sum(), fuller.size)
+}
+
+proof fn means_in_order(low: Int, low_count: Int, high: Int, high_count: Int) {
+  require low >= 0 and low_count > 0 and high_count > 0 and low * high_count <= high * low_count
+  claim low.ceil_div(low_count) <= high.ceil_div(high_count)
+
+  mul_monotonic(high, high.ceil_div(high_count) * high_count, low_count)
+  prove low <= high.ceil_div(high_count) * low_count
 }

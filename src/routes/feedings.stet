@@ -175,6 +175,10 @@ fn correct_trays(caller: SignedIn<Text>, request: Request, id: Str, seen: TraysS
     if basis.crop.last_weighing != crop.last_weighing { panic("only a sample weighs a crop") }
 
     check = feeding.trays else never
+    if check.change_percent > 0 and check.timing is not :on_time {
+      panic("only a check that's on time raises a ration")
+    }
+
     right = basis.put_right(crop, feeding, check, seen.left_percent, tx.now)
     state.crops.put(feeding.crop, right.crop)
     state.bases.put(crop.pond, right.basis)
