@@ -1,7 +1,11 @@
 # Notes
 
 ## Open questions
-None.
+- Should rule 18 be exact after a second catch? If a sample or a tray check comes between two
+  catches, rounding can leave appetite a hundredth or two of a percent higher for figures that were
+  barely fuller. It's rare: src/recount.tests has a case, with 50 trays and a sample of four times
+  the estimate. Ending it would take finer estimates, which would move every pond's figures a
+  little, so it's left.
 
 ## Rules that must always hold
 1. A pond below its oxygen limit gets no feed, however empty its trays were.

@@ -208,7 +208,7 @@ If that test is recent, a sample works out the new ration from it.
 - A check outside the window never raises a ration, at once or by bringing the faster raise closer.
   (Corrections have their own rules, below.) After later samples and checks, the pond still gets no
   more than it would have without that check, if they're judged the same way. The same goes for a
-  partial catch, if the same part of the pond is thought alive. But an early check stops the next
+  partial catch, if no larger a part of the pond is thought alive. But an early check stops the next
   one from being a fair test, and a sample may then raise the ration.
 - No route can raise a crop's appetite or its kept appetite, except in three ways: by the first
   check of its latest trays, inside their window and after a full share; by putting those trays'
@@ -234,6 +234,9 @@ If that test is recent, a sample works out the new ration from it.
 - However many corrections come after the window, none takes those three or likely survival above
   what the timely figures gave. It's only tested that, of several from inside the window, the *last*
   are the timely ones.
+- Nor does the pond get more feed after any later samples and checks, if they're judged the same
+  way, and one partial catch. Several catches in a row are only tested, and NOTES.md says what
+  rounding can do between others.
 - No route moves a crop when it gives a check the same figures again.
 
 **Samples and survival**

@@ -353,7 +353,7 @@ pub proof fn no_more_have_survived(less: Crop, more: Crop) {
   prove less.alive() <= more.alive()
 }
 
-// Of two crops with the same likely count, a catch leaves the less hungry one so.
+// A catch leaves the less hungry of two crops so, unless more of it is thought alive.
 pub proof fn a_catch_keeps_the_order(
   less: Crop,
   more: Crop,
@@ -364,11 +364,12 @@ pub proof fn a_catch_keeps_the_order(
   require less.is_no_hungrier_than(more)
     and count < less.head_count()
     and less.head_count() == more.head_count()
-  require less.intake == more.intake and less.intake_tail == more.intake_tail
+  require less.intake <= more.intake and less.intake_tail == more.intake_tail
   claim less.after_partial_catch(count, rates, now)
     .is_no_hungrier_than(more.after_partial_catch(count, rates, now))
 
-  if less.has_losses() and less.finding is some(low) and more.finding is some(high) {
+  if more.has_losses() and less.finding is some(low) and more.finding is some(high) {
+    mul_monotonic(less.intake.units, more.intake.units, less.head_count())
     cuts_in_order(less, more, less.appetite, more.appetite, count)
     cuts_in_order(less, more, low.appetite, high.appetite, count)
     (lower, higher) =
@@ -381,13 +382,17 @@ proof fn cuts_in_order(less: Crop, more: Crop, low: PastAppetite, high: PastAppe
   require low <= high
     and count < less.head_count()
     and less.head_count() == more.head_count()
-    and less.alive() == more.alive()
+    and less.alive() <= more.alive()
   claim less.cut_by_catch(low, count) <= more.cut_by_catch(high, count)
 
   (head_count, left, alive) = (less.head_count(), less.alive_after(count), less.alive())
+  (more_left, more_alive) = (more.alive_after(count), more.alive())
   if left > 0 {
     lower = (low.units * head_count).mul_div(left, alive, :floor) else 0
-    higher = (high.units * head_count).mul_div(left, alive, :floor) else 0
+    higher = (high.units * head_count).mul_div(more_left, more_alive, :floor) else 0
+    mul_monotonic(alive, more_alive, count * parts_per_shrimp)
+    appetite.parts_in_order(low.units * head_count, left, alive, more_left, more_alive)
+    mul_monotonic(low.units * head_count, high.units * head_count, more_left)
     prove lower <= higher
     prove less.cut_by_catch(low, count).units == lower / (head_count - count)
     prove more.cut_by_catch(high, count).units == higher / (head_count - count)

@@ -24,7 +24,7 @@ fn meal_g(daily_mg: DailyMg, appetite: Appetite, share: Share) -> Size {
   (daily_mg * appetite.units).mul_div(share, 100_00 * 1_000 * whole_day, :ceiling) else never
 }
 
-// The same shrimp, whose appetites may be lower. The five lemmas below say that untimely trays
+// The same shrimp, whose appetites may be lower. The lemmas below say that untimely trays
 // leave a crop like this, that later samples, trays and catches keep it so, and that it's then fed
 // no more.
 spec fn is_held_back(less: Crop, more: Crop) -> Bool {
@@ -79,7 +79,7 @@ pub proof fn later_trays_keep_it_back(
   )
 }
 
-// The cut goes by the likely count, which untimely trays leave alone.
+// The cut goes by the likely count, which neither untimely trays nor a late correction can raise.
 pub proof fn a_catch_keeps_it_back(
   less: Crop,
   more: Crop,
@@ -88,13 +88,34 @@ pub proof fn a_catch_keeps_it_back(
   now: Moment,
 ) {
   require is_held_back(less, more) and count < less.head_count()
-  require less.intake == more.intake and less.intake_tail == more.intake_tail
+  require less.intake <= more.intake and less.intake_tail == more.intake_tail
   claim is_held_back(
     less.after_partial_catch(count, rates, now),
     more.after_partial_catch(count, rates, now),
   )
 
   a_catch_keeps_the_order(less, more, count, rates, now)
+}
+
+// That holds too if samples and trays come before the catch.
+pub proof fn samples_and_trays_leave_it_no_better_off(
+  less: Crop,
+  more: Crop,
+  weight: ShrimpWeight,
+  check: trays.Check,
+  feed: Ledger,
+  is_shortened: Bool,
+  rates: FeedTable,
+  now: Moment,
+) {
+  require less.is_no_better_off_than(more)
+  claim less.after_sample(weight, rates, now)
+    .is_no_better_off_than(more.after_sample(weight, rates, now))
+  claim less.after_trays(check, feed, is_shortened, rates)
+    .is_no_better_off_than(more.after_trays(check, feed, is_shortened, rates))
+
+  a_sample_keeps_it_back(less, more, weight, rates, now)
+  later_trays_keep_it_back(less, more, check, feed, is_shortened, rates)
 }
 
 pub proof fn held_back_gets_no_more(
