@@ -345,7 +345,18 @@ test "of catches that are sent together, one is final, and no partial one comes 
   })
 }
 
-test "a correction moves the head count, ration and report, and leaves appetite to the trays" {
+// The head count, appetite, likely count and likely survival.
+fn figures(client: TestClient, crop: Str) -> List<Text> {
+  shown = client.get("/crops/{crop}")
+  [
+    shown.json_at("head_count"),
+    shown.json_at("appetite_percent"),
+    report_at(client, crop, "likely.count"),
+    report_at(client, crop, "likely.survival_percent"),
+  ]
+}
+
+test "a correction moves the head count, appetite, ration and report" {
   with_server(() => {
     (mia, hal, crop) = open_pond_b()
     saved = partial_catch(mia, crop, 750, 15)
@@ -358,11 +369,78 @@ test "a correction moves the head count, ration and report, and leaves appetite 
     expect corrected.status() == 200 and corrected.int_at("count") == 40_000
     expect corrected.text_at("at") == saved.text_at("at")
     expect hal.get("/crops/{crop}/catches").json_at("catches") == "[{corrected.body}]"
-    shown = hal.get("/crops/{crop}")
-    expect shown.int_at("head_count") == 60_000 and shown.json_at("appetite_percent") == "63.00"
-    expect report_at(hal, crop, "likely.count") == "36000"
-    expect report_at(hal, crop, "likely.survival_percent") == "76.00"
-    expect meal_at(hal, "11:00").int_at("feed.issued_g") == 4_725
+    expect figures(hal, crop) == ["60000", "70.00", "40000", "80.00"]
+    expect meal_at(hal, "11:00").int_at("feed.issued_g") == 5_250
+  })
+}
+
+test "a catch on the wrong pond is undone, even after a restart" {
+  with_server(() => {
+    (mia, hal, crop) = open_pond_b()
+    id = partial_catch(mia, crop, 750, 15).text_at("id")
+    kill()
+    start([])
+    expect correct_catch(mia, id, 0, 15).status() == 200
+    expect figures(hal, crop) == ["100000", "84.00", "80000", "80.00"]
+    expect meal_at(hal, "11:00").int_at("feed.issued_g") == 10_500
+  })
+}
+
+test "a catch that was undone can be corrected again" {
+  with_server(() => {
+    (mia, hal, crop) = open_pond_b()
+    id = partial_catch(mia, crop, 75, 15).text_at("id")
+    expect correct_catch(mia, id, 0, 15).status() == 200
+    expect correct_catch(mia, id, 750, 15).status() == 200
+    expect figures(hal, crop) == ["50000", "63.00", "30000", "80.00"]
+    expect meal_at(hal, "11:00").int_at("feed.issued_g") == 3_938
+  })
+}
+
+test "undoing a catch lets the mistyped sample before it be put right" {
+  with_server(() => {
+    (mia, hal, crop) = open_pond_a()
+    _ = meal_at(hal, "07:00", left_percent: 0, lifted_after: 125m)
+    expect net_sample(hal, 100, 1_900).status() == 201
+    id = partial_catch(mia, crop, 380, 10).text_at("id")
+    expect correct_catch(mia, id, 0, 10).status() == 200
+    expect net_sample(hal, 100, 1_000).status() == 201
+    expect partial_catch(mia, crop, 380, 10).status() == 201
+    expect report_at(hal, crop, "likely.survival_percent") == "100.00"
+    expect meal_at(hal, "11:00").int_at("feed.issued_g") == 6_510
+  })
+}
+
+type Closing = fed | sampled | harvested | another_recorded | another_corrected
+
+test "once the crop has moved on, a correction leaves appetite to the trays" {
+  closing = each(Closing.all)
+  with_server(() => {
+    (mia, hal, crop) = open_pond_a()
+    other = partial_catch(mia, crop, 10, 10).text_at("id")
+    _ = correct_catch(mia, other, 0, 10)
+    _ = meal_at(hal, "07:00", left_percent: 0)
+    _ = net_sample(hal, 100, 1_250)
+    id = partial_catch(mia, crop, 750, 15).text_at("id")
+    match closing {
+      :fed => {
+        go_to("11:00")
+        expect serve_meal(hal).int_at("feed.issued_g") == 3_938
+      }
+      :sampled => expect net_sample(hal, 100, 1_250).status() == 201
+      :harvested => expect mia.post("/crops/{crop}/harvest", "").status() == 200
+      :another_recorded => {
+        next = partial_catch(mia, crop, 15, 15).text_at("id")
+        expect correct_catch(mia, next, 0, 15).status() == 200
+      }
+      :another_corrected => expect correct_catch(mia, other, 0, 10).status() == 200
+    }
+
+    expect correct_catch(mia, id, 0, 15).status() == 200
+    expect figures(hal, crop) == ["100000", "63.00", "60000", "60.00"]
+    if closing is not :harvested {
+      expect meal_at(hal, "15:00").int_at("feed.issued_g") == 7_875
+    }
   })
 }
 
