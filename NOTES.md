@@ -32,6 +32,7 @@
     or a manager lowers the limit.
 18. Putting a check right after its window never gets a pond more feed than leaving it alone would
     have, even after a later sample or catch.
+19. A catch that's corrected in time counts as if it had been right at first.
 
 ## Other rules
 Meals

@@ -121,9 +121,9 @@ pub fn net_sample(hand: TestClient, count: Int, total_g: Int, pond: Str = "north
 }
 
 // Records a sample of 100 shrimp, and says that its weight is right however odd it looks.
-pub fn confirm_sample(hand: TestClient, total_g: Int) -> Reply {
+pub fn confirm_sample(hand: TestClient, total_g: Int, pond: Str = "north") -> Reply {
   body = json.object().put("count", 100).put("total_g", total_g).put("confirmed", true).finish()
-  hand.post("/ponds/north/samples", body)
+  hand.post("/ponds/{pond}/samples", body)
 }
 
 // Serves a meal, lifts its trays on time, and goes on to the next meal. Returns the grams issued.
