@@ -121,7 +121,12 @@ Catches
 - If the likely count is already zero, a partial catch takes appetite to its floor.
 - A partial catch neither asks for a sample nor withdraws a request for one, even at the floor.
 - Its cut goes by the likely count at that moment. So correct a mistyped sample before recording a
-  catch, since doing so afterward doesn't work the cut out again.
+  catch, since doing so afterward doesn't work the cut out again. If the catch came first, correct
+  it to 0 kg, record the sample again, and then record a new catch.
+- A correction that's in time goes by the feeding table and the time of the catch. One that comes to
+  no shrimp counts as no catch, though it's still listed, and its kilograms are still in the report.
+- Correcting another of the crop's catches ends that time, even with the same weights. A refused
+  request doesn't, and nor does a change of table or plan.
 - It also drops trays that were only checked early, or whose window has closed. They stay dropped if
   the catch is corrected to nothing.
 - A catch of just three quarters of the likely count, or a final one of just the head count, isn't

@@ -168,9 +168,17 @@ A partial catch of no shrimp gets 400. These get 409 and save nothing, in this o
 | `more_than_stocked` | The head count would fall below one. Only this applies to a correction |
 | `odd_catch` | Its mean would be odd for a sample, or it's partial and over three quarters of the likely count, or final and over the head count. Send `"confirmed": true` if it's right |
 
-A correction moves the head count, the ration and the report at once. It leaves appetite, and the
-part of the head count that's thought alive, to the trays. If it makes a partial catch more shrimp,
-it drops the trays that are waiting, as recording one does.
+**Correct a partial catch before the crop is next fed, sampled or harvested,** or another of its
+catches is recorded or corrected. Until then, and as often as needed, a correction of its latest one
+is **in time**. It leaves appetite, the ration and the report as if those weights had been recorded
+at first, and 0 kg as if there had been no catch.
+
+After that, or for a catch that was saved by a release without this, a correction still moves the
+head count, the ration and the report at once. But it leaves appetite, and the part of the head
+count that's thought alive, to the trays.
+
+No correction brings dropped trays back. One that makes a partial catch more shrimp drops the trays
+that are waiting, as recording one does.
 
 In the report, `likely.count` and `biomass_kg` are what's still in the pond. Survival, gain and feed
 per kilogram include what was caught, and survival is of the whole stocking. After a final catch,
@@ -210,9 +218,10 @@ If that test is recent, a sample works out the new ration from it.
   more than it would have without that check, if they're judged the same way. The same goes for a
   partial catch, if no larger a part of the pond is thought alive. But an early check stops the next
   one from being a fair test, and a sample may then raise the ration.
-- No route can raise a crop's appetite or its kept appetite, except in three ways: by the first
+- No route can raise a crop's appetite or its kept appetite, except in four ways: by the first
   check of its latest trays, inside their window and after a full share; by putting those trays'
-  check right; or by a net sample. A sample can't lengthen the run of empty trays.
+  check right; by a net sample; or by correcting a catch in time, which gives back no more than that
+  catch took. A sample can't lengthen the run of empty trays.
 - A check raises appetite by at most 20%. It's at most 5% before the fifth empty test in a row, or
   if appetite ends above 100%. Counting those tests, that the faster raise *is* given, and the size
   of a cut are only tested.
@@ -258,7 +267,11 @@ If that test is recent, a sample works out the new ration from it.
   count falls by just the catch, or to zero. That the ration falls in proportion is only tested.
 - Recording one leaves the last weighing and the run of empty trays as they were, and doesn't change
   whether the trays have called for a sample. Nor does the kept appetite let a sample undo its cut.
-- Correcting a catch changes nothing of a crop but its head count and its harvest. So it doesn't
+- No route can correct a catch in time without leaving the crop just as recording those weights
+  would have, from the crop and the table as they were, or as it was before if they come to no
+  shrimp. A catch is in time once it's saved, and stays so when it's corrected. That nothing else
+  ends that time but what's listed above is only tested, and so is the report that follows.
+- Any other correction changes nothing of a crop but its head count and its harvest. So it doesn't
   undo a mistaken catch's cut in appetite, and **it can lower likely survival**.
 - The report's likely survival is never less than the part of the stocking that partial catches
   took.
@@ -301,13 +314,14 @@ If that test is recent, a sample works out the new ration from it.
   that only a manager manages accounts, and which managers may manage each other's.
 - That valid work is accepted. Generated work is compared with a plain model of one pond, and one
   test follows the round for three weeks against a pond that it can't see into. Generated changes of
-  plan and offset are compared with a diary of each day's shares.
+  plan and offset are compared with a diary of each day's shares, and a pond whose catch is
+  corrected with a twin whose catch was right.
 - Kills, power cuts and a failing disk in the middle of a feeding, a return, a tray check and its
   correction, a sample, a reading, a plan, a stocking, a harvest, a catch and its correction. A
   table is only tried with a kill after it's saved, and accounts are left to the library.
 - Two hands at once, a feeding that races a low reading or a new stocking, and catches that race
   each other, a correction or a tray check. Corrections of a check that race each other, a sample or
-  a catch.
+  a catch. Corrections of a catch that race a meal, and a low reading that races a good one.
 - Filling in each pond's last meal and shares, at the first start on data from a release that didn't
   keep them.
 - The built server with 1,000 ponds, and with the largest catches. slow/largest_corrections.stet,

@@ -214,3 +214,19 @@ test "whatever fails, a correction and its head count are saved together" {
     )
   })
 }
+
+test "whatever fails, a catch that was saved can be undone" {
+  with_server(() => {
+    (mia, hal, crop) = helpers.open_pond_b()
+    careful = mia.with_header("idempotency-key", "catch")
+    _ = simulate(() => partial_catch(careful, crop, 750, 15))
+    id = partial_catch(careful, crop, 750, 15).text_at("id")
+    expect_all_or_nothing(
+      mia,
+      manager => correct_catch(manager, id, 0, 15),
+      () => fields(hal, "/crops/{crop}", ["head_count", "appetite_percent"]),
+      before: ["50000", "63.00"],
+      after: ["100000", "84.00"],
+    )
+  })
+}

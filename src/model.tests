@@ -49,6 +49,7 @@ table Shrimp | grams: Int {
 
 // Each is of 10 g shrimp.
 table Haul | count: Int {
+  nothing  | 0
   few      | 1_237
   many     | 30_000
   most     | 80_000
@@ -120,6 +121,7 @@ data OpenCheck { before: ModelCrop, at: Int, is_fair: Bool, timely: Left }
 data Model {
   crop: ModelCrop,
   open_check: OpenCheck? = none,
+  uncaught: ModelCrop? = none,  // as it was before its last catch, until it's fed or sampled
   now: Int = 9 * 60,
   times: List<Int> = [3 * 60, 9 * 60, 15 * 60, 21 * 60],
   reading: (Int, Bool)? = none,
@@ -185,6 +187,7 @@ fn Model.feed(edit self, hand: TestClient) {
 
   // Shrimp eat a hundredth of their weight at each meal.
   issued_g = (@crop.head_count() * @crop.grams * @crop.appetite).ceil_div(100 * 100_00)
+  @uncaught = none
   @given.add(@due() else panic("it was accepted"))
   @crop.meals.push(Meal { id: reply.text_at("id"), at: @now, issued_g, given_g: issued_g })
 }
@@ -295,6 +298,7 @@ fn Model.weigh(edit self, hand: TestClient, grams: Int, is_confirmed: Bool) {
   if is_refused { return }
 
   @open_check = none
+  @uncaught = none
   @crop.grams = grams
   if @crop.fair_test is some(kept) and @now - kept.at < 48 * 60 {
     @crop.appetite = bounded(kept.appetite * kept.grams / grams)
@@ -309,7 +313,9 @@ fn Model.is_odd_catch(self, count: Int, most: Int) -> Bool {
 
 fn Model.thin(edit self, manager: TestClient, haul: Haul, is_confirmed: Bool) {
   was = @crop
-  expected = if haul.count >= was.head_count() {
+  expected = if haul is :nothing {
+    "no_shrimp"
+  } else if haul.count >= was.head_count() {
     "more_than_stocked"
   } else if not is_confirmed and @is_odd_catch(haul.count, was.alive() / 100_00 * 3 / 4) {
     "odd_catch"
@@ -323,7 +329,12 @@ fn Model.thin(edit self, manager: TestClient, haul: Haul, is_confirmed: Bool) {
 
   @crop.catches.push(ModelCatch { id: reply.text_at("id"), count: haul.count })
   for edit meal in @crop.meals { meal.is_thinned = true }
-  if was.intake >= 100_00 { return }
+  @uncaught = was
+  @cut_for_catch(was, haul)
+}
+
+fn Model.cut_for_catch(edit self, was: ModelCrop, haul: Haul) {
+  if was.intake >= 100_00 or haul is :nothing { return }
 
   // The ration is head count times appetite, and falls in proportion to those alive.
   (alive, head_count) = (max(was.alive() - haul.count * 100_00, 0), @crop.head_count())
@@ -352,6 +363,9 @@ fn Model.correct_last_catch(edit self, manager: TestClient, haul: Haul) {
   }
 
   @crop.catches[@crop.catches.size - 1].count = haul.count
+  was = copy @uncaught else return
+  @crop = ModelCrop { ..was, meals: @crop.meals, catches: @crop.catches }
+  @cut_for_catch(was, haul)
 }
 
 fn Model.empty_and_restock(edit self, manager: TestClient, haul: Haul) {
@@ -362,7 +376,12 @@ fn Model.empty_and_restock(edit self, manager: TestClient, haul: Haul) {
 
   report = manager.get("/crops/{@crop.id}/report")
   expect hundredths_at(report, "actual.survival_percent") == (@crop.caught() + haul.count) / 10
+  @restock(manager)
+}
+
+fn Model.restock(edit self, manager: TestClient) {
   @crop = ModelCrop { id: stock(manager) }
+  @uncaught = none
 }
 
 fn hundredths_at(reply: Reply, field: Str) -> Int? {
@@ -400,7 +419,7 @@ fn Model.take_step(edit self, step: Step, manager: TestClient, hand: TestClient)
     :move_meal(number, shift) => @move_meal(manager, number, shift)
     :restock => {
       expect manager.post("/crops/{@crop.id}/harvest", "").status() == 200
-      @crop = ModelCrop { id: stock(manager) }
+      @restock(manager)
     }
     :crash => {
       kill()
@@ -507,7 +526,12 @@ test "it agrees through catches from a pond with losses, whatever comes between 
     :lift_trays(:to_trays, :most),
     :weigh(:large),
     :thin(each(Haul.all), is_confirmed: true),
-    each(Step.weigh(:small), Step.correct_last_catch(:few), Step.empty_and_restock(:many)),
+    each(
+      Step.weigh(:small),
+      Step.correct_last_catch(:nothing),
+      Step.correct_last_catch(:few),
+      Step.empty_and_restock(:many),
+    ),
     :pause(:rest_of_gap),
     :serve_meal,
     :lift_trays(:past_trays, :most),

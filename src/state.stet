@@ -10,6 +10,7 @@ import ./pond { Pond }
 import ./ration { ration_g }
 import ./recount { Basis }
 import ./sample { Sample }
+import ./thinning { Thinning }
 import ./trays
 
 pub const manager_role = 1  // the first manager's, and later ones have more
@@ -33,7 +34,7 @@ pub CatchIndexes is store.Indexes<Text, Catch> {
 }
 
 // Feeding tables and ponds are found by the names that the manager gave them, and the rest by id.
-// No row is ever removed, so one that another row names is always there.
+// No row but a thinning is ever removed, so one that another row names is always there.
 pub type State {
   pub tables: store.Table<Text, FeedTable> = store.Table(),
   pub ponds: store.Table<Text, Pond> = store.Table(),
@@ -42,6 +43,7 @@ pub type State {
   pub samples: store.Table<(Text, Text), Sample> = store.Table(),  // under their crop's id
   pub catches: store.Table<Text, Catch, store.InMemory, CatchIndexes> = store.Table(),
   pub bases: store.Table<Text, Basis> = store.Table(),  // of each pond's last final tray check
+  pub thinnings: store.Table<Text, Thinning> = store.Table(),  // of each crop's last partial catch
 }
 
 pub State is store.Tables
@@ -66,6 +68,15 @@ pub fn State.open_basis(self, crop_id: Str, crop: Crop) -> Basis? {
   if basis.crop.last_feeding != crop.last_feeding { return none }
   if basis.samples != @samples.count_under(crop_id) { return none }
   basis
+}
+
+// What the crop's latest partial catch was worked out from. Returns none if it's too late to work
+// that out again, or if it was saved by a release that didn't keep this.
+pub fn State.open_thinning(self, crop_id: Str) -> Thinning? {
+  (thinning, crop) = (try @thinnings.get(crop_id), try @crops.get(crop_id))
+  if crop.harvest is not none or crop.last_feeding != thinning.crop.last_feeding { return none }
+  if thinning.samples != @samples.count_under(crop_id) { return none }
+  thinning
 }
 
 pub fn State.total_feed(self, crop_id: Str) -> Ledger {
@@ -136,6 +147,27 @@ fn State.is_within_timely_figures(self, crop_id: Str, crop: Crop, now: Moment) -
     and not feeding.is_thinned
     and (may_raise or crop.is_no_hungrier_than(basis.crop))
     and crop.is_no_hungrier_than(after_timely)
+}
+
+// Whether `after` has the crop just as its latest partial catch would have left it, with the
+// weights that `after` gives that catch, and no hungrier than it was before the catch.
+fn State.is_thinned_afresh(self, after: State, crop_id: Str) -> Bool {
+  @open_thinning(crop_id) is some(thinning)
+    and after.catches.get(thinning.catch_id) is some(haul)
+    and haul.count() < thinning.crop.head_count()
+    and after.crops.get(crop_id) is some(crop)
+    and crop == thinning.crop_after(haul)
+    and crop.is_no_hungrier_than(thinning.crop)
+}
+
+// Whether `thinning` is just how things stood before a catch that `after` is the first to have.
+fn State.is_true_thinning(self, after: State, crop_id: Str, thinning: Thinning) -> Bool {
+  not @catches.has(thinning.catch_id)
+    and after.catches.get(thinning.catch_id)?.crop == some(crop_id)
+    and @crops.get(crop_id) == some(thinning.crop)
+    and @ponds.get(thinning.crop.pond) is some(pond)
+    and @tables.get(pond.plan.feed_table) == some(thinning.rates)
+    and thinning.samples == @samples.count_under(crop_id)
 }
 
 // Whether the pond had a meal due, and now has it down as given, and its share as drawn.
@@ -257,7 +289,7 @@ pub State is saved_state.Stored {
 
   fn rules(before: State, after: State, edit tx: Tx) {
     // A new table won't compile until it's listed here.
-    State { tables, ponds, crops, feedings, samples, catches, bases } = after
+    State { tables, ponds, crops, feedings, samples, catches, bases, thinnings } = after
     is_manager = tx.role >= manager_role
 
     fed_in_fit_water = feedings.all_changes(before.feedings, (_, was, is_now) => {
@@ -284,9 +316,9 @@ pub State is saved_state.Stored {
     kept_reading = tx.keeps_rule("only a new test replaces a pond's reading", reading_is_latest)
     proved require kept_reading
 
-    // The only other thing that moves a ration is a new sample, and it can do no more than
-    // `after_sample` says. Trays that raise one are used up by the same change, unless they're put
-    // right.
+    // Besides trays, only a new sample raises appetite, by no more than `after_sample` says, or a
+    // catch's correction, by no more than the catch took. Trays that raise it are used up by the
+    // same change, unless they're put right.
     raised_in_time = crops.all_changes(before.crops, (id, was, is_now) => {
       (some(earlier), some(later)) = (was, is_now) else return true
       later.is_no_hungrier_than(earlier)
@@ -294,6 +326,7 @@ pub State is saved_state.Stored {
           and not after.has_timely_trays(earlier, tx.now)
           and later.last_weighing == earlier.last_weighing)
         or after.is_within_timely_figures(id, later, tx.now)
+        or before.is_thinned_afresh(after, id)
         or (samples.count_under(id) > before.samples.count_under(id)
           and before.is_after_sample(earlier, later, tx.now))
     })
@@ -499,6 +532,22 @@ pub State is saved_state.Stored {
       weighed_once,
     )
     proved require kept_final
+
+    thinning_is_true = thinnings.all_changes(before.thinnings, (crop_id, _, is_now) => {
+      before.is_true_thinning(after, crop_id, is_now else return true)
+    })
+
+    kept_thinning = tx.keeps_rule("a catch keeps what it was worked out from", thinning_is_true)
+    proved require kept_thinning
+
+    corrected_afresh = catches.all_changes(before.catches, (id, was, _) => {
+      earlier = was else return true
+      before.open_thinning(earlier.crop)?.catch_id != some(id)
+        or before.is_thinned_afresh(after, earlier.crop)
+    })
+
+    kept_afresh = tx.keeps_rule("a catch that's corrected in time counts afresh", corrected_afresh)
+    proved require kept_afresh
 
     few_ponds = ponds.size() <= 1_000
     tx.guard_rule("there are at most 1,000 ponds", few_ponds, message: "There are too many ponds.")

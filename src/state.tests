@@ -699,3 +699,64 @@ test "the same figures again leave the crop as it was" {
 
   expect broken == "the same figures again leave the crop as it was"
 }
+
+// A fifth of its shrimp are thought dead.
+fn farm_with_losses() -> State {
+  var state = tested_farm()
+  state.edit_crop(crop => { crop.intake = 80 })
+  state
+}
+
+// Saves all that a route would for a partial catch of 50,000.
+fn State.thin(edit self) {
+  thinning = Thinning { catch_id: "h", crop: @crop("c"), rates: standard_table(), samples: 0 }
+  @thinnings.put("c", thinning)
+  @catches.put("h", catch_of(500))
+  @crops.put("c", thinning.crop_after(catch_of(500)))
+}
+
+test "a catch keeps what it was worked out from" {
+  var before = farm_with_losses()
+  now = Moment.epoch()
+  expect is_allowed(before, manager_role, now, state => state.thin())
+
+  // It can't be made up at the catch, or changed afterward.
+  is_caught = each(true, false)
+  if is_caught { before.thin() }
+  broken = broken_by(before, manager_role, now, state => {
+    if not is_caught { state.thin() }
+    expect state.thinnings.update("c", thinning => match each(0..4) {
+      0 => thinning.catch_id = "other"
+      1 => thinning.crop.appetite = 200
+      2 => thinning.rates = helpers.no_growth_table()
+      else => thinning.samples = 1
+    })
+  })
+
+  expect broken == "a catch keeps what it was worked out from"
+}
+
+test "a catch that's corrected in time counts afresh, and gives back no more than it took" {
+  var before = farm_with_losses()
+  before.thin()
+  (appetite, is_sampled) = (each(Appetite(75), Appetite(100), Appetite(100.01)), each(true, false))
+  if is_sampled { before.samples.put(("c", "s"), sample_of(10)) }
+  broken = broken_by(before, manager_role, Moment.epoch(), state => {
+    state.catches.put("h", catch_of(0))
+    state.crops.put(
+      "c",
+      if appetite == 75 {
+        Crop { ..before.crop("c"), taken: 0 }
+      } else {
+        Crop { ..farm_with_losses().crop("c"), appetite }
+      },
+    )
+  })
+
+  if appetite == if is_sampled { 75 } else { 100 } {
+    expect broken is none
+  } else {
+    expect broken
+      == if appetite == 75 { "a catch that's corrected in time counts afresh" } else { tray_rule }
+  }
+}

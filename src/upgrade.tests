@@ -4,7 +4,8 @@ import server/rules
 import server/saved_state
 import server/scenarios { kill, set_disk_fault, start, wait }
 import server/store
-import ./crop { Crop, Harvest }
+import ./catching { Catch }
+import ./crop { Crop, Finding, Harvest }
 import ./feed_table { FeedTable }
 import ./feeding { Feeding }
 import ./helpers { go_to, id_of, log_in, meals_at, serve_meal, standard_plan, standard_table }
@@ -15,7 +16,7 @@ import ./water { Reading }
 
 with scenarios
 
-// What the first release saved.
+// What earlier releases saved.
 data OldPond { plan: Plan, reading: Reading? = none, crop: Text? = none }
 
 type OldState {
@@ -23,6 +24,7 @@ type OldState {
   ponds: store.Table<Text, OldPond> = store.Table(),
   crops: store.Table<Text, Crop> = store.Table(),
   feedings: store.Table<Text, Feeding> = store.Table(),
+  catches: store.Table<Text, Catch> = store.Table(),
 }
 
 OldState is store.Tables
@@ -62,6 +64,27 @@ fn add_old_rows(edit state: OldState, now: Moment) {
   state.crops.put("2-west", Crop { ..Crop("west", 100_000, 10, now), last_feeding: "w2" })
   state.feedings.put("w1", old_feeding("1-west", now - 6h))
   state.feedings.put("w2", old_feeding("2-west", now))
+
+  // Half of thinned's shrimp have just been caught, when a fifth were thought dead.
+  stocked = Crop("thinned", 100_000, 10, now)
+  finding = Finding { counts_from: now, weighing: stocked.last_weighing, appetite: 63, intake: 60 }
+  state.ponds.put("thinned", OldPond { plan: standard_plan(), crop: "1-thinned" })
+  state.crops.put("1-thinned", Crop {
+    ..stocked,
+    taken: 50_000,
+    appetite: 63,
+    baseline: 63,
+    intake: 60,
+    finding,
+  })
+
+  state.catches.put("h", Catch {
+    crop: "1-thinned",
+    at: now,
+    by: "mia",
+    total_kg: 500,
+    mean_weight_g: 10,
+  })
 }
 
 fn old_feeding(crop: Str, at: Moment) -> Feeding {
@@ -143,6 +166,22 @@ test "a check from before the upgrade is settled, but one after it can be put ri
     expect helpers.lift_trays(mia, "w2", [80]).status() == 200
     expect helpers.correct_check(mia, "w2", [8]).status() == 200
     expect mia.get("/crops/2-west").json_at("appetite_percent") == "100.00"
+  })
+}
+
+test "a catch from before the upgrade keeps its cut, but one after it can be undone" {
+  scenarios.run(either_release, autostart: false, () => {
+    start(["RELEASE=first"])
+    start(["RELEASE=latest", "MANAGER_NAME=mia", "MANAGER_PASSWORD=mia password"])
+    mia = log_in("mia")
+    expect helpers.correct_catch(mia, "h", 0, 10).status() == 200
+    corrected = mia.get("/crops/1-thinned")
+    expect corrected.int_at("head_count") == 100_000
+    expect corrected.json_at("appetite_percent") == "63.00"
+
+    id = helpers.partial_catch(mia, "1-thinned", 300, 10).text_at("id")
+    expect helpers.correct_catch(mia, id, 0, 10).status() == 200
+    expect mia.get("/crops/1-thinned").body == corrected.body
   })
 }
 

@@ -9,6 +9,7 @@ import ../feed_table { ShrimpWeight }
 import ../pond { Pond }
 import ../sample { is_odd_mean }
 import ../state { database, State }
+import ../thinning { Thinning }
 import ./crops
 import ./pages { Wanted }
 
@@ -108,6 +109,14 @@ fn save_catch(edit state: State, id: Str, haul: Catch, is_confirmed: Bool) {
     state.crops.row(haul.crop) == some(was.after_partial_catch(haul.count(), table_was, haul.at))
   }
 
+  // A correction starts again from just what this started from.
+  claim if succeeds and not haul.is_final {
+    state.open_thinning(haul.crop) is some(kept)
+      and kept.catch_id == id
+      and kept.crop == was
+      and kept.rates == table_was
+  }
+
   // A final catch that comes later leaves the harvest's time, and the pond's new crop, alone.
   claim if succeeds and was.harvest is some(harvest) {
     state.crops.row(haul.crop)?.harvest?.at == harvest.at
@@ -137,6 +146,8 @@ fn save_catch(edit state: State, id: Str, haul: Catch, is_confirmed: Bool) {
   }
 
   state.crops.put(haul.crop, crop.after_partial_catch(haul.count(), rates, haul.at))
+  samples = state.samples.count_under(haul.crop)
+  state.thinnings.put(haul.crop, Thinning { catch_id: id, crop, rates, samples })
   drop_trays(edit state, crop)
 }
 
@@ -156,12 +167,30 @@ fn correct(manager: Staff<Text>, request: Request, id: Str, right: Correction) -
 }
 
 fn save_correction(edit state: State, id: Str, right: Correction) -> Catch {
-  // Only the head count and the final weight follow a correction. The harvest keeps its time.
+  claim if succeeds {
+    (old state).catches.row(id) is some(first)
+      and result == Catch { ..first, total_kg: right.total_kg, mean_weight_g: right.mean_weight_g }
+  }
+
+  // In time, the crop ends up as `save_catch` would have left it, or as it was without a catch, and
+  // may be corrected again. Otherwise only the head count and the final weight follow, the harvest
+  // keeps its time, and none of the crop's catches is in time any longer.
   claim if succeeds {
     (old state).crops.row(result.crop) is some(was)
       and state.crops.row(result.crop) is some(now)
-      and now == Crop { ..was, taken: now.taken, harvest: now.harvest }
-      and now.harvest?.at == was.harvest?.at
+      and if (old state).open_thinning(result.crop) is some(kept) and kept.catch_id == id {
+        state.open_thinning(result.crop) == some(kept)
+          and now
+            == if result.count() == 0 {
+              kept.crop
+            } else {
+              kept.crop.after_partial_catch(result.count(), kept.rates, result.at)
+            }
+      } else {
+        now == Crop { ..was, taken: now.taken, harvest: now.harvest }
+          and now.harvest?.at == was.harvest?.at
+          and state.open_thinning(result.crop) is none
+      }
   }
 
   earlier = error.found(state.catches.get(id))
@@ -170,8 +199,15 @@ fn save_correction(edit state: State, id: Str, right: Correction) -> Catch {
   more_taken = later.taken() - earlier.taken()
   check_head_count(crop.head_count() - more_taken)
 
-  // Appetite, and the part of the head count that's thought alive, are left to the trays.
-  crop.taken += more_taken
+  if state.open_thinning(earlier.crop) is some(thinning) and thinning.catch_id == id {
+    if not thinning.accounts_for(crop, earlier) { panic("only its catch has moved the crop") }
+    crop = thinning.crop_after(later)
+  } else {
+    // Appetite, and the part of the head count that's thought alive, are left to the trays.
+    crop.taken += more_taken
+    state.thinnings.remove(earlier.crop)
+  }
+
   if later.is_final {
     if not crop.has_final_catch() { panic("a final catch has weighed its crop's harvest") }
     crop = crop.after_final_catch(later.mean_weight_g, later.at)

@@ -521,3 +521,22 @@ test "correcting an earlier crop's catches leaves the new crop's trays alone" {
     expect lift_trays(hal, breakfast, [5]).status() == 200
   })
 }
+
+test "of corrections and a meal that are sent together, those before the meal count afresh" {
+  with_server(() => {
+    (mia, hal, crop) = open_pond_b()
+    id = partial_catch(mia, crop, 750, 15).text_at("id")
+    go_to("11:00")
+    _ = helpers.test_water(hal, 6)
+    replies = simulate(only: [], () => tasks.map_index(3, i => match i {
+      0 => helpers.feed(hal)
+      1 => correct_catch(mia, id, 0, 15)
+      else => correct_catch(mia, id, 600, 15)
+    }))
+
+    expect replies.map(reply => reply.status()) == [201, 200, 200]
+    expect (replies[0].int_at("feed.issued_g"), figures(hal, crop)[1]) is (3_938, "63.00")
+      | (10_500, "84.00")
+      | (5_250, "70.00")
+  })
+}
