@@ -1,5 +1,5 @@
 import server/scenarios { day, wait }
-import ../helpers { open_farm, with_server }
+import ../helpers { go_to, open_farm, open_pond_a, test_water, with_server }
 
 with scenarios
 
@@ -84,5 +84,20 @@ test "feed that was spilled or returned isn't counted as eaten" {
 
     // They ate 7,200 g of the table's 10,000 g, and that counts for an eighth.
     expect hal.get("/crops/{crop}/report").json_at("likely.survival_percent") == "96.50"
+  })
+}
+
+test "a harvest that says it isn't final is refused, and the crop goes on growing" {
+  with_server(() => {
+    (mia, hal, crop) = open_pond_a()
+    go_to("07:00")
+    partial = `{"total_kg": 300, "mean_weight_g": 10, "final": false}`
+    expect mia.post("/crops/{crop}/harvest", partial).status() == 400
+    expect hal.get("/crops/{crop}").json_at("harvested_at") == "null"
+    expect hal.get("/crops/{crop}/catches").int_at("catches.size") == 0
+
+    _ = test_water(hal, 6)
+    expect helpers.feed(hal).status() == 201
+    expect mia.post("/crops/{crop}/harvest", each("", `{}`)).status() == 200
   })
 }

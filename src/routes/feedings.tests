@@ -566,3 +566,14 @@ test "a correction that races a sample and a catch either comes first or is refu
     expect estimates(hal, crop)[1] == if is_saved { "92.50" } else { "99.37" }
   })
 }
+
+test "a feeding that names its own grams is refused, and the meal is still due" {
+  with_server(() => {
+    (_, hal, crop) = open_pond_a()
+    go_to("07:00")
+    _ = test_water(hal, 6)
+    expect hal.post("/ponds/north/feedings", `{"issued_g": 500}`).status() == 400
+    expect hal.get("/crops/{crop}/feedings").int_at("feedings.size") == 0
+    expect hal.post("/ponds/north/feedings", each("", `{}`)).int_at("feed.issued_g") == 10_000
+  })
+}
