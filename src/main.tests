@@ -4,8 +4,8 @@ import server/access_test { Customer }
 import server/request_search
 import server/scenarios
 import ./helpers {
-  add_hand, correct_check, feed, lift_trays, log_in, net_sample, partial_catch, put_unused,
-  standard_plan, standard_table, stock, test_water, with_server,
+  add_hand, correct_check, feed, id_of, open_pond_a, lift_trays, log_in, net_sample, partial_catch,
+  put_unused, standard_plan, standard_table, stock, test_water, with_server,
 }
 
 with scenarios
@@ -54,4 +54,29 @@ test "each route keeps strangers out, and hands to their own work" {
 test "no sequence of requests breaks a rule" (seed: request_search.Seed) {
   set_time_limit(5m)
   request_search.run(with_server, seed, set_up_farm)
+}
+
+// A write that ignored part of its body would do something that its sender didn't ask for.
+test "every write refuses a body that it doesn't understand, and changes nothing" {
+  body = each(`{"really":false}`, `{"really":null}`, `[]`, `null`, `{}{}`, `really=false`, " ")
+  with_server(() => {
+    (mia, hal, crop) = open_pond_a()
+    helpers.go_to("07:00")
+    _ = test_water(hal, 6)
+    names: List<Text> = ["north", crop, id_of("hal", mia)]
+
+    var accepting = Set<Text>()
+    for (method, pattern) in scenarios.served_routes() {
+      if method == "GET" { continue }
+      manager = log_in("mia")
+      before = scenarios.stored_rows()
+      for path in scenarios.fill_in_path(pattern, names) {
+        if manager.call(method, path, body).status() != 400 { accepting.add("{method} {pattern}") }
+      }
+
+      if scenarios.stored_rows() != before { accepting.add("{method} {pattern}") }
+    }
+
+    expect accepting.keys() == []
+  })
 }
