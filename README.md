@@ -76,7 +76,9 @@ call GET /crops/$crop/report
 
 Only `POST /login` and `GET /healthz` work without a token. A refusal looks like
 `{"error": "low_oxygen", "message": "…"}`. Send an `Idempotency-Key` header to make a write safe to
-repeat.
+repeat. Any write but a login gets 400, and changes nothing, if its body has a field that it doesn't
+take. A feeding, a harvest, a logout, and disabling or enabling an account take none, so send an
+empty body or `{}`.
 
 ## After a low oxygen reading
 
@@ -312,6 +314,7 @@ If that test is recent, a sample works out the new ration from it.
 ### Only tested
 - The size of a ration, growth, the report's figures, the order of the round, what replies show,
   that only a manager manages accounts, and which managers may manage each other's.
+- That every write refuses a body with nothing in it that it understands.
 - That valid work is accepted. Generated work is compared with a plain model of one pond, and one
   test follows the round for three weeks against a pond that it can't see into. Generated changes of
   plan and offset are compared with a diary of each day's shares, and a pond whose catch is

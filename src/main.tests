@@ -12,12 +12,14 @@ with scenarios
 
 fn set_up_farm(name: Str) -> Customer {
   mia = log_in("mia")
-  _ = add_hand(mia, name)
+  id = add_hand(mia, name)
+  for action in ["disable", "enable"] { _ = mia.post("/people/{id}/{action}", "") }
   hand = log_in(name)
   _ = mia.put("/tables/standard", json.encode(standard_table()))
   var plan = standard_plan()
   plan.tray_window.opens_after_minutes = 1
   _ = mia.put("/ponds/{name}", json.encode(plan))
+  _ = mia.post("/crops/{stock(mia, pond: name)}/harvest", "")
   crop = stock(mia, pond: name)
   _ = test_water(hand, 6, pond: name)
   feeding = feed(hand, pond: name).text_at("id")

@@ -9,6 +9,7 @@ import ../ledger { Ledger }
 import ../pond { Pond }
 import ../report { Report, report_on }
 import ../state { database, State }
+import ./bodies
 import ./pages { Wanted }
 
 pub fn add_routes(edit router: http.Router<Text>) {
@@ -110,7 +111,8 @@ fn stock(manager: Staff<Text>, request: Request, name: Str, new: Stocking) -> Re
   })
 }
 
-fn harvest(manager: Staff<Text>, request: Request, id: Str) -> Response {
+fn harvest(manager: Staff<Text>, request: Request, id: Str, body: http.Body) -> Response {
+  bodies.check_empty(body)
   database.write(request, manager, (state, tx) => {
     var crop = error.found(state.crops.get(id))
     check_growing(crop)

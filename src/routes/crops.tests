@@ -98,6 +98,6 @@ test "a harvest that says it isn't final is refused, and the crop goes on growin
 
     _ = test_water(hal, 6)
     expect helpers.feed(hal).status() == 201
-    expect mia.post("/crops/{crop}/harvest", each("", `{}`)).status() == 200
+    expect mia.post("/crops/{crop}/harvest", each("", `{}`, " \{ }\n")).status() == 200
   })
 }

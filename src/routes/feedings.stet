@@ -12,6 +12,7 @@ import ../recount { Basis }
 import ../state { database, manager_role }
 import ../trays { Leftovers }
 import ../water { Reading }
+import ./bodies
 import ./crops { growing_in }
 import ./pages { Wanted }
 
@@ -73,7 +74,8 @@ fn refusal(hold: Hold) -> error.Error {
 }
 
 // The hand sends this from the pond's edge, and throws in as much as the reply says.
-fn feed(caller: SignedIn<Text>, request: Request, name: Str) -> Response {
+fn feed(caller: SignedIn<Text>, request: Request, name: Str, body: http.Body) -> Response {
+  bodies.check_empty(body)
   database.write(request, caller, (state, tx) => {
     (crop_id, crop) = growing_in(state, name)
     pond = state.pond_of(crop)

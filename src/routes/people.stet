@@ -5,6 +5,7 @@ import server/http { Anyone, Created, NoLimit, Request, Response, SignedIn, Staf
 import server/members { Member }
 import server/verbs { Verbs }
 import ../state { database, manager_role }
+import ./bodies
 import ./pages { Wanted }
 
 pub fn add_routes(edit router: http.Router<Text>) {
@@ -34,7 +35,8 @@ fn log_in(_: Anyone<NoLimit>, request: Request) -> Response {
   members.log_in_by_name(request, database)
 }
 
-fn log_out(caller: SignedIn<Text>, request: Request) -> Response {
+fn log_out(caller: SignedIn<Text>, request: Request, body: http.Body) -> Response {
+  bodies.check_empty(body)
   members.log_out(request, caller, database)
 }
 
@@ -79,14 +81,16 @@ fn reset_password(manager: Staff<Text>, request: Request, id: Str, new: NewPassw
 }
 
 // An account is never removed, since the farm's records say who made them.
-fn disable(manager: Staff<Text>, request: Request, id: Str) -> Response {
+fn disable(manager: Staff<Text>, request: Request, id: Str, body: http.Body) -> Response {
+  bodies.check_empty(body)
   database.write(request, manager, (_, tx) => {
     members.disable(edit tx, id, members.as_staff(manager), database)
     http.empty(204)
   })
 }
 
-fn enable(manager: Staff<Text>, request: Request, id: Str) -> Response {
+fn enable(manager: Staff<Text>, request: Request, id: Str, body: http.Body) -> Response {
+  bodies.check_empty(body)
   database.write(request, manager, (_, tx) => {
     members.enable(edit tx, id, members.as_staff(manager), database)
     http.empty(204)

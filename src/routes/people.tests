@@ -68,3 +68,16 @@ test "a new manager can shut the old one out, and not the other way round" {
     expect second.put("/tables/t", json.encode(helpers.standard_table())).status() == 200
   })
 }
+
+test "the account routes that take nothing also take an empty object" {
+  body = each("", `{}`)
+  with_server(() => {
+    mia = helpers.log_in("mia")
+    id = helpers.add_hand(mia, "hal")
+    for path in ["/people/{id}/disable", "/people/{id}/enable", "/logout"] {
+      expect mia.post(path, body).status() == 204
+    }
+
+    expect mia.get("/tables").status() == 401
+  })
+}
