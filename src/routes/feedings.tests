@@ -389,6 +389,31 @@ test "a manager can put a hand's check right, and another hand can't" {
   })
 }
 
+test "a check is saved under the name of the hand who sent it, whoever gave the meal" {
+  is_looked_at_early = each(false, true)
+  with_server(() => {
+    (mia, hal, _) = open_pond_a()
+    ida_id = add_hand(mia, "ida")
+    ida = log_in("ida")
+    go_to("07:00")
+    id = serve_meal(hal).text_at("id")
+    if is_looked_at_early {
+      expect lift_trays(mia, id, [90]).text_at("trays.by") == id_of("mia", mia)
+    }
+
+    go_to("09:35")
+    expect lift_trays(ida, id, [80]).text_at("trays.by") == ida_id
+    expect correct_check(hal, id, [0]).status() == 403
+
+    go_to("10:55")
+    right = correct_check(ida, id, [0])
+    expect right.status() == 200 and right.text_at("trays.by") == ida_id
+    expect right.json_at("trays.left_percent") == "[0]"
+      and right.int_at("trays.change_percent") == -50
+    expect lunch_g(hal) == 5_000
+  })
+}
+
 test "a check that's put right to empty can be the fifth in a row" {
   with_server(() => {
     (_, hal, crop) = open_pond_a()
