@@ -27,7 +27,7 @@
 13. Only a manager records or corrects a catch.
 14. A meal's trays count once, however often they're put right.
 15. Sending the same figures again never moves the ration or the report.
-16. Only the hand who made a final check, or a manager, changes it.
+16. A check is saved under its sender's name. Only that hand, or a manager, changes a final one.
 17. A low oxygen reading stops feeding for its full 30 minutes, unless someone confirms a better one
     or a manager lowers the limit.
 18. Putting a check right after its window never gets a pond more feed than leaving it alone would

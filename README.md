@@ -303,8 +303,8 @@ If that test is recent, a sample works out the new ration from it.
 **People**
 - No route lets anyone but a manager change a table, a plan or a stocking, harvest, or record or
   correct a catch. None lets anyone but the hand who drew some feed, or a manager, account for it.
-- No route lets anyone but the hand who's named on a final check, or a manager, change it. That a
-  check is saved under the name of the hand who sent it is neither proved nor tested.
+- No route can save a check under any name but its sender's. None lets anyone but that hand, or a
+  manager, change a final one.
 - Every route but `POST /login` and `GET /healthz` asks for a signed-in caller. Signing in is the
   library's work, and is only tested.
 

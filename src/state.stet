@@ -419,6 +419,15 @@ pub State is saved_state.Stored {
       tx.keeps_rule("a tray check has its true time, and a final one keeps it", check_stands)
     proved require kept_check
 
+    // A correction keeps the name, as `is_true_correction` says.
+    named_for_sender = feedings.all_changes(before.feedings, (_, was, is_now) => {
+      check = is_now?.trays else return true
+      was?.trays == some(check) or correction(was, is_now) is not none or check.by == tx.user_id
+    })
+
+    kept_name = tx.keeps_rule("a tray check is saved under its sender's name", named_for_sender)
+    proved require kept_name
+
     corrected_by_checker = feedings.all_changes(before.feedings, (_, was, is_now) => {
       (earlier, _) = correction(was, is_now) else return true
       earlier.by == tx.user_id or is_manager

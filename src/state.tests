@@ -630,6 +630,25 @@ fn State.put_right(edit self, left: trays.Leftover, now: Moment) {
   @bases.put("north", right.basis)
 }
 
+test "a tray check is saved under its sender's name" {
+  (by, delay, is_second) = (each("ann", "bo"), each(1h, 2h, 4h), each(true, false))
+  now = Moment.epoch() + delay
+  var before = fed_farm()
+  before.edit_feeding(feeding => {
+    feeding.by = "bo"
+    if is_second {
+      feeding.trays = feeding.judge_trays([90], "bo", Moment.epoch())
+    }
+  })
+
+  broken = broken_by(before, each(hand_role, manager_role), now, state => {
+    state.edit_feeding(feeding => { feeding.trays = feeding.judge_trays([5], by, now) })
+  })
+
+  rule = "a tray check is saved under its sender's name"
+  expect if by == "ann" { broken is none } else { broken == rule }
+}
+
 test "only its hand or a manager puts a check right" {
   (role, by, now) = (each(hand_role, manager_role), each("ann", "bo"), Moment.epoch() + 3h)
   broken = broken_by(checked_farm(2h, by), role, now, state => state.put_right(0, now))
