@@ -328,4 +328,4 @@ If that test is recent, a sample works out the new ration from it.
 - Filling in each pond's last meal and shares, at the first start on data from a release that didn't
   keep them.
 - The built server with 1,000 ponds, and with the largest catches. slow/largest_corrections.stet,
-  which is run by hand, puts each pond's check right.
+  which is run by hand, puts each pond's check right, and undoes a catch from each.

@@ -1,6 +1,6 @@
 // Checks the most trays in each pond of the largest farm, kills the server, and puts every check
-// right. It has to wait a real minute for the trays' window, so the gate doesn't run it. After
-// `stet build`, run it with
+// right. Then it undoes the largest catch from each. It has to wait a real minute for the trays'
+// window, so the gate doesn't run it. After `stet build`, run it with
 // `PROGRAM=tmp/main DATA=$(mktemp -d) PORT=8099 URL=http://127.0.0.1:8099`.
 import exec
 import json
@@ -48,5 +48,21 @@ fn main() {
   server = start()
   for left in [0, 30, 0, 0] { send_trays(api, "PUT", feedings, left) }
   expect_appetite(api, crops, 105.0)
+
+  // Full trays have some shrimp taken for dead, so that a catch cuts appetite.
+  send_trays(api, "PUT", feedings, 100)
+  heaviest = `{"total_kg":49999999.5,"mean_weight_g":500,"confirmed":true}`
+  catches = crops.map(id => send(api, "POST", "/crops/{id}/catches", heaviest).at("id").text())
+  expect_appetite(api, crops, 5.0)
+
+  _ = exec.stop(server, :kill, 0s)
+  server = start()
+  began = Clock.monotonic()
+  for id in catches {
+    _ = send(api, "PUT", "/catches/{id}", `{"total_kg":0,"mean_weight_g":500}`)
+  }
+
+  Console.print("undoing {catches.size} catches took {Clock.monotonic() - began}")
+  expect_appetite(api, crops, 50.0)
   if exec.stop(server, :term, 10s) is not :exited(0) { panic("the server didn't stop cleanly") }
 }
