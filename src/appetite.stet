@@ -134,7 +134,6 @@ pub proof fn parts_in_order(amount: Int, part: Int, whole: Int, other_part: Int,
   require part * other_whole <= other_part * whole
   claim amount * part / whole <= amount * other_part / other_whole
 
-  mul_monotonic(part * other_whole, other_part * whole, amount)
   mul_monotonic(amount * part / whole * whole, amount * part, other_whole)
 }
 

@@ -348,9 +348,6 @@ proof fn no_more_per_head(before: Int, head_count: Int, count: Int, alive: Int, 
 pub proof fn no_more_have_survived(less: Crop, more: Crop) {
   require less.is_no_better_off_than(more)
   claim less.likely_survival() <= more.likely_survival()
-
-  mul_monotonic(less.intake.units, more.intake.units, less.head_count())
-  prove less.alive() <= more.alive()
 }
 
 // A catch leaves the less hungry of two crops so, unless more of it is thought alive.
@@ -369,7 +366,6 @@ pub proof fn a_catch_keeps_the_order(
     .is_no_hungrier_than(more.after_partial_catch(count, rates, now))
 
   if more.has_losses() and less.finding is some(low) and more.finding is some(high) {
-    mul_monotonic(less.intake.units, more.intake.units, less.head_count())
     cuts_in_order(less, more, less.appetite, more.appetite, count)
     cuts_in_order(less, more, low.appetite, high.appetite, count)
     (lower, higher) =
@@ -395,6 +391,6 @@ proof fn cuts_in_order(less: Crop, more: Crop, low: PastAppetite, high: PastAppe
     mul_monotonic(low.units * head_count, high.units * head_count, more_left)
     prove lower <= higher
     prove less.cut_by_catch(low, count).units == lower / (head_count - count)
-    prove more.cut_by_catch(high, count).units == higher / (head_count - count)
+    appetite.parts_in_order(1, lower, head_count - count, higher, head_count - count)
   }
 }

@@ -81,9 +81,6 @@ pub proof fn fuller_trays_cut_no_less(
   claim change_for(timing, fuller, feed, is_shortened)
     <= change_for(timing, other, feed, is_shortened)
 
-  prove other.sum() >= 0
-  prove fuller.sum() > 0
-
   means_in_order(other.sum(), other.size, fuller.sum(), fuller.size)
 }
 
@@ -92,5 +89,4 @@ proof fn means_in_order(low: Int, low_count: Int, high: Int, high_count: Int) {
   claim low.ceil_div(low_count) <= high.ceil_div(high_count)
 
   mul_monotonic(high, high.ceil_div(high_count) * high_count, low_count)
-  prove low <= high.ceil_div(high_count) * low_count
 }
