@@ -53,8 +53,8 @@ Meals
   So a plan is refused if its window would open after the next meal's time.
 - Water that's too cold or too hot stops feeding, as low oxygen does. So does having no reading from
   the last 30 minutes.
-- The latest reading decides, and a value that's exactly on a limit is within it. If the water is
-  unfit, the round asks for another test when that reading expires.
+- The latest saved reading decides, and a value that's exactly on a limit is within it. If the water
+  is unfit, the round asks for another test when that reading expires.
 - Whether a reading is odd goes by the pond's present oxygen limit, and not by temperature. A low
   reading that a fast clock dated in the future also has to be lifted by a confirmed one.
 - The round is the same for every hand, and reserves nothing. The second to arrive gets a 409.

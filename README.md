@@ -232,9 +232,9 @@ If that test is recent, a sample works out the new ration from it.
   arithmetic, and that a sample gives no less, are only tested.
 
 **Putting a check right**
-- No route can change a final check without counting its trays afresh, from the crop, the feed and
-  the table as they were at the check. So a correction replaces the check's effect, and never adds
-  to it. That the check itself counted just once is only tested.
+- No route can give a final check new figures without counting its trays afresh, from the crop, the
+  feed and the table as they were at the check. So a correction replaces the check's effect, and
+  never adds to it. That the check itself counted just once is only tested.
 - No route can change it once the pond has been fed again or sampled. That a catch or a harvest
   closes it too is only tested.
 - New figures that come inside the window, or are fuller than the timely ones, count just as if
@@ -271,8 +271,8 @@ If that test is recent, a sample works out the new ration from it.
   whether the trays have called for a sample. Nor does the kept appetite let a sample undo its cut.
 - No route can correct a catch in time without leaving the crop just as recording those weights
   would have, from the crop and the table as they were, or as it was before if they come to no
-  shrimp. A catch is in time once it's saved, and stays so when it's corrected. That nothing else
-  ends that time but what's listed above is only tested, and so is the report that follows.
+  shrimp. A catch is in time once it's saved, and stays so when it's corrected. What ends that time
+  is only tested, and so is the report that follows.
 - Any other correction changes nothing of a crop but its head count and its harvest. So it doesn't
   undo a mistaken catch's cut in appetite, and **it can lower likely survival**.
 - The report's likely survival is never less than the part of the stocking that partial catches
