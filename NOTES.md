@@ -1,38 +1,31 @@
 # Notes
 
-## Open questions
-- Should rule 18 be exact after a second catch? If a sample or a tray check comes between two
-  catches, rounding can leave appetite a hundredth or two of a percent higher for figures that were
-  barely fuller. It's rare: src/recount.tests has a case, with 50 trays and a sample of four times
-  the estimate. Ending it would take finer estimates, which would move every pond's figures a
-  little, so it's left.
-
 ## Rules that must always hold
-1. A pond below its oxygen limit gets no feed, however empty its trays were.
+1. A pond below its oxygen limit gets no feed, however empty its trays were. A low reading stops
+   feeding for its full 30 minutes, unless someone confirms a better one or a manager lowers the
+   limit.
 2. A tray checked outside its time window never raises a ration, whether at once or by bringing the
-   faster raise closer. That includes figures that are sent outside it to put a check right.
+   faster raise closer. Nor does putting a check right after its window ever get a pond more feed
+   than leaving it alone would have, even after a later sample or catch. The one exception is
+   rounding: if a sample or a tray check comes between two catches, figures that were barely fuller
+   can leave appetite a hundredth or two of a percent higher.
 3. Feed issued in grams always equals feed given plus feed returned or recorded as spilled.
-4. No pond gets the same meal twice, even if two hands reach it together, the meal is moved, or the
-   pond is stocked again.
-5. Only a manager sets stocking counts, feeding tables and limits, and a stranger sees nothing.
+4. No pond gets the same meal twice, or draws more than one day's shares in a day, even if two hands
+   reach it together, its meals are changed, or it's stocked again.
+5. Only a manager sets stocking counts, feeding tables and limits, or records or corrects a catch. A
+   stranger sees nothing.
 6. What the service has confirmed is still there after a crash.
 7. A pond's reading is the last one that was recorded, with its true time.
-8. A feeding's window comes from the plan and never moves, and a final tray check keeps its time,
-   its hand and its timing.
-9. However its meals are changed, a pond never draws more than one day's shares in a day.
-10. An odd sample or catch changes nothing unless it's confirmed.
-11. Every shrimp counts once: a crop's head count plus its partial catches always equals its
+8. A feeding's window comes from the plan, and never moves.
+9. A tray check is saved under its sender's name. A final one keeps its time, its hand and its
+   timing, and only that hand or a manager puts it right.
+10. A meal's trays count once, however often they're put right. Sending the same figures again never
+    moves the ration or the report.
+11. An odd sample or catch changes nothing unless it's confirmed.
+12. Every shrimp counts once: a crop's head count plus its partial catches always equals its
     stocking, whatever is corrected or sent together. It has at most one final catch.
-12. Recording a partial catch never raises a ration, and what it took is never reported as dead.
-13. Only a manager records or corrects a catch.
-14. A meal's trays count once, however often they're put right.
-15. Sending the same figures again never moves the ration or the report.
-16. A check is saved under its sender's name. Only that hand, or a manager, changes a final one.
-17. A low oxygen reading stops feeding for its full 30 minutes, unless someone confirms a better one
-    or a manager lowers the limit.
-18. Putting a check right after its window never gets a pond more feed than leaving it alone would
-    have, even after a later sample or catch.
-19. A catch that's corrected in time counts as if it had been right at first.
+13. Recording a partial catch never raises a ration, and what it took is never reported as dead.
+14. A catch that's corrected in time counts as if it had been right at first.
 
 ## Other rules
 Meals

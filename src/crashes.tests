@@ -1,5 +1,5 @@
-// Rule 6: each kind of write is tried with kills, power cuts and a failing disk in the middle of
-// it. Drawing a ration has its own test, in routes/feedings.tests.
+// Rule 6 in NOTES.md: each kind of write is tried with kills, power cuts and a failing disk in the
+// middle of it. Drawing a ration has its own test, in routes/feedings.tests.
 import json
 import server/scenarios { Reply, TestClient, power_loss, start, wait }
 import ./helpers {

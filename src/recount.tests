@@ -135,7 +135,7 @@ test "figures from after the window never get a pond more feed, even after sampl
   }
 }
 
-// This is the open question in NOTES.md.
+// This is the one exception to rule 2 in NOTES.md.
 test "but with a sample between two catches, rounding can favor figures that are barely fuller" {
   others = List.filled(49, Leftover(15))
   first = first_check(stocked, :on_time, 0)

@@ -1,5 +1,5 @@
-// Rule 19: north's catch is recorded wrong and then corrected, while south's is right at first.
-// Nothing that the service says of the two may differ, then or later.
+// Rule 14 in NOTES.md: north's catch is recorded wrong and then corrected, while south's is right
+// at first. Nothing that the service says of the two may differ, then or later.
 import json
 import server/scenarios { TestClient, kill, move_clock, start }
 import ./catching { CatchWeight, Kilograms }
