@@ -4,8 +4,8 @@ import server/scenarios { TestClient, day, kill, move_clock, start }
 import ../catching { CatchWeight }
 import ../feed_table { ShrimpWeight }
 import ../helpers {
-  correct_catch, final_catch, go_to, id_of, lift_trays, log_in, meal_at, net_sample, open_pond_a,
-  open_pond_b, partial_catch, put_unused, serve_meal, stock, with_server,
+  correct_catch, correct_check, final_catch, go_to, id_of, lift_trays, log_in, meal_at, net_sample,
+  open_pond_a, open_pond_b, partial_catch, put_unused, serve_meal, stock, with_server,
 }
 
 with scenarios
@@ -538,5 +538,59 @@ test "of corrections and a meal that are sent together, those before the meal co
     expect (replies[0].int_at("feed.issued_g"), figures(hal, crop)[1]) is (3_938, "63.00")
       | (10_500, "84.00")
       | (5_250, "70.00")
+  })
+}
+
+test "a catch that's corrected to no shrimp counts as none, but keeps its kilograms" {
+  with_server(() => {
+    (mia, hal, crop) = open_pond_b()
+    id = partial_catch(mia, crop, 750, 15).text_at("id")
+    expect correct_catch(mia, id, 0.004, 15).status() == 200
+    listed = hal.get("/crops/{crop}/catches")
+    expect listed.text_at("catches.0.id") == id and listed.int_at("catches.0.count") == 0
+    expect report_at(hal, crop, "caught") == `{"count":0,"total_kg":0.004}`
+    expect figures(hal, crop) == ["100000", "84.00", "80000", "80.00"]
+    expect meal_at(hal, "11:00").int_at("feed.issued_g") == 10_500
+  })
+}
+
+test "undoing a catch doesn't bring back the trays that it dropped" {
+  with_server(() => {
+    (mia, hal, crop) = open_pond_a()
+    go_to("07:00")
+    breakfast = serve_meal(hal).text_at("id")
+    go_to("08:00")
+    id = partial_catch(mia, crop, 300, 10).text_at("id")
+    expect correct_catch(mia, id, 0, 10).status() == 200
+
+    go_to("09:05")
+    expect lift_trays(hal, breakfast, [5]).text_at("error") == "thinned"
+    expect meal_at(hal, "11:00").int_at("feed.issued_g") == 10_000
+  })
+}
+
+test "undoing a catch doesn't let the check before it be put right" {
+  with_server(() => {
+    (mia, hal, crop) = open_pond_a()
+    breakfast = meal_at(hal, "07:00", 80, lifted_after: 125m).text_at("id")
+    id = partial_catch(mia, crop, 100, 10).text_at("id")
+    expect correct_catch(mia, id, 0, 10).status() == 200
+
+    go_to("09:10")
+    expect correct_check(hal, breakfast, [8]).text_at("error") == "thinned"
+    expect report_at(hal, crop, "likely.survival_percent") == "90.00"
+    expect meal_at(hal, "11:00").int_at("feed.issued_g") == 5_000
+  })
+}
+
+test "an odd catch's refusal names the count that it was compared with" {
+  with_server(() => {
+    (mia, _, crop) = open_pond_b()
+    expect partial_catch(mia, crop, 900, 12).text_at("message")
+      == "that's 75000 shrimp of 12.000 g, but the likely count is 80000 of 12.500 g, so correct or confirm it"
+
+    body = `{"total_kg":1500,"mean_weight_g":12,"final":true,"confirmed":false}`
+    expect mia.post("/crops/{crop}/catches", body).text_at("message")
+      == "that's 125000 shrimp of 12.000 g, but the head count is 100000 of 12.500 g, so correct or confirm it"
   })
 }

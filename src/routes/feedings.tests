@@ -602,3 +602,40 @@ test "a feeding that names its own grams is refused, and the meal is still due" 
     expect hal.post("/ponds/north/feedings", each("", `{}`)).int_at("feed.issued_g") == 10_000
   })
 }
+
+test "another hand is forbidden to put even an early check right, once there is one" {
+  with_server(() => {
+    (mia, hal, _) = open_pond_a()
+    _ = add_hand(mia, "ida")
+    ida = log_in("ida")
+    go_to("07:00")
+    id = serve_meal(hal).text_at("id")
+    unchecked = correct_check(ida, id, [5])
+    expect unchecked.status() == 409 and unchecked.text_at("error") == "not_checked"
+
+    go_to("08:00")
+    expect lift_trays(hal, id, [90]).text_at("trays.timing") == "early"
+    expect correct_check(ida, id, [5]).status() == 403
+    for sender in [hal, mia] {
+      expect correct_check(sender, id, [5]).text_at("error") == "not_checked"
+    }
+  })
+}
+
+test "a feeding that's retried after a low reading gets its first reply, and can be returned" {
+  with_server(() => {
+    (_, hal, crop) = open_pond_a()
+    go_to("07:00")
+    _ = test_water(hal, 6)
+    careful = hal.with_header("idempotency-key", "breakfast")
+    first = helpers.feed(careful)
+    expect test_water(hal, 1).status() == 200
+
+    retry = helpers.feed(careful)
+    expect retry.status() == 201 and retry.body == first.body
+    expect hal.get("/crops/{crop}/feedings").int_at("feedings.size") == 1
+    expect put_unused(hal, first.text_at("id"), 10_000, 0).status() == 200
+    expect hal.get("/crops/{crop}").json_at("feed")
+      == `{"issued_g":10000,"given_g":0,"returned_g":10000,"spilled_g":0}`
+  })
+}

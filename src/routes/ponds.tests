@@ -1,8 +1,9 @@
 import json
 import tasks
-import server/scenarios { kill, start, wait }
+import server/scenarios { TestClient, kill, start, wait }
 import ../helpers {
-  confirm_water, feed, go_to, open_farm, open_pond_a, standard_plan, test_water, with_server,
+  confirm_water, daytime_meals, feed, go_to, meals_at, open_farm, open_pond_a, standard_plan,
+  test_water, with_server,
 }
 
 with scenarios
@@ -114,5 +115,26 @@ test "of a low reading and a good one that are sent together, the low one stands
       simulate(only: [], () => tasks.all(() => test_water(hal, 6), () => test_water(mia, 1)))
     expect low.status() == 200 and feed(hal).text_at("error") == "low_oxygen"
     if good.status() != 200 { expect good.text_at("error") == "odd_reading" }
+  })
+}
+
+fn set_oxygen_limit(manager: TestClient, min_oxygen: Oxygen) {
+  var plan = Plan { ..standard_plan(), meals: meals_at(daytime_meals) }
+  plan.limits.min_oxygen = min_oxygen
+  expect manager.put("/ponds/north", json.encode(plan)).status() == 200
+}
+
+test "whether the last reading was low goes by the pond's present limit" {
+  with_server(() => {
+    (mia, hal, _) = open_pond_a()
+    go_to("07:00")
+    expect test_water(hal, 6).status() == 200
+    set_oxygen_limit(mia, 7)
+    expect feed(hal).text_at("error") == "low_oxygen"
+    expect test_water(hal, 8).text_at("error") == "odd_reading"
+
+    set_oxygen_limit(mia, 6)
+    expect test_water(hal, 8).status() == 200
+    expect feed(hal).int_at("feed.issued_g") == 10_000
   })
 }
