@@ -1,7 +1,7 @@
 // Rule 6 in NOTES.md: each kind of write is tried with kills, power cuts and a failing disk in the
 // middle of it. Drawing a ration has its own test, in routes/feedings.tests.
 import json
-import server/scenarios { Reply, TestClient, power_loss, start, wait }
+import server/scenarios { Reply, TestClient, power_loss, start }
 import ./helpers {
   correct_catch, correct_check, final_catch, lift_trays, net_sample, open_farm, partial_catch,
   put_unused, serve_meal, stock, test_water, with_server,
@@ -217,7 +217,7 @@ test "whatever fails, a correction and its head count are saved together" {
 
 test "whatever fails, a catch that was saved can be undone" {
   with_server(() => {
-    (mia, hal, crop) = helpers.open_pond_b()
+    (mia, hal, crop) = helpers.open_farm_with_losses()
     careful = mia.with_header("idempotency-key", "catch")
     _ = simulate(() => partial_catch(careful, crop, 750, 15))
     id = partial_catch(careful, crop, 750, 15).text_at("id")

@@ -52,12 +52,19 @@ pub fn standard_table() -> FeedTable {
   }
 }
 
+// Its shrimp don't grow, so a pond that `stock` has filled gets 40,000 g a day.
+pub fn no_growth_table() -> FeedTable {
+  FeedTable { bands: [Band { below_g: 200, feed_percent: 4, growth_g_per_day: 0 }] }
+}
+
 pub fn meals_at(times: [Str]) -> Schedule {
   Schedule {
     times: times.map(text => time.TimeOfDay.parse(text) else panic("not a time")),
     utc_offset_minutes: 0,
   }
 }
+
+pub const daytime_meals: [Str] = ["07:00", "11:00", "15:00", "19:00"]
 
 pub fn standard_plan() -> Plan {
   Plan {
@@ -75,6 +82,26 @@ pub fn open_farm() -> (TestClient, TestClient) {
   expect mia.put("/tables/standard", json.encode(standard_table())).status() == 200
   expect mia.put("/ponds/north", json.encode(standard_plan())).status() == 200
   (mia, log_in("hal"))
+}
+
+// The same farm at 01:00, when north has just been stocked with shrimp that don't grow. It has
+// `daytime_meals` of 10,000 g each. Also returns its crop's id.
+pub fn open_steady_farm() -> (TestClient, TestClient, Text) {
+  go_to("01:00")
+  (mia, hal) = open_farm()
+  expect mia.put("/tables/standard", json.encode(no_growth_table())).status() == 200
+  move_meals(mia, daytime_meals)
+  (mia, hal, stock(mia))
+}
+
+// The steady farm at 10:00, when a sample has shown that a fifth of its shrimp are likely dead.
+// North's appetite is 84%, its likely count 80,000 and its next ration 10,500 g.
+pub fn open_farm_with_losses() -> (TestClient, TestClient, Text) {
+  (mia, hal, crop) = open_steady_farm()
+  _ = meal_at(hal, "07:00", left_percent: 0)
+  go_to("10:00")
+  expect net_sample(hal, 100, 1_250).status() == 201
+  (mia, hal, crop)
 }
 
 pub fn test_water(hand: TestClient, oxygen: water.Oxygen, pond: Str = "north") -> Reply {
@@ -126,33 +153,9 @@ pub fn confirm_sample(hand: TestClient, total_g: Int, pond: Str = "north") -> Re
   hand.post("/ponds/{pond}/samples", body)
 }
 
-// Serves a meal, lifts its trays on time, and goes on to the next meal. Returns the grams issued.
-pub fn follow_meal(hand: TestClient, left_percent: List<Int>) -> Int {
-  feeding = serve_meal(hand)
-  move_clock(130m)
-  expect lift_trays(hand, feeding.text_at("id"), left_percent).text_at("trays.timing") == "on_time"
-  move_clock(230m)
-  feeding.int_at("feed.issued_g")
-}
-
-// Its shrimp don't grow, so a pond that `stock` has filled gets 40,000 g a day.
-pub fn no_growth_table() -> FeedTable {
-  FeedTable { bands: [Band { below_g: 200, feed_percent: 4, growth_g_per_day: 0 }] }
-}
-
-pub const daytime_meals: [Str] = ["07:00", "11:00", "15:00", "19:00"]
-
 pub fn move_meals(manager: TestClient, times: [Str]) {
   plan = Plan { ..standard_plan(), meals: meals_at(times) }
   expect manager.put("/ponds/north", json.encode(plan)).status() == 200
-}
-
-// Like `open_farm`, but north has `daytime_meals` of 10,000 g each. Also returns its crop's id.
-pub fn open_steady_farm() -> (TestClient, TestClient, Text) {
-  (mia, hal) = open_farm()
-  expect mia.put("/tables/standard", json.encode(no_growth_table())).status() == 200
-  move_meals(mia, daytime_meals)
-  (mia, hal, stock(mia))
 }
 
 // Moves the clock on to just after it's next this time of day.
@@ -161,7 +164,7 @@ pub fn go_to(time_of_day: Str) {
   move_clock(meals_at([time_of_day]).next_meal(now) + 1s - now)
 }
 
-// Serves a meal at that time, and returns the feeding once its trays have been lifted.
+// Serves a meal at that time, and returns the feeding once its trays have had their final check.
 pub fn meal_at(
   hand: TestClient,
   time_of_day: Str,
@@ -171,22 +174,9 @@ pub fn meal_at(
   go_to(time_of_day)
   id = serve_meal(hand).text_at("id")
   move_clock(lifted_after)
-  lift_trays(hand, id, [left_percent])
-}
-
-// Like `open_steady_farm`, but north is stocked at 01:00, before any of its day's meals.
-pub fn open_pond_a() -> (TestClient, TestClient, Text) {
-  go_to("01:00")
-  open_steady_farm()
-}
-
-// Pond A at 10:00. Its appetite is 84%, its likely count 80,000 and its next ration 10,500 g.
-pub fn open_pond_b() -> (TestClient, TestClient, Text) {
-  (mia, hal, crop) = open_pond_a()
-  _ = meal_at(hal, "07:00", left_percent: 0)
-  go_to("10:00")
-  expect net_sample(hal, 100, 1_250).status() == 201
-  (mia, hal, crop)
+  feeding = lift_trays(hand, id, [left_percent])
+  expect feeding.text_at("trays.timing") == if lifted_after < 150m { "on_time" } else { "late" }
+  feeding
 }
 
 fn weights(total_kg: CatchWeight, mean_g: ShrimpWeight) -> json.Writer {

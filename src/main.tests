@@ -4,8 +4,8 @@ import server/access_test { Customer }
 import server/request_search
 import server/scenarios
 import ./helpers {
-  add_hand, correct_check, feed, id_of, open_pond_a, lift_trays, log_in, net_sample, partial_catch,
-  put_unused, standard_plan, standard_table, stock, test_water, with_server,
+  add_hand, correct_check, feed, id_of, lift_trays, log_in, net_sample, open_steady_farm,
+  partial_catch, put_unused, standard_plan, standard_table, stock, test_water, with_server,
 }
 
 with scenarios
@@ -62,7 +62,7 @@ test "no sequence of requests breaks a rule" (seed: request_search.Seed) {
 test "every write refuses a body that it doesn't understand, and changes nothing" {
   body = each(`{"really":false}`, `{"really":null}`, `[]`, `null`, `{}{}`, `really=false`, " ")
   with_server(() => {
-    (mia, hal, crop) = open_pond_a()
+    (mia, hal, crop) = open_steady_farm()
     helpers.go_to("07:00")
     _ = test_water(hal, 6)
     names: List<Text> = ["north", crop, id_of("hal", mia)]

@@ -65,6 +65,7 @@ test "no sample is asked for until a day after the last one" {
 test "the day runs from the crop's own latest sample, and a hand can record one at any time" {
   with_server(() => {
     (mia, hal, crop) = open_steady_farm()
+    go_to("09:00")
     for _ in 0..2 {
       expect net_sample(hal, 100, 1_000).status() == 201
       move_clock(1h)

@@ -5,7 +5,8 @@ import ../catching { CatchWeight }
 import ../feed_table { ShrimpWeight }
 import ../helpers {
   correct_catch, correct_check, final_catch, go_to, id_of, lift_trays, log_in, meal_at, net_sample,
-  open_pond_a, open_pond_b, partial_catch, put_unused, serve_meal, stock, with_server,
+  open_farm_with_losses, open_steady_farm, partial_catch, put_unused, serve_meal, stock,
+  with_server,
 }
 
 with scenarios
@@ -20,7 +21,7 @@ fn report_at(client: TestClient, crop: Str, field: Str) -> Text {
 
 test "a manager's partial catch comes off the head count, and the ration follows" {
   with_server(() => {
-    (mia, hal, crop) = open_pond_a()
+    (mia, hal, crop) = open_steady_farm()
     expect report_at(hal, crop, "caught") == `{"count":0,"total_kg":0.000}`
     expect partial_catch(hal, crop, 360, 12).status() == 403
     saved = partial_catch(mia, crop, 360, 12)
@@ -46,7 +47,7 @@ test "a manager's partial catch comes off the head count, and the ration follows
 
 test "catches are listed in pages, newest first" {
   with_server(() => {
-    (mia, hal, crop) = open_pond_a()
+    (mia, hal, crop) = open_steady_farm()
     ids = List.filled_by(3, _ => partial_catch(mia, crop, 1, 10).text_at("id"))
     page = hal.get("/crops/{crop}/catches?limit=2")
     expect [page.text_at("catches.0.id"), page.text_at("catches.1.id")] == [ids[2], ids[1]]
@@ -60,7 +61,7 @@ test "catches are listed in pages, newest first" {
 
 test "a partial catch of no shrimp or of all of them is refused, and changes nothing" {
   with_server(() => {
-    (mia, hal, crop) = open_pond_a()
+    (mia, hal, crop) = open_steady_farm()
     for (total_kg, mean_g) in [(-1.0, 10.0), (50_000_000.001, 10.0), (1.0, 0.0), (1.0, 500.001)] {
       body = json.object().put("total_kg", total_kg).put("mean_weight_g", mean_g).finish()
       expect mia.post("/crops/{crop}/catches", body).status() == 400
@@ -78,7 +79,7 @@ test "a partial catch of no shrimp or of all of them is refused, and changes not
 
 test "a harvested crop takes no partial catch, whatever else is wrong with it" {
   with_server(() => {
-    (mia, hal, crop) = open_pond_a()
+    (mia, hal, crop) = open_steady_farm()
     _ = mia.post("/crops/{crop}/harvest", "")
     expect partial_catch(mia, crop, 1, 10).text_at("error") == "harvested"
     expect partial_catch(mia, crop, 5_000, 30).text_at("error") == "harvested"
@@ -88,7 +89,7 @@ test "a harvested crop takes no partial catch, whatever else is wrong with it" {
 
 test "of two catches that are sent together and would empty the pond, one is refused" {
   with_server(() => {
-    (mia, hal, crop) = open_pond_a()
+    (mia, hal, crop) = open_steady_farm()
     replies = simulate(only: [], () => tasks.map_index(2, _ => partial_catch(mia, crop, 600, 10)))
     expect replies.map(reply => reply.status()).sorted() == [201, 409]
     expect replies.any(reply => reply.contains("more_than_stocked"))
@@ -98,7 +99,7 @@ test "of two catches that are sent together and would empty the pond, one is ref
 
 test "what was caught leaves the likely count, and still counts toward survival and gain" {
   with_server(() => {
-    (mia, hal, crop) = open_pond_b()
+    (mia, hal, crop) = open_farm_with_losses()
     expect report_at(hal, crop, "likely.count") == "80000"
     expect partial_catch(mia, crop, 750, 15).status() == 201
     if each(false, true) { expect net_sample(hal, 100, 1_250).status() == 201 }
@@ -116,7 +117,7 @@ test "what was caught leaves the likely count, and still counts toward survival 
 
 test "a catch's cut doesn't call for a sample" {
   with_server(() => {
-    (mia, hal, crop) = open_pond_b()
+    (mia, hal, crop) = open_farm_with_losses()
     _ = partial_catch(mia, crop, 750, 15)
     move_clock(day * 2)
     expect hal.get("/crops/{crop}").json_at("needs_sample") == "false"
@@ -125,7 +126,7 @@ test "a catch's cut doesn't call for a sample" {
 
 test "trays from before a partial catch are dropped, and the next meal's count as usual" {
   with_server(() => {
-    (mia, hal, crop) = open_pond_a()
+    (mia, hal, crop) = open_steady_farm()
     go_to("07:00")
     breakfast = serve_meal(hal).text_at("id")
     go_to("08:00")
@@ -145,7 +146,7 @@ test "trays from before a partial catch are dropped, and the next meal's count a
 
 test "dropped trays hold up no meal" {
   with_server(() => {
-    (mia, hal, crop) = open_pond_a()
+    (mia, hal, crop) = open_steady_farm()
     go_to("08:55")
     _ = serve_meal(hal)
     go_to("11:00")
@@ -158,7 +159,7 @@ test "dropped trays hold up no meal" {
 
 test "a check that would be refused anyway keeps its own refusal after a catch" {
   with_server(() => {
-    (mia, hal, crop) = open_pond_a()
+    (mia, hal, crop) = open_steady_farm()
     checked = meal_at(hal, "07:00").text_at("id")
     _ = partial_catch(mia, crop, 100, 10)
     expect lift_trays(hal, checked, [0]).text_at("error") == "already_checked"
@@ -180,7 +181,7 @@ test "a check that would be refused anyway keeps its own refusal after a catch" 
 
 test "a tray check that races a catch either comes first or is refused" {
   with_server(() => {
-    (mia, hal, crop) = open_pond_a()
+    (mia, hal, crop) = open_steady_farm()
     go_to("07:00")
     breakfast = serve_meal(hal).text_at("id")
     move_clock(130m)
@@ -209,7 +210,7 @@ test "an odd partial catch is refused with both figures, and changes nothing" {
   )
 
   with_server(() => {
-    (mia, hal, crop) = open_pond_a()
+    (mia, hal, crop) = open_steady_farm()
     refused = partial_catch(mia, crop, sent.total_kg, sent.mean_g)
     expect refused.status() == 409 and refused.text_at("error") == "odd_catch"
     expect figures.all(figure => refused.text_at("message").contains(figure))
@@ -228,7 +229,7 @@ test "a partial catch that's just on a limit is recorded" {
   )
 
   with_server(() => {
-    (mia, _, crop) = open_pond_a()
+    (mia, _, crop) = open_steady_farm()
     saved = partial_catch(mia, crop, sent.total_kg, sent.mean_g)
     expect saved.status() == 201 and saved.int_at("count") == count
   })
@@ -236,7 +237,7 @@ test "a partial catch that's just on a limit is recorded" {
 
 test "a confirmed catch of more than were thought alive leaves none, and appetite at its floor" {
   with_server(() => {
-    (mia, hal, crop) = open_pond_b()
+    (mia, hal, crop) = open_farm_with_losses()
     expect partial_catch(mia, crop, 750.013, 12.5).text_at("message").contains("80000")
     expect partial_catch(mia, crop, 1_125, 12.5).text_at("error") == "odd_catch"
     expect partial_catch(mia, crop, 1_125, 12.5, confirmed: true).status() == 201
@@ -251,7 +252,7 @@ test "a confirmed catch of more than were thought alive leaves none, and appetit
 
 test "a final catch harvests the crop, and the report says how it really did" {
   with_server(() => {
-    (mia, hal, crop) = open_pond_a()
+    (mia, hal, crop) = open_steady_farm()
     for time in helpers.daytime_meals { _ = meal_at(hal, time) }
     go_to("22:00")
     _ = partial_catch(mia, crop, 360, 12)
@@ -285,7 +286,7 @@ test "a final catch harvests the crop, and the report says how it really did" {
 
 test "a final catch may come after a harvest, and leaves its time and the pond's new crop alone" {
   with_server(() => {
-    (mia, hal, first) = open_pond_a()
+    (mia, hal, first) = open_steady_farm()
     go_to("02:00")
     harvested_at = mia.post("/crops/{first}/harvest", "").text_at("harvested_at")
     go_to("03:00")
@@ -314,7 +315,7 @@ test "a final catch may come after a harvest, and leaves its time and the pond's
 
 test "a final catch is odd by its mean or by the head count, and not by the likely count" {
   with_server(() => {
-    (mia, hal, crop) = open_pond_b()
+    (mia, hal, crop) = open_farm_with_losses()
     _ = partial_catch(mia, crop, 750, 15)
     too_many = final_catch(mia, crop, 500.01, 10).text_at("message")
     expect too_many.contains("50001") and too_many.contains("50000")
@@ -328,7 +329,7 @@ test "a final catch is odd by its mean or by the head count, and not by the like
 
 test "of catches that are sent together, one is final, and no partial one comes after it" {
   with_server(() => {
-    (mia, hal, crop) = open_pond_a()
+    (mia, hal, crop) = open_steady_farm()
     statuses = simulate(only: [], () => tasks.map_index(3, i => {
       (if i < 2 {
         final_catch(mia, crop, 500, 10)
@@ -358,7 +359,7 @@ fn figures(client: TestClient, crop: Str) -> List<Text> {
 
 test "a correction moves the head count, appetite, ration and report" {
   with_server(() => {
-    (mia, hal, crop) = open_pond_b()
+    (mia, hal, crop) = open_farm_with_losses()
     saved = partial_catch(mia, crop, 750, 15)
     id = saved.text_at("id")
     refused = correct_catch(mia, id, 1_500, 15)
@@ -376,7 +377,7 @@ test "a correction moves the head count, appetite, ration and report" {
 
 test "a catch on the wrong pond is undone, even after a restart" {
   with_server(() => {
-    (mia, hal, crop) = open_pond_b()
+    (mia, hal, crop) = open_farm_with_losses()
     id = partial_catch(mia, crop, 750, 15).text_at("id")
     kill()
     start([])
@@ -388,7 +389,7 @@ test "a catch on the wrong pond is undone, even after a restart" {
 
 test "a catch that was undone can be corrected again" {
   with_server(() => {
-    (mia, hal, crop) = open_pond_b()
+    (mia, hal, crop) = open_farm_with_losses()
     id = partial_catch(mia, crop, 75, 15).text_at("id")
     expect correct_catch(mia, id, 0, 15).status() == 200
     expect correct_catch(mia, id, 750, 15).status() == 200
@@ -399,7 +400,7 @@ test "a catch that was undone can be corrected again" {
 
 test "undoing a catch lets the mistyped sample before it be put right" {
   with_server(() => {
-    (mia, hal, crop) = open_pond_a()
+    (mia, hal, crop) = open_steady_farm()
     _ = meal_at(hal, "07:00", left_percent: 0, lifted_after: 125m)
     expect net_sample(hal, 100, 1_900).status() == 201
     id = partial_catch(mia, crop, 380, 10).text_at("id")
@@ -416,7 +417,7 @@ type Closing = fed | sampled | harvested | another_recorded | another_corrected
 test "once the crop has moved on, a correction leaves appetite to the trays" {
   closing = each(Closing.all)
   with_server(() => {
-    (mia, hal, crop) = open_pond_a()
+    (mia, hal, crop) = open_steady_farm()
     other = partial_catch(mia, crop, 10, 10).text_at("id")
     _ = correct_catch(mia, other, 0, 10)
     _ = meal_at(hal, "07:00", left_percent: 0)
@@ -446,7 +447,7 @@ test "once the crop has moved on, a correction leaves appetite to the trays" {
 
 test "a correction needs both weights, but may be odd or nothing, and may follow the harvest" {
   with_server(() => {
-    (mia, hal, crop) = open_pond_a()
+    (mia, hal, crop) = open_steady_farm()
     id = partial_catch(mia, crop, 100, 10).text_at("id")
     expect correct_catch(mia, "unknown", 1, 10).status() == 404
     expect mia.put("/catches/{id}", `{"total_kg":1}`).status() == 400
@@ -466,7 +467,7 @@ test "a correction needs both weights, but may be odd or nothing, and may follow
 
 test "every shrimp counts once when corrections and a catch are sent together" {
   with_server(() => {
-    (mia, hal, crop) = open_pond_a()
+    (mia, hal, crop) = open_steady_farm()
     id = partial_catch(mia, crop, 100, 10).text_at("id")
     statuses = simulate(only: [], () => tasks.map_index(3, i => match i {
       0 => correct_catch(mia, id, 600, 10).status()
@@ -490,7 +491,7 @@ test "correcting a partial catch drops the waiting trays only if it's to more sh
   )
 
   with_server(() => {
-    (mia, hal, crop) = open_pond_a()
+    (mia, hal, crop) = open_steady_farm()
     go_to("06:00")
     id = partial_catch(mia, crop, 60, 10).text_at("id")
     go_to("07:00")
@@ -509,7 +510,7 @@ test "correcting a partial catch drops the waiting trays only if it's to more sh
 
 test "correcting an earlier crop's catches leaves the new crop's trays alone" {
   with_server(() => {
-    (mia, hal, first) = open_pond_a()
+    (mia, hal, first) = open_steady_farm()
     partial = partial_catch(mia, first, 60, 10).text_at("id")
     last = final_catch(mia, first, 300, 10).text_at("id")
     _ = stock(mia)
@@ -524,7 +525,7 @@ test "correcting an earlier crop's catches leaves the new crop's trays alone" {
 
 test "of corrections and a meal that are sent together, those before the meal count afresh" {
   with_server(() => {
-    (mia, hal, crop) = open_pond_b()
+    (mia, hal, crop) = open_farm_with_losses()
     id = partial_catch(mia, crop, 750, 15).text_at("id")
     go_to("11:00")
     _ = helpers.test_water(hal, 6)
@@ -543,7 +544,7 @@ test "of corrections and a meal that are sent together, those before the meal co
 
 test "a catch that's corrected to no shrimp counts as none, but keeps its kilograms" {
   with_server(() => {
-    (mia, hal, crop) = open_pond_b()
+    (mia, hal, crop) = open_farm_with_losses()
     id = partial_catch(mia, crop, 750, 15).text_at("id")
     expect correct_catch(mia, id, 0.004, 15).status() == 200
     listed = hal.get("/crops/{crop}/catches")
@@ -556,7 +557,7 @@ test "a catch that's corrected to no shrimp counts as none, but keeps its kilogr
 
 test "undoing a catch doesn't bring back the trays that it dropped" {
   with_server(() => {
-    (mia, hal, crop) = open_pond_a()
+    (mia, hal, crop) = open_steady_farm()
     go_to("07:00")
     breakfast = serve_meal(hal).text_at("id")
     go_to("08:00")
@@ -571,7 +572,7 @@ test "undoing a catch doesn't bring back the trays that it dropped" {
 
 test "undoing a catch doesn't let the check before it be put right" {
   with_server(() => {
-    (mia, hal, crop) = open_pond_a()
+    (mia, hal, crop) = open_steady_farm()
     breakfast = meal_at(hal, "07:00", 80, lifted_after: 125m).text_at("id")
     id = partial_catch(mia, crop, 100, 10).text_at("id")
     expect correct_catch(mia, id, 0, 10).status() == 200
@@ -585,7 +586,7 @@ test "undoing a catch doesn't let the check before it be put right" {
 
 test "an odd catch's refusal names the count that it was compared with" {
   with_server(() => {
-    (mia, _, crop) = open_pond_b()
+    (mia, _, crop) = open_farm_with_losses()
     expect partial_catch(mia, crop, 900, 12).text_at("message")
       == "that's 75000 shrimp of 12.000 g, but the likely count is 80000 of 12.500 g, so correct or confirm it"
 

@@ -1,5 +1,5 @@
 import server/scenarios { day, wait }
-import ../helpers { go_to, open_farm, open_pond_a, test_water, with_server }
+import ../helpers { go_to, meal_at, open_farm, open_steady_farm, test_water, with_server }
 
 with scenarios
 
@@ -61,14 +61,16 @@ test "shrimp that empty their trays while a cut wears off aren't reported as dyi
   with_server(() => {
     (mia, hal) = open_farm()
     crop = helpers.stock(mia)
-    _ = helpers.follow_meal(hal, [60])
-    for _ in 0..7 { _ = helpers.follow_meal(hal, [0]) }
+    _ = meal_at(hal, "15:00", 60)
+    for at in ["21:00", "03:00", "09:00", "15:00", "21:00", "03:00", "09:00"] {
+      _ = meal_at(hal, at, 0)
+    }
 
     // Only the one poor meal counts against them.
     expect hal.get("/crops/{crop}/report").json_at("likely.survival_percent") == "92.50"
 
     // The next is the table's whole ration again, and they eat all of it.
-    _ = helpers.follow_meal(hal, [0])
+    _ = meal_at(hal, "15:00", 0)
     expect hal.get("/crops/{crop}/report").json_at("likely.survival_percent") == "93.43"
   })
 }
@@ -89,7 +91,7 @@ test "feed that was spilled or returned isn't counted as eaten" {
 
 test "a harvest that says it isn't final is refused, and the crop goes on growing" {
   with_server(() => {
-    (mia, hal, crop) = open_pond_a()
+    (mia, hal, crop) = open_steady_farm()
     go_to("07:00")
     partial = `{"total_kg": 300, "mean_weight_g": 10, "final": false}`
     expect mia.post("/crops/{crop}/harvest", partial).status() == 400

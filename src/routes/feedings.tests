@@ -2,9 +2,9 @@ import json
 import tasks
 import server/scenarios { TestClient, kill, move_clock, start, wait }
 import ../helpers {
-  lift_trays, meals_at, serve_meal, standard_plan, put_unused, add_hand, log_in, open_farm, stock,
-  test_water, with_server, move_meals, correct_check, go_to, id_of, meal_at, net_sample,
-  open_pond_a, partial_catch, confirm_water,
+  add_hand, confirm_water, correct_check, go_to, id_of, lift_trays, log_in, meal_at, meals_at,
+  move_meals, net_sample, open_farm, open_steady_farm, partial_catch, put_unused, serve_meal,
+  standard_plan, stock, test_water, with_server,
 }
 import ../pond { Plan }
 
@@ -331,7 +331,7 @@ fn lunch_g(hand: TestClient) -> Int { meal_at(hand, "11:00").int_at("feed.issued
 
 test "a mistyped check is put right, even after a restart" {
   with_server(() => {
-    (_, hal, crop) = open_pond_a()
+    (_, hal, crop) = open_steady_farm()
     first = meal_at(hal, "07:00", 80, lifted_after: 125m)
     expect first.json_at("trays.corrected_at") == "null"
     expect estimates(hal, crop) == ["50.00", "90.00"]
@@ -355,7 +355,7 @@ test "a mistyped check is put right, even after a restart" {
 
 test "a meal's trays count once, however often they're put right" {
   with_server(() => {
-    (_, hal, crop) = open_pond_a()
+    (_, hal, crop) = open_steady_farm()
     id = checked_breakfast(hal, 0)
     for (left, appetite, survival) in [
       (0, "105.00", "100.00"),
@@ -373,7 +373,7 @@ test "a meal's trays count once, however often they're put right" {
 
 test "a manager can put a hand's check right, and another hand can't" {
   with_server(() => {
-    (mia, hal, crop) = open_pond_a()
+    (mia, hal, crop) = open_steady_farm()
     _ = add_hand(mia, "ida")
     id = checked_breakfast(hal, 0)
     go_to("10:00")
@@ -392,7 +392,7 @@ test "a manager can put a hand's check right, and another hand can't" {
 test "a check is saved under the name of the hand who sent it, whoever gave the meal" {
   is_looked_at_early = each(false, true)
   with_server(() => {
-    (mia, hal, _) = open_pond_a()
+    (mia, hal, _) = open_steady_farm()
     ida_id = add_hand(mia, "ida")
     ida = log_in("ida")
     go_to("07:00")
@@ -416,7 +416,7 @@ test "a check is saved under the name of the hand who sent it, whoever gave the 
 
 test "a check that's put right to empty can be the fifth in a row" {
   with_server(() => {
-    (_, hal, crop) = open_pond_a()
+    (_, hal, crop) = open_steady_farm()
     _ = meal_at(hal, "07:00", 80)
     for time in ["11:00", "15:00", "19:00", "07:00"] { _ = meal_at(hal, time, 0) }
     id = meal_at(hal, "11:00", 30).text_at("id")
@@ -431,7 +431,7 @@ test "a check that's put right to empty can be the fifth in a row" {
 
 test "a check that's put right is still the fair test that it was" {
   with_server(() => {
-    (_, hal, crop) = open_pond_a()
+    (_, hal, crop) = open_steady_farm()
     id = checked_breakfast(hal, 30)
     go_to("09:08")
     expect put_unused(hal, id, 0, each(2_000, 10_000)).status() == 200
@@ -444,7 +444,7 @@ test "a check that's put right is still the fair test that it was" {
 
 test "only a final check can be put right, and only with real figures" {
   with_server(() => {
-    (_, hal, _) = open_pond_a()
+    (_, hal, _) = open_steady_farm()
     expect correct_check(hal, "unknown", [5]).status() == 404
     go_to("07:00")
     id = serve_meal(hal).text_at("id")
@@ -467,7 +467,7 @@ type Closing = settled | thinned | fed_again | harvested
 test "a sample, a catch, a meal or a harvest closes a check, whichever of the others came first" {
   (closing, is_alone) = (each(Closing.all), each(true, false))
   with_server(() => {
-    (mia, hal, crop) = open_pond_a()
+    (mia, hal, crop) = open_steady_farm()
     checked = meal_at(hal, "07:00", 5, lifted_after: 125m)
     for event in Closing.all {
       if event != closing and (is_alone or Int(event) > Int(closing)) { continue }
@@ -490,7 +490,7 @@ test "a sample, a catch, a meal or a harvest closes a check, whichever of the ot
 test "a second look after the window raises no ration" {
   (first, change_percent, ration_g) = each((0, 5, 10_500), (5, 0, 10_000), (80, -50, 5_000))
   with_server(() => {
-    (mia, hal, _) = open_pond_a()
+    (mia, hal, _) = open_steady_farm()
     id = checked_breakfast(hal, first)
     go_to("09:31")
     second = correct_check(each(hal, mia), id, [0])
@@ -502,7 +502,7 @@ test "a second look after the window raises no ration" {
 
 test "a late check's cut can't be undone, even by a manager" {
   with_server(() => {
-    (mia, hal, _) = open_pond_a()
+    (mia, hal, _) = open_steady_farm()
     id = meal_at(hal, "07:00", 80, lifted_after: 155m).text_at("id")
     go_to("10:55")
     right = correct_check(each(hal, mia), id, [0])
@@ -514,7 +514,7 @@ test "a late check's cut can't be undone, even by a manager" {
 
 test "a late check can be made to cut more, and then goes back no further than its first figures" {
   with_server(() => {
-    (_, hal, _) = open_pond_a()
+    (_, hal, _) = open_steady_farm()
     id = meal_at(hal, "07:00", 30, lifted_after: 155m).text_at("id")
     expect correct_check(hal, id, [80]).int_at("trays.change_percent") == -50
     expect correct_check(hal, id, [0]).int_at("trays.change_percent") == -25
@@ -524,7 +524,7 @@ test "a late check can be made to cut more, and then goes back no further than i
 
 test "a second look after the window doesn't raise likely survival, or soften a catch's cut" {
   with_server(() => {
-    (mia, hal, crop) = open_pond_a()
+    (mia, hal, crop) = open_steady_farm()
     id = checked_breakfast(hal, 80)
     go_to("10:00")
     expect correct_check(hal, id, [0]).status() == 200
@@ -537,7 +537,7 @@ test "a second look after the window doesn't raise likely survival, or soften a 
 test "the same figures again move nothing, whatever has been changed since the check" {
   (left, lifted_after) = (each(0, 30), each(130m, 160m))
   with_server(() => {
-    (mia, hal, crop) = open_pond_a()
+    (mia, hal, crop) = open_steady_farm()
     haul = partial_catch(mia, crop, 60, 10).text_at("id")
     _ = checked_breakfast(hal, 0)
     _ = net_sample(hal, 100, 600)
@@ -562,7 +562,7 @@ test "the same figures again move nothing, whatever has been changed since the c
 
 test "of corrections that are sent together, the one on record is the one that counts" {
   with_server(() => {
-    (mia, hal, crop) = open_pond_a()
+    (mia, hal, crop) = open_steady_farm()
     id = checked_breakfast(hal, 80)
     (senders, figures) = ([hal, mia, hal], [0, 30, 0])
     statuses = simulate(only: [], () => tasks.map_index(3, i => {
@@ -577,7 +577,7 @@ test "of corrections that are sent together, the one on record is the one that c
 
 test "a correction that races a sample and a catch either comes first or is refused" {
   with_server(() => {
-    (mia, hal, crop) = open_pond_a()
+    (mia, hal, crop) = open_steady_farm()
     id = checked_breakfast(hal, 5)
     replies = simulate(only: [], () => tasks.map_index(3, i => match i {
       0 => correct_check(hal, id, [60])
@@ -594,7 +594,7 @@ test "a correction that races a sample and a catch either comes first or is refu
 
 test "a feeding that names its own grams is refused, and the meal is still due" {
   with_server(() => {
-    (_, hal, crop) = open_pond_a()
+    (_, hal, crop) = open_steady_farm()
     go_to("07:00")
     _ = test_water(hal, 6)
     expect hal.post("/ponds/north/feedings", `{"issued_g": 500}`).status() == 400
@@ -605,7 +605,7 @@ test "a feeding that names its own grams is refused, and the meal is still due" 
 
 test "another hand is forbidden to put even an early check right, once there is one" {
   with_server(() => {
-    (mia, hal, _) = open_pond_a()
+    (mia, hal, _) = open_steady_farm()
     _ = add_hand(mia, "ida")
     ida = log_in("ida")
     go_to("07:00")
@@ -624,7 +624,7 @@ test "another hand is forbidden to put even an early check right, once there is 
 
 test "a feeding that's retried after a low reading gets its first reply, and can be returned" {
   with_server(() => {
-    (_, hal, crop) = open_pond_a()
+    (_, hal, crop) = open_steady_farm()
     go_to("07:00")
     _ = test_water(hal, 6)
     careful = hal.with_header("idempotency-key", "breakfast")

@@ -1,6 +1,6 @@
 import json
 import server/scenarios { TestClient }
-import ../helpers { meal_at, net_sample, open_pond_a, stock, with_server }
+import ../helpers { meal_at, net_sample, open_steady_farm, stock, with_server }
 
 with scenarios
 
@@ -22,7 +22,7 @@ fn expect_two_pages(client: TestClient, owner: Str, list: Str, field: Str, oldes
 
 test "crops, feedings and samples are listed in pages, newest first" {
   with_server(() => {
-    (mia, hal, first) = open_pond_a()
+    (mia, hal, first) = open_steady_farm()
     var crops: List<Text> = [first]
     for i in 0..2 {
       expect mia.post("/crops/{crops[i]}/harvest", "").status() == 200

@@ -2,7 +2,7 @@ import json
 import tasks
 import server/scenarios { TestClient, kill, start, wait }
 import ../helpers {
-  confirm_water, daytime_meals, feed, go_to, meals_at, open_farm, open_pond_a, standard_plan,
+  confirm_water, daytime_meals, feed, go_to, meals_at, open_farm, open_steady_farm, standard_plan,
   test_water, with_server,
 }
 
@@ -39,7 +39,7 @@ test "a plan needs a table that exists, limits that can be met and meals in orde
 
 test "a good reading that stalled on its way doesn't replace a later, low one" {
   with_server(() => {
-    (mia, hal, _) = open_pond_a()
+    (mia, hal, _) = open_steady_farm()
     go_to("07:00")
     (stalled, low) = tasks.all(
       () => test_water(hal.with_slow_body(25s), 6),
@@ -56,7 +56,7 @@ test "a good reading that stalled on its way doesn't replace a later, low one" {
 
 test "after a low reading, a good one has to be confirmed, even after a restart" {
   with_server(() => {
-    (_, hal, _) = open_pond_a()
+    (_, hal, _) = open_steady_farm()
     go_to("07:00")
     low = test_water(hal, 1)
     kill()
@@ -81,7 +81,7 @@ test "after a low reading, a good one has to be confirmed, even after a restart"
 
 test "each low reading stands for its own half hour" {
   with_server(() => {
-    (_, hal, _) = open_pond_a()
+    (_, hal, _) = open_steady_farm()
     go_to("07:00")
     expect test_water(hal, 1).status() == 200
     go_to("07:20")
@@ -98,7 +98,7 @@ test "each low reading stands for its own half hour" {
 
 test "water that was only too cold needs no confirming" {
   with_server(() => {
-    (_, hal, _) = open_pond_a()
+    (_, hal, _) = open_steady_farm()
     go_to("07:00")
     expect hal.post("/ponds/north/water", `{"oxygen":6,"celsius":20}`).status() == 200
     expect feed(hal).text_at("error") == "too_cold"
@@ -109,7 +109,7 @@ test "water that was only too cold needs no confirming" {
 
 test "of a low reading and a good one that are sent together, the low one stands" {
   with_server(() => {
-    (mia, hal, _) = open_pond_a()
+    (mia, hal, _) = open_steady_farm()
     go_to("07:00")
     (good, low) =
       simulate(only: [], () => tasks.all(() => test_water(hal, 6), () => test_water(mia, 1)))
@@ -126,7 +126,7 @@ fn set_oxygen_limit(manager: TestClient, min_oxygen: Oxygen) {
 
 test "whether the last reading was low goes by the pond's present limit" {
   with_server(() => {
-    (mia, hal, _) = open_pond_a()
+    (mia, hal, _) = open_steady_farm()
     go_to("07:00")
     expect test_water(hal, 6).status() == 200
     set_oxygen_limit(mia, 7)

@@ -1,7 +1,7 @@
 import server/scenarios { day, move_clock, wait }
 import ../helpers {
-  confirm_sample, meal_at, open_steady_farm, follow_meal, lift_trays, net_sample, open_farm,
-  serve_meal, stock, with_server,
+  confirm_sample, go_to, lift_trays, meal_at, net_sample, open_farm, open_steady_farm, serve_meal,
+  stock, with_server,
 }
 
 with scenarios
@@ -34,16 +34,18 @@ test "a pond that empties its trays at appetite's ceiling is asked for a sample"
   with_server(() => {
     (mia, hal) = open_farm()
     crop = stock(mia)
-    _ = follow_meal(hal, [5])
+    _ = meal_at(hal, "15:00")
+    go_to("20:59")
 
     // A zero was left off, so the pond now gets under a third of what it ate.
     expect confirm_sample(hal, 100).status() == 201
     expect hal.get("/crops/{crop}").json_at("appetite_percent") == "200.00"
-    for _ in 0..4 {
+    for at in ["21:00", "03:00", "09:00", "15:00"] {
       expect hal.get("/crops/{crop}").json_at("needs_sample") == "false"
-      expect follow_meal(hal, [0]) == 3_000
+      expect meal_at(hal, at, 0).int_at("feed.issued_g") == 3_000
     }
 
+    go_to("21:00")
     expect hal.get("/crops/{crop}").json_at("needs_sample") == "true"
   })
 }
@@ -52,10 +54,10 @@ test "a mistyped sample can be put right just after the last fair trays stop cou
   with_server(() => {
     (mia, hal) = open_farm()
     _ = stock(mia)
-    _ = follow_meal(hal, [5])
+    _ = meal_at(hal, "15:00")
 
     // The first sample is ten minutes inside the 48 hours, and the second is five outside.
-    move_clock(44h)
+    move_clock(48h - 10m)
     expect confirm_sample(hal, 104).status() == 201
     move_clock(15m)
     expect confirm_sample(hal, 1_040).status() == 201

@@ -1,7 +1,7 @@
 import server/scenarios { TestClient, anonymous, day, kill, move_clock, start }
 import ../feed_table { Band, DailyGrowth, FeedRate }
 import ../helpers {
-  go_to, lift_trays, log_in, meal_at, open_pond_a, serve_meal, standard_table, with_server,
+  go_to, lift_trays, log_in, meal_at, open_steady_farm, serve_meal, standard_table, with_server,
 }
 
 with scenarios
@@ -41,7 +41,7 @@ fn set_table(manager: TestClient, feed_percent: FeedRate = 4, growth_g_per_day: 
 
 test "trays still count after the mistyped table that set their meal is mended" {
   with_server(() => {
-    (mia, hal, crop) = open_pond_a()
+    (mia, hal, crop) = open_steady_farm()
     _ = meal_at(hal, "07:00", 0, lifted_after: 125m)
     set_table(mia, feed_percent: 40)
     go_to("11:00")
@@ -59,7 +59,7 @@ test "trays still count after the mistyped table that set their meal is mended" 
 
 test "a changed table changes the growth since the last weighing, but not after the harvest" {
   with_server(() => {
-    (mia, hal, crop) = open_pond_a()
+    (mia, hal, crop) = open_steady_farm()
     move_clock(day * 3)
     go_to("06:00")
     set_table(mia, growth_g_per_day: 0.5)
