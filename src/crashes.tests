@@ -3,8 +3,8 @@
 import json
 import server/scenarios { Reply, TestClient, power_loss, start }
 import ./helpers {
-  correct_catch, correct_check, final_catch, lift_trays, net_sample, open_farm, partial_catch,
-  put_unused, serve_meal, stock, test_water, with_server,
+  correct_catch, correct_check, final_catch, harvest, lift_trays, net_sample, open_farm,
+  partial_catch, put_unused, serve_meal, stock, test_water, with_server,
 }
 
 with scenarios
@@ -129,7 +129,7 @@ test "whatever fails, a harvest ends the crop and empties the pond together" {
     crop = stock(mia)
     expect_all_or_nothing(
       mia,
-      manager => manager.post("/crops/{crop}/harvest", ""),
+      manager => harvest(manager, crop),
       () => is_set(hal, "/crops/{crop}", "harvested_at") + is_set(hal, "/ponds/north", "crop"),
       before: ["null", "set"],
       after: ["set", "null"],

@@ -4,7 +4,8 @@ import random
 import time
 import server/scenarios { TestClient, kill, move_clock, start }
 import ./helpers {
-  daytime_meals, go_to, meal_at, move_meals, open_steady_farm, serve_meal, stock, with_server,
+  daytime_meals, go_to, harvest, meal_at, move_meals, open_steady_farm, serve_meal, stock,
+  with_server,
 }
 import ./pond { Plan }
 import ./schedule { Schedule, Served }
@@ -47,7 +48,7 @@ test "meals that were given and moved later aren't repeated, even for a new crop
     move_meals(mia, ["09:00", "12:00"])
     expect grams_at(hal, ["09:00", "12:00"]) == [20_000, 20_000]
     move_meals(mia, ["15:00", "18:00"])
-    expect mia.post("/crops/{crop}/harvest", "").status() == 200
+    expect harvest(mia, crop).status() == 200
     _ = stock(mia)
     start([])
 
@@ -201,7 +202,7 @@ fn follow_stints(stints: [Stint]) {
       }
 
       if stint.then is :restock {
-        expect mia.post("/crops/{crop}/harvest", "").status() == 200
+        expect harvest(mia, crop).status() == 200
         crop = stock(mia)
       } else if stint.then is :crash {
         kill()

@@ -104,19 +104,28 @@ pub fn open_farm_with_losses() -> (TestClient, TestClient, Text) {
   (mia, hal, crop)
 }
 
-pub fn test_water(hand: TestClient, oxygen: water.Oxygen, pond: Str = "north") -> Reply {
-  hand.post("/ponds/{pond}/water", json.object().put("oxygen", oxygen).put("celsius", 28).finish())
+// Unless it's confirmed, a request leaves the field out, as a client usually would.
+fn body_of(take fields: json.Writer, confirmed: Bool) -> Text {
+  (if confirmed { fields.put("confirmed", true) } else { fields }).finish()
 }
 
-// Records a reading, and says that it's right whatever the last one was.
-pub fn confirm_water(hand: TestClient, oxygen: water.Oxygen) -> Reply {
-  body = json.object().put("oxygen", oxygen).put("celsius", 28).put("confirmed", true).finish()
-  hand.post("/ponds/north/water", body)
+pub fn test_water(
+  hand: TestClient,
+  oxygen: water.Oxygen,
+  pond: Str = "north",
+  confirmed: Bool = false,
+) -> Reply {
+  fields = json.object().put("oxygen", oxygen).put("celsius", 28)
+  hand.post("/ponds/{pond}/water", body_of(fields, confirmed))
 }
 
 // Stocks a tonne of shrimp, and returns the crop's id.
 pub fn stock(manager: TestClient, pond: Str = "north") -> Text {
   manager.post("/ponds/{pond}/crops", `{"count":100000,"weight_g":10}`).text_at("id")
+}
+
+pub fn harvest(manager: TestClient, crop: Str) -> Reply {
+  manager.post("/crops/{crop}/harvest", "")
 }
 
 pub fn feed(hand: TestClient, pond: Str = "north") -> Reply {
@@ -142,15 +151,15 @@ pub fn correct_check(hand: TestClient, feeding: Str, left_percent: List<Int>) ->
   hand.put("/feedings/{feeding}/trays", json.object().put("left_percent", left_percent).finish())
 }
 
-pub fn net_sample(hand: TestClient, count: Int, total_g: Int, pond: Str = "north") -> Reply {
-  body = json.object().put("count", count).put("total_g", total_g).finish()
-  hand.post("/ponds/{pond}/samples", body)
-}
-
-// Records a sample of 100 shrimp, and says that its weight is right however odd it looks.
-pub fn confirm_sample(hand: TestClient, total_g: Int, pond: Str = "north") -> Reply {
-  body = json.object().put("count", 100).put("total_g", total_g).put("confirmed", true).finish()
-  hand.post("/ponds/{pond}/samples", body)
+pub fn net_sample(
+  hand: TestClient,
+  count: Int,
+  total_g: Int,
+  pond: Str = "north",
+  confirmed: Bool = false,
+) -> Reply {
+  fields = json.object().put("count", count).put("total_g", total_g)
+  hand.post("/ponds/{pond}/samples", body_of(fields, confirmed))
 }
 
 pub fn move_meals(manager: TestClient, times: [Str]) {
@@ -190,11 +199,7 @@ pub fn partial_catch(
   mean_g: ShrimpWeight,
   confirmed: Bool = false,
 ) -> Reply {
-  body = weights(total_kg, mean_g)
-  manager.post(
-    "/crops/{crop}/catches",
-    (if confirmed { body.put("confirmed", true) } else { body }).finish(),
-  )
+  manager.post("/crops/{crop}/catches", body_of(weights(total_kg, mean_g), confirmed))
 }
 
 pub fn final_catch(
@@ -204,8 +209,8 @@ pub fn final_catch(
   mean_g: ShrimpWeight,
   confirmed: Bool = false,
 ) -> Reply {
-  body = weights(total_kg, mean_g).put("final", true).put("confirmed", confirmed)
-  manager.post("/crops/{crop}/catches", body.finish())
+  fields = weights(total_kg, mean_g).put("final", true)
+  manager.post("/crops/{crop}/catches", body_of(fields, confirmed))
 }
 
 pub fn correct_catch(

@@ -4,7 +4,7 @@ import server/access_test { Customer }
 import server/request_search
 import server/scenarios
 import ./helpers {
-  add_hand, correct_check, feed, id_of, lift_trays, log_in, net_sample, open_steady_farm,
+  add_hand, correct_check, feed, harvest, id_of, lift_trays, log_in, net_sample, open_steady_farm,
   partial_catch, put_unused, standard_plan, standard_table, stock, test_water, with_server,
 }
 
@@ -19,7 +19,7 @@ fn set_up_farm(name: Str) -> Customer {
   var plan = standard_plan()
   plan.tray_window.opens_after_minutes = 1
   _ = mia.put("/ponds/{name}", json.encode(plan))
-  _ = mia.post("/crops/{stock(mia, pond: name)}/harvest", "")
+  _ = harvest(mia, stock(mia, pond: name))
   crop = stock(mia, pond: name)
   _ = test_water(hand, 6, pond: name)
   feeding = feed(hand, pond: name).text_at("id")

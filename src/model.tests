@@ -6,9 +6,8 @@ import server/scenarios { Reply, TestClient, kill, move_clock, start }
 import ./catching { CatchWeight, Kilograms }
 import ./feed_table { Band, FeedTable }
 import ./helpers {
-  confirm_sample, confirm_water, correct_catch, correct_check, feed, final_catch, lift_trays,
-  meals_at, net_sample, open_farm, partial_catch, put_unused, standard_plan, stock, test_water,
-  with_server,
+  correct_catch, correct_check, feed, final_catch, harvest, lift_trays, meals_at, net_sample,
+  open_farm, partial_catch, put_unused, standard_plan, stock, test_water, with_server,
 }
 import ./pond { Plan }
 
@@ -176,7 +175,7 @@ fn Model.test_water(edit self, hand: TestClient, is_fit: Bool) {
 }
 
 fn Model.confirm_water(edit self, hand: TestClient) {
-  expect confirm_water(hand, 4).status() == 200
+  expect test_water(hand, 4, confirmed: true).status() == 200
   @reading = (@now, true)
 }
 
@@ -288,12 +287,7 @@ fn Model.correct_check(edit self, hand: TestClient, left: Left) {
 
 fn Model.weigh(edit self, hand: TestClient, grams: Int, is_confirmed: Bool) {
   is_refused = not is_confirmed and (grams > 2 * @crop.grams or 2 * grams < @crop.grams)
-  reply = if is_confirmed {
-    confirm_sample(hand, 100 * grams)
-  } else {
-    net_sample(hand, 100, 100 * grams)
-  }
-
+  reply = net_sample(hand, 100, 100 * grams, confirmed: is_confirmed)
   expect outcome(reply) == if is_refused { "odd_sample" } else { "ok" }
   if is_refused { return }
 
@@ -418,7 +412,7 @@ fn Model.take_step(edit self, step: Step, manager: TestClient, hand: TestClient)
     :empty_and_restock(haul) => @empty_and_restock(manager, haul)
     :move_meal(number, shift) => @move_meal(manager, number, shift)
     :restock => {
-      expect manager.post("/crops/{@crop.id}/harvest", "").status() == 200
+      expect harvest(manager, @crop.id).status() == 200
       @restock(manager)
     }
     :crash => {

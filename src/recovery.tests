@@ -1,6 +1,6 @@
 // A pond that keeps emptying its trays gets back to the table's ration quickly.
 import server/scenarios { Reply, TestClient, move_clock }
-import ./helpers { go_to, meal_at, net_sample, open_steady_farm, with_server }
+import ./helpers { go_to, harvest, meal_at, net_sample, open_steady_farm, with_server }
 
 with scenarios
 
@@ -77,7 +77,7 @@ test "the day runs from the crop's own latest sample, and a hand can record one 
     expect net_sample(hal, 100, 1_000).status() == 201
 
     // A stocking isn't a sample.
-    _ = mia.post("/crops/{crop}/harvest", "")
+    _ = harvest(mia, crop)
     _ = helpers.stock(mia)
     _ = meal_at(hal, "11:00", 30)
     expect hal.get("/next").text_at("task") == "net_sample"

@@ -4,8 +4,8 @@ import json
 import server/scenarios { TestClient, kill, move_clock, start }
 import ./catching { CatchWeight, Kilograms }
 import ./helpers {
-  confirm_sample, correct_catch, feed, lift_trays, net_sample, no_growth_table, open_farm,
-  partial_catch, serve_meal, standard_plan, stock, with_server,
+  correct_catch, feed, harvest, lift_trays, net_sample, no_growth_table, open_farm, partial_catch,
+  serve_meal, standard_plan, stock, with_server,
 }
 import ./trays { Leftover }
 
@@ -38,7 +38,7 @@ fn twin_farm() -> Farm {
   expect mia.put("/ponds/south", json.encode(standard_plan())).status() == 200
   earlier = stock(mia)
   earlier_catch = partial_catch(mia, earlier, 100, 10).text_at("id")
-  expect mia.post("/crops/{earlier}/harvest", "").status() == 200
+  expect harvest(mia, earlier).status() == 200
   Farm { manager: mia, crops: ponds.map(pond => stock(mia, pond)), earlier_catch }
 }
 
@@ -68,7 +68,7 @@ fn Farm.follow(self, event: Event) {
       }
     }
     :sample(grams) => for pond in ponds {
-      expect confirm_sample(@manager, 100 * grams, pond).status() == 201
+      expect net_sample(@manager, 100, 100 * grams, pond, confirmed: true).status() == 201
     }
     :thin(percent) => {
       total_kg = kg_of(@head_count(), percent)

@@ -4,8 +4,8 @@ import server/scenarios { TestClient, day, kill, move_clock, start }
 import ../catching { CatchWeight }
 import ../feed_table { ShrimpWeight }
 import ../helpers {
-  correct_catch, correct_check, final_catch, go_to, id_of, lift_trays, log_in, meal_at, net_sample,
-  open_farm_with_losses, open_steady_farm, partial_catch, put_unused, serve_meal, stock,
+  correct_catch, correct_check, final_catch, go_to, harvest, id_of, lift_trays, log_in, meal_at,
+  net_sample, open_farm_with_losses, open_steady_farm, partial_catch, put_unused, serve_meal, stock,
   with_server,
 }
 
@@ -80,7 +80,7 @@ test "a partial catch of no shrimp or of all of them is refused, and changes not
 test "a harvested crop takes no partial catch, whatever else is wrong with it" {
   with_server(() => {
     (mia, hal, crop) = open_steady_farm()
-    _ = mia.post("/crops/{crop}/harvest", "")
+    _ = harvest(mia, crop)
     expect partial_catch(mia, crop, 1, 10).text_at("error") == "harvested"
     expect partial_catch(mia, crop, 5_000, 30).text_at("error") == "harvested"
     expect catches_of(hal, crop) == 0
@@ -174,7 +174,7 @@ test "a check that would be refused anyway keeps its own refusal after a catch" 
 
     expect put_unused(hal, returned, 0, 0).status() == 200
     expect lift_trays(hal, returned, [0]).text_at("error") == "thinned"
-    _ = mia.post("/crops/{crop}/harvest", "")
+    _ = harvest(mia, crop)
     expect lift_trays(hal, returned, [0]).text_at("error") == "harvested"
   })
 }
@@ -279,7 +279,7 @@ test "a final catch harvests the crop, and the report says how it really did" {
 
     expect final_catch(manager, crop, 1_000, 20).text_at("error") == "harvested"
     expect final_catch(manager, crop, 9_000, 90).text_at("error") == "harvested"
-    expect manager.post("/crops/{crop}/harvest", "").text_at("error") == "harvested"
+    expect harvest(manager, crop).text_at("error") == "harvested"
     expect manager.get("/crops/{crop}/report").body == report.body
   })
 }
@@ -288,7 +288,7 @@ test "a final catch may come after a harvest, and leaves its time and the pond's
   with_server(() => {
     (mia, hal, first) = open_steady_farm()
     go_to("02:00")
-    harvested_at = mia.post("/crops/{first}/harvest", "").text_at("harvested_at")
+    harvested_at = harvest(mia, first).text_at("harvested_at")
     go_to("03:00")
     second = stock(mia)
     go_to("04:00")
@@ -429,7 +429,7 @@ test "once the crop has moved on, a correction leaves appetite to the trays" {
         expect serve_meal(hal).int_at("feed.issued_g") == 3_938
       }
       :sampled => expect net_sample(hal, 100, 1_250).status() == 201
-      :harvested => expect mia.post("/crops/{crop}/harvest", "").status() == 200
+      :harvested => expect harvest(mia, crop).status() == 200
       :another_recorded => {
         next = partial_catch(mia, crop, 15, 15).text_at("id")
         expect correct_catch(mia, next, 0, 15).status() == 200

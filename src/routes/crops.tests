@@ -11,11 +11,11 @@ test "a crop grows by its table until it's harvested, and the pond can then be s
     expect mia.post("/ponds/north/crops", `{"count":5,"weight_g":1}`).text_at("error") == "stocked"
 
     wait(day * 5 + 1h)
-    expect mia.post("/crops/{first}/harvest", "").json_at("estimated_weight_g") == "11.000"
+    expect helpers.harvest(mia, first).json_at("estimated_weight_g") == "11.000"
     expect hal.get("/ponds/north").json_at("crop") == "null"
 
     second = helpers.stock(mia)
-    expect mia.post("/crops/{first}/harvest", "").text_at("error") == "harvested"
+    expect helpers.harvest(mia, first).text_at("error") == "harvested"
 
     wait(day)
     crops = hal.get("/ponds/north/crops")
@@ -45,7 +45,7 @@ test "the report begins with the first trays, and stands still after the harvest
     _ = helpers.lift_trays(hal, feeding, [0])
     expect hal.get("/crops/{crop}/report").json_at("likely.feed_kg_per_kg_gained") == "null"
     wait(day)
-    _ = mia.post("/crops/{crop}/harvest", "")
+    _ = helpers.harvest(mia, crop)
     expect helpers.lift_trays(hal, feeding, [0]).text_at("error") == "harvested"
     report = hal.get("/crops/{crop}/report")
     expect report.json_at("growth.g_per_week") == "1.400"

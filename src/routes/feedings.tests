@@ -2,9 +2,9 @@ import json
 import tasks
 import server/scenarios { TestClient, kill, move_clock, start, wait }
 import ../helpers {
-  add_hand, confirm_water, correct_check, go_to, id_of, lift_trays, log_in, meal_at, meals_at,
-  move_meals, net_sample, open_farm, open_steady_farm, partial_catch, put_unused, serve_meal,
-  standard_plan, stock, test_water, with_server,
+  add_hand, correct_check, go_to, harvest, id_of, lift_trays, log_in, meal_at, meals_at, move_meals,
+  net_sample, open_farm, open_steady_farm, partial_catch, put_unused, serve_meal, standard_plan,
+  stock, test_water, with_server,
 }
 import ../pond { Plan }
 
@@ -26,7 +26,7 @@ test "a pond is fed only while a recent reading is within its limits" {
       expect helpers.feed(hal).text_at("error") == code
     }
 
-    expect confirm_water(hal, 6).status() == 200
+    expect test_water(hal, 6, confirmed: true).status() == 200
     wait(31m)
     expect helpers.feed(hal).text_at("error") == "untested"
     expect hal.get("/crops/{crop}/feedings").int_at("feedings.size") == 0
@@ -70,7 +70,7 @@ test "whatever fails, a confirmed feeding is kept, and a retry gets the same one
       and saved.text_at("feedings.0.id") == retry.text_at("id")
 
     // The pond's note of the meal was saved with it.
-    _ = mia.post("/crops/{crop}/harvest", "")
+    _ = harvest(mia, crop)
     _ = stock(mia)
     expect serve_meal(hal).text_at("error") == "no_meal_due"
   })
@@ -107,7 +107,7 @@ test "once the oxygen falls, feed can be brought back, but no more can be given"
     expect put_unused(hal, id, 7_000, 1_000).int_at("feed.given_g") == 2_000
     expect put_unused(hal, id, 6_999, 1_000).text_at("error") == "low_oxygen"
 
-    _ = confirm_water(hal, 6)
+    _ = test_water(hal, 6, confirmed: true)
     expect put_unused(hal, id, 800, 0).int_at("feed.given_g") == 9_200
   })
 }
@@ -219,7 +219,7 @@ test "correcting a stocking doesn't bring back a meal that was given" {
     (mia, hal) = open_farm()
     mistyped = stock(mia)
     expect serve_meal(hal).status() == 201
-    _ = mia.post("/crops/{mistyped}/harvest", "")
+    _ = harvest(mia, mistyped)
     _ = stock(mia)
     expect hal.get("/next").text_at("until") == "2027-03-01T15:00:00.000Z"
     expect serve_meal(hal).text_at("error") == "no_meal_due"
@@ -268,7 +268,7 @@ test "a pond that's stocked again while two hands reach it is still fed once" {
 
     replies = simulate(only: [], () => tasks.map_index(3, i => {
       if i > 0 { return helpers.feed(hal) }
-      _ = mia.post("/crops/{first}/harvest", "")
+      _ = harvest(mia, first)
       _ = stock(mia)
       helpers.feed(mia)
     }))
@@ -303,7 +303,7 @@ test "a pond that was fed under a fast clock waits for that time, unless it's gi
     scenarios.move_clock(24h * 20)
     expect serve_meal(hal).status() == 201
     scenarios.move_clock(-24h * 20 + 6h + 1m)
-    _ = mia.post("/crops/{crop}/harvest", "")
+    _ = harvest(mia, crop)
     _ = stock(mia)
     expect serve_meal(hal).text_at("error") == "no_meal_due"
     expect hal.get("/next").text_at("until") == "2027-03-21T15:00:00.000Z"
@@ -475,7 +475,7 @@ test "a sample, a catch, a meal or a harvest closes a check, whichever of the ot
         :settled => expect net_sample(hal, 100, 1_000).status() == 201
         :thinned => expect partial_catch(mia, crop, 100, 10).status() == 201
         :fed_again => _ = lunch_g(hal)
-        :harvested => expect mia.post("/crops/{crop}/harvest", "").status() == 200
+        :harvested => expect harvest(mia, crop).status() == 200
       }
     }
 

@@ -1,6 +1,6 @@
 import json
 import server/scenarios { TestClient }
-import ../helpers { meal_at, net_sample, open_steady_farm, stock, with_server }
+import ../helpers { harvest, meal_at, net_sample, open_steady_farm, stock, with_server }
 
 with scenarios
 
@@ -25,7 +25,7 @@ test "crops, feedings and samples are listed in pages, newest first" {
     (mia, hal, first) = open_steady_farm()
     var crops: List<Text> = [first]
     for i in 0..2 {
-      expect mia.post("/crops/{crops[i]}/harvest", "").status() == 200
+      expect harvest(mia, crops[i]).status() == 200
       crops.push(stock(mia))
     }
 

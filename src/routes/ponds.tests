@@ -2,8 +2,8 @@ import json
 import tasks
 import server/scenarios { TestClient, kill, start, wait }
 import ../helpers {
-  confirm_water, daytime_meals, feed, go_to, meals_at, open_farm, open_steady_farm, standard_plan,
-  test_water, with_server,
+  daytime_meals, feed, go_to, meals_at, open_farm, open_steady_farm, standard_plan, test_water,
+  with_server,
 }
 
 with scenarios
@@ -74,7 +74,7 @@ test "after a low reading, a good one has to be confirmed, even after a restart"
     expect feed(hal).text_at("error") == "low_oxygen"
 
     go_to("07:03")
-    expect confirm_water(hal, 6).status() == 200
+    expect test_water(hal, 6, confirmed: true).status() == 200
     expect feed(hal).int_at("feed.issued_g") == 10_000
   })
 }

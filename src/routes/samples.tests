@@ -1,7 +1,7 @@
 import server/scenarios { day, move_clock, wait }
 import ../helpers {
-  confirm_sample, go_to, lift_trays, meal_at, net_sample, open_farm, open_steady_farm, serve_meal,
-  stock, with_server,
+  go_to, lift_trays, meal_at, net_sample, open_farm, open_steady_farm, serve_meal, stock,
+  with_server,
 }
 
 with scenarios
@@ -38,7 +38,7 @@ test "a pond that empties its trays at appetite's ceiling is asked for a sample"
     go_to("20:59")
 
     // A zero was left off, so the pond now gets under a third of what it ate.
-    expect confirm_sample(hal, 100).status() == 201
+    expect net_sample(hal, 100, 100, confirmed: true).status() == 201
     expect hal.get("/crops/{crop}").json_at("appetite_percent") == "200.00"
     for at in ["21:00", "03:00", "09:00", "15:00"] {
       expect hal.get("/crops/{crop}").json_at("needs_sample") == "false"
@@ -58,9 +58,9 @@ test "a mistyped sample can be put right just after the last fair trays stop cou
 
     // The first sample is ten minutes inside the 48 hours, and the second is five outside.
     move_clock(48h - 10m)
-    expect confirm_sample(hal, 104).status() == 201
+    expect net_sample(hal, 100, 104, confirmed: true).status() == 201
     move_clock(15m)
-    expect confirm_sample(hal, 1_040).status() == 201
+    expect net_sample(hal, 100, 1_040, confirmed: true).status() == 201
     move_clock(4h)
     expect serve_meal(hal).int_at("feed.issued_g") == 10_400
   })
@@ -90,8 +90,8 @@ test "a sample of just twice or half is recorded, and so is any valid one that's
   (total_g, is_confirmed) = each((2_000, false), (500, false), (10_000, true), (1_000, true))
   with_server(() => {
     (_, hal, _) = open_steady_farm()
-    expect confirm_sample(hal, 50_001).status() == 400
-    saved = if is_confirmed { confirm_sample(hal, total_g) } else { net_sample(hal, 100, total_g) }
+    expect net_sample(hal, 100, 50_001, confirmed: true).status() == 400
+    saved = net_sample(hal, 100, total_g, confirmed: is_confirmed)
     expect saved.status() == 201
     expect meal_at(hal, "07:00").int_at("feed.issued_g") == 10 * total_g
   })
@@ -104,6 +104,6 @@ test "a sample is compared with the estimate as it has grown, and can be confirm
     move_clock(day * 10 + 1m)
     careful = hal.with_header("idempotency-key", "net")
     expect net_sample(careful, 100, 599).text_at("message").contains("12.000 g")
-    expect confirm_sample(careful, 599).status() == 201
+    expect net_sample(careful, 100, 599, confirmed: true).status() == 201
   })
 }

@@ -1,7 +1,8 @@
 import server/scenarios { TestClient, anonymous, day, kill, move_clock, start }
 import ../feed_table { Band, DailyGrowth, FeedRate }
 import ../helpers {
-  go_to, lift_trays, log_in, meal_at, open_steady_farm, serve_meal, standard_table, with_server,
+  go_to, harvest, lift_trays, log_in, meal_at, open_steady_farm, serve_meal, standard_table,
+  with_server,
 }
 
 with scenarios
@@ -67,7 +68,7 @@ test "a changed table changes the growth since the last weighing, but not after 
     go_to("07:00")
     expect serve_meal(hal).int_at("feed.issued_g") == 11_500
 
-    expect mia.post("/crops/{crop}/harvest", "").status() == 200
+    expect harvest(mia, crop).status() == 200
     set_table(mia, growth_g_per_day: 0)
     expect hal.get("/crops/{crop}").json_at("estimated_weight_g") == "11.500"
   })
