@@ -5,6 +5,8 @@ import time
 import server/scenarios { Reply, TestClient, anonymous, as_user, move_clock }
 import ./catching { CatchWeight }
 import ./feed_table { Band, FeedTable, ShrimpWeight }
+import ./feeding { Feeding }
+import ./ledger { Ledger }
 import ./main
 import ./pond { Plan }
 import ./schedule { Schedule }
@@ -72,6 +74,19 @@ pub fn standard_plan() -> Plan {
     limits: water.Limits { min_oxygen: 4, min_celsius: 24, max_celsius: 33 },
     meals: meals_at(["03:00", "09:00", "15:00", "21:00"]),
     tray_window: trays.Window { opens_after_minutes: 120, closes_after_minutes: 150 },
+  }
+}
+
+// A meal of 10,000 g that hal gave in fit water, with the standard plan's tray window.
+pub fn feeding_at(at: Moment, crop: Str = "c") -> Feeding {
+  Feeding {
+    crop,
+    at,
+    by: "hal",
+    reading: water.Reading(6, 28, at, "hal"),
+    feed: Ledger(10_000),
+    trays_open: at + 120m,
+    trays_close: at + 150m,
   }
 }
 

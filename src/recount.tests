@@ -1,29 +1,16 @@
 import ./appetite { Appetite, EmptyRun }
 import ./feed_table { ShrimpWeight }
-import ./helpers { standard_table }
+import ./helpers { feeding_at, standard_table }
 import ./ration { ration_g }
 import ./shares { whole_day }
 import ./trays { Leftover, Timing }
-import ./water { Reading }
 
 const fed_at = Moment.epoch()
 const closes = fed_at + 150m
 const stocked = Crop("north", 100_000, 10, fed_at)
 
-fn meal() -> Feeding {
-  Feeding {
-    crop: "c",
-    at: fed_at,
-    by: "hal",
-    reading: Reading(6, 28, fed_at, "hal"),
-    feed: Ledger(10_000),
-    trays_open: fed_at + 120m,
-    trays_close: closes,
-  }
-}
-
 fn first_check(crop: Crop, timing: Timing, left: Leftover) -> Recount {
-  var feeding = meal()
+  var feeding = feeding_at(fed_at)
   if timing is :disturbed { feeding.trays = feeding.judge_trays([90], "hal", fed_at) }
   check =
     feeding.judge_trays([left], "hal", if timing is :late { closes + 1m } else { closes - 9m })
@@ -35,7 +22,7 @@ fn first_check(crop: Crop, timing: Timing, left: Leftover) -> Recount {
 }
 
 fn Recount.then(self, left: Leftover, now: Moment) -> Recount {
-  @basis.put_right(@crop, meal(), @check, [left], now)
+  @basis.put_right(@crop, feeding_at(fed_at), @check, [left], now)
 }
 
 // It has had a fair test, and has been weighed since.
@@ -114,7 +101,7 @@ test "figures from after the window never get a pond more feed, even after sampl
   var state = first_check(crop_with(appetite, empty_run), timing, first)
   var alone = copy state.crop
   for left in later {
-    state = state.basis.put_right(state.crop, meal(), state.check, left, closes + 1h)
+    state = state.basis.put_right(state.crop, feeding_at(fed_at), state.check, left, closes + 1h)
     expect daily_g(state.crop) <= daily_g(alone)
     expect state.crop.likely_survival() <= alone.likely_survival()
   }
@@ -139,8 +126,9 @@ test "figures from after the window never get a pond more feed, even after sampl
 test "but with a sample between two catches, rounding can favor figures that are barely fuller" {
   others = List.filled(49, Leftover(15))
   first = first_check(stocked, :on_time, 0)
-  state = first.basis.put_right(first.crop, meal(), first.check, others + [5], closes)
-  right = state.basis.put_right(state.crop, meal(), state.check, others + [6], closes + 1h)
+  state = first.basis.put_right(first.crop, feeding_at(fed_at), first.check, others + [5], closes)
+  right =
+    state.basis.put_right(state.crop, feeding_at(fed_at), state.check, others + [6], closes + 1h)
   appetites = [state.crop, right.crop].map(crop => {
     thinned(after_event(thinned(crop, 48), :sample(42)), 21).appetite
   })

@@ -2,7 +2,7 @@
 // would notice if a rule were weakened or removed.
 import ./appetite { Appetite }
 import ./crop { Finding, Harvest, Weighing }
-import ./helpers { meals_at, standard_plan, standard_table }
+import ./helpers { feeding_at, meals_at, standard_plan, standard_table }
 import ./shares { Shares }
 import ./water { Reading }
 
@@ -89,14 +89,13 @@ fn reading_of(oxygen: water.Oxygen, celsius: water.Celsius = 28) -> Reading {
   Reading(oxygen, celsius, Moment.epoch(), "ann")
 }
 
+// The farm's first meal, as ann gives it.
 fn breakfast() -> Feeding {
   Feeding {
-    crop: "c",
-    at: Moment.epoch(),
+    ..feeding_at(Moment.epoch()),
     by: "ann",
     reading: reading_of(6),
     feed: Ledger(20_000),
-    trays_open: Moment.epoch() + 2h,
     trays_close: Moment.epoch() + 3h,
   }
 }

@@ -2,14 +2,15 @@ import json
 import server/members
 import server/rules
 import server/saved_state
-import server/scenarios { kill, set_disk_fault, start, wait }
+import server/scenarios { TestClient, kill, set_disk_fault, start, wait }
 import server/store
 import ./catching { Catch }
 import ./crop { Crop, Finding, Harvest }
 import ./feed_table { FeedTable }
 import ./feeding { Feeding }
-import ./helpers { go_to, id_of, log_in, meals_at, serve_meal, standard_plan, standard_table }
-import ./ledger { Ledger }
+import ./helpers {
+  feeding_at, go_to, id_of, log_in, meals_at, serve_meal, standard_plan, standard_table,
+}
 import ./main
 import ./pond { Plan }
 import ./water { Reading }
@@ -44,7 +45,7 @@ fn add_old_rows(edit state: OldState, now: Moment) {
 
   harvest = Harvest { estimated_weight: 10, at: now }
   state.crops.put("1-north", Crop { ..Crop("north", 10_000, 10, now), last_feeding: "f", harvest })
-  state.feedings.put("f", old_feeding("1-north", now))
+  state.feedings.put("f", feeding_at(now, "1-north"))
 
   // East had last night's 23:30 meal after midnight. Its next crop had one that's no longer
   // planned.
@@ -52,9 +53,9 @@ fn add_old_rows(edit state: OldState, now: Moment) {
   state.ponds.put("east", OldPond { plan, crop: "2-east" })
   state.crops.put("1-east", Crop { ..Crop("east", 10_000, 10, now), last_feeding: "e2", harvest })
   state.crops.put("2-east", Crop { ..Crop("east", 100_000, 10, now), last_feeding: "e3" })
-  state.feedings.put("e1", old_feeding("1-east", now - 45h))
-  state.feedings.put("e2", old_feeding("1-east", now - 8h))
-  var checked = old_feeding("2-east", now - 5h)
+  state.feedings.put("e1", feeding_at(now - 45h, "1-east"))
+  state.feedings.put("e2", feeding_at(now - 8h, "1-east"))
+  var checked = feeding_at(now - 5h, "2-east")
   checked.trays = checked.judge_trays([5], "hal", now - 3h)
   state.feedings.put("e3", checked)
 
@@ -62,8 +63,8 @@ fn add_old_rows(edit state: OldState, now: Moment) {
   state.ponds.put("west", OldPond { plan: standard_plan(), crop: "2-west" })
   state.crops.put("1-west", Crop { ..Crop("west", 10_000, 10, now), last_feeding: "w1", harvest })
   state.crops.put("2-west", Crop { ..Crop("west", 100_000, 10, now), last_feeding: "w2" })
-  state.feedings.put("w1", old_feeding("1-west", now - 6h))
-  state.feedings.put("w2", old_feeding("2-west", now))
+  state.feedings.put("w1", feeding_at(now - 6h, "1-west"))
+  state.feedings.put("w2", feeding_at(now, "2-west"))
 
   // Half of thinned's shrimp have just been caught, when a fifth were thought dead.
   stocked = Crop("thinned", 100_000, 10, now)
@@ -87,18 +88,6 @@ fn add_old_rows(edit state: OldState, now: Moment) {
   })
 }
 
-fn old_feeding(crop: Str, at: Moment) -> Feeding {
-  Feeding {
-    crop,
-    at,
-    by: "hal",
-    reading: Reading(6, 28, at, "hal"),
-    feed: Ledger(1_000),
-    trays_open: at + 120m,
-    trays_close: at + 150m,
-  }
-}
-
 fn first_release() {
   old_database = saved_state.Database<OldState>.new()
   with saved_state.Store = old_database.open() {
@@ -115,11 +104,17 @@ fn either_release() -> u8 {
   0
 }
 
-test "a meal that was given before the upgrade isn't given again after it" {
+// Starts today's release on the old rows, and passes the scene its manager.
+fn after_upgrade(scene: fn(TestClient)) {
   scenarios.run(either_release, autostart: false, () => {
     start(["RELEASE=first"])
     start(["RELEASE=latest", "MANAGER_NAME=mia", "MANAGER_PASSWORD=mia password"])
-    mia = log_in("mia")
+    scene(log_in("mia"))
+  })
+}
+
+test "a meal that was given before the upgrade isn't given again after it" {
+  after_upgrade(mia => {
     expect serve_meal(mia, "north").text_at("error") == "no_meal_due"
     expect serve_meal(mia, "south").status() == 201
     wait(6h)
@@ -128,11 +123,8 @@ test "a meal that was given before the upgrade isn't given again after it" {
 }
 
 test "meals that were given before the upgrade count toward their day, and only once" {
-  scenarios.run(either_release, autostart: false, () => {
-    start(["RELEASE=first"])
-    start(["RELEASE=latest", "MANAGER_NAME=mia", "MANAGER_PASSWORD=mia password"])
+  after_upgrade(mia => {
     start([])
-    mia = log_in("mia")
     one_meal = json.encode(Plan { ..standard_plan(), meals: meals_at(["17:00"]) })
     ponds = ["south", "north", "east", "west"]
     for pond in ponds { expect mia.put("/ponds/{pond}", one_meal).status() == 200 }
@@ -144,10 +136,7 @@ test "meals that were given before the upgrade count toward their day, and only 
 }
 
 test "a crop that was harvested before the upgrade can be given its final catch" {
-  scenarios.run(either_release, autostart: false, () => {
-    start(["RELEASE=first"])
-    start(["RELEASE=latest", "MANAGER_NAME=mia", "MANAGER_PASSWORD=mia password"])
-    mia = log_in("mia")
+  after_upgrade(mia => {
     expect helpers.final_catch(mia, "1-north", 135, 15).status() == 201
     expect mia.get("/crops/1-north/report").json_at("actual.survival_percent") == "90.00"
     expect mia.get("/ponds/north").text_at("crop") == "2-north"
@@ -155,10 +144,7 @@ test "a crop that was harvested before the upgrade can be given its final catch"
 }
 
 test "a check from before the upgrade is settled, but one after it can be put right" {
-  scenarios.run(either_release, autostart: false, () => {
-    start(["RELEASE=first"])
-    start(["RELEASE=latest", "MANAGER_NAME=mia", "MANAGER_PASSWORD=mia password"])
-    mia = log_in("mia")
+  after_upgrade(mia => {
     expect helpers.correct_check(mia, "e3", [60]).text_at("error") == "settled"
     expect mia.get("/crops/2-east/feedings").json_at("feedings.0.trays.corrected_at") == "null"
 
@@ -170,10 +156,7 @@ test "a check from before the upgrade is settled, but one after it can be put ri
 }
 
 test "a catch from before the upgrade keeps its cut, but one after it can be undone" {
-  scenarios.run(either_release, autostart: false, () => {
-    start(["RELEASE=first"])
-    start(["RELEASE=latest", "MANAGER_NAME=mia", "MANAGER_PASSWORD=mia password"])
-    mia = log_in("mia")
+  after_upgrade(mia => {
     expect helpers.correct_catch(mia, "h", 0, 10).status() == 200
     corrected = mia.get("/crops/1-thinned")
     expect corrected.int_at("head_count") == 100_000
