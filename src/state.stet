@@ -1,4 +1,6 @@
 // The stored data, and the rules that every change to it has to pass.
+part rules/water, rules/grams, rules/managers, rules/limits
+
 import server/saved_state { Tx }
 import server/store
 import ./catching { Catch, Caught }
@@ -97,16 +99,6 @@ pub fn State.pond_of(self, crop: Crop) -> Pond {
 
 pub fn State.table_for(self, crop: Crop) -> FeedTable {
   @tables.get(@pond_of(crop).plan.feed_table) else panic("a plan's table is never removed")
-}
-
-// This doesn't call water.condition, so that a slip there can't also hide from the rule.
-fn State.has_fit_water(self, crop_id: Str, now: Moment) -> Bool {
-  @crops.get(crop_id) is some(crop)
-    and @ponds.get(crop.pond) is some(pond)
-    and pond.reading is some(reading)
-    and reading.oxygen >= pond.plan.limits.min_oxygen
-    and pond.plan.limits.min_celsius <= reading.celsius <= pond.plan.limits.max_celsius
-    and 0s <= now - reading.at <= 30m
 }
 
 // Whether the crop's latest meal was a full one, and its trays are inside their window, have never
@@ -289,32 +281,10 @@ pub State is saved_state.Stored {
 
   fn rules(before: State, after: State, edit tx: Tx) {
     // A new table won't compile until it's listed here.
-    State { tables, ponds, crops, feedings, samples, catches, bases, thinnings } = after
+    State { tables: _, ponds, crops, feedings, samples, catches, bases, thinnings } = after
     is_manager = tx.role >= manager_role
 
-    fed_in_fit_water = feedings.all_changes(before.feedings, (_, was, is_now) => {
-      feeding = is_now else return true
-      feeding.feed.given_g <= (was?.feed.given_g else 0)
-        or (before.has_fit_water(feeding.crop, tx.now)
-          and after.has_fit_water(feeding.crop, tx.now))
-    })
-
-    kept_water = tx.keeps_rule("a pond outside its limits gets no feed", fed_in_fit_water)
-    proved require kept_water
-
-    // A new reading comes by itself, and never as part of another change to the pond.
-    reading_is_latest = ponds.all_changes(before.ponds, (_, was, is_now) => {
-      later = is_now else return true
-      if later.reading == was?.reading { return true }
-      was is some(earlier)
-        and later.reading is some(reading)
-        and reading.at == tx.now
-        and reading.by == tx.user_id
-        and later == Pond { ..earlier, reading }
-    })
-
-    kept_reading = tx.keeps_rule("only a new test replaces a pond's reading", reading_is_latest)
-    proved require kept_reading
+    enforce_water_rules(before, after, edit tx)
 
     // Besides trays, only a new sample raises appetite, by no more than `after_sample` says, or a
     // catch's correction, by no more than the catch took. Trays that raise it are used up by the
@@ -334,13 +304,7 @@ pub State is saved_state.Stored {
     kept_window = tx.keeps_rule("a tray outside its window never raises a ration", raised_in_time)
     proved require kept_window
 
-    // With Ledger's claim, this means that no gram can drop out of the books.
-    issue_stands = feedings.all_changes(before.feedings, (_, was, is_now) => {
-      was is none or (was?.feed.issued_g == is_now?.feed.issued_g and was?.crop == is_now?.crop)
-    })
-
-    kept_issue = tx.keeps_rule("feed that was issued stays on the books", issue_stands)
-    proved require kept_issue
+    enforce_gram_rules(before, after, edit tx)
 
     // Only one feeding can be the latest of the pond's crop, so two can't share a meal.
     meal_was_due = feedings.all_changes(before.feedings, (id, was, is_now) => {
@@ -475,46 +439,6 @@ pub State is saved_state.Stored {
       tx.keeps_rule("only a catch drops trays, and they stay dropped", dropped_by_catch)
     proved require kept_dropped
 
-    accounted_by_drawer = feedings.all_changes(before.feedings, (_, was, is_now) => {
-      earlier = was else return true
-      is_now?.feed == earlier.feed or earlier.by == tx.user_id or is_manager
-    })
-
-    kept_drawer = tx.keeps_rule("only its hand or a manager accounts for feed", accounted_by_drawer)
-    proved require kept_drawer
-
-    tables_by_manager = tables.all_changes(before.tables, (_, _, _) => is_manager)
-    kept_tables = tx.keeps_rule("only a manager changes a feeding table", tables_by_manager)
-    proved require kept_tables
-
-    few_tables = tables.size() <= 1_000
-    tx.guard_rule(
-      "there are at most 1,000 tables",
-      few_tables,
-      message: "There are too many tables.",
-    )
-
-    plans_by_manager = ponds.all_changes(before.ponds, (_, was, is_now) => {
-      is_manager or (was?.plan == is_now?.plan and was?.crop == is_now?.crop)
-    })
-
-    kept_plans = tx.keeps_rule("only a manager changes a pond's plan or its crop", plans_by_manager)
-    proved require kept_plans
-
-    stocked_by_manager = crops.all_changes(before.crops, (_, was, is_now) => {
-      is_manager
-        or (was?.stocked == is_now?.stocked
-          and was?.first_weighing == is_now?.first_weighing
-          and was?.harvest == is_now?.harvest)
-    })
-
-    kept_stocking = tx.keeps_rule("only a manager stocks or harvests a pond", stocked_by_manager)
-    proved require kept_stocking
-
-    caught_by_manager = catches.all_changes(before.catches, (_, _, _) => is_manager)
-    kept_catches = tx.keeps_rule("only a manager records or corrects a catch", caught_by_manager)
-    proved require kept_catches
-
     counted_once = catches.totals_match(
       before.catches,
       key: haul => haul.crop,
@@ -558,15 +482,7 @@ pub State is saved_state.Stored {
     kept_afresh = tx.keeps_rule("a catch that's corrected in time counts afresh", corrected_afresh)
     proved require kept_afresh
 
-    few_ponds = ponds.size() <= 1_000
-    tx.guard_rule("there are at most 1,000 ponds", few_ponds, message: "There are too many ponds.")
-
-    few_samples =
-      samples.all_changes(before.samples, ((id, _), _, _) => samples.count_under(id) <= 10_000)
-    tx.guard_rule(
-      "a crop has at most 10,000 samples",
-      few_samples,
-      message: "The crop has too many samples.",
-    )
+    enforce_manager_rules(before, after, edit tx)
+    enforce_limit_rules(before, after, edit tx)
   }
 }

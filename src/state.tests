@@ -1,4 +1,4 @@
-// These tests break each rule in `State.rules` on purpose. The routes never do, so nothing else
+// These tests and those in rules/ break each rule on purpose. The routes never do, so nothing else
 // would notice if a rule were weakened or removed.
 import ./appetite { Appetite }
 import ./crop { Finding, Harvest, Weighing }
@@ -21,22 +21,6 @@ fn is_allowed(before: State, role: Int, now: Moment, make_edit: fn(edit State)) 
   broken_by(before, role, now, make_edit) is none
 }
 
-test "only a manager changes a feeding table" {
-  role = each(hand_role, manager_role)
-  allowed =
-    is_allowed(State {}, role, Moment.epoch(), state => state.tables.put("t", standard_table()))
-  expect allowed == (role == manager_role)
-}
-
-test "there are at most 1,000 tables" {
-  count = each(1_000, 1_001)
-  allowed = is_allowed(State {}, manager_role, Moment.epoch(), state => {
-    for i in 0..count { state.tables.put("t{i}", standard_table()) }
-  })
-
-  expect allowed == (count == 1_000)
-}
-
 fn farm() -> State {
   var state = State {}
   state.tables.put("standard", standard_table())
@@ -46,43 +30,6 @@ fn farm() -> State {
   state.ponds.put("north", Pond { plan, reading: reading_of(6), crop: "c" })
   state.crops.put("c", Crop("north", 100_000, 10, Moment.epoch()))
   state
-}
-
-test "only a manager changes a pond's plan or its crop" {
-  (role, is_plan) = (each(hand_role, manager_role), each(true, false))
-  allowed = is_allowed(farm(), role, Moment.epoch(), state => {
-    state.edit_pond(pond => if is_plan {
-      pond.plan.limits.min_oxygen = 0
-    } else {
-      pond.crop = none
-    })
-  })
-
-  expect allowed == (role == manager_role)
-}
-
-test "there are at most 1,000 ponds" {
-  count = each(1_000, 1_001)
-  allowed = is_allowed(farm(), manager_role, Moment.epoch(), state => {
-    for i in 1..count { state.ponds.put("p{i}", Pond { plan: standard_plan() }) }
-  })
-
-  expect allowed == (count == 1_000)
-}
-
-test "only a manager stocks or harvests a pond" {
-  role = each(hand_role, manager_role)
-  now = Moment.epoch()
-  stocked = Crop("north", 100_000, 10, now)
-  (id, edited) = each(
-    ("new", stocked),
-    ("c", Crop { ..stocked, stocked: 5 }),
-    ("c", Crop { ..stocked, first_weighing: Weighing { weight: 5, at: now } }),
-    ("c", Crop { ..stocked, harvest: Harvest { estimated_weight: 10, at: now } }),
-  )
-
-  expect is_allowed(farm(), role, now, state => state.crops.put(id, edited))
-    == (role == manager_role)
 }
 
 fn reading_of(oxygen: water.Oxygen, celsius: water.Celsius = 28) -> Reading {
@@ -125,85 +72,6 @@ fn fed_farm() -> State {
   var state = farm()
   state.give_meal("f", Moment.epoch())
   state
-}
-
-fn may_feed(reading: Reading?, age: Duration) -> Bool {
-  var before = farm()
-  before.edit_pond(pond => { pond.reading = reading })
-  now = Moment.epoch() + age
-  broken = broken_by(before, manager_role, now, state => state.give_meal("f", now))
-  expect broken is none or broken == "a pond outside its limits gets no feed"
-  broken is none
-}
-
-test "a pond below its oxygen limit gets no feed, even from a manager" {
-  expect may_feed(reading_of(4), 30m)
-  expect not may_feed(reading_of(3.99), 0s)
-  expect not may_feed(reading_of(6), 31m)
-  expect not may_feed(none, 0s)
-  expect not may_feed(reading_of(6), -1ms)
-}
-
-test "nor does one that's too cold or too hot" {
-  expect may_feed(reading_of(6, 24), 0s) and may_feed(reading_of(6, 33), 0s)
-  expect not may_feed(reading_of(6, 23.99), 0s) and not may_feed(reading_of(6, 33.01), 0s)
-}
-
-test "a feeding can't bring its own reading, or its own limit" {
-  var before = farm()
-  before.edit_pond(pond => { pond.reading = reading_of(2) })
-  is_forged = each(true, false)
-  broken = broken_by(before, manager_role, Moment.epoch(), state => {
-    state.edit_pond(pond => {
-      if is_forged { pond.reading = reading_of(6) } else { pond.plan.limits.min_oxygen = 0 }
-    })
-
-    state.give_meal("f", Moment.epoch())
-  })
-
-  expect broken == "a pond outside its limits gets no feed"
-}
-
-test "only a new test replaces a pond's reading" {
-  rule = "only a new test replaces a pond's reading"
-  now = Moment.epoch() + 1h
-  fresh = Reading(2, 28, now, "ann")
-  expect is_allowed(farm(), hand_role, now, state => state.edit_pond(pond => {
-    pond.reading = fresh
-  }))
-
-  expect rule == broken_by(farm(), manager_role, now, state => state.edit_pond(pond => {
-    pond.reading = fresh
-    pond.crop = none
-  }))
-
-  reading = each(
-    none,
-    some(Reading(6, 28, now - 1ms, "ann")),
-    some(Reading(6, 28, now + 1ms, "ann")),
-    some(Reading(6, 28, now, "bo")),
-  )
-
-  expect rule == broken_by(farm(), manager_role, now, state => {
-    state.edit_pond(pond => { pond.reading = reading })
-  })
-}
-
-test "feed that was issued stays on the books" {
-  var before = farm()
-  before.feedings.put("f", breakfast())
-  now = Moment.epoch()
-  spilled = breakfast().feed.with_unused(0, 100) else panic("that much was issued")
-  expect is_allowed(before, hand_role, now, state => state.feedings.put("f", Feeding {
-    ..breakfast(),
-    feed: spilled,
-  }))
-
-  rule = "feed that was issued stays on the books"
-  expect broken_by(before, manager_role, now, state => state.feedings.remove("f")) == rule
-
-  edited = each(Feeding { ..breakfast(), feed: Ledger(900) }, Feeding { ..breakfast(), crop: "d" })
-  expect broken_by(before, manager_role, now, state => state.feedings.put("f", edited)) == rule
 }
 
 const tray_rule = "a tray outside its window never raises a ration"
@@ -317,16 +185,6 @@ fn sample_of(weight: feed_table.ShrimpWeight) -> Sample {
     mean_weight_g: weight,
     estimated_weight_g: 10,
   }
-}
-
-test "a crop has at most 10,000 samples" {
-  count = each(10_000, 10_001)
-  (now, netted) = (Moment.epoch(), sample_of(9))
-  allowed = is_allowed(farm(), hand_role, now, state => {
-    for i in 0..count { state.samples.put(("c", "{i}"), netted) }
-  })
-
-  expect allowed == (count == 10_000)
 }
 
 test "each feeding uses up a meal that was due" {
@@ -463,17 +321,6 @@ test "no new check replaces a final one, and no check is erased" {
   expect not may_save_check(check_of(timing, 2h), none, 4h)
 }
 
-test "only its hand or a manager accounts for feed" {
-  (role, by) = (each(hand_role, manager_role), each("ann", "bo"))
-  var before = fed_farm()
-  before.edit_feeding(feeding => { feeding.by = by })
-  allowed = is_allowed(before, role, Moment.epoch(), state => state.edit_feeding(feeding => {
-    feeding.feed = feeding.feed.with_unused(100, 0) else panic("that much was issued")
-  }))
-
-  expect allowed == (role == manager_role or by == "ann")
-}
-
 fn catch_of(total_kg: catching.CatchWeight) -> Catch {
   Catch { crop: "c", at: Moment.epoch(), by: "ann", total_kg, mean_weight_g: 10 }
 }
@@ -488,18 +335,6 @@ fn thinned_farm() -> State {
   var state = farm()
   state.take_out("h", catch_of(10))
   state
-}
-
-test "only a manager records or corrects a catch" {
-  (role, is_new) = (each(hand_role, manager_role), each(true, false))
-  broken = broken_by(thinned_farm(), role, Moment.epoch(), state => if is_new {
-    state.take_out("i", catch_of(20))
-  } else {
-    state.catches.put("h", Catch { ..catch_of(20), mean_weight_g: 20 })
-  })
-
-  rule = "only a manager records or corrects a catch"
-  expect if role == manager_role { broken is none } else { broken == rule }
 }
 
 test "every shrimp counts once" {
