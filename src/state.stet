@@ -1,5 +1,7 @@
-// The stored data, and the rules that every change to it has to pass.
+// The stored data, and how it's looked up. Each part has one subject's rules, which every change to
+// the data has to pass.
 part rules/water
+part rules/appetite
 part rules/grams
 part rules/meals
 part rules/checks
@@ -107,74 +109,33 @@ pub fn State.table_for(self, crop: Crop) -> FeedTable {
   @tables.get(@pond_of(crop).plan.feed_table) else panic("a plan's table is never removed")
 }
 
-// Whether the crop's latest meal was a full one, and its trays are inside their window, have never
-// been lifted, and haven't been dropped for a catch.
-fn State.has_timely_trays(self, crop: Crop, now: Moment) -> Bool {
-  crop.last_feeding is some(id)
-    and @feedings.get(id) is some(feeding)
-    and not feeding.is_shortened
-    and not feeding.is_thinned
-    and feeding.trays is none
-    and feeding.trays_open <= now <= feeding.trays_close
-}
-
-fn State.is_after_sample(self, earlier: Crop, later: Crop, now: Moment) -> Bool {
-  @ponds.get(earlier.pond) is some(pond)
-    and @tables.get(pond.plan.feed_table) is some(rates)
-    and later == earlier.after_sample(later.last_weighing.weight, rates, now)
-}
-
-// Whether the crop's latest check has just been put right, and the crop is no hungrier than the
-// figures from inside the window make it, or a late check's first ones. This doesn't call Basis's
-// methods, so that a slip there can't also hide from the rule.
-fn State.is_within_timely_figures(self, crop_id: Str, crop: Crop, now: Moment) -> Bool {
-  basis = @open_basis(crop_id, crop) else return false
-  feeding = @feedings.get(crop.last_feeding else return false) else return false
-  check = feeding.trays else return false
-  timely = trays.Check {
-    ..check,
-    left_percent: basis.timely_left,
-    change_percent: trays.change_for(
-      check.timing, basis.timely_left, basis.feed, basis.is_shortened,
-    ),
-  }
-
-  after_timely = basis.crop.after_trays(timely, basis.feed, basis.is_shortened, basis.rates)
-  may_raise = check.timing is :on_time and not basis.is_shortened
-  check.corrected_at == some(now)
-    and not feeding.is_thinned
-    and (may_raise or crop.is_no_hungrier_than(basis.crop))
-    and crop.is_no_hungrier_than(after_timely)
-}
-
 pub State is saved_state.Stored {
   keeps_members = true
 
   fn rules(before: State, after: State, edit tx: Tx) {
-    // A new table won't compile until it's listed here.
-    State { tables: _, ponds: _, crops, feedings: _, samples, catches: _, bases: _, thinnings: _ } =
-      after
+    // A new table won't compile until it's listed here, as a reminder to give it rules.
+    State {
+      tables: _,
+      ponds: _,
+      crops: _,
+      feedings: _,
+      samples: _,
+      catches: _,
+      bases: _,
+      thinnings: _,
+    } = after
 
-    enforce_water_rules(before, after, edit tx)
-
-    // Besides trays, only a new sample raises appetite, by no more than `after_sample` says, or a
-    // catch's correction, by no more than the catch took. Trays that raise it are used up by the
-    // same change, unless they're put right.
-    raised_in_time = crops.all_changes(before.crops, (id, was, is_now) => {
-      (some(earlier), some(later)) = (was, is_now) else return true
-      later.is_no_hungrier_than(earlier)
-        or (before.has_timely_trays(earlier, tx.now)
-          and not after.has_timely_trays(earlier, tx.now)
-          and later.last_weighing == earlier.last_weighing)
-        or after.is_within_timely_figures(id, later, tx.now)
-        or before.is_thinned_afresh(after, id)
-        or (samples.count_under(id) > before.samples.count_under(id)
-          and before.is_after_sample(earlier, later, tx.now))
+    // The lookups above rely on this one. Keep a `proved require` here, since without one the
+    // parts' would have to hold of any two States, and not just of the changes that routes make.
+    crop_stays = after.crops.all_changes(before.crops, (_, was, is_now) => {
+      was is none or was?.pond == is_now?.pond
     })
 
-    kept_window = tx.keeps_rule("a tray outside its window never raises a ration", raised_in_time)
-    proved require kept_window
+    kept_crop = tx.keeps_rule("a crop stays in its pond", crop_stays)
+    proved require kept_crop
 
+    enforce_water_rules(before, after, edit tx)
+    enforce_appetite_rules(before, after, edit tx)
     enforce_gram_rules(before, after, edit tx)
     enforce_meal_rules(before, after, edit tx)
     enforce_check_rules(before, after, edit tx)

@@ -1,7 +1,7 @@
 // Every shrimp that's caught counts once, and a catch that's corrected in time counts afresh.
 part of state
 
-inline fn enforce_catch_rules(before: State, after: State, edit tx: Tx) {
+fn enforce_catch_rules(before: State, after: State, edit tx: Tx) {
   caught_more = after.catches.size() > before.catches.size()
     or after.catches.total_change(before.catches, haul => haul.taken()) > 0
   dropped_by_catch = after.feedings.all_changes(before.feedings, (_, was, is_now) => {

@@ -116,6 +116,10 @@ test "a catch that's corrected in time counts afresh, and gives back no more tha
     expect broken is none
   } else {
     expect broken
-      == if appetite == 75 { "a catch that's corrected in time counts afresh" } else { tray_rule }
+      == if appetite == 75 {
+        "a catch that's corrected in time counts afresh"
+      } else {
+        appetite_rule
+      }
   }
 }

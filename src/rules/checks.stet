@@ -1,7 +1,7 @@
 // A tray check is honest about its time and its hand, and counts once however it's put right.
 part of state
 
-inline fn enforce_check_rules(before: State, after: State, edit tx: Tx) {
+fn enforce_check_rules(before: State, after: State, edit tx: Tx) {
   // An early check can't be erased either, or the next would count as on time.
   check_stands = after.feedings.all_changes(before.feedings, (_, was, is_now) => {
     (some(earlier), some(later)) = (was, is_now) else return true

@@ -1,7 +1,7 @@
 // Every gram that was issued is accounted for, by the hand who drew it or by a manager.
 part of state
 
-inline fn enforce_gram_rules(before: State, after: State, edit tx: Tx) {
+fn enforce_gram_rules(before: State, after: State, edit tx: Tx) {
   // With Ledger's claim, this means that no gram can drop out of the books.
   issue_stands = after.feedings.all_changes(before.feedings, (_, was, is_now) => {
     was is none or (was?.feed.issued_g == is_now?.feed.issued_g and was?.crop == is_now?.crop)

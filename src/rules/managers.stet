@@ -1,7 +1,7 @@
 // What only a manager may change.
 part of state
 
-inline fn enforce_manager_rules(before: State, after: State, edit tx: Tx) {
+fn enforce_manager_rules(before: State, after: State, edit tx: Tx) {
   is_manager = tx.role >= manager_role
 
   tables_by_manager = after.tables.all_changes(before.tables, (_, _, _) => is_manager)

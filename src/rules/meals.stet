@@ -1,7 +1,7 @@
 // Each feeding is a meal that was due, as its pond's plan has it, and no meal is given twice.
 part of state
 
-inline fn enforce_meal_rules(before: State, after: State, edit tx: Tx) {
+fn enforce_meal_rules(before: State, after: State, edit tx: Tx) {
   // Only one feeding can be the latest of the pond's crop, so two can't share a meal.
   meal_was_due = after.feedings.all_changes(before.feedings, (id, was, is_now) => {
     (none, some(feeding)) = (was, is_now) else return true
@@ -39,13 +39,6 @@ inline fn enforce_meal_rules(before: State, after: State, edit tx: Tx) {
 
   kept_shares = tx.keeps_rule("a share that was drawn stays drawn", shares_stand)
   proved require kept_shares
-
-  crop_stays = after.crops.all_changes(before.crops, (_, was, is_now) => {
-    was is none or was?.pond == is_now?.pond
-  })
-
-  kept_crop = tx.keeps_rule("a crop stays in its pond", crop_stays)
-  proved require kept_crop
 
   latest_is_newest = after.crops.all_changes(before.crops, (crop_id, was, is_now) => {
     is_now?.last_feeding == was?.last_feeding

@@ -58,15 +58,6 @@ test "a share that was drawn stays drawn" {
   expect broken == "a share that was drawn stays drawn"
 }
 
-test "a crop stays in its pond" {
-  rule = "a crop stays in its pond"
-  now = Moment.epoch()
-  expect broken_by(farm(), manager_role, now, state => state.crops.remove("c")) == rule
-  expect rule == broken_by(farm(), manager_role, now, state => {
-    state.edit_crop(crop => { crop.pond = "south" })
-  })
-}
-
 // Each of these differs from breakfast in something that a feeding has to get right.
 fn misrecorded_breakfast() -> Feeding {
   right = breakfast()

@@ -1,7 +1,7 @@
 // No feed goes into unfit water, and a pond's reading is its latest one.
 part of state
 
-inline fn enforce_water_rules(before: State, after: State, edit tx: Tx) {
+fn enforce_water_rules(before: State, after: State, edit tx: Tx) {
   fed_in_fit_water = after.feedings.all_changes(before.feedings, (_, was, is_now) => {
     feeding = is_now else return true
     feeding.feed.given_g <= (was?.feed.given_g else 0)
