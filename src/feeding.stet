@@ -1,4 +1,5 @@
 // One meal that a pond was given, and the check of its trays.
+import server/store
 import ./ledger { Ledger }
 import ./trays { Leftovers, Timing }
 import ./water
@@ -14,8 +15,10 @@ pub data Feeding {
   trays_open: Moment,
   trays_close: Moment,
   trays: trays.Check? = none,
-  is_thinned: Bool = false,  // The head count has fallen since, so its trays can tell us no more.
+  has_dropped_trays: Bool = false,  // by a catch, since the meal was measured out for more shrimp
 }
+
+pub Feeding is store.Row { has_dropped_trays as "is_thinned" }
 
 // Trays count once. An early check doesn't count, so they can be checked again after one.
 pub fn Feeding.has_final_check(self) -> Bool {
@@ -23,7 +26,7 @@ pub fn Feeding.has_final_check(self) -> Bool {
 }
 
 pub fn Feeding.awaits_trays(self, now: Moment) -> Bool {
-  @feed.given_g > 0 and not @has_final_check() and not @is_thinned and now <= @trays_close
+  @feed.given_g > 0 and not @has_final_check() and not @has_dropped_trays and now <= @trays_close
 }
 
 pub fn Feeding.judge_trays(self, left: Leftovers, by: Str, now: Moment) -> trays.Check {

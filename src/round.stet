@@ -46,7 +46,7 @@ pub fn task_for(
   }
 
   // Trays from before a partial catch are neither lifted nor waited for.
-  claim if last is some(fed) and fed.is_thinned {
+  claim if last is some(fed) and fed.has_dropped_trays {
     result is not :check_trays(_) | :wait(Wait { reason: :trays_first, .. })
   }
 

@@ -12,15 +12,14 @@ part rules/limits
 import server/saved_state { Tx }
 import server/store
 import ./catching { Catch, Caught }
+import ./corrections { CatchBasis, CheckBasis }
 import ./crop { Crop }
 import ./feed_table { FeedTable }
 import ./feeding { Feeding }
 import ./ledger { Ledger }
 import ./pond { Pond }
 import ./ration { ration_g }
-import ./recount { Basis }
 import ./sample { Sample }
-import ./thinning { Thinning }
 import ./trays
 
 pub const manager_role = 1  // the first manager's, and later ones have more
@@ -44,7 +43,7 @@ pub CatchIndexes is store.Indexes<Text, Catch> {
 }
 
 // Feeding tables and ponds are found by the names that the manager gave them, and the rest by id.
-// No row but a thinning is ever removed, so one that another row names is always there.
+// No row but a catch's basis is ever removed, so one that another row names is always there.
 pub type State {
   pub tables: store.Table<Text, FeedTable> = store.Table(),
   pub ponds: store.Table<Text, Pond> = store.Table(),
@@ -52,11 +51,17 @@ pub type State {
   pub feedings: store.Table<Text, Feeding, store.InMemory, FeedingIndexes> = store.Table(),
   pub samples: store.Table<(Text, Text), Sample> = store.Table(),  // under their crop's id
   pub catches: store.Table<Text, Catch, store.InMemory, CatchIndexes> = store.Table(),
-  pub bases: store.Table<Text, Basis> = store.Table(),  // of each pond's last final tray check
-  pub thinnings: store.Table<Text, Thinning> = store.Table(),  // of each crop's last partial catch
+
+  // What a correction starts again from: for each pond's last final tray check, under the pond's
+  // name, and for each crop's last partial catch, under the crop's id.
+  pub check_bases: store.Table<Text, CheckBasis> = store.Table(),
+  pub catch_bases: store.Table<Text, CatchBasis> = store.Table(),
 }
 
-pub State is store.Tables
+pub State is store.Tables {
+  check_bases as "bases"
+  catch_bases as "thinnings"
+}
 
 pub const database = saved_state.Database<State>.new()
 
@@ -73,8 +78,8 @@ pub fn State.last_sampled(self, crop_id: Str) -> Moment? {
 
 // What the check of the crop's latest feeding was worked out from. Returns none if a sample has
 // settled that check, or if it was saved by a release that didn't keep this.
-pub fn State.open_basis(self, crop_id: Str, crop: Crop) -> Basis? {
-  basis = try @bases.get(crop.pond)
+pub fn State.open_check_basis(self, crop_id: Str, crop: Crop) -> CheckBasis? {
+  basis = try @check_bases.get(crop.pond)
   if basis.crop.last_feeding != crop.last_feeding { return none }
   if basis.samples != @samples.count_under(crop_id) { return none }
   basis
@@ -82,11 +87,11 @@ pub fn State.open_basis(self, crop_id: Str, crop: Crop) -> Basis? {
 
 // What the crop's latest partial catch was worked out from. Returns none if it's too late to work
 // that out again, or if it was saved by a release that didn't keep this.
-pub fn State.open_thinning(self, crop_id: Str) -> Thinning? {
-  (thinning, crop) = (try @thinnings.get(crop_id), try @crops.get(crop_id))
-  if crop.harvest is not none or crop.last_feeding != thinning.crop.last_feeding { return none }
-  if thinning.samples != @samples.count_under(crop_id) { return none }
-  thinning
+pub fn State.open_catch_basis(self, crop_id: Str) -> CatchBasis? {
+  (basis, crop) = (try @catch_bases.get(crop_id), try @crops.get(crop_id))
+  if crop.harvest is not none or crop.last_feeding != basis.crop.last_feeding { return none }
+  if basis.samples != @samples.count_under(crop_id) { return none }
+  basis
 }
 
 pub fn State.total_feed(self, crop_id: Str) -> Ledger {
@@ -121,8 +126,8 @@ pub State is saved_state.Stored {
       feedings: _,
       samples: _,
       catches: _,
-      bases: _,
-      thinnings: _,
+      check_bases: _,
+      catch_bases: _,
     } = after
 
     // The lookups above rely on this one. Keep a `proved require` here, since without one the

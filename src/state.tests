@@ -129,7 +129,7 @@ fn State.check_trays(edit self, left: trays.Leftover, now: Moment, by: Str = "an
   check = fed.judge_trays([left], by, now)
   @crops.put("c", crop.after_trays(check, fed.feed, false, standard_table()))
   @edit_feeding(feeding => { feeding.trays = check })
-  @bases.put("north", Basis(crop, fed, standard_table(), 0, [left]))
+  @check_bases.put("north", CheckBasis(crop, fed, standard_table(), 0, [left]))
 }
 
 // Breakfast's trays were checked `delay` after it, and were mostly full.
@@ -141,12 +141,12 @@ fn checked_farm(delay: Duration = 2h, by: Str = "ann") -> State {
 
 // Saves all that a route would to put that check right, but without asking whether it may.
 fn State.put_right(edit self, left: trays.Leftover, now: Moment) {
-  (basis, fed) =
-    (@bases.get("north") else panic("it's there"), @feedings.get("f") else panic("so is this"))
+  basis = @check_bases.get("north") else panic("it's there")
+  fed = @feedings.get("f") else panic("so is this")
   right = basis.put_right(@crop("c"), fed, fed.trays else panic("it was checked"), [left], now)
   @crops.put("c", right.crop)
   @edit_feeding(feeding => { feeding.trays = right.check })
-  @bases.put("north", right.basis)
+  @check_bases.put("north", right.basis)
 }
 
 test "a crop stays in its pond" {

@@ -4,12 +4,12 @@ import json { Json }
 import server/http { Created, Reply, Request, Response, SignedIn, Staff }
 import server/verbs { Verbs }
 import ../catching { Catch, CatchWeight }
+import ../corrections { CatchBasis }
 import ../crop { Crop }
 import ../feed_table { ShrimpWeight }
 import ../pond { Pond }
 import ../sample { is_odd_mean }
 import ../state { database, State }
-import ../thinning { Thinning }
 import ./crops
 import ./pages { Wanted }
 
@@ -111,7 +111,7 @@ fn save_catch(edit state: State, id: Str, haul: Catch, is_confirmed: Bool) {
 
   // A correction starts again from just what this started from.
   claim if succeeds and not haul.is_final {
-    state.open_thinning(haul.crop) is some(kept)
+    state.open_catch_basis(haul.crop) is some(kept)
       and kept.catch_id == id
       and kept.crop == was
       and kept.rates == table_was
@@ -147,14 +147,14 @@ fn save_catch(edit state: State, id: Str, haul: Catch, is_confirmed: Bool) {
 
   state.crops.put(haul.crop, crop.after_partial_catch(haul.count(), rates, haul.at))
   samples = state.samples.count_under(haul.crop)
-  state.thinnings.put(haul.crop, Thinning { catch_id: id, crop, rates, samples })
+  state.catch_bases.put(haul.crop, CatchBasis { catch_id: id, crop, rates, samples })
   drop_trays(edit state, crop)
 }
 
 // The last meal was measured out for more shrimp than the pond now holds.
 fn drop_trays(edit state: State, crop: Crop) {
   if crop.last_feeding is some(last) {
-    _ = state.feedings.update(last, feeding => { feeding.is_thinned = true })
+    _ = state.feedings.update(last, feeding => { feeding.has_dropped_trays = true })
   }
 }
 
@@ -178,8 +178,8 @@ fn save_correction(edit state: State, id: Str, right: Correction) -> Catch {
   claim if succeeds {
     (old state).crops.row(result.crop) is some(was)
       and state.crops.row(result.crop) is some(now)
-      and if (old state).open_thinning(result.crop) is some(kept) and kept.catch_id == id {
-        state.open_thinning(result.crop) == some(kept)
+      and if (old state).open_catch_basis(result.crop) is some(kept) and kept.catch_id == id {
+        state.open_catch_basis(result.crop) == some(kept)
           and now
             == if result.count() == 0 {
               kept.crop
@@ -189,7 +189,7 @@ fn save_correction(edit state: State, id: Str, right: Correction) -> Catch {
       } else {
         now == Crop { ..was, taken: now.taken, harvest: now.harvest }
           and now.harvest?.at == was.harvest?.at
-          and state.open_thinning(result.crop) is none
+          and state.open_catch_basis(result.crop) is none
       }
   }
 
@@ -199,13 +199,13 @@ fn save_correction(edit state: State, id: Str, right: Correction) -> Catch {
   more_taken = later.taken() - earlier.taken()
   check_head_count(crop.head_count() - more_taken)
 
-  if state.open_thinning(earlier.crop) is some(thinning) and thinning.catch_id == id {
-    if not thinning.accounts_for(crop, earlier) { panic("only its catch has moved the crop") }
-    crop = thinning.crop_after(later)
+  if state.open_catch_basis(earlier.crop) is some(basis) and basis.catch_id == id {
+    if not basis.accounts_for(crop, earlier) { panic("only its catch has moved the crop") }
+    crop = basis.crop_after(later)
   } else {
     // Appetite, and the part of the head count that's thought alive, are left to the trays.
     crop.taken += more_taken
-    state.thinnings.remove(earlier.crop)
+    state.catch_bases.remove(earlier.crop)
   }
 
   if later.is_final {

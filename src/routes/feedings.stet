@@ -3,12 +3,12 @@ import error
 import json { Json }
 import server/http { Created, Reply, Request, Response, SignedIn }
 import server/verbs { Verbs }
+import ../corrections { CheckBasis }
 import ../crop { Crop }
 import ../feeding { Feeding }
 import ../ledger { Ledger }
 import ../pond { Hold }
 import ../ration { ration_g }
-import ../recount { Basis }
 import ../state { database, manager_role }
 import ../trays { Leftovers }
 import ../water { Reading }
@@ -139,7 +139,7 @@ fn check_trays(caller: SignedIn<Text>, request: Request, id: Str, seen: TraysSee
       fail error.conflict("these trays have been checked", code: "already_checked")
     }
 
-    check_not_thinned(feeding)
+    check_not_dropped(feeding)
     check = feeding.judge_trays(seen.left_percent, tx.user_id, tx.now)
     rates = state.table_for(crop)
     state.crops.put(
@@ -148,7 +148,7 @@ fn check_trays(caller: SignedIn<Text>, request: Request, id: Str, seen: TraysSee
     )
     if check.timing is not :early {
       samples = state.samples.count_under(feeding.crop)
-      state.bases.put(crop.pond, Basis(crop, feeding, rates, samples, seen.left_percent))
+      state.check_bases.put(crop.pond, CheckBasis(crop, feeding, rates, samples, seen.left_percent))
     }
 
     feeding.trays = crop.recorded(check)
@@ -170,8 +170,8 @@ fn correct_trays(caller: SignedIn<Text>, request: Request, id: Str, seen: TraysS
       fail error.conflict("these trays have had no final check", code: "not_checked")
     }
 
-    check_not_thinned(feeding)
-    basis = state.open_basis(feeding.crop, crop)
+    check_not_dropped(feeding)
+    basis = state.open_check_basis(feeding.crop, crop)
       else fail error.conflict("the check has been settled, and can't be changed", code: "settled")
 
     if basis.crop.last_weighing != crop.last_weighing { panic("only a sample weighs a crop") }
@@ -183,7 +183,7 @@ fn correct_trays(caller: SignedIn<Text>, request: Request, id: Str, seen: TraysS
 
     right = basis.put_right(crop, feeding, check, seen.left_percent, tx.now)
     state.crops.put(feeding.crop, right.crop)
-    state.bases.put(crop.pond, right.basis)
+    state.check_bases.put(crop.pond, right.basis)
     feeding.trays = right.check
     state.feedings.put(id, feeding)
     http.json_of(200, view(id, feeding))
@@ -197,8 +197,8 @@ fn check_latest(crop: Crop, feeding_id: Str) {
   }
 }
 
-fn check_not_thinned(feeding: Feeding) {
-  if feeding.is_thinned {
+fn check_not_dropped(feeding: Feeding) {
+  if feeding.has_dropped_trays {
     fail error.conflict("the pond has been thinned since", code: "thinned")
   }
 }

@@ -8,7 +8,7 @@ fn enforce_appetite_rules(before: State, after: State, edit tx: Tx) {
     later.is_no_hungrier_than(earlier)
       or before.uses_up_timely_trays(after, earlier, later, tx.now)
       or after.is_within_timely_figures(id, later, tx.now)
-      or before.is_thinned_afresh(after, id)  // in catches.stet
+      or before.is_caught_afresh(after, id)  // in catches.stet
       or before.follows_new_sample(after, id, earlier, later, tx.now)
   })
 
@@ -30,16 +30,16 @@ fn State.has_timely_trays(self, crop: Crop, now: Moment) -> Bool {
   crop.last_feeding is some(id)
     and @feedings.get(id) is some(feeding)
     and not feeding.is_shortened
-    and not feeding.is_thinned
+    and not feeding.has_dropped_trays
     and feeding.trays is none
     and feeding.trays_open <= now <= feeding.trays_close
 }
 
 // Whether the crop's latest check has just been put right, and the crop is no hungrier than the
-// figures from inside the window make it, or a late check's first ones. This doesn't call Basis's
-// methods, so that a slip there can't also hide from the rule.
+// figures from inside the window make it, or a late check's first ones. This doesn't call
+// CheckBasis's methods, so that a slip there can't also hide from the rule.
 fn State.is_within_timely_figures(self, crop_id: Str, crop: Crop, now: Moment) -> Bool {
-  basis = @open_basis(crop_id, crop) else return false
+  basis = @open_check_basis(crop_id, crop) else return false
   feeding = @feedings.get(crop.last_feeding else return false) else return false
   check = feeding.trays else return false
   timely = trays.Check {
@@ -53,7 +53,7 @@ fn State.is_within_timely_figures(self, crop_id: Str, crop: Crop, now: Moment) -
   after_timely = basis.crop.after_trays(timely, basis.feed, basis.is_shortened, basis.rates)
   may_raise = check.timing is :on_time and not basis.is_shortened
   check.corrected_at == some(now)
-    and not feeding.is_thinned
+    and not feeding.has_dropped_trays
     and (may_raise or crop.is_no_hungrier_than(basis.crop))
     and crop.is_no_hungrier_than(after_timely)
 }

@@ -77,7 +77,7 @@ test "a sample is recorded, and moves appetite only as far as its weight explain
 
 test "trays that were dropped can't be checked, or raise a ration" {
   var before = fed_farm()
-  before.edit_feeding(feeding => { feeding.is_thinned = true })
+  before.edit_feeding(feeding => { feeding.has_dropped_trays = true })
   (now, appetite) = (Moment.epoch() + 2h, each(Appetite(100), Appetite(105)))
   broken = broken_by(before, manager_role, now, state => {
     state.edit_feeding(feeding => { feeding.trays = feeding.judge_trays([0], "ann", now) })

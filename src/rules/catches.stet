@@ -6,7 +6,8 @@ fn enforce_catch_rules(before: State, after: State, edit tx: Tx) {
     or after.catches.total_change(before.catches, haul => haul.taken()) > 0
   dropped_by_catch = after.feedings.all_changes(before.feedings, (_, was, is_now) => {
     (some(earlier), some(later)) = (was, is_now) else return true
-    later.is_thinned == earlier.is_thinned or (later.is_thinned and caught_more)
+    later.has_dropped_trays == earlier.has_dropped_trays
+      or (later.has_dropped_trays and caught_more)
   })
 
   kept_dropped = tx.keeps_rule("only a catch drops trays, and they stay dropped", dropped_by_catch)
@@ -37,17 +38,17 @@ fn enforce_catch_rules(before: State, after: State, edit tx: Tx) {
     tx.keeps_rule("a weighed harvest has one final catch, and no other crop has any", weighed_once)
   proved require kept_final
 
-  thinning_is_true = after.thinnings.all_changes(before.thinnings, (crop_id, _, is_now) => {
-    before.is_true_thinning(after, crop_id, is_now else return true)
+  basis_is_true = after.catch_bases.all_changes(before.catch_bases, (crop_id, _, is_now) => {
+    before.is_true_catch_basis(after, crop_id, is_now else return true)
   })
 
-  kept_thinning = tx.keeps_rule("a catch keeps what it was worked out from", thinning_is_true)
-  proved require kept_thinning
+  kept_basis = tx.keeps_rule("a catch keeps what it was worked out from", basis_is_true)
+  proved require kept_basis
 
   corrected_afresh = after.catches.all_changes(before.catches, (id, was, _) => {
     earlier = was else return true
-    before.open_thinning(earlier.crop)?.catch_id != some(id)
-      or before.is_thinned_afresh(after, earlier.crop)
+    before.open_catch_basis(earlier.crop)?.catch_id != some(id)
+      or before.is_caught_afresh(after, earlier.crop)
   })
 
   kept_afresh = tx.keeps_rule("a catch that's corrected in time counts afresh", corrected_afresh)
@@ -56,21 +57,21 @@ fn enforce_catch_rules(before: State, after: State, edit tx: Tx) {
 
 // Whether `after` has the crop just as its latest partial catch would have left it, with the
 // weights that `after` gives that catch, and no hungrier than it was before the catch.
-fn State.is_thinned_afresh(self, after: State, crop_id: Str) -> Bool {
-  @open_thinning(crop_id) is some(thinning)
-    and after.catches.get(thinning.catch_id) is some(haul)
-    and haul.count() < thinning.crop.head_count()
+fn State.is_caught_afresh(self, after: State, crop_id: Str) -> Bool {
+  @open_catch_basis(crop_id) is some(basis)
+    and after.catches.get(basis.catch_id) is some(haul)
+    and haul.count() < basis.crop.head_count()
     and after.crops.get(crop_id) is some(crop)
-    and crop == thinning.crop_after(haul)
-    and crop.is_no_hungrier_than(thinning.crop)
+    and crop == basis.crop_after(haul)
+    and crop.is_no_hungrier_than(basis.crop)
 }
 
-// Whether `thinning` is just how things stood before a catch that `after` is the first to have.
-fn State.is_true_thinning(self, after: State, crop_id: Str, thinning: Thinning) -> Bool {
-  not @catches.has(thinning.catch_id)
-    and after.catches.get(thinning.catch_id)?.crop == some(crop_id)
-    and @crops.get(crop_id) == some(thinning.crop)
-    and @ponds.get(thinning.crop.pond) is some(pond)
-    and @tables.get(pond.plan.feed_table) == some(thinning.rates)
-    and thinning.samples == @samples.count_under(crop_id)
+// Whether `basis` is just how things stood before a catch that `after` is the first to have.
+fn State.is_true_catch_basis(self, after: State, crop_id: Str, basis: CatchBasis) -> Bool {
+  not @catches.has(basis.catch_id)
+    and after.catches.get(basis.catch_id)?.crop == some(crop_id)
+    and @crops.get(crop_id) == some(basis.crop)
+    and @ponds.get(basis.crop.pond) is some(pond)
+    and @tables.get(pond.plan.feed_table) == some(basis.rates)
+    and basis.samples == @samples.count_under(crop_id)
 }

@@ -17,10 +17,10 @@ test "every shrimp counts once" {
 test "only a catch drops trays, and they stay dropped" {
   (was_dropped, is_caught) = (each(true, false), each(true, false))
   var before = fed_farm()
-  before.edit_feeding(feeding => { feeding.is_thinned = was_dropped })
+  before.edit_feeding(feeding => { feeding.has_dropped_trays = was_dropped })
   broken = broken_by(before, manager_role, Moment.epoch(), state => {
     if is_caught { state.take_out("h", catch_of(10)) }
-    state.edit_feeding(feeding => { feeding.is_thinned = not was_dropped })
+    state.edit_feeding(feeding => { feeding.has_dropped_trays = not was_dropped })
   })
 
   rule = "only a catch drops trays, and they stay dropped"
@@ -34,7 +34,7 @@ test "a catch that's corrected drops trays only if it's now of more shrimp" {
   broken = broken_by(before, manager_role, Moment.epoch(), state => {
     state.catches.put("h", corrected)
     state.edit_crop(crop => { crop.taken = corrected.count() })
-    state.edit_feeding(feeding => { feeding.is_thinned = true })
+    state.edit_feeding(feeding => { feeding.has_dropped_trays = true })
   })
 
   rule = "only a catch drops trays, and they stay dropped"
@@ -68,10 +68,11 @@ fn farm_with_losses() -> State {
 
 // Saves all that a route would for a partial catch of 50,000.
 fn State.thin(edit self) {
-  thinning = Thinning { catch_id: "h", crop: @crop("c"), rates: standard_table(), samples: 0 }
-  @thinnings.put("c", thinning)
+  basis = CatchBasis { catch_id: "h", crop: @crop("c"), rates: standard_table(), samples: 0 }
+
+  @catch_bases.put("c", basis)
   @catches.put("h", catch_of(500))
-  @crops.put("c", thinning.crop_after(catch_of(500)))
+  @crops.put("c", basis.crop_after(catch_of(500)))
 }
 
 test "a catch keeps what it was worked out from" {
@@ -84,11 +85,11 @@ test "a catch keeps what it was worked out from" {
   if is_caught { before.thin() }
   broken = broken_by(before, manager_role, now, state => {
     if not is_caught { state.thin() }
-    expect state.thinnings.update("c", thinning => match each(0..4) {
-      0 => thinning.catch_id = "other"
-      1 => thinning.crop.appetite = 200
-      2 => thinning.rates = no_growth_table()
-      else => thinning.samples = 1
+    expect state.catch_bases.update("c", basis => match each(0..4) {
+      0 => basis.catch_id = "other"
+      1 => basis.crop.appetite = 200
+      2 => basis.rates = no_growth_table()
+      else => basis.samples = 1
     })
   })
 

@@ -32,9 +32,9 @@ fn enforce_check_rules(before: State, after: State, edit tx: Tx) {
     tx.keeps_rule("only its hand or a manager puts a check right", corrected_by_checker)
   proved require kept_checker
 
-  basis_is_true = after.bases.all_changes(before.bases, (pond_name, _, is_now) => {
+  basis_is_true = after.check_bases.all_changes(before.check_bases, (pond_name, _, is_now) => {
     basis = is_now else return false
-    before.is_true_basis(after, pond_name, basis)
+    before.is_true_check_basis(after, pond_name, basis)
       or before.has_new_timely_figures(pond_name, basis, after, tx.now)
   })
 
@@ -72,7 +72,7 @@ fn is_true_check(check: trays.Check, feeding: Feeding, now: Moment) -> Bool {
   }
 
   (feeding.trays?.timing else :early) is :early
-    and not feeding.is_thinned
+    and not feeding.has_dropped_trays
     and check.at == now
     and check.corrected_at is none
     and timing_is_true
@@ -83,7 +83,7 @@ fn is_true_check(check: trays.Check, feeding: Feeding, now: Moment) -> Bool {
 fn is_true_correction(check: trays.Check, feeding: Feeding, now: Moment) -> Bool {
   feeding.trays is some(earlier)
     and earlier.timing is not :early
-    and not feeding.is_thinned
+    and not feeding.has_dropped_trays
     and (check.at, check.by, check.timing) == (earlier.at, earlier.by, earlier.timing)
     and check.corrected_at == some(now)
     and (check.change_percent <= 0 or check.timing is :on_time)
@@ -97,7 +97,7 @@ fn correction(was: Feeding?, is_now: Feeding?) -> (trays.Check, trays.Check)? {
 }
 
 // Whether `basis` is just how things stood before a final check that `after` is the first to have.
-fn State.is_true_basis(self, after: State, pond_name: Str, basis: Basis) -> Bool {
+fn State.is_true_check_basis(self, after: State, pond_name: Str, basis: CheckBasis) -> Bool {
   basis.crop.pond == pond_name
     and basis.crop.last_feeding is some(id)
     and @feedings.get(id) is some(feeding)
@@ -117,12 +117,12 @@ fn State.is_true_basis(self, after: State, pond_name: Str, basis: Basis) -> Bool
 fn State.has_new_timely_figures(
   self,
   pond_name: Str,
-  basis: Basis,
+  basis: CheckBasis,
   after: State,
   now: Moment,
 ) -> Bool {
-  @bases.get(pond_name) is some(earlier)
-    and basis == Basis { ..earlier, timely_left: basis.timely_left }
+  @check_bases.get(pond_name) is some(earlier)
+    and basis == CheckBasis { ..earlier, timely_left: basis.timely_left }
     and basis.crop.last_feeding is some(id)
     and after.feedings.get(id) is some(feeding)
     and feeding.trays is some(check)
@@ -140,9 +140,9 @@ fn State.is_recounted(
   now: Moment,
 ) -> Bool {
   crop = @crops.get(feeding.crop) else return false
-  basis = @open_basis(feeding.crop, crop) else return false
+  basis = @open_check_basis(feeding.crop, crop) else return false
   right = basis.put_right(crop, feeding, feeding.trays else return false, check.left_percent, now)
   check == right.check
     and after.crops.get(feeding.crop) == some(right.crop)
-    and after.bases.get(crop.pond) == some(right.basis)
+    and after.check_bases.get(crop.pond) == some(right.basis)
 }

@@ -33,11 +33,13 @@ test "no new check replaces a final one, and no check is erased" {
   expect not may_save_check(check_of(timing, 2h), none, 4h)
 }
 
-fn State.edit_basis(edit self, change: fn(edit Basis)) { expect @bases.update("north", change) }
+fn State.edit_basis(edit self, change: fn(edit CheckBasis)) {
+  expect @check_bases.update("north", change)
+}
 
 const basis_rule = "a tray check keeps what it was worked out from"
 
-fn falsify(edit basis: Basis) {
+fn falsify(edit basis: CheckBasis) {
   match each(0..6) {
     0 => basis.crop.appetite = 200
     1 => basis.feed = Ledger(1)

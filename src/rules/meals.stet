@@ -53,8 +53,12 @@ fn enforce_meal_rules(before: State, after: State, edit tx: Tx) {
   follows_plan = after.feedings.all_changes(before.feedings, (_, was, is_now) => {
     later = is_now else return true
     earlier = was else return before.is_as_planned(later, tx.user_id, tx.now)
-    later
-      == Feeding { ..earlier, feed: later.feed, trays: later.trays, is_thinned: later.is_thinned }
+    later == Feeding {
+      ..earlier,
+      feed: later.feed,
+      trays: later.trays,
+      has_dropped_trays: later.has_dropped_trays,
+    }
   })
 
   kept_plan = tx.keeps_rule("a feeding follows the plan, and keeps its window", follows_plan)
@@ -85,5 +89,5 @@ fn State.is_as_planned(self, feeding: Feeding, user_id: Str, now: Moment) -> Boo
     and feeding.trays_open == now + 1m * pond.plan.tray_window.opens_after_minutes
     and feeding.trays_close == now + 1m * pond.plan.tray_window.closes_after_minutes
     and feeding.trays is none
-    and not feeding.is_thinned
+    and not feeding.has_dropped_trays
 }

@@ -85,7 +85,7 @@ test "a feeding follows the plan, and keeps its window" {
 test "a new feeding is for the crop's ration, and its trays haven't been checked" {
   wrong = each(
     Feeding { ..breakfast(), feed: Ledger(20_001) },
-    Feeding { ..breakfast(), is_thinned: true },
+    Feeding { ..breakfast(), has_dropped_trays: true },
     Feeding { ..breakfast(), trays: check_of(:on_time, 0s) },
   )
 

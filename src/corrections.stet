@@ -1,14 +1,17 @@
-// Putting a final tray check right. Its trays are counted again from where they were first counted,
-// so they count once however often that's done.
+// Correcting a tray check or a partial catch. Each saves its basis, which is the crop as it was
+// just before, with whatever else its effect was worked out from. A correction starts again from
+// that basis, so it replaces the effect and never adds to it. The lookups in state.stet say how
+// long a basis stays open.
 import ./appetite
+import ./catching { Catch }
 import ./crop { Crop, no_more_have_survived }
 import ./feed_table { FeedTable }
 import ./feeding { Feeding }
 import ./ledger { Ledger }
 import ./trays { Check, Leftovers }
 
-// What a final check was worked out from. The feed and the table may be changed afterward.
-pub data Basis {
+// What a final tray check was worked out from. The feed and the table may be changed afterward.
+pub data CheckBasis {
   crop: Crop,  // just before the check
   feed: Ledger,
   is_shortened: Bool,
@@ -17,31 +20,31 @@ pub data Basis {
   timely_left: Leftovers,  // the check's first figures, until others come inside the window
 }
 
-pub fn Basis.new(
+pub fn CheckBasis.new(
   crop: Crop,
   feeding: Feeding,
   rates: FeedTable,
   samples: Size,
   left: Leftovers,
-) -> Basis {
+) -> CheckBasis {
   (feed, is_shortened) = (feeding.feed, feeding.is_shortened)
-  Basis { crop, feed, is_shortened, rates, samples, timely_left: left }
+  CheckBasis { crop, feed, is_shortened, rates, samples, timely_left: left }
 }
 
 // The check as it would have been judged with these figures.
-fn Basis.judged(self, check: Check, left: Leftovers) -> Check {
+fn CheckBasis.judged(self, check: Check, left: Leftovers) -> Check {
   change_percent = trays.change_for(check.timing, left, @feed, @is_shortened)
   Check { ..check, left_percent: left, change_percent }
 }
 
-fn Basis.crop_after(self, check: Check) -> Crop {
+fn CheckBasis.crop_after(self, check: Check) -> Crop {
   @crop.after_trays(check, @feed, @is_shortened, @rates)
 }
 
-pub data Recount { crop: Crop, check: Check, basis: Basis }
+pub data Recount { crop: Crop, check: Check, basis: CheckBasis }
 
 // `crop` and `check` are as they stand now.
-pub fn Basis.put_right(
+pub fn CheckBasis.put_right(
   self,
   crop: Crop,
   feeding: Feeding,
@@ -50,7 +53,7 @@ pub fn Basis.put_right(
   now: Moment,
 ) -> Recount {
   claim result.check.left_percent == left
-  claim result.basis == Basis { ..self, timely_left: result.basis.timely_left }
+  claim result.basis == CheckBasis { ..self, timely_left: result.basis.timely_left }
   claim result.crop.head_count() == crop.head_count()
 
   // The same figures again change nothing. With others, a check that couldn't raise the ration at
@@ -93,8 +96,41 @@ pub fn Basis.put_right(
       finding: counted.finding,
     },
     check: Check { ..@crop.recorded(standing), left_percent: left, corrected_at: now },
-    basis: Basis { ..self, timely_left },
+    basis: CheckBasis { ..self, timely_left },
   }
+}
+
+// What a partial catch's cut was worked out from. The table may be changed afterward.
+pub data CatchBasis {
+  catch_id: Text,
+  crop: Crop,  // just before the catch
+  rates: FeedTable,
+  samples: Size,  // how many the crop had had
+}
+
+// The crop as it would be if the catch had been recorded like this.
+pub fn CatchBasis.crop_after(self, haul: Catch) -> Crop {
+  require haul.count() < @crop.head_count()
+
+  // Even a catch of none would take a pond that's thought empty to appetite's floor.
+  if haul.count() == 0 { return @crop }
+  @crop.after_partial_catch(haul.count(), @rates, haul.at)
+}
+
+// Whether `crop` differs from the one before the catch only in what that catch could move.
+pub fn CatchBasis.accounts_for(self, crop: Crop, haul: Catch) -> Bool {
+  not haul.is_final
+    and crop.taken == @crop.taken + haul.count()
+    and crop.stocked == @crop.stocked
+    and crop == Crop {
+      ..@crop,
+      taken: crop.taken,
+      appetite: crop.appetite,
+      baseline: crop.baseline,
+      intake: crop.intake,
+      intake_tail: crop.intake_tail,
+      finding: crop.finding,
+    }
 }
 
 // Whether the two have the same appetite, run of empty trays and estimate of what the pond eats,
@@ -107,7 +143,7 @@ spec fn is_counted_alike(one: Crop, other: Crop) -> Bool {
 // Whatever earlier figures have done to `crop`, `check` and `timely_left`. `unchecked` is the
 // feeding as it was just before its check.
 pub proof fn new_figures_count_as_if_sent_first(
-  basis: Basis,
+  basis: CheckBasis,
   unchecked: Feeding,
   crop: Crop,
   check: Check,
@@ -147,7 +183,7 @@ pub proof fn figures_after_the_window_gain_nothing(
   spec first = unchecked.judge_trays(timely, check.by, check.at)
   spec counted = before.after_trays(first, unchecked.feed, unchecked.is_shortened, rates)
   spec alone = Crop { ..counted, taken: crop.taken }
-  spec basis = Basis(before, unchecked, rates, samples, timely)
+  spec basis = CheckBasis(before, unchecked, rates, samples, timely)
   spec right = basis.put_right(crop, unchecked, check, left, now)
 
   require check.timing == first.timing and crop.is_no_better_off_than(alone)
@@ -161,7 +197,7 @@ pub proof fn figures_after_the_window_gain_nothing(
 }
 
 proof fn fuller_trays_give_no_more(
-  basis: Basis,
+  basis: CheckBasis,
   check: Check,
   fuller: Leftovers,
   other: Leftovers,
@@ -177,7 +213,7 @@ proof fn fuller_trays_give_no_more(
   a_smaller_change_gives_no_more(basis, basis.judged(check, fuller), basis.judged(check, other))
 }
 
-proof fn a_smaller_change_gives_no_more(basis: Basis, low: Check, high: Check) {
+proof fn a_smaller_change_gives_no_more(basis: CheckBasis, low: Check, high: Check) {
   require low.at == high.at
     and low.timing == high.timing
     and low.change_percent <= high.change_percent

@@ -17,7 +17,7 @@ fn first_check(crop: Crop, timing: Timing, left: Leftover) -> Recount {
   Recount {
     crop: crop.after_trays(check, feeding.feed, false, standard_table()),
     check: crop.recorded(check),
-    basis: Basis(crop, feeding, standard_table(), 0, [left]),
+    basis: CheckBasis(crop, feeding, standard_table(), 0, [left]),
   }
 }
 
