@@ -8,7 +8,7 @@ import ./crop { Crop, no_more_have_survived }
 import ./feed_table { FeedTable }
 import ./feeding { Feeding }
 import ./ledger { Ledger }
-import ./trays { Check, Leftovers }
+import ./trays { Check, Leftovers, Portion }
 
 // What a final tray check was worked out from. The feed and the table may be changed afterward.
 pub data CheckBasis {
@@ -31,14 +31,16 @@ pub fn CheckBasis.new(
   CheckBasis { crop, feed, is_shortened, rates, samples, timely_left: left }
 }
 
+fn CheckBasis.portion(self) -> Portion { Portion { feed: @feed, is_shortened: @is_shortened } }
+
 // The check as it would have been judged with these figures.
 fn CheckBasis.judged(self, check: Check, left: Leftovers) -> Check {
-  change_percent = trays.change_for(check.timing, left, @feed, @is_shortened)
+  change_percent = trays.change_for(check.timing, left, @portion())
   Check { ..check, left_percent: left, change_percent }
 }
 
 fn CheckBasis.crop_after(self, check: Check) -> Crop {
-  @crop.after_trays(check, @feed, @is_shortened, @rates)
+  @crop.after_trays(check, @portion(), @rates)
 }
 
 pub data Recount { crop: Crop, check: Check, basis: CheckBasis }
@@ -161,7 +163,7 @@ pub proof fn new_figures_count_as_if_sent_first(
   claim right.check == Check { ..basis.crop.recorded(first), corrected_at: now }
   claim is_counted_alike(
     right.crop,
-    basis.crop.after_trays(first, unchecked.feed, unchecked.is_shortened, basis.rates),
+    basis.crop.after_trays(first, unchecked.portion(), basis.rates),
   )
 }
 
@@ -181,7 +183,7 @@ pub proof fn figures_after_the_window_gain_nothing(
   require crop.taken < before.stocked
 
   spec first = unchecked.judge_trays(timely, check.by, check.at)
-  spec counted = before.after_trays(first, unchecked.feed, unchecked.is_shortened, rates)
+  spec counted = before.after_trays(first, unchecked.portion(), rates)
   spec alone = Crop { ..counted, taken: crop.taken }
   spec basis = CheckBasis(before, unchecked, rates, samples, timely)
   spec right = basis.put_right(crop, unchecked, check, left, now)
@@ -206,7 +208,7 @@ proof fn fuller_trays_give_no_more(
   claim basis.crop_after(basis.judged(check, fuller))
     .is_no_better_off_than(basis.crop_after(basis.judged(check, other)))
 
-  trays.fuller_trays_cut_no_less(check.timing, fuller, other, basis.feed, basis.is_shortened)
+  trays.fuller_trays_cut_no_less(check.timing, fuller, other, basis.portion())
   appetite.fuller_trays_show_no_more_eaten(
     basis.crop.intake, basis.crop.appetite, basis.feed, fuller, other,
   )

@@ -15,7 +15,7 @@ fn first_check(crop: Crop, timing: Timing, left: Leftover) -> Recount {
   check =
     feeding.judge_trays([left], "hal", if timing is :late { closes + 1m } else { closes - 9m })
   Recount {
-    crop: crop.after_trays(check, feeding.feed, false, standard_table()),
+    crop: crop.after_trays(check, feeding.portion(), standard_table()),
     check: crop.recorded(check),
     basis: CheckBasis(crop, feeding, standard_table(), 0, [left]),
   }

@@ -2,7 +2,6 @@
 import server/store
 import ./appetite { Appetite, EmptyRun, Intake, IntakeTail, PastAppetite, tail_scale }
 import ./feed_table { FeedTable, Percent, ShrimpWeight }
-import ./ledger { Ledger }
 import ./trays
 
 pub type ShrimpCount = Int where 1 <= it <= 100_000_000
@@ -120,12 +119,11 @@ pub fn Crop.is_no_better_off_than(self, other: Crop) -> Bool {
 pub fn Crop.after_trays(
   self,
   check: trays.Check,
-  feed: Ledger,
-  is_shortened: Bool,
+  portion: trays.Portion,
   rates: FeedTable,
 ) -> Crop {
   // What's kept for the next sample includes this check's cut.
-  claim if trays.is_fair_test(check.timing, feed, is_shortened) {
+  claim if trays.is_fair_test(check.timing, portion) {
     result.finding is some(kept)
       and kept.appetite == result.appetite
       and kept.weighing == @last_weighing
@@ -148,7 +146,7 @@ pub fn Crop.after_trays(
   // Shrimp are only taken for dead if feed was left over, however little they were offered.
   claim if result.intake < @intake { not check.left_percent.all(tray => tray == 0) }
 
-  is_fair = trays.is_fair_test(check.timing, feed, is_shortened)
+  is_fair = trays.is_fair_test(check.timing, portion)
   empty_run = @empty_run_after(check, is_fair)
   var next = Crop {
     ..self,
@@ -158,7 +156,7 @@ pub fn Crop.after_trays(
   }
 
   if is_fair {
-    next.intake = appetite.intake_after_meal(@intake, @appetite, feed, check.left_percent)
+    next.intake = appetite.intake_after_meal(@intake, @appetite, portion.feed, check.left_percent)
     next.finding = Finding {
       counts_from: check.at,
       weighing: @last_weighing,

@@ -3,7 +3,7 @@ import ./helpers { standard_plan, standard_table }
 import ./ledger { Ledger }
 import ./ration { ration_g }
 import ./shares
-import ./trays { Leftovers, Timing }
+import ./trays { Leftovers, Portion, Timing }
 
 const start = Moment.epoch()
 const stocked = Crop("north", 100_000, 10, start)
@@ -14,12 +14,11 @@ fn Crop.checked(
   timing: Timing = :on_time,
   is_shortened: Bool = false,
 ) -> Crop {
-  feed = Ledger(1_000)
-  change_percent = trays.change_for(timing, left, feed, is_shortened)
+  portion = Portion { feed: Ledger(1_000), is_shortened }
+  change_percent = trays.change_for(timing, left, portion)
   @after_trays(
     trays.Check { at: start, by: "hal", left_percent: left, timing, change_percent },
-    feed,
-    is_shortened,
+    portion,
     standard_table(),
   )
 }

@@ -1,7 +1,7 @@
 // One meal that a pond was given, and the check of its trays.
 import server/store
 import ./ledger { Ledger }
-import ./trays { Leftovers, Timing }
+import ./trays { Leftovers, Portion, Timing }
 import ./water
 
 // The window is fixed when the feed goes in, so a change of plan can't make a late check timely.
@@ -20,6 +20,8 @@ pub data Feeding {
 
 pub Feeding is store.Row { has_dropped_trays as "is_thinned" }
 
+pub fn Feeding.portion(self) -> Portion { Portion { feed: @feed, is_shortened: @is_shortened } }
+
 // Trays count once. An early check doesn't count, so they can be checked again after one.
 pub fn Feeding.has_final_check(self) -> Bool {
   @trays is some(earlier) and earlier.timing is not :early
@@ -33,7 +35,7 @@ pub fn Feeding.judge_trays(self, left: Leftovers, by: Str, now: Moment) -> trays
   claim if now < @trays_open or now > @trays_close { result.change_percent <= 0 }
 
   timing = @timing(now)
-  change_percent = trays.change_for(timing, left, @feed, @is_shortened)
+  change_percent = trays.change_for(timing, left, @portion())
   trays.Check { at: now, by, left_percent: left, timing, change_percent }
 }
 

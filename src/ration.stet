@@ -3,7 +3,6 @@ import ./appetite { Appetite }
 import ./crop { Crop, a_catch_keeps_the_order }
 import ./feed_table { FeedTable, ShrimpWeight }
 import ./feeding { Feeding }
-import ./ledger { Ledger }
 import ./shares { Share, whole_day }
 import ./trays { Leftovers }
 
@@ -43,12 +42,7 @@ pub proof fn untimely_trays_hold_a_crop_back(
 ) {
   require checked < feeding.trays_open or checked > feeding.trays_close
   claim is_held_back(
-    crop.after_trays(
-      feeding.judge_trays(left, by, checked),
-      feeding.feed,
-      feeding.is_shortened,
-      rates,
-    ),
+    crop.after_trays(feeding.judge_trays(left, by, checked), feeding.portion(), rates),
     crop,
   )
 }
@@ -68,14 +62,13 @@ pub proof fn later_trays_keep_it_back(
   less: Crop,
   more: Crop,
   check: trays.Check,
-  feed: Ledger,
-  is_shortened: Bool,
+  portion: trays.Portion,
   rates: FeedTable,
 ) {
   require is_held_back(less, more)
   claim is_held_back(
-    less.after_trays(check, feed, is_shortened, rates),
-    more.after_trays(check, feed, is_shortened, rates),
+    less.after_trays(check, portion, rates),
+    more.after_trays(check, portion, rates),
   )
 }
 
@@ -103,19 +96,18 @@ pub proof fn samples_and_trays_leave_it_no_better_off(
   more: Crop,
   weight: ShrimpWeight,
   check: trays.Check,
-  feed: Ledger,
-  is_shortened: Bool,
+  portion: trays.Portion,
   rates: FeedTable,
   now: Moment,
 ) {
   require less.is_no_better_off_than(more)
   claim less.after_sample(weight, rates, now)
     .is_no_better_off_than(more.after_sample(weight, rates, now))
-  claim less.after_trays(check, feed, is_shortened, rates)
-    .is_no_better_off_than(more.after_trays(check, feed, is_shortened, rates))
+  claim less.after_trays(check, portion, rates)
+    .is_no_better_off_than(more.after_trays(check, portion, rates))
 
   a_sample_keeps_it_back(less, more, weight, rates, now)
-  later_trays_keep_it_back(less, more, check, feed, is_shortened, rates)
+  later_trays_keep_it_back(less, more, check, portion, rates)
 }
 
 pub proof fn held_back_gets_no_more(
@@ -142,12 +134,7 @@ pub proof fn untimely_trays_never_raise_a_ration(
 ) {
   require checked < feeding.trays_open or checked > feeding.trays_close
   claim ration_g(
-    crop.after_trays(
-      feeding.judge_trays(left, by, checked),
-      feeding.feed,
-      feeding.is_shortened,
-      rates,
-    ),
+    crop.after_trays(feeding.judge_trays(left, by, checked), feeding.portion(), rates),
     rates,
     share,
     next_meal,

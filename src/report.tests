@@ -101,7 +101,7 @@ test "survival settles at the share of the table's feed that the pond really eat
   }
 
   for _ in 0..80 {
-    crop = crop.after_trays(check, feed, false, standard_table())
+    crop = crop.after_trays(check, trays.Portion { feed }, standard_table())
   }
 
   eaten_g = min(feed.given_g * (100 - left) / 100, table_g)

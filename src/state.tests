@@ -127,7 +127,7 @@ fn thinned_farm() -> State {
 fn State.check_trays(edit self, left: trays.Leftover, now: Moment, by: Str = "ann") {
   (crop, fed) = (@crop("c"), breakfast())
   check = fed.judge_trays([left], by, now)
-  @crops.put("c", crop.after_trays(check, fed.feed, false, standard_table()))
+  @crops.put("c", crop.after_trays(check, fed.portion(), standard_table()))
   @edit_feeding(feeding => { feeding.trays = check })
   @check_bases.put("north", CheckBasis(crop, fed, standard_table(), 0, [left]))
 }

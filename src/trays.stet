@@ -36,27 +36,32 @@ pub data Check {
 
 pub Check is Json { writes_null = true }
 
+// What a pond was served at one meal, which is what its trays are judged against.
+pub data Portion { feed: Ledger, is_shortened: Bool = false }
+
 // Whether the trays show the pond's whole appetite. Empty trays don't if they were lifted at the
 // wrong time, if the meal was shortened, or if much of the ration never went in.
-pub fn is_fair_test(timing: Timing, feed: Ledger, is_shortened: Bool) -> Bool {
-  timing is :on_time and not is_shortened and feed.given_g * 10 >= feed.issued_g * 9
+pub fn is_fair_test(timing: Timing, portion: Portion) -> Bool {
+  timing is :on_time
+    and not portion.is_shortened
+    and portion.feed.given_g * 10 >= portion.feed.issued_g * 9
 }
 
 // A crop that keeps emptying its trays may get more than this raise, as appetite.stet says.
-pub fn change_for(timing: Timing, left: Leftovers, feed: Ledger, is_shortened: Bool) -> Change {
+pub fn change_for(timing: Timing, left: Leftovers, portion: Portion) -> Change {
   claim result <= 5
   claim (result > 0)
     == (timing is :on_time
       and left.all(tray => tray == 0)
-      and not is_shortened
-      and feed.given_g * 10 >= feed.issued_g * 9)
+      and not portion.is_shortened
+      and portion.feed.given_g * 10 >= portion.feed.issued_g * 9)
 
   // Feed that's left over is never ignored, once the shrimp have had time to eat it.
   claim if timing is not :early and left.sum() > 10 * left.size { result <= -10 }
 
   if timing is :early { return 0 }
   if left.all(tray => tray == 0) {
-    return if is_fair_test(timing, feed, is_shortened) { 5 } else { 0 }
+    return if is_fair_test(timing, portion) { 5 } else { 0 }
   }
 
   cut_for(left.sum().ceil_div(left.size))
@@ -73,13 +78,11 @@ pub proof fn fuller_trays_cut_no_less(
   timing: Timing,
   fuller: Leftovers,
   other: Leftovers,
-  feed: Ledger,
-  is_shortened: Bool,
+  portion: Portion,
 ) {
   require is_fuller(fuller, other)
   claim not fuller.all(tray => tray == 0)
-  claim change_for(timing, fuller, feed, is_shortened)
-    <= change_for(timing, other, feed, is_shortened)
+  claim change_for(timing, fuller, portion) <= change_for(timing, other, portion)
 
   means_in_order(other.sum(), other.size, fuller.sum(), fuller.size)
 }

@@ -142,10 +142,7 @@ fn check_trays(caller: SignedIn<Text>, request: Request, id: Str, seen: TraysSee
     check_not_dropped(feeding)
     check = feeding.judge_trays(seen.left_percent, tx.user_id, tx.now)
     rates = state.table_for(crop)
-    state.crops.put(
-      feeding.crop,
-      crop.after_trays(check, feeding.feed, feeding.is_shortened, rates),
-    )
+    state.crops.put(feeding.crop, crop.after_trays(check, feeding.portion(), rates))
     if check.timing is not :early {
       samples = state.samples.count_under(feeding.crop)
       state.check_bases.put(crop.pond, CheckBasis(crop, feeding, rates, samples, seen.left_percent))

@@ -42,15 +42,14 @@ fn State.is_within_timely_figures(self, crop_id: Str, crop: Crop, now: Moment) -
   basis = @open_check_basis(crop_id, crop) else return false
   feeding = @feedings.get(crop.last_feeding else return false) else return false
   check = feeding.trays else return false
+  portion = trays.Portion { feed: basis.feed, is_shortened: basis.is_shortened }
   timely = trays.Check {
     ..check,
     left_percent: basis.timely_left,
-    change_percent: trays.change_for(
-      check.timing, basis.timely_left, basis.feed, basis.is_shortened,
-    ),
+    change_percent: trays.change_for(check.timing, basis.timely_left, portion),
   }
 
-  after_timely = basis.crop.after_trays(timely, basis.feed, basis.is_shortened, basis.rates)
+  after_timely = basis.crop.after_trays(timely, portion, basis.rates)
   may_raise = check.timing is :on_time and not basis.is_shortened
   check.corrected_at == some(now)
     and not feeding.has_dropped_trays
