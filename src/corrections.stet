@@ -2,12 +2,12 @@
 // just before, with whatever else its effect was worked out from. A correction starts again from
 // that basis, so it replaces the effect and never adds to it. The lookups in state.stet say how
 // long a basis stays open.
-import ./appetite
 import ./catching { Catch }
-import ./crop { Crop, no_more_have_survived }
+import ./crop { Crop }
 import ./feed_table { FeedTable }
 import ./feeding { Feeding }
 import ./ledger { Ledger }
+import ./no_more_feed { fuller_trays_give_no_more }
 import ./trays { Check, Leftovers, Portion }
 
 // What a final tray check was worked out from. The feed and the table may be changed afterward.
@@ -31,15 +31,17 @@ pub fn CheckBasis.new(
   CheckBasis { crop, feed, is_shortened, rates, samples, timely_left: left }
 }
 
-fn CheckBasis.portion(self) -> Portion { Portion { feed: @feed, is_shortened: @is_shortened } }
+internal fn CheckBasis.portion(self) -> Portion {
+  Portion { feed: @feed, is_shortened: @is_shortened }
+}
 
 // The check as it would have been judged with these figures.
-fn CheckBasis.judged(self, check: Check, left: Leftovers) -> Check {
+internal fn CheckBasis.judged(self, check: Check, left: Leftovers) -> Check {
   change_percent = trays.change_for(check.timing, left, @portion())
   Check { ..check, left_percent: left, change_percent }
 }
 
-fn CheckBasis.crop_after(self, check: Check) -> Crop {
+internal fn CheckBasis.crop_after(self, check: Check) -> Crop {
   @crop.after_trays(check, @portion(), @rates)
 }
 
@@ -165,61 +167,4 @@ pub proof fn new_figures_count_as_if_sent_first(
     right.crop,
     basis.crop.after_trays(first, unchecked.portion(), basis.rates),
   )
-}
-
-// `alone` is the crop as the figures `timely` left it. `crop` and `check` are as they stand now, so
-// this holds however many corrections have come since the window closed.
-pub proof fn figures_after_the_window_gain_nothing(
-  before: Crop,
-  unchecked: Feeding,
-  rates: FeedTable,
-  samples: Size,
-  timely: Leftovers,
-  crop: Crop,
-  check: Check,
-  left: Leftovers,
-  now: Moment,
-) {
-  require crop.taken < before.stocked
-
-  spec first = unchecked.judge_trays(timely, check.by, check.at)
-  spec counted = before.after_trays(first, unchecked.portion(), rates)
-  spec alone = Crop { ..counted, taken: crop.taken }
-  spec basis = CheckBasis(before, unchecked, rates, samples, timely)
-  spec right = basis.put_right(crop, unchecked, check, left, now)
-
-  require check.timing == first.timing and crop.is_no_better_off_than(alone)
-  require check.timing is :late or now > unchecked.trays_close
-
-  claim right.crop.is_no_better_off_than(alone) and right.basis == basis
-  claim right.crop.likely_survival() <= alone.likely_survival()
-
-  if trays.is_fuller(left, timely) { fuller_trays_give_no_more(basis, check, left, timely) }
-  no_more_have_survived(right.crop, alone)
-}
-
-proof fn fuller_trays_give_no_more(
-  basis: CheckBasis,
-  check: Check,
-  fuller: Leftovers,
-  other: Leftovers,
-) {
-  require trays.is_fuller(fuller, other)
-  claim basis.crop_after(basis.judged(check, fuller))
-    .is_no_better_off_than(basis.crop_after(basis.judged(check, other)))
-
-  trays.fuller_trays_cut_no_less(check.timing, fuller, other, basis.portion())
-  appetite.fuller_trays_show_no_more_eaten(
-    basis.crop.intake, basis.crop.appetite, basis.feed, fuller, other,
-  )
-  a_smaller_change_gives_no_more(basis, basis.judged(check, fuller), basis.judged(check, other))
-}
-
-proof fn a_smaller_change_gives_no_more(basis: CheckBasis, low: Check, high: Check) {
-  require low.at == high.at
-    and low.timing == high.timing
-    and low.change_percent <= high.change_percent
-  require low.change_percent <= 0
-    or (low.left_percent.all(tray => tray == 0) and high.left_percent.all(tray => tray == 0))
-  claim Crop { ..basis.crop_after(low), empty_run: 0 }.is_no_hungrier_than(basis.crop_after(high))
 }

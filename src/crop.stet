@@ -50,11 +50,11 @@ pub fn Crop.new(pond: Str, stocked: ShrimpCount, weight: ShrimpWeight, now: Mome
 pub fn Crop.head_count(self) -> ShrimpCount { @stocked - @taken }
 
 // Shrimp are counted in parts, so that any percentage of them is exact.
-const parts_per_shrimp = 100_00
-type Parts = Int where 0 <= it <= 100_000_000 * parts_per_shrimp
+internal const parts_per_shrimp = 100_00
+internal type Parts = Int where 0 <= it <= 100_000_000 * parts_per_shrimp
 
 // If the pond eats 70% of what its head count would at this weight, about 70% are alive.
-fn Crop.alive(self) -> Parts {
+internal fn Crop.alive(self) -> Parts {
   claim result <= @head_count() * parts_per_shrimp
 
   if not @has_losses() { return @head_count() * parts_per_shrimp }
@@ -62,7 +62,7 @@ fn Crop.alive(self) -> Parts {
 }
 
 // None are taken for dead until the trays have had a fair test.
-fn Crop.has_losses(self) -> Bool { @finding is not none and @intake < 100 }
+internal fn Crop.has_losses(self) -> Bool { @finding is not none and @intake < 100 }
 
 pub fn Crop.likely_count(self) -> Size { @alive() / parts_per_shrimp }
 
@@ -96,7 +96,7 @@ pub fn Crop.measured(self) -> Weighing {
 
 // Whether neither appetite is above `other`'s: the present one, or the one that's kept for the next
 // sample. Nor is the faster raise any closer. An appetite only has a meaning beside its weighing,
-// so those have to be the same.
+// so those have to be the same. no_more_feed.stet builds on this.
 pub fn Crop.is_no_hungrier_than(self, other: Crop) -> Bool {
   @last_weighing == other.last_weighing
     and @appetite <= other.appetite
@@ -104,16 +104,6 @@ pub fn Crop.is_no_hungrier_than(self, other: Crop) -> Bool {
     and @finding?.counts_from == other.finding?.counts_from
     and @finding?.weighing == other.finding?.weighing
     and (@finding?.appetite else 5) <= (other.finding?.appetite else 5)
-}
-
-// The same shrimp, which are no hungrier, and aren't thought to eat more: now, or by what's kept
-// for the next sample. That matters to a ration too, since a catch's cut goes by the likely count.
-pub fn Crop.is_no_better_off_than(self, other: Crop) -> Bool {
-  (@stocked, @taken, @harvest) == (other.stocked, other.taken, other.harvest)
-    and @is_no_hungrier_than(other)
-    and @intake <= other.intake
-    and @intake_tail == other.intake_tail
-    and (@finding?.intake else 0) <= (other.finding?.intake else 0)
 }
 
 pub fn Crop.after_trays(
@@ -298,14 +288,14 @@ pub fn Crop.after_partial_catch(self, count: Size, rates: FeedTable, now: Moment
   next
 }
 
-fn Crop.alive_after(self, count: Size) -> Parts {
+internal fn Crop.alive_after(self, count: Size) -> Parts {
   require count < @head_count()
 
   max(@alive() - count * parts_per_shrimp, 0)
 }
 
 // The appetite at which each live shrimp that's left gets as much as it did at `before`.
-fn Crop.cut_by_catch(self, before: PastAppetite, count: Size) -> PastAppetite {
+internal fn Crop.cut_by_catch(self, before: PastAppetite, count: Size) -> PastAppetite {
   require count < @head_count()
   claim result <= before
 
@@ -341,54 +331,4 @@ proof fn no_more_per_head(before: Int, head_count: Int, count: Int, alive: Int, 
   require before >= 0 and 0 <= count < head_count and 0 < alive <= head_count * 100_00
   require for_all * alive <= before * head_count * (alive - count * 100_00)
   claim for_all <= before * (head_count - count)
-}
-
-pub proof fn no_more_have_survived(less: Crop, more: Crop) {
-  require less.is_no_better_off_than(more)
-  claim less.likely_survival() <= more.likely_survival()
-}
-
-// A catch leaves the less hungry of two crops so, unless more of it is thought alive.
-pub proof fn a_catch_keeps_the_order(
-  less: Crop,
-  more: Crop,
-  count: Size,
-  rates: FeedTable,
-  now: Moment,
-) {
-  require less.is_no_hungrier_than(more)
-    and count < less.head_count()
-    and less.head_count() == more.head_count()
-  require less.intake <= more.intake and less.intake_tail == more.intake_tail
-  claim less.after_partial_catch(count, rates, now)
-    .is_no_hungrier_than(more.after_partial_catch(count, rates, now))
-
-  if more.has_losses() and less.finding is some(low) and more.finding is some(high) {
-    cuts_in_order(less, more, less.appetite, more.appetite, count)
-    cuts_in_order(less, more, low.appetite, high.appetite, count)
-    (lower, higher) =
-      (less.after_partial_catch(count, rates, now), more.after_partial_catch(count, rates, now))
-    prove lower.appetite <= higher.appetite
-  }
-}
-
-proof fn cuts_in_order(less: Crop, more: Crop, low: PastAppetite, high: PastAppetite, count: Size) {
-  require low <= high
-    and count < less.head_count()
-    and less.head_count() == more.head_count()
-    and less.alive() <= more.alive()
-  claim less.cut_by_catch(low, count) <= more.cut_by_catch(high, count)
-
-  (head_count, left, alive) = (less.head_count(), less.alive_after(count), less.alive())
-  (more_left, more_alive) = (more.alive_after(count), more.alive())
-  if left > 0 {
-    lower = (low.units * head_count).mul_div(left, alive, :floor) else 0
-    higher = (high.units * head_count).mul_div(more_left, more_alive, :floor) else 0
-    mul_monotonic(alive, more_alive, count * parts_per_shrimp)
-    appetite.parts_in_order(low.units * head_count, left, alive, more_left, more_alive)
-    mul_monotonic(low.units * head_count, high.units * head_count, more_left)
-    prove lower <= higher
-    prove less.cut_by_catch(low, count).units == lower / (head_count - count)
-    appetite.parts_in_order(1, lower, head_count - count, higher, head_count - count)
-  }
 }
