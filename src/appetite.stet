@@ -6,11 +6,13 @@ import ./trays { Change, Leftovers }
 
 // The floor keeps some feed in the trays, so that a pond can recover. The ceiling stops trays that
 // something else is emptying from raising the ration forever.
-pub type Appetite = Percent where 5 <= it <= 200
+pub const floor: Percent = 5
+const ceiling: Percent = 200
+pub type Appetite = Percent where floor <= it <= ceiling
 
 // An earlier appetite, which is only remembered. A catch scales it down along with the present one,
 // and no floor stops it, so that the two stay in proportion.
-pub type PastAppetite = Percent where 0 <= it <= 200
+pub type PastAppetite = Percent where 0 <= it <= ceiling
 
 // How many fair tests in a row have found nothing on any tray. Any after the fifth count as that.
 const long_run = 5
@@ -41,7 +43,7 @@ pub fn baseline_after(
 ) -> PastAppetite {
   granted = changed(appetite, change, empty_run)
   moved = baseline.units * granted.units / asked_for(appetite, change, empty_run)
-  Percent.units(moved.clamp(min(baseline.units, 5_00), 200_00))
+  Percent.units(moved.clamp(min(baseline.units, floor.units), ceiling.units))
 }
 
 // Whether appetite is a fifth or more above or below its baseline.
@@ -83,11 +85,13 @@ pub fn rescaled(appetite: PastAppetite, need_before: Need, need_after: Need) -> 
   within_bounds(appetite.units * need_before / need_after)
 }
 
-pub fn within_bounds(hundredths: Int) -> Appetite { Percent.units(hundredths.clamp(5_00, 200_00)) }
+pub fn within_bounds(hundredths: Int) -> Appetite {
+  Percent.units(hundredths.clamp(floor.units, ceiling.units))
+}
 
 // What the pond really eats, on the same scale as appetite, and averaged over its recent meals so
 // that one bad day isn't taken for dead shrimp.
-pub type Intake = Percent where 0 <= it <= 200
+pub type Intake = Percent where 0 <= it <= ceiling
 
 // An intake's next eight decimal places. Only a catch sets them, so that the likely count of even
 // the largest crop falls by just what was caught.
@@ -138,7 +142,7 @@ pub proof fn parts_in_order(amount: Int, part: Int, whole: Int, other_part: Int,
 }
 
 pub fn intake_rescaled(intake: Intake, need_before: Need, need_after: Need) -> Intake {
-  Percent.units(min(intake.units * need_before / need_after, 200_00))
+  Percent.units(min(intake.units * need_before / need_after, ceiling.units))
 }
 
 // Lowers `kept` in the proportion that intake has fallen from `before` to `after`. It's rounded up,

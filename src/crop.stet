@@ -103,7 +103,7 @@ pub fn Crop.is_no_hungrier_than(self, other: Crop) -> Bool {
     and @empty_run <= other.empty_run
     and @finding?.counts_from == other.finding?.counts_from
     and @finding?.weighing == other.finding?.weighing
-    and (@finding?.appetite else 5) <= (other.finding?.appetite else 5)
+    and (@finding?.appetite else 0) <= (other.finding?.appetite else 0)
 }
 
 pub fn Crop.after_trays(
@@ -112,7 +112,8 @@ pub fn Crop.after_trays(
   portion: trays.Portion,
   rates: FeedTable,
 ) -> Crop {
-  // What's kept for the next sample includes this check's cut.
+  // What's kept for the next sample includes this check's cut. The claims in this file spell out
+  // appetite's floor of 5%, so that a slip in `appetite.floor` can't change them too.
   claim if trays.is_fair_test(check.timing, portion) {
     result.finding is some(kept)
       and kept.appetite == result.appetite
@@ -153,20 +154,30 @@ pub fn Crop.after_trays(
       appetite: next.appetite,
       intake: next.intake,
     }
-  } else if check.change_percent < 0 and @finding is some(finding) and finding.appetite > 5 {
-    // A later sample mustn't undo this cut. If one has since taken appetite to its ceiling, the
-    // pond was offered less than the finding says, and the cut comes off that.
-    offered_for = rates.need(@last_weighing.grown(rates, check.at))
-    found_for = rates.need(finding.weighing.grown(rates, check.at))
-    kept = min(
-      appetite.changed(finding.appetite, check.change_percent),
-      appetite.rescaled(next.appetite, offered_for, found_for),
-    )
-
-    next.finding = Finding { ..finding, appetite: kept }
+  } else if check.change_percent < 0
+      and @finding is some(finding)
+      and finding.appetite > appetite.floor {
+    cut = appetite.changed(finding.appetite, check.change_percent)
+    kept = next.kept_after_cut(finding, cut, rates, check.at)
+    next.finding = Finding { ..finding, appetite: appetite.within_bounds(kept.units) }
   }
 
   next
+}
+
+// The finding's appetite, once trays or a catch have cut this crop's. A later sample starts again
+// from the finding, and mustn't undo that. So it falls to `cut`, or further if that would stand for
+// more feed than the pond now gets, as it may if a sample has taken appetite to its ceiling.
+internal fn Crop.kept_after_cut(
+  self,
+  finding: Finding,
+  cut: PastAppetite,
+  rates: FeedTable,
+  now: Moment,
+) -> PastAppetite {
+  offered_for = rates.need(@last_weighing.grown(rates, now))
+  found_for = rates.need(finding.weighing.grown(rates, now))
+  Percent.units(min(cut.units, @appetite.units * offered_for / found_for))
 }
 
 fn Crop.empty_run_after(self, check: trays.Check, is_fair: Bool) -> EmptyRun {
@@ -269,19 +280,10 @@ pub fn Crop.after_partial_catch(self, count: Size, rates: FeedTable, now: Moment
   next.appetite = appetite.within_bounds(@cut_by_catch(@appetite, count).units)
   next.baseline = appetite.baseline_in_step(@baseline, @appetite, next.appetite)
 
-  // A later sample starts again from the finding, and mustn't undo this. As with a cut by the
-  // trays, the pond may be getting less than the finding says.
   finding = @finding else panic("a crop with losses has had a fair test")
-  offered_for = rates.need(@last_weighing.grown(rates, now))
-  found_for = rates.need(finding.weighing.grown(rates, now))
   next.finding = Finding {
     ..finding,
-    appetite: Percent.units(
-      min(
-        @cut_by_catch(finding.appetite, count).units,
-        next.appetite.units * offered_for / found_for,
-      )
-    ),
+    appetite: next.kept_after_cut(finding, @cut_by_catch(finding.appetite, count), rates, now),
     intake: appetite.intake_in_step(finding.intake, @intake, next.intake),
   }
 

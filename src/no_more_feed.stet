@@ -22,7 +22,7 @@
 // partial catch (rule 13) raises the next ration.
 import ./appetite { PastAppetite }
 import ./corrections { CheckBasis }
-import ./crop { Crop, parts_per_shrimp }
+import ./crop { Crop, Finding, parts_per_shrimp }
 import ./feed_table { FeedTable, ShrimpWeight }
 import ./feeding { Feeding }
 import ./ration { ration_g, table_daily_mg }
@@ -119,6 +119,32 @@ proof fn a_smaller_change_gives_no_more(basis: CheckBasis, low: Check, high: Che
   require low.change_percent <= 0
     or (low.left_percent.all(tray => tray == 0) and high.left_percent.all(tray => tray == 0))
   claim Crop { ..basis.crop_after(low), empty_run: 0 }.is_no_hungrier_than(basis.crop_after(high))
+
+  if basis.crop.finding is some(finding) {
+    kept_in_order(
+      basis.crop_after(low),
+      basis.crop_after(high),
+      finding,
+      finding,
+      basis.rates,
+      low.at,
+    )
+  }
+}
+
+// The step that trays and catches share keeps two findings in order. A `cut` of 200% is no cut, so
+// this is just about the feed that each pond now gets.
+proof fn kept_in_order(
+  less: Crop,
+  more: Crop,
+  low: Finding,
+  high: Finding,
+  rates: FeedTable,
+  now: Moment,
+) {
+  require less.appetite <= more.appetite and less.last_weighing == more.last_weighing
+  require low.weighing == high.weighing
+  claim less.kept_after_cut(low, 200, rates, now) <= more.kept_after_cut(high, 200, rates, now)
 }
 
 // Step 2: what keeps it so.
@@ -146,6 +172,12 @@ pub proof fn later_trays_keep_it_back(
     less.after_trays(check, portion, rates),
     more.after_trays(check, portion, rates),
   )
+
+  if less.finding is some(low) and more.finding is some(high) {
+    (lower, higher) =
+      (less.after_trays(check, portion, rates), more.after_trays(check, portion, rates))
+    kept_in_order(lower, higher, low, high, rates, check.at)
+  }
 }
 
 pub proof fn samples_and_trays_leave_it_no_better_off(
@@ -192,7 +224,7 @@ pub proof fn a_catch_keeps_it_back(
   if more.has_losses() and less.finding is some(low) and more.finding is some(high) {
     cuts_in_order(less, more, less.appetite, more.appetite, count)
     cuts_in_order(less, more, low.appetite, high.appetite, count)
-    prove lower.appetite <= higher.appetite
+    kept_in_order(lower, higher, low, high, rates, now)
   }
 }
 
