@@ -93,8 +93,7 @@ pub fn within_bounds(hundredths: Int) -> Appetite {
 // that one bad day isn't taken for dead shrimp.
 pub type Intake = Percent where 0 <= it <= ceiling
 
-// An intake's next eight decimal places. Only a catch sets them, so that the likely count of even
-// the largest crop falls by just what was caught.
+// An intake's next eight decimal places, which is enough for one shrimp in the largest crop.
 pub const tail_scale = 100_000_000
 pub type IntakeTail = Int where 0 <= it < tail_scale
 

@@ -33,7 +33,7 @@ pub data Crop {
   baseline: PastAppetite = 100,  // what `disagrees_with_trays` compares appetite with
   empty_run: EmptyRun = 0,
   intake: Intake = 100,
-  intake_tail: IntakeTail = 0,
+  intake_tail: IntakeTail = 0,  // more decimal places of `intake`, as `with_alive` explains
   finding: Finding? = none,
   last_feeding: Text? = none,  // its id
   harvest: Harvest? = none,
@@ -59,6 +59,19 @@ internal fn Crop.alive(self) -> Parts {
 
   if not @has_losses() { return @head_count() * parts_per_shrimp }
   @head_count() * @intake.units + @head_count() * @intake_tail / tail_scale
+}
+
+// The reverse of `alive`. A catch has to come off the likely count exactly, which takes more places
+// than `intake` has, so only this sets the tail, and only `alive` reads it. Trays and samples are
+// estimates, and move whole hundredths of a percent. They leave the tail as it is, since clearing
+// it would take shrimp for dead even when they had found nothing new.
+fn Crop.with_alive(take self, alive: Parts) -> Crop {
+  head_count = @head_count()
+  Crop {
+    ..self,
+    intake: Percent.units(alive / head_count),
+    intake_tail: (alive % head_count * tail_scale).ceil_div(head_count),
+  }
 }
 
 // None are taken for dead until the trays have had a fair test.
@@ -274,9 +287,7 @@ pub fn Crop.after_partial_catch(self, count: Size, rates: FeedTable, now: Moment
   var next = Crop { ..self, taken: @taken + count }
   if not @has_losses() { return next }
 
-  (left, head_count) = (@alive_after(count), next.head_count())
-  next.intake = Percent.units(left / head_count)
-  next.intake_tail = (left % head_count * tail_scale).ceil_div(head_count)
+  next = next.with_alive(@alive_after(count))
   next.appetite = appetite.within_bounds(@cut_by_catch(@appetite, count).units)
   next.baseline = appetite.baseline_in_step(@baseline, @appetite, next.appetite)
 
