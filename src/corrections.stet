@@ -91,14 +91,7 @@ pub fn CheckBasis.put_right(
 
   Recount {
     // Only what trays can move is taken, since a catch may have been corrected in between.
-    crop: Crop {
-      ..crop,
-      appetite: counted.appetite,
-      baseline: counted.baseline,
-      empty_run: counted.empty_run,
-      intake: counted.intake,
-      finding: counted.finding,
-    },
+    crop: crop.with_tray_effects_of(counted),
     check: Check { ..@crop.recorded(standing), left_percent: left, corrected_at: now },
     basis: CheckBasis { ..self, timely_left },
   }
@@ -126,15 +119,7 @@ pub fn CatchBasis.accounts_for(self, crop: Crop, haul: Catch) -> Bool {
   not haul.is_final
     and crop.taken == @crop.taken + haul.count()
     and crop.stocked == @crop.stocked
-    and crop == Crop {
-      ..@crop,
-      taken: crop.taken,
-      appetite: crop.appetite,
-      baseline: crop.baseline,
-      intake: crop.intake,
-      intake_tail: crop.intake_tail,
-      finding: crop.finding,
-    }
+    and crop == @crop.with_catch_effects_of(crop)
 }
 
 // Whether the two have the same appetite, run of empty trays and estimate of what the pond eats,

@@ -150,6 +150,8 @@ pub fn Crop.after_trays(
   // Shrimp are only taken for dead if feed was left over, however little they were offered.
   claim if result.intake < @intake { not check.left_percent.all(tray => tray == 0) }
 
+  claim result == @with_tray_effects_of(result)
+
   is_fair = trays.is_fair_test(check.timing, portion)
   empty_run = @empty_run_after(check, is_fair)
   var next = Crop {
@@ -176,6 +178,18 @@ pub fn Crop.after_trays(
   }
 
   next
+}
+
+// This crop, with every field that `after_trays` can move taken from `other`.
+pub fn Crop.with_tray_effects_of(self, other: Crop) -> Crop {
+  Crop {
+    ..self,
+    appetite: other.appetite,
+    baseline: other.baseline,
+    empty_run: other.empty_run,
+    intake: other.intake,
+    finding: other.finding,
+  }
 }
 
 // The finding's appetite, once trays or a catch have cut this crop's. A later sample starts again
@@ -262,6 +276,7 @@ pub fn Crop.after_partial_catch(self, count: Size, rates: FeedTable, now: Moment
   require count < @head_count()
   claim result.head_count() == @head_count() - count and result.stocked == @stocked
   claim result.harvest == @harvest
+  claim result == @with_catch_effects_of(result)
   claim result.likely_count() == max(@likely_count() - count, 0)
 
   // What it took isn't reported as dead.
@@ -299,6 +314,21 @@ pub fn Crop.after_partial_catch(self, count: Size, rates: FeedTable, now: Moment
   }
 
   next
+}
+
+// This crop, with every field that `after_partial_catch` can move taken from `other`.
+pub fn Crop.with_catch_effects_of(self, other: Crop) -> Crop {
+  require other.stocked == @stocked
+
+  Crop {
+    ..self,
+    taken: other.taken,
+    appetite: other.appetite,
+    baseline: other.baseline,
+    intake: other.intake,
+    intake_tail: other.intake_tail,
+    finding: other.finding,
+  }
 }
 
 internal fn Crop.alive_after(self, count: Size) -> Parts {
