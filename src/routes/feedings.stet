@@ -171,9 +171,12 @@ fn correct_trays(caller: SignedIn<Text>, request: Request, id: Str, seen: TraysS
     basis = state.open_check_basis(feeding.crop, crop)
       else fail error.conflict("the check has been settled, and can't be changed", code: "settled")
 
-    if basis.crop.last_weighing != crop.last_weighing { panic("only a sample weighs a crop") }
-
     check = feeding.trays else never
+
+    // No route saves rows that would panic here. But a proof starts from any rows at all, so these
+    // give it what it needs: the first for rules/appetite.stet, and the second for
+    // rules/checks.stet.
+    if basis.crop.last_weighing != crop.last_weighing { panic("only a sample weighs a crop") }
     if check.change_percent > 0 and check.timing is not :on_time {
       panic("only a check that's on time raises a ration")
     }
