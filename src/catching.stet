@@ -1,6 +1,7 @@
 // A catch: shrimp that were taken out of a pond for good, and weighed.
 import json { Json }
 import ./feed_table { ShrimpWeight }
+import ./sample { is_odd_mean }
 
 pub type Kilograms = Decimal(3)
 pub type CatchWeight = Kilograms where 0 <= it <= 50_000_000
@@ -29,6 +30,16 @@ pub fn Catch.count(self) -> Size { count_of(@total_kg, @mean_weight_g) }
 // What it takes off the crop's head count, which a final catch leaves alone.
 pub fn Catch.taken(self) -> Size {
   if @is_final { 0 } else { @count() }
+}
+
+// An odd catch is likelier to be a slip of the hand. `estimate` is what a shrimp was thought to
+// weigh.
+pub fn Catch.is_odd_as_partial(self, likely_count: Size, estimate: ShrimpWeight) -> Bool {
+  is_odd_mean(@mean_weight_g, estimate) or 4 * @count() > 3 * likely_count
+}
+
+pub fn Catch.is_odd_as_final(self, head_count: Size, estimate: ShrimpWeight) -> Bool {
+  is_odd_mean(@mean_weight_g, estimate) or @count() > head_count
 }
 
 // The sum of a crop's catches.

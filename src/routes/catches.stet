@@ -7,8 +7,6 @@ import ../catching { Catch, CatchWeight }
 import ../corrections { CatchBasis }
 import ../crop { Crop }
 import ../feed_table { ShrimpWeight }
-import ../pond { Pond }
-import ../sample { is_odd_mean }
 import ../state { database, State }
 import ./crops
 import ./pages { Wanted }
@@ -79,45 +77,80 @@ fn record(manager: Staff<Text>, request: Request, id: Str, new: NewCatch) -> Res
       is_final: new.final,
     }
 
-    save_catch(edit state, catch_id, haul, new.confirmed)
+    if haul.is_final {
+      save_final_catch(edit state, catch_id, haul, new.confirmed)
+    } else {
+      save_partial_catch(edit state, catch_id, haul, new.confirmed)
+    }
+
     Created(view(catch_id, haul)).respond()
   })
 }
 
-fn save_catch(edit state: State, id: Str, haul: Catch, is_confirmed: Bool) {
+// For the claims, which don't call the functions that decide this.
+spec fn is_usual_weight(haul: Catch, estimate: ShrimpWeight) -> Bool {
+  estimate.units <= 2 * haul.mean_weight_g.units <= 4 * estimate.units
+}
+
+fn save_partial_catch(edit state: State, id: Str, haul: Catch, is_confirmed: Bool) {
   spec was = (old state).crop(haul.crop)
   spec table_was = (old state).table_for(was)
-  spec believed = was.estimated_weight(table_was, haul.at).units
-  spec is_usual_weight = believed <= 2 * haul.mean_weight_g.units <= 4 * believed
+  spec believed = was.estimated_weight(table_was, haul.at)
+  proved require not haul.is_final
 
   // These are the only refusals, and they change nothing.
   claim succeeds
-    == if haul.is_final {
-      not was.has_final_catch()
-        and (is_confirmed or (is_usual_weight and haul.count() <= was.head_count()))
-    } else {
-      was.harvest is none
-        and haul.count() < was.head_count()
-        and (is_confirmed or (is_usual_weight and 4 * haul.count() <= 3 * was.likely_count()))
-    }
+    == (was.harvest is none
+      and haul.count() < was.head_count()
+      and (is_confirmed
+        or (is_usual_weight(haul, believed) and 4 * haul.count() <= 3 * was.likely_count())))
 
   claim if fails { identical(state, old state) }
   claim if succeeds { state.catches.row(id) == some(haul) }
 
   // So the claims about `after_partial_catch` hold of what's saved.
-  claim if succeeds and not haul.is_final {
+  claim if succeeds {
     state.crops.row(haul.crop) == some(was.after_partial_catch(haul.count(), table_was, haul.at))
   }
 
   // A correction starts again from just what this started from.
-  claim if succeeds and not haul.is_final {
+  claim if succeeds {
     state.open_catch_basis(haul.crop) is some(kept)
       and kept.catch_id == id
       and kept.crop == was
       and kept.rates == table_was
   }
 
-  // A final catch that comes later leaves the harvest's time, and the pond's new crop, alone.
+  crop = state.crop(haul.crop)
+  crops.check_growing(crop)
+  check_head_count(crop.head_count() - haul.count())
+  rates = state.table_for(crop)
+  estimate = crop.estimated_weight(rates, haul.at)
+  if not is_confirmed and haul.is_odd_as_partial(crop.likely_count(), estimate) {
+    fail odd_catch(haul, "likely count", crop.likely_count(), estimate)
+  }
+
+  state.catches.insert(id, haul)
+  state.crops.put(haul.crop, crop.after_partial_catch(haul.count(), rates, haul.at))
+  samples = state.samples.count_under(haul.crop)
+  state.catch_bases.put(haul.crop, CatchBasis { catch_id: id, crop, rates, samples })
+  drop_trays(edit state, crop)
+}
+
+fn save_final_catch(edit state: State, id: Str, haul: Catch, is_confirmed: Bool) {
+  spec was = (old state).crop(haul.crop)
+  spec believed = was.estimated_weight((old state).table_for(was), haul.at)
+  proved require haul.is_final
+
+  // These are the only refusals, and they change nothing.
+  claim succeeds
+    == (not was.has_final_catch()
+      and (is_confirmed or (is_usual_weight(haul, believed) and haul.count() <= was.head_count())))
+
+  claim if fails { identical(state, old state) }
+  claim if succeeds { state.catches.row(id) == some(haul) }
+
+  // One that comes later leaves the harvest's time, and the pond's new crop, alone.
   claim if succeeds and was.harvest is some(harvest) {
     state.crops.row(haul.crop)?.harvest?.at == harvest.at
       and identical(state.ponds, (old state).ponds)
@@ -127,28 +160,25 @@ fn save_catch(edit state: State, id: Str, haul: Catch, is_confirmed: Bool) {
   crop = state.crop(haul.crop)
 
   // Only a crop's first final catch may come after its harvest.
-  if not haul.is_final or crop.has_final_catch() { crops.check_growing(crop) }
-  check_head_count(crop.head_count() - haul.taken())
-  rates = state.table_for(crop)
-  if not is_confirmed {
-    check_not_odd(haul, crop, crop.estimated_weight(rates, haul.at))
+  if crop.has_final_catch() { crops.check_growing(crop) }
+  estimate = crop.estimated_weight(state.table_for(crop), haul.at)
+  if not is_confirmed and haul.is_odd_as_final(crop.head_count(), estimate) {
+    fail odd_catch(haul, "head count", crop.head_count(), estimate)
   }
 
   state.catches.insert(id, haul)
-  if haul.is_final {
-    // If it was harvested earlier, its pond may hold a new crop.
-    if crop.harvest is none {
-      state.ponds.put(crop.pond, Pond { ..state.pond_of(crop), crop: none })
-    }
+  state.crops.put(haul.crop, crop.after_final_catch(haul.mean_weight_g, haul.at))
 
-    state.crops.put(haul.crop, crop.after_final_catch(haul.mean_weight_g, haul.at))
-    return
-  }
+  // If it was harvested earlier, its pond may hold a new crop.
+  if crop.harvest is none { crops.empty_pond(edit state, crop) }
+}
 
-  state.crops.put(haul.crop, crop.after_partial_catch(haul.count(), rates, haul.at))
-  samples = state.samples.count_under(haul.crop)
-  state.catch_bases.put(haul.crop, CatchBasis { catch_id: id, crop, rates, samples })
-  drop_trays(edit state, crop)
+// A slip in either weight shows in the count too, so the refusal gives all four figures.
+fn odd_catch(haul: Catch, count_name: Literal, count: Size, estimate: ShrimpWeight) -> error.Error {
+  error.conflict(
+    "that's {haul.count()} shrimp of {haul.mean_weight_g} g, but the {count_name} is {count} of {estimate} g, so correct or confirm it",
+    code: "odd_catch",
+  )
 }
 
 // The last meal was measured out for more shrimp than the pond now holds.
@@ -172,9 +202,9 @@ fn save_correction(edit state: State, id: Str, right: Correction) -> Catch {
       and result == Catch { ..first, total_kg: right.total_kg, mean_weight_g: right.mean_weight_g }
   }
 
-  // In time, the crop ends up as `save_catch` would have left it, or as it was without a catch, and
-  // may be corrected again. Otherwise only the head count and the final weight follow, the harvest
-  // keeps its time, and none of the crop's catches is in time any longer.
+  // In time, the crop ends up as `save_partial_catch` would have left it, or as it was without a
+  // catch, and may be corrected again. Otherwise only the head count and the final weight follow,
+  // the harvest keeps its time, and none of the crop's catches is in time any longer.
   claim if succeeds {
     (old state).crops.row(result.crop) is some(was)
       and state.crops.row(result.crop) is some(now)
@@ -228,25 +258,6 @@ fn check_head_count(head_count: Int) {
     fail error.conflict(
       "the partial catches would leave none of the shrimp that were stocked",
       code: "more_than_stocked",
-    )
-  }
-}
-
-// A slip in either weight shows in the count too, so the refusal gives all four figures.
-fn check_not_odd(haul: Catch, crop: Crop, estimate: ShrimpWeight) {
-  (count, mean) = (haul.count(), haul.mean_weight_g)
-  is_odd_weight = is_odd_mean(mean, estimate)
-  if haul.is_final and (is_odd_weight or count > crop.head_count()) {
-    fail error.conflict(
-      "that's {count} shrimp of {mean} g, but the head count is {crop.head_count()} of {estimate} g, so correct or confirm it",
-      code: "odd_catch",
-    )
-  }
-
-  if not haul.is_final and (is_odd_weight or 4 * count > 3 * crop.likely_count()) {
-    fail error.conflict(
-      "that's {count} shrimp of {mean} g, but the likely count is {crop.likely_count()} of {estimate} g, so correct or confirm it",
-      code: "odd_catch",
     )
   }
 }

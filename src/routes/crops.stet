@@ -35,6 +35,11 @@ pub fn check_growing(crop: Crop) {
   }
 }
 
+// Frees the pond that a crop has just been harvested from.
+pub fn empty_pond(edit state: State, crop: Crop) {
+  state.ponds.put(crop.pond, Pond { ..state.pond_of(crop), crop: none })
+}
+
 data CropView {
   id: Text,
   pond: Text,
@@ -120,7 +125,7 @@ fn harvest(manager: Staff<Text>, request: Request, id: Str, body: http.Body) -> 
     estimated_weight = crop.estimated_weight(state.table_for(crop), tx.now)
     crop.harvest = Harvest { estimated_weight, at: tx.now }
     state.crops.put(id, crop)
-    state.ponds.put(crop.pond, Pond { ..state.pond_of(crop), crop: none })
+    empty_pond(edit state, crop)
     http.json_of(200, view(state, id, crop, tx.now))
   })
 }
