@@ -1,5 +1,5 @@
 // A service that guides pond hands through feeding shrimp. NOTES.md lists the rules that must
-// always hold, and README.md says what checks each of them.
+// always hold, and README.md says what's proved and what's only tested.
 import cores
 import settings
 import system
