@@ -50,7 +50,7 @@ pub fn Crop.new(pond: Str, stocked: ShrimpCount, weight: ShrimpWeight, now: Mome
 pub fn Crop.head_count(self) -> ShrimpCount { @stocked - @taken }
 
 // Shrimp are counted in parts, so that any percentage of them is exact.
-internal const parts_per_shrimp = 100_00
+const parts_per_shrimp = 100_00
 internal type Parts = Int where 0 <= it <= 100_000_000 * parts_per_shrimp
 
 // If the pond eats 70% of what its head count would at this weight, about 70% are alive.

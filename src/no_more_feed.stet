@@ -22,7 +22,7 @@
 // partial catch (rule 13) raises the next ration.
 import ./appetite { PastAppetite }
 import ./corrections { CheckBasis }
-import ./crop { Crop, Finding, parts_per_shrimp }
+import ./crop { Crop, Finding }
 import ./feed_table { FeedTable, ShrimpWeight }
 import ./feeding { Feeding }
 import ./ration { ration_g, table_daily_mg }
@@ -240,9 +240,7 @@ proof fn cuts_in_order(less: Crop, more: Crop, low: PastAppetite, high: PastAppe
   if left > 0 {
     lower = (low.units * head_count).mul_div(left, alive, :floor) else 0
     higher = (high.units * head_count).mul_div(more_left, more_alive, :floor) else 0
-    mul_monotonic(alive, more_alive, count * parts_per_shrimp)
     appetite.parts_in_order(low.units * head_count, left, alive, more_left, more_alive)
-    mul_monotonic(low.units * head_count, high.units * head_count, more_left)
     prove lower <= higher
     prove less.cut_by_catch(low, count).units == lower / (head_count - count)
     appetite.parts_in_order(1, lower, head_count - count, higher, head_count - count)
