@@ -51,7 +51,7 @@ test "each route keeps strangers out, and hands to their own work" {
   access_test.run(with_server, set_up_farm, [:shared("/*")])
 }
 
-// This sends thousands of generated requests, and fails if one breaks a rule in state.stet, causes
+// This sends thousands of generated requests, and fails if one breaks a rule of the store, causes
 // a panic or gets a 500.
 test "no sequence of requests breaks a rule" (seed: request_search.Seed) {
   set_time_limit(5m)

@@ -232,7 +232,7 @@ fn save_correction(edit state: State, id: Str, right: Correction) -> Catch {
   // No route saves rows that would reach the two panics below. But the proof of the claim above
   // starts from any rows at all, so they rule out those that don't fit together.
   if state.open_catch_basis(earlier.crop) is some(basis) and basis.catch_id == id {
-    // Otherwise starting again from the basis would lose whatever else had moved the crop.
+    // Without this, starting again from the basis would lose whatever else had moved the crop.
     if not basis.accounts_for(crop, earlier) { panic("only its catch has moved the crop") }
     crop = basis.crop_after(later)
   } else {
@@ -242,7 +242,7 @@ fn save_correction(edit state: State, id: Str, right: Correction) -> Catch {
   }
 
   if later.is_final {
-    // Otherwise a correction would harvest the crop, or weigh a harvest that had no final catch.
+    // Without this, a correction could harvest the crop, or weigh a harvest for the first time.
     if not crop.has_final_catch() { panic("a final catch has weighed its crop's harvest") }
     crop = crop.after_final_catch(later.mean_weight_g, later.at)
   }
